@@ -1,0 +1,43 @@
+# Notes
+
+## Open questions for the owner
+The brief is silent on these. Each has the answer that the app gives today.
+
+1. **When has a remedy failed?** As soon as more than a third of its backers say so, since two-thirds can then no longer agree.
+2. **What if backers never answer?** Silence counts for neither side, and there's no deadline. The remedy waits, with the silent backers named, until they answer or the workshop withdraws it.
+3. **Who counts as a rider?** Someone whom the coordinator has confirmed or invited. If anyone could make rider accounts, a mechanic could vote their own remedy solved. The coordinator is trusted in this, so shouldn't also work as a mechanic.
+4. **What about a mechanic who uses a wheelchair?** An account has one role, so they don't vote.
+5. **Are verdicts secret?** No. A running count beside a list of who is missing would give them away, and mechanics need to know whom a remedy failed.
+
+## Who may see and do what
+| Person | Sees | Does |
+|-|-|-|
+| Visitor | The welcome page | Joins, or signs in |
+| Newcomer | Their own account | Waits for the coordinator |
+| Rider | Every problem, backer, remedy and verdict | Posts problems, backs them, and gives verdicts |
+| Mechanic | The same, and riders' phone numbers | Takes up a problem, offers a remedy, and can put back the one or withdraw the other |
+| Coordinator | The same as a mechanic, and email addresses | Confirms, invites and disables people, and gives roles. Can send stalled work back to the queue, and remove a former rider's backing |
+
+## Rules that always hold
+1. A problem is solved only when at least two-thirds of its backers say that the remedy worked. It takes at least one.
+2. Only a backer's verdict solves a problem. No mechanic or coordinator can close or delete one.
+3. The list of backers is fixed when the remedy is offered. Nobody joins it or leaves it while riders try that remedy, and its words don't change.
+4. Only the riders on that list give verdicts, each only their own. Nobody judges their own remedy.
+5. A new remedy starts with no verdicts, and a verdict on an old remedy never counts for it.
+6. A remedy that fails or is withdrawn sends its problem back to the queue with every backer that it had.
+7. What's been decided stays as it was: a solved problem, and each earlier remedy with its verdicts.
+8. Only a mechanic takes up a problem, and only the most backed one in the queue. Only the mechanic who has it offers its remedy.
+9. Each rider backs a problem once, and only for themselves. Nobody else takes that backing away while they're a rider.
+10. Only its author can reword or delete a problem, and not while someone else backs it or once it has had a remedy.
+11. A rider's phone number is seen only by that rider and the workshop.
+
+## Other rules that people will notice
+- Posting a problem backs it.
+- Of equally backed problems, the one that was posted first goes first.
+- A problem with no backers stays at the end of the queue, and can't be taken up or given a remedy.
+- A mechanic has one problem on the bench at a time, so that nobody can work down the queue to a favorite. Offering a remedy frees the bench.
+- Riders can still back a problem, or stop backing it, while it's on the bench.
+- A backer can change their verdict until the remedy is decided. "It hasn't reached me" counts for neither side.
+- Someone who stops being a rider stays on any list that's already fixed, with any verdict that they gave, but can't give another. Their backing stays until they or the coordinator remove it.
+- A mechanic who backed a problem as a rider has to stop backing it before offering its remedy.
+- A solved problem isn't reopened. If the fault comes back, a rider posts it again.
