@@ -1,0 +1,28 @@
+// The words that several screens use. Each screen keeps the rest of its own in a table like this
+// one, and site/catalogs/ translates them all.
+import messages
+import ../../src/problem { Part }
+
+table Say      | text: Literal? {
+  front_wheels | `Front wheels`
+  rear_wheels  | `Rear wheels`
+  brakes       | `Brakes`
+  seat         | `Seat and back`
+  footrests    | `Footrests`
+  frame        | `Frame`
+  other        | `Something else`
+}
+
+Say is translated
+
+pub fn part_name(part: Part) -> Text {
+  say(match part {
+    :front_wheels => :front_wheels
+    :rear_wheels => :rear_wheels
+    :brakes => :brakes
+    :seat => :seat
+    :footrests => :footrests
+    :frame => :frame
+    :other => :other
+  })
+}
