@@ -18,13 +18,13 @@ table Say | text: Literal? {
 Say is translated
 
 view PostScreen() at "/" in Layout {
-  live name = await Server.account.my_name()
+  live me = await Server.account.me()
   var draft = Draft<Details>.blank()
 
   <title>{say(:heading)}</title>
   <header>
     <h1>{say(:heading)}</h1>
-    <a href="/account">{@name}</a>
+    <a href="/account">{@me.name}</a>
     <button on.click={Server.sign_out("/")}>"Sign out"</button>
   </header>
   <form

@@ -1,0 +1,61 @@
+// Who may see and do what. Queries and mutations get their rows from these functions, and don't
+// test the caller themselves.
+import calls
+import server/backend { Tx, User }
+import ./roles
+import ./roles { Role }
+
+pub type Action =
+  | see        // Read the problems, with their backers, remedies and verdicts.
+  | vote       // Post a problem, back one, or give a verdict.
+  | repair     // Take up a problem, or offer a remedy.
+  | follow_up  // Find the riders whose verdict is missing.
+  | oversee    // Manage accounts, and send anyone's stalled work back to the queue.
+
+pub table may(role: Role, action: Action) -> Bool {
+  :rider       | :see or :vote                  => true
+  :mechanic    | :see or :repair or :follow_up  => true
+  :coordinator | :see or :follow_up or :oversee => true
+  _            | _                              => false
+}
+
+// Nobody both offers remedies and votes on them, and a newcomer can do nothing at all.
+claim every role: Role { not (may(role, :vote) and may(role, :repair)) }
+claim every action: Action { not may(:newcomer, action) }
+
+// A caller who has been confirmed. Only this module can make one, so an export can't skip the check
+// or ask as someone else.
+pub check Member { pub readonly id: Text, role: Role }
+
+// Who is asking, in a query.
+pub fn viewer(user: User, action: Action = :see) -> Member { admit(user.id, user.role, action) }
+
+// Who is asking, in a mutation. This goes by `tx`, as the rules do.
+pub fn actor(tx: Tx, action: Action = :see) -> Member { admit(tx.user_id, tx.role, action) }
+
+fn admit(id: Str, rank: Int, action: Action) -> Member {
+  role = roles.with_rank(rank)
+  if role is :newcomer {
+    fail calls.forbidden("The workshop's coordinator hasn't confirmed your account yet.")
+      .with_code("not_confirmed")
+  }
+
+  if not may(role, action) { fail refusal(action) }
+  Member { id, role }
+}
+
+fn refusal(action: Action) -> calls.CallError {
+  match action {
+    :vote => calls.forbidden("Only riders can post problems, back them and give verdicts.")
+    :repair => calls.forbidden("Only a mechanic can do that.")
+    :oversee => calls.forbidden("Only the coordinator can do that.")
+    :see | :follow_up => calls.forbidden("That's only for the workshop's staff.")
+  }
+}
+
+pub fn Member.may(self, action: Action) -> Bool { may(@role, action) }
+
+// What the page should offer this user.
+pub fn allowed(user: User) -> List<Action> {
+  Action.all.filter(action => may(roles.with_rank(user.role), action))
+}
