@@ -1,0 +1,43 @@
+// A remedy that a mechanic has offered, and what the riders have said of it. The verdicts are kept
+// inside the remedy that they're about, so they can't be counted for another.
+import ./tally { Tally }
+
+pub type Instructions = Text
+  where not it.is_blank() and it.char_count() <= 4_000,
+    "Describe the remedy, in up to 4,000 characters."
+
+pub type Note = Text where it.char_count() <= 500, "Keep the note to 500 characters."
+
+pub type Verdict = worked | failed | not_reached
+
+pub data Report { verdict: Verdict, note: Note, at: Moment }
+
+// What a mechanic offered, and to whom. None of this changes afterward.
+pub data Offer { mechanic_id: Text, instructions: Instructions, at: Moment, backers: Set<Text> }
+
+pub data Remedy {
+  offer: Offer,
+  reports: Map<Text, Report> = Map(),  // The latest from each rider, by their id.
+}
+
+pub fn Remedy.verdict_of(self, rider_id: Str) -> Verdict? { @reports.get(rider_id)?.verdict }
+
+// This goes down the fixed list, so a report from anyone else wouldn't be counted.
+pub fn Remedy.tally(self) -> Tally {
+  claim result.backers() == @offer.backers.size
+  claim result.worked == @offer.backers.count(id => @reports.get(id)?.verdict == :worked)
+  claim result.failed == @offer.backers.count(id => @reports.get(id)?.verdict == :failed)
+  claim result.missing == @offer.backers.count(id => not @reports.has(id))
+
+  var tally = Tally { worked: 0, failed: 0, not_reached: 0, missing: 0 }
+  for id in @offer.backers {
+    match @verdict_of(id) {
+      some(:worked) => tally.worked += 1
+      some(:failed) => tally.failed += 1
+      some(:not_reached) => tally.not_reached += 1
+      none => tally.missing += 1
+    }
+  }
+
+  tally
+}
