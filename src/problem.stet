@@ -1,4 +1,11 @@
-// A problem that riders share.
+// A problem that riders share, and each step of its life:
+//
+//     queued → on the bench → on trial → solved
+//       ↑___________↓____________↓
+//
+// A step refuses whatever doesn't suit the problem as it stands. access.stet says who may take it.
+import calls
+import ./remedy { Instructions, Offer, Remedy, Report }
 
 // A form shows the message that follows each `where`.
 pub type Title = Text
@@ -12,11 +19,140 @@ pub type Part = front_wheels | rear_wheels | brakes | seat | footrests | frame |
 // What a problem's author wrote, which is what the other riders back.
 pub data Details { part: Part, title: Title, story: Story = "" }
 
-pub data Problem { author_id: Text, posted_at: Moment, details: Details, backers: Set<Text> }
+pub data Bench { mechanic_id: Text, since: Moment }
+pub data Solution { remedy: Remedy, at: Moment }
+
+pub type Stage = queued | on_bench(Bench) | on_trial(Remedy) | solved(Solution)
+
+// A remedy that didn't solve the problem.
+pub data Setback { remedy: Remedy, ending: Ending, at: Moment }
+
+pub type Ending = failed | withdrawn
+
+pub data Problem {
+  author_id: Text,
+  posted_at: Moment,
+  details: Details,
+  backers: Set<Text>,
+  stage: Stage = :queued,
+  setbacks: List<Setback> = [],  // Oldest first.
+}
 
 // Posting a problem backs it.
 pub fn Problem.new(author_id: Str, details: Details, now: Moment) -> Problem {
   var backers = Set<Text>()
   backers.add(author_id)
   Problem { author_id, posted_at: now, details, backers }
+}
+
+// The number of the present remedy, or else of the next. Each remedy's is higher than the last's.
+pub fn Problem.remedy_number(self) -> Int { @setbacks.size + 1 }
+
+// Whether nobody but its author has a stake in it yet.
+pub fn Problem.is_untouched(self) -> Bool {
+  @stage is :queued and @setbacks.is_empty() and @backers.all(id => id == @author_id)
+}
+
+// ## Backing
+
+pub fn Problem.is_open_to_backing(self) -> Bool { @stage is :queued | :on_bench(_) }
+
+pub fn Problem.add_backer(edit self, rider_id: Str) {
+  @check_open_to_backing()
+  @backers.add(rider_id)
+}
+
+pub fn Problem.remove_backer(edit self, rider_id: Str) {
+  @check_open_to_backing()
+  @backers.swap_remove(rider_id)
+}
+
+fn Problem.check_open_to_backing(self) {
+  if @stage is :solved(_) { fail calls.invalid("This problem has already been solved.") }
+  if not @is_open_to_backing() {
+    fail calls.invalid("A remedy has been offered, so the list of backers is fixed for now.")
+  }
+}
+
+// ## The workshop's steps
+
+pub fn Problem.take_up(edit self, mechanic_id: Str, now: Moment) {
+  if @stage is not :queued {
+    fail calls.invalid("This problem has already been taken up.")
+  }
+
+  if @backers.is_empty() { fail calls.invalid("Nobody backs this problem any more.") }
+  @stage = :on_bench(Bench { mechanic_id, since: now })
+}
+
+pub fn Problem.bench(self) -> Bench {
+  :on_bench(bench) = @stage else fail calls.invalid("This problem isn't on the bench any more.")
+  bench
+}
+
+pub fn Problem.put_back(edit self) {
+  _ = @bench()
+  @stage = :queued
+}
+
+// This is the moment at which the list of backers is fixed.
+pub fn Problem.offer_remedy(edit self, instructions: Instructions, now: Moment) {
+  mechanic_id = @bench().mechanic_id
+  if @backers.is_empty() { fail calls.invalid("Nobody backs this problem any more.") }
+  if @backers.has(mechanic_id) {
+    fail calls.invalid("You can't judge your own remedy, so stop backing this problem first.")
+  }
+
+  offer = Offer { mechanic_id, instructions, at: now, backers: @backers }
+  @stage = :on_trial(Remedy { offer })
+}
+
+// Callers say which remedy they mean, since their screen may still be showing an earlier one.
+pub fn Problem.remedy_on_trial(self, number: Int) -> Remedy {
+  if number != @remedy_number() {
+    fail calls.invalid("That remedy is no longer being tried, so nothing was changed.")
+  }
+
+  match @stage {
+    :on_trial(remedy) => remedy
+    :solved(_) => fail calls.invalid("This problem has already been solved.")
+    :queued | :on_bench(_) => fail calls.invalid("No remedy is being tried for this problem.")
+  }
+}
+
+pub fn Problem.withdraw_remedy(edit self, number: Int, now: Moment) {
+  @return_to_queue(Setback { remedy: @remedy_on_trial(number), ending: :withdrawn, at: now })
+}
+
+// ## Verdicts
+
+pub fn Problem.record(edit self, number: Int, rider_id: Str, report: Report) {
+  // The rules would all hold if every verdict were refused, so this says just when one is taken.
+  claim succeeds
+    == (old @stage is :on_trial(tried)
+      and number == (old @setbacks).size + 1
+      and tried.offer.backers.has(rider_id))
+  claim if fails { identical(self, old self) }
+
+  // A remedy stays on trial only while its verdicts could still go either way.
+  claim if succeeds and @stage is :on_trial(open) { open.tally().outcome() is :undecided }
+
+  var remedy = @remedy_on_trial(number)
+  if not remedy.offer.backers.has(rider_id) {
+    fail calls.forbidden(
+      "Only those who backed this problem when the remedy was offered can judge it."
+    )
+  }
+
+  remedy.reports[rider_id] = report
+  match remedy.tally().outcome() {
+    :undecided => @stage = :on_trial(remedy)
+    :solved => @stage = :solved(Solution { remedy, at: report.at })
+    :failed => @return_to_queue(Setback { remedy, ending: :failed, at: report.at })
+  }
+}
+
+fn Problem.return_to_queue(edit self, take setback: Setback) {
+  @setbacks.push(setback)
+  @stage = :queued
 }
