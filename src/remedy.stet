@@ -14,6 +14,7 @@ pub data Report { verdict: Verdict, note: Note, at: Moment }
 
 // What a mechanic offered, and to whom. None of this changes afterward.
 pub data Offer { mechanic_id: Text, instructions: Instructions, at: Moment, backers: Set<Text> }
+  where not backers.has(mechanic_id)
 
 pub data Remedy {
   offer: Offer,

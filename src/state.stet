@@ -4,7 +4,10 @@ import server/members
 import server/saved_state
 import server/store
 import ./problem { Problem }
+import ./roles
 import ./roles { Role }
+import ./rules
+import ./rules { Caller }
 
 // A form shows the message that follows each `where`.
 pub type UserName = Text
@@ -37,7 +40,7 @@ pub State is saved_state.Stored {
   staff_role = Role.coordinator.rank()  // The lowest rank for an export that takes `Staff`.
 
   // This runs after every change, whichever mutation, job or sign-up made it. If a rule is broken,
-  // nothing is saved. To add a rule, copy one of these, and test it in state.tests.
+  // nothing is saved. `stet prove` shows that no change breaks one that has a `proved require`.
   fn rules(before: State, after: State, edit tx: saved_state.Tx) {
     // A new table won't compile until it's listed here. Give it a rule, or write `name: _`.
     State { names, problems } = after
@@ -48,10 +51,93 @@ pub State is saved_state.Stored {
       only_own_name or tx.role >= Role.coordinator.rank(),
     )
 
-    is_author = problems.all_changes(
-      before.problems,
-      (_, was, now) => was is not none or now?.author_id == tx.user_id,
+    caller = Caller { id: tx.user_id, role: roles.with_rank(tx.role) }
+
+    kept_posting = tx.keeps_rule(
+      "a problem starts in the queue, backed only by the rider who posted it",
+      problems.all_changes(before.problems, (_, was, now) => match (was, now) {
+        (none, some(posted)) => rules.starts_in_the_queue(posted, caller)
+        else => true
+      }),
     )
-    tx.guard_rule("nobody posts a problem in someone else's name", is_author)
+    proved require kept_posting
+
+    kept_wording = tx.keeps_rule(
+      "only its author rewords or deletes a problem, and only while it's theirs alone",
+      problems.all_changes(before.problems, (_, was, now) => {
+        posted = was else return true
+        now?.details == posted.details or rules.is_theirs_alone(posted, caller)
+      }),
+    )
+    proved require kept_wording
+
+    kept_backing = tx.keeps_rule(
+      "riders give and take back only their own backing",
+      all_edits(before, after, (was, now) => rules.backing_is_their_own(was, now, caller)),
+    )
+    proved require kept_backing
+
+    kept_work = tx.keeps_rule(
+      "only a mechanic takes up a problem, and only they offer its remedy",
+      all_edits(before, after, (was, now) => rules.mechanics_do_the_work(was, now, caller)),
+    )
+    proved require kept_work
+
+    kept_list = tx.keeps_rule(
+      "the list of backers is fixed when the remedy is offered",
+      all_edits(before, after, (was, now) => rules.list_is_fixed(was, now)),
+    )
+    proved require kept_list
+
+    kept_verdicts = tx.keeps_rule(
+      "only the riders on the list give verdicts, each their own",
+      all_edits(before, after, (was, now) => rules.verdicts_are_their_own(was, now, caller)),
+    )
+    proved require kept_verdicts
+
+    kept_fresh_start = tx.keeps_rule(
+      "verdicts on an old remedy never count for a new one",
+      all_edits(before, after, (was, now) => rules.remedy_starts_afresh(was, now)),
+    )
+    proved require kept_fresh_start
+
+    kept_closing = tx.keeps_rule(
+      "only a backer can close a problem",
+      all_edits(before, after, (was, now) => rules.only_a_backer_solves(was, now, caller)),
+    )
+    proved require kept_closing
+
+    kept_support = tx.keeps_rule(
+      "a failed remedy returns to the queue with its support",
+      all_edits(before, after, (was, now) => rules.setback_keeps_its_support(was, now, caller)),
+    )
+    proved require kept_support
+
+    kept_history = tx.keeps_rule(
+      "what has been decided stays as it was",
+      all_edits(before, after, (was, now) => rules.history_stands(was, now)),
+    )
+    proved require kept_history
   }
+
+  // A new release also tests this on the rows that it starts with.
+  fn invariants(before: State, after: State, edit checks: saved_state.Checks) {
+    kept_two_thirds = checks.keeps_rule(
+      "a problem is solved only when two-thirds of its backers say that the remedy worked",
+      after.problems.all_new_values(
+        before.problems,
+        problem => problem.stage,
+        stage => rules.solved_by_two_thirds(stage),
+      ),
+    )
+    proved require kept_two_thirds
+  }
+}
+
+// Tests each problem that a change has edited, and not those that it added or deleted.
+fn all_edits(before: State, after: State, rule: fn(Problem, Problem) -> Bool) -> Bool {
+  after.problems.all_changes(before.problems, (_, old_row, new_row) => match (old_row, new_row) {
+    (some(was), some(now)) => rule(was, now)
+    else => true
+  })
 }

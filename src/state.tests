@@ -1,23 +1,205 @@
-// These tests break each rule in `State.rules` on purpose. The mutations never do, so nothing else
-// would notice if a rule were weakened or removed. The same works for a rule that you add.
+// These tests break each rule on purpose. The mutations never do, so nothing else would notice if a
+// rule were weakened or removed.
+import calls { CallError }
+import ./problem { Bench, Ending, Setback, Solution, backed_by, on_trial_by, report }
+import ./remedy { Offer, Remedy, Verdict }
 
-// Returns whether the rules let `user_id` make this edit, starting from an empty State.
-fn is_allowed(user_id: Str, role: Int = 0, make_edit: fn(edit State)) -> Bool {
-  before = State {}
-  var after = copy before, tx = saved_state.fake_tx(user_id, Moment.epoch(), role)
+const now = Moment.epoch()
+const three: [Str] = ["amal", "bilal", "dana"]
+
+table role_of(id: Str) -> Role {
+  "musa" or "omar" => :mechanic
+  "admin"          => :coordinator
+  else             => :rider
+}
+
+// Returns the name of the first rule that the change breaks, or "" if it's allowed.
+fn broken_by(user_id: Str, before: State, make_edit: fn(edit State)) -> Text {
+  var after = copy before, tx = saved_state.fake_tx(user_id, now, role_of(user_id).rank())
   make_edit(edit after)
   saved_state.run_rules(before, after, edit tx)
-  tx.broken_rule is none  // It's an Error, whose text() is the rule's message, or else its name.
+  if tx.broken_rule is some(broken) { "{broken.text()}" } else { "" }
+}
+
+fn state_with(problem: Problem) -> State {
+  var state = State {}
+  state.problems.put("1", problem)
+  state
+}
+
+fn edit_breaks(user_id: Str, was: Problem, make_edit: fn(edit Problem) fails CallError) -> Text {
+  var edited = copy was
+  make_edit(edit edited)
+  broken_by(user_id, state_with(was), state => state.problems.put("1", edited))
+}
+
+fn judged(verdicts: [(Str, Verdict)]) -> Problem {
+  var problem = on_trial_by(three)
+  for (id, verdict) in verdicts { problem.record(1, id, report(verdict)) }
+  problem
+}
+
+fn on_musas_bench() -> Problem {
+  var problem = backed_by(three)
+  problem.take_up("musa", now)
+  problem
+}
+
+fn after_a_setback() -> Problem {
+  var problem = judged([("amal", :worked)])
+  problem.withdraw_remedy(1, now)
+  problem.take_up("musa", now)
+  problem
+}
+
+fn edit_remedy(edit problem: Problem, make_edit: fn(edit Remedy)) {
+  var remedy = problem.remedy_on_trial(problem.remedy_number())
+  make_edit(edit remedy)
+  problem.stage = :on_trial(remedy)
+}
+
+fn force_solved(edit problem: Problem) {
+  problem.stage = :solved(Solution { remedy: problem.remedy_on_trial(1), at: now })
+}
+
+fn force_setback(edit problem: Problem, ending: Ending) {
+  problem.setbacks.push(Setback { remedy: problem.remedy_on_trial(1), ending, at: now })
+  problem.stage = :queued
 }
 
 test "only a coordinator can set someone else's name" {
-  expect is_allowed("ann", current => current.names.put("ann", "Ann"))
-  expect not is_allowed("bo", current => current.names.put("ann", "Ann"))
-  expect is_allowed("bo", Role.coordinator.rank(), current => current.names.put("ann", "Ann"))
+  expect broken_by(each("amal", "admin"), State {}, state => state.names.put("amal", "Amal")) == ""
+  expect broken_by(each("bilal", "musa"), State {}, state => state.names.put("amal", "Amal")) != ""
 }
 
-test "nobody posts a problem in someone else's name" {
-  anns = Problem("ann", problem.Details { part: :brakes, title: "Brakes slip" }, Moment.epoch())
-  expect is_allowed("ann", current => current.problems.put("1", anns))
-  expect not is_allowed("bo", current => current.problems.put("1", anns))
+test "a problem starts in the queue, backed only by the rider who posted it" {
+  expect broken_by("amal", State {}, state => state.problems.put("1", backed_by(["amal"]))) == ""
+  (user_id, posted) = each(
+    ("bilal", backed_by(["amal"])),
+    ("musa", backed_by(["musa"])),
+    ("amal", backed_by(three)),
+    ("amal", on_trial_by(["amal"])),
+  )
+
+  expect broken_by(user_id, State {}, state => state.problems.put("1", posted))
+    .contains("starts in")
+}
+
+test "only its author rewords or deletes a problem, and only while it's theirs alone" {
+  expect broken_by("amal", state_with(backed_by(["amal"])), state => state.problems.remove("1"))
+    == ""
+  (user_id, was) = each(
+    ("musa", backed_by(["amal"])),
+    ("admin", backed_by(["amal"])),
+    ("bilal", backed_by(["amal"])),
+    ("amal", backed_by(three)),
+    ("amal", on_trial_by(["amal"])),
+  )
+
+  expect broken_by(user_id, state_with(was), state => state.problems.remove("1")).contains("author")
+  expect edit_breaks(user_id, was, it => it.details.title = "Other").contains("author")
+}
+
+test "riders give and take back only their own backing" {
+  was = backed_by(three)
+  expect edit_breaks("hadi", was, it => it.add_backer("hadi")) == ""
+  expect edit_breaks("amal", was, it => it.remove_backer("amal")) == ""
+  expect edit_breaks("amal", was, it => it.add_backer("hadi")).contains("own backing")
+  expect edit_breaks("musa", was, it => it.add_backer("musa")).contains("own backing")
+  expect edit_breaks(each("bilal", "musa"), was, it => it.remove_backer("amal"))
+    .contains("own backing")
+}
+
+test "only a mechanic takes up a problem, and only they offer its remedy" {
+  (queued, held, rule) = (backed_by(three), on_musas_bench(), "only a mechanic takes up")
+  expect edit_breaks("musa", queued, it => it.take_up("musa", now)) == ""
+  expect edit_breaks("hadi", queued, it => it.take_up("hadi", now)).contains(rule)
+  expect edit_breaks("omar", queued, it => it.take_up("musa", now)).contains(rule)
+  expect edit_breaks("musa", queued, it => it = on_trial_by(three)).contains(rule)
+  expect edit_breaks("musa", held, it => it.offer_remedy("Oil it", now)) == ""
+  expect edit_breaks(each("omar", "admin"), held, it => it.offer_remedy("Oil it", now))
+    .contains(rule)
+  expect edit_breaks(each("musa", "admin"), held, it => it.put_back()) == ""
+  expect edit_breaks(each("omar", "amal"), held, it => it.put_back()).contains(rule)
+  stolen = Bench { mechanic_id: "omar", since: now }
+  expect edit_breaks("omar", held, it => it.stage = :on_bench(stolen)).contains(rule)
+}
+
+test "the list of backers is fixed when the remedy is offered" {
+  (tried, rule) = (on_trial_by(three), "is fixed")
+  expect edit_breaks("hadi", tried, it => _ = it.backers.add("hadi")).contains(rule)
+  expect edit_breaks("amal", tried, it => _ = it.backers.swap_remove("amal")).contains(rule)
+  expect edit_breaks(
+    "musa",
+    tried,
+    it => edit_remedy(edit it, remedy => remedy.offer.instructions = "Other"),
+  ).contains(rule)
+
+  chosen_few = on_trial_by(["amal"]).stage
+  expect edit_breaks("musa", each(copy tried, on_musas_bench()), it => it.stage = chosen_few)
+    .contains(rule)
+}
+
+test "only the riders on the list give verdicts, each their own" {
+  was = judged([("amal", :failed)])
+  expect edit_breaks("amal", was, it => it.record(1, "amal", report(:worked))) == ""
+  (user_id, named) = each(("musa", "amal"), ("bilal", "amal"), ("amal", "dana"), ("hadi", "hadi"))
+  expect edit_breaks(
+    user_id,
+    was,
+    it => edit_remedy(edit it, remedy => remedy.reports[named] = report(:worked)),
+  ).contains("each their own")
+  expect edit_breaks("musa", was, it => edit_remedy(edit it, remedy => remedy.reports.clear()))
+    .contains("each their own")
+
+  // Omar backed this as a rider, and has since become a mechanic.
+  with_omar = on_trial_by(["omar"])
+  expect edit_breaks("omar", with_omar, it => it.record(1, "omar", report(:worked)))
+    .contains("each their own")
+}
+
+test "verdicts on an old remedy never count for a new one" {
+  expect edit_breaks("musa", after_a_setback(), it => it.offer_remedy("Oil it", now)) == ""
+  expect edit_breaks("musa", after_a_setback(), it => it.stage = :on_trial(it.setbacks[0].remedy))
+    .contains("old remedy")
+}
+
+test "only a backer can close a problem" {
+  // Even if the verdicts were all there, which they never are while a remedy is on trial.
+  var was = judged([("amal", :worked)])
+  edit_remedy(edit was, remedy => remedy.reports["bilal"] = report(:worked))
+  expect edit_breaks("bilal", was, force_solved) == ""
+  expect edit_breaks(each("musa", "admin", "hadi"), was, force_solved).contains("only a backer")
+}
+
+test "a problem is solved only when two-thirds of its backers say that the remedy worked" {
+  was = judged([("amal", :worked), ("bilal", :not_reached)])
+  expect edit_breaks("dana", was, it => it.record(1, "dana", report(:worked))) == ""
+  expect edit_breaks("dana", was, force_solved).contains("two-thirds")
+
+  offer = Offer { mechanic_id: "musa", instructions: "Nothing", at: now, backers: Set() }
+  expect not rules.solved_by_two_thirds(:solved(Solution { remedy: Remedy { offer }, at: now }))
+}
+
+test "a failed remedy returns to the queue with its support" {
+  (was, rule) = (judged([("amal", :failed)]), "returns to the queue")
+  expect edit_breaks("bilal", was, it => it.record(1, "bilal", report(:failed))) == ""
+  expect edit_breaks(each("musa", "admin"), was, it => force_setback(edit it, :withdrawn)) == ""
+  expect edit_breaks(each("omar", "amal"), was, it => force_setback(edit it, :withdrawn))
+    .contains(rule)
+  expect edit_breaks("amal", was, it => force_setback(edit it, :failed)).contains(rule)
+
+  // An earlier rule would stop this too, so this asks the rule itself.
+  var returned = judged([("amal", :failed), ("bilal", :failed)])
+  returned.remove_backer("bilal")
+  expect not rules.setback_keeps_its_support(was, returned, Caller { id: "bilal", role: :rider })
+}
+
+test "what has been decided stays as it was" {
+  expect not rules.history_stands(judged([("amal", :worked), ("bilal", :worked)]), backed_by(three))
+  expect not rules.history_stands(after_a_setback(), on_musas_bench())
+  expect edit_breaks("musa", after_a_setback(), it => it.setbacks[0].remedy.reports.clear())
+    .contains("stays as it was")
+  expect edit_breaks("amal", backed_by(three), it => it.posted_at = now - 1h)
+    .contains("stays as it was")
 }

@@ -1,0 +1,127 @@
+// The rules in NOTES.md, as tests of one problem before a change (`was`) and after it (`now`).
+// `State.rules` applies them to every change. They do their own counting, and call nothing in
+// problem.stet, remedy.stet or tally.stet, so that a slip there can't loosen them too.
+import ./problem { Problem, Setback, Stage }
+import ./remedy { Remedy, Verdict }
+import ./roles { Role }
+
+// Who is making the change.
+pub data Caller { id: Text, role: Role }
+
+fn Caller.is_rider_in(self, riders: Set<Text>) -> Bool { @role is :rider and riders.has(@id) }
+
+// Whether they may send this mechanic's work back to the queue.
+fn Caller.answers_for(self, mechanic_id: Str) -> Bool {
+  @role is :coordinator or (@role is :mechanic and @id == mechanic_id)
+}
+
+fn backers_who_say(remedy: Remedy, verdict: Verdict) -> Int {
+  remedy.offer.backers.count(id => remedy.reports.get(id)?.verdict == verdict)
+}
+
+fn present_remedy(problem: Problem) -> Remedy? {
+  match problem.stage {
+    :on_trial(remedy) => remedy
+    :solved(solution) => solution.remedy
+    :queued | :on_bench(_) => none
+  }
+}
+
+// What has become of the remedy that was on trial.
+fn same_remedy(was: Problem, now: Problem) -> Remedy? {
+  now.setbacks.get(was.setbacks.size)?.remedy else present_remedy(now)
+}
+
+pub fn solved_by_two_thirds(stage: Stage) -> Bool {
+  :solved(solution) = stage else return true
+  worked = backers_who_say(solution.remedy, :worked)
+  worked > 0 and 3 * worked >= 2 * solution.remedy.offer.backers.size
+}
+
+pub fn starts_in_the_queue(now: Problem, caller: Caller) -> Bool {
+  now.author_id == caller.id
+    and caller.role is :rider
+    and now.backers.all(id => id == caller.id)
+    and now.stage is :queued
+    and now.setbacks.is_empty()
+}
+
+// Whether they may reword it or delete it.
+pub fn is_theirs_alone(was: Problem, caller: Caller) -> Bool {
+  was.author_id == caller.id
+    and caller.role is :rider
+    and was.backers.all(id => id == caller.id)
+    and was.stage is :queued
+    and was.setbacks.is_empty()
+}
+
+pub fn only_a_backer_solves(was: Problem, now: Problem, caller: Caller) -> Bool {
+  if was.stage is :solved(_) or now.stage is not :solved(_) { return true }
+  was.stage is :on_trial(tried) and caller.is_rider_in(tried.offer.backers)
+}
+
+pub fn list_is_fixed(was: Problem, now: Problem) -> Bool {
+  if present_remedy(was) is some(tried) {
+    return same_remedy(was, now)?.offer == tried.offer and now.backers == was.backers
+  }
+
+  offered = present_remedy(now) else return true
+  offered.offer.backers == was.backers and now.backers == was.backers
+}
+
+pub fn verdicts_are_their_own(was: Problem, now: Problem, caller: Caller) -> Bool {
+  tried = present_remedy(was) else return true
+  judged = same_remedy(was, now) else return false
+  var allowed = copy tried.reports
+  if caller.is_rider_in(tried.offer.backers) and judged.reports.get(caller.id) is some(own) {
+    allowed[caller.id] = own
+  }
+
+  judged.reports == allowed
+}
+
+// A remedy's number is its place in the list, so a new one can't take an old one's number.
+pub fn remedy_starts_afresh(was: Problem, now: Problem) -> Bool {
+  if present_remedy(now) is some(remedy) {
+    is_new = present_remedy(was) is none
+    return now.setbacks.size == was.setbacks.size and (remedy.reports.is_empty() or not is_new)
+  }
+
+  now.setbacks.size == was.setbacks.size + (if was.stage is :on_trial(_) { 1 } else { 0 })
+}
+
+pub fn setback_keeps_its_support(was: Problem, now: Problem, caller: Caller) -> Bool {
+  Setback { remedy, ending, .. } = now.setbacks.get(was.setbacks.size) else return true
+  has_cause = match ending {
+    :failed => 3 * backers_who_say(remedy, :failed) > remedy.offer.backers.size
+    :withdrawn => caller.answers_for(remedy.offer.mechanic_id)
+  }
+
+  has_cause and now.stage is :queued and now.backers == was.backers
+}
+
+pub fn history_stands(was: Problem, now: Problem) -> Bool {
+  if was.stage is :solved(_) { return now == was }
+  now.author_id == was.author_id
+    and now.posted_at == was.posted_at
+    and now.setbacks.size >= was.setbacks.size
+    and now.setbacks[..was.setbacks.size] == was.setbacks
+}
+
+pub fn mechanics_do_the_work(was: Problem, now: Problem, caller: Caller) -> Bool {
+  is_mechanic = caller.role is :mechanic
+  match (was.stage, now.stage) {
+    (:queued, :on_bench(bench)) => is_mechanic and bench.mechanic_id == caller.id
+    (:on_bench(bench), :on_bench(still)) => bench == still
+    (:on_bench(bench), :queued) => caller.answers_for(bench.mechanic_id)
+    (:on_bench(bench), :on_trial(remedy)) =>
+      is_mechanic and bench.mechanic_id == caller.id and remedy.offer.mechanic_id == caller.id
+    (:queued, :on_trial(_)) => false
+    else => true
+  }
+}
+
+pub fn backing_is_their_own(was: Problem, now: Problem, caller: Caller) -> Bool {
+  now.backers.all(id => was.backers.has(id) or (id == caller.id and caller.role is :rider))
+    and was.backers.all(id => now.backers.has(id) or id == caller.id)
+}
