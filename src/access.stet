@@ -2,8 +2,11 @@
 // test the caller themselves.
 import calls
 import server/backend { Tx, User }
+import ./problem { Problem }
+import ./queue { Entry }
 import ./roles
 import ./roles { Role }
+import ./state { State }
 
 pub type Action =
   | see        // Read the problems, with their backers, remedies and verdicts.
@@ -58,4 +61,17 @@ pub fn Member.may(self, action: Action) -> Bool { may(@role, action) }
 // What the page should offer this user.
 pub fn allowed(user: User) -> List<Action> {
   Action.all.filter(action => may(roles.with_rank(user.role), action))
+}
+
+// ## Problems
+// Every member may read every problem.
+
+pub fn problem(db: State, _: Member, id: Str) -> Problem {
+  db.problems.get(id)
+    else fail calls.not_found("There's no such problem. Its author may have deleted it.")
+}
+
+// Oldest first.
+pub fn problems(db: State, _: Member) -> List<Entry> {
+  db.problems.all().to_list().map(((id, problem)) => Entry { id, problem })
 }

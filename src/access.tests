@@ -12,6 +12,8 @@ test "each route keeps users apart" with scenarios {
   access_test.run(play, set_up_users, [
     :shared("/_calls/account/join"),
     :shared("/_calls/reset/*"),
+    :shared("/_calls/board/*"),
+    :shared("/_calls/backing/*"),
   ])
 }
 
@@ -34,7 +36,7 @@ test "only a coordinator can tell what someone's email address is" with scenario
 // until it's listed.
 const own_account = "/_calls/account/* /_calls/reset/* /_calls/session /_calls/sign_out"
 const not_for_newcomers = "/_calls/* except {own_account}"
-const not_for_mechanics = not_for_newcomers
+const not_for_mechanics = "{not_for_newcomers} /_calls/board/* /_calls/backing/stop"
 
 // This is called for each of two users, on one server. If the test can't make an export work, it
 // prints a line to add here, and a release waits for that.

@@ -1,0 +1,25 @@
+// The steps that scenes are built from. Each is a call that the page would make.
+import calls { Seen }
+import server/scenarios { TestClient }
+import ./backing
+import ./board
+import ./posting
+import ./problem { Details, Part, Title }
+import ./summary { Subject }
+
+// Has the first rider post a problem, and the others back it.
+pub fn shared_problem(riders: [TestClient], title: Title, part: Part = :front_wheels) -> Subject {
+  details = Details { part, title }
+  subject = Subject { id: riders[0].send(Server.posting.post(details)), details }
+  for rider in riders[1..] { back(rider, subject) }
+  subject
+}
+
+pub fn back(rider: TestClient, subject: Subject) {
+  rider.send(Server.backing.back(Seen.of(subject)))
+}
+
+// Each problem in the queue, as "title: backers".
+pub fn queue_seen_by(member: TestClient) -> List<Text> {
+  member.send(Server.board.current()).queue.map(it => "{it.subject.details.title}: {it.backers}")
+}

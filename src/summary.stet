@@ -1,0 +1,32 @@
+// What every list shows of a problem.
+import ./access { Member }
+import ./problem { Details, Problem }
+
+// A problem as someone read it. Its author may have reworded it since, so the page sends this back
+// in place of an id, and nobody backs words that they haven't seen.
+pub data Subject { id: Text, details: Details }
+
+pub data Summary {
+  subject: Subject,
+  posted_at: Moment,
+  backers: Int,
+  setbacks: Int,
+  is_backed_by_me: Bool,
+  may_change_backing: Bool,
+}
+
+pub fn Subject.new(id: Str, problem: Problem) -> Subject {
+  Subject { id, details: problem.details }
+}
+
+pub fn Summary.new(viewer: Member, id: Str, problem: Problem) -> Summary {
+  is_backed_by_me = problem.backers.has(viewer.id)
+  Summary {
+    subject: Subject(id, problem),
+    posted_at: problem.posted_at,
+    backers: problem.backers.size,
+    setbacks: problem.setbacks.size,
+    is_backed_by_me,
+    may_change_backing: problem.is_open_to_backing() and (is_backed_by_me or viewer.may(:vote)),
+  }
+}
