@@ -58,6 +58,15 @@ fn refusal(action: Action) -> calls.CallError {
 
 pub fn Member.may(self, action: Action) -> Bool { may(@role, action) }
 
+// Whether a piece of work is this member's to change: it's their own, or they oversee it.
+pub fn Member.answers_for(self, mechanic_id: Str) -> Bool {
+  @may(:oversee) or (@may(:repair) and @id == mechanic_id)
+}
+
+pub fn Member.check_answers_for(self, mechanic_id: Str) {
+  if not @answers_for(mechanic_id) { fail calls.forbidden("That's another mechanic's work.") }
+}
+
 // What the page should offer this user.
 pub fn allowed(user: User) -> List<Action> {
   Action.all.filter(action => may(roles.with_rank(user.role), action))

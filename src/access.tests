@@ -36,7 +36,9 @@ test "only a coordinator can tell what someone's email address is" with scenario
 // until it's listed.
 const own_account = "/_calls/account/* /_calls/reset/* /_calls/session /_calls/sign_out"
 const not_for_newcomers = "/_calls/* except {own_account}"
-const not_for_mechanics = "{not_for_newcomers} /_calls/board/* /_calls/backing/stop"
+
+const not_for_mechanics =
+  "{not_for_newcomers} /_calls/board/* /_calls/backing/stop /_calls/repairs/*"
 
 // This is called for each of two users, on one server. If the test can't make an export work, it
 // prints a line to add here, and a release waits for that.
@@ -47,7 +49,7 @@ fn set_up_users(name: Str) -> Customer {
   Customer {
     people: [user],
     staff: [copy admin, copy fixer],  // They may see every rider's data.
-    staff_only: ["/_calls/people/*"],
+    staff_only: ["/_calls/people/*", "/_calls/repairs/*"],
     refused: [
       (signed_out, "/_calls/account/me"),
       (joined("new-{name}"), not_for_newcomers),

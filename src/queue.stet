@@ -1,4 +1,5 @@
 // The order in which the workshop takes up problems.
+import calls
 import ./problem { Problem }
 
 pub data Entry { id: Text, problem: Problem }
@@ -13,4 +14,30 @@ pub fn in_order(entries: [Entry]) -> List<Entry> {
   var queued = entries.filter(entry => entry.problem.stage is :queued)
   queued.sort_by(entry => (-entry.problem.backers.size, entry.id[..]))
   queued
+}
+
+// The problem that this mechanic is working on. They have one at a time, or they could work down
+// the queue to a favorite and put the others back.
+pub fn on_bench_of(entries: [Entry], mechanic_id: Str) -> Entry? {
+  entries.first_where(
+    entry => entry.problem.stage is :on_bench(bench) and bench.mechanic_id == mechanic_id
+  )
+}
+
+pub fn check_may_take(entries: [Entry], id: Str, backers: Int, mechanic_id: Str) {
+  if on_bench_of(entries, mechanic_id) is not none {
+    fail calls.invalid(
+      "You already have a problem on your bench. Offer its remedy or put it back first."
+    )
+  }
+
+  if entries.any(entry => entry.problem.stage is :queued and entry.problem.backers.size > backers) {
+    fail calls.invalid("Another problem has more backers, so it goes first.")
+  }
+
+  if in_order(entries).first()?.id != id {
+    fail calls.invalid(
+      "Another problem has as many backers and has waited longer, so it goes first."
+    )
+  }
 }

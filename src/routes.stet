@@ -7,6 +7,7 @@ import ./backing
 import ./board
 import ./people
 import ./posting
+import ./repairs
 import ./reset
 import ./state { database }
 
@@ -24,6 +25,7 @@ pub fn add(edit router: backend.Router) {
   board.add_routes(edit router)
   people.add_routes(edit router)
   posting.add_routes(edit router)
+  repairs.add_routes(edit router)
   reset.add_routes(edit router)
   backend.add_sign_out(edit router, database)
   router.background(() => account_mail.send_codes(database))

@@ -1,6 +1,7 @@
 // The rules in NOTES.md, as tests of one problem before a change (`was`) and after it (`now`).
 // `State.rules` applies them to every change. They do their own counting, and call nothing in
 // problem.stet, remedy.stet or tally.stet, so that a slip there can't loosen them too.
+import server/store
 import ./problem { Problem, Setback, Stage }
 import ./remedy { Remedy, Verdict }
 import ./roles { Role }
@@ -119,6 +120,17 @@ pub fn mechanics_do_the_work(was: Problem, now: Problem, caller: Caller) -> Bool
     (:queued, :on_trial(_)) => false
     else => true
   }
+}
+
+pub fn most_backed_goes_first(
+  was: Problem,
+  now: Problem,
+  problems: store.Table<Text, Problem>,
+) -> Bool {
+  if not (was.stage is :queued and now.stage is :on_bench(_)) { return true }
+  problems.all()
+    .to_list()
+    .all(((_, other)) => other.stage is not :queued or other.backers.size <= was.backers.size)
 }
 
 pub fn backing_is_their_own(was: Problem, now: Problem, caller: Caller) -> Bool {

@@ -83,6 +83,16 @@ pub State is saved_state.Stored {
     )
     proved require kept_work
 
+    kept_order = tx.keeps_rule(
+      "only the most backed problem in the queue is taken up",
+      all_edits(
+        before,
+        after,
+        (was, now) => rules.most_backed_goes_first(was, now, before.problems),
+      ),
+    )
+    proved require kept_order
+
     kept_list = tx.keeps_rule(
       "the list of backers is fixed when the remedy is offered",
       all_edits(before, after, (was, now) => rules.list_is_fixed(was, now)),

@@ -125,6 +125,16 @@ test "only a mechanic takes up a problem, and only they offer its remedy" {
   expect edit_breaks("omar", held, it => it.stage = :on_bench(stolen)).contains(rule)
 }
 
+test "only the most backed problem in the queue is taken up" {
+  var before = state_with(backed_by(three))
+  before.problems.put("2", each(backed_by(three), on_trial_by(["amal", "bilal", "dana", "hadi"])))
+  expect broken_by("musa", before, state => state.problems.put("1", on_musas_bench())) == ""
+
+  before.problems.put("3", backed_by(["amal", "bilal", "dana", "hadi"]))
+  expect broken_by("musa", before, state => state.problems.put("1", on_musas_bench()))
+    .contains("most backed")
+}
+
 test "the list of backers is fixed when the remedy is offered" {
   (tried, rule) = (on_trial_by(three), "is fixed")
   expect edit_breaks("hadi", tried, it => _ = it.backers.add("hadi")).contains(rule)

@@ -5,6 +5,7 @@ import ./backing
 import ./board
 import ./posting
 import ./problem { Details, Part, Title }
+import ./repairs
 import ./summary { Subject }
 
 // Has the first rider post a problem, and the others back it.
@@ -17,6 +18,16 @@ pub fn shared_problem(riders: [TestClient], title: Title, part: Part = :front_wh
 
 pub fn back(rider: TestClient, subject: Subject) {
   rider.send(Server.backing.back(Seen.of(subject)))
+}
+
+pub fn take_up(mechanic: TestClient, subject: Subject) {
+  mechanic.send(Server.repairs.take_up(Seen.of(subject)))
+}
+
+// Takes the problem up, and offers a remedy.
+pub fn offer(mechanic: TestClient, subject: Subject, instructions: Str = "Fit sealed bearings") {
+  take_up(mechanic, subject)
+  mechanic.send(Server.repairs.offer(subject.id, instructions))
 }
 
 // Each problem in the queue, as "title: backers".

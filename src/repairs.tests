@@ -1,0 +1,104 @@
+import tasks
+import server/scenarios { wait }
+import ./account { signed_in }
+import ./main { play }
+import ./people { mechanic, rider }
+import ./story { back, offer, queue_seen_by, shared_problem, take_up }
+import ./backing
+import ./board
+
+with scenarios
+
+test "a mechanic can take up only the first in the queue, and one at a time" {
+  play(() => {
+    (riders, musa) = (["amal", "bilal"].map(name => rider(name)), mechanic("musa"))
+    seat = shared_problem(riders[..1], "Seat")
+    (sand, brakes) = (shared_problem(riders, "Sand"), shared_problem(riders, "Brakes"))
+    expect take_up(musa, seat) fails e and e.message.contains("has more backers")
+    expect take_up(musa, brakes) fails e and e.message.contains("has waited longer")
+
+    take_up(musa, sand)
+    expect take_up(musa, brakes) fails e and e.message.contains("already have a problem")
+    musa.send(Server.repairs.offer(sand.id, "Fit sealed bearings"))
+    take_up(musa, brakes)
+    expect queue_seen_by(musa) == ["Seat: 1"]
+  })
+}
+
+test "of two mechanics who reach for a problem at once, one gets it" {
+  play(() => {
+    taking = Server.repairs.take_up(Seen.of(shared_problem([rider("amal")], "Sand")))
+    mechanics = [mechanic("musa"), mechanic("omar")]
+    replies = tasks.map_index(2, i => mechanics[i].post_call(taking))
+    expect replies.count(reply => reply.status() == 200) == 1
+    expect replies.count(reply => reply.contains("already been taken up")) == 1
+  })
+}
+
+test "a problem that nobody backs can't be taken up" {
+  play(() => {
+    amal = rider("amal")
+    sand = shared_problem([copy amal], "Sand")
+    amal.send(Server.backing.stop(sand.id))
+    expect take_up(mechanic("musa"), sand) fails e and e.message.contains("Nobody backs")
+  })
+}
+
+test "riders can join a problem on the bench, but not join or leave once it has a remedy" {
+  play(() => {
+    (amal, bilal, dana, musa) = (rider("amal"), rider("bilal"), rider("dana"), mechanic("musa"))
+    sand = shared_problem([copy amal], "Sand")
+    take_up(musa, sand)
+    back(bilal, sand)
+    musa.send(Server.repairs.offer(sand.id, "Fit sealed bearings"))
+    expect back(dana, sand) fails e and e.message.contains("list of backers is fixed")
+    expect amal.send(Server.backing.stop(sand.id)) fails e and e.message.contains("is fixed")
+    expect musa.send(Server.board.current()).on_trial[0].tally.missing == 2
+  })
+}
+
+test "only its mechanic offers a remedy, and only they or the coordinator withdraw it" {
+  play(() => {
+    (amal, musa, omar, admin) =
+      (rider("amal"), mechanic("musa"), mechanic("omar"), signed_in("admin"))
+    sand = shared_problem([copy amal], "Sand")
+    take_up(musa, sand)
+    offering = Server.repairs.offer(sand.id, "Fit sealed bearings")
+    for other in [copy amal, copy omar, copy admin] {
+      expect other.send(offering) fails e and e.kind is :forbidden
+    }
+
+    musa.send(offering)
+    withdrawing = Server.repairs.withdraw(sand.id, 1)
+    for other in [amal, omar] {
+      expect other.send(withdrawing) fails e and e.kind is :forbidden
+    }
+
+    admin.send(withdrawing)
+    expect queue_seen_by(musa) == ["Sand: 1"]
+
+    // A second press that arrives late mustn't withdraw the next remedy.
+    offer(musa, sand)
+    expect admin.send(withdrawing) fails e and e.message.contains("no longer being tried")
+  })
+}
+
+test "a problem is put back by its mechanic or the coordinator, and a late press does nothing" {
+  play(() => {
+    (amal, musa, omar, admin) =
+      (rider("amal"), mechanic("musa"), mechanic("omar"), signed_in("admin"))
+    sand = shared_problem([copy amal], "Sand")
+    take_up(musa, sand)
+    since = musa.send(Server.board.current()).on_bench[0].since
+    putting_back = Server.repairs.put_back(sand.id, Seen.of(since))
+    for other in [amal, copy omar] {
+      expect other.send(putting_back) fails e and e.kind is :forbidden
+    }
+
+    admin.send(putting_back)
+
+    wait(1m)
+    take_up(omar, sand)
+    expect admin.send(putting_back) fails e and e.code == "changed_elsewhere"
+  })
+}
