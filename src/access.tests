@@ -4,6 +4,7 @@ import server/two_worlds
 import ./account { joined, signed_in }
 import ./main { play }
 import ./people { invited, mechanic, rider }
+import ./story { offer, shared_problem, verdict_on }
 
 // This fails if a rider can see or change what's another's, or if anyone can use what isn't for
 // their role. It finds each export by itself. What's meant to be shared is listed here.
@@ -46,6 +47,9 @@ fn set_up_users(name: Str) -> Customer {
   (user, signed_out, admin) = (rider(name), joined("old-{name}"), signed_in("admin"))
   expect signed_out.post("/_calls/sign_out", "").status() == 204
   (fixer, (leaver, leaver_id)) = (mechanic("fixer-{name}"), invited("left-{name}", :coordinator))
+  sand = shared_problem([copy user, rider("friend-{name}")], "Sand in {name}'s wheels")
+  offer(fixer, sand)
+  user.send(verdict_on(sand, :not_reached))
   Customer {
     people: [user],
     staff: [copy admin, copy fixer],  // They may see every rider's data.

@@ -1,12 +1,14 @@
 // The steps that scenes are built from. Each is a call that the page would make.
-import calls { Seen }
+import calls { ExportCall, Seen }
 import server/scenarios { TestClient }
 import ./backing
 import ./board
 import ./posting
 import ./problem { Details, Part, Title }
+import ./remedy { Verdict }
 import ./repairs
 import ./summary { Subject }
+import ./verdicts { Ballot }
 
 // Has the first rider post a problem, and the others back it.
 pub fn shared_problem(riders: [TestClient], title: Title, part: Part = :front_wheels) -> Subject {
@@ -28,6 +30,18 @@ pub fn take_up(mechanic: TestClient, subject: Subject) {
 pub fn offer(mechanic: TestClient, subject: Subject, instructions: Str = "Fit sealed bearings") {
   take_up(mechanic, subject)
   mechanic.send(Server.repairs.offer(subject.id, instructions))
+}
+
+// `was` is what the rider has said of that remedy before.
+pub fn verdict_on(
+  subject: Subject,
+  verdict: Verdict,
+  remedy: Int = 1,
+  was: Verdict? = none,
+  note: Str = "",
+) -> ExportCall<()> {
+  ballot = Ballot { problem_id: subject.id, remedy_number: remedy, given: was }
+  Server.verdicts.give(Seen.of(ballot), verdict, note)
 }
 
 // Each problem in the queue, as "title: backers".

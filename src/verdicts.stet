@@ -1,0 +1,26 @@
+// A backer's verdict, which is the only thing that can solve a problem.
+import calls { Seen }
+import server/backend { Tx }
+import ./access
+import ./remedy { Note, Report, Verdict }
+import ./state { State }
+
+// The remedy that a rider was shown, and what they had said of it so far. With that, a verdict that
+// arrives late can't land on a newer remedy, or replace one that they've given since.
+pub data Ballot { problem_id: Text, remedy_number: Int, given: Verdict? }
+
+export mutation give(
+  edit db: State,
+  edit tx: Tx,
+  seen: Seen<Ballot>,
+  verdict: Verdict,
+  note: Note = "",
+) {
+  rider = access.actor(tx, :vote)
+  Ballot { problem_id, remedy_number, .. } = seen.value
+  var problem = access.problem(db, rider, problem_id)
+  given = problem.remedy_on_trial(remedy_number).verdict_of(rider.id)
+  seen.check_unchanged(Ballot { problem_id, remedy_number, given })
+  problem.record(remedy_number, rider.id, Report { verdict, note, at: tx.now })
+  db.problems.put(problem_id, problem)
+}

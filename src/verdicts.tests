@@ -1,0 +1,126 @@
+import tasks
+import server/scenarios { TestClient, anonymous, kill, start, wait }
+import ./account { joined, signed_in }
+import ./main { play }
+import ./people { id_of, mechanic, rider }
+import ./story { offer, queue_seen_by, shared_problem, verdict_on }
+import ./summary { Subject }
+import ./tally { Tally }
+import ./board
+import ./repairs
+
+with scenarios
+
+// Three riders back a problem, and Musa has offered a remedy.
+fn trial() -> (List<TestClient>, TestClient, Subject) {
+  (riders, musa) = (["amal", "bilal", "dana"].map(name => rider(name)), mechanic("musa"))
+  sand = shared_problem(riders, "Sand")
+  offer(musa, sand)
+  (riders, musa, sand)
+}
+
+// This is none unless a remedy is on trial.
+fn tally_seen_by(member: TestClient) -> Tally? {
+  member.send(Server.board.current()).on_trial.first()?.tally
+}
+
+fn is_solved(member: TestClient) -> Bool {
+  board = member.send(Server.board.current())
+  board.queue.is_empty() and board.on_bench.is_empty() and board.on_trial.is_empty()
+}
+
+test "the second of three backers solves a problem, and then nothing changes it" {
+  play(() => {
+    (riders, musa, sand) = trial()
+    riders[0].send(verdict_on(sand, :worked))
+    riders[1].send(verdict_on(sand, :not_reached))
+    expect tally_seen_by(musa) == Tally { worked: 1, failed: 0, not_reached: 1, missing: 1 }
+
+    riders[1].send(verdict_on(sand, :worked, was: :not_reached))
+    expect is_solved(musa)
+    expect riders[2].send(verdict_on(sand, :failed)) fails e and e.message.contains("been solved")
+    expect musa.send(Server.repairs.withdraw(sand.id, 1)) fails e
+      and e.message.contains("been solved")
+  })
+}
+
+test "a failed remedy goes back with its backers, and its verdicts don't count for the next" {
+  play(() => {
+    (riders, musa, sand) = trial()
+    _ = shared_problem(riders[..2], "Brakes")
+    riders[0].send(verdict_on(sand, :worked))
+    for doubter in riders[1..] { doubter.send(verdict_on(sand, :failed)) }
+    expect queue_seen_by(musa) == ["Sand: 3", "Brakes: 2"]
+
+    offer(musa, sand)
+    expect riders[1].send(verdict_on(sand, :worked, remedy: 1, was: :failed)) fails e
+      and e.message.contains("no longer being tried")
+    riders[2].send(verdict_on(sand, :worked, remedy: 2))
+    expect tally_seen_by(musa) == Tally { worked: 1, failed: 0, not_reached: 0, missing: 2 }
+  })
+}
+
+test "nobody but a backer has a verdict" {
+  play(() => {
+    (_, musa, sand) = trial()
+    for other in [rider("hadi"), copy musa, signed_in("admin"), joined("nour")] {
+      expect other.send(verdict_on(sand, :worked)) fails e and e.kind is :forbidden
+    }
+
+    expect anonymous().send(verdict_on(sand, :worked)) fails e and e.kind is :signed_out
+    expect tally_seen_by(musa)?.missing == 3
+  })
+}
+
+test "a backer who becomes a mechanic stays on the list, and loses their vote" {
+  play(() => {
+    ((riders, musa, sand), admin) = (trial(), signed_in("admin"))
+    admin.send(Server.people.set_role(id_of(admin, "dana"), :mechanic))
+    expect signed_in("dana").send(verdict_on(sand, :worked)) fails e and e.kind is :forbidden
+    riders[0].send(verdict_on(sand, :worked))
+    expect tally_seen_by(musa) == Tally { worked: 1, failed: 0, not_reached: 0, missing: 2 }
+  })
+}
+
+test "a rider counts once, and a late verdict doesn't replace their newer one" {
+  play(() => {
+    (riders, musa, sand) = trial()
+    riders[0].send(verdict_on(sand, :worked))
+    riders[0].send(verdict_on(sand, :worked, was: :worked))
+    riders[0].send(verdict_on(sand, :failed, was: :worked))
+    expect riders[0].send(verdict_on(sand, :worked)) fails e and e.code == "changed_elsewhere"
+    expect tally_seen_by(musa) == Tally { worked: 0, failed: 1, not_reached: 0, missing: 2 }
+  })
+}
+
+test "when the deciding verdict races a withdrawal, just one of them happens" {
+  play(() => {
+    simulate(only: [], () => {
+      (riders, musa, sand) = trial()
+      riders[0].send(verdict_on(sand, :worked))
+      racing = [
+        riders[1].new_call(verdict_on(sand, :worked)),
+        riders[2].new_call(verdict_on(sand, :worked)),
+        musa.new_call(Server.repairs.withdraw(sand.id, 1)),
+      ]
+
+      saved = tasks.map_index(3, i => racing[i].send().status() == 200)
+      expect saved.count(it => it) == 1
+      expect if saved[2] { queue_seen_by(musa) == ["Sand: 3"] } else { is_solved(musa) }
+    })
+  })
+}
+
+test "a verdict is saved once through a crash, and silence never decides anything" {
+  play(() => {
+    (riders, _, sand) = trial()
+    same_call = riders[0].with_header("idempotency-key", "first-verdict")
+    same_call.send(verdict_on(sand, :worked))
+    kill()
+    start([])
+    same_call.send(verdict_on(sand, :worked))
+    wait(400 * 24h)
+    expect tally_seen_by(signed_in("musa"))
+      == Tally { worked: 1, failed: 0, not_reached: 0, missing: 2 }
+  })
+}
