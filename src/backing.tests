@@ -1,5 +1,6 @@
 import tasks
-import server/scenarios { anonymous }
+import test_tabs { css }
+import server/scenarios { anonymous, wait }
 import ./account { joined, signed_in }
 import ./main { play }
 import ./people { mechanic, rider }
@@ -39,5 +40,38 @@ test "only a confirmed rider can back a problem" {
 
     expect anonymous().send(backing) fails e and e.kind is :signed_out
     expect queue_seen_by(amal) == ["Sand: 1"]
+  })
+}
+
+// ## Through the page
+
+test "backing a problem moves it up the queue, and undoing that moves it down" with test_tabs {
+  play(() => {
+    (amal, bilal) = (rider("amal"), rider("bilal"))
+    tab = rider("dana").open_tab("/")
+    expect tab.is_visible("No problems are waiting.")
+    _ = (shared_problem([amal], "Sand"), shared_problem([bilal], "Slipping", :brakes))
+    tab.reload()
+
+    tab.click("I have this too: Slipping")
+    expect tab.texts(css("#queue .place")) == ["1", "2"]
+    expect tab.texts(css("#queue h3")) == ["Slipping", "Sand"]
+    expect tab.texts(css("#queue .facts > *"))
+      == ["2 backers", "Brakes", "1 backer", "Front wheels"]
+    expect tab.count(css(".backed")) == 1
+    tab.click("Undo your backing: Slipping")
+    expect tab.texts(css("#queue h3")) == ["Sand", "Slipping"] and tab.count(css(".backed")) == 0
+  })
+}
+
+test "a backing whose reply is lost is counted once, and a mechanic has no button" with test_tabs {
+  play(() => {
+    _ = shared_problem([rider("amal")], "Sand")
+    (tab, workshop) = (rider("dana").open_tab("/"), mechanic("musa").open_tab("/"))
+    tab.set_network(each(:lost_request(1), :lost_reply(1)))
+    tab.click("I have this too: Sand")
+    wait(45s)
+    expect tab.is_visible("You back this") and workshop.is_visible("2 backers")
+    expect workshop.count(css("#queue button")) == 0 and not workshop.is_visible("Post a problem")
   })
 }

@@ -1,4 +1,4 @@
-import test_tabs
+import test_tabs { css }
 import server/scenarios
 import ./account { joined, signed_in }
 import ./main { play }
@@ -9,13 +9,14 @@ with scenarios
 test "a blank title is explained, and a real one is posted" with test_tabs {
   play(() => {
     tab = rider("amal").open_tab("/")
+    tab.click("Post a problem")
     tab.click("Front wheels")
     tab.type("What keeps going wrong?", " ")
     tab.click("Post it")
     expect tab.is_visible("Say what goes wrong, in up to 100 characters.")
     tab.type("What keeps going wrong?", "Sand jams them")
     tab.click("Post it")
-    expect tab.value("What keeps going wrong?") == ""
+    expect tab.texts(css("#queue h3")) == ["Sand jams them"]
   })
 }
 

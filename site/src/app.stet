@@ -2,8 +2,9 @@
 // import that file here.
 import calls { CallError }
 import site
-import ./layout { Layout }
+import ./layout { Layout, Lobby }
 import ./account_screen
+import ./board_screen
 import ./people_screen
 import ./post_screen
 import ./reset_screens
@@ -15,11 +16,15 @@ const config = site.Config {}
 // This takes a screen's place if there's no such address, or if a query that the screen awaits is
 // refused.
 view ErrorPage(error: CallError) at else in Layout {
-  // If a session has just ended, the layout is already offering a sign-in.
-  if error.kind is :signed_out and not Server.session_ended {
-    <SignInForm/>
-  } else {
-    <h1>{error.message}</h1>
-    <a href="/">"Go to the problems"</a>
-  }
+  <Lobby>
+    <main class="flow narrow">
+      // If a session has just ended, the layout is already offering a sign-in.
+      if error.kind is :signed_out and not Server.session_ended {
+        <SignInForm/>
+      } else {
+        <h1>{error.message}</h1>
+        <a href="/">"Go to the problems"</a>
+      }
+    </main>
+  </Lobby>
 }

@@ -1,18 +1,81 @@
-// What the screens share.
+// What goes around the screens.
+import avatar { Avatar }
+import icons { Icon }
+import messages
+import router
+import widgets/dialog
+import widgets/toasts
+import ../../src/account
 import ./sign_in { SignInAgain }
+
+table Say       | text: Literal? {
+  app_name      | `Riders Say When It's Fixed`
+  brand         | `Riders Say`
+  problems      | `Problems`
+  people        | `People`
+  your_account  | `Your account`
+  sign_in_again | `Sign in again`
+}
+
+Say is translated
 
 // Goes around every screen.
 pub view Layout(children: view()) {
-  <title>"Riders Say When It's Fixed"</title>
+  <title>{say(:app_name)}</title>
   if Server.session_ended { <SignInAgain/> }
 
-  // Put any header in here too. An invisible screen keeps its typing and its scroll position.
-  <div class.signed-out={Server.session_ended}>
-    <main class="flow narrow">children()</main>
-  </div>
+  // An invisible screen keeps its typing and its scroll position.
+  <div class.signed-out={Server.session_ended}>children()</div>
+  <dialog.ConfirmDialog/>
+  <toasts.ToastList/>
 
   // The last title wins, and the screen's may be private.
-  if Server.session_ended { <title>"Sign in again"</title> }
+  if Server.session_ended { <title>{say(:sign_in_again)}</title> }
+}
+
+// Goes around the screens that need an account.
+pub view Shell(children: view()) in Layout {
+  live me = await Server.account.me()
+
+  task live { await Server.follow_changes() }
+
+  <div class="shell">
+    <header>
+      <Brand/>
+      <nav>
+        <a href="/" aria-current={current_if(["", "problems"])}>
+          <Icon name={icons.list_ordered}/>{say(:problems)}
+        </a>
+        if @me.may.has(:oversee) {
+          <a href="/people" aria-current={current_if(["people"])}>
+            <Icon name={icons.users}/>{say(:people)}
+          </a>
+        }
+      </nav>
+      <div class="row">
+        <a class="me" href="/account" aria-label={say(:your_account)}>
+          <Avatar name={@me.name}/><bdi class="wide-only">{@me.name}</bdi>
+        </a>
+      </div>
+    </header>
+    children()
+  </div>
+}
+
+fn current_if(sections: [Str]) -> Literal? {
+  if sections.has(router.segments().first() else "") { "page" } else { none }
+}
+
+// The frame for someone who isn't signed in.
+pub view Lobby(children: view()) {
+  <div class="shell">
+    <header><Brand/></header>
+    children()
+  </div>
+}
+
+view Brand() {
+  <a class="brand" href="/"><Icon name={icons.accessibility}/>{say(:brand)}</a>
 }
 
 // An input and its label. If what's typed is refused, Stet puts the reason after the label, inside

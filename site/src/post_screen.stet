@@ -1,10 +1,11 @@
 // The form in which a rider posts a problem.
 import editing { Draft }
 import messages
-import ../../src/account
+import router
 import ../../src/posting
 import ../../src/problem { Details, Part }
-import ./layout { Field, Layout }
+import ./chair { Chair }
+import ./layout { Field, Shell }
 import ./words
 
 table Say | text: Literal? {
@@ -17,38 +18,39 @@ table Say | text: Literal? {
 
 Say is translated
 
-view PostScreen() at "/" in Layout {
-  live me = await Server.account.me()
+view PostScreen() at "/post" in Shell {
   var draft = Draft<Details>.blank()
 
   <title>{say(:heading)}</title>
-  <header>
+  <main class="flow narrow">
     <h1>{say(:heading)}</h1>
-    <a href="/account">{@me.name}</a>
-    <button on.click={Server.sign_out("/")}>"Sign out"</button>
-  </header>
-  <form
-    edits={edit @draft}
-    key={1}
-    on.submit={
-      _ = await Server.posting.post(form)
-      form.reset()
-    }
-  >
-    <DetailsFields details={edit @draft}/>
-    <button class="primary">{say(:post)}</button>
-  </form>
+    <form
+      edits={edit @draft}
+      key={1}
+      on.submit={
+        _ = await Server.posting.post(form)
+        form.reset()
+        router.push("/")
+      }
+    >
+      <DetailsFields details={edit @draft}/>
+      <footer><button class="primary">{say(:post)}</button></footer>
+    </form>
+  </main>
 }
 
 view DetailsFields(edit details: Draft<Details>) {
-  <fieldset>
+  <fieldset name="part">
     <legend>{say(:part)}</legend>
-    for part in Part.all key part {
-      <label>
-        <input type="radio" name="part" value={part} checked={edit @details.part} required/>
-        {words.part_name(part)}
-      </label>
-    }
+    <div class="tiles">
+      for part in Part.all key part {
+        <label>
+          <input type="radio" name="part" value={part} checked={edit @details.part} required/>
+          <Chair part={part}/>
+          {words.part_name(part)}
+        </label>
+      }
+    </div>
   </fieldset>
   <Field label={say(:title)} value={edit @details.title} dir="auto" required/>
   <div>

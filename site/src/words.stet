@@ -3,14 +3,15 @@
 import messages
 import ../../src/problem { Part }
 
-table Say      | text: Literal? {
-  front_wheels | `Front wheels`
-  rear_wheels  | `Rear wheels`
-  brakes       | `Brakes`
-  seat         | `Seat and back`
-  footrests    | `Footrests`
-  frame        | `Frame`
-  other        | `Something else`
+table Say             | text: Literal? {
+  front_wheels        | `Front wheels`
+  rear_wheels         | `Rear wheels`
+  brakes              | `Brakes`
+  seat                | `Seat and back`
+  footrests           | `Footrests`
+  frame               | `Frame`
+  other               | `Something else`
+  backers(count: Int) | `{count, plural, =0 {No backers} one {# backer} other {# backers}}`
 }
 
 Say is translated
@@ -26,3 +27,5 @@ pub fn part_name(part: Part) -> Text {
     :other => :other
   })
 }
+
+pub fn backers(count: Int) -> Text { say(:backers(count)) }
