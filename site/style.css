@@ -50,6 +50,12 @@ button, .button, select, input:not([type=radio], [type=checkbox]) { min-height: 
 .backing { display: flex; align-items: center; gap: 0.75rem; margin-inline-start: auto }
 .backed { display: flex; align-items: center; gap: 0.25rem; color: var(--primary-text); font-weight: 600 }
 
+/* What people have written, and who they are */
+.written { max-width: 44rem; white-space: pre-line; overflow-wrap: anywhere }
+.people { display: grid; gap: 0.625rem; margin: 0; padding: 0; list-style: none }
+.people > li { display: flex; align-items: center; gap: 0.625rem; margin: 0; overflow-wrap: anywhere }
+.card .backing { margin-inline-start: 0 }
+
 /* Radio buttons that are drawn as large tiles */
 .tiles { display: grid; grid-template-columns: repeat(auto-fit, minmax(8rem, 1fr)); gap: 0.625rem }
 

@@ -15,6 +15,7 @@ test "each route keeps users apart" with scenarios {
     :shared("/_calls/reset/*"),
     :shared("/_calls/board/*"),
     :shared("/_calls/backing/*"),
+    :shared("/_calls/detail/*"),
   ])
 }
 
@@ -39,7 +40,7 @@ const own_account = "/_calls/account/* /_calls/reset/* /_calls/session /_calls/s
 const not_for_newcomers = "/_calls/* except {own_account}"
 
 const not_for_mechanics =
-  "{not_for_newcomers} /_calls/board/* /_calls/backing/stop /_calls/repairs/*"
+  "{not_for_newcomers} /_calls/board/* /_calls/detail/* /_calls/backing/stop /_calls/repairs/*"
 
 // This is called for each of two users, on one server. If the test can't make an export work, it
 // prints a line to add here, and a release waits for that.

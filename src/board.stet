@@ -6,7 +6,7 @@ import ./queue
 import ./queue { Entry }
 import ./state { State }
 import ./summary { Summary }
-import ./tally { Tally }
+import ../share/tally { Tally }
 
 pub data OnBench { summary: Summary, mechanic: Text, since: Moment }
 pub data OnTrial { summary: Summary, offered_at: Moment, tally: Tally }

@@ -16,7 +16,8 @@ test "a blank title is explained, and a real one is posted" with test_tabs {
     expect tab.is_visible("Say what goes wrong, in up to 100 characters.")
     tab.type("What keeps going wrong?", "Sand jams them")
     tab.click("Post it")
-    expect tab.texts(css("#queue h3")) == ["Sand jams them"]
+    expect tab.texts(css("h1")) == ["Sand jams them"]
+    expect tab.texts(css("#backers bdi")) == ["amal (you)"]
   })
 }
 

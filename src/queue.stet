@@ -16,6 +16,11 @@ pub fn in_order(entries: [Entry]) -> List<Entry> {
   queued
 }
 
+// The first problem's place is 1.
+pub fn place_of(entries: [Entry], id: Str) -> Int {
+  (in_order(entries).find_where(entry => entry.id == id) else panic("it isn't queued")) + 1
+}
+
 // The problem that this mechanic is working on. They have one at a time, or they could work down
 // the queue to a favorite and put the others back.
 pub fn on_bench_of(entries: [Entry], mechanic_id: Str) -> Entry? {

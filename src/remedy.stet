@@ -1,6 +1,6 @@
 // A remedy that a mechanic has offered, and what the riders have said of it. The verdicts are kept
 // inside the remedy that they're about, so they can't be counted for another.
-import ./tally { Tally }
+import ../share/tally { Tally }
 
 pub type Instructions = Text
   where not it.is_blank() and it.char_count() <= 4_000,

@@ -5,6 +5,7 @@ import ./account
 import ./account_mail
 import ./backing
 import ./board
+import ./detail
 import ./people
 import ./posting
 import ./repairs
@@ -24,6 +25,7 @@ pub fn add(edit router: backend.Router) {
   account.add_routes(edit router)
   backing.add_routes(edit router)
   board.add_routes(edit router)
+  detail.add_routes(edit router)
   people.add_routes(edit router)
   posting.add_routes(edit router)
   repairs.add_routes(edit router)

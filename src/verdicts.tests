@@ -5,7 +5,7 @@ import ./main { play }
 import ./people { id_of, mechanic, rider }
 import ./story { offer, queue_seen_by, shared_problem, verdict_on }
 import ./summary { Subject }
-import ./tally { Tally }
+import ../share/tally { Tally }
 import ./board
 import ./repairs
 

@@ -28,9 +28,9 @@ view PostScreen() at "/post" in Shell {
       edits={edit @draft}
       key={1}
       on.submit={
-        _ = await Server.posting.post(form)
+        id = await Server.posting.post(form)
         form.reset()
-        router.push("/")
+        router.replace("/problems/{id}")
       }
     >
       <DetailsFields details={edit @draft}/>

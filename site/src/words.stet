@@ -1,6 +1,8 @@
 // The words that several screens use. Each screen keeps the rest of its own in a table like this
 // one, and site/catalogs/ translates them all.
+import locale
 import messages
+import ../../src/detail { Backer }
 import ../../src/problem { Part }
 
 table Say             | text: Literal? {
@@ -12,6 +14,7 @@ table Say             | text: Literal? {
   frame               | `Frame`
   other               | `Something else`
   backers(count: Int) | `{count, plural, =0 {No backers} one {# backer} other {# backers}}`
+  you(name: Text)     | `{name} (you)`
 }
 
 Say is translated
@@ -29,3 +32,9 @@ pub fn part_name(part: Part) -> Text {
 }
 
 pub fn backers(count: Int) -> Text { say(:backers(count)) }
+
+pub fn backer_name(backer: Backer) -> Text {
+  if backer.is_me { say(:you(backer.name)) } else { backer.name }
+}
+
+pub fn day(at: Moment) -> Text { locale.moment_date(at, :long) }

@@ -1,0 +1,8 @@
+.masthead { --chair-size: clamp(4rem, 14vw, 6rem); display: flex; align-items: center; gap: 1.25rem }
+.masthead > div { display: grid; gap: 0.375rem; min-width: 0 }
+h1 { font-size: clamp(1.375rem, 4vw, 2rem); overflow-wrap: anywhere }
+
+.steps { display: grid; grid-template-columns: repeat(4, 1fr); gap: 0.375rem; padding: 0; list-style: none }
+.steps li { margin: 0; padding-top: 0.5rem; border-top: 6px solid var(--accent); color: var(--muted-foreground); font-size: clamp(0.8125rem, 3vw, 1rem) }
+.steps .reached { border-color: var(--primary) }
+.steps [aria-current] { color: var(--foreground); font-weight: 700 }

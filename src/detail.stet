@@ -1,0 +1,92 @@
+// Everything about one problem.
+import server/backend { User }
+import ../share/tally { Tally }
+import ./access
+import ./access { Member }
+import ./account { name_of }
+import ./problem { Ending, Problem }
+import ./queue
+import ./remedy { Remedy, Verdict }
+import ./state { State }
+import ./summary { Summary }
+
+pub data Backer { key id: Text, name: Text, is_me: Bool }
+
+// One name on a remedy's fixed list. The verdict is none while it's missing.
+pub data Voice { backer: Backer, verdict: Verdict?, note: Text }
+
+pub data Trial {
+  number: Int,
+  mechanic: Text,
+  instructions: Text,
+  offered_at: Moment,
+  tally: Tally,
+  voices: List<Voice>,
+}
+
+pub data PastTrial { trial: Trial, ending: Ending, ended_at: Moment }
+
+pub type Progress =
+  | queued(place: Int)
+  | on_bench(mechanic: Text, since: Moment)
+  | on_trial(Trial)
+  | solved(trial: Trial, at: Moment)
+
+pub data Detail {
+  summary: Summary,
+  author: Text,
+  backers: List<Backer>,
+  progress: Progress,
+  past: List<PastTrial>,  // Newest first.
+}
+
+export query of(user: User, db: State, id: Text) -> Detail {
+  viewer = access.viewer(user)
+  problem = access.problem(db, viewer, id)
+  Detail {
+    summary: Summary(viewer, id, problem),
+    author: name_of(db, problem.author_id),
+    backers: problem.backers.map(backer_id => Backer(db, viewer, backer_id)),
+    progress: progress_of(db, viewer, id, problem),
+    past: past_trials(db, viewer, problem),
+  }
+}
+
+fn progress_of(db: State, viewer: Member, id: Str, problem: Problem) -> Progress {
+  number = problem.remedy_number()
+  match problem.stage {
+    :queued => :queued(queue.place_of(access.problems(db, viewer), id))
+    :on_bench(bench) => :on_bench(name_of(db, bench.mechanic_id), bench.since)
+    :on_trial(remedy) => :on_trial(Trial(db, viewer, number, remedy))
+    :solved(solution) => :solved(Trial(db, viewer, number, solution.remedy), solution.at)
+  }
+}
+
+fn past_trials(db: State, viewer: Member, problem: Problem) -> List<PastTrial> {
+  var past = List<PastTrial>()
+  for i, setback in reverse problem.setbacks {
+    trial = Trial(db, viewer, i + 1, setback.remedy)
+    past.push(PastTrial { trial, ending: setback.ending, ended_at: setback.at })
+  }
+
+  past
+}
+
+fn Backer.new(db: State, viewer: Member, id: Str) -> Backer {
+  Backer { id, name: name_of(db, id), is_me: id == viewer.id }
+}
+
+fn Trial.new(db: State, viewer: Member, number: Int, remedy: Remedy) -> Trial {
+  Trial {
+    number,
+    mechanic: name_of(db, remedy.offer.mechanic_id),
+    instructions: remedy.offer.instructions,
+    offered_at: remedy.offer.at,
+    tally: remedy.tally(),
+    voices: remedy.offer.backers.map(id => Voice {
+      backer: Backer(db, viewer, id),
+      verdict: remedy.verdict_of(id),
+      note: remedy.reports.get(id)?.note else "",
+    }),
+  }
+}
