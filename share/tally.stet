@@ -14,6 +14,13 @@ pub fn Tally.needed(self) -> Int {
   (2 * @backers()).ceil_div(3)
 }
 
+// How many more backers would have to say that the remedy failed, for it to have failed.
+pub fn Tally.failures_to_go(self) -> Int {
+  claim 3 * (@failed + result) > @backers() and 3 * (@failed + result - 1) <= @backers()
+
+  @backers() - @needed() + 1 - @failed
+}
+
 pub fn Tally.outcome(self) -> Outcome {
   spec everyone = @worked + @failed + @not_reached + @missing
   claim (result is :solved) == (everyone > 0 and 3 * @worked >= 2 * everyone)

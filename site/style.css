@@ -14,6 +14,9 @@
 /* Many riders have little use of their hands, so every control is a large target. */
 button, .button, select, input:not([type=radio], [type=checkbox]) { min-height: 2.75rem }
 
+/* The grids below set their own gaps. */
+h1, h2, h3, .facts { margin-block: 0 }
+
 .me { display: flex; align-items: center; gap: 0.5rem; color: inherit; text-decoration: none }
 
 /* Columns */
@@ -55,6 +58,12 @@ button, .button, select, input:not([type=radio], [type=checkbox]) { min-height: 
 .people { display: grid; gap: 0.625rem; margin: 0; padding: 0; list-style: none }
 .people > li { display: flex; align-items: center; gap: 0.625rem; margin: 0; overflow-wrap: anywhere }
 .card .backing { margin-inline-start: 0 }
+
+/* Each verdict has the same color everywhere. */
+.said-worked { --tone: var(--success); --tint: var(--success-soft) }
+.said-failed { --tone: var(--destructive); --tint: var(--destructive-soft) }
+.said-not_reached { --tone: var(--warning); --tint: var(--warning-soft) }
+.said-nothing { --tone: var(--foreground); --tint: var(--secondary) }
 
 /* Radio buttons that are drawn as large tiles */
 .tiles { display: grid; grid-template-columns: repeat(auto-fit, minmax(8rem, 1fr)); gap: 0.625rem }

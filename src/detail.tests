@@ -31,6 +31,57 @@ test "a problem on the bench shows who has it" with test_tabs {
   })
 }
 
+test "a remedy on trial shows the count, and names whoever's verdict is missing" with test_tabs {
+  play(() => {
+    workshop = busy_workshop()
+    tab = workshop.amal.open_tab("/problems/{workshop.sand.id}")
+    expect tab.is_visible("Offered by Musa on March 1, 2027")
+    expect tab.texts(css("#verdicts h3"))
+      == ["Verdict missing (2)", "It hasn't reached them (1)", "It failed (1)", "It worked (3)"]
+    expect tab.texts(css(".said-nothing bdi")) == ["Amal (you)", "Samira"]
+    expect tab.texts(css(".said-not_reached bdi")) == ["Omar"]
+    expect tab.texts(css(".said-failed li > *")) == ["Lina", "The left one jammed again."]
+    expect tab.texts(css(".said-worked bdi")) == ["Bilal", "Dana", "Hadi"]
+    expect tab.is_visible("2 more “it worked” will solve it")
+    expect tab.is_visible("Two-thirds is 5 of 7.")
+    expect tab.is_visible("2 more “it failed” send it back to the queue.")
+  })
+}
+
+test "the wheel has a piece for each backer, and its mark at two-thirds" with test_tabs {
+  play(() => {
+    workshop = busy_workshop()
+    tab = workshop.amal.open_tab("/problems/{workshop.sand.id}")
+    expect tab.name_of(css(".wheel")) == "3 of 7 say that it worked. It takes 5."
+    expect tab.texts(css(".wheel p > *")) == ["3", "of 7"]
+    pieces = [
+      css(".tire.worked"), css(".tire.not_reached"), css(".tire.missing"), css(".tire.failed"),
+    ]
+    expect pieces.map(piece => tab.count(piece)) == [3, 1, 2, 1]
+
+    // Five sevenths of a turn is 257 degrees. The last piece starts six sevenths round from the
+    // top.
+    expect tab.attribute(css(".mark"), "transform")?.starts_with("rotate(257.1") == true
+    expect tab.attribute(css(".tire.failed"), "transform")?.starts_with("rotate(220.0") == true
+  })
+}
+
+test "a failed remedy is kept with its verdicts, and a solved problem says who solved it"
+    with test_tabs {
+  play(() => {
+    workshop = busy_workshop()
+    tab = workshop.zaid.open_tab("/problems/{workshop.brakes.id}")
+    expect tab.is_visible("It's first in the queue.") and tab.is_visible("4 backers")
+    expect tab.texts(css("#earlier .row > *")) == ["Remedy 1", "Failed on March 1, 2027"]
+    expect tab.texts(css("#earlier .said-failed bdi")) == ["Bilal", "Dana"]
+
+    tab.visit("/problems/{workshop.tires.id}")
+    expect tab.texts(css("[aria-current=step]")) == ["Solved"]
+    expect tab.has_text(css(".alert"), "on March 1, 2027, when 2 of 3 said that the remedy worked.")
+    expect not tab.screen().contains("will solve it")
+  })
+}
+
 test "an address with no problem at it says so" with test_tabs {
   play(() => {
     tab = rider("amal").open_tab("/problems/nothing")

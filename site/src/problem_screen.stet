@@ -6,6 +6,7 @@ import ../../src/detail { Backer, Detail, Progress }
 import ./backing_button { BackingButton }
 import ./chair { Chair }
 import ./layout { Shell }
+import ./trial { EarlierRemedies, RemedyCard, Verdicts }
 import ./words
 
 table Say                        | text: Literal? {
@@ -19,6 +20,7 @@ table Say                        | text: Literal? {
   unbacked                       | `Nobody backs this now, so the workshop won't take it up.`
   working(name: Text, day: Text) | `{name} has been working on it since {day}.`
   still_open                     | `Riders can back it until a remedy is offered. Then the list is fixed, and only those on it say whether the remedy worked.`
+  solved_on(day: Text, worked: Int, backers: Int) | `Its backers voted it solved on {day}, when {worked} of {backers} said that the remedy worked.`
 }
 
 Say is translated
@@ -42,8 +44,32 @@ view ProblemScreen(id: Text) at "/problems/{id}" in Shell {
     if not @details.story.is_blank() { <p class="written" dir="auto">{@details.story}</p> }
     <Steps progress={@problem.progress}/>
     <div class="two-columns">
-      <div class="stack"><Standing problem={@problem}/></div>
-      <Backers backers={@problem.backers}/>
+      match @problem.progress {
+        :queued(place) => {
+          <Standing problem={@problem}>
+            {say(if @problem.backers.is_empty() { :unbacked } else { :place(place) })}
+          </Standing>
+          <Backers backers={@problem.backers}/>
+        }
+        :on_bench(mechanic, since) => {
+          <Standing problem={@problem}>{say(:working(mechanic, words.day(since)))}</Standing>
+          <Backers backers={@problem.backers}/>
+        }
+        :on_trial(trial) => {
+          <div class="stack"><RemedyCard trial={trial}/></div>
+          <Verdicts trial={trial}/>
+        }
+        :solved(trial, at) => {
+          <div class="stack">
+            <p class="alert success">
+              {say(:solved_on(words.day(at), trial.tally.worked, trial.tally.backers()))}
+            </p>
+            <RemedyCard trial={trial}/>
+          </div>
+          <Verdicts trial={trial}/>
+        }
+      }
+      <EarlierRemedies past={@problem.past}/>
     </div>
   </main>
 }
@@ -66,16 +92,9 @@ view Steps(progress: Progress) {
 }
 
 // Where a problem stands while it has no remedy.
-view Standing(problem: Detail) {
+view Standing(problem: Detail, children: view()) {
   <section id="standing" class="card stack">
-    <h2>
-      match problem.progress {
-        :queued(_) if problem.backers.is_empty() => "{say(:unbacked)}"
-        :queued(place) => "{say(:place(place))}"
-        :on_bench(mechanic, since) => "{say(:working(mechanic, words.day(since)))}"
-        :on_trial(_) | :solved(_, _) => {}
-      }
-    </h2>
+    <h2>children()</h2>
     <p class="muted">{say(:still_open)}</p>
     <BackingButton summary={problem.summary}/>
   </section>

@@ -1,9 +1,11 @@
 // The words that several screens use. Each screen keeps the rest of its own in a table like this
 // one, and site/catalogs/ translates them all.
+import icons
 import locale
 import messages
 import ../../src/detail { Backer }
 import ../../src/problem { Part }
+import ../../src/remedy { Verdict }
 
 table Say             | text: Literal? {
   front_wheels        | `Front wheels`
@@ -15,6 +17,10 @@ table Say             | text: Literal? {
   other               | `Something else`
   backers(count: Int) | `{count, plural, =0 {No backers} one {# backer} other {# backers}}`
   you(name: Text)     | `{name} (you)`
+  worked              | `It worked`
+  failed              | `It failed`
+  not_reached         | `It hasn't reached them`
+  missing             | `Verdict missing`
 }
 
 Say is translated
@@ -38,3 +44,21 @@ pub fn backer_name(backer: Backer) -> Text {
 }
 
 pub fn day(at: Moment) -> Text { locale.moment_date(at, :long) }
+
+pub fn verdict_name(verdict: Verdict?) -> Text {
+  say(match verdict {
+    some(:worked) => :worked
+    some(:failed) => :failed
+    some(:not_reached) => :not_reached
+    none => :missing
+  })
+}
+
+pub fn verdict_icon(verdict: Verdict?) -> icons.Drawing {
+  match verdict {
+    some(:worked) => icons.circle_check
+    some(:failed) => icons.circle_x
+    some(:not_reached) => icons.truck
+    none => icons.circle_dashed
+  }
+}

@@ -1,0 +1,107 @@
+// A remedy, and what each of its backers has said of it.
+import icons { Icon }
+import locale
+import messages
+import ../../share/tally { Tally }
+import ../../src/detail { PastTrial, Trial, Voice }
+import ../../src/remedy { Verdict }
+import ./wheel { Wheel }
+import ./words
+
+table Say                              | text: Literal? {
+  remedy(number: Int)                  | `Remedy {number}`
+  offered(name: Text, day: Text)       | `Offered by {name} on {day}`
+  verdicts                             | `What the backers say`
+  to_go(count: Int)                    | `{count, plural, one {# more “it worked” will solve it} other {# more “it worked” will solve it}}`
+  threshold(needed: Int, backers: Int) | `Two-thirds is {needed} of {backers}.`
+  to_fail(count: Int)                  | `{count, plural, one {# more “it failed” sends it back to the queue.} other {# more “it failed” send it back to the queue.}}`
+  earlier                              | `Earlier remedies`
+  earlier_note                         | `These verdicts don't count for any later remedy.`
+  failed(day: Text)                    | `Failed on {day}`
+  withdrawn(day: Text)                 | `Withdrawn on {day}`
+}
+
+Say is translated
+
+pub view RemedyCard(trial: Trial, children: view()) {
+  <section id="remedy" class="card stack">
+    <h2>{say(:remedy(trial.number))}</h2>
+    <Instructions trial={trial}/>
+    children()
+  </section>
+}
+
+view Instructions(trial: Trial) {
+  <p class="written" dir="auto">{trial.instructions}</p>
+  <p class="facts">{say(:offered(trial.mechanic, words.day(trial.offered_at)))}</p>
+}
+
+pub view Verdicts(trial: Trial) {
+  live tally = trial.tally
+
+  <section id="verdicts" class="card stack">
+    <h2>{say(:verdicts)}</h2>
+    <div class="score">
+      <Wheel tally={@tally}/>
+      <div>
+        if @tally.outcome() is :undecided { <p><strong>{to_go(@tally)}</strong></p> }
+        <p class="muted">{say(:threshold(@tally.needed(), @tally.backers()))}</p>
+        if @tally.outcome() is :undecided {
+          <p class="muted">{say(:to_fail(@tally.failures_to_go()))}</p>
+        }
+      </div>
+    </div>
+    <RollCall voices={trial.voices}/>
+  </section>
+}
+
+pub fn to_go(tally: Tally) -> Text { say(:to_go(tally.needed() - tally.worked)) }
+
+// The missing come first, since they're who everyone is waiting for.
+const groups: [Verdict?] = [none, :not_reached, :failed, :worked]
+
+view RollCall(voices: List<Voice>) {
+  for i, verdict in groups key i {
+    group = voices.filter(voice => voice.verdict == verdict)
+    if group.is_empty() { continue }
+    <div class="group said-{verdict?.name else "nothing"}">
+      <h3>
+        <Icon name={words.verdict_icon(verdict)}/>
+        "{words.verdict_name(verdict)} ({locale.number(group.size)})"
+      </h3>
+      <ul>
+        for voice in group key voice.backer.id {
+          <li>
+            <bdi>{words.backer_name(voice.backer)}</bdi>
+            if not voice.note.is_blank() { <q dir="auto">{voice.note}</q> }
+          </li>
+        }
+      </ul>
+    </div>
+  }
+}
+
+pub view EarlierRemedies(past: List<PastTrial>) {
+  if past.is_empty() { return }
+  <section id="earlier" class="stack">
+    <hgroup><h2>{say(:earlier)}</h2><p>{say(:earlier_note)}</p></hgroup>
+    for PastTrial { trial, ending, ended_at } in past key trial.number {
+      <div class="card stack">
+        <div class="row">
+          <h3>{say(:remedy(trial.number))}</h3>
+          <span class="badge" class.danger={ending is :failed}>
+            {say(
+              if ending is :failed {
+                :failed(words.day(ended_at))
+              } else {
+                :withdrawn(words.day(ended_at))
+              }
+            )}
+          </span>
+        </div>
+        <Instructions trial={trial}/>
+        <RollCall voices={trial.voices}/>
+      </div>
+    }
+  </section>
+}
