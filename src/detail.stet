@@ -9,6 +9,8 @@ import ./queue
 import ./remedy { Remedy, Verdict }
 import ./state { State }
 import ./summary { Summary }
+import ./verdicts
+import ./verdicts { Ballot }
 
 pub data Backer { key id: Text, name: Text, is_me: Bool }
 
@@ -38,6 +40,7 @@ pub data Detail {
   backers: List<Backer>,
   progress: Progress,
   past: List<PastTrial>,  // Newest first.
+  ballot: Ballot?,
 }
 
 export query of(user: User, db: State, id: Text) -> Detail {
@@ -49,6 +52,7 @@ export query of(user: User, db: State, id: Text) -> Detail {
     backers: problem.backers.map(backer_id => Backer(db, viewer, backer_id)),
     progress: progress_of(db, viewer, id, problem),
     past: past_trials(db, viewer, problem),
+    ballot: verdicts.ballot_for(viewer, id, problem),
   }
 }
 

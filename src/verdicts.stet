@@ -2,12 +2,21 @@
 import calls { Seen }
 import server/backend { Tx }
 import ./access
+import ./access { Member }
+import ./problem { Problem }
 import ./remedy { Note, Report, Verdict }
 import ./state { State }
 
 // The remedy that a rider was shown, and what they had said of it so far. With that, a verdict that
 // arrives late can't land on a newer remedy, or replace one that they've given since.
 pub data Ballot { problem_id: Text, remedy_number: Int, given: Verdict? }
+
+// This is none unless the problem has a remedy on trial that this member may judge.
+pub fn ballot_for(member: Member, problem_id: Str, problem: Problem) -> Ballot? {
+  :on_trial(remedy) = problem.stage else return none
+  if not (member.may(:vote) and remedy.offer.backers.has(member.id)) { return none }
+  Ballot { problem_id, remedy_number: problem.remedy_number(), given: remedy.verdict_of(member.id) }
+}
 
 export mutation give(
   edit db: State,

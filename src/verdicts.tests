@@ -1,4 +1,5 @@
 import tasks
+import test_tabs { BrowserTab, css }
 import server/scenarios { TestClient, anonymous, kill, start, wait }
 import ./account { joined, signed_in }
 import ./main { play }
@@ -122,5 +123,80 @@ test "a verdict is saved once through a crash, and silence never decides anythin
     wait(400 * 24h)
     expect tally_seen_by(signed_in("musa"))
       == Tally { worked: 1, failed: 0, not_reached: 0, missing: 2 }
+  })
+}
+
+// ## Through the page
+
+fn send_verdict(tab: BrowserTab, answer: Str) {
+  tab.click(answer)
+  tab.click("Send my verdict")
+}
+
+test "a backer says that it hasn't reached them, and later that it worked" with test_tabs {
+  play(() => {
+    (riders, musa, sand) = trial()
+    (tab, workshop) =
+      (riders[0].open_tab("/problems/{sand.id}"), musa.open_tab("/problems/{sand.id}"))
+    expect not workshop.is_visible("Send my verdict")
+    tab.click("Send my verdict")
+    expect tally_seen_by(musa)?.missing == 3
+
+    tab.type("Anything to add? (optional)", "I live in Mafraq.")
+    send_verdict(tab, "It hasn't reached me yet")
+    expect tab.texts(css(".given")) == ["It hasn't reached me yet"]
+    expect tab.texts(css("#verdicts .said-not_reached li > *"))
+      == ["amal (you)", "I live in Mafraq."]
+
+    riders[1].send(verdict_on(sand, :worked))
+    tab.click("Change my verdict")
+    send_verdict(tab, "It worked")
+    wait(15s)
+    for screen in [tab, workshop] {
+      expect screen.texts(css("[aria-current=step]")) == ["Solved"]
+    }
+  })
+}
+
+test "a verdict from a screen that still shows the old remedy is refused" with test_tabs {
+  play(() => {
+    (riders, musa, sand) = trial()
+    tab = riders[0].open_tab("/problems/{sand.id}")
+    tab.set_network(:late_request(5s))
+    send_verdict(tab, "It worked")
+    musa.send(Server.repairs.withdraw(sand.id, 1))
+    offer(musa, sand, "Fit wider wheels")
+    tab.set_network(:ok)
+    wait(20s)
+    expect tab.screen().contains("That remedy is no longer being tried, so nothing was changed.")
+    expect tab.is_visible("Fit wider wheels") and not tab.is_checked("It worked")
+    expect tally_seen_by(musa)?.missing == 3
+  })
+}
+
+test "a choice that wasn't sent doesn't carry over to the next remedy" with test_tabs {
+  play(() => {
+    (riders, musa, sand) = trial()
+    tab = riders[0].open_tab("/problems/{sand.id}")
+    tab.click("It worked")
+    tab.hide()
+    musa.send(Server.repairs.withdraw(sand.id, 1))
+    offer(musa, sand, "Fit wider wheels")
+    if each(true, false) { tab.show() } else { tab.reload() }
+    wait(15s)
+    expect tab.is_visible("Fit wider wheels") and not tab.is_checked("It worked")
+  })
+}
+
+test "a deciding verdict whose reply is lost isn't reported as refused" with test_tabs {
+  play(() => {
+    (riders, _, sand) = trial()
+    riders[1].send(verdict_on(sand, :failed))
+    tab = riders[0].open_tab("/problems/{sand.id}")
+    tab.set_network(each(:lost_request(1), :lost_reply(1)))
+    send_verdict(tab, "It failed")
+    wait(45s)
+    expect tab.is_visible("It's first in the queue.") and tab.is_visible("3 backers")
+    expect not tab.screen().contains("no longer being tried")
   })
 }

@@ -7,6 +7,7 @@ import ./backing_button { BackingButton }
 import ./chair { Chair }
 import ./layout { Shell }
 import ./trial { EarlierRemedies, RemedyCard, Verdicts }
+import ./verdict_form { YourVerdict }
 import ./words
 
 table Say                        | text: Literal? {
@@ -21,6 +22,7 @@ table Say                        | text: Literal? {
   working(name: Text, day: Text) | `{name} has been working on it since {day}.`
   still_open                     | `Riders can back it until a remedy is offered. Then the list is fixed, and only those on it say whether the remedy worked.`
   solved_on(day: Text, worked: Int, backers: Int) | `Its backers voted it solved on {day}, when {worked} of {backers} said that the remedy worked.`
+  list_is_fixed                  | `Only the riders who backed this problem when the remedy was offered can say whether it worked. If it fails, the problem returns to the queue and anyone can back it again.`
 }
 
 Say is translated
@@ -56,7 +58,14 @@ view ProblemScreen(id: Text) at "/problems/{id}" in Shell {
           <Backers backers={@problem.backers}/>
         }
         :on_trial(trial) => {
-          <div class="stack"><RemedyCard trial={trial}/></div>
+          <div class="stack">
+            <RemedyCard trial={trial}/>
+            if @problem.ballot is some(ballot) {
+              <YourVerdict ballot={ballot} key={ballot.remedy_number}/>
+            } else {
+              <p class="alert">{say(:list_is_fixed)}</p>
+            }
+          </div>
           <Verdicts trial={trial}/>
         }
         :solved(trial, at) => {
