@@ -17,6 +17,8 @@ button, .button, select, input:not([type=radio], [type=checkbox]) { min-height: 
 /* The grids below set their own gaps. */
 h1, h2, h3, .facts { margin-block: 0 }
 
+textarea.tall { min-height: 8rem }
+form.card { max-width: none }
 .me { display: flex; align-items: center; gap: 0.5rem; color: inherit; text-decoration: none }
 
 /* Columns */

@@ -3,6 +3,7 @@
 import calls
 import server/backend { Tx, User }
 import ./problem { Problem }
+import ./queue
 import ./queue { Entry }
 import ./roles
 import ./roles { Role }
@@ -83,4 +84,24 @@ pub fn problem(db: State, _: Member, id: Str) -> Problem {
 // Oldest first.
 pub fn problems(db: State, _: Member) -> List<Entry> {
   db.problems.all().to_list().map(((id, problem)) => Entry { id, problem })
+}
+
+// The id of the problem that this member could take up now.
+pub fn next_to_take(db: State, member: Member) -> Text? {
+  if member.may(:repair) { queue.next_for(problems(db, member), member.id) } else { none }
+}
+
+pub fn may_offer(member: Member, problem: Problem) -> Bool {
+  member.may(:repair)
+    and problem.stage is :on_bench(bench)
+    and member.answers_for(bench.mechanic_id)
+}
+
+// Whether they may put the problem back, or withdraw its remedy.
+pub fn may_send_back(member: Member, problem: Problem) -> Bool {
+  match problem.stage {
+    :on_bench(bench) => member.answers_for(bench.mechanic_id)
+    :on_trial(remedy) => member.answers_for(remedy.offer.mechanic_id)
+    :queued | :solved(_) => false
+  }
 }

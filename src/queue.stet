@@ -23,10 +23,16 @@ pub fn place_of(entries: [Entry], id: Str) -> Int {
 
 // The problem that this mechanic is working on. They have one at a time, or they could work down
 // the queue to a favorite and put the others back.
-pub fn on_bench_of(entries: [Entry], mechanic_id: Str) -> Entry? {
+fn on_bench_of(entries: [Entry], mechanic_id: Str) -> Entry? {
   entries.first_where(
     entry => entry.problem.stage is :on_bench(bench) and bench.mechanic_id == mechanic_id
   )
+}
+
+// The id of the one problem that this mechanic could take up now, if there is one.
+pub fn next_for(entries: [Entry], mechanic_id: Str) -> Text? {
+  if on_bench_of(entries, mechanic_id) is not none { return none }
+  in_order(entries).first_where(entry => not entry.problem.backers.is_empty())?.id
 }
 
 pub fn check_may_take(entries: [Entry], id: Str, backers: Int, mechanic_id: Str) {

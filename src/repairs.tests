@@ -1,6 +1,8 @@
 import tasks
-import server/scenarios { wait }
+import test_tabs { css }
+import server/scenarios { TestClient, wait }
 import ./account { signed_in }
+import ./busy { Workshop, busy_workshop }
 import ./main { play }
 import ./people { mechanic, rider }
 import ./story { back, offer, queue_seen_by, shared_problem, take_up }
@@ -100,5 +102,50 @@ test "a problem is put back by its mechanic or the coordinator, and a late press
     wait(1m)
     take_up(omar, sand)
     expect admin.send(putting_back) fails e and e.code == "changed_elsewhere"
+  })
+}
+
+// ## Through the page
+
+test "a mechanic takes up a problem, offers a remedy and withdraws it" with test_tabs {
+  play(() => {
+    sand = shared_problem([rider("amal"), rider("bilal")], "Sand")
+    tab = mechanic("musa").open_tab("/problems/{sand.id}")
+    tab.click("Take it up")
+    tab.click("Put it back in the queue")
+    tab.click("Take it up")
+    expect tab.screen().contains("fixes the list at 2 backers")
+    tab.type("What is it, and how do riders get it?", " ")
+    tab.click("Offer this remedy")
+    expect tab.is_visible("Describe the remedy, in up to 4,000 characters.")
+
+    tab.type("What is it, and how do riders get it?", "Fit sealed bearings")
+    tab.click("Offer this remedy")
+    expect tab.texts(css(".said-nothing bdi")) == ["amal", "bilal"]
+    expect tab.texts(css("main button")) == ["Withdraw this remedy"]
+
+    tab.click("Withdraw this remedy")
+    tab.click("Withdraw it")
+    expect tab.is_visible("Withdrawn on March 1, 2027") and tab.is_visible("2 backers")
+    tab.click("Take it up")
+    expect tab.value("What is it, and how do riders get it?") == ""
+  })
+}
+
+fn buttons_on(subject: Subject, member: TestClient) -> List<Text> {
+  member.open_tab("/problems/{subject.id}").texts(css("main button"))
+}
+
+test "each person is offered just the steps that are theirs" with test_tabs {
+  play(() => {
+    Workshop { zaid, musa, rania, admin, sand, seat, brakes, tires, .. } = busy_workshop()
+    expect buttons_on(brakes, rania) == ["Take it up"]
+    expect buttons_on(brakes, musa) == [] and buttons_on(brakes, admin) == []
+    expect buttons_on(seat, musa) == ["Put it back in the queue", "Offer this remedy"]
+    expect buttons_on(seat, admin) == ["Put it back in the queue"]
+    expect buttons_on(seat, rania) == [] and buttons_on(seat, zaid) == ["I have this too"]
+    expect buttons_on(sand, admin) == ["Withdraw this remedy"]
+    expect buttons_on(sand, rania) == [] and buttons_on(sand, zaid) == []
+    expect buttons_on(tires, rania) == [] and buttons_on(tires, admin) == []
   })
 }

@@ -1,28 +1,20 @@
 // One problem: where it stands, who backs it, and every remedy that it has had.
-import avatar { Avatar }
 import messages
 import ../../src/detail
-import ../../src/detail { Backer, Detail, Progress }
-import ./backing_button { BackingButton }
+import ../../src/detail { Progress }
 import ./chair { Chair }
 import ./layout { Shell }
-import ./trial { EarlierRemedies, RemedyCard, Verdicts }
-import ./verdict_form { YourVerdict }
+import ./stages { OnBench, OnTrial, Queued, Solved }
+import ./trial { EarlierRemedies }
 import ./words
 
-table Say                        | text: Literal? {
-  posted(name: Text, day: Text)  | `Posted by {name} on {day}`
-  progress                       | `Progress`
-  queued                         | `In the queue`
-  on_bench                       | `On the bench`
-  on_trial                       | `Riders try it`
-  solved                         | `Solved`
-  place(place: Int)              | `{place, plural, =1 {It's first in the queue.} other {It's number # in the queue.}}`
-  unbacked                       | `Nobody backs this now, so the workshop won't take it up.`
-  working(name: Text, day: Text) | `{name} has been working on it since {day}.`
-  still_open                     | `Riders can back it until a remedy is offered. Then the list is fixed, and only those on it say whether the remedy worked.`
-  solved_on(day: Text, worked: Int, backers: Int) | `Its backers voted it solved on {day}, when {worked} of {backers} said that the remedy worked.`
-  list_is_fixed                  | `Only the riders who backed this problem when the remedy was offered can say whether it worked. If it fails, the problem returns to the queue and anyone can back it again.`
+table Say                       | text: Literal? {
+  posted(name: Text, day: Text) | `Posted by {name} on {day}`
+  progress                      | `Progress`
+  queued                        | `In the queue`
+  on_bench                      | `On the bench`
+  on_trial                      | `Riders try it`
+  solved                        | `Solved`
 }
 
 Say is translated
@@ -47,36 +39,14 @@ view ProblemScreen(id: Text) at "/problems/{id}" in Shell {
     <Steps progress={@problem.progress}/>
     <div class="two-columns">
       match @problem.progress {
-        :queued(place) => {
-          <Standing problem={@problem}>
-            {say(if @problem.backers.is_empty() { :unbacked } else { :place(place) })}
-          </Standing>
-          <Backers backers={@problem.backers}/>
-        }
-        :on_bench(mechanic, since) => {
-          <Standing problem={@problem}>{say(:working(mechanic, words.day(since)))}</Standing>
-          <Backers backers={@problem.backers}/>
-        }
-        :on_trial(trial) => {
-          <div class="stack">
-            <RemedyCard trial={trial}/>
-            if @problem.ballot is some(ballot) {
-              <YourVerdict ballot={ballot} key={ballot.remedy_number}/>
-            } else {
-              <p class="alert">{say(:list_is_fixed)}</p>
-            }
-          </div>
-          <Verdicts trial={trial}/>
-        }
-        :solved(trial, at) => {
-          <div class="stack">
-            <p class="alert success">
-              {say(:solved_on(words.day(at), trial.tally.worked, trial.tally.backers()))}
-            </p>
-            <RemedyCard trial={trial}/>
-          </div>
-          <Verdicts trial={trial}/>
-        }
+        :queued(place) => <Queued problem={@problem} place={place}/>
+        :on_bench(mechanic, since) => <OnBench
+          problem={@problem}
+          mechanic={mechanic}
+          since={since}
+        />
+        :on_trial(trial) => <OnTrial problem={@problem} trial={trial}/>
+        :solved(trial, at) => <Solved trial={trial} solved_at={at}/>
       }
       <EarlierRemedies past={@problem.past}/>
     </div>
@@ -98,24 +68,4 @@ view Steps(progress: Progress) {
       </li>
     }
   </ol>
-}
-
-// Where a problem stands while it has no remedy.
-view Standing(problem: Detail, children: view()) {
-  <section id="standing" class="card stack">
-    <h2>children()</h2>
-    <p class="muted">{say(:still_open)}</p>
-    <BackingButton summary={problem.summary}/>
-  </section>
-}
-
-view Backers(backers: List<Backer>) {
-  <section id="backers" class="card stack">
-    <h2>{words.backers(backers.size)}</h2>
-    <ul class="people">
-      for backer in backers {
-        <li><Avatar name={backer.name}/><bdi>{words.backer_name(backer)}</bdi></li>
-      }
-    </ul>
-  </section>
 }

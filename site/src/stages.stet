@@ -1,0 +1,84 @@
+// The two columns of a problem's screen, for each stage that it can be at.
+import avatar { Avatar }
+import messages
+import ../../src/detail { Backer, Detail, Trial }
+import ./backing_button { BackingButton }
+import ./repair_controls { PutBackButton, RemedyForm, TakeUpButton, WithdrawButton }
+import ./trial { RemedyCard, Verdicts }
+import ./verdict_form { YourVerdict }
+import ./words
+
+table Say                                         | text: Literal? {
+  place(place: Int)                               | `{place, plural, =1 {It's first in the queue.} other {It's number # in the queue.}}`
+  unbacked                                        | `Nobody backs this now, so the workshop won't take it up.`
+  working(name: Text, day: Text)                  | `{name} has been working on it since {day}.`
+  still_open                                      | `Riders can back it until a remedy is offered. Then the list is fixed, and only those on it say whether the remedy worked.`
+  list_is_fixed                                   | `Only the riders who backed this problem when the remedy was offered can say whether it worked. If it fails, the problem returns to the queue and any rider can back it.`
+  solved_on(day: Text, worked: Int, backers: Int) | `Its backers voted it solved on {day}, when {worked} of {backers} said that the remedy worked.`
+}
+
+Say is translated
+
+pub view Queued(problem: Detail, place: Int) {
+  <section id="standing" class="card stack">
+    <h2>
+      {say(if problem.backers.is_empty() { :unbacked } else { :place(place) })}
+    </h2>
+    <p class="muted">{say(:still_open)}</p>
+    <BackingButton summary={problem.summary}/>
+    if problem.may_take_up { <TakeUpButton subject={problem.summary.subject}/> }
+  </section>
+  <Backers backers={problem.backers}/>
+}
+
+pub view OnBench(problem: Detail, mechanic: Text, since: Moment) {
+  <div class="stack">
+    <section id="standing" class="card stack">
+      <h2>{say(:working(mechanic, words.day(since)))}</h2>
+      if not problem.may_offer { <p class="muted">{say(:still_open)}</p> }
+      <BackingButton summary={problem.summary}/>
+      if problem.may_send_back {
+        <PutBackButton id={problem.summary.subject.id} since={since}/>
+      }
+    </section>
+    if problem.may_offer { <RemedyForm summary={problem.summary}/> }
+  </div>
+  <Backers backers={problem.backers}/>
+}
+
+pub view OnTrial(problem: Detail, trial: Trial) {
+  <div class="stack">
+    <RemedyCard trial={trial}>
+      if problem.may_send_back {
+        <WithdrawButton id={problem.summary.subject.id} remedy_number={trial.number}/>
+      }
+    </RemedyCard>
+    if problem.ballot is some(ballot) {
+      <YourVerdict ballot={ballot} key={ballot.remedy_number}/>
+    } else {
+      <p class="alert">{say(:list_is_fixed)}</p>
+    }
+  </div>
+  <Verdicts trial={trial}/>
+}
+
+pub view Solved(trial: Trial, solved_at: Moment) {
+  <div class="stack">
+    <p class="alert success">
+      {say(:solved_on(words.day(solved_at), trial.tally.worked, trial.tally.backers()))}
+    </p>
+    <RemedyCard trial={trial}/>
+  </div>
+  <Verdicts trial={trial}/>
+}
+
+view Backers(backers: List<Backer>) {
+  <section id="backers" class="card stack">
+    <h2>{words.backers(backers.size)}</h2>
+    <ul class="people">
+      for backer in backers {
+        <li><Avatar name={backer.name}/><bdi>{words.backer_name(backer)}</bdi></li>
+      }
+    </ul>
+  </section>
+}
