@@ -22,7 +22,7 @@ form.card { max-width: none }
 .me { display: flex; align-items: center; gap: 0.5rem; color: inherit; text-decoration: none }
 
 /* Columns */
-.two-columns { display: grid; gap: 2.5rem; align-items: start }
+.two-columns { display: grid; margin-top: 2rem; gap: 2.5rem; align-items: start }
 .two-columns > * { min-width: 0 }
 
 @media (min-width: 62rem) {

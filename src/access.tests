@@ -48,16 +48,18 @@ fn set_up_users(name: Str) -> Customer {
   (user, signed_out, admin) = (rider(name), joined("old-{name}"), signed_in("admin"))
   expect signed_out.post("/_calls/sign_out", "").status() == 204
   (fixer, (leaver, leaver_id)) = (mechanic("fixer-{name}"), invited("left-{name}", :coordinator))
+  newcomer = joined("new-{name}")
   sand = shared_problem([copy user, rider("friend-{name}")], "Sand in {name}'s wheels")
   offer(fixer, sand)
   user.send(verdict_on(sand, :not_reached))
+  _ = shared_problem([copy user], "{name}'s brakes slip")
   Customer {
     people: [user],
     staff: [copy admin, copy fixer],  // They may see every rider's data.
     staff_only: ["/_calls/people/*", "/_calls/repairs/*"],
     refused: [
       (signed_out, "/_calls/account/me"),
-      (joined("new-{name}"), not_for_newcomers),
+      (newcomer, not_for_newcomers),
       (fixer, not_for_mechanics),
     ],
     leavers: [(leaver, admin.new_call(Server.people.set_disabled(leaver_id, true)))],

@@ -64,7 +64,7 @@ test "backing a problem moves it up the queue, and undoing that moves it down" w
   })
 }
 
-test "a backing whose reply is lost is counted once, and a mechanic has no button" with test_tabs {
+test "a backing whose reply is lost is counted once, and a mechanic can't back" with test_tabs {
   play(() => {
     _ = shared_problem([rider("amal")], "Sand")
     (tab, workshop) = (rider("dana").open_tab("/"), mechanic("musa").open_tab("/"))
@@ -72,6 +72,7 @@ test "a backing whose reply is lost is counted once, and a mechanic has no butto
     tab.click("I have this too: Sand")
     wait(45s)
     expect tab.is_visible("You back this") and workshop.is_visible("2 backers")
-    expect workshop.count(css("#queue button")) == 0 and not workshop.is_visible("Post a problem")
+    expect workshop.texts(css("#queue button")) == ["Take it up"]
+    expect not workshop.is_visible("Post a problem")
   })
 }

@@ -1,41 +1,71 @@
 // The lists of problems.
 import server/backend { User }
+import ../share/tally { Tally }
 import ./access
-import ./account
+import ./access { Member }
+import ./account { name_of }
+import ./problem { Bench }
 import ./queue
 import ./queue { Entry }
+import ./remedy { Remedy }
 import ./state { State }
 import ./summary { Summary }
-import ../share/tally { Tally }
+import ./verdicts
+import ./verdicts { Ballot }
 
-pub data OnBench { summary: Summary, mechanic: Text, since: Moment }
-pub data OnTrial { summary: Summary, offered_at: Moment, tally: Tally }
+pub data OnBench { summary: Summary, mechanic: Text, since: Moment, is_mine: Bool }
+
+pub data OnTrial {
+  summary: Summary,
+  offered_at: Moment,
+  tally: Tally,
+  missing: List<Text>,  // The names of the backers who have said nothing.
+  ballot: Ballot?,
+}
 
 // Every problem that isn't solved.
-pub data Board { queue: List<Summary>, on_bench: List<OnBench> = [], on_trial: List<OnTrial> = [] }
+pub data Board {
+  queue: List<Summary>,
+  next_to_take: Text?,
+  on_bench: List<OnBench> = [],
+  on_trial: List<OnTrial> = [],
+}
 
 export query current(user: User, db: State) -> Board {
   viewer = access.viewer(user)
   entries = access.problems(db, viewer)
   var board = Board {
     queue: queue.in_order(entries).map(entry => Summary(viewer, entry.id, entry.problem)),
+    next_to_take: access.next_to_take(db, viewer),
   }
 
-  for Entry { id, problem } in entries {
-    match problem.stage {
-      :on_bench(bench) => board.on_bench.push(OnBench {
-        summary: Summary(viewer, id, problem),
-        mechanic: account.name_of(db, bench.mechanic_id),
-        since: bench.since,
-      })
-      :on_trial(remedy) => board.on_trial.push(OnTrial {
-        summary: Summary(viewer, id, problem),
-        offered_at: remedy.offer.at,
-        tally: remedy.tally(),
-      })
+  for entry in entries {
+    match entry.problem.stage {
+      :on_bench(bench) => board.on_bench.push(OnBench(db, viewer, entry, bench))
+      :on_trial(remedy) => board.on_trial.push(OnTrial(db, viewer, entry, remedy))
       :queued | :solved(_) => {}
     }
   }
 
   board
+}
+
+fn OnBench.new(db: State, viewer: Member, entry: Entry, bench: Bench) -> OnBench {
+  OnBench {
+    summary: Summary(viewer, entry.id, entry.problem),
+    mechanic: name_of(db, bench.mechanic_id),
+    since: bench.since,
+    is_mine: access.may_offer(viewer, entry.problem),
+  }
+}
+
+fn OnTrial.new(db: State, viewer: Member, entry: Entry, remedy: Remedy) -> OnTrial {
+  silent = remedy.offer.backers.filter(id => remedy.verdict_of(id) is none)
+  OnTrial {
+    summary: Summary(viewer, entry.id, entry.problem),
+    offered_at: remedy.offer.at,
+    tally: remedy.tally(),
+    missing: silent.map(id => name_of(db, id)),
+    ballot: verdicts.ballot_for(viewer, entry.id, entry.problem),
+  }
 }

@@ -4,17 +4,21 @@ import locale
 import messages
 import ../../src/account
 import ../../src/board
-import ../../src/summary { Summary }
+import ../../src/board { Board }
 import ./backing_button { BackingButton }
 import ./layout { Shell }
 import ./problem_row { Headline }
+import ./repair_controls { TakeUpButton }
+import ./under_way { Benches, Trials }
+import ./your_turn { YourTurn }
 
-table Say     | text: Literal? {
-  heading     | `What should we fix next?`
-  lead        | `Back the problems that you have too. The workshop takes the most backed first.`
-  post        | `Post a problem`
-  queue       | `The queue`
-  empty_queue | `No problems are waiting.`
+table Say       | text: Literal? {
+  heading       | `What should we fix next?`
+  lead          | `Back the problems that you have too. The workshop takes the most backed first.`
+  post          | `Post a problem`
+  queue         | `The queue`
+  empty_queue   | `No problems are waiting.`
+  workshop_lead | `The most backed problem goes first, and only its backers can say that it's solved.`
 }
 
 Say is translated
@@ -24,28 +28,39 @@ view BoardScreen() at "/" in Shell {
   live board = await Server.board.current()
 
   <main class="flow">
+    <YourTurn board={@board}/>
     <header>
-      <hgroup><h1>{say(:heading)}</h1><p>{say(:lead)}</p></hgroup>
+      <hgroup>
+        <h1>{say(:heading)}</h1>
+        <p>
+          {say(if @me.may.has(:vote) { :lead } else { :workshop_lead })}
+        </p>
+      </hgroup>
       if @me.may.has(:vote) {
         <a class="button primary" href="/post"><Icon name={icons.plus}/>{say(:post)}</a>
       }
     </header>
     <div class="two-columns">
-      <Queue queue={@board.queue}/>
+      <Queue board={@board}/>
+      <div class="stack" style.gap="2rem">
+        <Trials trials={@board.on_trial}/>
+        <Benches benches={@board.on_bench}/>
+      </div>
     </div>
   </main>
 }
 
-view Queue(queue: List<Summary>) {
+view Queue(board: Board) {
   <section id="queue" class="stack">
     <h2>{say(:queue)}</h2>
-    if queue.is_empty() { <p class="empty">{say(:empty_queue)}</p> }
+    if board.queue.is_empty() { <p class="empty">{say(:empty_queue)}</p> }
     <ol class="problems">
-      for i, summary in queue key summary.subject.id {
+      for i, summary in board.queue key summary.subject.id {
         <li>
           <span class="place">{locale.number(i + 1)}</span>
           <Headline summary={summary}/>
           <BackingButton summary={summary}/>
+          if board.next_to_take == summary.subject.id { <TakeUpButton subject={summary.subject}/> }
         </li>
       }
     </ol>

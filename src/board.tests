@@ -1,0 +1,64 @@
+import test_tabs { css }
+import server/scenarios
+import ./account { signed_in }
+import ./busy { busy_workshop }
+import ./main { play }
+import ./people { mechanic, rider }
+import ./story { offer, shared_problem, verdict_on }
+
+with scenarios
+
+test "the board has each open problem at its stage, with its figures" with test_tabs {
+  play(() => {
+    tab = busy_workshop().zaid.open_tab("/")
+    expect tab.texts(css("#queue h3")) == [
+      "Brakes slip on steep streets",
+      "It won't fold small enough for a taxi",
+      "مسند القدمين يعلق بحافة الرصيف",
+    ]
+    expect tab.texts(css("#queue .facts strong")) == ["4 backers", "3 backers", "2 backers"]
+    expect tab.texts(css("#queue .badge")) == ["1 remedy tried"]
+    expect tab.texts(css("#benches .facts > *"))
+      == ["5 backers", "Seat and back", "Taken up by Musa", "2 days ago"]
+    expect tab.texts(css("#trials h3")) == ["Front wheels jam with sand"]
+    expect tab.name_of(css("#trials .wheel")) == "3 of 7 say that it worked. It takes 5."
+    expect tab.texts(css(".standing .muted"))
+      == ["Verdict missing: Amal and Samira", "It hasn't reached 1 backer."]
+    expect tab.count(css(".prompt")) == 0 and not tab.screen().contains("Thorns")
+  })
+}
+
+test "a backer is prompted until they say that it worked or failed" with test_tabs {
+  play(() => {
+    workshop = busy_workshop()
+    tab = workshop.amal.open_tab("/")
+    expect tab.texts(css(".prompt p > *"))
+      == ["Your verdict is missing", "Front wheels jam with sand"]
+    workshop.amal.send(verdict_on(workshop.sand, :not_reached))
+    tab.reload()
+    expect tab.texts(css(".prompt strong")) == ["Has the remedy reached you yet?"]
+    workshop.amal.send(verdict_on(workshop.sand, each(:worked, :failed), was: :not_reached))
+    tab.reload()
+    expect tab.count(css(".prompt")) == 0
+  })
+}
+
+test "a mechanic is offered the first in the queue, unless their bench is taken" with test_tabs {
+  play(() => {
+    workshop = busy_workshop()
+    (busy, free) = (workshop.musa.open_tab("/"), workshop.rania.open_tab("/"))
+    expect busy.texts(css(".prompt p > *")) == ["On your bench", "The seat sags and gives me sores"]
+    expect not busy.is_visible("Take it up") and free.count(css(".prompt")) == 0
+    free.click("Take it up")
+    expect free.address() == "/problems/{workshop.brakes.id}"
+      and free.is_visible("Describe your remedy")
+  })
+}
+
+test "a long list of missing verdicts is cut short, and says by how many" with test_tabs {
+  play(() => {
+    riders = ["a", "b", "c", "d", "e", "f"].map(name => rider(name))
+    offer(mechanic("musa"), shared_problem(riders, "Sand"))
+    expect signed_in("admin").open_tab("/").is_visible("Verdict missing: a, b, c, d, and 2 others")
+  })
+}
