@@ -4,7 +4,7 @@ import ../share/tally { Tally }
 import ./access
 import ./access { Member }
 import ./account { name_of }
-import ./problem { Bench }
+import ./problem { Bench, Solution }
 import ./queue
 import ./queue { Entry }
 import ./remedy { Remedy }
@@ -48,6 +48,25 @@ export query current(user: User, db: State) -> Board {
   }
 
   board
+}
+
+pub data Fix { summary: Summary, instructions: Text, solved_at: Moment, tally: Tally }
+
+// The most recently solved come first.
+export query solved(user: User, db: State) -> List<Fix> {
+  viewer = access.viewer(user)
+  var fixes = List<Fix>()
+  for Entry { id, problem } in access.problems(db, viewer) {
+    :solved(Solution { remedy, at }) = problem.stage else continue
+    fixes.push(Fix {
+      summary: Summary(viewer, id, problem),
+      instructions: remedy.offer.instructions,
+      solved_at: at,
+      tally: remedy.tally(),
+    })
+  }
+
+  fixes.sorted_by(fix => fix.solved_at).reversed()
 }
 
 fn OnBench.new(db: State, viewer: Member, entry: Entry, bench: Bench) -> OnBench {

@@ -1,5 +1,5 @@
 import test_tabs { css }
-import server/scenarios
+import server/scenarios { wait }
 import ./account { signed_in }
 import ./busy { busy_workshop }
 import ./main { play }
@@ -17,7 +17,7 @@ test "the board has each open problem at its stage, with its figures" with test_
       "مسند القدمين يعلق بحافة الرصيف",
     ]
     expect tab.texts(css("#queue .facts strong")) == ["4 backers", "3 backers", "2 backers"]
-    expect tab.texts(css("#queue .badge")) == ["1 remedy tried"]
+    expect tab.texts(css("#queue .badge")) == ["1 earlier remedy"]
     expect tab.texts(css("#benches .facts > *"))
       == ["5 backers", "Seat and back", "Taken up by Musa", "2 days ago"]
     expect tab.texts(css("#trials h3")) == ["Front wheels jam with sand"]
@@ -60,5 +60,35 @@ test "a long list of missing verdicts is cut short, and says by how many" with t
     riders = ["a", "b", "c", "d", "e", "f"].map(name => rider(name))
     offer(mechanic("musa"), shared_problem(riders, "Sand"))
     expect signed_in("admin").open_tab("/").is_visible("Verdict missing: a, b, c, d, and 2 others")
+  })
+}
+
+test "solved problems are listed newest first, and can be searched" with test_tabs {
+  play(() => {
+    (riders, musa) = (["amal", "bilal", "dana"].map(name => rider(name)), mechanic("musa"))
+    tab = musa.open_tab("/solved")
+    expect tab.screen().contains("Nothing has been solved yet.")
+    tab.close()
+
+    (sand, slipping) =
+      (shared_problem(riders, "Sand"), shared_problem(riders[..1], "Slipping", :brakes))
+    offer(musa, sand, "Fit sealed bearings")
+    offer(musa, slipping, "Fit a longer lever")
+    _ = shared_problem(riders, "Not solved")
+    riders[0].send(verdict_on(slipping, :worked))
+    wait(24h)
+    for backer in riders[1..] { backer.send(verdict_on(sand, :worked)) }
+
+    later = musa.open_tab("/solved")
+    expect later.texts(css("main h3")) == ["Sand", "Slipping"]
+    expect later.texts(css(".written")) == ["Fit sealed bearings", "Fit a longer lever"]
+    expect later.texts(css(".score")) == [
+      "2 of 3 said that it worked · March 2, 2027",
+      "1 of 1 said that it worked · March 1, 2027",
+    ]
+    later.type("Search the solved problems", "LEVER brakes")
+    expect later.texts(css("main h3")) == ["Slipping"]
+    later.type("Search the solved problems", "cushion")
+    expect later.is_visible("No solved problem has those words.")
   })
 }

@@ -10,6 +10,7 @@ import ./post_screen
 import ./problem_screen
 import ./reset_screens
 import ./sign_in { SignInForm }
+import ./solved_screen
 
 // The page's settings, which an ordinary app leaves as they are.
 const config = site.Config {}

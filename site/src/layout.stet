@@ -12,6 +12,7 @@ table Say       | text: Literal? {
   app_name      | `Riders Say When It's Fixed`
   brand         | `Riders Say`
   problems      | `Problems`
+  solved        | `Solved`
   people        | `People`
   your_account  | `Your account`
   sign_in_again | `Sign in again`
@@ -45,6 +46,9 @@ pub view Shell(children: view()) in Layout {
       <nav>
         <a href="/" aria-current={current_if(["", "problems"])}>
           <Icon name={icons.list_ordered}/>{say(:problems)}
+        </a>
+        <a href="/solved" aria-current={current_if(["solved"])}>
+          <Icon name={icons.circle_check}/>{say(:solved)}
         </a>
         if @me.may.has(:oversee) {
           <a href="/people" aria-current={current_if(["people"])}>

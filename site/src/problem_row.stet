@@ -5,7 +5,7 @@ import ./chair { Chair }
 import ./words
 
 table Say              | text: Literal? {
-  setbacks(count: Int) | `{count, plural, one {# remedy tried} other {# remedies tried}}`
+  setbacks(count: Int) | `{count, plural, one {# earlier remedy} other {# earlier remedies}}`
 }
 
 Say is translated
