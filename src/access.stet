@@ -86,6 +86,26 @@ pub fn problems(db: State, _: Member) -> List<Entry> {
   db.problems.all().to_list().map(((id, problem)) => Entry { id, problem })
 }
 
+pub fn may_edit(member: Member, problem: Problem) -> Bool {
+  member.may(:vote) and problem.author_id == member.id and problem.is_untouched()
+}
+
+// Returns the problem if this member may reword it or delete it.
+pub fn problem_to_edit(db: State, member: Member, id: Str) -> Problem {
+  saved = problem(db, member, id)
+  if saved.author_id != member.id {
+    fail calls.forbidden("Only its author can change a problem.")
+  }
+
+  if not may_edit(member, saved) {
+    fail calls.invalid(
+      "Someone else has backed this problem or worked on it, so it can't be changed."
+    )
+  }
+
+  saved
+}
+
 // The id of the problem that this member could take up now.
 pub fn next_to_take(db: State, member: Member) -> Text? {
   if member.may(:repair) { queue.next_for(problems(db, member), member.id) } else { none }

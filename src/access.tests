@@ -1,3 +1,4 @@
+import calls { Seen }
 import server/access_test { Customer }
 import server/scenarios { anonymous }
 import server/two_worlds
@@ -5,6 +6,7 @@ import ./account { joined, signed_in }
 import ./main { play }
 import ./people { invited, mechanic, rider }
 import ./story { offer, shared_problem, verdict_on }
+import ./posting
 
 // This fails if a rider can see or change what's another's, or if anyone can use what isn't for
 // their role. It finds each export by itself. What's meant to be shared is listed here.
@@ -53,6 +55,7 @@ fn set_up_users(name: Str) -> Customer {
   offer(fixer, sand)
   user.send(verdict_on(sand, :not_reached))
   _ = shared_problem([copy user], "{name}'s brakes slip")
+  user.send(Server.posting.delete(Seen.of(shared_problem([copy user], "{name}'s mistake"))))
   Customer {
     people: [user],
     staff: [copy admin, copy fixer],  // They may see every rider's data.

@@ -41,6 +41,7 @@ pub data Detail {
   progress: Progress,
   past: List<PastTrial>,  // Newest first.
   ballot: Ballot?,
+  may_edit: Bool,
   may_take_up: Bool,
   may_offer: Bool,
   may_send_back: Bool,
@@ -56,6 +57,7 @@ export query of(user: User, db: State, id: Text) -> Detail {
     progress: progress_of(db, viewer, id, problem),
     past: past_trials(db, viewer, problem),
     ballot: verdicts.ballot_for(viewer, id, problem),
+    may_edit: access.may_edit(viewer, problem),
     may_take_up: access.next_to_take(db, viewer) == id,
     may_offer: access.may_offer(viewer, problem),
     may_send_back: access.may_send_back(viewer, problem),

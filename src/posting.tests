@@ -1,8 +1,11 @@
 import test_tabs { css }
-import server/scenarios
+import server/scenarios { TestClient }
 import ./account { joined, signed_in }
 import ./main { play }
 import ./people { id_of, mechanic, rider }
+import ./story { back, offer, queue_seen_by, shared_problem }
+import ./detail
+import ./repairs
 
 with scenarios
 
@@ -38,5 +41,50 @@ test "the workshop's staff can't post a problem" {
       expect staff.send(Server.posting.post(sand)) fails e
         and e.message == "Only riders can post problems, back them and give verdicts."
     }
+  })
+}
+
+test "an author rewords their problem and deletes it" with test_tabs {
+  play(() => {
+    amal = rider("amal")
+    tab = amal.open_tab("/problems/{shared_problem([copy amal], "Snad").id}")
+    tab.click("Edit")
+    tab.type("What keeps going wrong?", "Sand")
+    tab.click("Save")
+    expect tab.texts(css("h1")) == ["Sand"]
+    tab.click("Delete")
+    tab.click("Delete it")
+    expect tab.address() == "/" and tab.is_visible("No problems are waiting.")
+  })
+}
+
+fn expect_no_changes(member: TestClient, subject: Subject, reason: Str) {
+  rewording = Server.posting.reword(subject.id, Edit.of(subject.details, sand))
+  expect member.send(rewording) fails e and e.message.contains(reason)
+  expect member.send(Server.posting.delete(Seen.of(subject))) fails e and e.message.contains(reason)
+  expect not member.send(Server.detail.of(subject.id)).may_edit
+}
+
+test "nobody else can change a problem, and nor can its author once others have a stake" {
+  play(() => {
+    (amal, bilal, musa) = (rider("amal"), rider("bilal"), mechanic("musa"))
+    tried = shared_problem([copy amal], "Tried")
+    expect_no_changes(bilal, tried, "Only its author")
+    expect_no_changes(musa, tried, "Only riders")
+    offer(musa, tried)
+    musa.send(Server.repairs.withdraw(tried.id, 1))
+    expect_no_changes(amal, tried, "can't be changed")
+    expect_no_changes(amal, shared_problem([copy amal, bilal], "Shared"), "can't be changed")
+  })
+}
+
+test "nobody backs or takes up words that they haven't seen" {
+  play(() => {
+    (amal, bilal) = (rider("amal"), rider("bilal"))
+    seen = shared_problem([copy amal], "Squeaks")
+    _ = amal.send(Server.posting.reword(seen.id, Edit.of(seen.details, sand)))
+    expect back(bilal, seen) fails e and e.code == "changed_elsewhere"
+    expect offer(mechanic("musa"), seen) fails e and e.code == "changed_elsewhere"
+    expect queue_seen_by(bilal) == ["Sand jams them: 1"]
   })
 }

@@ -39,7 +39,7 @@ view PostScreen() at "/post" in Shell {
   </main>
 }
 
-view DetailsFields(edit details: Draft<Details>) {
+pub view DetailsFields(edit details: Draft<Details>) {
   <fieldset name="part">
     <legend>{say(:part)}</legend>
     <div class="tiles">

@@ -2,6 +2,7 @@
 import messages
 import ../../src/detail
 import ../../src/detail { Progress }
+import ./author_controls { AuthorControls }
 import ./chair { Chair }
 import ./layout { Shell }
 import ./stages { OnBench, OnTrial, Queued, Solved }
@@ -36,6 +37,7 @@ view ProblemScreen(id: Text) at "/problems/{id}" in Shell {
       </div>
     </div>
     if not @details.story.is_blank() { <p class="written" dir="auto">{@details.story}</p> }
+    if @problem.may_edit { <AuthorControls subject={@problem.summary.subject}/> }
     <Steps progress={@problem.progress}/>
     <div class="two-columns">
       match @problem.progress {
