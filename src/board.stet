@@ -4,7 +4,7 @@ import ../share/tally { Tally }
 import ./access
 import ./access { Member }
 import ./account { name_of }
-import ./problem { Bench, Solution }
+import ./problem { Bench, Part, Solution }
 import ./queue
 import ./queue { Entry }
 import ./remedy { Remedy }
@@ -67,6 +67,20 @@ export query solved(user: User, db: State) -> List<Fix> {
   }
 
   fixes.sorted_by(fix => fix.solved_at).reversed()
+}
+
+pub data Related { summary: Summary, is_solved: Bool }
+
+// Every problem with one part, so that riders back what's there and don't split their votes.
+export query about(user: User, db: State, part: Part) -> List<Related> {
+  viewer = access.viewer(user)
+  access.problems(db, viewer)
+    .filter(entry => entry.problem.details.part == part)
+    .map(entry => Related {
+      summary: Summary(viewer, entry.id, entry.problem),
+      is_solved: entry.problem.stage is :solved(_),
+    })
+    .sorted_by(related => (related.is_solved, -related.summary.backers))
 }
 
 fn OnBench.new(db: State, viewer: Member, entry: Entry, bench: Bench) -> OnBench {

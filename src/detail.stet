@@ -42,6 +42,7 @@ pub data Detail {
   past: List<PastTrial>,  // Newest first.
   ballot: Ballot?,
   may_edit: Bool,
+  may_post_again: Bool,
   may_take_up: Bool,
   may_offer: Bool,
   may_send_back: Bool,
@@ -58,6 +59,7 @@ export query of(user: User, db: State, id: Text) -> Detail {
     past: past_trials(db, viewer, problem),
     ballot: verdicts.ballot_for(viewer, id, problem),
     may_edit: access.may_edit(viewer, problem),
+    may_post_again: viewer.may(:vote),
     may_take_up: access.next_to_take(db, viewer) == id,
     may_offer: access.may_offer(viewer, problem),
     may_send_back: access.may_send_back(viewer, problem),

@@ -1,11 +1,13 @@
 import test_tabs { css }
 import server/scenarios { TestClient }
 import ./account { joined, signed_in }
+import ./busy { busy_workshop }
 import ./main { play }
 import ./people { id_of, mechanic, rider }
 import ./story { back, offer, queue_seen_by, shared_problem }
 import ./detail
 import ./repairs
+import ./board
 
 with scenarios
 
@@ -86,5 +88,31 @@ test "nobody backs or takes up words that they haven't seen" {
     expect back(bilal, seen) fails e and e.code == "changed_elsewhere"
     expect offer(mechanic("musa"), seen) fails e and e.code == "changed_elsewhere"
     expect queue_seen_by(bilal) == ["Sand jams them: 1"]
+  })
+}
+
+test "choosing a part shows what has been posted about it, which can be backed there"
+    with test_tabs {
+  play(() => {
+    tab = busy_workshop().zaid.open_tab("/post")
+    tab.click("Something else")
+    expect not tab.is_visible("Is it one of these?")
+    tab.click("Brakes")
+    expect tab.texts(css("#related h3")) == ["Brakes slip on steep streets"]
+    tab.click("I have this too: Brakes slip on steep streets")
+    expect tab.is_visible("5 backers")
+  })
+}
+
+test "a fault that has come back is posted as a new problem, and the old one stays solved"
+    with test_tabs {
+  play(() => {
+    workshop = busy_workshop()
+    tab = workshop.zaid.open_tab("/problems/{workshop.tires.id}")
+    tab.click("Post it again")
+    expect tab.is_checked("Rear wheels") and tab.texts(css("#related .badge")) == ["Solved"]
+    tab.click("Post it")
+    expect queue_seen_by(workshop.zaid).last() == "Thorns puncture the tires every week: 1"
+    expect workshop.zaid.send(Server.board.solved()).size == 1
   })
 }

@@ -36,6 +36,7 @@ pub view BackingButton(summary: Summary) {
       <span class="backed"><Icon name={icons.check}/>{say(:backed)}</span>
     }
     <button
+      type="button"
       class.link={summary.is_backed_by_me}
       aria-label={say(
         if summary.is_backed_by_me { :stop_named(@title) } else { :back_named(@title) }

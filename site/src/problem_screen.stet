@@ -48,7 +48,7 @@ view ProblemScreen(id: Text) at "/problems/{id}" in Shell {
           since={since}
         />
         :on_trial(trial) => <OnTrial problem={@problem} trial={trial}/>
-        :solved(trial, at) => <Solved trial={trial} solved_at={at}/>
+        :solved(trial, at) => <Solved problem={@problem} trial={trial} solved_at={at}/>
       }
       <EarlierRemedies past={@problem.past}/>
     </div>

@@ -1,4 +1,4 @@
-input { max-width: 26rem }
+input { width: min(26rem, 100%) }
 .problems { grid-template-columns: repeat(auto-fill, minmax(min(24rem, 100%), 1fr)); margin-top: 1.5rem }
 .problems > li { align-content: space-between }
 .written, .score { flex-basis: 100%; margin: 0 }

@@ -15,6 +15,8 @@ table Say                                         | text: Literal? {
   still_open                                      | `Riders can back it until a remedy is offered. Then the list is fixed, and only those on it say whether the remedy worked.`
   list_is_fixed                                   | `Only the riders who backed this problem when the remedy was offered can say whether it worked. If it fails, the problem returns to the queue and any rider can back it.`
   solved_on(day: Text, worked: Int, backers: Int) | `Its backers voted it solved on {day}, when {worked} of {backers} said that the remedy worked.`
+  come_back                                       | `Has this fault come back?`
+  post_again                                      | `Post it again`
 }
 
 Say is translated
@@ -62,12 +64,22 @@ pub view OnTrial(problem: Detail, trial: Trial) {
   <Verdicts trial={trial}/>
 }
 
-pub view Solved(trial: Trial, solved_at: Moment) {
+pub view Solved(problem: Detail, trial: Trial, solved_at: Moment) {
+  live details = problem.summary.subject.details
+
   <div class="stack">
     <p class="alert success">
       {say(:solved_on(words.day(solved_at), trial.tally.worked, trial.tally.backers()))}
     </p>
     <RemedyCard trial={trial}/>
+    if problem.may_post_again {
+      <div class="row">
+        {say(:come_back)}
+        <a class="button" href="/post?part={@details.part.name}&title={@details.title}">
+          {say(:post_again)}
+        </a>
+      </div>
+    }
   </div>
   <Verdicts trial={trial}/>
 }
