@@ -2,12 +2,13 @@
 // test the caller themselves.
 import calls
 import server/backend { Tx, User }
+import server/private_rows
 import ./problem { Problem }
 import ./queue
 import ./queue { Entry }
 import ./roles
 import ./roles { Role }
-import ./state { State }
+import ./state { Contact, State }
 
 pub type Action =
   | see        // Read the problems, with their backers, remedies and verdicts.
@@ -124,4 +125,17 @@ pub fn may_send_back(member: Member, problem: Problem) -> Bool {
     :on_trial(remedy) => member.answers_for(remedy.offer.mechanic_id)
     :queued | :solved(_) => false
   }
+}
+
+// ## Contact details
+
+// Returns none if that person has given none, or if this user may not see them.
+pub fn contact(db: State, user: User, owner_id: Str) -> Contact? {
+  claim if result is not none {
+    user.id == owner_id or user.role == Role.mechanic.rank() or user.role == Role.coordinator.rank()
+  }
+
+  if user.id != owner_id and not may(roles.with_rank(user.role), :follow_up) { return none }
+  stored = try db.contacts.get(owner_id)
+  stored.read(private_rows.read_as(owner_id))
 }

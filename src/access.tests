@@ -1,10 +1,11 @@
-import calls { Seen }
+import calls { Edit, Seen }
 import server/access_test { Customer }
 import server/scenarios { anonymous }
 import server/two_worlds
 import ./account { joined, signed_in }
 import ./main { play }
 import ./people { invited, mechanic, rider }
+import ./profile { Profile }
 import ./story { offer, shared_problem, verdict_on }
 import ./posting
 
@@ -36,9 +37,37 @@ test "only a coordinator can tell what someone's email address is" with scenario
   })
 }
 
+test "other riders can't tell what a rider's phone number or town is" with scenarios {
+  set_time_limit(5m)
+  two_worlds.run(play, worlds => {
+    (amal, bilal) = (rider("amal"), rider("bilal"))
+    sand = shared_problem([copy amal, copy bilal], "Sand")
+    offer(mechanic("musa"), sand)
+    blank = amal.send(Server.profile.mine())
+    _ = worlds.secretly_either(
+      owner: amal,
+      outsiders: [copy bilal, joined("nour"), anonymous()],
+      () => amal.post_call(Server.profile.update(Edit.of(blank, Profile {
+        ..blank,
+        phone: "079 555 0101",
+        town: "Salt",
+      }))),
+      () => amal.post_call(Server.profile.update(Edit.of(blank, Profile {
+        ..blank,
+        phone: "077 555 0202",
+        town: "Irbid",
+      }))),
+    )
+
+    bilal.send(verdict_on(sand, :not_reached))
+  })
+}
+
 // Each of these lists what a role may use after `except`, so a route that's added later is refused
 // until it's listed.
-const own_account = "/_calls/account/* /_calls/reset/* /_calls/session /_calls/sign_out"
+const own_account =
+  "/_calls/account/* /_calls/profile/* /_calls/reset/* /_calls/session /_calls/sign_out"
+
 const not_for_newcomers = "/_calls/* except {own_account}"
 
 const not_for_mechanics =

@@ -8,6 +8,7 @@ import ./board
 import ./detail
 import ./people
 import ./posting
+import ./profile
 import ./repairs
 import ./reset
 import ./state { database }
@@ -28,6 +29,7 @@ pub fn add(edit router: backend.Router) {
   detail.add_routes(edit router)
   people.add_routes(edit router)
   posting.add_routes(edit router)
+  profile.add_routes(edit router)
   repairs.add_routes(edit router)
   reset.add_routes(edit router)
   verdicts.add_routes(edit router)

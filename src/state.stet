@@ -1,6 +1,7 @@
 // What the server saves, and the rules that it follows. Rows are held in memory, and each change is
 // synced to a log on disk before the reply is sent.
 import server/members
+import server/private_rows { Private }
 import server/saved_state
 import server/store
 import ./problem { Problem }
@@ -13,11 +14,16 @@ import ./rules { Caller }
 pub type UserName = Text
   where not it.is_blank() and it.char_count() <= 100, "Enter a name of up to 100 characters."
 
-// Every user may see all of these rows. In a table that would hurt to leak, make them private.
+pub type Phone = Text where it.char_count() <= 30, "Keep the number to 30 characters."
+pub type Town = Text where it.char_count() <= 100, "Keep this to 100 characters."
+
+pub data Contact { phone: Phone = "", town: Town = "" }
+
 pub type State {
   // By user id. Show these to others, and not email addresses.
   pub names: store.Table<Text, UserName> = store.Table(),
-  pub problems: store.Table<Text, Problem> = store.Table(),  // by id
+  pub problems: store.Table<Text, Problem> = store.Table(),           // by id
+  pub contacts: store.Table<Text, Private<Contact>> = store.Table(),  // by user id
 }
 
 pub State is store.Tables
@@ -43,13 +49,22 @@ pub State is saved_state.Stored {
   // nothing is saved. `stet prove` shows that no change breaks one that has a `proved require`.
   fn rules(before: State, after: State, edit tx: saved_state.Tx) {
     // A new table won't compile until it's listed here. Give it a rule, or write `name: _`.
-    State { names, problems } = after
+    State { names, problems, contacts } = after
 
     only_own_name = names.all_changes(before.names, (member_id, _, _) => member_id == tx.user_id)
     tx.guard_rule(
       "only a coordinator can set someone else's name",
       only_own_name or tx.role >= Role.coordinator.rank(),
     )
+
+    kept_contacts = tx.keeps_rule(
+      "only its owner sets a phone number",
+      contacts.all_changes(
+        before.contacts,
+        (id, _, row) => id == tx.user_id and (row is none or row?.owner == id),
+      ),
+    )
+    proved require kept_contacts
 
     caller = Caller { id: tx.user_id, role: roles.with_rank(tx.role) }
 

@@ -72,6 +72,14 @@ test "only a coordinator can set someone else's name" {
   expect broken_by(each("bilal", "musa"), State {}, state => state.names.put("amal", "Amal")) != ""
 }
 
+test "only its owner sets a phone number" {
+  (amals, bilals) = (Private("amal", Contact {}), Private("bilal", Contact {}))
+  expect broken_by("amal", State {}, state => state.contacts.put("amal", amals)) == ""
+  expect broken_by("amal", State {}, state => state.contacts.put("amal", bilals)).contains("phone")
+  expect broken_by(each("bilal", "admin"), State {}, state => state.contacts.put("amal", amals))
+    .contains("phone")
+}
+
 test "a problem starts in the queue, backed only by the rider who posted it" {
   expect broken_by("amal", State {}, state => state.problems.put("1", backed_by(["amal"]))) == ""
   (user_id, posted) = each(

@@ -6,6 +6,7 @@ import messages
 import ../../src/detail { Backer }
 import ../../src/problem { Part }
 import ../../src/remedy { Verdict }
+import ../../src/roles { Role }
 
 table Say             | text: Literal? {
   front_wheels        | `Front wheels`
@@ -21,6 +22,10 @@ table Say             | text: Literal? {
   failed              | `It failed`
   not_reached         | `It hasn't reached them`
   missing             | `Verdict missing`
+  newcomer            | `Waiting to be confirmed`
+  rider               | `Rider`
+  mechanic            | `Mechanic`
+  coordinator         | `Coordinator`
 }
 
 Say is translated
@@ -61,4 +66,13 @@ pub fn verdict_icon(verdict: Verdict?) -> icons.Drawing {
     some(:not_reached) => icons.truck
     none => icons.circle_dashed
   }
+}
+
+pub fn role_name(role: Role) -> Text {
+  say(match role {
+    :newcomer => :newcomer
+    :rider => :rider
+    :mechanic => :mechanic
+    :coordinator => :coordinator
+  })
 }
