@@ -70,8 +70,7 @@ const own_account =
 
 const not_for_newcomers = "/_calls/* except {own_account}"
 
-const not_for_mechanics =
-  "{not_for_newcomers} /_calls/board/* /_calls/detail/* /_calls/backing/stop /_calls/repairs/*"
+const not_for_mechanics = "{not_for_newcomers} /_calls/board/* /_calls/detail/* /_calls/backing/stop /_calls/repairs/* /_calls/follow_up/*"
 
 // This is called for each of two users, on one server. If the test can't make an export work, it
 // prints a line to add here, and a release waits for that.
@@ -88,7 +87,7 @@ fn set_up_users(name: Str) -> Customer {
   Customer {
     people: [user],
     staff: [copy admin, copy fixer],  // They may see every rider's data.
-    staff_only: ["/_calls/people/*", "/_calls/repairs/*"],
+    staff_only: ["/_calls/people/*", "/_calls/repairs/*", "/_calls/follow_up/*"],
     refused: [
       (signed_out, "/_calls/account/me"),
       (newcomer, not_for_newcomers),

@@ -1,11 +1,13 @@
 // A workshop with a problem at every stage. Page tests read their figures back from it, and it
 // suits screenshots too, as in
 // `stet eval src/main.stet 'busy_workshop().amal.open_tab("/").screenshot("board")'`.
+import calls { Edit }
 import server/scenarios { TestClient, wait }
 import ./account { signed_in }
 import ./people { mechanic, rider }
 import ./posting
 import ./problem { Details }
+import ./profile { Profile }
 import ./story { back, offer, shared_problem, take_up, verdict_on }
 import ./summary { Subject }
 
@@ -42,6 +44,8 @@ pub fn busy_workshop() -> Workshop {
 
   _ = shared_problem(riders[6..], "مسند القدمين يعلق بحافة الرصيف", :footrests)
   _ = shared_problem(riders[3..6], "It won't fold small enough for a taxi", :frame)
+  give_contact(riders[0], "+962 79 555 0101", "Salt")
+  give_contact(riders[5], "٠٧٧ ٥٥٥ ٠٢٠٢", "Mafraq")
   wait(50h)
   Workshop {
     amal: riders[0],
@@ -75,4 +79,9 @@ fn sand_on_trial(riders: [TestClient], musa: TestClient) -> Subject {
   riders[4].send(verdict_on(sand, :failed, note: "The left one jammed again."))
   riders[5].send(verdict_on(sand, :not_reached, note: "I can't get a ride to the workshop."))
   sand
+}
+
+fn give_contact(member: TestClient, phone: Str, town: Str) {
+  saved = member.send(Server.profile.mine())
+  _ = member.send(Server.profile.update(Edit.of(saved, Profile { ..saved, phone, town })))
 }

@@ -6,6 +6,7 @@ import ./account_mail
 import ./backing
 import ./board
 import ./detail
+import ./follow_up
 import ./people
 import ./posting
 import ./profile
@@ -27,6 +28,7 @@ pub fn add(edit router: backend.Router) {
   backing.add_routes(edit router)
   board.add_routes(edit router)
   detail.add_routes(edit router)
+  follow_up.add_routes(edit router)
   people.add_routes(edit router)
   posting.add_routes(edit router)
   profile.add_routes(edit router)

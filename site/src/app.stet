@@ -5,6 +5,7 @@ import site
 import ./layout { Layout, Lobby }
 import ./account_screen
 import ./board_screen
+import ./follow_up_screen
 import ./people_screen
 import ./post_screen
 import ./problem_screen

@@ -13,6 +13,7 @@ table Say       | text: Literal? {
   brand         | `Riders Say`
   problems      | `Problems`
   solved        | `Solved`
+  follow_up     | `Follow up`
   people        | `People`
   your_account  | `Your account`
   sign_in_again | `Sign in again`
@@ -50,6 +51,11 @@ pub view Shell(children: view()) in Layout {
         <a href="/solved" aria-current={current_if(["solved"])}>
           <Icon name={icons.circle_check}/>{say(:solved)}
         </a>
+        if @me.may.has(:follow_up) {
+          <a href="/follow-up" aria-current={current_if(["follow-up"])}>
+            <Icon name={icons.phone}/>{say(:follow_up)}
+          </a>
+        }
         if @me.may.has(:oversee) {
           <a href="/people" aria-current={current_if(["people"])}>
             <Icon name={icons.users}/>{say(:people)}

@@ -1,0 +1,90 @@
+// The workshop's list of backers to call or to visit.
+import messages
+import extra/data_table
+import extra/data_table { DataTable, FilterOption }
+import widgets/relative_time { RelativeTime }
+import ../../src/follow_up
+import ../../src/follow_up { Awaited, Holdup }
+import ./layout { Shell }
+import ./words
+
+table Say | text: Literal? {
+  heading | `Who are we waiting for?`
+  lead    | `These backers haven't said whether their remedy worked. You can call them or bring it to them, but the verdict has to be their own.`
+  nobody  | `No remedy is waiting for a verdict.`
+  rider   | `Rider`
+  problem | `Problem`
+  holdup  | `Status`
+  phone   | `Phone`
+  town    | `Town`
+  offered | `Offered`
+}
+
+Say is translated
+
+fn holdup_name(holdup: Holdup) -> Text {
+  words.verdict_name(if holdup is :not_reached { :not_reached } else { none })
+}
+
+view FollowUpScreen() at "/follow-up" in Shell {
+  live awaited = await Server.follow_up.list()
+  live holdups = Holdup.all.map(it => FilterOption { value: it.name, label: holdup_name(it) })
+  live columns = [
+    data_table.column("rider", say(:rider)),
+    data_table.column("holdup", say(:holdup), options: @holdups, cell_class: "wrap", also_shows: [
+      "note",
+    ]),
+    data_table.column("problem", say(:problem), filter: true, cell_class: "wrap"),
+    data_table.column("phone", say(:phone), sortable: false),
+    data_table.column("town", say(:town), filter: true),
+    data_table.column("offered_at", say(:offered)),
+  ]
+  live table = data_table.table(
+    @awaited,
+    row => "{row.problem_id} {row.rider_id}",
+    @columns,
+    default_sort: "offered_at,rider",
+  )
+
+  <title>{say(:heading)}</title>
+  <main class="flow">
+    <header><hgroup><h1>{say(:heading)}</h1><p>{say(:lead)}</p></hgroup></header>
+    <DataTable table={@table} label={say(:heading)} empty={say(:nobody)}>
+      view cell(row, field) { <Cell row={row} field={field}/> }
+    </DataTable>
+  </main>
+}
+
+view Cell(row: Awaited, field: Text) {
+  match field {
+    "rider" => <strong><bdi>{row.rider}</bdi></strong>
+    "holdup" => <div>
+      <span class="badge" class.warning={row.holdup is :not_reached}>
+        {holdup_name(row.holdup)}
+      </span>
+      if not row.note.is_blank() { <div class="muted"><q dir="auto">{row.note}</q></div> }
+    </div>
+    "problem" => <a href="/problems/{row.problem_id}"><bdi>{row.problem}</bdi></a>
+    "phone" => if not row.phone.is_blank() {
+      <a href="tel:{dialable(row.phone)}" dir="ltr">{row.phone}</a>
+    }
+    "town" => <bdi>{row.town}</bdi>
+    else => <RelativeTime at={row.offered_at} is_past={true}/>
+  }
+}
+
+// A number is kept as it was typed, which may be with spaces or in Arabic digits. A link would
+// escape a plus sign, so that becomes Jordan's prefix for calling abroad.
+fn dialable(phone: Str) -> Text {
+  var number = ""
+  for character in phone.chars {
+    match character {
+      '+' => number.add("00")
+      '0'..='9' => number.push_char(character)
+      '٠'..='٩' => number.add("{Int(character) - Int('٠')}")
+      else => {}
+    }
+  }
+
+  number
+}

@@ -1,0 +1,35 @@
+import test_tabs { css }
+import server/scenarios
+import ./busy { busy_workshop }
+import ./main { play }
+import ./people { mechanic, rider }
+
+with scenarios
+
+// Hadi never answered about the brakes, or Dana about the tires, but those remedies are decided.
+test "the workshop sees whom each open remedy is waiting for, and how to reach them"
+    with test_tabs {
+  play(() => {
+    tab = busy_workshop().rania.open_tab("/")
+    tab.click("Follow up")
+    expect tab.texts(css("tbody strong")) == ["Amal", "Omar", "Samira"]
+    expect tab.texts(css("tbody .badge"))
+      == ["Verdict missing", "It hasn't reached them", "Verdict missing"]
+    expect tab.texts(css("tbody q")) == ["I can't get a ride to the workshop."]
+    expect tab.texts(css("tbody time")) == ["2 days ago", "2 days ago", "2 days ago"]
+    expect tab.attribute("+962 79 555 0101", "href") == "tel:00962795550101"
+    expect tab.attribute("٠٧٧ ٥٥٥ ٠٢٠٢", "href") == "tel:0775550202"
+    tab.type("Search", "mafraq")
+    expect tab.texts(css("tbody strong")) == ["Omar"]
+  })
+}
+
+test "the list says when it's empty, and isn't for riders" with test_tabs {
+  play(() => {
+    expect mechanic("musa").open_tab("/follow-up").is_visible("No remedy is waiting for a verdict.")
+    tab = rider("amal").open_tab("/")
+    expect not tab.is_visible("Follow up")
+    tab.visit("/follow-up")
+    expect tab.is_visible("That's only for the workshop's staff.")
+  })
+}
