@@ -3,6 +3,7 @@
 //
 // Nothing here sets a password or an address, since whoever can do that can sign in as anyone, and
 // read what's private to them. People choose their own passwords, by a link that's mailed to them.
+import fields
 import server/backend { After, Staff, Tx }
 import server/members
 import server/password_reset
@@ -35,6 +36,8 @@ pub data Person {
   may_change: Bool,
 }
 
+pub Person is fields.Fields
+
 export query list(staff: Staff) -> List<Person> {
   database.members().list().items.map(member => Person {
     id: member.id,
@@ -45,6 +48,12 @@ export query list(staff: Staff) -> List<Person> {
     is_disabled: member.disabled,
     may_change: member.id != staff.id,
   })
+}
+
+export query newcomer_count(_: Staff) -> Int {
+  database.members()
+    .list().items
+    .count(member => roles.with_rank(member.role) is :newcomer and not member.disabled)
 }
 
 // Adds a member, and mails them a link. Until they've used it, inviting them again sends a new one.

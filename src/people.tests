@@ -1,4 +1,4 @@
-import test_tabs { open_tab }
+import test_tabs { css, open_tab, role }
 import server/scenarios { TestClient, anonymous, checkpoint }
 import ./account { joined, mailed_code, signed_in }
 import ./main { play }
@@ -7,9 +7,9 @@ import ./reset
 import ./roles { Role }
 
 // Returns someone whom the coordinator has invited, and their account's id.
-pub fn invited(name: Str, role: Role = :rider) -> (TestClient, Text) {
+pub fn invited(name: Str, given: Role = :rider) -> (TestClient, Text) {
   (admin, since) = (signed_in("admin"), checkpoint())
-  admin.send(Server.people.invite(name, "{name.lower_ascii()}@example.com", role))
+  admin.send(Server.people.invite(name, "{name.lower_ascii()}@example.com", given))
   anonymous().send(Server.reset.set_password(mailed_code(name, since), "a-password"))
   (signed_in(name), id_of(admin, name))
 }
@@ -27,6 +27,7 @@ test "a coordinator invites another, demotes them, and disables them" with scena
   play(() => {
     (office, since) = (signed_in("admin").open_tab("/account"), checkpoint())
     office.click("People")
+    office.click("Invite someone")
     office.type("Their name", "ann")
     office.type("Their email", "ann@example.com")
     office.type("Their role", "coordinator")
@@ -35,10 +36,28 @@ test "a coordinator invites another, demotes them, and disables them" with scena
 
     ann = signed_in("ann")
     expect ann.send(Server.people.list()).size == 2
-    office.click("Make ann@example.com rider")
+    office.click("Change ann@example.com")
+    office.click(role(:menuitemradio, "Rider"))
     expect ann.send(Server.people.list()) fails e and e.kind is :forbidden
-    office.click("Disable ann@example.com")
+    office.click("Change ann@example.com")
+    office.click("Disable this account")
     expect ann.send(Server.people.list()) fails e and e.kind is :signed_out
+  })
+}
+
+test "a coordinator confirms one newcomer and turns another away" with scenarios, test_tabs {
+  play(() => {
+    (nour, mal, _) = (joined("nour"), joined("mal"), mechanic("musa"))
+    office = signed_in("admin").open_tab("/")
+    office.click("People (2)")
+    office.click("Confirm as a rider: nour@example.com")
+    office.click("Turn away: mal@example.com")
+    expect office.is_visible(role(:link, "People")) and office.count(css("#newcomers")) == 0
+    expect office.texts(css("tbody strong")) == ["Coordinator", "mal", "musa", "nour"]
+    expect office.texts(css("tbody .row > *"))
+      == ["Coordinator", "Waiting to be confirmed", "Disabled", "Mechanic", "Rider"]
+    expect nour.send(Server.account.me()).role is :rider
+    expect mal.send(Server.account.me()) fails e and e.kind is :signed_out
   })
 }
 

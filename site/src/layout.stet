@@ -6,17 +6,18 @@ import router
 import widgets/dialog
 import widgets/toasts
 import ../../src/account
+import ../../src/people
 import ./sign_in { SignInAgain }
 
-table Say       | text: Literal? {
-  app_name      | `Riders Say When It's Fixed`
-  brand         | `Riders Say`
-  problems      | `Problems`
-  solved        | `Solved`
-  follow_up     | `Follow up`
-  people        | `People`
-  your_account  | `Your account`
-  sign_in_again | `Sign in again`
+table Say              | text: Literal? {
+  app_name             | `Riders Say When It's Fixed`
+  brand                | `Riders Say`
+  problems             | `Problems`
+  solved               | `Solved`
+  follow_up            | `Follow up`
+  people(waiting: Int) | `{waiting, plural, =0 {People} other {People (#)}}`
+  your_account         | `Your account`
+  sign_in_again        | `Sign in again`
 }
 
 Say is translated
@@ -56,11 +57,7 @@ pub view Shell(children: view()) in Layout {
             <Icon name={icons.phone}/>{say(:follow_up)}
           </a>
         }
-        if @me.may.has(:oversee) {
-          <a href="/people" aria-current={current_if(["people"])}>
-            <Icon name={icons.users}/>{say(:people)}
-          </a>
-        }
+        if @me.may.has(:oversee) { <PeopleLink/> }
       </nav>
       <div class="row">
         <a class="me" href="/account" aria-label={say(:your_account)}>
@@ -70,6 +67,14 @@ pub view Shell(children: view()) in Layout {
     </header>
     children()
   </div>
+}
+
+view PeopleLink() {
+  live newcomers = Server.people.newcomer_count()
+
+  <a href="/people" aria-current={current_if(["people"])}>
+    <Icon name={icons.users}/>{say(:people(@newcomers else 0))}
+  </a>
 }
 
 fn current_if(sections: [Str]) -> Literal? {

@@ -1,73 +1,94 @@
-// The staff's list of accounts. For anyone else the query is refused, and they get the error page.
+// The coordinator's list of accounts. For anyone else the query is refused, and they get the error
+// page.
+import icons { Icon }
+import messages
+import extra/data_table
+import extra/data_table { DataTable, FilterOption }
+import widgets/menus
+import ../../src/people
 import ../../src/people { Person }
 import ../../src/roles { Role }
-import ./layout { Field, Shell }
+import ./layout { Shell }
+import ./newcomers { InviteButton, Newcomers }
+import ./words
+
+table Say                   | text: Literal? {
+  heading                   | `People`
+  lead                      | `Every rider's account is a vote, so confirm only riders whom the workshop knows, and each of them once.`
+  name                      | `Name`
+  email                     | `Email`
+  role                      | `Role`
+  invited                   | `Invited`
+  disabled                  | `Disabled`
+  change                    | `Change`
+  change_named(email: Text) | `Change {email}`
+  disable                   | `Disable this account`
+  enable                    | `Enable this account`
+  withdraw                  | `Withdraw the invitation`
+}
+
+Say is translated
 
 view PeopleScreen() at "/people" in Shell {
   live everyone = await Server.people.list()
+  live roles = Role.all.map(role => FilterOption { value: role.name, label: words.role_name(role) })
+  live columns = [
+    data_table.column("name", say(:name)),
+    data_table.column("email", say(:email)),
+    data_table.column("role", say(:role), options: @roles),
+    data_table.actions_column(say(:change), width: 72),
+  ]
+  live table = data_table.table(@everyone, person => person.id, @columns, default_sort: "name")
 
-  <title>"People"</title>
+  <title>{say(:heading)}</title>
   <main class="flow">
-    <h1>"People"</h1>
-    <ul class="list">
-      for person in @everyone { <PersonRow person={person}/> }
-    </ul>
-    <h2>"Invite someone"</h2>
-    <form
-      class="card"
-      on.submit={
-        await Server.people.invite(form)
-        form.reset()
+    <header>
+      <hgroup><h1>{say(:heading)}</h1><p>{say(:lead)}</p></hgroup>
+      <InviteButton/>
+    </header>
+    <Newcomers
+      waiting={@everyone.filter(person => person.role is :newcomer and not person.is_disabled)}
+    />
+    <DataTable table={@table} label={say(:heading)}>
+      view cell(person, field) {
+        match field {
+          "name" => <strong><bdi>{person.name}</bdi></strong>
+          "email" => <bdi>{person.email}</bdi>
+          "role" => <RoleCell person={person}/>
+          else => if person.may_change { <PersonMenu person={person}/> }
+        }
       }
-    >
-      <Field label="Their name" name="name" required autocomplete="off"/>
-      <Field label="Their email" name="email" type="email" required autocomplete="off"/>
-      <label>
-        "Their role"
-        <select name="role">
-          for role in Role.all.filter(it => it is not :newcomer) key role {
-            <option value={role}>{role.name}</option>
-          }
-        </select>
-      </label>
-      <button class="primary">"Invite"</button>
-    </form>
+    </DataTable>
   </main>
 }
 
-view PersonRow(person: Person) {
-  <li tabindex="-1">
-    <div>
-      "{person.name} ({person.email})"
-      <small>
-        {person.role.name}
-        if person.is_invited { ", invited" }
-      </small>
-    </div>
-    if person.may_change {
-      for role in Role.all.filter(it => it != person.role) key role {
-        <button
-          aria-label="Make {person.email} {role.name}"
-          on.click={await Server.people.set_role(person.id, role)}
-        >
-          "Make {role.name}"
-        </button>
-      }
-      verb = if person.is_disabled { "Enable" } else { "Disable" }
-      <button
-        aria-label="{verb} {person.email}"
-        on.click={await Server.people.set_disabled(person.id, not person.is_disabled)}
+view RoleCell(person: Person) {
+  <span class="row">
+    <span>{words.role_name(person.role)}</span>
+    if person.is_invited { <span class="badge">{say(:invited)}</span> }
+    if person.is_disabled { <span class="badge danger">{say(:disabled)}</span> }
+  </span>
+}
+
+view PersonMenu(person: Person) {
+  <menus.Menu class="ghost icon" aria-label={say(:change_named(person.email))}>
+    view label() { <Icon name={icons.ellipsis}/> }
+    for role in Role.all.filter(it => it is not :newcomer) key role {
+      <menus.RadioItem
+        checked={role == person.role}
+        on.click={await Server.people.set_role(person.id, role)}
       >
-        {verb}
-      </button>
-      if person.is_invited {
-        <button
-          aria-label="Delete {person.email}"
-          on.click={await Server.people.withdraw(person.id)}
-        >
-          "Delete"
-        </button>
-      }
+        {words.role_name(role)}
+      </menus.RadioItem>
     }
-  </li>
+    <hr/>
+    <menus.MenuItem on.click={await Server.people.set_disabled(person.id, not person.is_disabled)}>
+      {say(if person.is_disabled { :enable } else { :disable })}
+    </menus.MenuItem>
+    if person.is_invited {
+      <menus.MenuItem on.click={await Server.people.withdraw(person.id)}>
+        {say(:withdraw)}
+      </menus.MenuItem>
+    }
+  </menus.Menu>
 }
