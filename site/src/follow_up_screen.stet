@@ -66,7 +66,7 @@ view Cell(row: Awaited, field: Text) {
     </div>
     "problem" => <a href="/problems/{row.problem_id}"><bdi>{row.problem}</bdi></a>
     "phone" => if not row.phone.is_blank() {
-      <a href="tel:{dialable(row.phone)}" dir="ltr">{row.phone}</a>
+      <a href="tel:{dialable(row.phone)}"><bdo dir="ltr">{row.phone}</bdo></a>
     }
     "town" => <bdi>{row.town}</bdi>
     else => <RelativeTime at={row.offered_at} is_past={true}/>
