@@ -17,7 +17,8 @@ test "each route keeps users apart" with scenarios {
     :shared("/_calls/account/join"),
     :shared("/_calls/reset/*"),
     :shared("/_calls/board/*"),
-    :shared("/_calls/backing/*"),
+    :shared("/_calls/backing/back"),
+    :shared("/_calls/backing/stop"),
     :shared("/_calls/detail/*"),
   ])
 }
@@ -87,7 +88,10 @@ fn set_up_users(name: Str) -> Customer {
   Customer {
     people: [user],
     staff: [copy admin, copy fixer],  // They may see every rider's data.
-    staff_only: ["/_calls/people/*", "/_calls/repairs/*", "/_calls/follow_up/*"],
+    staff_only: [
+      "/_calls/people/*", "/_calls/repairs/*", "/_calls/follow_up/*",
+      "/_calls/backing/remove_former_rider",
+    ],
     refused: [
       (signed_out, "/_calls/account/me"),
       (newcomer, not_for_newcomers),

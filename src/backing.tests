@@ -3,8 +3,8 @@ import test_tabs { css }
 import server/scenarios { anonymous, wait }
 import ./account { joined, signed_in }
 import ./main { play }
-import ./people { mechanic, rider }
-import ./story { queue_seen_by, shared_problem }
+import ./people { invited, mechanic, rider }
+import ./story { offer, queue_seen_by, shared_problem, verdict_on }
 
 with scenarios
 
@@ -74,5 +74,32 @@ test "a backing whose reply is lost is counted once, and a mechanic can't back" 
     expect tab.is_visible("You back this") and workshop.is_visible("2 backers")
     expect workshop.texts(css("#queue button")) == ["Take it up"]
     expect not workshop.is_visible("Post a problem")
+  })
+}
+
+test "a rider who has left stays on a fixed list, and can be removed before the next"
+    with test_tabs {
+  play(() => {
+    (amal, (bilal, bilal_id)) = (rider("amal"), invited("bilal"))
+    (musa, admin) = (mechanic("musa"), signed_in("admin"))
+    sand = shared_problem([copy amal, bilal], "Sand")
+    removing = Server.backing.remove_former_rider(sand.id, bilal_id)
+    expect admin.send(removing) fails e and e.message.contains("still a rider")
+
+    offer(musa, sand)
+    admin.send(
+      each(Server.people.set_disabled(bilal_id, true), Server.people.set_role(bilal_id, :mechanic))
+    )
+    expect admin.send(removing) fails e and e.message.contains("is fixed")
+    amal.send(verdict_on(sand, :worked))
+    tab = admin.open_tab("/problems/{sand.id}")
+    expect tab.texts(css(".said-nothing bdi")) == ["bilal (no longer a rider)"]
+
+    tab.click("Withdraw this remedy")
+    tab.click("Withdraw it")
+    expect musa.send(removing) fails e and e.message == "Only the coordinator can do that."
+    expect tab.count(css("#backers button")) == 1
+    tab.click("Remove: bilal")
+    expect queue_seen_by(amal) == ["Sand: 1"]
   })
 }

@@ -7,12 +7,13 @@ import ./account { name_of }
 import ./problem { Ending, Problem }
 import ./queue
 import ./remedy { Remedy, Verdict }
-import ./state { State }
+import ./roles
+import ./state { database, State }
 import ./summary { Summary }
 import ./verdicts
 import ./verdicts { Ballot }
 
-pub data Backer { key id: Text, name: Text, is_me: Bool }
+pub data Backer { key id: Text, name: Text, is_me: Bool, is_rider: Bool }
 
 // One name on a remedy's fixed list. The verdict is none while it's missing.
 pub data Voice { backer: Backer, verdict: Verdict?, note: Text }
@@ -46,10 +47,12 @@ pub data Detail {
   may_take_up: Bool,
   may_offer: Bool,
   may_send_back: Bool,
+  may_remove_former_riders: Bool,
 }
 
-export query of(user: User, db: State, id: Text) -> Detail {
-  viewer = access.viewer(user)
+// This reads the accounts too, which a query that takes the State can't do.
+export query of(user: User, id: Text) -> Detail {
+  (db, viewer) = (database.state(), access.viewer(user))
   problem = access.problem(db, viewer, id)
   Detail {
     summary: Summary(viewer, id, problem),
@@ -63,6 +66,7 @@ export query of(user: User, db: State, id: Text) -> Detail {
     may_take_up: access.next_to_take(db, viewer) == id,
     may_offer: access.may_offer(viewer, problem),
     may_send_back: access.may_send_back(viewer, problem),
+    may_remove_former_riders: viewer.may(:oversee),
   }
 }
 
@@ -87,7 +91,12 @@ fn past_trials(db: State, viewer: Member, problem: Problem) -> List<PastTrial> {
 }
 
 fn Backer.new(db: State, viewer: Member, id: Str) -> Backer {
-  Backer { id, name: name_of(db, id), is_me: id == viewer.id }
+  Backer {
+    id,
+    name: name_of(db, id),
+    is_me: id == viewer.id,
+    is_rider: roles.is_rider(database.members(), id),
+  }
 }
 
 fn Trial.new(db: State, viewer: Member, number: Int, remedy: Remedy) -> Trial {

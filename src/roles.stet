@@ -1,6 +1,7 @@
 // Each account has one role, which is saved as its rank (`user.role`). A higher role doesn't
 // include a lower one, since only riders vote, so access.stet says what each may do. Rank only
 // decides who may call an export that takes `Staff`, which is the coordinator.
+import server/members { Members }
 
 // Whoever joins is a newcomer until the coordinator confirms them.
 pub type Role = newcomer | rider | mechanic | coordinator
@@ -27,4 +28,9 @@ pub fn with_rank(rank: Int) -> Role {
     5 => :coordinator
     else => :newcomer
   }
+}
+
+// Whether this person can vote today. A backer may since have been disabled, or given another role.
+pub fn is_rider(members: Members, id: Str) -> Bool {
+  members.get(id) is some(member) and member.role == Role.rider.rank() and not member.disabled
 }

@@ -133,7 +133,14 @@ pub fn most_backed_goes_first(
     .all(((_, other)) => other.stage is not :queued or other.backers.size <= was.backers.size)
 }
 
-pub fn backing_is_their_own(was: Problem, now: Problem, caller: Caller) -> Bool {
+pub fn backing_is_their_own(
+  was: Problem,
+  now: Problem,
+  caller: Caller,
+  is_rider: fn(Str) -> Bool,
+) -> Bool {
   now.backers.all(id => was.backers.has(id) or (id == caller.id and caller.role is :rider))
-    and was.backers.all(id => now.backers.has(id) or id == caller.id)
+    and was.backers.all(id => {
+      now.backers.has(id) or id == caller.id or (caller.role is :coordinator and not is_rider(id))
+    })
 }

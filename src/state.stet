@@ -87,8 +87,17 @@ pub State is saved_state.Stored {
     proved require kept_wording
 
     kept_backing = tx.keeps_rule(
-      "riders give and take back only their own backing",
-      all_edits(before, after, (was, now) => rules.backing_is_their_own(was, now, caller)),
+      "riders give only their own backing, and nobody else takes it while they're a rider",
+      all_edits(
+        before,
+        after,
+        (was, now) => rules.backing_is_their_own(
+          was,
+          now,
+          caller,
+          id => roles.is_rider(tx.members, id),
+        ),
+      ),
     )
     proved require kept_backing
 

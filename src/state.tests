@@ -108,7 +108,7 @@ test "only its author rewords or deletes a problem, and only while it's theirs a
   expect edit_breaks(user_id, was, it => it.details.title = "Other").contains("author")
 }
 
-test "riders give and take back only their own backing" {
+test "riders give only their own backing, and nobody else takes it while they're a rider" {
   was = backed_by(three)
   expect edit_breaks("hadi", was, it => it.add_backer("hadi")) == ""
   expect edit_breaks("amal", was, it => it.remove_backer("amal")) == ""
@@ -116,6 +116,10 @@ test "riders give and take back only their own backing" {
   expect edit_breaks("musa", was, it => it.add_backer("musa")).contains("own backing")
   expect edit_breaks(each("bilal", "musa"), was, it => it.remove_backer("amal"))
     .contains("own backing")
+
+  (without_amal, coordinator) = (backed_by(three[1..]), Caller { id: "admin", role: :coordinator })
+  expect rules.backing_is_their_own(was, without_amal, coordinator, id => id != "amal")
+  expect not rules.backing_is_their_own(was, without_amal, coordinator, id => id == "amal")
 }
 
 test "only a mechanic takes up a problem, and only they offer its remedy" {

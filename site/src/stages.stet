@@ -1,22 +1,24 @@
 // The two columns of a problem's screen, for each stage that it can be at.
 import avatar { Avatar }
 import messages
-import ../../src/detail { Backer, Detail, Trial }
+import ../../src/backing
+import ../../src/detail { Detail, Trial }
 import ./backing_button { BackingButton }
 import ./repair_controls { PutBackButton, RemedyForm, TakeUpButton, WithdrawButton }
 import ./trial { RemedyCard, Verdicts }
 import ./verdict_form { YourVerdict }
 import ./words
 
-table Say                                         | text: Literal? {
-  place(place: Int)                               | `{place, plural, =1 {It's first in the queue.} other {It's number # in the queue.}}`
-  unbacked                                        | `Nobody backs this now, so the workshop won't take it up.`
-  working(name: Text, day: Text)                  | `{name} has been working on it since {day}.`
-  still_open                                      | `Riders can back it until a remedy is offered. Then the list is fixed, and only those on it say whether the remedy worked.`
-  list_is_fixed                                   | `Only the riders who backed this problem when the remedy was offered can say whether it worked. If it fails, the problem returns to the queue and any rider can back it.`
+table Say                        | text: Literal? {
+  place(place: Int)              | `{place, plural, =1 {It's first in the queue.} other {It's number # in the queue.}}`
+  unbacked                       | `Nobody backs this now, so the workshop won't take it up.`
+  working(name: Text, day: Text) | `{name} has been working on it since {day}.`
+  still_open                     | `Riders can back it until a remedy is offered. Then the list is fixed, and only those on it say whether the remedy worked.`
+  list_is_fixed                  | `Only the riders who backed this problem when the remedy was offered can say whether it worked. If it fails, the problem returns to the queue and any rider can back it.`
   solved_on(day: Text, worked: Int, backers: Int) | `Its backers voted it solved on {day}, when {worked} of {backers} said that the remedy worked.`
-  come_back                                       | `Has this fault come back?`
-  post_again                                      | `Post it again`
+  come_back                      | `Has this fault come back?`
+  post_again                     | `Post it again`
+  remove                         | `Remove`
 }
 
 Say is translated
@@ -30,7 +32,7 @@ pub view Queued(problem: Detail, place: Int) {
     <BackingButton summary={problem.summary}/>
     if problem.may_take_up { <TakeUpButton subject={problem.summary.subject}/> }
   </section>
-  <Backers backers={problem.backers}/>
+  <Backers problem={problem}/>
 }
 
 pub view OnBench(problem: Detail, mechanic: Text, since: Moment) {
@@ -45,7 +47,7 @@ pub view OnBench(problem: Detail, mechanic: Text, since: Moment) {
     </section>
     if problem.may_offer { <RemedyForm summary={problem.summary}/> }
   </div>
-  <Backers backers={problem.backers}/>
+  <Backers problem={problem}/>
 }
 
 pub view OnTrial(problem: Detail, trial: Trial) {
@@ -84,12 +86,26 @@ pub view Solved(problem: Detail, trial: Trial, solved_at: Moment) {
   <Verdicts trial={trial}/>
 }
 
-view Backers(backers: List<Backer>) {
+view Backers(problem: Detail) {
   <section id="backers" class="card stack">
-    <h2>{words.backers(backers.size)}</h2>
+    <h2>{words.backers(problem.backers.size)}</h2>
     <ul class="people">
-      for backer in backers {
-        <li><Avatar name={backer.name}/><bdi>{words.backer_name(backer)}</bdi></li>
+      for backer in problem.backers {
+        <li>
+          <Avatar name={backer.name}/>
+          <bdi>{words.backer_name(backer)}</bdi>
+          if problem.may_remove_former_riders and not backer.is_rider {
+            <button
+              class="end"
+              aria-label="{say(:remove)}: {backer.name}"
+              on.click={
+                await Server.backing.remove_former_rider(problem.summary.subject.id, backer.id)
+              }
+            >
+              {say(:remove)}
+            </button>
+          }
+        </li>
       }
     </ul>
   </section>

@@ -8,24 +8,25 @@ import ../../src/problem { Part }
 import ../../src/remedy { Verdict }
 import ../../src/roles { Role }
 
-table Say             | text: Literal? {
-  front_wheels        | `Front wheels`
-  rear_wheels         | `Rear wheels`
-  brakes              | `Brakes`
-  seat                | `Seat and back`
-  footrests           | `Footrests`
-  frame               | `Frame`
-  other               | `Something else`
-  backers(count: Int) | `{count, plural, =0 {No backers} one {# backer} other {# backers}}`
-  you(name: Text)     | `{name} (you)`
-  worked              | `It worked`
-  failed              | `It failed`
-  not_reached         | `It hasn't reached them`
-  missing             | `Verdict missing`
-  newcomer            | `Waiting to be confirmed`
-  rider               | `Rider`
-  mechanic            | `Mechanic`
-  coordinator         | `Coordinator`
+table Say                  | text: Literal? {
+  front_wheels             | `Front wheels`
+  rear_wheels              | `Rear wheels`
+  brakes                   | `Brakes`
+  seat                     | `Seat and back`
+  footrests                | `Footrests`
+  frame                    | `Frame`
+  other                    | `Something else`
+  backers(count: Int)      | `{count, plural, =0 {No backers} one {# backer} other {# backers}}`
+  you(name: Text)          | `{name} (you)`
+  former_rider(name: Text) | `{name} (no longer a rider)`
+  worked                   | `It worked`
+  failed                   | `It failed`
+  not_reached              | `It hasn't reached them`
+  missing                  | `Verdict missing`
+  newcomer                 | `Waiting to be confirmed`
+  rider                    | `Rider`
+  mechanic                 | `Mechanic`
+  coordinator              | `Coordinator`
 }
 
 Say is translated
@@ -45,6 +46,7 @@ pub fn part_name(part: Part) -> Text {
 pub fn backers(count: Int) -> Text { say(:backers(count)) }
 
 pub fn backer_name(backer: Backer) -> Text {
+  if not backer.is_rider { return say(:former_rider(backer.name)) }
   if backer.is_me { say(:you(backer.name)) } else { backer.name }
 }
 
