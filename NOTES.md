@@ -37,6 +37,7 @@ The brief is silent on these. Each has the answer that the app gives today.
 - A problem with no backers stays at the end of the queue, and can't be taken up or given a remedy.
 - A mechanic has one problem on the bench at a time, so that nobody can work down the queue to a favorite. Offering a remedy frees the bench.
 - Riders can still back a problem, or stop backing it, while it's on the bench.
+- Each backer is mailed, in Arabic and English, when a remedy is offered.
 - A backer can change their verdict until the remedy is decided. "It hasn't reached me" counts for neither side.
 - Someone who stops being a rider stays on any list that's already fixed, with any verdict that they gave, but can't give another. Their backing stays until they or the coordinator remove it.
 - A mechanic who backed a problem as a rider has to stop backing it before offering its remedy.

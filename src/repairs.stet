@@ -4,6 +4,7 @@ import server/backend { Tx }
 import ./access
 import ./queue
 import ./remedy { Instructions }
+import ./remedy_mail
 import ./state { State }
 import ./summary { Subject }
 
@@ -33,6 +34,7 @@ export mutation offer(edit db: State, edit tx: Tx, id: Text, instructions: Instr
   var problem = access.problem(db, mechanic, id)
   mechanic.check_answers_for(problem.bench().mechanic_id)
   problem.offer_remedy(instructions, tx.now)
+  remedy_mail.tell_backers(edit tx, id, problem)
   db.problems.put(id, problem)
 }
 

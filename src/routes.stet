@@ -10,6 +10,7 @@ import ./follow_up
 import ./people
 import ./posting
 import ./profile
+import ./remedy_mail
 import ./repairs
 import ./reset
 import ./state { database }
@@ -38,6 +39,7 @@ pub fn add(edit router: backend.Router) {
   backend.add_sign_out(edit router, database)
   router.background(() => account_mail.send_codes(database))
   router.background(() => account_mail.send_links(database))
+  router.background(() => remedy_mail.send_all())
 }
 
 // Says who sent each request.

@@ -1,0 +1,74 @@
+// The mail that tells a problem's backers that a remedy is waiting for their verdict.
+import error
+import json { Json }
+import smtp
+import server/backend { Tx }
+import server/jobs
+import server/mail
+import ./mail_settings
+import ./mail_settings { Mailer }
+import ./problem { Problem }
+import ./roles
+import ./state { database }
+
+data Notice { problem_id: Text, remedy_number: Int, rider_id: Text }
+
+Notice is Json { is_saved = true }
+
+data Notices {}
+
+Notices is jobs.Queue {
+  name = "remedy_notices"
+  Value = Notice
+}
+
+// Call this in the change that offers the remedy, so that a crash can't lose the mail.
+pub fn tell_backers(edit tx: Tx, problem_id: Str, problem: Problem) {
+  for rider_id in problem.backers {
+    Notices {}.add(edit tx, problem_id, Notice {
+      problem_id,
+      remedy_number: problem.remedy_number(),
+      rider_id,
+    })
+  }
+}
+
+// Sends the mail until the server stops. `account_mail` logs what's wrong with the settings.
+pub fn send_all() {
+  (mailer, site_url) = (mail_settings.mailer(), mail_settings.site_url()) catch _ { return }
+  Notices {}.run_calls(database, :one_peer, job => send(mailer, site_url, job))
+}
+
+// If this fails, it's called again later, by when the verdict may no longer be needed.
+fn send(mailer: Mailer, site_url: Href, job: jobs.Job<Notice>) {
+  Notice { problem_id, remedy_number, rider_id } = job.value
+  problem = database.state().problems.get(problem_id) else return
+  if problem.stage is not :on_trial(_) or problem.remedy_number() != remedy_number { return }
+  if not roles.is_rider(database.members(), rider_id) { return }
+
+  email = database.members().get(rider_id)?.name else return
+  address =
+    smtp.Address.parse_international(email) else fail jobs.give_up(error.other("bad address"))
+  message = smtp.Mail {
+    sender: smtp.Mailbox { name: "", address: mailer.sender },
+    to: [smtp.Mailbox { name: "", address }],
+    subject: "هل نجح الحل؟ Did the remedy work?",
+    text: letter(problem.details.title, "{site_url}/problems/{problem_id}"),
+  }
+
+  jobs.require_sent(mail.try_send_smtp(mailer.relay, job.idempotency_key, message))
+}
+
+// The server doesn't know which language someone reads, so this has both.
+fn letter(title: Str, link: Href) -> Text {
+  """
+    {title}
+
+    قدّمت الورشة حلاً لهذه المشكلة التي تدعمها. أخبرنا هل نجح، أم فشل، أم لم يصلك بعد.
+
+    The workshop has offered a remedy for this problem, which you back. Tell us whether it worked, failed or hasn't reached you yet.
+
+    {link}
+
+    """
+}

@@ -1,0 +1,44 @@
+import server/scenarios { Checkpoint, checkpoint, kill, set_peer, start, wait }
+import ./account { signed_in }
+import ./main { play }
+import ./people { invited, mechanic, rider }
+import ./story { offer, shared_problem }
+import ./repairs
+
+with scenarios
+
+fn mails_to(name: Str, since: Checkpoint) -> List<Text> {
+  since.outgoing_calls("MAIL {name}@example.com").map(call => call.body)
+}
+
+test "each backer who is still a rider gets one mail, with a link to the problem" {
+  play(() => {
+    (amal, (bilal, bilal_id), _, musa) =
+      (rider("amal"), invited("bilal"), rider("dana"), mechanic("musa"))
+    sand = shared_problem([amal, bilal], "Sand")
+    signed_in("admin").send(Server.people.set_disabled(bilal_id, true))
+    since = checkpoint()
+    offer(musa, sand)
+    wait(1h)
+    expect ["amal", "bilal", "dana", "musa"].map(name => mails_to(name, since).size) == [1, 0, 0, 0]
+    expect mails_to("amal", since)[0].contains("https://app.example/problems/{sand.id}")
+  })
+}
+
+test "mail that's held up is sent after a restart, unless its remedy has been withdrawn" {
+  play(() => {
+    (amal, musa) = (rider("amal"), mechanic("musa"))
+    (sand, brakes) = (shared_problem([copy amal], "Sand"), shared_problem([amal], "Brakes"))
+    set_peer("smtp", :down)
+    offer(musa, sand)
+    offer(musa, brakes)
+    musa.send(Server.repairs.withdraw(sand.id, 1))
+    wait(1m)
+    kill()
+    set_peer("smtp", :ok)
+    since = checkpoint()
+    start([])
+    wait(1h)
+    expect mails_to("amal", since).map(body => body.lines()[0]) == ["Brakes"]
+  })
+}
