@@ -1,10 +1,11 @@
 import test_tabs { css, open_tab, role }
-import server/scenarios { TestClient, anonymous, checkpoint }
-import ./account { joined, mailed_code, signed_in }
+import server/scenarios { TestClient, anonymous, becomes_true, checkpoint }
+import ./account { join_by_form, joined, mailed_code, signed_in }
 import ./main { play }
 import ./people
 import ./reset
 import ./roles { Role }
+import ./story { shared_problem }
 
 // Returns someone whom the coordinator has invited, and their account's id.
 pub fn invited(name: Str, given: Role = :rider) -> (TestClient, Text) {
@@ -58,6 +59,19 @@ test "a coordinator confirms one newcomer and turns another away" with scenarios
       == ["Coordinator", "Waiting to be confirmed", "Disabled", "Mechanic", "Rider"]
     expect nour.send(Server.account.me()).role is :rider
     expect mal.send(Server.account.me()) fails e and e.kind is :signed_out
+  })
+}
+
+test "a newcomer sees no problems until they're confirmed, and then their page opens"
+    with scenarios, test_tabs {
+  play(() => {
+    _ = shared_problem([rider("amal")], "Sand")
+    (tab, admin) = (open_tab("/"), signed_in("admin"))
+    expect tab.is_visible("Riders say when it's fixed")
+    join_by_form(tab, "nour")
+    expect tab.is_visible("You've joined") and not tab.received_text().contains("Sand")
+    admin.send(Server.people.set_role(id_of(admin, "nour"), :rider))
+    expect becomes_true(30s, () => tab.is_visible("I have this too: Sand"))
   })
 }
 
