@@ -70,6 +70,7 @@ test "a newcomer sees no problems until they're confirmed, and then their page o
     expect tab.is_visible("Riders say when it's fixed")
     join_by_form(tab, "nour")
     expect tab.is_visible("You've joined") and not tab.received_text().contains("Sand")
+    expect tab.count(css(".brand")) == 1
     admin.send(Server.people.set_role(id_of(admin, "nour"), :rider))
     expect becomes_true(30s, () => tab.is_visible("I have this too: Sand"))
   })

@@ -23,19 +23,17 @@ table Say | text: Literal? {
 Say is translated
 
 // This takes a screen's place if there's no such address, or if a query that the screen awaits is
-// refused.
+// refused. In that case it's drawn inside the screen's shell, unless nobody is signed in.
 view ErrorPage(error: CallError) at else in Layout {
-  <Lobby>
-    // If a session has just ended, the layout is already offering a sign-in.
-    if error.kind is :signed_out and not Server.session_ended {
-      <Welcome/>
-    } else if error.code == "not_confirmed" {
-      <Waiting/>
-    } else {
-      <main class="flow narrow">
-        <h1>{error.message}</h1>
-        <p><a href="/">{say(:go_home)}</a></p>
-      </main>
-    }
-  </Lobby>
+  // If a session has just ended, the layout is already offering a sign-in.
+  if error.kind is :signed_out and not Server.session_ended {
+    <Lobby><Welcome/></Lobby>
+  } else if error.code == "not_confirmed" {
+    <Waiting/>
+  } else {
+    <main class="flow narrow">
+      <h1>{error.message}</h1>
+      <p><a href="/">{say(:go_home)}</a></p>
+    </main>
+  }
 }
