@@ -92,3 +92,16 @@ test "solved problems are listed newest first, and can be searched" with test_ta
     expect later.is_visible("No solved problem has those words.")
   })
 }
+
+test "the page, its counts and the server's refusals can be read in Arabic" with test_tabs {
+  play(() => {
+    tab = busy_workshop().amal.open_tab("/")
+    tab.click("العربية")
+    expect tab.texts(css("#queue .facts strong")) == ["4 داعمين", "3 داعمين", "داعمان"]
+    expect tab.texts(css(".prompt strong")) == ["ننتظر رأيك"]
+    tab.visit("/follow-up")
+    expect tab.is_visible("هذا للعاملين في الورشة وحدهم.")
+    tab.click("English")
+    expect tab.is_visible("Go to the problems")
+  })
+}

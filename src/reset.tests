@@ -1,6 +1,6 @@
 import test_tabs { open_tab }
 import server/scenarios { anonymous, checkpoint }
-import ./account { mailed_code, sign_in_by_form }
+import ./account { mailed_code, sign_in_by_form, signed_in }
 import ./main { play }
 import ./people { rider }
 
@@ -20,5 +20,18 @@ test "a mailed link replaces a forgotten password, and works once" with scenario
     expect tab.is_visible("Your account")
     expect old_session.send(Server.account.me()) fails e and e.kind is :signed_out
     expect anonymous().send(Server.reset.set_password(code, "a-third-password")) fails _
+  })
+}
+
+test "an invitation's link still works after its reader changes the language"
+    with scenarios, test_tabs {
+  play(() => {
+    since = checkpoint()
+    signed_in("admin").send(Server.people.invite("Amal", "amal@example.com", :rider))
+    tab = open_tab("/reset#{mailed_code("amal", since)}")
+    tab.click("العربية")
+    tab.type("كلمة المرور", "a-password")
+    tab.click("تعيين كلمة المرور")
+    expect tab.is_visible("تم تعيين كلمة المرور.")
   })
 }

@@ -1,6 +1,7 @@
 // What goes around the screens.
 import avatar { Avatar }
 import icons { Icon }
+import locale
 import messages
 import router
 import widgets/dialog
@@ -60,6 +61,7 @@ pub view Shell(children: view()) in Layout {
         if @me.may.has(:oversee) { <PeopleLink/> }
       </nav>
       <div class="row">
+        <OtherLanguage/>
         <a class="me" href="/account" aria-label={say(:your_account)}>
           <Avatar name={@me.name}/><bdi class="wide-only">{@me.name}</bdi>
         </a>
@@ -84,13 +86,25 @@ fn current_if(sections: [Str]) -> Literal? {
 // The frame for someone who isn't signed in.
 pub view Lobby(children: view()) {
   <div class="shell">
-    <header><Brand/></header>
+    <header><Brand/><div class="row end"><OtherLanguage/></div></header>
     children()
   </div>
 }
 
 view Brand() {
   <a class="brand" href="/"><Icon name={icons.accessibility}/>{say(:brand)}</a>
+}
+
+// Each language is named in itself, for someone who can't read the one that's showing.
+view OtherLanguage() {
+  // An invitation's code follows the #, so that has to be kept.
+  live code = router.fragment()
+
+  if locale.language() == "ar" {
+    <a class="button ghost" href="?lang=en#{@code}" lang="en">"English"</a>
+  } else {
+    <a class="button ghost" href="?lang=ar#{@code}" lang="ar">"العربية"</a>
+  }
 }
 
 // An input and its label. If what's typed is refused, Stet puts the reason after the label, inside
