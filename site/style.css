@@ -68,7 +68,7 @@ form.card { max-width: none }
 .said-nothing { --tone: var(--foreground); --tint: var(--secondary) }
 
 /* Radio buttons that are drawn as large tiles */
-.tiles { display: grid; grid-template-columns: repeat(auto-fit, minmax(8rem, 1fr)); gap: 0.625rem }
+.tiles { display: grid; grid-template-columns: repeat(auto-fit, minmax(8.75rem, 1fr)); gap: 0.625rem }
 
 .tiles label {
   position: relative;
