@@ -13,9 +13,9 @@ The brief is silent on these. Each has the answer that the app gives today.
 | Person | Sees | Does |
 |-|-|-|
 | Visitor | The welcome page | Joins, or signs in |
-| Newcomer | Their own account | Waits for the coordinator |
+| Newcomer | Their own account | Waits for the coordinator. Like everyone below, can change their own name, phone, town and password |
 | Rider | Every problem, backer, remedy and verdict | Posts problems, backs them, and gives verdicts |
-| Mechanic | The same, and riders' phone numbers | Takes up a problem, offers a remedy, and can put back the one or withdraw the other |
+| Mechanic | The same, and the phone and town of each backer whom a remedy is waiting for | Takes up a problem, offers a remedy, and can put back the one or withdraw the other |
 | Coordinator | The same as a mechanic, and email addresses | Confirms, invites and disables people, and gives roles. Can send stalled work back to the queue, and remove a former rider's backing |
 
 ## Rules that always hold
@@ -29,16 +29,17 @@ The brief is silent on these. Each has the answer that the app gives today.
 8. Only a mechanic takes up a problem, and only the most backed one in the queue. Only the mechanic who has it offers its remedy.
 9. Each rider backs a problem once, and only for themselves. Nobody else takes that backing away while they're a rider.
 10. Only its author can reword or delete a problem, and not while someone else backs it or once it has had a remedy.
-11. A rider's phone number is seen only by that rider and the workshop.
+11. A rider's phone number and town are seen only by that rider and the workshop.
 
 ## Other rules that people will notice
 - Posting a problem backs it.
+- For a second after a rider backs a problem or undoes that, another such press is ignored, in case their hand shook.
 - Of equally backed problems, the one that was posted first goes first.
 - A problem with no backers stays at the end of the queue, and can't be taken up or given a remedy.
 - A mechanic has one problem on the bench at a time, so that nobody can work down the queue to a favorite. Offering a remedy frees the bench.
 - Riders can still back a problem, or stop backing it, while it's on the bench.
 - Each backer is mailed, in Arabic and English, when a remedy is offered.
-- A backer can change their verdict until the remedy is decided. "It hasn't reached me" counts for neither side.
+- A backer can change their verdict until the remedy is decided, which replaces its note too. "It hasn't reached me" counts for neither side.
 - Someone who stops being a rider stays on any list that's already fixed, with any verdict that they gave, but can't give another. Their backing stays until they or the coordinator remove it.
 - A mechanic who backed a problem as a rider has to stop backing it before offering its remedy.
 - A solved problem isn't reopened. If the fault comes back, a rider posts it again.

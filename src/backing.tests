@@ -59,8 +59,21 @@ test "backing a problem moves it up the queue, and undoing that moves it down" w
     expect tab.texts(css("#queue .facts > *"))
       == ["2 backers", "Brakes", "1 backer", "Front wheels"]
     expect tab.count(css(".backed")) == 1
+    wait(2s)
     tab.click("Undo your backing: Slipping")
     expect tab.texts(css("#queue h3")) == ["Sand", "Slipping"] and tab.count(css(".backed")) == 0
+  })
+}
+
+test "a shaky double press backs a problem, and doesn't undo it" with test_tabs {
+  play(() => {
+    _ = shared_problem([rider("amal")], "Sand")
+    tab = rider("dana").open_tab("/")
+    tab.click("I have this too: Sand")
+    wait(300ms)
+    tab.click(css("#queue button"))
+    wait(5s)
+    expect tab.is_visible("2 backers")
   })
 }
 
