@@ -1,13 +1,14 @@
 import calls { Edit, Seen }
 import server/access_test { Customer }
+import server/request_search
 import server/scenarios { anonymous }
 import server/two_worlds
 import ./account { joined, signed_in }
 import ./main { play }
 import ./people { invited, mechanic, rider }
+import ./posting
 import ./profile { Profile }
 import ./story { offer, shared_problem, verdict_on }
-import ./posting
 
 // This fails if a rider can see or change what's another's, or if anyone can use what isn't for
 // their role. It finds each export by itself. What's meant to be shared is listed here.
@@ -64,6 +65,13 @@ test "other riders can't tell what a rider's phone number or town is" with scena
   })
 }
 
+// This sends generated requests as each role, moves the clock and restarts the server. It fails if
+// any of them breaks a rule or panics, where it should have been refused in words.
+test "no request breaks a rule" (seed: request_search.Seed) with scenarios {
+  set_time_limit(5m)
+  request_search.run(play, seed, set_up_users)
+}
+
 // Each of these lists what a role may use after `except`, so a route that's added later is refused
 // until it's listed.
 const own_account =
@@ -71,7 +79,9 @@ const own_account =
 
 const not_for_newcomers = "/_calls/* except {own_account}"
 
-const not_for_mechanics = "{not_for_newcomers} /_calls/board/* /_calls/detail/* /_calls/backing/stop /_calls/repairs/* /_calls/follow_up/*"
+const not_for_mechanics = "{not_for_newcomers} {for_all_members} {for_the_workshop}"
+const for_all_members = "/_calls/board/* /_calls/detail/* /_calls/backing/stop"
+const for_the_workshop = "/_calls/repairs/* /_calls/follow_up/*"
 
 // This is called for each of two users, on one server. If the test can't make an export work, it
 // prints a line to add here, and a release waits for that.
