@@ -17,7 +17,6 @@ pub data OnBench { summary: Summary, mechanic: Text, since: Moment, is_mine: Boo
 
 pub data OnTrial {
   summary: Summary,
-  offered_at: Moment,
   tally: Tally,
   missing: List<Text>,  // The names of the backers who have said nothing.
   ballot: Ballot?,
@@ -96,7 +95,6 @@ fn OnTrial.new(db: State, viewer: Member, entry: Entry, remedy: Remedy) -> OnTri
   silent = remedy.offer.backers.filter(id => remedy.verdict_of(id) is none)
   OnTrial {
     summary: Summary(viewer, entry.id, entry.problem),
-    offered_at: remedy.offer.at,
     tally: remedy.tally(),
     missing: silent.map(id => name_of(db, id)),
     ballot: verdicts.ballot_for(viewer, entry.id, entry.problem),

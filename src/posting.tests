@@ -1,13 +1,13 @@
 import test_tabs { css }
 import server/scenarios { TestClient }
 import ./account { joined, signed_in }
+import ./board
 import ./busy { busy_workshop }
+import ./detail
 import ./main { play }
 import ./people { id_of, mechanic, rider }
-import ./story { back, offer, queue_seen_by, shared_problem }
-import ./detail
 import ./repairs
-import ./board
+import ./story { back, offer, queue_seen_by, shared_problem }
 
 with scenarios
 

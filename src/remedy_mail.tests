@@ -2,8 +2,8 @@ import server/scenarios { Checkpoint, checkpoint, kill, set_peer, start, wait }
 import ./account { signed_in }
 import ./main { play }
 import ./people { invited, mechanic, rider }
-import ./story { offer, shared_problem }
 import ./repairs
+import ./story { offer, shared_problem }
 
 with scenarios
 

@@ -2,12 +2,12 @@ import tasks
 import test_tabs { css }
 import server/scenarios { TestClient, wait }
 import ./account { signed_in }
+import ./backing
+import ./board
 import ./busy { Workshop, busy_workshop }
 import ./main { play }
 import ./people { mechanic, rider }
 import ./story { back, offer, queue_seen_by, shared_problem, take_up }
-import ./backing
-import ./board
 
 with scenarios
 

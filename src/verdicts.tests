@@ -1,14 +1,14 @@
 import tasks
 import test_tabs { BrowserTab, css }
 import server/scenarios { TestClient, anonymous, kill, start, wait }
+import ../share/tally { Tally }
 import ./account { joined, signed_in }
+import ./board
 import ./main { play }
 import ./people { id_of, mechanic, rider }
+import ./repairs
 import ./story { offer, queue_seen_by, shared_problem, verdict_on }
 import ./summary { Subject }
-import ../share/tally { Tally }
-import ./board
-import ./repairs
 
 with scenarios
 
