@@ -4,11 +4,13 @@ import server/request_search
 import server/scenarios { anonymous }
 import server/two_worlds
 import ./account { joined, signed_in }
+import ./board
 import ./main { play }
-import ./people { invited, mechanic, rider }
+import ./people { id_of, invited, mechanic, rider }
 import ./posting
 import ./profile { Profile }
-import ./story { offer, shared_problem, verdict_on }
+import ./repairs
+import ./story { offer, shared_problem, take_up, verdict_on }
 
 // This fails if a rider can see or change what's another's, or if anyone can use what isn't for
 // their role. It finds each export by itself. What's meant to be shared is listed here.
@@ -90,7 +92,12 @@ fn set_up_users(name: Str) -> Customer {
   expect signed_out.post("/_calls/sign_out", "").status() == 204
   (fixer, (leaver, leaver_id)) = (mechanic("fixer-{name}"), invited("left-{name}", :coordinator))
   newcomer = joined("new-{name}")
-  sand = shared_problem([copy user, rider("friend-{name}")], "Sand in {name}'s wheels")
+  friend = joined("friend-{name}")
+  admin.send(Server.people.set_role(id_of(admin, "friend-{name}"), :rider))
+  sand = shared_problem([copy user, friend], "Sand in {name}'s wheels")
+  take_up(fixer, sand)
+  since = fixer.send(Server.board.current()).on_bench[0].since
+  fixer.send(Server.repairs.put_back(sand.id, Seen.of(since)))
   offer(fixer, sand)
   user.send(verdict_on(sand, :not_reached))
   _ = shared_problem([copy user], "{name}'s brakes slip")

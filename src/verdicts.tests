@@ -96,9 +96,9 @@ test "a rider counts once, and a late verdict doesn't replace their newer one" {
 
 test "when the deciding verdict races a withdrawal, just one of them happens" {
   play(() => {
+    (riders, musa, sand) = trial()
+    riders[0].send(verdict_on(sand, :worked))
     simulate(only: [], () => {
-      (riders, musa, sand) = trial()
-      riders[0].send(verdict_on(sand, :worked))
       racing = [
         riders[1].new_call(verdict_on(sand, :worked)),
         riders[2].new_call(verdict_on(sand, :worked)),
