@@ -22,6 +22,7 @@ test "the board has each open problem at its stage, with its figures" with test_
       == ["5 backers", "Seat and back", "Taken up by Musa", "2 days ago"]
     expect tab.texts(css("#trials h3")) == ["Front wheels jam with sand"]
     expect tab.name_of(css("#trials .wheel")) == "3 of 7 say that it worked. It takes 5."
+    expect tab.texts(css(".standing div > p > strong")) == ["3", "2 more “it worked” will solve it"]
     expect tab.texts(css(".standing .muted"))
       == ["Verdict missing: Amal and Samira", "It hasn't reached 1 backer."]
     expect tab.count(css(".prompt")) == 0 and not tab.screen().contains("Thorns")

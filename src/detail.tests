@@ -1,8 +1,10 @@
 import test_tabs { css }
 import server/scenarios
-import ./busy { busy_workshop }
+import ./busy { Workshop, busy_workshop }
 import ./main { play }
 import ./people { rider }
+import ./repairs
+import ./story { offer }
 
 with scenarios
 
@@ -79,6 +81,28 @@ test "a failed remedy is kept with its verdicts, and a solved problem says who s
     expect tab.texts(css("[aria-current=step]")) == ["Solved"]
     expect tab.has_text(css(".alert"), "on March 1, 2027, when 2 of 3 said that the remedy worked.")
     expect not tab.screen().contains("will solve it")
+  })
+}
+
+test "a third remedy is judged afresh, above the two before it" with test_tabs {
+  play(() => {
+    Workshop { amal, rania, brakes, .. } = busy_workshop()
+    offer(rania, brakes, "A longer lever")
+    rania.send(Server.repairs.withdraw(brakes.id, 2))
+    offer(rania, brakes, "A hub brake")
+    tab = amal.open_tab("/problems/{brakes.id}")
+    expect tab.texts(css("#remedy h2")) == ["Remedy 3"]
+    expect tab.texts(css("#earlier .row > *"))
+      == ["Remedy 2", "Withdrawn on March 3, 2027", "Remedy 1", "Failed on March 1, 2027"]
+    expect tab.texts(css("#verdicts .score > :not(.wheel) p")) == [
+      "3 more “it worked” will solve it",
+      "Two-thirds is 3 of 4.",
+      "2 more “it failed” send it back to the queue.",
+    ]
+
+    tab.click("It failed")
+    tab.click("Send my verdict")
+    expect tab.is_visible("1 more “it failed” sends it back to the queue.")
   })
 }
 

@@ -2,7 +2,7 @@ import test_tabs { css }
 import server/scenarios { TestClient }
 import ./account { joined, signed_in }
 import ./board
-import ./busy { busy_workshop }
+import ./busy { Workshop, busy_workshop }
 import ./detail
 import ./main { play }
 import ./people { id_of, mechanic, rider }
@@ -94,11 +94,13 @@ test "nobody backs or takes up words that they haven't seen" {
 test "choosing a part shows what has been posted about it, which can be backed there"
     with test_tabs {
   play(() => {
-    tab = busy_workshop().zaid.open_tab("/post")
+    Workshop { amal, zaid, .. } = busy_workshop()
+    _ = shared_problem([amal], "They squeal", :brakes)
+    tab = zaid.open_tab("/post")
     tab.click("Something else")
     expect not tab.is_visible("Is it one of these?")
     tab.click("Brakes")
-    expect tab.texts(css("#related h3")) == ["Brakes slip on steep streets"]
+    expect tab.texts(css("#related h3")) == ["Brakes slip on steep streets", "They squeal"]
     tab.click("I have this too: Brakes slip on steep streets")
     expect tab.is_visible("5 backers")
   })

@@ -5,6 +5,7 @@ import ./account { signed_in }
 import ./backing
 import ./board
 import ./busy { Workshop, busy_workshop }
+import ./detail
 import ./main { play }
 import ./people { mechanic, rider }
 import ./story { back, offer, queue_seen_by, shared_problem, take_up }
@@ -42,7 +43,9 @@ test "a problem that nobody backs can't be taken up" {
     amal = rider("amal")
     sand = shared_problem([copy amal], "Sand")
     amal.send(Server.backing.stop(sand.id))
-    expect take_up(mechanic("musa"), sand) fails e and e.message.contains("Nobody backs")
+    musa = mechanic("musa")
+    expect not musa.send(Server.detail.of(sand.id)).may_take_up
+    expect take_up(musa, sand) fails e and e.message.contains("Nobody backs")
   })
 }
 

@@ -4,6 +4,7 @@ import server/scenarios { TestClient, anonymous, kill, start, wait }
 import ../share/tally { Tally }
 import ./account { joined, signed_in }
 import ./board
+import ./detail
 import ./main { play }
 import ./people { id_of, mechanic, rider }
 import ./repairs
@@ -77,6 +78,7 @@ test "a backer who becomes a mechanic stays on the list, and loses their vote" {
   play(() => {
     ((riders, musa, sand), admin) = (trial(), signed_in("admin"))
     admin.send(Server.people.set_role(id_of(admin, "dana"), :mechanic))
+    expect signed_in("dana").send(Server.detail.of(sand.id)).ballot is none
     expect signed_in("dana").send(verdict_on(sand, :worked)) fails e and e.kind is :forbidden
     riders[0].send(verdict_on(sand, :worked))
     expect tally_seen_by(musa) == Tally { worked: 1, failed: 0, not_reached: 0, missing: 2 }
