@@ -25,7 +25,7 @@ These are proved of every change that the server can make, and checked again bef
 - Riders add only their own backing. Nobody else removes it, except a coordinator once they're no longer a rider. Telling who is still a rider is only tested.
 - Only its author rewords or deletes a problem, and only while it's in the queue with no other backer and no earlier remedy.
 
-Those would all hold if every verdict were refused. So it's also proved that the function which records a verdict takes any backer's for the remedy that's on trial, takes none that names another remedy, and leaves no remedy on trial once its verdicts have decided it. That the page's call reaches this function, and that the result is saved, is only tested.
+Those would all hold if every verdict were refused. So it's also proved that the function which records a verdict keeps any backer's for the remedy that's on trial, refuses one that names another remedy, and leaves no remedy on trial once its verdicts have decided it. That the page's call reaches this function, and that the result is saved, is only tested.
 
 Only one function can read a saved phone number or town, and it's proved to give them only to their owner, a mechanic or a coordinator. That no reply carries them further is tested.
 

@@ -132,7 +132,11 @@ pub fn Problem.record(edit self, number: Int, rider_id: Str, report: Report) {
     == (old @stage is :on_trial(tried)
       and number == (old @setbacks).size + 1
       and tried.offer.backers.has(rider_id))
-  claim if fails { identical(self, old self) }
+  claim if fails {
+    identical(self, old self)
+  } else {
+    @latest_remedy()?.reports.get(rider_id) == report
+  }
 
   // A remedy stays on trial only while its verdicts could still go either way.
   claim if succeeds and @stage is :on_trial(open) { open.tally().outcome() is :undecided }
@@ -149,6 +153,14 @@ pub fn Problem.record(edit self, number: Int, rider_id: Str, report: Report) {
     :undecided => @stage = :on_trial(remedy)
     :solved => @stage = :solved(Solution { remedy, at: report.at })
     :failed => @return_to_queue(Setback { remedy, ending: :failed, at: report.at })
+  }
+}
+
+spec fn Problem.latest_remedy(self) -> Remedy? {
+  match @stage {
+    :on_trial(remedy) => remedy
+    :solved(solution) => solution.remedy
+    :queued | :on_bench(_) => @setbacks.last()?.remedy
   }
 }
 
