@@ -44,6 +44,25 @@ test "a backer is prompted until they say that it worked or failed" with test_ta
   })
 }
 
+test "a verdict on an earlier remedy doesn't take a name off the list of missing ones"
+    with test_tabs {
+  play(() => {
+    workshop = busy_workshop()
+    remedy = workshop.retry_brakes(after_a_withdrawal: each(false, true))
+    tab = workshop.amal.open_tab("/")
+    (brakes_lines, prompts) = (css("#trials li:last-child .standing .muted"), css(".prompt strong"))
+    expect tab.texts(brakes_lines) == ["Verdict missing: Amal, Bilal, Dana, Hadi, and Zaid"]
+    expect tab.texts(prompts) == ["Your verdict is missing", "Your verdict is missing"]
+
+    workshop.amal.send(verdict_on(workshop.brakes, :failed, remedy: remedy))
+    signed_in("Dana").send(verdict_on(workshop.brakes, :not_reached, remedy: remedy))
+    tab.reload()
+    expect tab.texts(brakes_lines)
+      == ["Verdict missing: Bilal, Hadi, and Zaid", "It hasn't reached 1 backer."]
+    expect tab.texts(css(".prompt bdi")) == ["Front wheels jam with sand"]
+  })
+}
+
 test "a mechanic is offered the first in the queue, unless their bench is taken" with test_tabs {
   play(() => {
     workshop = busy_workshop()

@@ -8,6 +8,7 @@ import ./people { mechanic, rider }
 import ./posting
 import ./problem { Details }
 import ./profile { Profile }
+import ./repairs
 import ./story { back, offer, shared_problem, take_up, verdict_on }
 import ./summary { Subject }
 
@@ -58,6 +59,18 @@ pub fn busy_workshop() -> Workshop {
     brakes,
     tires,
   }
+}
+
+// Puts a later remedy for the brakes on trial, with Zaid as a new backer, and returns its number.
+// Amal, Bilal and Dana judged the first. If one is withdrawn in between, Hadi has judged that.
+pub fn Workshop.retry_brakes(self, after_a_withdrawal: Bool) -> Int {
+  back(@zaid, @brakes)
+  offer(@rania, @brakes, "A longer lever")
+  if not after_a_withdrawal { return 2 }
+  signed_in("Hadi").send(verdict_on(@brakes, :worked, remedy: 2, note: "It grips now."))
+  @rania.send(Server.repairs.withdraw(@brakes.id, 2))
+  offer(@rania, @brakes, "A hub brake")
+  3
 }
 
 fn sand_on_trial(riders: [TestClient], musa: TestClient) -> Subject {

@@ -92,6 +92,7 @@ test "a third remedy is judged afresh, above the two before it" with test_tabs {
     offer(rania, brakes, "A hub brake")
     tab = amal.open_tab("/problems/{brakes.id}")
     expect tab.texts(css("#remedy h2")) == ["Remedy 3"]
+    expect tab.texts(css("#verdicts .said-nothing bdi")) == ["Amal (you)", "Bilal", "Dana", "Hadi"]
     expect tab.texts(css("#earlier .row > *"))
       == ["Remedy 2", "Withdrawn on March 3, 2027", "Remedy 1", "Failed on March 1, 2027"]
     expect tab.texts(css("#verdicts .score > :not(.wheel) p")) == [

@@ -1,8 +1,10 @@
 import test_tabs { css }
 import server/scenarios
+import ./account { signed_in }
 import ./busy { busy_workshop }
 import ./main { play }
 import ./people { mechanic, rider }
+import ./story { verdict_on }
 
 with scenarios
 
@@ -21,6 +23,30 @@ test "the workshop sees whom each open remedy is waiting for, and how to reach t
     expect tab.attribute("٠٧٧ ٥٥٥ ٠٢٠٢", "href") == "tel:0775550202"
     tab.type("Search", "mafraq")
     expect tab.texts(css("tbody strong")) == ["Omar"]
+  })
+}
+
+test "a later remedy waits for all of its backers, whatever they said of an earlier one"
+    with test_tabs {
+  play(() => {
+    workshop = busy_workshop()
+    remedy = workshop.retry_brakes(after_a_withdrawal: each(false, true))
+    tab = workshop.musa.open_tab("/follow-up")
+    tab.type("Search", "brakes")
+    expect tab.texts(css("tbody strong")) == ["Amal", "Bilal", "Dana", "Hadi", "Zaid"]
+    expect tab.texts(css("tbody .badge")) == List.filled(5, "Verdict missing")
+    expect tab.texts(css("tbody q")) == [] and tab.texts(css("tbody bdo")) == ["+962 79 555 0101"]
+
+    workshop.amal.send(verdict_on(workshop.brakes, :failed, remedy: remedy))
+    workshop.zaid.send(verdict_on(workshop.brakes, :worked, remedy: remedy))
+    signed_in("Dana")
+      .send(verdict_on(workshop.brakes, :not_reached, remedy: remedy, note: "No lift yet."))
+    tab.reload()
+    tab.type("Search", "brakes")
+    expect tab.texts(css("tbody strong")) == ["Bilal", "Dana", "Hadi"]
+    expect tab.texts(css("tbody .badge"))
+      == ["Verdict missing", "It hasn't reached them", "Verdict missing"]
+    expect tab.texts(css("tbody q")) == ["No lift yet."] and tab.count(css("tbody bdo")) == 0
   })
 }
 
