@@ -1,11 +1,13 @@
 import test_tabs { css, open_tab, role }
 import server/scenarios { TestClient, anonymous, becomes_true, checkpoint }
 import ./account { join_by_form, joined, mailed_code, signed_in }
+import ./board
+import ./detail
 import ./main { play }
 import ./people
 import ./reset
 import ./roles { Role }
-import ./story { shared_problem }
+import ./story { offer, shared_problem, verdict_on }
 
 // Returns someone whom the coordinator has invited, and their account's id.
 pub fn invited(name: Str, given: Role = :rider) -> (TestClient, Text) {
@@ -94,5 +96,58 @@ test "a coordinator can disable another, even the first, but not themselves" wit
     ann.send(Server.people.set_disabled(id_of(ann, "admin"), true))
     expect first.send(Server.people.list()) fails e and e.kind is :signed_out
     expect ann.send(Server.people.set_disabled(ann_id, true)) fails e and e.kind is :forbidden
+  })
+}
+
+test "withdrawing an invitation ends its link, and frees its address" with scenarios, test_tabs {
+  play(() => {
+    (admin, since) = (signed_in("admin"), checkpoint())
+    admin.send(Server.people.invite("Amal", "amal@example.com", :mechanic))
+    admin.send(Server.people.invite("Bilal", "bilal@example.com", :rider))
+    (amals_code, bilals_code) = (mailed_code("amal", since), mailed_code("bilal", since))
+
+    office = admin.open_tab("/people")
+    expect office.texts(css("tbody .badge")) == ["Invited", "Invited"]
+    office.click("Change amal@example.com")
+    office.click("Withdraw the invitation")
+    expect office.texts(css("tbody strong")) == ["Bilal", "Coordinator"]
+    expect anonymous().send(Server.reset.set_password(amals_code, "a-password")) fails e
+      and e.kind is :invalid
+    anonymous().send(Server.reset.set_password(bilals_code, "a-password"))
+
+    // Whoever has that address next doesn't get the role that the invitation gave.
+    expect joined("amal").send(Server.account.me()).role is :newcomer
+  })
+}
+
+test "an invitation that has been accepted can't be withdrawn" with scenarios {
+  play(() => {
+    (amal, amal_id) = invited("Amal")
+    expect signed_in("admin").post_call(Server.people.withdraw(amal_id)).status() == 409
+    expect amal.send(Server.account.me()).name == "Amal"
+  })
+}
+
+test "a rider whose account is enabled again can sign in, and has their vote back"
+    with scenarios, test_tabs {
+  play(() => {
+    ((amal, amal_id), admin) = (invited("amal"), signed_in("admin"))
+    sand = shared_problem([copy amal], "Sand")
+    offer(mechanic("musa"), sand)
+    admin.send(Server.people.set_disabled(amal_id, true))
+    expect anonymous().send(Server.account.sign_in("amal@example.com", "a-password")) fails e
+      and e.kind is :forbidden
+
+    office = admin.open_tab("/people")
+    expect office.texts(css("tbody .badge")) == ["Disabled"]
+    office.click("Change amal@example.com")
+    office.click("Enable this account")
+    expect office.texts(css("tbody .badge")) == []
+    expect admin.send(Server.detail.of(sand.id)).backers.map(it => it.is_rider) == [true]
+
+    // Her old session stays ended, since a lost phone may be why she was disabled.
+    expect amal.send(Server.account.me()) fails e and e.kind is :signed_out
+    signed_in("amal").send(verdict_on(sand, :worked))
+    expect admin.send(Server.board.solved()).size == 1
   })
 }
