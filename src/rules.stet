@@ -122,15 +122,57 @@ pub fn mechanics_do_the_work(was: Problem, now: Problem, caller: Caller) -> Bool
   }
 }
 
+fn is_taken_up(was: Problem, now: Problem) -> Bool {
+  was.stage is :queued and now.stage is :on_bench(_)
+}
+
 pub fn most_backed_goes_first(
   was: Problem,
   now: Problem,
   problems: store.Table<Text, Problem>,
 ) -> Bool {
-  if not (was.stage is :queued and now.stage is :on_bench(_)) { return true }
+  if not is_taken_up(was, now) { return true }
   problems.all()
     .to_list()
     .all(((_, other)) => other.stage is not :queued or other.backers.size <= was.backers.size)
+}
+
+// The store gives out ids in order, even if its clock goes back, so the lower id was posted first.
+pub fn older_wins_a_tie(
+  id: Str,
+  was: Problem,
+  now: Problem,
+  problems: store.Table<Text, Problem>,
+) -> Bool {
+  if not is_taken_up(was, now) { return true }
+  problems.all().to_list().all(((other_id, other)) => {
+    other.stage is not :queued or other.backers.size != was.backers.size or id <= other_id
+  })
+}
+
+pub fn work_has_a_backer(was: Problem, now: Problem) -> Bool {
+  if is_taken_up(was, now) { return was.backers.size > 0 }
+  offered = present_remedy(now) else return true
+  present_remedy(was) is not none or offered.offer.backers.size > 0
+}
+
+fn mechanic_with(problem: Problem) -> Text? {
+  :on_bench(bench) = problem.stage else return none
+  bench.mechanic_id
+}
+
+// A problem that has just come to a bench is the only one there. `problems` is after the change.
+pub fn is_alone_on_its_bench(
+  id: Str,
+  was: Problem?,
+  now: Problem,
+  problems: store.Table<Text, Problem>,
+) -> Bool {
+  mechanic_id = mechanic_with(now) else return true
+  if was is some(earlier) and mechanic_with(earlier) == mechanic_id { return true }
+  problems.all()
+    .to_list()
+    .all(((other_id, other)) => other_id == id or mechanic_with(other) != mechanic_id)
 }
 
 pub fn backing_is_their_own(

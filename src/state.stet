@@ -117,6 +117,21 @@ pub State is saved_state.Stored {
     )
     proved require kept_order
 
+    kept_tie = tx.keeps_rule(
+      "of equally backed problems, the one that was posted first is taken up",
+      problems.all_changes(before.problems, (id, old_row, new_row) => match (old_row, new_row) {
+        (some(was), some(now)) => rules.older_wins_a_tie(id, was, now, before.problems)
+        else => true
+      }),
+    )
+    proved require kept_tie
+
+    kept_backer = tx.keeps_rule(
+      "a problem with no backers is never taken up or given a remedy",
+      all_edits(before, after, (was, now) => rules.work_has_a_backer(was, now)),
+    )
+    proved require kept_backer
+
     kept_list = tx.keeps_rule(
       "the list of backers is fixed when the remedy is offered",
       all_edits(before, after, (was, now) => rules.list_is_fixed(was, now)),
@@ -165,6 +180,15 @@ pub State is saved_state.Stored {
       ),
     )
     proved require kept_two_thirds
+
+    kept_benches = checks.keeps_rule(
+      "a mechanic has one problem on the bench at a time",
+      after.problems.all_changes(before.problems, (id, was, new_row) => {
+        now = new_row else return true
+        rules.is_alone_on_its_bench(id, was, now, after.problems)
+      }),
+    )
+    proved require kept_benches
   }
 }
 

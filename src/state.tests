@@ -147,6 +147,44 @@ test "only the most backed problem in the queue is taken up" {
     .contains("most backed")
 }
 
+test "of equally backed problems, the one that was posted first is taken up" {
+  var before = state_with(backed_by(three))
+  before.problems.put("2", backed_by(three))
+  expect broken_by("musa", before, state => state.problems.put("2", on_musas_bench()))
+    .contains("posted first")
+
+  // An older problem doesn't hold it up if that has fewer backers, or has left the queue.
+  before.problems.put("1", each(backed_by(three[..2]), on_trial_by(three)))
+  expect broken_by("musa", before, state => state.problems.put("2", on_musas_bench())) == ""
+}
+
+test "a problem with no backers is never taken up or given a remedy" {
+  var queued = backed_by(three), held = on_musas_bench()
+  queued.backers.clear()
+  held.backers.clear()
+  expect edit_breaks("musa", queued, it => it.stage = held.stage).contains("no backers")
+  offer = Offer { mechanic_id: "musa", instructions: "Nothing", at: now, backers: Set() }
+  expect edit_breaks("musa", held, it => it.stage = :on_trial(Remedy { offer }))
+    .contains("no backers")
+
+  // Its last backer may still leave while it's on the bench, and then it can be put back.
+  expect edit_breaks("musa", held, it => it.put_back()) == ""
+  held.add_backer("amal")
+  expect edit_breaks("amal", held, it => it.remove_backer("amal")) == ""
+}
+
+test "a mechanic has one problem on the bench at a time" {
+  var before = state_with(on_musas_bench()), on_omars_bench = backed_by(three)
+  on_omars_bench.take_up("omar", now)
+  before.problems.put("2", backed_by(three))
+  expect broken_by("omar", before, state => state.problems.put("2", on_omars_bench)) == ""
+  expect broken_by("musa", before, state => state.problems.put("2", on_musas_bench()))
+    .contains("at a time")
+
+  before.problems.put("1", on_trial_by(three))
+  expect broken_by("musa", before, state => state.problems.put("2", on_musas_bench())) == ""
+}
+
 test "the list of backers is fixed when the remedy is offered" {
   (tried, rule) = (on_trial_by(three), "is fixed")
   expect edit_breaks("hadi", tried, it => _ = it.backers.add("hadi")).contains(rule)
