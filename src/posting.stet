@@ -1,13 +1,27 @@
 // A rider's own problems.
 import calls { Edit, Seen }
 import server/backend { Tx }
+import server/saved_state
 import ./access
 import ./problem { Details, Problem }
+import ./promises { is_from }
 import ./state { State }
 import ./summary { Subject }
 
 // Returns the new problem's id.
 export mutation post(edit db: State, edit tx: Tx, details: Details) -> Text {
+  claim succeeds == is_from(old tx, :rider)
+  claim if succeeds {
+    db.problems.row(result) is some(saved)
+      and saved.details == details
+      and saved.posted_at == tx.now
+      and saved.backers.has(tx.user_id)
+      and db.problems.differs_only_at((old db).problems, result)
+  }
+
+  // Ties in the queue go by id, and only these ids are in the order of posting.
+  claim if succeeds { saved_state.Tx.new_id returned result }
+
   rider = access.actor(tx, :vote)
   id = tx.new_id()
   db.problems.insert(id, Problem(rider.id, details, tx.now))

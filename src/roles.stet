@@ -32,5 +32,10 @@ pub fn with_rank(rank: Int) -> Role {
 
 // Whether this person can vote today. A backer may since have been disabled, or given another role.
 pub fn is_rider(members: Members, id: Str) -> Bool {
+  // The rule on backing and the code both go by this, so only this claim would notice a slip in it.
+  claim any Members.get(_, asked) returned found {
+    asked == id and result == (found?.role == Role.rider.rank() and found?.disabled == false)
+  }
+
   members.get(id) is some(member) and member.role == Role.rider.rank() and not member.disabled
 }
