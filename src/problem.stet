@@ -97,6 +97,9 @@ pub fn Problem.put_back(edit self) {
 
 // This is the moment at which the list of backers is fixed.
 pub fn Problem.offer_remedy(edit self, instructions: Instructions, now: Moment) {
+  // An Offer that had its own mechanic on the list would panic, so that has to be refused first.
+  claim never panics
+
   mechanic_id = @bench().mechanic_id
   if @backers.is_empty() { fail calls.invalid("Nobody backs this problem any more.") }
   if @backers.has(mechanic_id) {

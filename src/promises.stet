@@ -2,7 +2,8 @@
 // refused everything, so each mutation also claims just when it's accepted, and what it saves. Like
 // rules.stet, this calls none of the code that it describes.
 import server/backend { Tx }
-import ./problem { Problem }
+import ./problem { Problem, Setback, Stage }
+import ./remedy { Remedy }
 import ./roles { Role }
 import ./state { State }
 
@@ -32,4 +33,48 @@ pub spec fn sets_backing(
     and every other: Text {
       other == backer_id or backers.has(other) == before.backers.has(other)
     }
+}
+
+// Whether they may send this mechanic's work back to the queue.
+pub spec fn answers_for(tx: Tx, mechanic_id: Text) -> Bool {
+  is_from(tx, :coordinator) or (is_from(tx, :mechanic) and tx.user_id == mechanic_id)
+}
+
+// Whether it's in the queue, and every other problem there has fewer backers, or as many and is
+// newer.
+pub spec fn is_first_in_the_queue(db: State, id: Text) -> Bool {
+  first = db.problems.row(id) else return false
+  first.stage is :queued and every (other_id, other) in db.problems.entries() {
+    if other.stage is :queued {
+      other.backers.size < first.backers.size
+        or (other.backers.size == first.backers.size and id <= other_id)
+    }
+  }
+}
+
+pub spec fn has_a_free_bench(db: State, mechanic_id: Text) -> Bool {
+  every (_, problem) in db.problems.entries() {
+    if problem.stage is :on_bench(bench) { bench.mechanic_id != mechanic_id }
+  }
+}
+
+// Whether all that has changed is this problem's stage.
+pub spec fn moves_to(db: State, was: State, id: Text, stage: Stage) -> Bool {
+  before = was.problems.row(id) else return false
+  saves_only(db, was, id, Problem { ..before, stage })
+}
+
+// Whether all that has changed is that this problem is back in the queue, with one more setback.
+pub spec fn sets_back(db: State, was: State, id: Text, setback: Setback) -> Bool {
+  before = was.problems.row(id) else return false
+  setbacks = db.problems.row(id)?.setbacks else return false
+  saves_only(db, was, id, Problem { ..before, stage: :queued, setbacks })
+    and setbacks == before.setbacks + [setback]
+}
+
+// This is none unless that remedy of that problem is on trial.
+pub spec fn on_trial(db: State, id: Text, number: Int) -> Remedy? {
+  problem = try db.problems.row(id)
+  :on_trial(remedy) = problem.stage else return none
+  if number == problem.setbacks.size + 1 { remedy } else { none }
 }

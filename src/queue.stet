@@ -11,6 +11,12 @@ pub fn in_order(entries: [Entry]) -> List<Entry> {
     result[i - 1].problem.backers.size >= result[i].problem.backers.size
   }
 
+  claim every i in 1..result.size {
+    if result[i - 1].problem.backers.size == result[i].problem.backers.size {
+      result[i - 1].id <= result[i].id
+    }
+  }
+
   var queued = entries.filter(entry => entry.problem.stage is :queued)
   queued.sort_by(entry => (-entry.problem.backers.size, entry.id[..]))
   queued
@@ -36,6 +42,23 @@ pub fn next_for(entries: [Entry], mechanic_id: Str) -> Text? {
 }
 
 pub fn check_may_take(entries: [Entry], id: Str, backers: Int, mechanic_id: Str) {
+  proved require any entry in entries {
+    entry.id == id and entry.problem.stage is :queued and entry.problem.backers.size == backers
+  }
+
+  proved require every entry in entries {
+    if entry.id == id { entry.problem.backers.size == backers }
+  }
+
+  claim succeeds == every other in entries {
+    match other.problem.stage {
+      :queued => other.problem.backers.size < backers
+        or (other.problem.backers.size == backers and id <= other.id)
+      :on_bench(bench) => bench.mechanic_id != mechanic_id
+      :on_trial(_) | :solved(_) => true
+    }
+  }
+
   if on_bench_of(entries, mechanic_id) is not none {
     fail calls.invalid(
       "You already have a problem on your bench. Offer its remedy or put it back first."

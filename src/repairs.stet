@@ -1,14 +1,36 @@
 // What the workshop does with a problem. Nothing here can close one.
 import calls { Seen }
 import server/backend { Tx }
+import server/store
 import ./access
+import ./problem { Bench, Setback }
+import ./promises {
+  answers_for, has_a_free_bench, is_first_in_the_queue, is_from, moves_to, on_trial, sets_back,
+}
 import ./queue
-import ./remedy { Instructions }
+import ./remedy { Instructions, Offer, Remedy }
 import ./remedy_mail
 import ./state { State }
 import ./summary { Subject }
 
 export mutation take_up(edit db: State, edit tx: Tx, seen: Seen<Subject>) {
+  claim succeeds
+    == (is_from(old tx, :mechanic)
+      and (old db).problems.row(seen.value.id) is some(was)
+      and was.details == seen.value.details
+      and was.backers.size > 0
+      and is_first_in_the_queue(old db, seen.value.id)
+      and has_a_free_bench(old db, (old tx).user_id))
+  claim if succeeds {
+    moves_to(db, old db, seen.value.id, :on_bench(Bench { mechanic_id: tx.user_id, since: tx.now }))
+  }
+
+  claim never panics except [
+    store.panic_missing_row,
+    store.panic_key_has_wrong_type,
+    store.panic_too_many_rows,
+  ]
+
   mechanic = access.actor(tx, :repair)
   id = seen.value.id
   var problem = access.problem(db, mechanic, id)
@@ -20,6 +42,13 @@ export mutation take_up(edit db: State, edit tx: Tx, seen: Seen<Subject>) {
 
 // `since` says which turn on the bench is meant, so that a late call can't end a newer one.
 export mutation put_back(edit db: State, edit tx: Tx, id: Text, since: Seen<Moment>) {
+  claim succeeds
+    == ((old db).problems.row(id)?.stage is some(:on_bench(held))
+      and held.since == since.value
+      and answers_for(old tx, held.mechanic_id))
+  claim if succeeds { moves_to(db, old db, id, :queued) }
+  claim never panics
+
   staff = access.actor(tx, :follow_up)
   var problem = access.problem(db, staff, id)
   bench = problem.bench()
@@ -30,6 +59,19 @@ export mutation put_back(edit db: State, edit tx: Tx, id: Text, since: Seen<Mome
 }
 
 export mutation offer(edit db: State, edit tx: Tx, id: Text, instructions: Instructions) {
+  spec saved = (old db).problems.row(id)
+  claim succeeds
+    == (is_from(old tx, :mechanic)
+      and saved is some(was)
+      and was.stage is :on_bench(held)
+      and held.mechanic_id == (old tx).user_id
+      and was.backers.size > 0
+      and not was.backers.has(held.mechanic_id))
+  claim if succeeds and saved is some(was) {
+    offered = Offer { mechanic_id: tx.user_id, instructions, at: tx.now, backers: was.backers }
+    moves_to(db, old db, id, :on_trial(Remedy { offer: offered }))
+  }
+
   mechanic = access.actor(tx, :repair)
   var problem = access.problem(db, mechanic, id)
   mechanic.check_answers_for(problem.bench().mechanic_id)
@@ -39,6 +81,14 @@ export mutation offer(edit db: State, edit tx: Tx, id: Text, instructions: Instr
 }
 
 export mutation withdraw(edit db: State, edit tx: Tx, id: Text, remedy_number: Int) {
+  spec tried = on_trial(old db, id, remedy_number)
+  claim succeeds == (tried is some(remedy) and answers_for(old tx, remedy.offer.mechanic_id))
+  claim if succeeds and tried is some(remedy) {
+    sets_back(db, old db, id, Setback { remedy, ending: :withdrawn, at: tx.now })
+  }
+
+  claim never panics
+
   staff = access.actor(tx, :follow_up)
   var problem = access.problem(db, staff, id)
   staff.check_answers_for(problem.remedy_on_trial(remedy_number).offer.mechanic_id)
