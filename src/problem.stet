@@ -159,7 +159,7 @@ pub fn Problem.record(edit self, number: Int, rider_id: Str, report: Report) {
   }
 }
 
-spec fn Problem.latest_remedy(self) -> Remedy? {
+pub spec fn Problem.latest_remedy(self) -> Remedy? {
   match @stage {
     :on_trial(remedy) => remedy
     :solved(solution) => solution.remedy

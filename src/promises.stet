@@ -2,8 +2,8 @@
 // refused everything, so each mutation also claims just when it's accepted, and what it saves. Like
 // rules.stet, this calls none of the code that it describes.
 import server/backend { Tx }
-import ./problem { Problem, Setback, Stage }
-import ./remedy { Remedy }
+import ./problem { Problem, Setback, Solution, Stage }
+import ./remedy { Remedy, Report }
 import ./roles { Role }
 import ./state { State }
 
@@ -77,4 +77,33 @@ pub spec fn on_trial(db: State, id: Text, number: Int) -> Remedy? {
   problem = try db.problems.row(id)
   :on_trial(remedy) = problem.stage else return none
   if number == problem.setbacks.size + 1 { remedy } else { none }
+}
+
+// Whether all that has changed is that the remedy has this report, and that the problem has gone
+// wherever the verdicts now send it.
+pub spec fn counts_report(
+  db: State,
+  was: State,
+  id: Text,
+  tried: Remedy,
+  rider_id: Text,
+  report: Report,
+) -> Bool {
+  remedy = db.problems.row(id)?.latest_remedy() else return false
+  is_kept = remedy.offer == tried.offer and every other: Text {
+    remedy.reports.get(other)
+      == if other == rider_id { some(report) } else { tried.reports.get(other) }
+  }
+
+  if not is_kept { return false }
+  backers = remedy.offer.backers
+  worked = backers.count(backer => remedy.reports.get(backer)?.verdict == :worked)
+  failed = backers.count(backer => remedy.reports.get(backer)?.verdict == :failed)
+  if 3 * worked >= 2 * backers.size {
+    moves_to(db, was, id, :solved(Solution { remedy, at: report.at }))
+  } else if 3 * failed > backers.size {
+    sets_back(db, was, id, Setback { remedy, ending: :failed, at: report.at })
+  } else {
+    moves_to(db, was, id, :on_trial(remedy))
+  }
 }

@@ -4,6 +4,7 @@ import server/backend { Tx }
 import ./access
 import ./access { Member }
 import ./problem { Problem }
+import ./promises { counts_report, is_from, on_trial }
 import ./remedy { Note, Report, Verdict }
 import ./state { State }
 
@@ -25,6 +26,22 @@ export mutation give(
   verdict: Verdict,
   note: Note = "",
 ) {
+  spec tried = on_trial(old db, seen.value.problem_id, seen.value.remedy_number)
+  claim succeeds
+    == (is_from(old tx, :rider)
+      and tried is some(remedy)
+      and remedy.offer.backers.has((old tx).user_id)
+      and remedy.reports.get((old tx).user_id)?.verdict == seen.value.given)
+  claim if succeeds and tried is some(remedy) {
+    counts_report(db, old db, seen.value.problem_id, remedy, tx.user_id, Report {
+      verdict,
+      note,
+      at: tx.now,
+    })
+  }
+
+  claim never panics
+
   rider = access.actor(tx, :vote)
   Ballot { problem_id, remedy_number, .. } = seen.value
   var problem = access.problem(db, rider, problem_id)
