@@ -84,7 +84,7 @@ pub fn problem(db: State, _: Member, id: Str) -> Problem {
 
 // Oldest first.
 pub fn problems(db: State, _: Member) -> List<Entry> {
-  claim result == db.problems.entries().map(((id, problem)) => Entry { id, problem })
+  claim identical(result, db.problems.entries().map(((id, problem)) => Entry { id, problem }))
 
   db.problems.all().to_list().map(((id, problem)) => Entry { id, problem })
 }

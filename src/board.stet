@@ -5,6 +5,7 @@ import ./access
 import ./access { Member }
 import ./account { name_of }
 import ./problem { Bench, Part, Solution }
+import ./promises { is_a_member, missing_names }
 import ./queue
 import ./queue { Entry }
 import ./remedy { Remedy }
@@ -31,6 +32,24 @@ pub data Board {
 }
 
 export query current(user: User, db: State) -> Board {
+  claim succeeds == is_a_member(user)
+
+  // It lists just the remedies that are on trial, each with whose verdict is missing.
+  claim if succeeds {
+    every (id, problem) in db.problems.entries() {
+      if problem.stage is :on_trial(_) {
+        any shown in result.on_trial { shown.summary.subject.id == id }
+      }
+    }
+  }
+
+  claim if succeeds {
+    every shown in result.on_trial {
+      db.problems.row(shown.summary.subject.id)?.stage is some(:on_trial(remedy))
+        and shown.missing == missing_names(db, remedy)
+    }
+  }
+
   viewer = access.viewer(user)
   entries = access.problems(db, viewer)
   var board = Board {
@@ -92,6 +111,8 @@ fn OnBench.new(db: State, viewer: Member, entry: Entry, bench: Bench) -> OnBench
 }
 
 fn OnTrial.new(db: State, viewer: Member, entry: Entry, remedy: Remedy) -> OnTrial {
+  claim result.summary.subject.id == entry.id and result.missing == missing_names(db, remedy)
+
   silent = remedy.offer.backers.filter(id => remedy.verdict_of(id) is none)
   OnTrial {
     summary: Summary(viewer, entry.id, entry.problem),

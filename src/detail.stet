@@ -71,6 +71,13 @@ export query of(user: User, id: Text) -> Detail {
 }
 
 fn progress_of(db: State, viewer: Member, id: Str, problem: Problem) -> Progress {
+  // The roll call is the remedy's own list, with each backer's verdict on that remedy.
+  claim if problem.stage is :on_trial(remedy) {
+    result is :on_trial(trial)
+      and trial.voices.map(voice => (voice.backer.id, voice.verdict))
+        == remedy.offer.backers.map(backer => (backer, remedy.reports.get(backer)?.verdict))
+  }
+
   number = problem.remedy_number()
   match problem.stage {
     :queued => :queued(queue.place_of(access.problems(db, viewer), id))

@@ -1,7 +1,7 @@
 // The words that the exports' claims are written in. The rules would all hold of a server that
 // refused everything, so each mutation also claims just when it's accepted, and what it saves. Like
 // rules.stet, this calls none of the code that it describes.
-import server/backend { Tx }
+import server/backend { Tx, User }
 import ./problem { Problem, Setback, Solution, Stage }
 import ./remedy { Remedy, Report }
 import ./roles { Role }
@@ -11,6 +11,14 @@ pub spec fn is_from(tx: Tx, role: Role) -> Bool { tx.role == role.rank() }
 
 pub spec fn is_from_a_member(tx: Tx) -> Bool {
   is_from(tx, :rider) or is_from(tx, :mechanic) or is_from(tx, :coordinator)
+}
+
+pub spec fn is_in_the_workshop(user: User) -> Bool {
+  user.role == Role.mechanic.rank() or user.role == Role.coordinator.rank()
+}
+
+pub spec fn is_a_member(user: User) -> Bool {
+  user.role == Role.rider.rank() or is_in_the_workshop(user)
 }
 
 // Whether this problem is now `expected`, and every other problem is as it was.
@@ -106,4 +114,19 @@ pub spec fn counts_report(
   } else {
     moves_to(db, was, id, :on_trial(remedy))
   }
+}
+
+// ## Whose verdict is missing
+
+// The names of those on its list who have said nothing of this remedy.
+pub spec fn missing_names(db: State, remedy: Remedy) -> List<Text> {
+  remedy.offer.backers.filter(id => not remedy.reports.has(id)).map(id => db.names.row(id) else "")
+}
+
+// Whether this problem has a remedy on trial that's waiting for this person. It is until they say
+// that it worked or failed.
+pub spec fn is_waiting_for(problem: Problem, rider_id: Str) -> Bool {
+  :on_trial(remedy) = problem.stage else return false
+  remedy.offer.backers.has(rider_id)
+    and remedy.reports.get(rider_id)?.verdict is none | some(:not_reached)
 }
