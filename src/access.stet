@@ -4,6 +4,7 @@ import calls
 import server/backend { Tx, User }
 import server/private_rows
 import ./problem { Problem }
+import ./promises { is_in_the_workshop, is_waiting_for }
 import ./queue
 import ./queue { Entry }
 import ./roles
@@ -130,14 +131,26 @@ pub fn may_send_back(member: Member, problem: Problem) -> Bool {
 }
 
 // ## Contact details
+// Each of these returns none if that person has given none.
 
-// Returns none if that person has given none, or if this user may not see them.
-pub fn contact(db: State, user: User, owner_id: Str) -> Contact? {
-  claim if result is not none {
-    user.id == owner_id or user.role == Role.mechanic.rank() or user.role == Role.coordinator.rank()
+pub fn own_contact(db: State, user: User) -> Contact? {
+  claim before private_rows.read_as(owner_id) { owner_id == user.id }
+
+  stored = try db.contacts.get(user.id)
+  stored.read(private_rows.read_as(user.id))
+}
+
+// The workshop may see a backer's while this problem's remedy is waiting for them. This looks at
+// the saved problem, so that a caller can't make one up.
+pub fn awaited_contact(db: State, user: User, problem_id: Str, rider_id: Str) -> Contact? {
+  claim before private_rows.read_as(owner_id) {
+    is_in_the_workshop(user)
+      and db.problems.row(problem_id) is some(saved)
+      and is_waiting_for(saved, owner_id)
   }
 
-  if user.id != owner_id and not may(roles.with_rank(user.role), :follow_up) { return none }
-  stored = try db.contacts.get(owner_id)
-  stored.read(private_rows.read_as(owner_id))
+  if not may(roles.with_rank(user.role), :follow_up) { return none }
+  if db.problems.read(problem_id, saved => saved.awaits(rider_id)) != true { return none }
+  stored = try db.contacts.get(rider_id)
+  stored.read(private_rows.read_as(rider_id))
 }

@@ -13,13 +13,13 @@ pub type Holdup = missing | not_reached
 // One backer of one remedy that's on trial.
 pub data Awaited {
   rider_id: Text,
-  rider: Text,
+  rider: Text = "",
   problem_id: Text,
   problem: Text,
   holdup: Holdup,
   note: Text,
-  phone: Text,
-  town: Text,
+  phone: Text = "",
+  town: Text = "",
   offered_at: Moment,
 }
 
@@ -41,44 +41,59 @@ export query list(user: User, db: State) -> List<Awaited> {
 
   claim if succeeds {
     every row in result {
-      db.problems.row(row.problem_id) is some(problem) and row.describes(db, problem)
+      db.problems.row(row.problem_id) is some(problem)
+        and row.is_true_of(problem)
+        and row.rider == (db.names.row(row.rider_id) else "")
     }
   }
 
-  var awaited = List<Awaited>()
-  for entry in access.problems(db, access.viewer(user, :follow_up)) {
-    awaited.append(awaited_on(db, user, entry))
-  }
-
-  awaited
+  // The rows are found without `db`, which lets privacy.stet prove that no contact affects them.
+  awaited = everyone_awaited(access.problems(db, access.viewer(user, :follow_up)))
+  awaited.map(row => {
+    contact = access.awaited_contact(db, user, row.problem_id, row.rider_id) else Contact {}
+    Awaited { ..row, rider: name_of(db, row.rider_id), phone: contact.phone, town: contact.town }
+  })
 }
 
-fn awaited_on(db: State, user: User, entry: Entry) -> List<Awaited> {
-  claim every backer: Text {
-    if is_waiting_for(entry.problem, backer) {
-      any row in result { row.rider_id == backer }
+fn everyone_awaited(entries: [Entry]) -> List<Awaited> {
+  claim every entry in entries {
+    every backer: Text {
+      if is_waiting_for(entry.problem, backer) {
+        any row in result { row.problem_id == entry.id and row.rider_id == backer }
+      }
     }
   }
 
   claim every row in result {
-    row.problem_id == entry.id and row.describes(db, entry.problem)
+    any entry in entries { row.problem_id == entry.id and row.is_true_of(entry.problem) }
   }
 
-  :on_trial(remedy) = entry.problem.stage else return []
+  var awaited = List<Awaited>()
+  for entry in entries { awaited.append(awaited_on(entry.id, entry.problem)) }
+  awaited
+}
+
+// This leaves each rider's name, phone and town blank.
+fn awaited_on(id: Str, problem: Problem) -> List<Awaited> {
+  claim every backer: Text {
+    if is_waiting_for(problem, backer) {
+      any row in result { row.rider_id == backer }
+    }
+  }
+
+  claim every row in result { row.problem_id == id and row.is_true_of(problem) }
+
+  :on_trial(remedy) = problem.stage else return []
   var awaited = List<Awaited>()
   for rider_id in remedy.offer.backers {
+    if not problem.awaits(rider_id) { continue }
     report = remedy.reports.get(rider_id)
-    if report?.verdict is some(:worked | :failed) { continue }
-    contact = access.contact(db, user, rider_id) else Contact {}
     awaited.push(Awaited {
       rider_id,
-      rider: name_of(db, rider_id),
-      problem_id: entry.id,
-      problem: entry.problem.details.title,
+      problem_id: id,
+      problem: problem.details.title,
       holdup: if report is none { :missing } else { :not_reached },
       note: report?.note else "",
-      phone: contact.phone,
-      town: contact.town,
       offered_at: remedy.offer.at,
     })
   }
@@ -86,10 +101,8 @@ fn awaited_on(db: State, user: User, entry: Entry) -> List<Awaited> {
   awaited
 }
 
-// Whether this row names someone whom the problem's remedy is waiting for, and says why.
-spec fn Awaited.describes(self, db: State, problem: Problem) -> Bool {
+// Whether the problem's remedy is waiting for this row's rider, for the reason that it gives.
+spec fn Awaited.is_true_of(self, problem: Problem) -> Bool {
   :on_trial(remedy) = problem.stage else return false
-  is_waiting_for(problem, @rider_id)
-    and @rider == (db.names.row(@rider_id) else "")
-    and (@holdup is :missing) == not remedy.reports.has(@rider_id)
+  is_waiting_for(problem, @rider_id) and (@holdup is :missing) == not remedy.reports.has(@rider_id)
 }

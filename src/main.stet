@@ -14,11 +14,12 @@ import server/private_rows
 import server/saved_state
 import ./access
 import ./people
+import ./privacy
 import ./routes
 import ./state { database }
 
-// Only access.contact can look inside someone's contact details. This doesn't cover a copy of them.
-claim never uses private_rows.read_as except [access.contact]
+// Only these can look inside someone's contact details, and each claims whose it reads.
+claim never uses private_rows.read_as except [access.own_contact, access.awaited_contact]
 
 fn main() {
   system.private_file_modes()  // so that this machine's other users can't read what it saves

@@ -129,6 +129,13 @@ pub fn Problem.withdraw_remedy(edit self, number: Int, now: Moment) {
 
 // ## Verdicts
 
+// Whether a remedy is on trial, and this backer hasn't yet said that it worked or failed.
+pub fn Problem.awaits(self, rider_id: Str) -> Bool {
+  @stage is :on_trial(remedy)
+    and remedy.offer.backers.has(rider_id)
+    and remedy.verdict_of(rider_id) is not some(:worked | :failed)
+}
+
 pub fn Problem.record(edit self, number: Int, rider_id: Str, report: Report) {
   // The rules would all hold if every verdict were refused, so this says just when one is taken.
   claim succeeds

@@ -22,6 +22,6 @@ export mutation update(user: User, edit db: State, edit tx: Tx, change: Edit<Pro
 }
 
 fn saved_profile(db: State, user: User) -> Profile {
-  contact = access.contact(db, user, user.id) else Contact {}
+  contact = access.own_contact(db, user) else Contact {}
   Profile { name: name_of(db, user.id), phone: contact.phone, town: contact.town }
 }
