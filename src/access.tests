@@ -1,16 +1,18 @@
 import calls { Edit, Seen }
 import server/access_test { Customer }
 import server/request_search
-import server/scenarios { anonymous }
+import server/scenarios { TestClient, anonymous }
 import server/two_worlds
+import server/two_worlds { Worlds }
 import ./account { joined, signed_in }
-import ./board
 import ./main { play }
 import ./people { id_of, invited, mechanic, rider }
 import ./posting
 import ./profile { Profile }
+import ./remedy { Verdict }
 import ./repairs
-import ./story { offer, shared_problem, take_up, verdict_on }
+import ./summary { Subject }
+import ./story { back, offer, put_back, shared_problem, take_up, verdict_on }
 
 // This fails if a rider can see or change what's another's, or if anyone can use what isn't for
 // their role. It finds each export by itself. What's meant to be shared is listed here.
@@ -31,13 +33,17 @@ test "each route keeps users apart" with scenarios {
 test "only a coordinator can tell what someone's email address is" with scenarios {
   set_time_limit(5m)
   two_worlds.run(play, worlds => {
-    (admin, outsiders) = (signed_in("admin"), [rider("bilal"), mechanic("musa"), anonymous()])
+    (admin, bilal, musa) = (signed_in("admin"), rider("bilal"), mechanic("musa"))
+    sand = shared_problem([copy bilal], "Sand")
+    offer(musa, sand)
     _ = worlds.secretly_either(
       owner: admin,
-      outsiders: outsiders,
+      outsiders: [copy bilal, copy musa, anonymous()],
       () => admin.post_call(Server.people.invite("Amal", "amal@example.com", :rider)),
       () => admin.post_call(Server.people.invite("Amal", "alma@example.com", :rider)),
     )
+
+    use_the_other_routes(bilal, musa, sand)
   })
 }
 
@@ -47,24 +53,60 @@ test "other riders can't tell what a rider's phone number or town is" with scena
     (amal, bilal) = (rider("amal"), rider("bilal"))
     sand = shared_problem([copy amal, copy bilal], "Sand")
     offer(mechanic("musa"), sand)
-    blank = amal.send(Server.profile.mine())
-    _ = worlds.secretly_either(
-      owner: amal,
-      outsiders: [copy bilal, joined("nour"), anonymous()],
-      () => amal.post_call(Server.profile.update(Edit.of(blank, Profile {
-        ..blank,
-        phone: "079 555 0101",
-        town: "Salt",
-      }))),
-      () => amal.post_call(Server.profile.update(Edit.of(blank, Profile {
-        ..blank,
-        phone: "077 555 0202",
-        town: "Irbid",
-      }))),
-    )
-
+    give_secret_contact(edit worlds, amal, [copy bilal, joined("nour"), anonymous()])
     bilal.send(verdict_on(sand, :not_reached))
   })
+}
+
+test "nor can the workshop, while no remedy is waiting for that rider" with scenarios {
+  set_time_limit(5m)
+  two_worlds.run(play, worlds => {
+    (riders, musa) = (["amal", "bilal", "dana"].map(name => rider(name)), mechanic("musa"))
+    (amal, bilal) = (copy riders[0], copy riders[1])
+
+    // Amal has judged two remedies that are waiting for the others, and one isn't hers to judge.
+    for verdict in [Verdict.worked, :failed] {
+      judged = shared_problem(riders, "She said that it {verdict.name}")
+      offer(musa, judged)
+      amal.send(verdict_on(judged, verdict))
+    }
+
+    not_hers = shared_problem(riders[1..], "Not hers")
+    offer(musa, not_hers)
+
+    // She never answered about these, but one is solved, and the other is back on a bench.
+    (solved, withdrawn) = (shared_problem(riders, "Solved"), shared_problem(riders, "Withdrawn"))
+    offer(musa, solved)
+    for backer in riders[1..] { backer.send(verdict_on(solved, :worked)) }
+    offer(musa, withdrawn)
+    musa.send(Server.repairs.withdraw(withdrawn.id, 1))
+    take_up(mechanic("omar"), withdrawn)
+
+    give_secret_contact(edit worlds, amal, [copy musa, signed_in("admin"), copy bilal])
+    use_the_other_routes(bilal, musa, not_hers)
+  })
+}
+
+// Gives the owner a different phone number and town in each world.
+fn give_secret_contact(edit worlds: Worlds, owner: TestClient, outsiders: [TestClient]) {
+  blank = owner.send(Server.profile.mine())
+  in_salt = Edit.of(blank, Profile { ..blank, phone: "079 555 0101", town: "Salt" })
+  in_irbid = Edit.of(blank, Profile { ..blank, phone: "077 555 0202", town: "Irbid" })
+  _ = worlds.secretly_either(
+    owner: owner,
+    outsiders: outsiders,
+    () => owner.post_call(Server.profile.update(in_salt)),
+    () => owner.post_call(Server.profile.update(in_irbid)),
+  )
+}
+
+// two_worlds can't make up these writes, since their arguments have to agree with what's saved.
+fn use_the_other_routes(backer: TestClient, fixer: TestClient, on_trial: Subject) {
+  backer.send(verdict_on(on_trial, :not_reached))
+  seat = shared_problem([copy backer], "Seat")
+  back(backer, seat)
+  take_up(fixer, seat)
+  put_back(fixer, seat)
 }
 
 // This sends generated requests as each role, moves the clock and restarts the server. It fails if
@@ -96,8 +138,7 @@ fn set_up_users(name: Str) -> Customer {
   admin.send(Server.people.set_role(id_of(admin, "friend-{name}"), :rider))
   sand = shared_problem([copy user, friend], "Sand in {name}'s wheels")
   take_up(fixer, sand)
-  since = fixer.send(Server.board.current()).on_bench[0].since
-  fixer.send(Server.repairs.put_back(sand.id, Seen.of(since)))
+  put_back(fixer, sand)
   offer(fixer, sand)
   user.send(verdict_on(sand, :not_reached))
   _ = shared_problem([copy user], "{name}'s brakes slip")

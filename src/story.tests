@@ -26,6 +26,11 @@ pub fn take_up(mechanic: TestClient, subject: Subject) {
   mechanic.send(Server.repairs.take_up(Seen.of(subject)))
 }
 
+pub fn put_back(staff: TestClient, subject: Subject) {
+  held = staff.send(Server.board.current()).on_bench.first_where(it => it.summary.subject == subject)
+  staff.send(Server.repairs.put_back(subject.id, Seen.of(held?.since else Moment.epoch())))
+}
+
 // Takes the problem up, and offers a remedy.
 pub fn offer(mechanic: TestClient, subject: Subject, instructions: Str = "Fit sealed bearings") {
   take_up(mechanic, subject)
