@@ -1,0 +1,249 @@
+// Plays generated stories on the real server and on a plain model of NOTES.md, and compares what
+// was refused and what the screens would show. The claims each cover one call, and this covers the
+// way there and back: the session, the routes, the disk, and one call after another.
+import calls { Seen }
+import server/scenarios { TestClient, kill, start }
+import ./backing
+import ./board
+import ./detail
+import ./follow_up
+import ./main { play }
+import ./people { mechanic, rider }
+import ./remedy { Verdict }
+import ./repairs
+import ./story { back, put_back, queue_seen_by, shared_problem, take_up, verdict_on }
+import ./summary { Subject }
+
+type Rider = amal | bilal | dana
+type Mechanic = musa | omar
+type Fault = sand | brakes | seat  // In the order that they're posted.
+
+type Step =
+  | back(Rider, Fault)
+  | stop(Rider, Fault)
+  | take_up(Mechanic, Fault)
+  | put_back(Mechanic, Fault)
+  | offer(Mechanic, Fault)
+  | withdraw(Mechanic, Fault)
+  | judge(Rider, Fault, Verdict)
+
+// ## The model
+
+type Place = queue | bench(Mechanic) | trial(Mechanic) | solved
+
+data Card {
+  fault: Fault,
+  backers: List<Rider>,
+  place: Place = :queue,
+  offers: Int = 0,
+  verdicts: List<Verdict?> = [none, none, none],  // On the latest remedy, by rider.
+}
+
+fn Card.verdict_of(self, backer: Rider) -> Verdict? { @verdicts[Int(backer)] }
+
+fn queue_of(cards: [Card]) -> List<Card> {
+  cards.filter(it => it.place is :queue).sorted_by(it => (-it.backers.size, Int(it.fault)))
+}
+
+fn next_for(cards: [Card], fixer: Mechanic) -> Fault? {
+  if cards.any(it => it.place == :bench(fixer)) { return none }
+  first = try queue_of(cards).first()
+  if first.backers.is_empty() { none } else { first.fault }
+}
+
+// Returns the card as the step leaves it, or none if the step should be refused.
+fn after(cards: [Card], step: Step) -> Card? {
+  var card = copy cards[Int(step.fault())]
+  is_open = card.place is :queue | :bench(_)
+  match step {
+    :back(backer, _) if is_open => if not card.backers.has(backer) { card.backers.push(backer) }
+    :stop(backer, _) if is_open => card.backers.retain(it => it != backer)
+    :take_up(fixer, fault) if next_for(cards, fixer) == fault => card.place = :bench(fixer)
+    :put_back(fixer, _) if card.place == :bench(fixer) => card.place = :queue
+    :withdraw(fixer, _) if card.place == :trial(fixer) => card.place = :queue
+    :offer(fixer, _) if card.place == :bench(fixer) and not card.backers.is_empty() => {
+      card.place = :trial(fixer)
+      card.offers += 1
+      card.verdicts = [none, none, none]
+    }
+    :judge(backer, _, verdict) if card.place is :trial(_) and card.backers.has(backer) => {
+      card.verdicts[Int(backer)] = verdict
+      if 3 * card.verdicts.count(it => it == :worked) >= 2 * card.backers.size {
+        card.place = :solved
+      }
+
+      if 3 * card.verdicts.count(it => it == :failed) > card.backers.size { card.place = :queue }
+    }
+    else => return none
+  }
+
+  card
+}
+
+fn Step.fault(self) -> Fault {
+  match self {
+    :back(_, fault) | :stop(_, fault) | :judge(_, fault, _) => fault
+    :take_up(_, fault) | :put_back(_, fault) | :offer(_, fault) | :withdraw(_, fault) => fault
+  }
+}
+
+// Most steps are refused at any moment, so a story that only drew from them all would get nowhere.
+type Turn = any_step(Step) | fair_step(u16) | fair_work(u16) | restart
+type Turns = List<Turn> where it.size <= 40
+
+fn fair_steps(cards: [Card]) -> List<Step> {
+  var steps = List<Step>()
+  for fault in Fault.all {
+    for fixer in Mechanic.all {
+      steps.extend([
+        :take_up(fixer, fault),
+        :offer(fixer, fault),
+        :put_back(fixer, fault),
+        :withdraw(fixer, fault),
+      ])
+    }
+
+    for backer in Rider.all {
+      steps.extend([:back(backer, fault), :stop(backer, fault)])
+      for verdict in Verdict.all { steps.push(:judge(backer, fault, verdict)) }
+    }
+  }
+
+  steps.filter(step => after(cards, step) is not none)
+}
+
+// ## The server
+
+data Cast { riders: List<TestClient>, mechanics: List<TestClient>, subjects: List<Subject> }
+
+fn Cast.send(self, step: Step, card: Card) {
+  subject = @subjects[Int(step.fault())]
+  match step {
+    :back(backer, _) => back(@riders[Int(backer)], subject)
+    :stop(backer, _) => @riders[Int(backer)].send(Server.backing.stop(subject.id))
+    :take_up(fixer, _) => take_up(@mechanics[Int(fixer)], subject)
+    :put_back(fixer, _) => put_back(@mechanics[Int(fixer)], subject)
+    :offer(fixer, _) => @mechanics[Int(fixer)].send(Server.repairs.offer(subject.id, "Try this"))
+    :withdraw(fixer, _) =>
+      @mechanics[Int(fixer)].send(Server.repairs.withdraw(subject.id, card.offers))
+    :judge(backer, _, verdict) => @riders[Int(backer)].send(
+      verdict_on(subject, verdict, remedy: card.offers, was: card.verdict_of(backer))
+    )
+  }
+}
+
+fn Cast.expect_to_see(self, cards: [Card]) {
+  (musa, trials) = (@mechanics[0], cards.filter(it => it.place is :trial(_)))
+  expect queue_seen_by(musa) == queue_of(cards).map(it => "{it.fault.name}: {it.backers.size}")
+  expect musa.send(Server.board.solved()).size == cards.count(it => it.place is :solved)
+
+  for fixer in Mechanic.all {
+    shown = @mechanics[Int(fixer)].send(Server.board.current())
+    expect shown.next_to_take == next_for(cards, fixer).map(it => @subjects[Int(it)].id)
+    expect shown.on_bench.filter(it => it.is_mine).map(it => it.summary.subject.details.title)
+      == cards.filter(it => it.place == :bench(fixer)).map(it => Text(it.fault.name))
+    expect shown.on_trial.map(it => it.missing.sorted()) == trials.map(
+      card => card.backers
+        .filter(it => card.verdict_of(it) is none)
+        .map(it => Text(it.name))
+        .sorted()
+    )
+  }
+
+  var awaited = List<Text>()
+  for card in trials {
+    for backer in card.backers {
+      match card.verdict_of(backer) {
+        none => awaited.push("{card.fault.name} {backer.name} missing")
+        some(:not_reached) => awaited.push("{card.fault.name} {backer.name} not_reached")
+        some(:worked | :failed) => {}
+      }
+    }
+  }
+
+  rows = musa.send(Server.follow_up.list())
+  expect rows.map(it => "{it.problem} {it.rider} {it.holdup.name}").sorted() == awaited.sorted()
+
+  // Each rider is sent a ballot for just the remedies that they may judge.
+  for backer in Rider.all {
+    ballots = @riders[Int(backer)].send(Server.board.current()).on_trial.map(it => it.ballot)
+    expect ballots.map(ballot => ballot.map(it => (it.remedy_number, it.given)))
+      == trials.map(it => if it.backers.has(backer) {
+        some((it.offers, it.verdict_of(backer)))
+      } else {
+        none
+      })
+  }
+}
+
+fn play_story(turns: [Turn]) {
+  riders = Rider.all.map(it => rider(it.name))
+  cast = Cast {
+    riders,
+    mechanics: Mechanic.all.map(it => mechanic(it.name)),
+    subjects: [
+      shared_problem(riders[..2], "sand"),
+      shared_problem(riders, "brakes"),
+      shared_problem(riders[1..], "seat"),
+    ],
+  }
+
+  var cards: List<Card> = [
+    Card { fault: :sand, backers: [:amal, :bilal] },
+    Card { fault: :brakes, backers: [:amal, :bilal, :dana] },
+    Card { fault: :seat, backers: [:bilal, :dana] },
+  ]
+
+  for turn in turns {
+    if turn is :restart {
+      kill()
+      start([])
+    }
+
+    if turn.step(cards) is some(step) {
+      (at, expected) = (Int(step.fault()), after(cards, step))
+      if expected is some(card) {
+        cast.send(step, cards[at])
+        cards[at] = card
+      } else {
+        expect cast.send(step, cards[at]) fails e and e.kind is :invalid | :forbidden
+      }
+    }
+
+    cast.expect_to_see(cards)
+  }
+}
+
+fn Turn.step(self, cards: [Card]) -> Step? {
+  (steps, choice) = match self {
+    :any_step(step) => return step
+    :restart => return none
+    :fair_step(choice) => (fair_steps(cards), choice)
+    :fair_work(choice) => (
+      fair_steps(cards).filter(it => it is :take_up(_, _) | :offer(_, _) | :judge(_, _, _)),
+      choice,
+    )
+  }
+
+  steps.get(Int(choice) % max(steps.size, 1))
+}
+
+test "the workshop agrees with a plain model" (turns: Turns) with scenarios {
+  set_time_limit(5m)
+  play(() => play_story(turns))
+}
+
+// Generated stories are short, so this one goes the long way round.
+test "it agrees through a tie, an abandoned bench, a failure and a second remedy" with scenarios {
+  steps: List<Step> = [
+    :take_up(:musa, :brakes), :take_up(:musa, :sand), :take_up(:omar, :seat),
+    :take_up(:omar, :sand), :stop(:amal, :sand), :stop(:bilal, :sand), :offer(:omar, :sand),
+    :put_back(:omar, :sand), :take_up(:omar, :seat), :offer(:omar, :seat), :take_up(:omar, :sand),
+    :offer(:musa, :brakes), :judge(:amal, :brakes, :worked), :judge(:bilal, :brakes, :failed),
+    :judge(:amal, :seat, :worked), :judge(:dana, :brakes, :failed), :take_up(:omar, :brakes),
+    :offer(:omar, :brakes), :judge(:bilal, :brakes, :worked), :judge(:dana, :brakes, :not_reached),
+    :judge(:dana, :brakes, :worked), :withdraw(:omar, :brakes), :judge(:dana, :seat, :failed),
+  ]
+
+  play(() => play_story(steps.flat_map(step => [Turn.any_step(step), :restart])))
+}
