@@ -107,6 +107,22 @@ test "a third remedy is judged afresh, above the two before it" with test_tabs {
   })
 }
 
+test "each earlier remedy is shown with its own words and verdicts" with test_tabs {
+  play(() => {
+    workshop = busy_workshop()
+    _ = workshop.retry_brakes(after_a_withdrawal: true)
+    tab = workshop.zaid.open_tab("/problems/{workshop.brakes.id}")
+    expect tab.texts(css("#earlier .written"))
+      == ["A longer lever", "We move the brake shoe closer to the tire."]
+    expect tab.texts(css("#earlier .said-worked bdi")) == ["Hadi", "Amal"]
+    expect tab.texts(css("#earlier q")) == ["It grips now.", "It held for two days."]
+
+    // Zaid joined after the first, so he's only on the second's list.
+    expect tab.texts(css("#earlier .said-nothing bdi"))
+      == ["Amal", "Bilal", "Dana", "Zaid (you)", "Hadi"]
+  })
+}
+
 test "an address with no problem at it says so" with test_tabs {
   play(() => {
     tab = rider("amal").open_tab("/problems/nothing")

@@ -50,6 +50,16 @@ test "a later remedy waits for all of its backers, whatever they said of an earl
   })
 }
 
+test "a mechanic and the coordinator are each sent the awaited backers' own phones and towns" {
+  play(() => {
+    workshop = busy_workshop()
+    for staff in [workshop.musa, workshop.admin] {
+      expect staff.send(Server.follow_up.list()).map(it => "{it.rider}, {it.phone}, {it.town}")
+        == ["Amal, +962 79 555 0101, Salt", "Omar, ٠٧٧ ٥٥٥ ٠٢٠٢, Mafraq", "Samira, , "]
+    }
+  })
+}
+
 test "the list says when it's empty, and isn't for riders" with test_tabs {
   play(() => {
     expect mechanic("musa").open_tab("/follow-up").is_visible("No remedy is waiting for a verdict.")

@@ -1,7 +1,8 @@
 import test_tabs
 import server/scenarios
+import ./account { joined, signed_in }
 import ./main { play }
-import ./people { rider }
+import ./people { mechanic, rider }
 
 test "a rider corrects their name and adds a phone number" with scenarios, test_tabs {
   play(() => {
@@ -16,5 +17,21 @@ test "a rider corrects their name and adds a phone number" with scenarios, test_
     expect tab.is_visible("Your details have been saved.")
     expect amal.send(Server.profile.mine())
       == Profile { name: "Amal", phone: "079 555 0101", town: "Salt" }
+  })
+}
+
+test "everyone with an account can change their own details, and reads back only those"
+    with scenarios {
+  play(() => {
+    everyone = [joined("nour"), rider("amal"), mechanic("musa"), signed_in("admin")]
+    profiles =
+      List.filled_by(4, i => Profile { name: "Name {i}", phone: "07{i}", town: "Town {i}" })
+    for i, person in everyone {
+      _ = person.send(
+        Server.profile.update(Edit.of(person.send(Server.profile.mine()), profiles[i]))
+      )
+    }
+
+    expect everyone.map(person => person.send(Server.profile.mine())) == profiles
   })
 }

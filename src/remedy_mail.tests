@@ -22,6 +22,24 @@ test "each backer who is still a rider gets one mail, with a link to the problem
     wait(1h)
     expect ["amal", "bilal", "dana", "musa"].map(name => mails_to(name, since).size) == [1, 0, 0, 0]
     expect mails_to("amal", since)[0].contains("https://app.example/problems/{sand.id}")
+    expect mails_to("amal", since)[0].contains("قدّمت الورشة حلاً")
+    expect mails_to("amal", since)[0].contains("The workshop has offered a remedy")
+  })
+}
+
+test "a later remedy is mailed once, even if the mail for the one before is still held up" {
+  play(() => {
+    (amal, musa) = (rider("amal"), mechanic("musa"))
+    sand = shared_problem([amal], "Sand")
+    set_peer("smtp", :down)
+    offer(musa, sand)
+    musa.send(Server.repairs.withdraw(sand.id, 1))
+    offer(musa, sand, "Fit wider wheels")
+    wait(1m)
+    set_peer("smtp", :ok)
+    since = checkpoint()
+    wait(1h)
+    expect mails_to("amal", since).size == 1
   })
 }
 

@@ -85,6 +85,20 @@ test "a backer who becomes a mechanic stays on the list, and loses their vote" {
   })
 }
 
+test "a verdict still counts once its backer has stopped being a rider" {
+  play(() => {
+    ((riders, musa, sand), admin) = (trial(), signed_in("admin"))
+    riders[2].send(verdict_on(sand, :worked))
+    dana_id = id_of(admin, "dana")
+    admin.send(
+      each(Server.people.set_disabled(dana_id, true), Server.people.set_role(dana_id, :mechanic))
+    )
+    expect tally_seen_by(musa) == Tally { worked: 1, failed: 0, not_reached: 0, missing: 2 }
+    riders[0].send(verdict_on(sand, :worked))
+    expect is_solved(musa)
+  })
+}
+
 test "a rider counts once, and a late verdict doesn't replace their newer one" {
   play(() => {
     (riders, musa, sand) = trial()
