@@ -5,7 +5,6 @@ import calls { Seen }
 import server/scenarios { TestClient, kill, start }
 import ./backing
 import ./board
-import ./detail
 import ./follow_up
 import ./main { play }
 import ./people { mechanic, rider }

@@ -52,10 +52,11 @@ pub State is saved_state.Stored {
     State { names, problems, contacts } = after
 
     only_own_name = names.all_changes(before.names, (member_id, _, _) => member_id == tx.user_id)
-    tx.guard_rule(
+    kept_names = tx.keeps_rule(
       "only a coordinator can set someone else's name",
       only_own_name or tx.role >= Role.coordinator.rank(),
     )
+    proved require kept_names
 
     kept_contacts = tx.keeps_rule(
       "only its owner sets a phone number",

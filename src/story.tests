@@ -27,7 +27,8 @@ pub fn take_up(mechanic: TestClient, subject: Subject) {
 }
 
 pub fn put_back(staff: TestClient, subject: Subject) {
-  held = staff.send(Server.board.current()).on_bench.first_where(it => it.summary.subject == subject)
+  held =
+    staff.send(Server.board.current()).on_bench.first_where(it => it.summary.subject == subject)
   staff.send(Server.repairs.put_back(subject.id, Seen.of(held?.since else Moment.epoch())))
 }
 
