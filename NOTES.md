@@ -8,6 +8,7 @@ The brief is silent on these. Each has the answer that the app gives today.
 3. **Who counts as a rider?** Someone whom the coordinator has confirmed or invited. If anyone could make rider accounts, a mechanic could vote their own remedy solved. The coordinator is trusted in this, so shouldn't also work as a mechanic.
 4. **What about a mechanic who uses a wheelchair?** An account has one role, so they don't vote.
 5. **Are verdicts secret?** No. A running count beside a list of who is missing would give them away, and mechanics need to know whom a remedy failed.
+6. **Is a remedy still waiting for someone who has stopped being a rider?** Yes, though they can't answer unless they're made a rider again. So they're named as missing, and Follow up shows their phone and town, until it's decided or withdrawn.
 
 ## Who may see and do what
 | Person | Sees | Does |
@@ -29,7 +30,7 @@ The brief is silent on these. Each has the answer that the app gives today.
 8. Only a mechanic takes up a problem, and only the most backed one in the queue. Only the mechanic who has it offers its remedy.
 9. Each rider backs a problem once, and only for themselves. Nobody else takes that backing away while they're a rider.
 10. Only its author can reword or delete a problem, and not while someone else backs it or once it has had a remedy.
-11. A rider's phone number and town are seen only by that rider and the workshop.
+11. Someone's phone number and town are seen only by them, and by the workshop while a remedy is waiting for them. That's while they're on the list of a remedy on trial, and haven't said that it worked or failed.
 
 ## Other rules that people will notice
 - Posting a problem backs it.

@@ -14,6 +14,7 @@ Open http://127.0.0.1:8081 and sign in with those, as the workshop's coordinator
 
 ## What's proved
 
+### What can never happen
 These are proved of every change that the server can make, and checked again before each is saved:
 
 - A problem is solved only when at least two-thirds of the backers on its remedy's list say that it worked, and only in a change that one of those riders makes.
@@ -21,24 +22,65 @@ These are proved of every change that the server can make, and checked again bef
 - Only a rider on the list gives or changes a verdict, and only their own.
 - A new remedy starts with no verdicts. Earlier remedies and solved problems never change.
 - A remedy fails only when more than a third of its backers say so, and is withdrawn only by its mechanic or a coordinator. Either way the problem returns to the queue with the same backers.
-- Only a mechanic takes up a problem, and never while another in the queue has more backers. Only that mechanic offers its remedy.
-- Riders add only their own backing. Nobody else removes it, except a coordinator once they're no longer a rider. Telling who is still a rider is only tested.
+- Only a mechanic takes up a problem, and never while another in the queue has more backers, or has as many and was posted first. Only that mechanic offers its remedy.
+- A mechanic has one problem on the bench at a time.
+- A problem with no backers is never taken up or given a remedy.
+- Riders add only their own backing. Nobody else removes it, except a coordinator once they've been disabled or given another role.
 - Only its author rewords or deletes a problem, and only while it's in the queue with no other backer and no earlier remedy.
+- Only its owner sets a phone number or a town, and only its owner or a coordinator sets a name.
 
-Those would all hold if every verdict were refused. So it's also proved that the function which records a verdict keeps any backer's for the remedy that's on trial, refuses one that names another remedy, and leaves no remedy on trial once its verdicts have decided it. That the page's call reaches this function, and that the result is saved, is only tested.
+"Posted first" goes by the problem's id. It's proved that posting takes that from the store, which is trusted to give ids out in order.
 
-Only one function can read a saved phone number or town, and it's proved to give them only to their owner, a mechanic or a coordinator. That no reply carries them further is tested.
+### What's always accepted
+Those rules would all hold of a server that refused everything. So each of these calls, as the page makes it, is proved to be accepted just when it's valid, to leave what's shown here to be saved, and to change no other problem. A call isn't valid if what its screen showed has since changed.
 
-The proofs take Stet's own store and accounts on trust. They go by accounts, so they can't tell if a coordinator has confirmed one person twice.
+| The call | Is accepted from | And saves |
+|-|-|-|
+| Post | Any rider | Their words, with their backing |
+| Back, or stop backing | Any rider, while the problem is in the queue or on a bench. Staff can stop too | Just that person's backing |
+| Take up | A mechanic with a free bench, for the first in the queue, if anyone backs it | The problem on their bench |
+| Offer a remedy | The mechanic who has the problem, if it has backers and they aren't one | Their words, the list of backers, and no verdicts |
+| Put back, or withdraw | That work's mechanic, or a coordinator | The problem in the queue, with any withdrawn remedy and its verdicts |
+| Give a verdict | A rider on the list of the remedy that's on trial | The verdict and its note. The problem is solved as soon as two-thirds say that it worked, and goes back as soon as over a third say that it failed |
+
+Backing, stopping, putting back, withdrawing and giving a verdict are also proved never to panic, and taking up to panic only inside the store. The proofs of posting and offering say nothing of a call that panics.
+
+### Whose verdict is missing
+However many remedies a problem has had:
+
+- The first screen is sent every remedy that's on trial, each with the names of just those on its list who have said nothing of it.
+- Follow up is sent everyone on such a list who hasn't said that the remedy worked or failed, and nobody else, with which of them it hasn't reached.
+- The roll call for a problem's own screen is the list of the remedy that's on trial, with each backer's verdict on that remedy. That the screen's query sends it is only tested.
+
+### Phone numbers and towns
+Only two functions can read a saved phone number or town. One reads only the caller's own. The other reads only for a mechanic or a coordinator, and only those of a backer whom a remedy is waiting for.
+
+For anyone else, changing them makes no difference to the reply or the refusal of the six queries that src/privacy.stet lists, which include the first screen and Follow up. For a problem's own screen, the People screen and the mutations, that's only tested, with a rider, a newcomer, a visitor, a mechanic and a coordinator as outsiders. Nothing checks how long a reply takes, or compares the mail.
+
+### Where the proofs stop
+They take Stet's own store and accounts on trust, including who is calling and in what role. They go by accounts, so they can't tell if a coordinator has confirmed one person twice. They cover this release's changes, and not rows that another release saved. Of those, a start tests only that solved problems had their two-thirds, and that no bench has two problems.
+
+## What's checked at run time
+
+Nobody judges their own remedy. Offering one is proved to refuse a mechanic who backs the problem. For any code that's added later, the rule is checked whenever a remedy is made.
 
 ## What's only tested
 
-Everything else: all that the page shows, including whose verdict is missing; who may read what; ties in the queue, and one problem to a bench; the mail; and stale screens, races, lost replies and restarts. That nobody judges their own remedy is checked whenever one is made. No native speaker has reviewed the Arabic.
+Everything else:
+
+- All that the page draws, and the other parts of each reply, such as the counts, the ballots and the earlier remedies.
+- That a valid rewording, deletion, change of details or removal of a former rider's backing is accepted.
+- Joining, signing in, inviting, withdrawing an invitation, giving roles, and disabling and enabling accounts.
+- Who may read what, apart from the above, and that only a coordinator sees email addresses.
+- The mail, stale screens, races, lost replies and restarts.
+
+src/model.tests also plays generated stories on the running server, with restarts, and compares each step with a plain model. No native speaker has reviewed the Arabic.
 
 ## Finding your way
 
 - src/problem.stet has a problem's life, and share/tally.stet the count that decides it.
 - src/rules.stet has the rules that src/state.stet holds every change to. src/access.stet says who may do what.
+- src/promises.stet has the words that the exports' claims are written in, and src/privacy.stet the proof about phone numbers.
 - The other files in src/ export what the page calls, and the .tests files beside them play it as several people.
 - site/src/ is the page, which starts in app.stet. After changing its words, run `stet build`, which lists what site/catalogs/ar.json lacks.
 

@@ -140,8 +140,8 @@ pub fn own_contact(db: State, user: User) -> Contact? {
   stored.read(private_rows.read_as(user.id))
 }
 
-// The workshop may see a backer's while this problem's remedy is waiting for them. This looks at
-// the saved problem, so that a caller can't make one up.
+// The workshop may see a backer's while this problem's remedy is waiting for them. This looks the
+// problem up itself, and doesn't take a caller's word for that.
 pub fn awaited_contact(db: State, user: User, problem_id: Str, rider_id: Str) -> Contact? {
   claim before private_rows.read_as(owner_id) {
     is_in_the_workshop(user)

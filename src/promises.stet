@@ -1,6 +1,6 @@
 // The words that the exports' claims are written in. The rules would all hold of a server that
-// refused everything, so each mutation also claims just when it's accepted, and what it saves. Like
-// rules.stet, this calls none of the code that it describes.
+// refused everything, so each step in a problem's life also claims just when it's accepted, and
+// what it saves. Like rules.stet, this calls none of the code that it describes.
 import server/backend { Tx, User }
 import ./problem { Problem, Setback, Solution, Stage }
 import ./remedy { Remedy, Report }
