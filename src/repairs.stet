@@ -25,6 +25,15 @@ export mutation take_up(edit db: State, edit tx: Tx, seen: Seen<Subject>) {
     moves_to(db, old db, seen.value.id, :on_bench(Bench { mechanic_id: tx.user_id, since: tx.now }))
   }
 
+  // The rule on benches is proved from this.
+  claim if succeeds {
+    every (other_id, other) in db.problems.entries() {
+      if other.stage is :on_bench(bench) and bench.mechanic_id == tx.user_id {
+        other_id == seen.value.id
+      }
+    }
+  }
+
   claim never panics except [
     store.panic_missing_row,
     store.panic_key_has_wrong_type,
