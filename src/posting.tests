@@ -1,3 +1,4 @@
+import tasks
 import test_tabs { css }
 import server/scenarios { TestClient }
 import ./account { joined, signed_in }
@@ -43,6 +44,15 @@ test "the workshop's staff can't post a problem" {
       expect staff.send(Server.posting.post(sand)) fails e
         and e.message == "Only riders can post problems, back them and give verdicts."
     }
+  })
+}
+
+test "a rider who keeps posting can't swamp everyone's first screen" {
+  play(() => {
+    (amal, bilal) = (rider("amal"), rider("bilal"))
+    largest = Details { part: :other, title: "🦽".repeat(100), story: "🦽".repeat(2_000) }
+    _ = tasks.map_index(200, _ => amal.post_call(Server.posting.post(largest)))
+    expect bilal.post_call(Server.board.current()).body.size < 500_000
   })
 }
 
