@@ -47,6 +47,14 @@ pub fn starts_in_the_queue(now: Problem, caller: Caller) -> Bool {
     and now.setbacks.is_empty()
 }
 
+// Every list reads every problem, so without a limit one rider could make them all too large to
+// send. `problems` is after the change.
+pub fn is_within_their_share(author_id: Str, problems: store.Table<Text, Problem>) -> Bool {
+  problems.all()
+    .to_list()
+    .count(((_, other)) => other.author_id == author_id and other.stage is not :solved(_)) <= 50
+}
+
 // Whether they may reword it or delete it.
 pub fn is_theirs_alone(was: Problem, caller: Caller) -> Bool {
   was.author_id == caller.id

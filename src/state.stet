@@ -78,6 +78,15 @@ pub State is saved_state.Stored {
     )
     proved require kept_posting
 
+    kept_share = tx.keeps_rule(
+      "a new problem leaves its author with at most 50 that aren't solved",
+      problems.all_changes(before.problems, (_, was, now) => match (was, now) {
+        (none, some(posted)) => rules.is_within_their_share(posted.author_id, problems)
+        else => true
+      }),
+    )
+    proved require kept_share
+
     kept_wording = tx.keeps_rule(
       "only its author rewords or deletes a problem, and only while it's theirs alone",
       problems.all_changes(before.problems, (_, was, now) => {

@@ -93,6 +93,21 @@ test "a problem starts in the queue, backed only by the rider who posted it" {
     .contains("starts in")
 }
 
+test "a new problem leaves its author with at most 50 that aren't solved" {
+  var before = state_with(judged([("amal", :worked), ("bilal", :worked)]))
+  before.problems.put("2", backed_by(["bilal", "amal"]))
+  for i in 0..49 { before.problems.put("amal's {i}", backed_by(three)) }
+  expect broken_by("amal", before, state => state.problems.put("new", backed_by(["amal"]))) == ""
+
+  before.problems.put("3", each(backed_by(three), on_musas_bench(), on_trial_by(three)))
+  expect broken_by("amal", before, state => state.problems.put("new", backed_by(["amal"])))
+    .contains("at most 50")
+
+  // An earlier release may have saved more, and those can still be changed.
+  before.problems.put("4", backed_by(["amal"]))
+  expect broken_by("bilal", before, state => state.problems.put("4", backed_by(three[..2]))) == ""
+}
+
 test "only its author rewords or deletes a problem, and only while it's theirs alone" {
   expect broken_by("amal", state_with(backed_by(["amal"])), state => state.problems.remove("1"))
     == ""
