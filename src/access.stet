@@ -90,6 +90,20 @@ pub fn problems(db: State, _: Member) -> List<Entry> {
   db.problems.all().to_list().map(((id, problem)) => Entry { id, problem })
 }
 
+const max_unsolved_per_author = 50
+
+pub fn check_room_to_post(db: State, member: Member) {
+  unsolved = db.problems.all()
+    .to_list()
+    .count(((_, it)) => it.author_id == member.id and it.stage is not :solved(_))
+
+  if unsolved >= max_unsolved_per_author {
+    fail calls.invalid(
+      "You have too many unsolved problems to post another. Delete one, or wait until one is solved."
+    )
+  }
+}
+
 pub fn may_edit(member: Member, problem: Problem) -> Bool {
   member.may(:vote) and problem.author_id == member.id and problem.is_untouched()
 }

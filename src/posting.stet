@@ -4,13 +4,14 @@ import server/backend { Tx }
 import server/saved_state
 import ./access
 import ./problem { Details, Problem }
-import ./promises { is_from }
+import ./promises { is_from, unsolved_from }
 import ./state { State }
 import ./summary { Subject }
 
 // Returns the new problem's id.
 export mutation post(edit db: State, edit tx: Tx, details: Details) -> Text {
-  claim succeeds == is_from(old tx, :rider)
+  claim succeeds == (is_from(old tx, :rider) and unsolved_from(old db, (old tx).user_id) < 50)
+  claim if succeeds { unsolved_from(db, tx.user_id) <= 50 }
   claim if succeeds {
     db.problems.row(result) is some(saved)
       and saved.details == details
@@ -23,6 +24,7 @@ export mutation post(edit db: State, edit tx: Tx, details: Details) -> Text {
   claim if succeeds { saved_state.Tx.new_id returned result }
 
   rider = access.actor(tx, :vote)
+  access.check_room_to_post(db, rider)
   id = tx.new_id()
   db.problems.insert(id, Problem(rider.id, details, tx.now))
   id

@@ -8,7 +8,8 @@ import ./detail
 import ./main { play }
 import ./people { id_of, mechanic, rider }
 import ./repairs
-import ./story { back, offer, queue_seen_by, shared_problem }
+import ./story { back, offer, queue_seen_by, shared_problem, verdict_on }
+import ./backing
 
 with scenarios
 
@@ -53,6 +54,21 @@ test "a rider who keeps posting can't swamp everyone's first screen" {
     largest = Details { part: :other, title: "🦽".repeat(100), story: "🦽".repeat(2_000) }
     _ = tasks.map_index(200, _ => amal.post_call(Server.posting.post(largest)))
     expect bilal.post_call(Server.board.current()).body.size < 500_000
+  })
+}
+
+test "a rider can have 50 unsolved problems, and post again once one is deleted or solved" {
+  play(() => {
+    (amal, bilal) = (rider("amal"), rider("bilal"))
+    hers = List.filled_by(50, i => shared_problem([copy amal], "Fault {i}"))
+    offer(mechanic("musa"), hers[0])
+    amal.send(Server.backing.stop(hers[1].id))
+    expect amal.send(Server.posting.post(sand)) fails e and e.message.contains("too many unsolved")
+    _ = shared_problem([bilal, copy amal], "Others can still post, and she can back theirs")
+
+    amal.send(each(verdict_on(hers[0], :worked), Server.posting.delete(Seen.of(hers[1]))))
+    _ = amal.send(Server.posting.post(sand))
+    expect amal.send(Server.posting.post(sand)) fails e and e.message.contains("too many unsolved")
   })
 }
 

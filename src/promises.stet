@@ -21,6 +21,11 @@ pub spec fn is_a_member(user: User) -> Bool {
   user.role == Role.rider.rank() or is_in_the_workshop(user)
 }
 
+// How many of the problems that this person posted aren't solved.
+pub spec fn unsolved_from(db: State, author_id: Text) -> Int {
+  db.problems.entries().count(((_, it)) => it.author_id == author_id and it.stage is not :solved(_))
+}
+
 // Whether this problem is now `expected`, and every other problem is as it was.
 pub spec fn saves_only(db: State, was: State, id: Text, expected: Problem) -> Bool {
   db.problems.row(id) == expected and db.problems.differs_only_at(was.problems, id)

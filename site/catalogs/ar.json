@@ -331,6 +331,7 @@
   "text: You already have a problem on your bench. Offer its remedy or put it back first.": "لديك مشكلة قيد العمل. قدّم حلّها أو أعدها إلى قائمة الانتظار أولاً.",
   "text: You can't judge your own remedy, so stop backing this problem first.": "لا يمكنك الحكم على حلّك، فاسحب دعمك لهذه المشكلة أولاً.",
   "text: You don't have enough storage left for that.": "لم تبقَ لديك مساحة كافية لذلك.",
+  "text: You have too many unsolved problems to post another. Delete one, or wait until one is solved.": "نشرت مشكلات كثيرة لم تُحلّ بعد، فلا يمكنك نشر أخرى. احذف إحداها، أو انتظر حتى تُحلّ واحدة منها.",
   "text: You need an invitation to join.": "تحتاج إلى دعوة للانضمام.",
   "text: You sign in with your organization's account, so you can't add another way to sign in.": "تسجّل الدخول بحساب مؤسستك، فلا يمكنك إضافة طريقة أخرى.",
   "text: You're signed in now. Please try again.": "سُجّل دخولك الآن. حاول مرة أخرى.",
