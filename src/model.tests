@@ -1,17 +1,19 @@
 // Plays generated stories on the real server and on a plain model of NOTES.md, and compares what
 // was refused and what the screens would show. The claims each cover one call, and this covers the
 // way there and back: the session, the routes, the disk, and one call after another.
-import calls { Seen }
+import calls { ExportCall, Seen }
 import server/scenarios { TestClient, kill, start }
 import ./backing
 import ./board
+import ./detail
 import ./follow_up
 import ./main { play }
 import ./people { mechanic, rider }
 import ./remedy { Verdict }
 import ./repairs
-import ./story { back, put_back, queue_seen_by, shared_problem, take_up, verdict_on }
+import ./story { bench_seen_by, queue_seen_by, shared_problem }
 import ./summary { Subject }
+import ./verdicts { Ballot }
 
 type Rider = amal | bilal | dana
 type Mechanic = musa | omar
@@ -115,21 +117,46 @@ fn fair_steps(cards: [Card]) -> List<Step> {
 
 data Cast { riders: List<TestClient>, mechanics: List<TestClient>, subjects: List<Subject> }
 
-fn Cast.send(self, step: Step, card: Card) {
-  subject = @subjects[Int(step.fault())]
+data Press { step: Step, call: ExportCall<()> }
+
+// The call that this step's button would make, from a screen that's up to date.
+fn Cast.press(self, step: Step, card: Card) -> Press {
+  (subject, member) = (@subjects[Int(step.fault())], @taker_of(step))
+  call = match step {
+    :back(_, _) => Server.backing.back(Seen.of(subject))
+    :stop(_, _) => Server.backing.stop(subject.id)
+    :take_up(_, _) => Server.repairs.take_up(Seen.of(subject))
+    :put_back(_, _) => Server.repairs.put_back(subject.id, bench_seen_by(member, subject))
+    :offer(_, _) => Server.repairs.offer(subject.id, "Try this")
+    :withdraw(_, _) => Server.repairs.withdraw(subject.id, card.offers)
+    :judge(backer, _, verdict) => {
+      forged = Ballot {
+        problem_id: subject.id,
+        remedy_number: card.offers,
+        given: card.verdict_of(backer),
+      }
+
+      ballot = member.send(Server.detail.of(subject.id)).ballot else forged
+      Server.verdicts.give(Seen.of(ballot), verdict, "")
+    }
+  }
+
+  Press { step, call }
+}
+
+fn Cast.taker_of(self, step: Step) -> TestClient {
   match step {
-    :back(backer, _) => back(@riders[Int(backer)], subject)
-    :stop(backer, _) => @riders[Int(backer)].send(Server.backing.stop(subject.id))
-    :take_up(fixer, _) => take_up(@mechanics[Int(fixer)], subject)
-    :put_back(fixer, _) => put_back(@mechanics[Int(fixer)], subject)
-    :offer(fixer, _) => @mechanics[Int(fixer)].send(Server.repairs.offer(subject.id, "Try this"))
-    :withdraw(fixer, _) =>
-      @mechanics[Int(fixer)].send(Server.repairs.withdraw(subject.id, card.offers))
-    :judge(backer, _, verdict) => @riders[Int(backer)].send(
-      verdict_on(subject, verdict, remedy: card.offers, was: card.verdict_of(backer))
-    )
+    :back(backer, _) | :stop(backer, _) | :judge(backer, _, _) => @riders[Int(backer)]
+    :take_up(fixer, _) | :put_back(fixer, _) | :offer(fixer, _) | :withdraw(fixer, _) =>
+      @mechanics[Int(fixer)]
   }
 }
+
+fn Cast.send(self, press: Press) { @taker_of(press.step).send(press.call) }
+
+// Each of these uses up what its screen showed: a turn on the bench, a remedy or a ballot. So
+// another press from that screen has to be refused, however late it comes.
+fn Step.is_good_once(self) -> Bool { self is not :back(_, _) | :stop(_, _) | :take_up(_, _) }
 
 fn Cast.expect_to_see(self, cards: [Card]) {
   (musa, trials) = (@mechanics[0], cards.filter(it => it.place is :trial(_)))
@@ -193,6 +220,7 @@ fn play_story(turns: [Turn]) {
     Card { fault: :seat, backers: [:bilal, :dana] },
   ]
 
+  var used = List<Press>()
   for turn in turns {
     if turn is :restart {
       kill()
@@ -201,11 +229,17 @@ fn play_story(turns: [Turn]) {
 
     if turn.step(cards) is some(step) {
       (at, expected) = (Int(step.fault()), after(cards, step))
+      press = cast.press(step, cards[at])
       if expected is some(card) {
-        cast.send(step, cards[at])
+        cast.send(press)
         cards[at] = card
+        if step.is_good_once() { used.push(press) }
+        for late in used.filter(it => it.step.fault() == step.fault()) {
+          expect cast.send(late) fails e
+            and (e.kind is :invalid | :forbidden or e.code == "changed_elsewhere")
+        }
       } else {
-        expect cast.send(step, cards[at]) fails e and e.kind is :invalid | :forbidden
+        expect cast.send(press) fails e and e.kind is :invalid | :forbidden
       }
     }
 
@@ -245,4 +279,15 @@ test "it agrees through a tie, an abandoned bench, a failure and a second remedy
   ]
 
   play(() => play_story(steps.flat_map(step => [Turn.any_step(step), :restart])))
+}
+
+test "it agrees when a problem comes back to the same bench, or a rider to the same verdict"
+    with scenarios {
+  opening: List<Step> = [
+    :take_up(:musa, :brakes), :offer(:musa, :brakes), :judge(:amal, :brakes, :failed),
+  ]
+  same_bench: List<Step> = [:judge(:dana, :brakes, :failed), :take_up(:musa, :brakes)]
+  same_verdict: List<Step> = [:judge(:amal, :brakes, :worked), :judge(:amal, :brakes, :failed)]
+  steps = opening + each(same_bench, same_verdict)
+  play(() => play_story(steps.map(step => Turn.any_step(step))))
 }

@@ -1,3 +1,4 @@
+import calls { ExportCall }
 import test_tabs { css, open_tab, role }
 import server/scenarios { TestClient, anonymous, becomes_true, checkpoint }
 import ./account { join_by_form, joined, mailed_code, signed_in }
@@ -24,6 +25,40 @@ pub fn id_of(staff: TestClient, name: Str) -> Text {
   everyone = staff.send(Server.people.list())
   copy (everyone.first_where(it => it.email == "{name.lower_ascii()}@example.com")
     else panic("not listed")).id
+}
+
+pub type Decision = make(Role) | disable | enable
+
+// The call that this coordinator's People screen would make now.
+pub fn decision(_staff: TestClient, id: Str, choice: Decision) -> ExportCall<()> {
+  match choice {
+    :make(given) => Server.people.set_role(id, given)
+    :disable | :enable => Server.people.set_disabled(id, choice is :disable)
+  }
+}
+
+pub fn decide(staff: TestClient, id: Str, choice: Decision) {
+  staff.send(decision(staff, id, choice))
+}
+
+test "a decision on an account is taken just when that's still as its screen showed it" (
+  first: Decision,
+  late: Decision,
+  meanwhile: Decision,
+) with scenarios {
+  play(() => {
+    ((_, id), admin) = (invited("nour"), signed_in("admin"))
+    decide(admin, id, first)
+    (shown, held_up) = (admin.send(Server.people.list()), decision(admin, id, late))
+    decide(admin, id, meanwhile)
+    newer = admin.send(Server.people.list())
+    if newer == shown {
+      admin.send(held_up)
+    } else {
+      expect admin.send(held_up) fails e and e.code == "changed_elsewhere"
+      expect admin.send(Server.people.list()) == newer
+    }
+  })
 }
 
 test "a coordinator invites another, demotes them, and disables them" with scenarios, test_tabs {

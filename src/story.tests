@@ -26,10 +26,15 @@ pub fn take_up(mechanic: TestClient, subject: Subject) {
   mechanic.send(Server.repairs.take_up(Seen.of(subject)))
 }
 
-pub fn put_back(staff: TestClient, subject: Subject) {
+// The problem's present turn on a bench, as this member's screen shows it.
+pub fn bench_seen_by(member: TestClient, subject: Subject) -> Seen<Moment> {
   held =
-    staff.send(Server.board.current()).on_bench.first_where(it => it.summary.subject == subject)
-  staff.send(Server.repairs.put_back(subject.id, Seen.of(held?.since else Moment.epoch())))
+    member.send(Server.board.current()).on_bench.first_where(it => it.summary.subject == subject)
+  Seen.of(held?.since else Moment.epoch())
+}
+
+pub fn put_back(staff: TestClient, subject: Subject) {
+  staff.send(Server.repairs.put_back(subject.id, bench_seen_by(staff, subject)))
 }
 
 // Takes the problem up, and offers a remedy.
