@@ -6,7 +6,7 @@ import server/two_worlds
 import server/two_worlds { Worlds }
 import ./account { joined, signed_in }
 import ./main { play }
-import ./people { id_of, invited, mechanic, rider }
+import ./people { decide, decision, id_of, invited, mechanic, rider }
 import ./posting
 import ./profile { Profile }
 import ./remedy { Verdict }
@@ -135,7 +135,7 @@ fn set_up_users(name: Str) -> Customer {
   (fixer, (leaver, leaver_id)) = (mechanic("fixer-{name}"), invited("left-{name}", :coordinator))
   newcomer = joined("new-{name}")
   friend = joined("friend-{name}")
-  admin.send(Server.people.set_role(id_of(admin, "friend-{name}"), :rider))
+  decide(admin, id_of(admin, "friend-{name}"), :make(:rider))
   sand = shared_problem([copy user, friend], "Sand in {name}'s wheels")
   take_up(fixer, sand)
   put_back(fixer, sand)
@@ -155,6 +155,6 @@ fn set_up_users(name: Str) -> Customer {
       (newcomer, not_for_newcomers),
       (fixer, not_for_mechanics),
     ],
-    leavers: [(leaver, admin.new_call(Server.people.set_disabled(leaver_id, true)))],
+    leavers: [(leaver, admin.new_call(decision(admin, leaver_id, :disable)))],
   }
 }

@@ -3,7 +3,7 @@ import test_tabs { css }
 import server/scenarios { anonymous, wait }
 import ./account { joined, signed_in }
 import ./main { play }
-import ./people { invited, mechanic, rider }
+import ./people { Decision, decide, invited, mechanic, rider }
 import ./story { offer, queue_seen_by, shared_problem, verdict_on }
 
 with scenarios
@@ -100,9 +100,7 @@ test "a rider who has left stays on a fixed list, and can be removed before the 
     expect admin.send(removing) fails e and e.message.contains("still a rider")
 
     offer(musa, sand)
-    admin.send(
-      each(Server.people.set_disabled(bilal_id, true), Server.people.set_role(bilal_id, :mechanic))
-    )
+    decide(admin, bilal_id, each(Decision.disable, :make(:mechanic)))
     expect admin.send(removing) fails e and e.message.contains("is fixed")
     amal.send(verdict_on(sand, :worked))
     tab = admin.open_tab("/problems/{sand.id}")

@@ -4,7 +4,7 @@ import ./account { signed_in }
 import ./busy { busy_workshop }
 import ./main { play }
 import ./people { mechanic, rider }
-import ./story { offer, shared_problem, verdict_on }
+import ./story { next_verdict, offer, shared_problem, verdict_on }
 
 with scenarios
 
@@ -38,7 +38,7 @@ test "a backer is prompted until they say that it worked or failed" with test_ta
     workshop.amal.send(verdict_on(workshop.sand, :not_reached))
     tab.reload()
     expect tab.texts(css(".prompt strong")) == ["Has the remedy reached you yet?"]
-    workshop.amal.send(verdict_on(workshop.sand, each(:worked, :failed), was: :not_reached))
+    workshop.amal.send(next_verdict(workshop.amal, workshop.sand, each(:worked, :failed)))
     tab.reload()
     expect tab.count(css(".prompt")) == 0
   })

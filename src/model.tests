@@ -11,7 +11,7 @@ import ./main { play }
 import ./people { mechanic, rider }
 import ./remedy { Verdict }
 import ./repairs
-import ./story { bench_seen_by, queue_seen_by, shared_problem }
+import ./story { bench_seen_by, queue_seen_by, remedy_for, shared_problem }
 import ./summary { Subject }
 import ./verdicts { Ballot }
 
@@ -127,13 +127,14 @@ fn Cast.press(self, step: Step, card: Card) -> Press {
     :stop(_, _) => Server.backing.stop(subject.id)
     :take_up(_, _) => Server.repairs.take_up(Seen.of(subject))
     :put_back(_, _) => Server.repairs.put_back(subject.id, bench_seen_by(member, subject))
-    :offer(_, _) => Server.repairs.offer(subject.id, "Try this")
+    :offer(_, _) => remedy_for(member, subject, "Try this")
     :withdraw(_, _) => Server.repairs.withdraw(subject.id, card.offers)
     :judge(backer, _, verdict) => {
       forged = Ballot {
         problem_id: subject.id,
         remedy_number: card.offers,
-        given: card.verdict_of(backer),
+        given: none,
+        given_at: none,
       }
 
       ballot = member.send(Server.detail.of(subject.id)).ballot else forged

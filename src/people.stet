@@ -3,6 +3,7 @@
 //
 // Nothing here sets a password or an address, since whoever can do that can sign in as anyone, and
 // read what's private to them. People choose their own passwords, by a link that's mailed to them.
+import calls { Seen }
 import fields
 import server/backend { After, Staff, Tx }
 import server/members
@@ -80,7 +81,29 @@ export mutation withdraw(staff: Staff, edit db: State, edit tx: Tx, id: Text) {
   db.names.remove(id)
 }
 
-export mutation set_role(staff: Staff, edit _db: State, edit tx: Tx, id: Text, role: Role) {
+// An account as a coordinator saw it, so that a late press can't undo what was decided since.
+pub data Standing { id: Text, role: Role, is_disabled: Bool }
+
+// Returns the account's id, unless its standing has changed.
+fn unchanged_account(tx: Tx, seen: Seen<Standing>) -> Text {
+  member = tx.members.get(seen.value.id) else fail calls.not_found()
+  seen.check_unchanged(Standing {
+    id: member.id,
+    role: roles.with_rank(member.role),
+    is_disabled: member.disabled,
+  })
+
+  member.id
+}
+
+export mutation set_role(
+  staff: Staff,
+  edit _db: State,
+  edit tx: Tx,
+  seen: Seen<Standing>,
+  role: Role,
+) {
+  id = unchanged_account(tx, seen)
   members.set_role(edit tx, id, role.rank(), members.as_staff(staff), database)
 }
 
@@ -89,9 +112,10 @@ export mutation set_disabled(
   staff: Staff,
   edit _db: State,
   edit tx: Tx,
-  id: Text,
+  seen: Seen<Standing>,
   is_disabled: Bool,
 ) {
+  id = unchanged_account(tx, seen)
   if is_disabled {
     members.disable(edit tx, id, members.as_staff(staff), database)
   } else {

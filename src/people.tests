@@ -30,10 +30,13 @@ pub fn id_of(staff: TestClient, name: Str) -> Text {
 pub type Decision = make(Role) | disable | enable
 
 // The call that this coordinator's People screen would make now.
-pub fn decision(_staff: TestClient, id: Str, choice: Decision) -> ExportCall<()> {
+pub fn decision(staff: TestClient, id: Str, choice: Decision) -> ExportCall<()> {
+  everyone = staff.send(Server.people.list())
+  person = everyone.first_where(it => it.id == id) else panic("not listed")
+  seen = Seen.of(Standing { id, role: person.role, is_disabled: person.is_disabled })
   match choice {
-    :make(given) => Server.people.set_role(id, given)
-    :disable | :enable => Server.people.set_disabled(id, choice is :disable)
+    :make(given) => Server.people.set_role(seen, given)
+    :disable | :enable => Server.people.set_disabled(seen, choice is :disable)
   }
 }
 
@@ -108,7 +111,7 @@ test "a newcomer sees no problems until they're confirmed, and then their page o
     join_by_form(tab, "nour")
     expect tab.is_visible("You've joined") and not tab.received_text().contains("Sand")
     expect tab.count(css(".brand")) == 1
-    admin.send(Server.people.set_role(id_of(admin, "nour"), :rider))
+    decide(admin, id_of(admin, "nour"), :make(:rider))
     expect becomes_true(30s, () => tab.is_visible("I have this too: Sand"))
   })
 }
@@ -117,20 +120,21 @@ test "a newcomer sees no problems until they're confirmed, and then their page o
 test "a mechanic can't invite, confirm or disable anyone" with scenarios {
   play(() => {
     (musa, (_, amal_id), _) = (mechanic("musa"), invited("amal"), joined("nour"))
-    nour_id = id_of(signed_in("admin"), "nour")
+    admin = signed_in("admin")
+    nour_id = id_of(admin, "nour")
     expect musa.send(Server.people.invite("cy", "cy@example.com", :rider)) fails e
       and e.kind is :forbidden
-    expect musa.send(Server.people.set_role(nour_id, :rider)) fails e and e.kind is :forbidden
-    expect musa.send(Server.people.set_disabled(amal_id, true)) fails e and e.kind is :forbidden
+    expect musa.send(decision(admin, nour_id, :make(:rider))) fails e and e.kind is :forbidden
+    expect musa.send(decision(admin, amal_id, :disable)) fails e and e.kind is :forbidden
   })
 }
 
 test "a coordinator can disable another, even the first, but not themselves" with scenarios {
   play(() => {
     ((ann, ann_id), first) = (invited("ann", :coordinator), signed_in("admin"))
-    ann.send(Server.people.set_disabled(id_of(ann, "admin"), true))
+    decide(ann, id_of(ann, "admin"), :disable)
     expect first.send(Server.people.list()) fails e and e.kind is :signed_out
-    expect ann.send(Server.people.set_disabled(ann_id, true)) fails e and e.kind is :forbidden
+    expect decide(ann, ann_id, :disable) fails e and e.kind is :forbidden
   })
 }
 
@@ -169,7 +173,7 @@ test "a rider whose account is enabled again can sign in, and has their vote bac
     ((amal, amal_id), admin) = (invited("amal"), signed_in("admin"))
     sand = shared_problem([copy amal], "Sand")
     offer(mechanic("musa"), sand)
-    admin.send(Server.people.set_disabled(amal_id, true))
+    decide(admin, amal_id, :disable)
     expect anonymous().send(Server.account.sign_in("amal@example.com", "a-password")) fails e
       and e.kind is :forbidden
 

@@ -6,7 +6,7 @@ import ./board
 import ./busy { Workshop, busy_workshop }
 import ./detail
 import ./main { play }
-import ./people { id_of, mechanic, rider }
+import ./people { decide, id_of, mechanic, rider }
 import ./repairs
 import ./story { back, offer, queue_seen_by, shared_problem, verdict_on }
 import ./backing
@@ -34,7 +34,7 @@ test "a newcomer can post once the coordinator has confirmed them" {
   play(() => {
     (nour, admin) = (joined("nour"), signed_in("admin"))
     expect nour.send(Server.posting.post(sand)) fails e and e.code == "not_confirmed"
-    admin.send(Server.people.set_role(id_of(admin, "nour"), :rider))
+    decide(admin, id_of(admin, "nour"), :make(:rider))
     _ = nour.send(Server.posting.post(sand))
   })
 }

@@ -1,7 +1,7 @@
 import server/scenarios { Checkpoint, checkpoint, kill, set_peer, start, wait }
 import ./account { signed_in }
 import ./main { play }
-import ./people { invited, mechanic, rider }
+import ./people { decide, invited, mechanic, rider }
 import ./repairs
 import ./story { offer, shared_problem }
 
@@ -16,7 +16,7 @@ test "each backer who is still a rider gets one mail, with a link to the problem
     (amal, (bilal, bilal_id), _, musa) =
       (rider("amal"), invited("bilal"), rider("dana"), mechanic("musa"))
     sand = shared_problem([amal, bilal], "Sand")
-    signed_in("admin").send(Server.people.set_disabled(bilal_id, true))
+    decide(signed_in("admin"), bilal_id, :disable)
     since = checkpoint()
     offer(musa, sand)
     wait(1h)

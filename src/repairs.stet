@@ -49,7 +49,8 @@ export mutation take_up(edit db: State, edit tx: Tx, seen: Seen<Subject>) {
   db.problems.put(id, problem)
 }
 
-// `since` says which turn on the bench is meant, so that a late call can't end a newer one.
+// Here and in `offer`, `since` says which turn on the bench is meant, so that a late call can't end
+// a newer one.
 export mutation put_back(edit db: State, edit tx: Tx, id: Text, since: Seen<Moment>) {
   claim succeeds
     == ((old db).problems.row(id)?.stage is some(:on_bench(held))
@@ -67,13 +68,20 @@ export mutation put_back(edit db: State, edit tx: Tx, id: Text, since: Seen<Mome
   db.problems.put(id, problem)
 }
 
-export mutation offer(edit db: State, edit tx: Tx, id: Text, instructions: Instructions) {
+export mutation offer(
+  edit db: State,
+  edit tx: Tx,
+  id: Text,
+  since: Seen<Moment>,
+  instructions: Instructions,
+) {
   spec saved = (old db).problems.row(id)
   claim succeeds
     == (is_from(old tx, :mechanic)
       and saved is some(was)
       and was.stage is :on_bench(held)
       and held.mechanic_id == (old tx).user_id
+      and held.since == since.value
       and was.backers.size > 0
       and not was.backers.has(held.mechanic_id))
   claim if succeeds and saved is some(was) {
@@ -83,7 +91,9 @@ export mutation offer(edit db: State, edit tx: Tx, id: Text, instructions: Instr
 
   mechanic = access.actor(tx, :repair)
   var problem = access.problem(db, mechanic, id)
-  mechanic.check_answers_for(problem.bench().mechanic_id)
+  bench = problem.bench()
+  mechanic.check_answers_for(bench.mechanic_id)
+  since.check_unchanged(bench.since)
   problem.offer_remedy(instructions, tx.now)
   remedy_mail.tell_backers(edit tx, id, problem)
   db.problems.put(id, problem)

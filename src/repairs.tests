@@ -8,7 +8,7 @@ import ./busy { Workshop, busy_workshop }
 import ./detail
 import ./main { play }
 import ./people { mechanic, rider }
-import ./story { back, offer, queue_seen_by, shared_problem, take_up }
+import ./story { back, offer, queue_seen_by, remedy_for, shared_problem, take_up }
 
 with scenarios
 
@@ -22,7 +22,7 @@ test "a mechanic can take up only the first in the queue, and one at a time" {
 
     take_up(musa, sand)
     expect take_up(musa, brakes) fails e and e.message.contains("already have a problem")
-    musa.send(Server.repairs.offer(sand.id, "Fit sealed bearings"))
+    musa.send(remedy_for(musa, sand, "Fit sealed bearings"))
     take_up(musa, brakes)
     expect queue_seen_by(musa) == ["Seat: 1"]
   })
@@ -55,7 +55,7 @@ test "riders can join a problem on the bench, but not join or leave once it has 
     sand = shared_problem([copy amal], "Sand")
     take_up(musa, sand)
     back(bilal, sand)
-    musa.send(Server.repairs.offer(sand.id, "Fit sealed bearings"))
+    musa.send(remedy_for(musa, sand, "Fit sealed bearings"))
     expect back(dana, sand) fails e and e.message.contains("list of backers is fixed")
     expect amal.send(Server.backing.stop(sand.id)) fails e and e.message.contains("is fixed")
     expect musa.send(Server.board.current()).on_trial[0].tally.missing == 2
@@ -68,7 +68,7 @@ test "only its mechanic offers a remedy, and only they or the coordinator withdr
       (rider("amal"), mechanic("musa"), mechanic("omar"), signed_in("admin"))
     sand = shared_problem([copy amal], "Sand")
     take_up(musa, sand)
-    offering = Server.repairs.offer(sand.id, "Fit sealed bearings")
+    offering = remedy_for(musa, sand, "Fit sealed bearings")
     for other in [copy amal, copy omar, copy admin] {
       expect other.send(offering) fails e and e.kind is :forbidden
     }

@@ -51,8 +51,9 @@ pub fn starts_in_the_queue(now: Problem, caller: Caller) -> Bool {
 // send. `problems` is after the change.
 pub fn is_within_their_share(author_id: Str, problems: store.Table<Text, Problem>) -> Bool {
   problems.all()
-    .to_list()
-    .count(((_, other)) => other.author_id == author_id and other.stage is not :solved(_)) <= 50
+      .to_list()
+      .count(((_, other)) => other.author_id == author_id and other.stage is not :solved(_))
+    <= 50
 }
 
 // Whether they may reword it or delete it.

@@ -3,6 +3,7 @@ import calls { ExportCall, Seen }
 import server/scenarios { TestClient }
 import ./backing
 import ./board
+import ./detail
 import ./posting
 import ./problem { Details, Part, Title }
 import ./remedy { Verdict }
@@ -40,19 +41,28 @@ pub fn put_back(staff: TestClient, subject: Subject) {
 // Takes the problem up, and offers a remedy.
 pub fn offer(mechanic: TestClient, subject: Subject, instructions: Str = "Fit sealed bearings") {
   take_up(mechanic, subject)
-  mechanic.send(Server.repairs.offer(subject.id, instructions))
+  mechanic.send(remedy_for(mechanic, subject, instructions))
 }
 
-// `was` is what the rider has said of that remedy before.
+pub fn remedy_for(mechanic: TestClient, subject: Subject, instructions: Str) -> ExportCall<()> {
+  Server.repairs.offer(subject.id, bench_seen_by(mechanic, subject), instructions)
+}
+
+// A rider's first verdict on a remedy.
 pub fn verdict_on(
   subject: Subject,
   verdict: Verdict,
   remedy: Int = 1,
-  was: Verdict? = none,
   note: Str = "",
 ) -> ExportCall<()> {
-  ballot = Ballot { problem_id: subject.id, remedy_number: remedy, given: was }
+  ballot = Ballot { problem_id: subject.id, remedy_number: remedy, given: none, given_at: none }
   Server.verdicts.give(Seen.of(ballot), verdict, note)
+}
+
+// A verdict from this rider's screen as it is now, whatever they've said before.
+pub fn next_verdict(rider: TestClient, subject: Subject, verdict: Verdict) -> ExportCall<()> {
+  ballot = rider.send(Server.detail.of(subject.id)).ballot else panic("they have no ballot")
+  Server.verdicts.give(Seen.of(ballot), verdict, "")
 }
 
 // Each problem in the queue, as "title: backers".

@@ -5,18 +5,28 @@ import ./access
 import ./access { Member }
 import ./problem { Problem }
 import ./promises { counts_report, is_from, on_trial }
-import ./remedy { Note, Report, Verdict }
+import ./remedy { Note, Remedy, Report, Verdict }
 import ./state { State }
 
 // The remedy that a rider was shown, and what they had said of it so far. With that, a verdict that
 // arrives late can't land on a newer remedy, or replace one that they've given since.
-pub data Ballot { problem_id: Text, remedy_number: Int, given: Verdict? }
+pub data Ballot {
+  problem_id: Text,
+  remedy_number: Int,
+  given: Verdict?,
+  given_at: Moment?,  // They may have given the same verdict again, or gone back to it.
+}
+
+fn Ballot.new(problem_id: Str, remedy_number: Int, remedy: Remedy, rider_id: Str) -> Ballot {
+  report = remedy.reports.get(rider_id)
+  Ballot { problem_id, remedy_number, given: report?.verdict, given_at: report?.at }
+}
 
 // This is none unless the problem has a remedy on trial that this member may judge.
 pub fn ballot_for(member: Member, problem_id: Str, problem: Problem) -> Ballot? {
   :on_trial(remedy) = problem.stage else return none
   if not (member.may(:vote) and remedy.offer.backers.has(member.id)) { return none }
-  Ballot { problem_id, remedy_number: problem.remedy_number(), given: remedy.verdict_of(member.id) }
+  Ballot(problem_id, problem.remedy_number(), remedy, member.id)
 }
 
 export mutation give(
@@ -31,7 +41,8 @@ export mutation give(
     == (is_from(old tx, :rider)
       and tried is some(remedy)
       and remedy.offer.backers.has((old tx).user_id)
-      and remedy.reports.get((old tx).user_id)?.verdict == seen.value.given)
+      and remedy.reports.get((old tx).user_id)?.verdict == seen.value.given
+      and remedy.reports.get((old tx).user_id)?.at == seen.value.given_at)
   claim if succeeds and tried is some(remedy) {
     counts_report(db, old db, seen.value.problem_id, remedy, tx.user_id, Report {
       verdict,
@@ -45,8 +56,8 @@ export mutation give(
   rider = access.actor(tx, :vote)
   Ballot { problem_id, remedy_number, .. } = seen.value
   var problem = access.problem(db, rider, problem_id)
-  given = problem.remedy_on_trial(remedy_number).verdict_of(rider.id)
-  seen.check_unchanged(Ballot { problem_id, remedy_number, given })
+  judged = problem.remedy_on_trial(remedy_number)
+  seen.check_unchanged(Ballot(problem_id, remedy_number, judged, rider.id))
   problem.record(remedy_number, rider.id, Report { verdict, note, at: tx.now })
   db.problems.put(problem_id, problem)
 }

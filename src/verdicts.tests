@@ -6,9 +6,9 @@ import ./account { joined, signed_in }
 import ./board
 import ./detail
 import ./main { play }
-import ./people { id_of, mechanic, rider }
+import ./people { Decision, decide, id_of, mechanic, rider }
 import ./repairs
-import ./story { offer, queue_seen_by, shared_problem, verdict_on }
+import ./story { next_verdict, offer, queue_seen_by, shared_problem, verdict_on }
 import ./summary { Subject }
 
 with scenarios
@@ -38,7 +38,7 @@ test "the second of three backers solves a problem, and then nothing changes it"
     riders[1].send(verdict_on(sand, :not_reached))
     expect tally_seen_by(musa) == Tally { worked: 1, failed: 0, not_reached: 1, missing: 1 }
 
-    riders[1].send(verdict_on(sand, :worked, was: :not_reached))
+    riders[1].send(next_verdict(riders[1], sand, :worked))
     expect is_solved(musa)
     expect riders[2].send(verdict_on(sand, :failed)) fails e and e.message.contains("been solved")
     expect musa.send(Server.repairs.withdraw(sand.id, 1)) fails e
@@ -51,12 +51,13 @@ test "a failed remedy goes back with its backers, and its verdicts don't count f
     (riders, musa, sand) = trial()
     _ = shared_problem(riders[..2], "Brakes")
     riders[0].send(verdict_on(sand, :worked))
-    for doubter in riders[1..] { doubter.send(verdict_on(sand, :failed)) }
+    riders[1].send(verdict_on(sand, :failed))
+    second_thought = next_verdict(riders[1], sand, :worked)
+    riders[2].send(verdict_on(sand, :failed))
     expect queue_seen_by(musa) == ["Sand: 3", "Brakes: 2"]
 
     offer(musa, sand)
-    expect riders[1].send(verdict_on(sand, :worked, remedy: 1, was: :failed)) fails e
-      and e.message.contains("no longer being tried")
+    expect riders[1].send(second_thought) fails e and e.message.contains("no longer being tried")
     riders[2].send(verdict_on(sand, :worked, remedy: 2))
     expect tally_seen_by(musa) == Tally { worked: 1, failed: 0, not_reached: 0, missing: 2 }
   })
@@ -77,7 +78,7 @@ test "nobody but a backer has a verdict" {
 test "a backer who becomes a mechanic stays on the list, and loses their vote" {
   play(() => {
     ((riders, musa, sand), admin) = (trial(), signed_in("admin"))
-    admin.send(Server.people.set_role(id_of(admin, "dana"), :mechanic))
+    decide(admin, id_of(admin, "dana"), :make(:mechanic))
     expect signed_in("dana").send(Server.detail.of(sand.id)).ballot is none
     expect signed_in("dana").send(verdict_on(sand, :worked)) fails e and e.kind is :forbidden
     riders[0].send(verdict_on(sand, :worked))
@@ -90,9 +91,7 @@ test "a verdict still counts once its backer has stopped being a rider" {
     ((riders, musa, sand), admin) = (trial(), signed_in("admin"))
     riders[2].send(verdict_on(sand, :worked))
     dana_id = id_of(admin, "dana")
-    admin.send(
-      each(Server.people.set_disabled(dana_id, true), Server.people.set_role(dana_id, :mechanic))
-    )
+    decide(admin, dana_id, each(Decision.disable, :make(:mechanic)))
     expect tally_seen_by(musa) == Tally { worked: 1, failed: 0, not_reached: 0, missing: 2 }
     riders[0].send(verdict_on(sand, :worked))
     expect is_solved(musa)
@@ -103,8 +102,8 @@ test "a rider counts once, and a late verdict doesn't replace their newer one" {
   play(() => {
     (riders, musa, sand) = trial()
     riders[0].send(verdict_on(sand, :worked))
-    riders[0].send(verdict_on(sand, :worked, was: :worked))
-    riders[0].send(verdict_on(sand, :failed, was: :worked))
+    riders[0].send(next_verdict(riders[0], sand, :worked))
+    riders[0].send(next_verdict(riders[0], sand, :failed))
     expect riders[0].send(verdict_on(sand, :worked)) fails e and e.code == "changed_elsewhere"
     expect tally_seen_by(musa) == Tally { worked: 0, failed: 1, not_reached: 0, missing: 2 }
   })

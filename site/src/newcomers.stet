@@ -1,11 +1,12 @@
 // The two ways in: the coordinator confirms someone who has joined, or invites them.
 import avatar { Avatar }
+import calls
 import icons { Icon }
 import messages
 import widgets/dialog
 import widgets/toasts
 import ../../src/people
-import ../../src/people { Person }
+import ../../src/people { Person, Standing }
 import ../../src/roles { Role }
 import ./layout { Field }
 import ./words
@@ -31,27 +32,35 @@ pub view Newcomers(waiting: List<Person>) {
   <div id="newcomers" class="card stack">
     <h2>{say(:waiting)}</h2>
     <ul class="people">
-      for person in waiting {
-        <li>
-          <Avatar name={person.name}/>
-          <div class="who"><bdi>{person.name}</bdi><bdi class="muted">{person.email}</bdi></div>
-          <button
-            aria-label="{say(:confirm)}: {person.email}"
-            on.click={await Server.people.set_role(person.id, :rider)}
-          >
-            <Icon name={icons.check}/>{say(:confirm)}
-          </button>
-          <button
-            class="ghost"
-            aria-label="{say(:turn_away)}: {person.email}"
-            on.click={await Server.people.set_disabled(person.id, true)}
-          >
-            {say(:turn_away)}
-          </button>
-        </li>
-      }
+      for person in waiting { <Newcomer person={person}/> }
     </ul>
   </div>
+}
+
+pub fn standing_of(person: Person) -> Standing {
+  Standing { id: person.id, role: person.role, is_disabled: person.is_disabled }
+}
+
+view Newcomer(person: Person) {
+  live decision = calls.deciding_on(standing_of(person))
+
+  <li>
+    <Avatar name={person.name}/>
+    <div class="who"><bdi>{person.name}</bdi><bdi class="muted">{person.email}</bdi></div>
+    <button
+      aria-label="{say(:confirm)}: {person.email}"
+      on.click={await Server.people.set_role(@decision.seen, :rider)}
+    >
+      <Icon name={icons.check}/>{say(:confirm)}
+    </button>
+    <button
+      class="ghost"
+      aria-label="{say(:turn_away)}: {person.email}"
+      on.click={await Server.people.set_disabled(@decision.seen, true)}
+    >
+      {say(:turn_away)}
+    </button>
+  </li>
 }
 
 pub view InviteButton() {

@@ -1,5 +1,6 @@
 // The coordinator's list of accounts. For anyone else the query is refused, and they get the error
 // page.
+import calls
 import icons { Icon }
 import messages
 import extra/data_table
@@ -9,7 +10,7 @@ import ../../src/people
 import ../../src/people { Person }
 import ../../src/roles { Role }
 import ./layout { Shell }
-import ./newcomers { InviteButton, Newcomers }
+import ./newcomers { InviteButton, Newcomers, standing_of }
 import ./words
 
 table Say                   | text: Literal? {
@@ -71,18 +72,22 @@ view RoleCell(person: Person) {
 }
 
 view PersonMenu(person: Person) {
+  live decision = calls.deciding_on(standing_of(person))
+
   <menus.Menu class="ghost icon" aria-label={say(:change_named(person.email))}>
     view label() { <Icon name={icons.ellipsis}/> }
     for role in Role.all.filter(it => it is not :newcomer) key role {
       <menus.RadioItem
         checked={role == person.role}
-        on.click={await Server.people.set_role(person.id, role)}
+        on.click={await Server.people.set_role(@decision.seen, role)}
       >
         {words.role_name(role)}
       </menus.RadioItem>
     }
     <hr/>
-    <menus.MenuItem on.click={await Server.people.set_disabled(person.id, not person.is_disabled)}>
+    <menus.MenuItem
+      on.click={await Server.people.set_disabled(@decision.seen, not person.is_disabled)}
+    >
       {say(if person.is_disabled { :enable } else { :disable })}
     </menus.MenuItem>
     if person.is_invited {

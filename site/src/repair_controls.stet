@@ -38,11 +38,13 @@ pub view TakeUpButton(subject: Subject) {
   </div>
 }
 
-pub view RemedyForm(summary: Summary) {
+pub view RemedyForm(summary: Summary, since: Moment) {
+  live decision = calls.deciding_on(since)
+
   <form
     class="card"
     key={summary.setbacks}
-    on.submit={await Server.repairs.offer(summary.subject.id, form)}
+    on.submit={await Server.repairs.offer(summary.subject.id, @decision.seen, form)}
   >
     <h2>{say(:describe)}</h2>
     <div>

@@ -45,7 +45,7 @@ pub view OnBench(problem: Detail, mechanic: Text, since: Moment) {
         <PutBackButton id={problem.summary.subject.id} since={since}/>
       }
     </section>
-    if problem.may_offer { <RemedyForm summary={problem.summary}/> }
+    if problem.may_offer { <RemedyForm summary={problem.summary} since={since}/> }
   </div>
   <Backers problem={problem}/>
 }
