@@ -8,7 +8,11 @@ The brief is silent on these. Each has the answer that the app gives today.
 3. **Who counts as a rider?** Someone whom the coordinator has confirmed or invited. If anyone could make rider accounts, a mechanic could vote their own remedy solved. The coordinator is trusted in this, so shouldn't also work as a mechanic.
 4. **What about a mechanic who uses a wheelchair?** An account has one role, so they don't vote.
 5. **Are verdicts secret?** No. A running count beside a list of who is missing would give them away, and mechanics need to know whom a remedy failed.
-6. **Is a remedy still waiting for someone who has stopped being a rider?** Yes, though they can't answer unless they're made a rider again. So they're named as missing, and Follow up shows their phone and town, until it's decided or withdrawn.
+6. **Is a remedy still waiting for someone who has stopped being a rider?** Yes, though they can't answer unless they're made a rider again. So they're named as missing, and Follow up shows their phone and town, until it's decided or withdrawn. Unless their backing is removed first, they're put on a later remedy's list too, which may then be unable to reach two-thirds. The alternative is to leave them off new lists and hide their phone.
+7. **May a mechanic withdraw a remedy freely?** Yes, at any time and any number of times. So they can offer a token remedy, take up a less backed problem, and withdraw the token. Each offer also mails the backers and is kept for good. The alternative is that only the coordinator withdraws.
+8. **How much may one rider post?** Up to 50 unsolved problems at a time, since every list reads them all. Nobody else can remove a problem, even an abusive one.
+9. **Is the coordinator trusted with riders' backing?** Yes. They can disable a rider, remove their backing and enable them again. The alternative is to restore it then.
+10. **May two people have the same name?** Yes, and anyone can change theirs, so a list of missing verdicts can be ambiguous. The alternative is that the coordinator approves names.
 
 ## Who may see and do what
 | Person | Sees | Does |
@@ -35,9 +39,10 @@ The brief is silent on these. Each has the answer that the app gives today.
 ## Other rules that people will notice
 - Posting a problem backs it.
 - For a second after a rider backs a problem or undoes that, another such press is ignored, in case their hand shook.
+- An offer, a verdict or a change to an account is refused if it has been overtaken from another device. A late press to back, stop backing or take up isn't.
 - Of equally backed problems, the one that was posted first goes first.
 - A problem with no backers stays at the end of the queue, and can't be taken up or given a remedy.
-- A mechanic has one problem on the bench at a time, so that nobody can work down the queue to a favorite. Offering a remedy frees the bench.
+- A mechanic has one problem on the bench at a time. Offering a remedy frees the bench.
 - Riders can still back a problem, or stop backing it, while it's on the bench.
 - Each backer is mailed, in Arabic and English, when a remedy is offered.
 - A backer can change their verdict until the remedy is decided, which replaces its note too. "It hasn't reached me" counts for neither side.

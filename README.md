@@ -27,16 +27,17 @@ These are proved of every change that the server can make, and checked again bef
 - A problem with no backers is never taken up or given a remedy.
 - Riders add only their own backing. Nobody else removes it, except a coordinator once they've been disabled or given another role.
 - Only its author rewords or deletes a problem, and only while it's in the queue with no other backer and no earlier remedy.
+- A new problem never leaves its author with more than 50 that aren't solved.
 - Only its owner sets a phone number or a town, and only its owner or a coordinator sets a name.
 
 "Posted first" goes by the problem's id. It's proved that posting takes that from the store, which is trusted to give ids out in order.
 
 ### What's always accepted
-Those rules would all hold of a server that refused everything. So each of these calls, as the page makes it, is proved to be accepted just when it's valid, to leave what's shown here to be saved, and to change no other problem. A call isn't valid if what its screen showed has since changed.
+Those rules would all hold of a server that refused everything. So each of these calls, as the page makes it, is proved to be accepted just when it's valid, to leave what's shown here to be saved, and to change no other problem. A call isn't valid if the words, the turn on the bench, the remedy or the earlier verdict that it names has since changed. Backing, stopping and taking up name no turn, so one that arrives late is still accepted, and can undo a newer press from another device.
 
 | The call | Is accepted from | And saves |
 |-|-|-|
-| Post | Any rider | Their words, with their backing |
+| Post | Any rider who has posted fewer than 50 problems that aren't solved | Their words, with their backing |
 | Back, or stop backing | Any rider, while the problem is in the queue or on a bench. Staff can stop too | Just that person's backing |
 | Take up | A mechanic with a free bench, for the first in the queue, if anyone backs it | The problem on their bench |
 | Offer a remedy | The mechanic who has the problem, if it has backers and they aren't one | Their words, the list of backers, and no verdicts |
@@ -74,7 +75,7 @@ Everything else:
 - Who may read what, apart from the above, and that only a coordinator sees email addresses.
 - The mail, stale screens, races, lost replies and restarts.
 
-src/model.tests also plays generated stories on the running server, with restarts, and compares each step with a plain model. No native speaker has reviewed the Arabic.
+src/model.tests also plays generated stories on the running server, with restarts, and compares each step with a plain model. It resends each earlier offer, put back, withdrawal and verdict, which has to be refused. No native speaker has reviewed the Arabic.
 
 ## Finding your way
 
