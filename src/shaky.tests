@@ -3,6 +3,8 @@ import test_tabs { css }
 import server/scenarios { wait }
 import ./account { joined, signed_in }
 import ./main { play }
+import ./people { decide, invited, rider }
+import ./story { shared_problem }
 
 with scenarios, test_tabs
 
@@ -17,5 +19,29 @@ test "a double press on Confirm doesn't give the next stranger a vote" {
 
     expect nour.send(Server.account.me()).role is :rider
     expect stranger.send(Server.account.me()).role is :newcomer
+  })
+}
+
+test "in every list, a second press does nothing at once, and works after a pause" {
+  play(() => {
+    (admin, leavers) = (signed_in("admin"), [invited("bilal"), invited("dana")])
+    _ = (joined("nour"), joined("mal"))
+    sand = shared_problem(leavers.map(it => it.0), "Sand")
+    for (_, id) in leavers { decide(admin, id, :disable) }
+    (tab, button) = match each(0..4) {
+      0 => (admin.open_tab("/people"), css("#newcomers li:first-child button:not(.ghost)"))
+      1 => (admin.open_tab("/people"), css("#newcomers li:first-child button.ghost"))
+      2 => (admin.open_tab("/problems/{sand.id}"), css("#backers li:first-child button"))
+      else => (rider("amal").open_tab("/"), css("#queue button"))
+    }
+
+    tab.click(button)
+    after_one_press = tab.screen()
+    wait(each(100ms, 800ms))
+    tab.click(button)
+    wait(2s)
+    expect tab.screen() == after_one_press
+    tab.click(button)
+    expect tab.screen() != after_one_press
   })
 }
