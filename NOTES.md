@@ -38,7 +38,7 @@ The brief is silent on these. Each has the answer that the app gives today.
 
 ## Other rules that people will notice
 - Posting a problem backs it.
-- For a second after a rider backs a problem or undoes that, another such press is ignored, in case their hand shook.
+- For a second after a rider backs a problem or undoes that, another such press is ignored, in case their hand shook. The same goes for a coordinator's Confirm, Turn away and Remove.
 - An offer, a verdict or a change to an account is refused if it has been overtaken from another device. A late press to back, stop backing or take up isn't.
 - Of equally backed problems, the one that was posted first goes first.
 - A problem with no backers stays at the end of the queue, and can't be taken up or given a remedy.

@@ -1,6 +1,6 @@
 import calls { ExportCall }
 import test_tabs { css, open_tab, role }
-import server/scenarios { TestClient, anonymous, becomes_true, checkpoint }
+import server/scenarios { TestClient, anonymous, becomes_true, checkpoint, wait }
 import ./account { join_by_form, joined, mailed_code, signed_in }
 import ./board
 import ./detail
@@ -92,6 +92,7 @@ test "a coordinator confirms one newcomer and turns another away" with scenarios
     office = signed_in("admin").open_tab("/")
     office.click("People (2)")
     office.click("Confirm as a rider: nour@example.com")
+    wait(2s)
     office.click("Turn away: mal@example.com")
     expect office.is_visible(role(:link, "People")) and office.count(css("#newcomers")) == 0
     expect office.texts(css("tbody strong")) == ["Coordinator", "mal", "musa", "nour"]

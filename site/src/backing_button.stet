@@ -4,6 +4,7 @@ import icons { Icon }
 import messages
 import ../../src/backing
 import ../../src/summary { Summary }
+import ./steady
 
 table Say                 | text: Literal? {
   back                    | `I have this too`
@@ -15,14 +16,6 @@ table Say                 | text: Literal? {
 
 Say is translated
 
-// A hand that shakes often presses twice. The second press would land on Undo, or on whichever
-// problem has moved into this one's place, so every backing button rests for a moment after one.
-action rest() {
-  restart if running
-
-  await sleep(1s)
-}
-
 // It's one button in both states, so that it keeps the focus when it's pressed.
 pub view BackingButton(summary: Summary) {
   live decision = calls.deciding_on(summary.subject)
@@ -31,14 +24,14 @@ pub view BackingButton(summary: Summary) {
   action toggle() {
     skip if running
 
-    if rest.running { return }
+    if steady.rest.running { return }
     if summary.is_backed_by_me {
       await Server.backing.stop(summary.subject.id)
     } else {
       await Server.backing.back(@decision.seen)
     }
 
-    rest()
+    steady.rest()
   }
 
   if not summary.may_change_backing { return }

@@ -9,6 +9,7 @@ import ../../src/people
 import ../../src/people { Person, Standing }
 import ../../src/roles { Role }
 import ./layout { Field }
+import ./steady { SteadyButton }
 import ./words
 
 table Say        | text: Literal? {
@@ -47,19 +48,19 @@ view Newcomer(person: Person) {
   <li>
     <Avatar name={person.name}/>
     <div class="who"><bdi>{person.name}</bdi><bdi class="muted">{person.email}</bdi></div>
-    <button
+    <SteadyButton
       aria-label="{say(:confirm)}: {person.email}"
-      on.click={await Server.people.set_role(@decision.seen, :rider)}
+      on.press={await Server.people.set_role(@decision.seen, :rider)}
     >
       <Icon name={icons.check}/>{say(:confirm)}
-    </button>
-    <button
+    </SteadyButton>
+    <SteadyButton
       class="ghost"
       aria-label="{say(:turn_away)}: {person.email}"
-      on.click={await Server.people.set_disabled(@decision.seen, true)}
+      on.press={await Server.people.set_disabled(@decision.seen, true)}
     >
       {say(:turn_away)}
-    </button>
+    </SteadyButton>
   </li>
 }
 

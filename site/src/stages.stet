@@ -5,6 +5,7 @@ import ../../src/backing
 import ../../src/detail { Detail, Trial }
 import ./backing_button { BackingButton }
 import ./repair_controls { PutBackButton, RemedyForm, TakeUpButton, WithdrawButton }
+import ./steady { SteadyButton }
 import ./trial { RemedyCard, Verdicts }
 import ./verdict_form { YourVerdict }
 import ./words
@@ -95,15 +96,15 @@ view Backers(problem: Detail) {
           <Avatar name={backer.name}/>
           <bdi>{words.backer_name(backer)}</bdi>
           if problem.may_remove_former_riders and not backer.is_rider {
-            <button
+            <SteadyButton
               class="end"
               aria-label="{say(:remove)}: {backer.name}"
-              on.click={
+              on.press={
                 await Server.backing.remove_former_rider(problem.summary.subject.id, backer.id)
               }
             >
               {say(:remove)}
-            </button>
+            </SteadyButton>
           }
         </li>
       }
