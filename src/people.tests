@@ -44,6 +44,12 @@ pub fn decide(staff: TestClient, id: Str, choice: Decision) {
   staff.send(decision(staff, id, choice))
 }
 
+// Has the first coordinator change this person's account.
+pub fn decide_on(name: Str, choice: Decision) {
+  admin = signed_in("admin")
+  decide(admin, id_of(admin, name), choice)
+}
+
 test "a decision on an account is taken just when that's still as its screen showed it" (
   first: Decision,
   late: Decision,

@@ -86,7 +86,7 @@ test "an author rewords their problem and deletes it" with test_tabs {
   })
 }
 
-fn expect_no_changes(member: TestClient, subject: Subject, reason: Str) {
+pub fn expect_no_changes(member: TestClient, subject: Subject, reason: Str) {
   rewording = Server.posting.reword(subject.id, Edit.of(subject.details, sand))
   expect member.send(rewording) fails e and e.message.contains(reason)
   expect member.send(Server.posting.delete(Seen.of(subject))) fails e and e.message.contains(reason)

@@ -7,7 +7,7 @@ import ./story { offer, shared_problem }
 
 with scenarios
 
-fn mails_to(name: Str, since: Checkpoint) -> List<Text> {
+pub fn mails_to(name: Str, since: Checkpoint) -> List<Text> {
   since.outgoing_calls("MAIL {name}@example.com").map(call => call.body)
 }
 

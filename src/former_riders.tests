@@ -1,0 +1,102 @@
+// A former rider is someone whose account is disabled, or now has another role.
+import test_tabs { css }
+import server/scenarios { TestClient, checkpoint, wait }
+import ./account { signed_in }
+import ./board
+import ./detail
+import ./follow_up
+import ./main { play }
+import ./people { decide_on, mechanic, rider }
+import ./posting { expect_no_changes }
+import ./remedy_mail { mails_to }
+import ./story { offer, put_back, queue_seen_by, remedy_for, shared_problem, take_up, verdict_on }
+
+with scenarios, test_tabs
+
+fn three_riders() -> List<TestClient> { ["amal", "bilal", "dana"].map(name => rider(name)) }
+
+// ## In the queue, or on a bench
+
+test "former riders don't steer the queue, and count again when they're back" {
+  play(() => {
+    (riders, musa) = (three_riders(), mechanic("musa"))
+    sand = shared_problem(riders, "Sand")
+    seat = shared_problem([rider("eid"), rider("fadi")], "Seat")
+    tab = musa.open_tab("/")
+    for name in ["bilal", "dana"] { decide_on(name, :disable) }
+    wait(1s)
+    expect tab.texts(css("#queue h3")) == ["Seat", "Sand"]
+    expect tab.texts(css("#queue .facts strong")) == ["2 backers", "1 backer"]
+    expect musa.send(Server.board.current()).next_to_take == seat.id
+    expect take_up(musa, sand) fails e and e.message.contains("has more backers")
+    take_up(musa, seat)
+    put_back(musa, seat)
+    expect musa.send(Server.board.about(:front_wheels)).map(it => it.summary.backers) == [2, 1]
+    expect_no_changes(riders[0], sand, "can't be changed")
+
+    tab.visit("/problems/{sand.id}")
+    expect tab.is_visible("It's number 2 in the queue.")
+    expect tab.texts(css("#backers h2")) == ["1 backer"]
+    expect tab.texts(css("#backers bdi")) == ["amal"]
+
+    decide_on("bilal", :enable)
+    expect queue_seen_by(musa) == ["Sand: 2", "Seat: 2"]
+  })
+}
+
+test "a remedy's list leaves out former riders, who don't join it by coming back" {
+  play(() => {
+    (riders, musa) = (three_riders(), mechanic("musa"))
+    sand = shared_problem(riders, "Sand")
+    decide_on("bilal", :disable)
+    decide_on("dana", :make(:mechanic))
+    since = checkpoint()
+    offer(signed_in("dana"), sand)
+    decide_on("bilal", :enable)
+    wait(1h)
+    expect ["amal", "bilal", "dana"].map(name => mails_to(name, since).size) == [1, 0, 0]
+
+    bilal = signed_in("bilal")
+    expect bilal.send(verdict_on(sand, :worked)) fails e and e.kind is :forbidden
+    expect musa.send(Server.follow_up.list()).map(it => it.rider) == ["amal"]
+    tab = bilal.open_tab("/")
+    expect tab.texts(css("#trials .facts strong")) == ["1 backer"]
+    expect tab.is_visible("Verdict missing: amal") and tab.count(css(".prompt")) == 0
+
+    if each(true, false) {
+      riders[0].send(verdict_on(sand, :worked))
+      tab.visit("/solved")
+      expect tab.texts(css(".facts strong")) == ["1 backer"]
+      expect tab.has_text(css(".score"), "1 of 1 said that it worked")
+    } else {
+      riders[0].send(verdict_on(sand, :failed))
+      expect queue_seen_by(musa) == ["Sand: 2"]
+      tab.visit("/problems/{sand.id}")
+      expect tab.texts(css("#backers bdi")) == ["amal", "bilal (you)"]
+    }
+  })
+}
+
+test "a problem that only a former rider backs waits for them, with their backing kept" {
+  play(() => {
+    (amal, musa) = (rider("amal"), mechanic("musa"))
+    sand = shared_problem([amal], "Sand")
+    take_up(musa, sand)
+    _ = shared_problem([rider("eid")], "Seat")
+    decide_on("amal", :disable)
+    expect musa.send(Server.board.current()).on_bench.map(it => it.summary.backers) == [0]
+    expect musa.send(remedy_for(musa, sand, "Oil them")) fails e
+      and e.message.contains("Nobody backs")
+
+    put_back(musa, sand)
+    expect queue_seen_by(musa) == ["Seat: 1", "Sand: 0"]
+    expect take_up(musa, sand) fails e and e.message.contains("Nobody backs")
+    for staff in [copy musa, signed_in("admin")] {
+      tab = staff.open_tab("/problems/{sand.id}")
+      expect tab.is_visible("No backers") and tab.texts(css("main button")) == []
+    }
+
+    decide_on("amal", :enable)
+    expect queue_seen_by(musa) == ["Sand: 1", "Seat: 1"]
+  })
+}
