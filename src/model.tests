@@ -3,12 +3,13 @@
 // way there and back: the session, the routes, the disk, and one call after another.
 import calls { ExportCall, Seen }
 import server/scenarios { TestClient, kill, start }
+import ./account { signed_in }
 import ./backing
 import ./board
 import ./detail
 import ./follow_up
 import ./main { play }
-import ./people { mechanic, rider }
+import ./people { Decision, decide, id_of, mechanic, rider }
 import ./remedy { Verdict }
 import ./repairs
 import ./story { bench_seen_by, queue_seen_by, remedy_for, shared_problem }
@@ -17,6 +18,7 @@ import ./verdicts { Ballot }
 
 type Rider = amal | bilal | dana
 type Mechanic = musa | omar
+type Status = riding | disabled | in_the_workshop | unconfirmed  // Of someone who began as a rider.
 type Fault = sand | brakes | seat  // In the order that they're posted.
 
 type Step =
@@ -37,43 +39,56 @@ data Card {
   backers: List<Rider>,
   place: Place = :queue,
   offers: Int = 0,
-  verdicts: List<Verdict?> = [none, none, none],  // On the latest remedy, by rider.
+  list: List<Rider> = [],                         // The latest remedy's.
+  verdicts: List<Verdict?> = [none, none, none],  // On that remedy, by rider.
 }
 
 fn Card.verdict_of(self, backer: Rider) -> Verdict? { @verdicts[Int(backer)] }
 
-fn queue_of(cards: [Card]) -> List<Card> {
-  cards.filter(it => it.place is :queue).sorted_by(it => (-it.backers.size, Int(it.fault)))
+data Model { cards: List<Card>, statuses: List<Status> = [:riding, :riding, :riding] }
+
+fn Model.status_of(self, backer: Rider) -> Status { @statuses[Int(backer)] }
+fn Model.rides(self, backer: Rider) -> Bool { @status_of(backer) is :riding }
+
+// Those who are shown as its backers.
+fn Model.counted(self, card: Card) -> List<Rider> {
+  if card.place is :trial(_) | :solved { card.list } else { card.backers.filter(it => @rides(it)) }
 }
 
-fn next_for(cards: [Card], fixer: Mechanic) -> Fault? {
-  if cards.any(it => it.place == :bench(fixer)) { return none }
-  first = try queue_of(cards).first()
-  if first.backers.is_empty() { none } else { first.fault }
+fn Model.queue(self) -> List<Card> {
+  @cards.filter(it => it.place is :queue).sorted_by(it => (-@counted(it).size, Int(it.fault)))
+}
+
+fn Model.next_for(self, fixer: Mechanic) -> Fault? {
+  if @cards.any(it => it.place == :bench(fixer)) { return none }
+  first = try @queue().first()
+  if @counted(first).is_empty() { none } else { first.fault }
 }
 
 // Returns the card as the step leaves it, or none if the step should be refused.
-fn after(cards: [Card], step: Step) -> Card? {
-  var card = copy cards[Int(step.fault())]
+fn Model.after(self, step: Step) -> Card? {
+  var card = copy @cards[Int(step.fault())]
   is_open = card.place is :queue | :bench(_)
   match step {
-    :back(backer, _) if is_open => if not card.backers.has(backer) { card.backers.push(backer) }
-    :stop(backer, _) if is_open => card.backers.retain(it => it != backer)
-    :take_up(fixer, fault) if next_for(cards, fixer) == fault => card.place = :bench(fixer)
+    :back(backer, _) if is_open and @rides(backer) => if not card.backers.has(backer) {
+      card.backers.push(backer)
+    }
+    :stop(backer, _) if is_open and @status_of(backer) is :riding | :in_the_workshop =>
+      card.backers.retain(it => it != backer)
+    :take_up(fixer, fault) if @next_for(fixer) == fault => card.place = :bench(fixer)
     :put_back(fixer, _) if card.place == :bench(fixer) => card.place = :queue
     :withdraw(fixer, _) if card.place == :trial(fixer) => card.place = :queue
-    :offer(fixer, _) if card.place == :bench(fixer) and not card.backers.is_empty() => {
+    :offer(fixer, _) if card.place == :bench(fixer) and not @counted(card).is_empty() => {
+      card.list = @counted(card)
       card.place = :trial(fixer)
       card.offers += 1
       card.verdicts = [none, none, none]
     }
-    :judge(backer, _, verdict) if card.place is :trial(_) and card.backers.has(backer) => {
+    :judge(backer, _, verdict)
+        if card.place is :trial(_) and card.list.has(backer) and @rides(backer) => {
       card.verdicts[Int(backer)] = verdict
-      if 3 * card.verdicts.count(it => it == :worked) >= 2 * card.backers.size {
-        card.place = :solved
-      }
-
-      if 3 * card.verdicts.count(it => it == :failed) > card.backers.size { card.place = :queue }
+      if 3 * card.verdicts.count(it => it == :worked) >= 2 * card.list.size { card.place = :solved }
+      if 3 * card.verdicts.count(it => it == :failed) > card.list.size { card.place = :queue }
     }
     else => return none
   }
@@ -88,11 +103,16 @@ fn Step.fault(self) -> Fault {
   }
 }
 
+fn Step.backer(self) -> Rider? {
+  :back(backer, _) | :stop(backer, _) | :judge(backer, _, _) = self else return none
+  backer
+}
+
 // Most steps are refused at any moment, so a story that only drew from them all would get nowhere.
-type Turn = any_step(Step) | fair_step(u16) | fair_work(u16) | restart
+type Turn = any_step(Step) | fair_step(u16) | fair_work(u16) | become(Rider, Status) | restart
 type Turns = List<Turn> where it.size <= 40
 
-fn fair_steps(cards: [Card]) -> List<Step> {
+fn Model.fair_steps(self) -> List<Step> {
   var steps = List<Step>()
   for fault in Fault.all {
     for fixer in Mechanic.all {
@@ -110,18 +130,40 @@ fn fair_steps(cards: [Card]) -> List<Step> {
     }
   }
 
-  steps.filter(step => after(cards, step) is not none)
+  steps.filter(step => @after(step) is not none)
 }
 
 // ## The server
 
-data Cast { riders: List<TestClient>, mechanics: List<TestClient>, subjects: List<Subject> }
+data Cast {
+  admin: TestClient,
+  riders: List<TestClient>,
+  mechanics: List<TestClient>,
+  subjects: List<Subject>,
+}
+
+fn Cast.change_status(edit self, backer: Rider, was: Status, status: Status) {
+  id = id_of(@admin, backer.name)
+  if was is :disabled {
+    decide(@admin, id, :enable)
+    @riders[Int(backer)] = signed_in(backer.name)
+  }
+
+  decide(@admin, id, match status {
+    :riding => Decision.make(:rider)
+    :disabled => :disable
+    :in_the_workshop => :make(:mechanic)
+    :unconfirmed => :make(:newcomer)
+  })
+}
 
 data Press { step: Step, call: ExportCall<()> }
 
-// The call that this step's button would make, from a screen that's up to date.
+// The call that this step's button would make, from a screen that's up to date. Someone who has no
+// such screen makes one up.
 fn Cast.press(self, step: Step, card: Card) -> Press {
   (subject, member) = (@subjects[Int(step.fault())], @taker_of(step))
+  shown = some(member.send(Server.detail.of(subject.id))) catch _ { none }
   call = match step {
     :back(_, _) => Server.backing.back(Seen.of(subject))
     :stop(_, _) => Server.backing.stop(subject.id)
@@ -137,8 +179,7 @@ fn Cast.press(self, step: Step, card: Card) -> Press {
         given_at: none,
       }
 
-      ballot = member.send(Server.detail.of(subject.id)).ballot else forged
-      Server.verdicts.give(Seen.of(ballot), verdict, "")
+      Server.verdicts.give(Seen.of(shown?.ballot else forged), verdict, "")
     }
   }
 
@@ -159,27 +200,39 @@ fn Cast.send(self, press: Press) { @taker_of(press.step).send(press.call) }
 // another press from that screen has to be refused, however late it comes.
 fn Step.is_good_once(self) -> Bool { self is not :back(_, _) | :stop(_, _) | :take_up(_, _) }
 
-fn Cast.expect_to_see(self, cards: [Card]) {
+fn Model.is_signed_out(self, step: Step) -> Bool {
+  step.backer() is some(backer) and @status_of(backer) is :disabled
+}
+
+fn Cast.expect_to_see(self, model: Model) {
+  cards = model.cards
   (musa, trials) = (@mechanics[0], cards.filter(it => it.place is :trial(_)))
-  expect queue_seen_by(musa) == queue_of(cards).map(it => "{it.fault.name}: {it.backers.size}")
-  expect musa.send(Server.board.solved()).size == cards.count(it => it.place is :solved)
+  expect queue_seen_by(musa) == model.queue().map(it => "{it.fault.name}: {model.counted(it).size}")
+  expect musa.send(Server.board.solved()).map(it => it.summary.backers).sorted()
+    == cards.filter(it => it.place is :solved).map(it => it.list.size).sorted()
 
   for fixer in Mechanic.all {
     shown = @mechanics[Int(fixer)].send(Server.board.current())
-    expect shown.next_to_take == next_for(cards, fixer).map(it => @subjects[Int(it)].id)
+    expect shown.next_to_take == model.next_for(fixer).map(it => @subjects[Int(it)].id)
     expect shown.on_bench.filter(it => it.is_mine).map(it => it.summary.subject.details.title)
       == cards.filter(it => it.place == :bench(fixer)).map(it => Text(it.fault.name))
+    expect shown.on_bench.map(it => it.summary.backers)
+      == cards.filter(it => it.place is :bench(_)).map(it => model.counted(it).size)
+    expect shown.on_trial.map(it => it.summary.backers) == trials.map(it => it.list.size)
     expect shown.on_trial.map(it => it.missing.sorted()) == trials.map(
-      card => card.backers
-        .filter(it => card.verdict_of(it) is none)
-        .map(it => Text(it.name))
-        .sorted()
+      card => card.list.filter(it => card.verdict_of(it) is none).map(it => Text(it.name)).sorted()
     )
+  }
+
+  for card in cards {
+    shown = musa.send(Server.detail.of(@subjects[Int(card.fault)].id))
+    expect shown.backers.map(it => it.name).sorted()
+      == model.counted(card).map(it => Text(it.name)).sorted()
   }
 
   var awaited = List<Text>()
   for card in trials {
-    for backer in card.backers {
+    for backer in card.list {
       match card.verdict_of(backer) {
         none => awaited.push("{card.fault.name} {backer.name} missing")
         some(:not_reached) => awaited.push("{card.fault.name} {backer.name} not_reached")
@@ -191,11 +244,12 @@ fn Cast.expect_to_see(self, cards: [Card]) {
   rows = musa.send(Server.follow_up.list())
   expect rows.map(it => "{it.problem} {it.rider} {it.holdup.name}").sorted() == awaited.sorted()
 
-  // Each rider is sent a ballot for just the remedies that they may judge.
+  // Each of them is sent a ballot for just the remedies that they may judge.
   for backer in Rider.all {
+    if model.status_of(backer) is :disabled | :unconfirmed { continue }
     ballots = @riders[Int(backer)].send(Server.board.current()).on_trial.map(it => it.ballot)
     expect ballots.map(ballot => ballot.map(it => (it.remedy_number, it.given)))
-      == trials.map(it => if it.backers.has(backer) {
+      == trials.map(it => if it.list.has(backer) and model.rides(backer) {
         some((it.offers, it.verdict_of(backer)))
       } else {
         none
@@ -205,9 +259,10 @@ fn Cast.expect_to_see(self, cards: [Card]) {
 
 fn play_story(turns: [Turn]) {
   riders = Rider.all.map(it => rider(it.name))
-  cast = Cast {
+  var cast = Cast {
     riders,
     mechanics: Mechanic.all.map(it => mechanic(it.name)),
+    admin: signed_in("admin"),
     subjects: [
       shared_problem(riders[..2], "sand"),
       shared_problem(riders, "brakes"),
@@ -215,11 +270,13 @@ fn play_story(turns: [Turn]) {
     ],
   }
 
-  var cards: List<Card> = [
-    Card { fault: :sand, backers: [:amal, :bilal] },
-    Card { fault: :brakes, backers: [:amal, :bilal, :dana] },
-    Card { fault: :seat, backers: [:bilal, :dana] },
-  ]
+  var model = Model {
+    cards: [
+      Card { fault: :sand, backers: [:amal, :bilal] },
+      Card { fault: :brakes, backers: [:amal, :bilal, :dana] },
+      Card { fault: :seat, backers: [:bilal, :dana] },
+    ],
+  }
 
   var used = List<Press>()
   for turn in turns {
@@ -228,33 +285,47 @@ fn play_story(turns: [Turn]) {
       start([])
     }
 
-    if turn.step(cards) is some(step) {
-      (at, expected) = (Int(step.fault()), after(cards, step))
-      press = cast.press(step, cards[at])
+    if turn is :become(backer, status) {
+      cast.change_status(backer, model.status_of(backer), status)
+      model.statuses[Int(backer)] = status
+    }
+
+    if turn.step(model) is some(step) {
+      (at, expected) = (Int(step.fault()), model.after(step))
+      press = cast.press(step, model.cards[at])
       if expected is some(card) {
         cast.send(press)
-        cards[at] = card
+        model.cards[at] = card
         if step.is_good_once() { used.push(press) }
         for late in used.filter(it => it.step.fault() == step.fault()) {
           expect cast.send(late) fails e
-            and (e.kind is :invalid | :forbidden or e.code == "changed_elsewhere")
+            and if model.is_signed_out(late.step) {
+              e.kind is :signed_out
+            } else {
+              e.kind is :invalid | :forbidden or e.code == "changed_elsewhere"
+            }
         }
       } else {
-        expect cast.send(press) fails e and e.kind is :invalid | :forbidden
+        expect cast.send(press) fails e
+          and if model.is_signed_out(step) {
+            e.kind is :signed_out
+          } else {
+            e.kind is :invalid | :forbidden
+          }
       }
     }
 
-    cast.expect_to_see(cards)
+    cast.expect_to_see(model)
   }
 }
 
-fn Turn.step(self, cards: [Card]) -> Step? {
+fn Turn.step(self, model: Model) -> Step? {
   (steps, choice) = match self {
     :any_step(step) => return step
-    :restart => return none
-    :fair_step(choice) => (fair_steps(cards), choice)
+    :become(_, _) | :restart => return none
+    :fair_step(choice) => (model.fair_steps(), choice)
     :fair_work(choice) => (
-      fair_steps(cards).filter(it => it is :take_up(_, _) | :offer(_, _) | :judge(_, _, _)),
+      model.fair_steps().filter(it => it is :take_up(_, _) | :offer(_, _) | :judge(_, _, _)),
       choice,
     )
   }
@@ -291,4 +362,33 @@ test "it agrees when a problem comes back to the same bench, or a rider to the s
   same_verdict: List<Step> = [:judge(:amal, :brakes, :worked), :judge(:amal, :brakes, :failed)]
   steps = opening + each(same_bench, same_verdict)
   play(() => play_story(steps.map(step => Turn.any_step(step))))
+}
+
+test "it agrees when riders leave and come back at each stage of a problem" with scenarios {
+  left = each(Status.disabled, :in_the_workshop, :unconfirmed)
+  turns: List<Turn> = [
+    :become(:amal, left),
+    :any_step(:take_up(:musa, :sand)),
+    :any_step(:take_up(:musa, :brakes)),
+    :any_step(:offer(:musa, :brakes)),
+    :become(:amal, :riding),
+    :any_step(:judge(:amal, :brakes, :worked)),
+    :any_step(:judge(:bilal, :brakes, :not_reached)),
+    :become(:bilal, left),
+    :restart,
+    :any_step(:judge(:bilal, :brakes, :worked)),
+    :any_step(:judge(:dana, :brakes, :failed)),
+    :any_step(:take_up(:omar, :brakes)),
+    :become(:bilal, :riding),
+    :any_step(:offer(:omar, :brakes)),
+    :any_step(:judge(:amal, :brakes, :failed)),
+    :any_step(:judge(:bilal, :brakes, :worked)),
+    :become(:bilal, left),
+    :become(:dana, left),
+    :any_step(:stop(:dana, :seat)),
+    :any_step(:judge(:amal, :brakes, :worked)),
+    :become(:dana, :riding),
+  ]
+
+  play(() => play_story(turns))
 }
