@@ -3,7 +3,6 @@ import test_tabs { css }
 import server/scenarios { TestClient, checkpoint, wait }
 import ./account { signed_in }
 import ./board
-import ./detail
 import ./follow_up
 import ./main { play }
 import ./people { decide_on, mechanic, rider }

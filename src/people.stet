@@ -8,6 +8,7 @@ import fields
 import server/backend { After, Staff, Tx }
 import server/members
 import server/password_reset
+import server/rules
 import ./account
 import ./account { UserName }
 import ./account_mail
@@ -25,6 +26,11 @@ pub fn add_first_coordinator() {
     Role.coordinator.rank(),
     (draft, added) => { draft.state.names.insert(added.id, "Coordinator") },
   )
+}
+
+// An earlier release may have changed the accounts without keeping the list of riders.
+pub fn list_the_riders() {
+  database.change(rules.no_caller(), (db, tx) => roles.copy_riders(edit db.riders, tx.members))
 }
 
 pub data Person {

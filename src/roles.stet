@@ -2,6 +2,7 @@
 // include a lower one, since only riders vote, so access.stet says what each may do. Rank only
 // decides who may call an export that takes `Staff`, which is the coordinator.
 import server/members { Members }
+import server/store
 
 // Whoever joins is a newcomer until the coordinator confirms them.
 pub type Role = newcomer | rider | mechanic | coordinator
@@ -32,10 +33,31 @@ pub fn with_rank(rank: Int) -> Role {
 
 // Whether this person can vote today. A backer may since have been disabled, or given another role.
 pub fn is_rider(members: Members, id: Str) -> Bool {
-  // The rule on backing and the code both go by this, so only this claim would notice a slip in it.
-  claim any Members.get(_, asked) returned found {
-    asked == id and result == (found?.role == Role.rider.rank() and found?.disabled == false)
-  }
+  // The rules and the code both go by this, so only this claim would notice a slip in it.
+  claim result
+    == (members.get(id)?.role == Role.rider.rank() and members.get(id)?.disabled == false)
 
   members.get(id) is some(member) and member.role == Role.rider.rank() and not member.disabled
+}
+
+// The ids of those who are riders today. The State keeps this copy of what the accounts say, since
+// a query can't read those if it's to run as soon as something is saved.
+pub type Riders = store.Table<Text, ()>
+
+pub fn copy_riders(edit riders: Riders, members: Members) {
+  claim every id: Text {
+    if riders.has(id) { is_rider(members, id) }
+  }
+
+  claim every member in members.list().items {
+    riders.has(member.id) == is_rider(members, member.id)
+  }
+
+  for id in riders.all().keys() {
+    if not is_rider(members, id) { riders.remove(id) }
+  }
+
+  for member in members.list().items {
+    if is_rider(members, member.id) and not riders.has(member.id) { riders.put(member.id, ()) }
+  }
 }

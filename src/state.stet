@@ -6,7 +6,7 @@ import server/saved_state
 import server/store
 import ./problem { Problem }
 import ./roles
-import ./roles { Role }
+import ./roles { Riders, Role }
 import ./rules
 import ./rules { Caller }
 
@@ -24,6 +24,7 @@ pub type State {
   pub names: store.Table<Text, UserName> = store.Table(),
   pub problems: store.Table<Text, Problem> = store.Table(),           // by id
   pub contacts: store.Table<Text, Private<Contact>> = store.Table(),  // by user id
+  pub riders: Riders = store.Table(),
 }
 
 pub State is store.Tables
@@ -45,11 +46,16 @@ pub State is saved_state.Stored {
   keeps_jobs = true
   staff_role = Role.coordinator.rank()  // The lowest rank for an export that takes `Staff`.
 
+  // Only a coordinator makes or unmakes a rider, whichever export they do it by.
+  fn add_to_change(_before: State, edit after: State, edit tx: saved_state.Tx) {
+    if tx.role >= Role.coordinator.rank() { roles.copy_riders(edit after.riders, tx.members) }
+  }
+
   // This runs after every change, whichever mutation, job or sign-up made it. If a rule is broken,
   // nothing is saved. `stet prove` shows that no change breaks one that has a `proved require`.
   fn rules(before: State, after: State, edit tx: saved_state.Tx) {
     // A new table won't compile until it's listed here. Give it a rule, or write `name: _`.
-    State { names, problems, contacts } = after
+    State { names, problems, contacts, riders } = after
 
     only_own_name = names.all_changes(before.names, (member_id, _, _) => member_id == tx.user_id)
     kept_names = tx.keeps_rule(
@@ -66,6 +72,15 @@ pub State is saved_state.Stored {
       ),
     )
     proved require kept_contacts
+
+    kept_riders = tx.keeps_rule(
+      "the list of riders changes only to agree with the accounts",
+      riders.all_changes(
+        before.riders,
+        (id, _, row) => (row is not none) == roles.is_rider(tx.members, id),
+      ),
+    )
+    proved require kept_riders
 
     caller = Caller { id: tx.user_id, role: roles.with_rank(tx.role) }
 

@@ -80,6 +80,11 @@ test "only its owner sets a phone number" {
     .contains("phone")
 }
 
+test "the list of riders changes only to agree with the accounts" {
+  expect broken_by(each("amal", "musa"), State {}, state => state.riders.put("nobody", ()))
+    .contains("agree with the accounts")
+}
+
 test "a problem starts in the queue, backed only by the rider who posted it" {
   expect broken_by("amal", State {}, state => state.problems.put("1", backed_by(["amal"]))) == ""
   (user_id, posted) = each(
