@@ -8,11 +8,10 @@ The brief is silent on these. Each has the answer that the app gives today.
 3. **Who counts as a rider?** Someone whom the coordinator has confirmed or invited. If anyone could make rider accounts, a mechanic could vote their own remedy solved. The coordinator is trusted in this, so shouldn't also work as a mechanic.
 4. **What about a mechanic who uses a wheelchair?** An account has one role, so they don't vote.
 5. **Are verdicts secret?** No. A running count beside a list of who is missing would give them away, and mechanics need to know whom a remedy failed.
-6. **Is a remedy still waiting for someone who has stopped being a rider?** Yes, though they can't answer unless they're made a rider again. So they're named as missing, and Follow up shows their phone and town, until it's decided or withdrawn. Unless their backing is removed first, they're put on a later remedy's list too, which may then be unable to reach two-thirds. The alternative is to leave them off new lists and hide their phone.
+6. **Is a remedy still waiting for someone who has stopped being a rider?** Yes, though they can't answer unless they're made a rider again. So they're named as missing, and Follow up shows their phone and town, until it's decided or withdrawn. The alternative is to hide their phone.
 7. **May a mechanic withdraw a remedy freely?** Yes, at any time and any number of times. So they can offer a token remedy, take up a less backed problem, and withdraw the token. Each offer also mails the backers and is kept for good. The alternative is that only the coordinator withdraws.
 8. **How much may one rider post?** Up to 50 unsolved problems at a time, since every list reads them all. Nobody else can remove a problem, even an abusive one.
-9. **Is the coordinator trusted with riders' backing?** Yes. They can disable a rider, remove their backing and enable them again. The alternative is to restore it then.
-10. **May two people have the same name?** Yes, and anyone can change theirs, so a list of missing verdicts can be ambiguous. The alternative is that the coordinator approves names.
+9. **May two people have the same name?** Yes, and anyone can change theirs, so a list of missing verdicts can be ambiguous. The alternative is that the coordinator approves names.
 
 ## Who may see and do what
 | Person | Sees | Does |
@@ -21,24 +20,26 @@ The brief is silent on these. Each has the answer that the app gives today.
 | Newcomer | Their own account | Waits for the coordinator. Like everyone below, can change their own name, phone, town and password |
 | Rider | Every problem, backer, remedy and verdict | Posts problems, backs them, and gives verdicts |
 | Mechanic | The same, and the phone and town of each backer whom a remedy is waiting for | Takes up a problem, offers a remedy, and can put back the one or withdraw the other |
-| Coordinator | The same as a mechanic, and email addresses | Confirms, invites and disables people, and gives roles. Can send stalled work back to the queue, and remove a former rider's backing |
+| Coordinator | The same as a mechanic, and email addresses | Confirms, invites and disables people, and gives roles. Can send stalled work back to the queue |
+
+A *former rider* is someone whose account is disabled, or now has another role.
 
 ## Rules that always hold
 1. A problem is solved only when at least two-thirds of its backers say that the remedy worked. It takes at least one.
 2. Only a backer's verdict solves a problem. No mechanic or coordinator can close or delete one.
-3. The list of backers is fixed when the remedy is offered. Nobody joins it or leaves it while riders try that remedy, and its words don't change.
+3. A remedy's list is exactly those backers who were riders when it was offered. Nobody joins it or leaves it, two-thirds is counted of all of it, and the remedy's words don't change.
 4. Only the riders on that list give verdicts, each only their own. Nobody judges their own remedy.
 5. A new remedy starts with no verdicts, and a verdict on an old remedy never counts for it.
 6. A remedy that fails or is withdrawn sends its problem back to the queue with every backer that it had.
 7. What's been decided stays as it was: a solved problem, and each earlier remedy with its verdicts.
-8. Only a mechanic takes up a problem, and only the most backed one in the queue. Only the mechanic who has it offers its remedy.
-9. Each rider backs a problem once, and only for themselves. Nobody else takes that backing away while they're a rider.
-10. Only its author can reword or delete a problem, and not while someone else backs it or once it has had a remedy.
+8. Only a mechanic takes up a problem, and only the one in the queue that the most riders back. Only the mechanic who has it offers its remedy.
+9. Each rider backs a problem once, and only for themselves. Nobody ever takes away someone else's backing.
+10. Only its author can reword or delete a problem, and not while someone else backs it, even a former rider, or once it has had a remedy.
 11. Someone's phone number and town are seen only by them, and by the workshop while a remedy is waiting for them. That's while they're on the list of a remedy on trial, and haven't said that it worked or failed.
 
 ## Other rules that people will notice
 - Posting a problem backs it.
-- For a second after a rider backs a problem or undoes that, another such press is ignored, in case their hand shook. The same goes for a coordinator's Confirm, Turn away and Remove.
+- For a second after a rider backs a problem or undoes that, another such press is ignored, in case their hand shook. The same goes for a coordinator's Confirm and Turn away.
 - An offer, a verdict or a change to an account is refused if it has been overtaken from another device. A late press to back, stop backing or take up isn't.
 - Of equally backed problems, the one that was posted first goes first.
 - A problem with no backers stays at the end of the queue, and can't be taken up or given a remedy.
@@ -46,6 +47,7 @@ The brief is silent on these. Each has the answer that the app gives today.
 - Riders can still back a problem, or stop backing it, while it's on the bench.
 - Each backer is mailed, in Arabic and English, when a remedy is offered.
 - A backer can change their verdict until the remedy is decided, which replaces its note too. "It hasn't reached me" counts for neither side.
-- Someone who stops being a rider stays on any list that's already fixed, with any verdict that they gave, but can't give another. Their backing stays until they or the coordinator remove it.
-- A mechanic who backed a problem as a rider has to stop backing it before offering its remedy.
+- In the queue or on a bench, a former rider's backing is kept but doesn't count: not in the backers shown, the queue's order, taking up, or a new remedy's list. It counts again if they become a rider again. One who is now a mechanic or a coordinator can still undo their own.
+- A former rider stays on any list that's already fixed, with any verdict that they gave, but can't give another.
+- A problem that's on trial or solved shows its list's size as its number of backers.
 - A solved problem isn't reopened. If the fault comes back, a rider posts it again.

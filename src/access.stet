@@ -126,7 +126,11 @@ pub fn problem_to_edit(db: State, member: Member, id: Str) -> Problem {
 
 // The id of the problem that this member could take up now.
 pub fn next_to_take(db: State, member: Member) -> Text? {
-  if member.may(:repair) { queue.next_for(problems(db, member), member.id) } else { none }
+  if member.may(:repair) {
+    queue.next_for(problems(db, member), db.riders, member.id)
+  } else {
+    none
+  }
 }
 
 pub fn may_offer(member: Member, problem: Problem) -> Bool {

@@ -146,10 +146,7 @@ fn set_up_users(name: Str) -> Customer {
   Customer {
     people: [user],
     staff: [copy admin, copy fixer],  // They may see every rider's data.
-    staff_only: [
-      "/_calls/people/*", "/_calls/repairs/*", "/_calls/follow_up/*",
-      "/_calls/backing/remove_former_rider",
-    ],
+    staff_only: ["/_calls/people/*", "/_calls/repairs/*", "/_calls/follow_up/*"],
     refused: [
       (signed_out, "/_calls/account/me"),
       (newcomer, not_for_newcomers),

@@ -3,7 +3,6 @@ import calls { Seen }
 import server/backend { Tx }
 import ./access
 import ./promises { is_from, is_from_a_member, sets_backing }
-import ./roles
 import ./state { State }
 import ./summary { Subject }
 
@@ -35,16 +34,5 @@ export mutation stop(edit db: State, edit tx: Tx, id: Text) {
   member = access.actor(tx)
   var problem = access.problem(db, member, id)
   problem.remove_backer(member.id)
-  db.problems.put(id, problem)
-}
-
-// Otherwise someone who has left would hold up every remedy that the problem is given.
-export mutation remove_former_rider(edit db: State, edit tx: Tx, id: Text, backer_id: Text) {
-  var problem = access.problem(db, access.actor(tx, :oversee), id)
-  if roles.is_rider(tx.members, backer_id) {
-    fail calls.forbidden("They're still a rider, so only they can take back their backing.")
-  }
-
-  problem.remove_backer(backer_id)
   db.problems.put(id, problem)
 }

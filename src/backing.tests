@@ -2,6 +2,7 @@ import tasks
 import test_tabs { css }
 import server/scenarios { anonymous, wait }
 import ./account { joined, signed_in }
+import ./board
 import ./main { play }
 import ./people { Decision, decide, invited, mechanic, rider }
 import ./story { offer, queue_seen_by, shared_problem, verdict_on }
@@ -90,27 +91,23 @@ test "a backing whose reply is lost is counted once, and a mechanic can't back" 
   })
 }
 
-test "a rider who has left stays on a fixed list, and can be removed before the next"
-    with test_tabs {
+test "a rider who has left stays on a fixed list, and is left off the next" with test_tabs {
   play(() => {
     (amal, (bilal, bilal_id)) = (rider("amal"), invited("bilal"))
     (musa, admin) = (mechanic("musa"), signed_in("admin"))
     sand = shared_problem([copy amal, bilal], "Sand")
-    removing = Server.backing.remove_former_rider(sand.id, bilal_id)
-    expect admin.send(removing) fails e and e.message.contains("still a rider")
-
     offer(musa, sand)
     decide(admin, bilal_id, each(Decision.disable, :make(:mechanic)))
-    expect admin.send(removing) fails e and e.message.contains("is fixed")
     amal.send(verdict_on(sand, :worked))
     tab = admin.open_tab("/problems/{sand.id}")
     expect tab.texts(css(".said-nothing bdi")) == ["bilal (no longer a rider)"]
 
     tab.click("Withdraw this remedy")
     tab.click("Withdraw it")
-    expect musa.send(removing) fails e and e.message == "Only the coordinator can do that."
-    expect tab.count(css("#backers button")) == 1
-    tab.click("Remove: bilal")
+    expect tab.count(css("#backers button")) == 0
     expect queue_seen_by(amal) == ["Sand: 1"]
+    offer(musa, sand)
+    amal.send(verdict_on(sand, :worked, remedy: 2))
+    expect musa.send(Server.board.solved()).map(it => it.tally.backers()) == [1]
   })
 }

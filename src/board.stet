@@ -53,7 +53,8 @@ export query current(user: User, db: State) -> Board {
   viewer = access.viewer(user)
   entries = access.problems(db, viewer)
   var board = Board {
-    queue: queue.in_order(entries).map(entry => Summary(viewer, entry.id, entry.problem)),
+    queue: queue.in_order(entries, db.riders)
+      .map(entry => Summary(viewer, db.riders, entry.id, entry.problem)),
     next_to_take: access.next_to_take(db, viewer),
   }
 
@@ -77,7 +78,7 @@ export query solved(user: User, db: State) -> List<Fix> {
   for Entry { id, problem } in access.problems(db, viewer) {
     :solved(Solution { remedy, at }) = problem.stage else continue
     fixes.push(Fix {
-      summary: Summary(viewer, id, problem),
+      summary: Summary(viewer, db.riders, id, problem),
       instructions: remedy.offer.instructions,
       solved_at: at,
       tally: remedy.tally(),
@@ -95,7 +96,7 @@ export query about(user: User, db: State, part: Part) -> List<Related> {
   access.problems(db, viewer)
     .filter(entry => entry.problem.details.part == part)
     .map(entry => Related {
-      summary: Summary(viewer, entry.id, entry.problem),
+      summary: Summary(viewer, db.riders, entry.id, entry.problem),
       is_solved: entry.problem.stage is :solved(_),
     })
     .sorted_by(related => (related.is_solved, -related.summary.backers))
@@ -103,7 +104,7 @@ export query about(user: User, db: State, part: Part) -> List<Related> {
 
 fn OnBench.new(db: State, viewer: Member, entry: Entry, bench: Bench) -> OnBench {
   OnBench {
-    summary: Summary(viewer, entry.id, entry.problem),
+    summary: Summary(viewer, db.riders, entry.id, entry.problem),
     mechanic: name_of(db, bench.mechanic_id),
     since: bench.since,
     is_mine: access.may_offer(viewer, entry.problem),
@@ -115,7 +116,7 @@ fn OnTrial.new(db: State, viewer: Member, entry: Entry, remedy: Remedy) -> OnTri
 
   silent = remedy.offer.backers.filter(id => remedy.verdict_of(id) is none)
   OnTrial {
-    summary: Summary(viewer, entry.id, entry.problem),
+    summary: Summary(viewer, db.riders, entry.id, entry.problem),
     tally: remedy.tally(),
     missing: silent.map(id => name_of(db, id)),
     ballot: verdicts.ballot_for(viewer, entry.id, entry.problem),

@@ -7,8 +7,7 @@ import ./account { name_of }
 import ./problem { Ending, Problem }
 import ./queue
 import ./remedy { Remedy, Verdict }
-import ./roles
-import ./state { database, State }
+import ./state { State }
 import ./summary { Summary }
 import ./verdicts
 import ./verdicts { Ballot }
@@ -47,17 +46,15 @@ pub data Detail {
   may_take_up: Bool,
   may_offer: Bool,
   may_send_back: Bool,
-  may_remove_former_riders: Bool,
 }
 
-// This reads the accounts too, which a query that takes the State can't do.
-export query of(user: User, id: Text) -> Detail {
-  (db, viewer) = (database.state(), access.viewer(user))
+export query of(user: User, db: State, id: Text) -> Detail {
+  viewer = access.viewer(user)
   problem = access.problem(db, viewer, id)
   Detail {
-    summary: Summary(viewer, id, problem),
+    summary: Summary(viewer, db.riders, id, problem),
     author: name_of(db, problem.author_id),
-    backers: problem.backers.map(backer_id => Backer(db, viewer, backer_id)),
+    backers: problem.counted_backers(db.riders).map(backer_id => Backer(db, viewer, backer_id)),
     progress: progress_of(db, viewer, id, problem),
     past: past_trials(db, viewer, problem),
     ballot: verdicts.ballot_for(viewer, id, problem),
@@ -66,7 +63,6 @@ export query of(user: User, id: Text) -> Detail {
     may_take_up: access.next_to_take(db, viewer) == id,
     may_offer: access.may_offer(viewer, problem),
     may_send_back: access.may_send_back(viewer, problem),
-    may_remove_former_riders: viewer.may(:oversee),
   }
 }
 
@@ -80,7 +76,7 @@ fn progress_of(db: State, viewer: Member, id: Str, problem: Problem) -> Progress
 
   number = problem.remedy_number()
   match problem.stage {
-    :queued => :queued(queue.place_of(access.problems(db, viewer), id))
+    :queued => :queued(queue.place_of(access.problems(db, viewer), db.riders, id))
     :on_bench(bench) => :on_bench(name_of(db, bench.mechanic_id), bench.since)
     :on_trial(remedy) => :on_trial(Trial(db, viewer, number, remedy))
     :solved(solution) => :solved(Trial(db, viewer, number, solution.remedy), solution.at)
@@ -98,12 +94,7 @@ fn past_trials(db: State, viewer: Member, problem: Problem) -> List<PastTrial> {
 }
 
 fn Backer.new(db: State, viewer: Member, id: Str) -> Backer {
-  Backer {
-    id,
-    name: name_of(db, id),
-    is_me: id == viewer.id,
-    is_rider: roles.is_rider(database.members(), id),
-  }
+  Backer { id, name: name_of(db, id), is_me: id == viewer.id, is_rider: db.riders.has(id) }
 }
 
 fn Trial.new(db: State, viewer: Member, number: Int, remedy: Remedy) -> Trial {

@@ -4,6 +4,7 @@ import server/backend { User }
 import server/private_rows { Private }
 import ./account
 import ./board
+import ./detail
 import ./follow_up
 import ./problem { Part }
 import ./profile
@@ -42,7 +43,7 @@ fn ignores_contact<T: Owned, E>(
 }
 
 // Every query that takes the State, with its arguments. Add a case for each new one.
-pub type Query = me | profile | board | solved | about(Part) | follow_up
+pub type Query = me | profile | board | solved | about(Part) | detail(Text) | follow_up
 
 pub fn hidden_contact_changes_no_reply(
   edit db: State,
@@ -60,6 +61,7 @@ pub fn hidden_contact_changes_no_reply(
     :board => ignores_contact(edit db, owner_id, other, it => board.current(user, it))
     :solved => ignores_contact(edit db, owner_id, other, it => board.solved(user, it))
     :about(part) => ignores_contact(edit db, owner_id, other, it => board.about(user, it, part))
+    :detail(id) => ignores_contact(edit db, owner_id, other, it => detail.of(user, it, id))
     :follow_up => ignores_contact(edit db, owner_id, other, it => follow_up.list(user, it))
   }
 }

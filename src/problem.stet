@@ -6,6 +6,7 @@
 // A step refuses whatever doesn't suit the problem as it stands. access.stet says who may take it.
 import calls
 import ./remedy { Instructions, Offer, Remedy, Report }
+import ./roles { Riders }
 
 // A form shows the message that follows each `where`.
 pub type Title = Text
@@ -33,7 +34,7 @@ pub data Problem {
   author_id: Text,
   posted_at: Moment,
   details: Details,
-  backers: Set<Text>,
+  backers: Set<Text>,  // Including former riders.
   stage: Stage = :queued,
   setbacks: List<Setback> = [],  // Oldest first.
 }
@@ -57,6 +58,16 @@ pub fn Problem.is_untouched(self) -> Bool {
 
 pub fn Problem.is_open_to_backing(self) -> Bool { @stage is :queued | :on_bench(_) }
 
+// Those whose backing counts. A former rider's is kept, but counts only on a list that was fixed
+// while they were a rider.
+pub fn Problem.counted_backers(self, riders: Riders) -> Set<Text> {
+  match @stage {
+    :queued | :on_bench(_) => @backers.filter(id => riders.has(id))
+    :on_trial(remedy) => remedy.offer.backers
+    :solved(solution) => solution.remedy.offer.backers
+  }
+}
+
 pub fn Problem.add_backer(edit self, rider_id: Str) {
   @check_open_to_backing()
   @backers.add(rider_id)
@@ -76,12 +87,15 @@ fn Problem.check_open_to_backing(self) {
 
 // ## The workshop's steps
 
-pub fn Problem.take_up(edit self, mechanic_id: Str, now: Moment) {
+pub fn Problem.take_up(edit self, mechanic_id: Str, riders: Riders, now: Moment) {
   if @stage is not :queued {
     fail calls.invalid("This problem has already been taken up.")
   }
 
-  if @backers.is_empty() { fail calls.invalid("Nobody backs this problem any more.") }
+  if @counted_backers(riders).is_empty() {
+    fail calls.invalid("Nobody backs this problem any more.")
+  }
+
   @stage = :on_bench(Bench { mechanic_id, since: now })
 }
 
@@ -96,17 +110,15 @@ pub fn Problem.put_back(edit self) {
 }
 
 // This is the moment at which the list of backers is fixed.
-pub fn Problem.offer_remedy(edit self, instructions: Instructions, now: Moment) {
+pub fn Problem.offer_remedy(edit self, instructions: Instructions, riders: Riders, now: Moment) {
   // An Offer that had its own mechanic on the list would panic, so that has to be refused first.
   claim never panics
 
   mechanic_id = @bench().mechanic_id
-  if @backers.is_empty() { fail calls.invalid("Nobody backs this problem any more.") }
-  if @backers.has(mechanic_id) {
-    fail calls.invalid("You can't judge your own remedy, so stop backing this problem first.")
-  }
-
-  offer = Offer { mechanic_id, instructions, at: now, backers: @backers }
+  backers = @counted_backers(riders)
+  if backers.is_empty() { fail calls.invalid("Nobody backs this problem any more.") }
+  if backers.has(mechanic_id) { fail calls.invalid("You can't judge your own remedy.") }
+  offer = Offer { mechanic_id, instructions, at: now, backers }
   @stage = :on_trial(Remedy { offer })
 }
 

@@ -4,6 +4,14 @@ pub const sand = Details { part: :front_wheels, title: "Sand jams the front whee
 
 const now = Moment.epoch()
 
+pub fn riders_of(ids: [Str]) -> Riders {
+  var riders = Riders()
+  for id in ids { riders.put(id, ()) }
+  riders
+}
+
+pub fn usual_riders() -> Riders { riders_of(["amal", "bilal", "dana", "hadi", "lina"]) }
+
 // A problem that the first of these riders posted, and the rest back.
 pub fn backed_by(riders: [Str]) -> Problem {
   var problem = Problem(riders[0], sand, now)
@@ -14,8 +22,8 @@ pub fn backed_by(riders: [Str]) -> Problem {
 // The same, with a remedy from Musa.
 pub fn on_trial_by(riders: [Str]) -> Problem {
   var problem = backed_by(riders)
-  problem.take_up("musa", now)
-  problem.offer_remedy("Fit sealed bearings", now)
+  problem.take_up("musa", riders_of(riders), now)
+  problem.offer_remedy("Fit sealed bearings", riders_of(riders), now)
   problem
 }
 
@@ -25,8 +33,8 @@ test "a verdict on an old remedy isn't carried over, and can't be sent late" {
   var problem = on_trial_by(["amal", "bilal", "dana"])
   problem.record(1, "amal", report(:worked))
   problem.withdraw_remedy(1, now)
-  problem.take_up("musa", now)
-  problem.offer_remedy("Fit wider wheels", now)
+  problem.take_up("musa", usual_riders(), now)
+  problem.offer_remedy("Fit wider wheels", usual_riders(), now)
 
   expect problem.record(1, "dana", report(:worked)) fails e and e.message.contains("no longer")
   problem.record(2, "bilal", report(:worked))
@@ -35,15 +43,19 @@ test "a verdict on an old remedy isn't carried over, and can't be sent late" {
 
 test "a problem that everyone has left can't be given a remedy" {
   var problem = backed_by(["amal"])
-  problem.take_up("musa", now)
+  problem.take_up("musa", usual_riders(), now)
   problem.remove_backer("amal")
-  expect problem.offer_remedy("Nothing", now) fails e and e.message.contains("Nobody backs")
+  expect problem.offer_remedy("Nothing", usual_riders(), now) fails e
+    and e.message.contains("Nobody backs")
 }
 
-test "a mechanic who once backed a problem can't offer a remedy that they would judge" {
+test "a mechanic who once backed a problem is never on their own remedy's list" {
   var problem = backed_by(["amal", "musa"])
-  problem.take_up("musa", now)
-  expect problem.offer_remedy("Oil it", now) fails e and e.message.contains("your own remedy")
+  problem.take_up("musa", usual_riders(), now)
+  expect problem.offer_remedy("Oil it", riders_of(["amal", "musa"]), now) fails e
+    and e.message.contains("your own remedy")
+  problem.offer_remedy("Oil it", usual_riders(), now)
+  expect problem.remedy_on_trial(1).offer.backers.keys() == ["amal"]
 }
 
 // ## Against a plain model
@@ -99,8 +111,8 @@ fn take_step(edit problem: Problem, step: Step, latest: Int) {
     :back(rider) => problem.add_backer(rider.name)
     :leave(rider) => problem.remove_backer(rider.name)
     :offer => {
-      problem.take_up("musa", now)
-      problem.offer_remedy("Try this", now)
+      problem.take_up("musa", usual_riders(), now)
+      problem.offer_remedy("Try this", usual_riders(), now)
     }
     :withdraw => problem.withdraw_remedy(latest, now)
     :judge(batch) => for (rider, verdict) in batch {

@@ -4,7 +4,7 @@
 import server/backend { Tx, User }
 import ./problem { Problem, Setback, Solution, Stage }
 import ./remedy { Remedy, Report }
-import ./roles { Role }
+import ./roles { Riders, Role }
 import ./state { State }
 
 pub spec fn is_from(tx: Tx, role: Role) -> Bool { tx.role == role.rank() }
@@ -53,14 +53,24 @@ pub spec fn answers_for(tx: Tx, mechanic_id: Text) -> Bool {
   is_from(tx, :coordinator) or (is_from(tx, :mechanic) and tx.user_id == mechanic_id)
 }
 
+// How many of those who back it are riders today.
+pub spec fn support_for(problem: Problem, riders: Riders) -> Int {
+  problem.backers.count(id => riders.has(id))
+}
+
+// Whether the list has just those who back it and are riders today.
+pub spec fn lists_its_riders(list: Set<Text>, problem: Problem, riders: Riders) -> Bool {
+  every id: Text { list.has(id) == (problem.backers.has(id) and riders.has(id)) }
+}
+
 // Whether it's in the queue, and every other problem there has fewer backers, or as many and is
 // newer.
 pub spec fn is_first_in_the_queue(db: State, id: Text) -> Bool {
   first = db.problems.row(id) else return false
   first.stage is :queued and every (other_id, other) in db.problems.entries() {
     if other.stage is :queued {
-      other.backers.size < first.backers.size
-        or (other.backers.size == first.backers.size and id <= other_id)
+      support_for(other, db.riders) < support_for(first, db.riders)
+        or (support_for(other, db.riders) == support_for(first, db.riders) and id <= other_id)
     }
   }
 }

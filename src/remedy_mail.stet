@@ -7,7 +7,6 @@ import server/jobs
 import server/mail
 import ./mail_settings
 import ./mail_settings { Mailer }
-import ./problem { Problem }
 import ./roles
 import ./state { database }
 
@@ -23,13 +22,9 @@ Notices is jobs.Queue {
 }
 
 // Call this in the change that offers the remedy, so that a crash can't lose the mail.
-pub fn tell_backers(edit tx: Tx, problem_id: Str, problem: Problem) {
-  for rider_id in problem.backers {
-    Notices {}.add(edit tx, problem_id, Notice {
-      problem_id,
-      remedy_number: problem.remedy_number(),
-      rider_id,
-    })
+pub fn tell_backers(edit tx: Tx, problem_id: Str, remedy_number: Int, list: Set<Text>) {
+  for rider_id in list {
+    Notices {}.add(edit tx, problem_id, Notice { problem_id, remedy_number, rider_id })
   }
 }
 

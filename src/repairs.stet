@@ -5,10 +5,11 @@ import server/store
 import ./access
 import ./problem { Bench, Setback }
 import ./promises {
-  answers_for, has_a_free_bench, is_first_in_the_queue, is_from, moves_to, on_trial, sets_back,
+  answers_for, has_a_free_bench, is_first_in_the_queue, is_from, lists_its_riders, moves_to,
+  on_trial, sets_back, support_for,
 }
 import ./queue
-import ./remedy { Instructions, Offer, Remedy }
+import ./remedy { Instructions, Remedy }
 import ./remedy_mail
 import ./state { State }
 import ./summary { Subject }
@@ -18,7 +19,7 @@ export mutation take_up(edit db: State, edit tx: Tx, seen: Seen<Subject>) {
     == (is_from(old tx, :mechanic)
       and (old db).problems.row(seen.value.id) is some(was)
       and was.details == seen.value.details
-      and was.backers.size > 0
+      and support_for(was, (old db).riders) > 0
       and is_first_in_the_queue(old db, seen.value.id)
       and has_a_free_bench(old db, (old tx).user_id))
   claim if succeeds {
@@ -44,8 +45,9 @@ export mutation take_up(edit db: State, edit tx: Tx, seen: Seen<Subject>) {
   id = seen.value.id
   var problem = access.problem(db, mechanic, id)
   seen.check_unchanged(Subject(id, problem))
-  problem.take_up(mechanic.id, tx.now)
-  queue.check_may_take(access.problems(db, mechanic), id, problem.backers.size, mechanic.id)
+  problem.take_up(mechanic.id, db.riders, tx.now)
+  backers = problem.counted_backers(db.riders).size
+  queue.check_may_take(access.problems(db, mechanic), db.riders, id, backers, mechanic.id)
   db.problems.put(id, problem)
 }
 
@@ -82,11 +84,13 @@ export mutation offer(
       and was.stage is :on_bench(held)
       and held.mechanic_id == (old tx).user_id
       and held.since == since.value
-      and was.backers.size > 0
-      and not was.backers.has(held.mechanic_id))
+      and support_for(was, (old db).riders) > 0
+      and not (was.backers.has(held.mechanic_id) and (old db).riders.has(held.mechanic_id)))
   claim if succeeds and saved is some(was) {
-    offered = Offer { mechanic_id: tx.user_id, instructions, at: tx.now, backers: was.backers }
-    moves_to(db, old db, id, :on_trial(Remedy { offer: offered }))
+    db.problems.row(id)?.stage is some(:on_trial(Remedy { offer: made, .. }))
+      and (made.mechanic_id, made.instructions, made.at) == (tx.user_id, instructions, tx.now)
+      and lists_its_riders(made.backers, was, (old db).riders)
+      and moves_to(db, old db, id, :on_trial(Remedy { offer: made }))
   }
 
   mechanic = access.actor(tx, :repair)
@@ -94,8 +98,8 @@ export mutation offer(
   bench = problem.bench()
   mechanic.check_answers_for(bench.mechanic_id)
   since.check_unchanged(bench.since)
-  problem.offer_remedy(instructions, tx.now)
-  remedy_mail.tell_backers(edit tx, id, problem)
+  problem.offer_remedy(instructions, db.riders, tx.now)
+  remedy_mail.tell_backers(edit tx, id, problem.remedy_number(), problem.counted_backers(db.riders))
   db.problems.put(id, problem)
 }
 

@@ -4,7 +4,7 @@
 import server/store
 import ./problem { Problem, Setback, Stage }
 import ./remedy { Remedy, Verdict }
-import ./roles { Role }
+import ./roles { Riders, Role }
 
 // Who is making the change.
 pub data Caller { id: Text, role: Role }
@@ -19,6 +19,9 @@ fn Caller.answers_for(self, mechanic_id: Str) -> Bool {
 fn backers_who_say(remedy: Remedy, verdict: Verdict) -> Int {
   remedy.offer.backers.count(id => remedy.reports.get(id)?.verdict == verdict)
 }
+
+// How many of those who back it are riders today.
+fn support(problem: Problem, riders: Riders) -> Int { problem.backers.count(id => riders.has(id)) }
 
 fn present_remedy(problem: Problem) -> Remedy? {
   match problem.stage {
@@ -70,13 +73,15 @@ pub fn only_a_backer_solves(was: Problem, now: Problem, caller: Caller) -> Bool 
   was.stage is :on_trial(tried) and caller.is_rider_in(tried.offer.backers)
 }
 
-pub fn list_is_fixed(was: Problem, now: Problem) -> Bool {
+pub fn list_is_fixed(was: Problem, now: Problem, riders: Riders) -> Bool {
   if present_remedy(was) is some(tried) {
     return same_remedy(was, now)?.offer == tried.offer and now.backers == was.backers
   }
 
-  offered = present_remedy(now) else return true
-  offered.offer.backers == was.backers and now.backers == was.backers
+  list = present_remedy(now)?.offer.backers else return true
+  list.all(id => was.backers.has(id) and riders.has(id))
+    and was.backers.all(id => list.has(id) or not riders.has(id))
+    and now.backers == was.backers
 }
 
 pub fn verdicts_are_their_own(was: Problem, now: Problem, caller: Caller) -> Bool {
@@ -139,11 +144,13 @@ pub fn most_backed_goes_first(
   was: Problem,
   now: Problem,
   problems: store.Table<Text, Problem>,
+  riders: Riders,
 ) -> Bool {
   if not is_taken_up(was, now) { return true }
+  backers = support(was, riders)
   problems.all()
     .to_list()
-    .all(((_, other)) => other.stage is not :queued or other.backers.size <= was.backers.size)
+    .all(((_, other)) => other.stage is not :queued or support(other, riders) <= backers)
 }
 
 // The store gives out ids in order, even if its clock goes back, so the lower id was posted first.
@@ -152,15 +159,17 @@ pub fn older_wins_a_tie(
   was: Problem,
   now: Problem,
   problems: store.Table<Text, Problem>,
+  riders: Riders,
 ) -> Bool {
   if not is_taken_up(was, now) { return true }
+  backers = support(was, riders)
   problems.all().to_list().all(((other_id, other)) => {
-    other.stage is not :queued or other.backers.size != was.backers.size or id <= other_id
+    other.stage is not :queued or support(other, riders) != backers or id <= other_id
   })
 }
 
-pub fn work_has_a_backer(was: Problem, now: Problem) -> Bool {
-  if is_taken_up(was, now) { return was.backers.size > 0 }
+pub fn work_has_a_backer(was: Problem, now: Problem, riders: Riders) -> Bool {
+  if is_taken_up(was, now) { return support(was, riders) > 0 }
   offered = present_remedy(now) else return true
   present_remedy(was) is not none or offered.offer.backers.size > 0
 }
@@ -184,14 +193,7 @@ pub fn is_alone_on_its_bench(
     .all(((other_id, other)) => other_id == id or mechanic_with(other) != mechanic_id)
 }
 
-pub fn backing_is_their_own(
-  was: Problem,
-  now: Problem,
-  caller: Caller,
-  is_rider: fn(Str) -> Bool,
-) -> Bool {
+pub fn backing_is_their_own(was: Problem, now: Problem, caller: Caller) -> Bool {
   now.backers.all(id => was.backers.has(id) or (id == caller.id and caller.role is :rider))
-    and was.backers.all(id => {
-      now.backers.has(id) or id == caller.id or (caller.role is :coordinator and not is_rider(id))
-    })
+    and was.backers.all(id => now.backers.has(id) or id == caller.id)
 }

@@ -3,7 +3,7 @@ import test_tabs { css }
 import server/scenarios { wait }
 import ./account { joined, signed_in }
 import ./main { play }
-import ./people { decide, invited, rider }
+import ./people { rider }
 import ./story { shared_problem }
 
 with scenarios, test_tabs
@@ -24,14 +24,11 @@ test "a double press on Confirm doesn't give the next stranger a vote" {
 
 test "in every list, a second press does nothing at once, and works after a pause" {
   play(() => {
-    (admin, leavers) = (signed_in("admin"), [invited("bilal"), invited("dana")])
-    _ = (joined("nour"), joined("mal"))
-    sand = shared_problem(leavers.map(it => it.0), "Sand")
-    for (_, id) in leavers { decide(admin, id, :disable) }
-    (tab, button) = match each(0..4) {
+    admin = signed_in("admin")
+    _ = (joined("nour"), joined("mal"), shared_problem([rider("bilal")], "Sand"))
+    (tab, button) = match each(0..3) {
       0 => (admin.open_tab("/people"), css("#newcomers li:first-child button:not(.ghost)"))
       1 => (admin.open_tab("/people"), css("#newcomers li:first-child button.ghost"))
-      2 => (admin.open_tab("/problems/{sand.id}"), css("#backers li:first-child button"))
       else => (rider("amal").open_tab("/"), css("#queue button"))
     }
 

@@ -112,17 +112,8 @@ pub State is saved_state.Stored {
     proved require kept_wording
 
     kept_backing = tx.keeps_rule(
-      "riders give only their own backing, and nobody else takes it while they're a rider",
-      all_edits(
-        before,
-        after,
-        (was, now) => rules.backing_is_their_own(
-          was,
-          now,
-          caller,
-          id => roles.is_rider(tx.members, id),
-        ),
-      ),
+      "riders give only their own backing, and nobody else takes it away",
+      all_edits(before, after, (was, now) => rules.backing_is_their_own(was, now, caller)),
     )
     proved require kept_backing
 
@@ -137,7 +128,7 @@ pub State is saved_state.Stored {
       all_edits(
         before,
         after,
-        (was, now) => rules.most_backed_goes_first(was, now, before.problems),
+        (was, now) => rules.most_backed_goes_first(was, now, before.problems, before.riders),
       ),
     )
     proved require kept_order
@@ -145,7 +136,8 @@ pub State is saved_state.Stored {
     kept_tie = tx.keeps_rule(
       "of equally backed problems, the one that was posted first is taken up",
       problems.all_changes(before.problems, (id, old_row, new_row) => match (old_row, new_row) {
-        (some(was), some(now)) => rules.older_wins_a_tie(id, was, now, before.problems)
+        (some(was), some(now)) =>
+          rules.older_wins_a_tie(id, was, now, before.problems, before.riders)
         else => true
       }),
     )
@@ -153,13 +145,13 @@ pub State is saved_state.Stored {
 
     kept_backer = tx.keeps_rule(
       "a problem with no backers is never taken up or given a remedy",
-      all_edits(before, after, (was, now) => rules.work_has_a_backer(was, now)),
+      all_edits(before, after, (was, now) => rules.work_has_a_backer(was, now, before.riders)),
     )
     proved require kept_backer
 
     kept_list = tx.keeps_rule(
-      "the list of backers is fixed when the remedy is offered",
-      all_edits(before, after, (was, now) => rules.list_is_fixed(was, now)),
+      "the list is fixed when the remedy is offered, as the backers who are riders",
+      all_edits(before, after, (was, now) => rules.list_is_fixed(was, now, before.riders)),
     )
     proved require kept_list
 

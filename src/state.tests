@@ -1,7 +1,7 @@
 // These tests break each rule on purpose. The mutations never do, so nothing else would notice if a
 // rule were weakened or removed.
 import calls { CallError }
-import ./problem { Bench, Ending, Setback, Solution, backed_by, on_trial_by, report }
+import ./problem { Bench, Ending, Setback, Solution, backed_by, on_trial_by, report, usual_riders }
 import ./remedy { Offer, Remedy, Verdict }
 
 const now = Moment.epoch()
@@ -22,7 +22,7 @@ fn broken_by(user_id: Str, before: State, make_edit: fn(edit State)) -> Text {
 }
 
 fn state_with(problem: Problem) -> State {
-  var state = State {}
+  var state = State { riders: usual_riders() }
   state.problems.put("1", problem)
   state
 }
@@ -41,14 +41,14 @@ fn judged(verdicts: [(Str, Verdict)]) -> Problem {
 
 fn on_musas_bench() -> Problem {
   var problem = backed_by(three)
-  problem.take_up("musa", now)
+  problem.take_up("musa", usual_riders(), now)
   problem
 }
 
 fn after_a_setback() -> Problem {
   var problem = judged([("amal", :worked)])
   problem.withdraw_remedy(1, now)
-  problem.take_up("musa", now)
+  problem.take_up("musa", usual_riders(), now)
   problem
 }
 
@@ -128,29 +128,31 @@ test "only its author rewords or deletes a problem, and only while it's theirs a
   expect edit_breaks(user_id, was, it => it.details.title = "Other").contains("author")
 }
 
-test "riders give only their own backing, and nobody else takes it while they're a rider" {
+test "riders give only their own backing, and nobody else takes it away" {
   was = backed_by(three)
   expect edit_breaks("hadi", was, it => it.add_backer("hadi")) == ""
   expect edit_breaks("amal", was, it => it.remove_backer("amal")) == ""
   expect edit_breaks("amal", was, it => it.add_backer("hadi")).contains("own backing")
   expect edit_breaks("musa", was, it => it.add_backer("musa")).contains("own backing")
-  expect edit_breaks(each("bilal", "musa"), was, it => it.remove_backer("amal"))
-    .contains("own backing")
-
-  (without_amal, coordinator) = (backed_by(three[1..]), Caller { id: "admin", role: :coordinator })
-  expect rules.backing_is_their_own(was, without_amal, coordinator, id => id != "amal")
-  expect not rules.backing_is_their_own(was, without_amal, coordinator, id => id == "amal")
+  expect edit_breaks(
+    each("bilal", "musa", "admin"),
+    backed_by(["amal", "bilal", "gone"]),
+    it => it.remove_backer(each("amal", "gone")),
+  ).contains("own backing")
 }
 
 test "only a mechanic takes up a problem, and only they offer its remedy" {
   (queued, held, rule) = (backed_by(three), on_musas_bench(), "only a mechanic takes up")
-  expect edit_breaks("musa", queued, it => it.take_up("musa", now)) == ""
-  expect edit_breaks("hadi", queued, it => it.take_up("hadi", now)).contains(rule)
-  expect edit_breaks("omar", queued, it => it.take_up("musa", now)).contains(rule)
+  expect edit_breaks("musa", queued, it => it.take_up("musa", usual_riders(), now)) == ""
+  expect edit_breaks("hadi", queued, it => it.take_up("hadi", usual_riders(), now)).contains(rule)
+  expect edit_breaks("omar", queued, it => it.take_up("musa", usual_riders(), now)).contains(rule)
   expect edit_breaks("musa", queued, it => it = on_trial_by(three)).contains(rule)
-  expect edit_breaks("musa", held, it => it.offer_remedy("Oil it", now)) == ""
-  expect edit_breaks(each("omar", "admin"), held, it => it.offer_remedy("Oil it", now))
-    .contains(rule)
+  expect edit_breaks("musa", held, it => it.offer_remedy("Oil it", usual_riders(), now)) == ""
+  expect edit_breaks(
+    each("omar", "admin"),
+    held,
+    it => it.offer_remedy("Oil it", usual_riders(), now),
+  ).contains(rule)
   expect edit_breaks(each("musa", "admin"), held, it => it.put_back()) == ""
   expect edit_breaks(each("omar", "amal"), held, it => it.put_back()).contains(rule)
   stolen = Bench { mechanic_id: "omar", since: now }
@@ -165,12 +167,26 @@ test "only the most backed problem in the queue is taken up" {
   before.problems.put("3", backed_by(["amal", "bilal", "dana", "hadi"]))
   expect broken_by("musa", before, state => state.problems.put("1", on_musas_bench()))
     .contains("most backed")
+
+  // A former rider's backing neither holds a problem up nor lets it go first.
+  before.riders.remove("hadi")
+  expect broken_by("musa", before, state => state.problems.put("1", on_musas_bench())) == ""
+  before.problems.put("3", backed_by(["amal", "bilal", "lina"]))
+  before.riders.remove("dana")
+  expect broken_by("musa", before, state => state.problems.put("1", on_musas_bench()))
+    .contains("most backed")
 }
 
 test "of equally backed problems, the one that was posted first is taken up" {
   var before = state_with(backed_by(three))
   before.problems.put("2", backed_by(three))
   expect broken_by("musa", before, state => state.problems.put("2", on_musas_bench()))
+    .contains("posted first")
+
+  var with_a_leaver = backed_by(["amal", "bilal", "dana", "gone"])
+  before.problems.put("3", with_a_leaver)
+  with_a_leaver.stage = on_musas_bench().stage
+  expect broken_by("musa", before, state => state.problems.put("3", with_a_leaver))
     .contains("posted first")
 
   // An older problem doesn't hold it up if that has fewer backers, or has left the queue.
@@ -180,8 +196,8 @@ test "of equally backed problems, the one that was posted first is taken up" {
 
 test "a problem with no backers is never taken up or given a remedy" {
   var queued = backed_by(three), held = on_musas_bench()
-  queued.backers.clear()
-  held.backers.clear()
+  queued.backers = each(Set<Text>(), Set.of<Text>(["gone"]))
+  held.backers = queued.backers
   expect edit_breaks("musa", queued, it => it.stage = held.stage).contains("no backers")
   offer = Offer { mechanic_id: "musa", instructions: "Nothing", at: now, backers: Set() }
   expect edit_breaks("musa", held, it => it.stage = :on_trial(Remedy { offer }))
@@ -195,7 +211,7 @@ test "a problem with no backers is never taken up or given a remedy" {
 
 test "a mechanic has one problem on the bench at a time" {
   var before = state_with(on_musas_bench()), on_omars_bench = backed_by(three)
-  on_omars_bench.take_up("omar", now)
+  on_omars_bench.take_up("omar", usual_riders(), now)
   before.problems.put("2", backed_by(three))
   expect broken_by("omar", before, state => state.problems.put("2", on_omars_bench)) == ""
   expect broken_by("musa", before, state => state.problems.put("2", on_musas_bench()))
@@ -220,6 +236,14 @@ test "the list of backers is fixed when the remedy is offered" {
     .contains(rule)
 }
 
+test "a new list has just those backers who are riders" {
+  var held = on_musas_bench()
+  held.add_backer("gone")
+  expect edit_breaks("musa", held, it => it.stage = on_trial_by(three).stage) == ""
+  listed = on_trial_by(["amal", "bilal", "dana", each("gone", "hadi")])
+  expect edit_breaks("musa", held, it => it.stage = listed.stage).contains("who are riders")
+}
+
 test "only the riders on the list give verdicts, each their own" {
   was = judged([("amal", :failed)])
   expect edit_breaks("amal", was, it => it.record(1, "amal", report(:worked))) == ""
@@ -239,7 +263,11 @@ test "only the riders on the list give verdicts, each their own" {
 }
 
 test "verdicts on an old remedy never count for a new one" {
-  expect edit_breaks("musa", after_a_setback(), it => it.offer_remedy("Oil it", now)) == ""
+  expect edit_breaks(
+    "musa",
+    after_a_setback(),
+    it => it.offer_remedy("Oil it", usual_riders(), now),
+  ) == ""
   expect edit_breaks("musa", after_a_setback(), it => it.stage = :on_trial(it.setbacks[0].remedy))
     .contains("old remedy")
 }

@@ -157,7 +157,6 @@
   "site/src/stages.Say.list_is_fixed: Only the riders who backed this problem when the remedy was offered can say whether it worked. If it fails, the problem returns to the queue and any rider can back it.": "لا يحكم على الحل إلا من كان يدعم المشكلة عند تقديمه. فإن فشل عادت المشكلة إلى قائمة الانتظار وصار بإمكان أي مستخدم دعمها.",
   "site/src/stages.Say.place: {place, plural, =1 {It's first in the queue.} other {It's number # in the queue.}}": "{place, plural, =1 {هي الأولى في قائمة الانتظار.} other {ترتيبها # في قائمة الانتظار.}}",
   "site/src/stages.Say.post_again: Post it again": "انشره من جديد",
-  "site/src/stages.Say.remove: Remove": "إزالة",
   "site/src/stages.Say.solved_on: Its backers voted it solved on {day}, when {worked} of {backers} said that the remedy worked.": "قرر داعموها أنها حُلّت في {day}، عندما قال {worked} من {backers} إن الحل نجح.",
   "site/src/stages.Say.still_open: Riders can back it until a remedy is offered. Then the list is fixed, and only those on it say whether the remedy worked.": "يمكن دعمها إلى أن يُقدَّم لها حل. عندها تُثبَّت قائمة الداعمين، وهم وحدهم يقولون إن كان الحل قد نجح.",
   "site/src/stages.Say.unbacked: Nobody backs this now, so the workshop won't take it up.": "لا أحد يدعمها الآن، فلن تعمل عليها الورشة.",
@@ -304,7 +303,6 @@
   "text: There have been too many tries. Please wait a while, and try again.": "المحاولات كثيرة. انتظر قليلاً ثم حاول مرة أخرى.",
   "text: There's no such problem. Its author may have deleted it.": "هذه المشكلة غير موجودة. ربما حذفها من نشرها.",
   "text: There's nothing at this address.": "لا يوجد شيء في هذا العنوان.",
-  "text: They're still a rider, so only they can take back their backing.": "ما زال هذا الشخص من المستخدمين، فلا يسحب دعمه إلا هو.",
   "text: This browser is too old for this page, so parts of it may not work.": "هذا المتصفح قديم، فقد لا تعمل أجزاء من الصفحة.",
   "text: This changed to “{text}” while you were editing.": "تغيّر هذا إلى «{text}» أثناء تعديلك.",
   "text: This changed while you were editing.": "تغيّر هذا أثناء تعديلك.",
@@ -329,7 +327,7 @@
   "text: Waiting for the server. Please keep this page open.": "بانتظار الخادم. أبقِ هذه الصفحة مفتوحة.",
   "text: What you had typed here has been put back.": "أُعيد ما كنت قد كتبته هنا.",
   "text: You already have a problem on your bench. Offer its remedy or put it back first.": "لديك مشكلة قيد العمل. قدّم حلّها أو أعدها إلى قائمة الانتظار أولاً.",
-  "text: You can't judge your own remedy, so stop backing this problem first.": "لا يمكنك الحكم على حلّك، فاسحب دعمك لهذه المشكلة أولاً.",
+  "text: You can't judge your own remedy.": "لا يمكنك الحكم على حلّك.",
   "text: You don't have enough storage left for that.": "لم تبقَ لديك مساحة كافية لذلك.",
   "text: You have too many unsolved problems to post another. Delete one, or wait until one is solved.": "نشرت مشكلات كثيرة لم تُحلّ بعد، فلا يمكنك نشر أخرى. احذف إحداها، أو انتظر حتى تُحلّ واحدة منها.",
   "text: You need an invitation to join.": "تحتاج إلى دعوة للانضمام.",

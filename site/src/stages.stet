@@ -1,25 +1,22 @@
 // The two columns of a problem's screen, for each stage that it can be at.
 import avatar { Avatar }
 import messages
-import ../../src/backing
 import ../../src/detail { Detail, Trial }
 import ./backing_button { BackingButton }
 import ./repair_controls { PutBackButton, RemedyForm, TakeUpButton, WithdrawButton }
-import ./steady { SteadyButton }
 import ./trial { RemedyCard, Verdicts }
 import ./verdict_form { YourVerdict }
 import ./words
 
-table Say                        | text: Literal? {
-  place(place: Int)              | `{place, plural, =1 {It's first in the queue.} other {It's number # in the queue.}}`
-  unbacked                       | `Nobody backs this now, so the workshop won't take it up.`
-  working(name: Text, day: Text) | `{name} has been working on it since {day}.`
-  still_open                     | `Riders can back it until a remedy is offered. Then the list is fixed, and only those on it say whether the remedy worked.`
-  list_is_fixed                  | `Only the riders who backed this problem when the remedy was offered can say whether it worked. If it fails, the problem returns to the queue and any rider can back it.`
+table Say                                         | text: Literal? {
+  place(place: Int)                               | `{place, plural, =1 {It's first in the queue.} other {It's number # in the queue.}}`
+  unbacked                                        | `Nobody backs this now, so the workshop won't take it up.`
+  working(name: Text, day: Text)                  | `{name} has been working on it since {day}.`
+  still_open                                      | `Riders can back it until a remedy is offered. Then the list is fixed, and only those on it say whether the remedy worked.`
+  list_is_fixed                                   | `Only the riders who backed this problem when the remedy was offered can say whether it worked. If it fails, the problem returns to the queue and any rider can back it.`
   solved_on(day: Text, worked: Int, backers: Int) | `Its backers voted it solved on {day}, when {worked} of {backers} said that the remedy worked.`
-  come_back                      | `Has this fault come back?`
-  post_again                     | `Post it again`
-  remove                         | `Remove`
+  come_back                                       | `Has this fault come back?`
+  post_again                                      | `Post it again`
 }
 
 Say is translated
@@ -95,17 +92,6 @@ view Backers(problem: Detail) {
         <li>
           <Avatar name={backer.name}/>
           <bdi>{words.backer_name(backer)}</bdi>
-          if problem.may_remove_former_riders and not backer.is_rider {
-            <SteadyButton
-              class="end"
-              aria-label="{say(:remove)}: {backer.name}"
-              on.press={
-                await Server.backing.remove_former_rider(problem.summary.subject.id, backer.id)
-              }
-            >
-              {say(:remove)}
-            </SteadyButton>
-          }
         </li>
       }
     </ul>
