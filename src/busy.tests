@@ -94,7 +94,7 @@ fn sand_on_trial(riders: [TestClient], musa: TestClient) -> Subject {
   sand
 }
 
-fn give_contact(member: TestClient, phone: Str, town: Str) {
+pub fn give_contact(member: TestClient, phone: Str, town: Str) {
   saved = member.send(Server.profile.mine())
   _ = member.send(Server.profile.update(Edit.of(saved, Profile { ..saved, phone, town })))
 }

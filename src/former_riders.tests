@@ -4,11 +4,13 @@ import server/scenarios { TestClient, checkpoint, wait }
 import ./account { signed_in }
 import ./board
 import ./follow_up
+import ./busy { give_contact }
 import ./main { play }
-import ./people { decide_on, mechanic, rider }
+import ./people { Decision, decide_on, mechanic, rider }
 import ./posting { expect_no_changes }
 import ./remedy_mail { mails_to }
 import ./story { offer, put_back, queue_seen_by, remedy_for, shared_problem, take_up, verdict_on }
+import ./summary { Subject }
 
 with scenarios, test_tabs
 
@@ -97,5 +99,64 @@ test "a problem that only a former rider backs waits for them, with their backin
 
     decide_on("amal", :enable)
     expect queue_seen_by(musa) == ["Sand: 1", "Seat: 1"]
+  })
+}
+
+// ## On a list that's already fixed
+
+const out_of_reach = "It can't reach two-thirds, as too few on its list are still riders. The workshop can withdraw it and offer again."
+
+// What the first screen and the problem's own both say that it would take to solve it.
+fn expect_both_screens(viewer: TestClient, subject: Subject, outlook: Str) {
+  tab = viewer.open_tab("/")
+  expect tab.texts(css(".standing > :not(.wheel) strong")) == [outlook]
+  tab.visit("/problems/{subject.id}")
+  expect tab.texts(css(".score > :not(.wheel) strong")) == [outlook]
+  tab.close()
+}
+
+fn phone_list(staff: TestClient) -> List<Text> {
+  staff.send(Server.follow_up.list()).map(it => "{it.rider} {it.phone} {it.town}")
+}
+
+test "nobody chases a former rider, and the screens say when a remedy can't pass without them" {
+  play(() => {
+    (riders, musa) = (three_riders(), mechanic("musa"))
+    for i, backer in riders { give_contact(backer, "079{i}", "Salt") }
+    sand = shared_problem(riders, "Sand")
+    offer(musa, sand)
+
+    decide_on("dana", each(Decision.disable, :make(:mechanic)))
+    tab = musa.open_tab("/")
+    expect tab.is_visible("Verdict missing: amal, bilal, and dana (no longer a rider)")
+    expect tab.texts(css("#trials .facts strong")) == ["3 backers"]
+    expect_both_screens(musa, sand, "2 more “it worked” will solve it")
+    expect phone_list(musa) == ["amal 0790 Salt", "bilal 0791 Salt"]
+
+    decide_on("bilal", :disable)
+    expect_both_screens(musa, sand, out_of_reach)
+    riders[0].send(verdict_on(sand, :worked))
+    expect_both_screens(musa, sand, out_of_reach)
+    expect phone_list(musa) == []
+
+    decide_on("bilal", :enable)
+    expect_both_screens(musa, sand, "1 more “it worked” will solve it")
+    expect phone_list(musa) == ["bilal 0791 Salt"]
+    signed_in("bilal").send(verdict_on(sand, :worked))
+    tab.visit("/solved")
+    expect tab.has_text(css(".score"), "2 of 3 said that it worked")
+  })
+}
+
+test "a former rider's “it worked” still helps to reach two-thirds" {
+  play(() => {
+    (riders, musa) = (three_riders(), mechanic("musa"))
+    sand = shared_problem(riders, "Sand")
+    offer(musa, sand)
+    riders[1].send(verdict_on(sand, :worked))
+    for name in ["bilal", "dana"] { decide_on(name, :disable) }
+    expect_both_screens(musa, sand, "1 more “it worked” will solve it")
+    riders[0].send(verdict_on(sand, :worked))
+    expect musa.send(Server.board.solved()).map(it => it.tally.worked) == [2]
   })
 }
