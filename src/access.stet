@@ -164,7 +164,7 @@ pub fn awaited_contact(db: State, user: User, problem_id: Str, rider_id: Str) ->
   claim before private_rows.read_as(owner_id) {
     is_in_the_workshop(user)
       and db.problems.row(problem_id) is some(saved)
-      and is_waiting_for(saved, owner_id)
+      and is_waiting_for(saved, db.riders, owner_id)
   }
 
   if not may(roles.with_rank(user.role), :follow_up) { return none }

@@ -6,7 +6,7 @@ import server/two_worlds
 import server/two_worlds { Worlds }
 import ./account { joined, signed_in }
 import ./main { play }
-import ./people { decide, decision, id_of, invited, mechanic, rider }
+import ./people { decide, decide_on, decision, id_of, invited, mechanic, rider }
 import ./posting
 import ./profile { Profile }
 import ./remedy { Verdict }
@@ -84,6 +84,18 @@ test "nor can the workshop, while no remedy is waiting for that rider" with scen
 
     give_secret_contact(edit worlds, amal, [copy musa, signed_in("admin"), copy bilal])
     use_the_other_routes(bilal, musa, not_hers)
+  })
+}
+
+test "nor can it once they've stopped being a rider" with scenarios {
+  set_time_limit(5m)
+  two_worlds.run(play, worlds => {
+    (amal, bilal, musa) = (rider("amal"), rider("bilal"), mechanic("musa"))
+    sand = shared_problem([copy amal, copy bilal], "Sand")
+    offer(musa, sand)
+    decide_on("amal", :make(:newcomer))
+    give_secret_contact(edit worlds, amal, [copy musa, signed_in("admin"), copy bilal])
+    use_the_other_routes(bilal, musa, sand)
   })
 }
 

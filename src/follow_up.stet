@@ -6,6 +6,7 @@ import ./account { name_of }
 import ./problem { Problem }
 import ./promises { is_in_the_workshop, is_waiting_for }
 import ./queue { Entry }
+import ./roles { Riders }
 import ./state { Contact, State }
 
 pub type Holdup = missing | not_reached
@@ -32,7 +33,7 @@ export query list(user: User, db: State) -> List<Awaited> {
   claim if succeeds {
     every (id, problem) in db.problems.entries() {
       every backer: Text {
-        if is_waiting_for(problem, backer) {
+        if is_waiting_for(problem, db.riders, backer) {
           any row in result { row.problem_id == id and row.rider_id == backer }
         }
       }
@@ -42,46 +43,48 @@ export query list(user: User, db: State) -> List<Awaited> {
   claim if succeeds {
     every row in result {
       db.problems.row(row.problem_id) is some(problem)
-        and row.is_true_of(problem)
+        and row.is_true_of(problem, db.riders)
         and row.rider == (db.names.row(row.rider_id) else "")
     }
   }
 
   // The rows are found without `db`, which lets privacy.stet prove that no contact affects them.
-  awaited = everyone_awaited(access.problems(db, access.viewer(user, :follow_up)))
+  awaited = everyone_awaited(access.problems(db, access.viewer(user, :follow_up)), db.riders)
   awaited.map(row => {
     contact = access.awaited_contact(db, user, row.problem_id, row.rider_id) else Contact {}
     Awaited { ..row, rider: name_of(db, row.rider_id), phone: contact.phone, town: contact.town }
   })
 }
 
-fn everyone_awaited(entries: [Entry]) -> List<Awaited> {
+fn everyone_awaited(entries: [Entry], riders: Riders) -> List<Awaited> {
   claim every entry in entries {
     every backer: Text {
-      if is_waiting_for(entry.problem, backer) {
+      if is_waiting_for(entry.problem, riders, backer) {
         any row in result { row.problem_id == entry.id and row.rider_id == backer }
       }
     }
   }
 
   claim every row in result {
-    any entry in entries { row.problem_id == entry.id and row.is_true_of(entry.problem) }
+    any entry in entries {
+      row.problem_id == entry.id and row.is_true_of(entry.problem, riders)
+    }
   }
 
   var awaited = List<Awaited>()
-  for entry in entries { awaited.append(awaited_on(entry.id, entry.problem)) }
+  for entry in entries { awaited.append(awaited_on(entry.id, entry.problem, riders)) }
   awaited
 }
 
 // This leaves each rider's name, phone and town blank.
-fn awaited_on(id: Str, problem: Problem) -> List<Awaited> {
+fn awaited_on(id: Str, problem: Problem, riders: Riders) -> List<Awaited> {
   claim every backer: Text {
-    if is_waiting_for(problem, backer) {
+    if is_waiting_for(problem, riders, backer) {
       any row in result { row.rider_id == backer }
     }
   }
 
-  claim every row in result { row.problem_id == id and row.is_true_of(problem) }
+  claim every row in result { row.problem_id == id and row.is_true_of(problem, riders) }
 
   :on_trial(remedy) = problem.stage else return []
   var awaited = List<Awaited>()
@@ -102,7 +105,8 @@ fn awaited_on(id: Str, problem: Problem) -> List<Awaited> {
 }
 
 // Whether the problem's remedy is waiting for this row's rider, for the reason that it gives.
-spec fn Awaited.is_true_of(self, problem: Problem) -> Bool {
+spec fn Awaited.is_true_of(self, problem: Problem, riders: Riders) -> Bool {
   :on_trial(remedy) = problem.stage else return false
-  is_waiting_for(problem, @rider_id) and (@holdup is :missing) == not remedy.reports.has(@rider_id)
+  is_waiting_for(problem, riders, @rider_id)
+    and (@holdup is :missing) == not remedy.reports.has(@rider_id)
 }

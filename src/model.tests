@@ -232,7 +232,7 @@ fn Cast.expect_to_see(self, model: Model) {
 
   var awaited = List<Text>()
   for card in trials {
-    for backer in card.list {
+    for backer in card.list.filter(it => model.rides(it)) {
       match card.verdict_of(backer) {
         none => awaited.push("{card.fault.name} {backer.name} missing")
         some(:not_reached) => awaited.push("{card.fault.name} {backer.name} not_reached")

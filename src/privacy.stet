@@ -20,7 +20,7 @@ fn outcome<T, E>(query: fn() -> T fails E) -> Outcome<T, E> {
 spec fn may_see_contact(db: State, user: User, owner_id: Str) -> Bool {
   user.id == owner_id
     or (is_in_the_workshop(user) and any id: Text {
-      db.problems.row(id) is some(problem) and is_waiting_for(problem, owner_id)
+      db.problems.row(id) is some(problem) and is_waiting_for(problem, db.riders, owner_id)
     })
 }
 

@@ -138,10 +138,11 @@ pub spec fn missing_names(db: State, remedy: Remedy) -> List<Text> {
   remedy.offer.backers.filter(id => not remedy.reports.has(id)).map(id => db.names.row(id) else "")
 }
 
-// Whether this problem has a remedy on trial that's waiting for this person. It is until they say
-// that it worked or failed.
-pub spec fn is_waiting_for(problem: Problem, rider_id: Str) -> Bool {
+// Whether this problem has a remedy on trial that's waiting for this person. It is while they're a
+// rider, until they say that it worked or failed.
+pub spec fn is_waiting_for(problem: Problem, riders: Riders, rider_id: Str) -> Bool {
   :on_trial(remedy) = problem.stage else return false
   remedy.offer.backers.has(rider_id)
+    and riders.has(rider_id)
     and remedy.reports.get(rider_id)?.verdict is none | some(:not_reached)
 }
