@@ -8,10 +8,9 @@ The brief is silent on these. Each has the answer that the app gives today.
 3. **Who counts as a rider?** Someone whom the coordinator has confirmed or invited. If anyone could make rider accounts, a mechanic could vote their own remedy solved. The coordinator is trusted in this, so shouldn't also work as a mechanic.
 4. **What about a mechanic who uses a wheelchair?** An account has one role, so they don't vote.
 5. **Are verdicts secret?** No. A running count beside a list of who is missing would give them away, and mechanics need to know whom a remedy failed.
-6. **Is a remedy still waiting for someone who has stopped being a rider?** Yes, though they can't answer unless they're made a rider again. So they're named as missing, and Follow up shows their phone and town, until it's decided or withdrawn. The alternative is to hide their phone.
-7. **May a mechanic withdraw a remedy freely?** Yes, at any time and any number of times. So they can offer a token remedy, take up a less backed problem, and withdraw the token. Each offer also mails the backers and is kept for good. The alternative is that only the coordinator withdraws.
-8. **How much may one rider post?** Up to 50 unsolved problems at a time, since every list reads them all. Nobody else can remove a problem, even an abusive one.
-9. **May two people have the same name?** Yes, and anyone can change theirs, so a list of missing verdicts can be ambiguous. The alternative is that the coordinator approves names.
+6. **May a mechanic withdraw a remedy freely?** Yes, at any time and any number of times. So they can offer a token remedy, take up a less backed problem, and withdraw the token. Each offer also mails the backers and is kept for good. The alternative is that only the coordinator withdraws.
+7. **How much may one rider post?** Up to 50 unsolved problems at a time, since every list reads them all. Nobody else can remove a problem, even an abusive one.
+8. **May two people have the same name?** Yes, and anyone can change theirs, so a list of missing verdicts can be ambiguous. The alternative is that the coordinator approves names.
 
 ## Who may see and do what
 | Person | Sees | Does |
@@ -35,7 +34,7 @@ A *former rider* is someone whose account is disabled, or now has another role.
 8. Only a mechanic takes up a problem, and only the one in the queue that the most riders back. Only the mechanic who has it offers its remedy.
 9. Each rider backs a problem once, and only for themselves. Nobody ever takes away someone else's backing.
 10. Only its author can reword or delete a problem, and not while someone else backs it, even a former rider, or once it has had a remedy.
-11. Someone's phone number and town are seen only by them, and by the workshop while a remedy is waiting for them. That's while they're on the list of a remedy on trial, and haven't said that it worked or failed.
+11. Someone's phone number and town are seen only by them, and by the workshop while a remedy is waiting for them. That's while they're a rider on the list of a remedy on trial, and haven't said that it worked or failed.
 
 ## Other rules that people will notice
 - Posting a problem backs it.
@@ -48,6 +47,7 @@ A *former rider* is someone whose account is disabled, or now has another role.
 - Each backer is mailed, in Arabic and English, when a remedy is offered.
 - A backer can change their verdict until the remedy is decided, which replaces its note too. "It hasn't reached me" counts for neither side.
 - In the queue or on a bench, a former rider's backing is kept but doesn't count: not in the backers shown, the queue's order, taking up, or a new remedy's list. It counts again if they become a rider again. One who is now a mechanic or a coordinator can still undo their own.
-- A former rider stays on any list that's already fixed, with any verdict that they gave, but can't give another.
+- A former rider stays on any list that's already fixed, with any verdict that they gave, but can't give another. They're marked "(no longer a rider)" where they're named on it, and Follow up leaves them out.
+- If a remedy couldn't reach two-thirds even were every present rider on its list to say that it worked, both screens say so, and that the workshop can withdraw it and offer again. It stays on trial.
 - A problem that's on trial or solved shows its list's size as its number of backers.
 - A solved problem isn't reopened. If the fault comes back, a rider posts it again.

@@ -168,7 +168,10 @@ pub fn awaited_contact(db: State, user: User, problem_id: Str, rider_id: Str) ->
   }
 
   if not may(roles.with_rank(user.role), :follow_up) { return none }
-  if db.problems.read(problem_id, saved => saved.awaits(rider_id)) != true { return none }
+  if db.problems.read(problem_id, saved => saved.awaits(db.riders, rider_id)) != true {
+    return none
+  }
+
   stored = try db.contacts.get(rider_id)
   stored.read(private_rows.read_as(rider_id))
 }

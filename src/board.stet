@@ -5,7 +5,7 @@ import ./access
 import ./access { Member }
 import ./account { name_of }
 import ./problem { Bench, Part, Solution }
-import ./promises { is_a_member, missing_names }
+import ./promises { is_a_member, is_within_reach, missing_names }
 import ./queue
 import ./queue { Entry }
 import ./remedy { Remedy }
@@ -16,10 +16,14 @@ import ./verdicts { Ballot }
 
 pub data OnBench { summary: Summary, mechanic: Text, since: Moment, is_mine: Bool }
 
+// A backer who has said nothing.
+pub data Silent { name: Text, is_rider: Bool }
+
 pub data OnTrial {
   summary: Summary,
   tally: Tally,
-  missing: List<Text>,  // The names of the backers who have said nothing.
+  can_pass: Bool,
+  missing: List<Silent>,
   ballot: Ballot?,
 }
 
@@ -34,7 +38,8 @@ pub data Board {
 export query current(user: User, db: State) -> Board {
   claim succeeds == is_a_member(user)
 
-  // It lists just the remedies that are on trial, each with whose verdict is missing.
+  // It lists just the remedies that are on trial, each with whose verdict is missing and whether it
+  // can still pass.
   claim if succeeds {
     every (id, problem) in db.problems.entries() {
       if problem.stage is :on_trial(_) {
@@ -46,7 +51,7 @@ export query current(user: User, db: State) -> Board {
   claim if succeeds {
     every shown in result.on_trial {
       db.problems.row(shown.summary.subject.id)?.stage is some(:on_trial(remedy))
-        and shown.missing == missing_names(db, remedy)
+        and shown.is_true_of(db, remedy)
     }
   }
 
@@ -112,13 +117,19 @@ fn OnBench.new(db: State, viewer: Member, entry: Entry, bench: Bench) -> OnBench
 }
 
 fn OnTrial.new(db: State, viewer: Member, entry: Entry, remedy: Remedy) -> OnTrial {
-  claim result.summary.subject.id == entry.id and result.missing == missing_names(db, remedy)
+  claim result.summary.subject.id == entry.id and result.is_true_of(db, remedy)
 
   silent = remedy.offer.backers.filter(id => remedy.verdict_of(id) is none)
   OnTrial {
     summary: Summary(viewer, db.riders, entry.id, entry.problem),
     tally: remedy.tally(),
-    missing: silent.map(id => name_of(db, id)),
+    can_pass: remedy.can_pass(db.riders),
+    missing: silent.map(id => Silent { name: name_of(db, id), is_rider: db.riders.has(id) }),
     ballot: verdicts.ballot_for(viewer, entry.id, entry.problem),
   }
+}
+
+spec fn OnTrial.is_true_of(self, db: State, remedy: Remedy) -> Bool {
+  @missing.map(it => (it.name, it.is_rider)) == missing_names(db, remedy)
+    and @can_pass == is_within_reach(remedy, db.riders)
 }

@@ -5,6 +5,7 @@ import ./access
 import ./access { Member }
 import ./account { name_of }
 import ./problem { Ending, Problem }
+import ./promises { is_within_reach }
 import ./queue
 import ./remedy { Remedy, Verdict }
 import ./state { State }
@@ -23,6 +24,7 @@ pub data Trial {
   instructions: Text,
   offered_at: Moment,
   tally: Tally,
+  can_pass: Bool,
   voices: List<Voice>,
 }
 
@@ -70,6 +72,7 @@ fn progress_of(db: State, viewer: Member, id: Str, problem: Problem) -> Progress
   // The roll call is the remedy's own list, with each backer's verdict on that remedy.
   claim if problem.stage is :on_trial(remedy) {
     result is :on_trial(trial)
+      and trial.can_pass == is_within_reach(remedy, db.riders)
       and trial.voices.map(voice => (voice.backer.id, voice.verdict))
         == remedy.offer.backers.map(backer => (backer, remedy.reports.get(backer)?.verdict))
   }
@@ -104,6 +107,7 @@ fn Trial.new(db: State, viewer: Member, number: Int, remedy: Remedy) -> Trial {
     instructions: remedy.offer.instructions,
     offered_at: remedy.offer.at,
     tally: remedy.tally(),
+    can_pass: remedy.can_pass(db.riders),
     voices: remedy.offer.backers.map(id => Voice {
       backer: Backer(db, viewer, id),
       verdict: remedy.verdict_of(id),

@@ -89,7 +89,7 @@ fn awaited_on(id: Str, problem: Problem, riders: Riders) -> List<Awaited> {
   :on_trial(remedy) = problem.stage else return []
   var awaited = List<Awaited>()
   for rider_id in remedy.offer.backers {
-    if not problem.awaits(rider_id) { continue }
+    if not problem.awaits(riders, rider_id) { continue }
     report = remedy.reports.get(rider_id)
     awaited.push(Awaited {
       rider_id,

@@ -55,6 +55,12 @@ fn Model.counted(self, card: Card) -> List<Rider> {
   if card.place is :trial(_) | :solved { card.list } else { card.backers.filter(it => @rides(it)) }
 }
 
+// Whether it would be solved if everyone who can still answer said that it worked.
+fn Model.can_pass(self, card: Card) -> Bool {
+  best = card.list.map(it => if @rides(it) { some(Verdict.worked) } else { card.verdict_of(it) })
+  3 * best.count(it => it == :worked) >= 2 * card.list.size
+}
+
 fn Model.queue(self) -> List<Card> {
   @cards.filter(it => it.place is :queue).sorted_by(it => (-@counted(it).size, Int(it.fault)))
 }
@@ -219,15 +225,21 @@ fn Cast.expect_to_see(self, model: Model) {
     expect shown.on_bench.map(it => it.summary.backers)
       == cards.filter(it => it.place is :bench(_)).map(it => model.counted(it).size)
     expect shown.on_trial.map(it => it.summary.backers) == trials.map(it => it.list.size)
-    expect shown.on_trial.map(it => it.missing.sorted()) == trials.map(
-      card => card.list.filter(it => card.verdict_of(it) is none).map(it => Text(it.name)).sorted()
-    )
+    expect shown.on_trial.map(it => it.can_pass) == trials.map(it => model.can_pass(it))
+    expect shown.on_trial.map(trial => trial.missing.map(it => (it.name, it.is_rider)).sorted())
+      == trials.map(
+        card => card.list
+          .filter(it => card.verdict_of(it) is none)
+          .map(it => (Text(it.name), model.rides(it)))
+          .sorted()
+      )
   }
 
   for card in cards {
     shown = musa.send(Server.detail.of(@subjects[Int(card.fault)].id))
     expect shown.backers.map(it => it.name).sorted()
       == model.counted(card).map(it => Text(it.name)).sorted()
+    if shown.progress is :on_trial(trial) { expect trial.can_pass == model.can_pass(card) }
   }
 
   var awaited = List<Text>()

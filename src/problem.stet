@@ -141,10 +141,12 @@ pub fn Problem.withdraw_remedy(edit self, number: Int, now: Moment) {
 
 // ## Verdicts
 
-// Whether a remedy is on trial, and this backer hasn't yet said that it worked or failed.
-pub fn Problem.awaits(self, rider_id: Str) -> Bool {
+// Whether a remedy is on trial, and this backer is still a rider and hasn't yet said that it worked
+// or failed.
+pub fn Problem.awaits(self, riders: Riders, rider_id: Str) -> Bool {
   @stage is :on_trial(remedy)
     and remedy.offer.backers.has(rider_id)
+    and riders.has(rider_id)
     and remedy.verdict_of(rider_id) is not some(:worked | :failed)
 }
 

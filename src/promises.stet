@@ -133,9 +133,19 @@ pub spec fn counts_report(
 
 // ## Whose verdict is missing
 
-// The names of those on its list who have said nothing of this remedy.
-pub spec fn missing_names(db: State, remedy: Remedy) -> List<Text> {
-  remedy.offer.backers.filter(id => not remedy.reports.has(id)).map(id => db.names.row(id) else "")
+// The names of those on its list who have said nothing of this remedy, each with whether they're
+// still a rider.
+pub spec fn missing_names(db: State, remedy: Remedy) -> List<(Text, Bool)> {
+  remedy.offer.backers
+    .filter(id => not remedy.reports.has(id))
+    .map(id => (db.names.row(id) else "", db.riders.has(id)))
+}
+
+// Whether it would reach two-thirds were every present rider on its list to say that it worked.
+pub spec fn is_within_reach(remedy: Remedy, riders: Riders) -> Bool {
+  list = remedy.offer.backers
+  3 * list.count(id => riders.has(id) or remedy.reports.get(id)?.verdict == :worked)
+    >= 2 * list.size
 }
 
 // Whether this problem has a remedy on trial that's waiting for this person. It is while they're a

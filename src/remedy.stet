@@ -1,6 +1,7 @@
 // A remedy that a mechanic has offered, and what the riders have said of it. The verdicts are kept
 // inside the remedy that they're about, so they can't be counted for another.
 import ../share/tally { Tally }
+import ./roles { Riders }
 
 pub type Instructions = Text
   where not it.is_blank() and it.char_count() <= 4_000,
@@ -41,4 +42,11 @@ pub fn Remedy.tally(self) -> Tally {
   }
 
   tally
+}
+
+// Whether there are riders enough on its list to give the “it worked”s that it still needs.
+pub fn Remedy.can_pass(self, riders: Riders) -> Bool {
+  tally = @tally()
+  could_agree = @offer.backers.count(id => riders.has(id) and @verdict_of(id) != :worked)
+  could_agree >= tally.needed() - tally.worked
 }

@@ -1,3 +1,5 @@
+import ./problem { on_trial_by, report, riders_of }
+
 test "each backer is counted once, and nobody else is" {
   backers = Set.of<Text>(["a", "b", "c", "d", "e", "f", "g"])
   at = Moment.epoch()
@@ -9,4 +11,11 @@ test "each backer is counted once, and nobody else is" {
 
   for (id, verdict) in verdicts { remedy.reports[id] = Report { verdict, note: "", at } }
   expect remedy.tally() == Tally { worked: 3, failed: 1, not_reached: 1, missing: 2 }
+}
+
+test "a rider who said that it failed could still pass it, and a former rider couldn't" {
+  var remedy = on_trial_by(["amal", "bilal", "dana"]).remedy_on_trial(1)
+  remedy.reports["amal"] = report(each(Verdict.failed, :not_reached))
+  expect remedy.can_pass(riders_of(["amal", "bilal"]))
+  expect not remedy.can_pass(riders_of(["bilal", "hadi"]))
 }

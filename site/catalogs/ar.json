@@ -165,6 +165,7 @@
   "site/src/trial.Say.earlier_note: These verdicts don't count for any later remedy.": "لا تُحتسب هذه الآراء لأي حل لاحق.",
   "site/src/trial.Say.failed: Failed on {day}": "فشل في {day}",
   "site/src/trial.Say.offered: Offered by {name} on {day}": "قدّمه {name} في {day}",
+  "site/src/trial.Say.out_of_reach: It can't reach two-thirds, as too few on its list are still riders. The workshop can withdraw it and offer again.": "لا يمكن أن يبلغ هذا الحل الثلثين، لأن من بقي من المستخدمين في قائمته لا يكفي. يمكن للورشة سحبه وتقديمه من جديد.",
   "site/src/trial.Say.remedy: Remedy {number}": "الحل رقم {number}",
   "site/src/trial.Say.threshold: Two-thirds is {needed} of {backers}.": "الثلثان: {needed} من {backers}.",
   "site/src/trial.Say.to_fail: {count, plural, one {# more “it failed” sends it back to the queue.} other {# more “it failed” send it back to the queue.}}": "{count, plural, one {صوت «فشل» آخر يعيدها إلى الانتظار.} two {صوتا «فشل» آخران يعيدانها إلى الانتظار.} few {# أصوات «فشل» أخرى تعيدها إلى الانتظار.} many {# صوتاً آخر بـ«فشل» يعيدها إلى الانتظار.} other {# صوت «فشل» آخر يعيدها إلى الانتظار.}}",

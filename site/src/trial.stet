@@ -13,6 +13,7 @@ table Say                              | text: Literal? {
   offered(name: Text, day: Text)       | `Offered by {name} on {day}`
   verdicts                             | `What the backers say`
   to_go(count: Int)                    | `{count, plural, one {# more “it worked” will solve it} other {# more “it worked” will solve it}}`
+  out_of_reach                         | `It can't reach two-thirds, as too few on its list are still riders. The workshop can withdraw it and offer again.`
   threshold(needed: Int, backers: Int) | `Two-thirds is {needed} of {backers}.`
   to_fail(count: Int)                  | `{count, plural, one {# more “it failed” sends it back to the queue.} other {# more “it failed” send it back to the queue.}}`
   earlier                              | `Earlier remedies`
@@ -44,7 +45,9 @@ pub view Verdicts(trial: Trial) {
     <div class="score">
       <Wheel tally={@tally}/>
       <div>
-        if @tally.outcome() is :undecided { <p><strong>{to_go(@tally)}</strong></p> }
+        if @tally.outcome() is :undecided {
+          <p><strong>{outlook(@tally, trial.can_pass)}</strong></p>
+        }
         <p class="muted">{say(:threshold(@tally.needed(), @tally.backers()))}</p>
         if @tally.outcome() is :undecided {
           <p class="muted">{say(:to_fail(@tally.failures_to_go()))}</p>
@@ -55,7 +58,10 @@ pub view Verdicts(trial: Trial) {
   </section>
 }
 
-pub fn to_go(tally: Tally) -> Text { say(:to_go(tally.needed() - tally.worked)) }
+// What it would take to solve the problem.
+pub fn outlook(tally: Tally, can_pass: Bool) -> Text {
+  say(if can_pass { :to_go(tally.needed() - tally.worked) } else { :out_of_reach })
+}
 
 // The missing come first, since they're who everyone is waiting for.
 const groups: [Verdict?] = [none, :not_reached, :failed, :worked]

@@ -2,11 +2,12 @@
 import locale
 import messages
 import widgets/relative_time { RelativeTime }
-import ../../src/board { OnBench, OnTrial }
+import ../../src/board { OnBench, OnTrial, Silent }
 import ./backing_button { BackingButton }
 import ./problem_row { Headline }
 import ./trial
 import ./wheel { Wheel }
+import ./words
 
 table Say               | text: Literal? {
   on_trial              | `Riders are trying a remedy`
@@ -26,13 +27,13 @@ pub view Trials(trials: List<OnTrial>) {
     <h2>{say(:on_trial)}</h2>
     if trials.is_empty() { <p class="empty">{say(:no_trials)}</p> }
     <ul class="problems">
-      for OnTrial { summary, tally, missing, .. } in trials key summary.subject.id {
+      for OnTrial { summary, tally, can_pass, missing, .. } in trials key summary.subject.id {
         <li>
           <Headline summary={summary}/>
           <div class="standing">
             <Wheel tally={tally}/>
             <div>
-              <p><strong>{trial.to_go(tally)}</strong></p>
+              <p><strong>{trial.outlook(tally, can_pass)}</strong></p>
               if not missing.is_empty() {
                 <p class="muted">{say(:missing(short_list(missing)))}</p>
               }
@@ -46,7 +47,8 @@ pub view Trials(trials: List<OnTrial>) {
 }
 
 // The problem's own screen has every name.
-fn short_list(names: [Text]) -> Text {
+fn short_list(missing: [Silent]) -> Text {
+  names = missing.map(it => if it.is_rider { it.name } else { words.former_rider(it.name) })
   if names.size <= 5 { return locale.list(names) }
   locale.list(names[..4] + [say(:others(names.size - 4))])
 }

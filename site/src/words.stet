@@ -45,8 +45,10 @@ pub fn part_name(part: Part) -> Text {
 
 pub fn backers(count: Int) -> Text { say(:backers(count)) }
 
+pub fn former_rider(name: Str) -> Text { say(:former_rider(name)) }
+
 pub fn backer_name(backer: Backer) -> Text {
-  if not backer.is_rider { return say(:former_rider(backer.name)) }
+  if not backer.is_rider { return former_rider(backer.name) }
   if backer.is_me { say(:you(backer.name)) } else { backer.name }
 }
 
