@@ -1,14 +1,79 @@
 // A press can be held up on its way. By the time that it arrives, someone may have decided
 // otherwise on another device, and it mustn't undo that.
-import test_tabs { role }
+import test_tabs { BrowserTab, role }
 import server/scenarios { wait }
 import ./account { joined, signed_in }
 import ./board
 import ./main { play }
 import ./people { mechanic, rider }
-import ./story { offer, shared_problem, take_up, verdict_on }
+import ./story { back, offer, put_back, queue_seen_by, shared_problem, stop, take_up, verdict_on }
 
 with scenarios, test_tabs
+
+const outdated = "That didn't go through, because this has changed since you saw it. Please check it and try again."
+
+// Presses a button on this person's first screen, and holds that up until the page sends it again.
+fn press_slowly(name: Str, button: Str) -> BrowserTab {
+  slow = signed_in(name).open_tab("/")
+  slow.set_network(:late_request(20s))
+  slow.click(button)
+  slow
+}
+
+test "a late Undo doesn't take away a newer backing" {
+  play(() => {
+    (amal, bilal) = (rider("amal"), rider("bilal"))
+    sand = shared_problem([copy amal, copy bilal], "Sand")
+    slow = press_slowly("bilal", "Undo your backing: Sand")
+    stop(bilal, sand)
+    back(bilal, sand)
+    wait(1m)
+    expect queue_seen_by(amal) == ["Sand: 2"]
+    expect slow.screen().contains(outdated)
+  })
+}
+
+test "a late “I have this too” doesn't bring back a backing that was undone since" {
+  play(() => {
+    (amal, dana) = (rider("amal"), rider("dana"))
+    sand = shared_problem([copy amal], "Sand")
+    slow = press_slowly("dana", "I have this too: Sand")
+    back(dana, sand)
+    stop(dana, sand)
+    wait(1m)
+    expect queue_seen_by(amal) == ["Sand: 1"]
+    expect slow.screen().contains(outdated)
+  })
+}
+
+test "another rider's backing doesn't make a press late" {
+  play(() => {
+    (amal, _, eid) = (rider("amal"), rider("dana"), rider("eid"))
+    sand = shared_problem([copy amal, rider("bilal")], "Sand")
+    (name, button, queue) = each(
+      ("dana", "I have this too: Sand", "Sand: 4"),
+      ("bilal", "Undo your backing: Sand", "Sand: 2"),
+    )
+
+    slow = press_slowly(name, button)
+    back(eid, sand)
+    wait(1m)
+    expect queue_seen_by(amal) == [queue] and not slow.screen().contains(outdated)
+  })
+}
+
+test "a late “Take it up” doesn't take a problem that has been put back since" {
+  play(() => {
+    (amal, musa) = (rider("amal"), mechanic("musa"))
+    sand = shared_problem([copy amal], "Sand")
+    slow = press_slowly("musa", "Take it up")
+    take_up(musa, sand)
+    put_back(musa, sand)
+    wait(1m)
+    expect queue_seen_by(amal) == ["Sand: 1"]
+    expect slow.screen().contains(outdated)
+  })
+}
 
 test "a late offer doesn't put a failed remedy on trial again" {
   play(() => {

@@ -23,6 +23,8 @@ pub fn back(rider: TestClient, subject: Subject) {
   rider.send(Server.backing.back(Seen.of(subject)))
 }
 
+pub fn stop(member: TestClient, subject: Subject) { member.send(Server.backing.stop(subject.id)) }
+
 pub fn take_up(mechanic: TestClient, subject: Subject) {
   mechanic.send(Server.repairs.take_up(Seen.of(subject)))
 }
