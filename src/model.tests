@@ -39,6 +39,8 @@ data Card {
   backers: List<Rider>,
   place: Place = :queue,
   offers: Int = 0,
+  take_ups: Int = 0,
+  changes_of_mind: List<Int> = [0, 0, 0],         // About backing it, by rider.
   list: List<Rider> = [],                         // The latest remedy's.
   verdicts: List<Verdict?> = [none, none, none],  // On that remedy, by rider.
 }
@@ -81,7 +83,10 @@ fn Model.after(self, step: Step) -> Card? {
     }
     :stop(backer, _) if is_open and @status_of(backer) is :riding | :in_the_workshop =>
       card.backers.retain(it => it != backer)
-    :take_up(fixer, fault) if @next_for(fixer) == fault => card.place = :bench(fixer)
+    :take_up(fixer, fault) if @next_for(fixer) == fault => {
+      card.place = :bench(fixer)
+      card.take_ups += 1
+    }
     :put_back(fixer, _) if card.place == :bench(fixer) => card.place = :queue
     :withdraw(fixer, _) if card.place == :trial(fixer) => card.place = :queue
     :offer(fixer, _) if card.place == :bench(fixer) and not @counted(card).is_empty() => {
@@ -99,7 +104,23 @@ fn Model.after(self, step: Step) -> Card? {
     else => return none
   }
 
+  for backer in Rider.all {
+    if card.backers.has(backer) != @cards[Int(card.fault)].backers.has(backer) {
+      card.changes_of_mind[Int(backer)] += 1
+    }
+  }
+
   card
+}
+
+// A press to back, stop or take up is outdated just when this has changed since it was made.
+fn Model.turn_of(self, step: Step) -> Int? {
+  card = @cards[Int(step.fault())]
+  match step {
+    :back(backer, _) | :stop(backer, _) => card.changes_of_mind[Int(backer)]
+    :take_up(_, _) => card.take_ups
+    else => none
+  }
 }
 
 fn Step.fault(self) -> Fault {
@@ -115,7 +136,16 @@ fn Step.backer(self) -> Rider? {
 }
 
 // Most steps are refused at any moment, so a story that only drew from them all would get nowhere.
-type Turn = any_step(Step) | fair_step(u16) | fair_work(u16) | become(Rider, Status) | restart
+type Turn =
+  | any_step(Step)
+  | fair_step(u16)
+  | fair_work(u16)
+  | become(Rider, Status)
+  | restart
+  | hold(Step)  // Makes a press that doesn't arrive yet.
+  | hold_fair(u16)
+  | deliver  // The oldest of those arrives.
+
 type Turns = List<Turn> where it.size <= 40
 
 fn Model.fair_steps(self) -> List<Step> {
@@ -163,11 +193,12 @@ fn Cast.change_status(edit self, backer: Rider, was: Status, status: Status) {
   })
 }
 
-data Press { step: Step, call: ExportCall<()> }
+data Press { step: Step, turn: Int?, call: ExportCall<()> }
 
 // The call that this step's button would make, from a screen that's up to date. Someone who has no
 // such screen makes one up.
-fn Cast.press(self, step: Step, card: Card) -> Press {
+fn Cast.press(self, step: Step, model: Model) -> Press {
+  card = model.cards[Int(step.fault())]
   (subject, member) = (@subjects[Int(step.fault())], @taker_of(step))
   shown = some(member.send(Server.detail.of(subject.id))) catch _ { none }
   call = match step {
@@ -189,7 +220,7 @@ fn Cast.press(self, step: Step, card: Card) -> Press {
     }
   }
 
-  Press { step, call }
+  Press { step, turn: model.turn_of(step), call }
 }
 
 fn Cast.taker_of(self, step: Step) -> TestClient {
@@ -202,12 +233,28 @@ fn Cast.taker_of(self, step: Step) -> TestClient {
 
 fn Cast.send(self, press: Press) { @taker_of(press.step).send(press.call) }
 
-// Each of these uses up what its screen showed: a turn on the bench, a remedy or a ballot. So
-// another press from that screen has to be refused, however late it comes.
-fn Step.is_good_once(self) -> Bool { self is not :back(_, _) | :stop(_, _) | :take_up(_, _) }
+fn Cast.expect_refusal(self, press: Press, model: Model, is_late: Bool = false) {
+  is_signed_out = press.step.backer() is some(backer) and model.status_of(backer) is :disabled
+  expect @send(press) fails e
+    and if is_signed_out {
+      e.kind is :signed_out
+    } else {
+      e.kind is :invalid | :forbidden or (is_late and e.code == "changed_elsewhere")
+    }
+}
 
-fn Model.is_signed_out(self, step: Step) -> Bool {
-  step.backer() is some(backer) and @status_of(backer) is :disabled
+// Sends a press that may have been held up. `used` has those that have changed something, each of
+// which used up what its screen showed, so has to be refused however often it comes again.
+fn Cast.deliver(self, press: Press, edit model: Model, edit used: List<Press>) {
+  (step, at) = (press.step, Int(press.step.fault()))
+  if press.turn != model.turn_of(step) { return @expect_refusal(press, model, is_late: true) }
+  card = model.after(step) else return @expect_refusal(press, model)
+  @send(press)
+  if card != model.cards[at] or step is :judge(_, _, _) { used.push(press) }
+  model.cards[at] = card
+  for late in used.filter(it => it.step.fault() == step.fault()) {
+    @expect_refusal(late, model, is_late: true)
+  }
 }
 
 fn Cast.expect_to_see(self, model: Model) {
@@ -290,41 +337,25 @@ fn play_story(turns: [Turn]) {
     ],
   }
 
-  var used = List<Press>()
+  var used = List<Press>(), held = List<Press>()
   for turn in turns {
-    if turn is :restart {
-      kill()
-      start([])
-    }
-
-    if turn is :become(backer, status) {
-      cast.change_status(backer, model.status_of(backer), status)
-      model.statuses[Int(backer)] = status
-    }
-
-    if turn.step(model) is some(step) {
-      (at, expected) = (Int(step.fault()), model.after(step))
-      press = cast.press(step, model.cards[at])
-      if expected is some(card) {
-        cast.send(press)
-        model.cards[at] = card
-        if step.is_good_once() { used.push(press) }
-        for late in used.filter(it => it.step.fault() == step.fault()) {
-          expect cast.send(late) fails e
-            and if model.is_signed_out(late.step) {
-              e.kind is :signed_out
-            } else {
-              e.kind is :invalid | :forbidden or e.code == "changed_elsewhere"
-            }
-        }
-      } else {
-        expect cast.send(press) fails e
-          and if model.is_signed_out(step) {
-            e.kind is :signed_out
-          } else {
-            e.kind is :invalid | :forbidden
-          }
+    match (turn, turn.step(model)) {
+      (:restart, _) => {
+        kill()
+        start([])
       }
+      (:become(backer, status), _) => {
+        cast.change_status(backer, model.status_of(backer), status)
+        model.statuses[Int(backer)] = status
+      }
+      (:deliver, _) => if not held.is_empty() {
+        cast.deliver(held.remove(0), edit model, edit used)
+      }
+      (:hold(_) | :hold_fair(_), some(step)) => if model.turn_of(step) is not none {
+        held.push(cast.press(step, model))
+      }
+      (_, some(step)) => cast.deliver(cast.press(step, model), edit model, edit used)
+      (_, none) => {}
     }
 
     cast.expect_to_see(model)
@@ -333,13 +364,14 @@ fn play_story(turns: [Turn]) {
 
 fn Turn.step(self, model: Model) -> Step? {
   (steps, choice) = match self {
-    :any_step(step) => return step
-    :become(_, _) | :restart => return none
+    :any_step(step) | :hold(step) => return step
+    :become(_, _) | :restart | :deliver => return none
     :fair_step(choice) => (model.fair_steps(), choice)
     :fair_work(choice) => (
       model.fair_steps().filter(it => it is :take_up(_, _) | :offer(_, _) | :judge(_, _, _)),
       choice,
     )
+    :hold_fair(choice) => (model.fair_steps().filter(it => model.turn_of(it) is not none), choice)
   }
 
   steps.get(Int(choice) % max(steps.size, 1))
@@ -403,4 +435,21 @@ test "it agrees when riders leave and come back at each stage of a problem" with
   ]
 
   play(() => play_story(turns))
+}
+
+test "it agrees on which held-up presses have been overtaken, whatever happened meanwhile"
+    with scenarios {
+  set_time_limit(2m)
+  held_up = each(Step.stop(:amal, :brakes), :back(:dana, :sand), :take_up(:musa, :brakes))
+  meanwhile: List<Step> = match each(0..5) {
+    0 => [:stop(:amal, :brakes), :back(:amal, :brakes), :back(:dana, :sand), :stop(:dana, :sand)]
+    1 => [:stop(:bilal, :brakes), :back(:bilal, :brakes), :stop(:bilal, :sand)]
+    2 => [:stop(:amal, :sand), :stop(:dana, :seat), :back(:amal, :brakes), :stop(:dana, :sand)]
+    3 => [:take_up(:omar, :brakes), :put_back(:omar, :brakes)]
+    else => [:take_up(:musa, :brakes), :offer(:musa, :brakes), :withdraw(:musa, :brakes)]
+  }
+
+  opening: List<Turn> = [:hold(held_up)]
+  ending: List<Turn> = [:restart, :deliver]
+  play(() => play_story(opening + meanwhile.map(step => Turn.any_step(step)) + ending))
 }
