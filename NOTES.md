@@ -39,7 +39,7 @@ A *former rider* is someone whose account is disabled, or now has another role.
 ## Other rules that people will notice
 - Posting a problem backs it.
 - For a second after a rider backs a problem or undoes that, another such press is ignored, in case their hand shook. The same goes for a coordinator's Confirm and Turn away.
-- An offer, a verdict or a change to an account is refused if it has been overtaken from another device. A late press to back, stop backing or take up isn't.
+- An offer, a verdict or a change to an account is refused if it has been overtaken from another device. So is a press to back or stop backing once that person's backing has changed since, and a press to take up once that problem has been taken up since. Other riders' backing never makes a rider's press outdated.
 - Of equally backed problems, the one that was posted first goes first.
 - A problem with no backers stays at the end of the queue, and can't be taken up or given a remedy.
 - A mechanic has one problem on the bench at a time. Offering a remedy frees the bench.

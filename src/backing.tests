@@ -5,7 +5,7 @@ import ./account { joined, signed_in }
 import ./board
 import ./main { play }
 import ./people { Decision, decide, invited, mechanic, rider }
-import ./story { offer, queue_seen_by, shared_problem, verdict_on }
+import ./story { offer, queue_seen_by, shared_problem, stop, verdict_on }
 
 with scenarios
 
@@ -16,7 +16,7 @@ test "the most backed problem is first, and the older wins a tie" {
     _ = shared_problem(riders[..2], "Older")
     _ = shared_problem(riders[1..], "Newer")
     _ = shared_problem(riders, "Everyone's")
-    riders[0].send(Server.backing.stop(lonely.id))
+    stop(riders[0], lonely)
     expect queue_seen_by(riders[0]) == ["Everyone's: 3", "Older: 2", "Newer: 2", "Lonely: 0"]
   })
 }
@@ -24,17 +24,22 @@ test "the most backed problem is first, and the older wins a tie" {
 test "riders who all press twice at once are each counted once" {
   play(() => {
     riders = ["amal", "bilal", "dana"].map(name => rider(name))
-    backing = Server.backing.back(Seen.of(shared_problem(riders[..1], "Sand")))
+    backing = Server.backing.back(Seen.of(shared_problem([rider("eid")], "Sand")), Seen.of(0))
     replies = tasks.map_index(6, i => riders[i % 3].post_call(backing))
-    expect replies.all(reply => reply.status() == 200)
-    expect queue_seen_by(riders[0]) == ["Sand: 3"]
+    for i in 0..3 {
+      theirs = [replies[i], replies[i + 3]]
+      expect theirs.count(reply => reply.status() == 200) == 1
+      expect theirs.count(reply => reply.contains("changed_elsewhere")) == 1
+    }
+
+    expect queue_seen_by(riders[0]) == ["Sand: 4"]
   })
 }
 
 test "only a confirmed rider can back a problem" {
   play(() => {
     amal = rider("amal")
-    backing = Server.backing.back(Seen.of(shared_problem([copy amal], "Sand")))
+    backing = Server.backing.back(Seen.of(shared_problem([copy amal], "Sand")), Seen.of(0))
     for other in [mechanic("musa"), signed_in("admin"), joined("nour")] {
       expect other.send(backing) fails e and e.kind is :forbidden
     }

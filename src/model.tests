@@ -201,10 +201,12 @@ fn Cast.press(self, step: Step, model: Model) -> Press {
   card = model.cards[Int(step.fault())]
   (subject, member) = (@subjects[Int(step.fault())], @taker_of(step))
   shown = some(member.send(Server.detail.of(subject.id))) catch _ { none }
+  changes = Seen.of(shown?.summary.my_backing_changes else 0)
   call = match step {
-    :back(_, _) => Server.backing.back(Seen.of(subject))
-    :stop(_, _) => Server.backing.stop(subject.id)
-    :take_up(_, _) => Server.repairs.take_up(Seen.of(subject))
+    :back(_, _) => Server.backing.back(Seen.of(subject), changes)
+    :stop(_, _) => Server.backing.stop(subject.id, changes)
+    :take_up(_, _) =>
+      Server.repairs.take_up(Seen.of(subject), Seen.of(shown?.summary.take_ups else 0))
     :put_back(_, _) => Server.repairs.put_back(subject.id, bench_seen_by(member, subject))
     :offer(_, _) => remedy_for(member, subject, "Try this")
     :withdraw(_, _) => Server.repairs.withdraw(subject.id, card.offers)

@@ -8,8 +8,7 @@ import ./detail
 import ./main { play }
 import ./people { decide, id_of, mechanic, rider }
 import ./repairs
-import ./story { back, offer, queue_seen_by, shared_problem, verdict_on }
-import ./backing
+import ./story { back, offer, queue_seen_by, shared_problem, stop, verdict_on }
 
 with scenarios
 
@@ -62,7 +61,7 @@ test "a rider can have 50 unsolved problems, and post again once one is deleted 
     (amal, bilal) = (rider("amal"), rider("bilal"))
     hers = List.filled_by(50, i => shared_problem([copy amal], "Fault {i}"))
     offer(mechanic("musa"), hers[0])
-    amal.send(Server.backing.stop(hers[1].id))
+    stop(amal, hers[1])
     expect amal.send(Server.posting.post(sand)) fails e and e.message.contains("too many unsolved")
     _ = shared_problem([bilal, copy amal], "Others can still post, and she can back theirs")
 

@@ -37,7 +37,16 @@ pub data Problem {
   backers: Set<Text>,  // Including former riders.
   stage: Stage = :queued,
   setbacks: List<Setback> = [],  // Oldest first.
+
+  // A press to back, stop or take up carries the count that its screen showed. So one that arrives
+  // late is known for that, even if what it would change has been changed and changed back.
+  backing_changes: Map<Text, Int> = Map(),  // How often each person has backed it or stopped.
+  take_ups: Int = 0,
 }
+
+fn one_more(count: Int) -> Int { count.checked_add(1) else count_is_full() }
+
+pub fn count_is_full() -> never { panic("a count has passed the largest Int") }
 
 // Posting a problem backs it.
 pub fn Problem.new(author_id: Str, details: Details, now: Moment) -> Problem {
@@ -68,14 +77,22 @@ pub fn Problem.counted_backers(self, riders: Riders) -> Set<Text> {
   }
 }
 
+pub fn Problem.backing_changes_by(self, rider_id: Str) -> Int {
+  @backing_changes.get(rider_id) else 0
+}
+
 pub fn Problem.add_backer(edit self, rider_id: Str) {
   @check_open_to_backing()
-  @backers.add(rider_id)
+  if @backers.add(rider_id) { @count_backing_change(rider_id) }
 }
 
 pub fn Problem.remove_backer(edit self, rider_id: Str) {
   @check_open_to_backing()
-  @backers.swap_remove(rider_id)
+  if @backers.swap_remove(rider_id) { @count_backing_change(rider_id) }
+}
+
+fn Problem.count_backing_change(edit self, rider_id: Str) {
+  @backing_changes[rider_id] = one_more(@backing_changes_by(rider_id))
 }
 
 fn Problem.check_open_to_backing(self) {
@@ -97,6 +114,7 @@ pub fn Problem.take_up(edit self, mechanic_id: Str, riders: Riders, now: Moment)
   }
 
   @stage = :on_bench(Bench { mechanic_id, since: now })
+  @take_ups = one_more(@take_ups)
 }
 
 pub fn Problem.bench(self) -> Bench {

@@ -15,7 +15,7 @@ pub fn usual_riders() -> Riders { riders_of(["amal", "bilal", "dana", "hadi", "l
 // A problem that the first of these riders posted, and the rest back.
 pub fn backed_by(riders: [Str]) -> Problem {
   var problem = Problem(riders[0], sand, now)
-  for id in riders { problem.backers.add(id) }
+  for id in riders { problem.add_backer(id) }
   problem
 }
 

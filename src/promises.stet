@@ -2,7 +2,7 @@
 // refused everything, so each step in a problem's life also claims just when it's accepted, and
 // what it saves. Like rules.stet, this calls none of the code that it describes.
 import server/backend { Tx, User }
-import ./problem { Problem, Setback, Solution, Stage }
+import ./problem { Bench, Problem, Setback, Solution, Stage }
 import ./remedy { Remedy, Report }
 import ./roles { Riders, Role }
 import ./state { State }
@@ -31,7 +31,11 @@ pub spec fn saves_only(db: State, was: State, id: Text, expected: Problem) -> Bo
   db.problems.row(id) == expected and db.problems.differs_only_at(was.problems, id)
 }
 
-// Whether all that has changed is whether this person backs this problem.
+pub spec fn backing_changes(problem: Problem, backer_id: Text) -> Int {
+  problem.backing_changes.get(backer_id) else 0
+}
+
+// Whether all that has changed is whether this person backs this problem, and the count of that.
 pub spec fn sets_backing(
   db: State,
   was: State,
@@ -40,11 +44,20 @@ pub spec fn sets_backing(
   is_backing: Bool,
 ) -> Bool {
   before = was.problems.row(id) else return false
-  backers = db.problems.row(id)?.backers else return false
-  saves_only(db, was, id, Problem { ..before, backers })
-    and backers.has(backer_id) == is_backing
+  after = db.problems.row(id) else return false
+  saves_only(db, was, id, Problem {
+    ..before,
+    backers: after.backers,
+    backing_changes: after.backing_changes,
+  })
+    and after.backers.has(backer_id) == is_backing
+    and backing_changes(after, backer_id)
+      == backing_changes(before, backer_id)
+        + (if before.backers.has(backer_id) == is_backing { 0 } else { 1 })
     and every other: Text {
-      other == backer_id or backers.has(other) == before.backers.has(other)
+      other == backer_id
+        or (after.backers.has(other) == before.backers.has(other)
+          and backing_changes(after, other) == backing_changes(before, other))
     }
 }
 
@@ -85,6 +98,14 @@ pub spec fn has_a_free_bench(db: State, mechanic_id: Text) -> Bool {
 pub spec fn moves_to(db: State, was: State, id: Text, stage: Stage) -> Bool {
   before = was.problems.row(id) else return false
   saves_only(db, was, id, Problem { ..before, stage })
+}
+
+// Whether all that has changed is that this problem is on this bench, and has one more take-up.
+pub spec fn takes_to(db: State, was: State, id: Text, bench: Bench) -> Bool {
+  before = was.problems.row(id) else return false
+  take_ups = db.problems.row(id)?.take_ups else return false
+  saves_only(db, was, id, Problem { ..before, stage: :on_bench(bench), take_ups })
+    and take_ups == before.take_ups + 1
 }
 
 // Whether all that has changed is that this problem is back in the queue, with one more setback.

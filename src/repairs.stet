@@ -3,10 +3,10 @@ import calls { Seen }
 import server/backend { Tx }
 import server/store
 import ./access
-import ./problem { Bench, Setback }
+import ./problem { Bench, Setback, count_is_full }
 import ./promises {
   answers_for, has_a_free_bench, is_first_in_the_queue, is_from, lists_its_riders, moves_to,
-  on_trial, sets_back, support_for,
+  on_trial, sets_back, support_for, takes_to,
 }
 import ./queue
 import ./remedy { Instructions, Remedy }
@@ -14,16 +14,19 @@ import ./remedy_mail
 import ./state { State }
 import ./summary { Subject }
 
-export mutation take_up(edit db: State, edit tx: Tx, seen: Seen<Subject>) {
+// `take_ups` is how often it had been taken up when they pressed, so that a late call can't take a
+// problem that has been put back since.
+export mutation take_up(edit db: State, edit tx: Tx, seen: Seen<Subject>, take_ups: Seen<Int>) {
   claim succeeds
     == (is_from(old tx, :mechanic)
       and (old db).problems.row(seen.value.id) is some(was)
       and was.details == seen.value.details
+      and was.take_ups == take_ups.value
       and support_for(was, (old db).riders) > 0
       and is_first_in_the_queue(old db, seen.value.id)
       and has_a_free_bench(old db, (old tx).user_id))
   claim if succeeds {
-    moves_to(db, old db, seen.value.id, :on_bench(Bench { mechanic_id: tx.user_id, since: tx.now }))
+    takes_to(db, old db, seen.value.id, Bench { mechanic_id: tx.user_id, since: tx.now })
   }
 
   // The rule on benches is proved from this.
@@ -36,6 +39,7 @@ export mutation take_up(edit db: State, edit tx: Tx, seen: Seen<Subject>) {
   }
 
   claim never panics except [
+    count_is_full,
     store.panic_missing_row,
     store.panic_key_has_wrong_type,
     store.panic_too_many_rows,
@@ -45,6 +49,9 @@ export mutation take_up(edit db: State, edit tx: Tx, seen: Seen<Subject>) {
   id = seen.value.id
   var problem = access.problem(db, mechanic, id)
   seen.check_unchanged(Subject(id, problem))
+
+  // If it has left the queue, the next line's refusal says more.
+  if problem.stage is :queued { take_ups.check_unchanged(problem.take_ups) }
   problem.take_up(mechanic.id, db.riders, tx.now)
   backers = problem.counted_backers(db.riders).size
   queue.check_may_take(access.problems(db, mechanic), db.riders, id, backers, mechanic.id)

@@ -2,13 +2,12 @@ import tasks
 import test_tabs { css }
 import server/scenarios { TestClient, wait }
 import ./account { signed_in }
-import ./backing
 import ./board
 import ./busy { Workshop, busy_workshop }
 import ./detail
 import ./main { play }
 import ./people { mechanic, rider }
-import ./story { back, offer, queue_seen_by, remedy_for, shared_problem, take_up }
+import ./story { back, offer, queue_seen_by, remedy_for, shared_problem, stop, take_up }
 
 with scenarios
 
@@ -30,7 +29,7 @@ test "a mechanic can take up only the first in the queue, and one at a time" {
 
 test "of two mechanics who reach for a problem at once, one gets it" {
   play(() => {
-    taking = Server.repairs.take_up(Seen.of(shared_problem([rider("amal")], "Sand")))
+    taking = Server.repairs.take_up(Seen.of(shared_problem([rider("amal")], "Sand")), Seen.of(0))
     mechanics = [mechanic("musa"), mechanic("omar")]
     replies = tasks.map_index(2, i => mechanics[i].post_call(taking))
     expect replies.count(reply => reply.status() == 200) == 1
@@ -42,7 +41,7 @@ test "a problem that nobody backs can't be taken up" {
   play(() => {
     amal = rider("amal")
     sand = shared_problem([copy amal], "Sand")
-    amal.send(Server.backing.stop(sand.id))
+    stop(amal, sand)
     musa = mechanic("musa")
     expect not musa.send(Server.detail.of(sand.id)).may_take_up
     expect take_up(musa, sand) fails e and e.message.contains("Nobody backs")
@@ -57,7 +56,7 @@ test "riders can join a problem on the bench, but not join or leave once it has 
     back(bilal, sand)
     musa.send(remedy_for(musa, sand, "Fit sealed bearings"))
     expect back(dana, sand) fails e and e.message.contains("list of backers is fixed")
-    expect amal.send(Server.backing.stop(sand.id)) fails e and e.message.contains("is fixed")
+    expect stop(amal, sand) fails e and e.message.contains("is fixed")
     expect musa.send(Server.board.current()).on_trial[0].tally.missing == 2
   })
 }

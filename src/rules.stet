@@ -197,3 +197,24 @@ pub fn backing_is_their_own(was: Problem, now: Problem, caller: Caller) -> Bool 
   now.backers.all(id => was.backers.has(id) or (id == caller.id and caller.role is :rider))
     and was.backers.all(id => now.backers.has(id) or id == caller.id)
 }
+
+// A late press is known by these counts, so each goes up just when what it counts happens.
+pub fn presses_are_counted(was: Problem, now: Problem) -> Bool {
+  is_counted(was.take_ups, now.take_ups, is_taken_up(was, now))
+    and was.backers.all(id => backing_is_counted(was, now, id))
+    and now.backers.all(id => backing_is_counted(was, now, id))
+    and was.backing_changes.all((id, _) => backing_is_counted(was, now, id))
+    and now.backing_changes.all((id, _) => backing_is_counted(was, now, id))
+}
+
+fn backing_is_counted(was: Problem, now: Problem, id: Str) -> Bool {
+  is_counted(
+    was.backing_changes.get(id) else 0,
+    now.backing_changes.get(id) else 0,
+    was.backers.has(id) != now.backers.has(id),
+  )
+}
+
+fn is_counted(was: Int, now: Int, has_happened: Bool) -> Bool {
+  if has_happened { now > was } else { now == was }
+}

@@ -184,6 +184,12 @@ pub State is saved_state.Stored {
       all_edits(before, after, (was, now) => rules.history_stands(was, now)),
     )
     proved require kept_history
+
+    kept_counts = tx.keeps_rule(
+      "each change of backing and each take-up is counted",
+      all_edits(before, after, (was, now) => rules.presses_are_counted(was, now)),
+    )
+    proved require kept_counts
   }
 
   // A new release also tests this on the rows that it starts with.

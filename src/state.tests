@@ -311,3 +311,16 @@ test "what has been decided stays as it was" {
   expect edit_breaks("amal", backed_by(three), it => it.posted_at = now - 1h)
     .contains("stays as it was")
 }
+
+test "each change of backing and each take-up is counted" {
+  var was = backed_by(three)
+  was.remove_backer("dana")
+  rule = "is counted"
+  expect edit_breaks("dana", was, it => it.add_backer("dana")) == ""
+  expect edit_breaks("hadi", was, it => _ = it.backers.add("hadi")).contains(rule)
+  expect edit_breaks("amal", was, it => _ = it.backers.swap_remove("amal")).contains(rule)
+  expect edit_breaks("amal", was, it => _ = it.backing_changes.swap_remove("dana")).contains(rule)
+  expect edit_breaks("amal", was, it => it.backing_changes["hadi"] = 1).contains(rule)
+  expect edit_breaks("musa", was, it => it.stage = on_musas_bench().stage).contains(rule)
+  expect edit_breaks("musa", on_musas_bench(), it => it.take_ups = 0).contains(rule)
+}

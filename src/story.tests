@@ -8,7 +8,7 @@ import ./posting
 import ./problem { Details, Part, Title }
 import ./remedy { Verdict }
 import ./repairs
-import ./summary { Subject }
+import ./summary { Subject, Summary }
 import ./verdicts { Ballot }
 
 // Has the first rider post a problem, and the others back it.
@@ -19,14 +19,23 @@ pub fn shared_problem(riders: [TestClient], title: Title, part: Part = :front_wh
   subject
 }
 
-pub fn back(rider: TestClient, subject: Subject) {
-  rider.send(Server.backing.back(Seen.of(subject)))
+fn summary_seen_by(member: TestClient, subject: Subject) -> Summary {
+  member.send(Server.detail.of(subject.id)).summary
 }
 
-pub fn stop(member: TestClient, subject: Subject) { member.send(Server.backing.stop(subject.id)) }
+pub fn back(rider: TestClient, subject: Subject) {
+  changes = summary_seen_by(rider, subject).my_backing_changes
+  rider.send(Server.backing.back(Seen.of(subject), Seen.of(changes)))
+}
+
+pub fn stop(member: TestClient, subject: Subject) {
+  changes = summary_seen_by(member, subject).my_backing_changes
+  member.send(Server.backing.stop(subject.id, Seen.of(changes)))
+}
 
 pub fn take_up(mechanic: TestClient, subject: Subject) {
-  mechanic.send(Server.repairs.take_up(Seen.of(subject)))
+  take_ups = summary_seen_by(mechanic, subject).take_ups
+  mechanic.send(Server.repairs.take_up(Seen.of(subject), Seen.of(take_ups)))
 }
 
 // The problem's present turn on a bench, as this member's screen shows it.

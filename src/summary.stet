@@ -14,6 +14,8 @@ pub data Summary {
   setbacks: Int,
   is_backed_by_me: Bool,
   may_change_backing: Bool,
+  my_backing_changes: Int,
+  take_ups: Int,
 }
 
 pub fn Subject.new(id: Str, problem: Problem) -> Subject {
@@ -29,5 +31,7 @@ pub fn Summary.new(viewer: Member, riders: Riders, id: Str, problem: Problem) ->
     setbacks: problem.setbacks.size,
     is_backed_by_me,
     may_change_backing: problem.is_open_to_backing() and (is_backed_by_me or viewer.may(:vote)),
+    my_backing_changes: problem.backing_changes_by(viewer.id),
+    take_ups: problem.take_ups,
   }
 }

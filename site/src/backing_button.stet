@@ -1,5 +1,5 @@
 // The button with which a rider backs a problem, or stops.
-import calls
+import calls { Seen }
 import icons { Icon }
 import messages
 import ../../src/backing
@@ -25,10 +25,11 @@ pub view BackingButton(summary: Summary) {
     skip if running
 
     if steady.rest.running { return }
+    changes = Seen.of(summary.my_backing_changes)
     if summary.is_backed_by_me {
-      await Server.backing.stop(summary.subject.id)
+      await Server.backing.stop(summary.subject.id, changes)
     } else {
-      await Server.backing.back(@decision.seen)
+      await Server.backing.back(@decision.seen, changes)
     }
 
     steady.rest()

@@ -60,7 +60,7 @@ view Queue(board: Board) {
           <span class="place">{locale.number(i + 1)}</span>
           <Headline summary={summary}/>
           <BackingButton summary={summary}/>
-          if board.next_to_take == summary.subject.id { <TakeUpButton subject={summary.subject}/> }
+          if board.next_to_take == summary.subject.id { <TakeUpButton summary={summary}/> }
         </li>
       }
     </ol>

@@ -1,11 +1,11 @@
 // The workshop's buttons and its form. There's none to close a problem.
-import calls
+import calls { Seen }
 import icons { Icon }
 import messages
 import router
 import widgets/dialog
 import ../../src/repairs
-import ../../src/summary { Subject, Summary }
+import ../../src/summary { Summary }
 
 table Say                  | text: Literal? {
   take_up                  | `Take it up`
@@ -22,15 +22,15 @@ table Say                  | text: Literal? {
 
 Say is translated
 
-pub view TakeUpButton(subject: Subject) {
-  live decision = calls.deciding_on(subject)
+pub view TakeUpButton(summary: Summary) {
+  live decision = calls.deciding_on(summary.subject)
 
   <div class="backing">
     <button
       class="primary"
       on.click={
-        await Server.repairs.take_up(@decision.seen)
-        router.push("/problems/{subject.id}")
+        await Server.repairs.take_up(@decision.seen, Seen.of(summary.take_ups))
+        router.push("/problems/{summary.subject.id}")
       }
     >
       <Icon name={icons.wrench}/>{say(:take_up)}

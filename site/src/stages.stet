@@ -28,7 +28,7 @@ pub view Queued(problem: Detail, place: Int) {
     </h2>
     <p class="muted">{say(:still_open)}</p>
     <BackingButton summary={problem.summary}/>
-    if problem.may_take_up { <TakeUpButton subject={problem.summary.subject}/> }
+    if problem.may_take_up { <TakeUpButton summary={problem.summary}/> }
   </section>
   <Backers problem={problem}/>
 }
