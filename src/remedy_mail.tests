@@ -3,7 +3,7 @@ import ./account { signed_in }
 import ./main { play }
 import ./people { decide, invited, mechanic, rider }
 import ./repairs
-import ./story { offer, shared_problem }
+import ./story { offer, shared_problem, verdict_on }
 
 with scenarios
 
@@ -58,5 +58,21 @@ test "mail that's held up is sent after a restart, unless its remedy has been wi
     start([])
     wait(1h)
     expect mails_to("amal", since).map(body => body.lines()[0]) == ["Brakes"]
+  })
+}
+
+test "mail that's held up doesn't ask a rider who has answered meanwhile" {
+  play(() => {
+    (riders, musa) = (["amal", "bilal", "dana"].map(name => rider(name)), mechanic("musa"))
+    wheel = shared_problem(riders, "العجلة الأمامية تعلق")
+    set_peer("smtp", :down)
+    offer(musa, wheel)
+    riders[0].send(verdict_on(wheel, :worked))
+    riders[1].send(verdict_on(wheel, :not_reached))
+    wait(1m)
+    set_peer("smtp", :ok)
+    since = checkpoint()
+    wait(1h)
+    expect ["amal", "bilal", "dana"].map(name => mails_to(name, since).size) == [0, 0, 1]
   })
 }
