@@ -1,8 +1,9 @@
 import server/scenarios { Checkpoint, checkpoint, kill, set_peer, start, wait }
 import ./account { signed_in }
 import ./main { play }
-import ./people { decide, invited, mechanic, rider }
+import ./people { decide, decide_on, invited, mechanic, rider }
 import ./repairs
+import ./remedy { Verdict }
 import ./story { offer, shared_problem, verdict_on }
 
 with scenarios
@@ -74,5 +75,38 @@ test "mail that's held up doesn't ask a rider who has answered meanwhile" {
     since = checkpoint()
     wait(1h)
     expect ["amal", "bilal", "dana"].map(name => mails_to(name, since).size) == [0, 0, 1]
+  })
+}
+
+// What a backer does while the mail is down.
+type Meanwhile = nothing | judges(Verdict) | judges_only_the_earlier(Verdict) | leaves
+
+test "held-up mail goes to just the riders who have said nothing of the remedy on trial" (
+  first: Meanwhile,
+  second: Meanwhile,
+) {
+  play(() => {
+    names = ["amal", "bilal", "dana", "eid", "fadi", "hadi"]  // Two of six decide nothing.
+    (riders, musa) = (names.map(name => rider(name)), mechanic("musa"))
+    (sand, doings) = (shared_problem(riders, "Sand"), [first, second])
+    set_peer("smtp", :down)
+    offer(musa, sand)
+    for i, doing in doings {
+      if doing is :judges_only_the_earlier(verdict) { riders[i].send(verdict_on(sand, verdict)) }
+    }
+
+    musa.send(Server.repairs.withdraw(sand.id, 1))
+    offer(musa, sand)
+    for i, doing in doings {
+      if doing is :judges(verdict) { riders[i].send(verdict_on(sand, verdict, remedy: 2)) }
+      if doing is :leaves { decide_on(names[i], :disable) }
+    }
+
+    wait(1m)
+    set_peer("smtp", :ok)
+    since = checkpoint()
+    wait(1h)
+    expect names.map(name => mails_to(name, since).size)
+      == doings.map(it => if it is :judges(_) | :leaves { 0 } else { 1 }) + [1, 1, 1, 1]
   })
 }
