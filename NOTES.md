@@ -44,7 +44,7 @@ A *former rider* is someone whose account is disabled, or now has another role.
 - A problem with no backers stays at the end of the queue, and can't be taken up or given a remedy.
 - A mechanic has one problem on the bench at a time. Offering a remedy frees the bench.
 - Riders can still back a problem, or stop backing it, while it's on the bench.
-- Each backer is mailed, in Arabic and English, when a remedy is offered.
+- Everyone on a remedy's list is mailed, in Arabic and English, when it's offered. Mail that's held up isn't sent to someone who has by then given any verdict on that remedy.
 - A backer can change their verdict until the remedy is decided, which replaces its note too. "It hasn't reached me" counts for neither side.
 - In the queue or on a bench, a former rider's backing is kept but doesn't count: not in the backers shown, the queue's order, taking up, or a new remedy's list. It counts again if they become a rider again. One who is now a mechanic or a coordinator can still undo their own.
 - A former rider stays on any list that's already fixed, with any verdict that they gave, but can't give another. They're marked "(no longer a rider)" where they're named on it, and Follow up leaves them out.

@@ -38,7 +38,8 @@ pub fn send_all() {
 fn send(mailer: Mailer, site_url: Href, job: jobs.Job<Notice>) {
   Notice { problem_id, remedy_number, rider_id } = job.value
   problem = database.state().problems.get(problem_id) else return
-  if problem.stage is not :on_trial(_) or problem.remedy_number() != remedy_number { return }
+  :on_trial(remedy) = problem.stage else return
+  if problem.remedy_number() != remedy_number or remedy.reports.has(rider_id) { return }
   if not roles.is_rider(database.members(), rider_id) { return }
 
   email = database.members().get(rider_id)?.name else return
