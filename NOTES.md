@@ -51,3 +51,4 @@ A *former rider* is someone whose account is disabled, or now has another role.
 - If a remedy couldn't reach two-thirds even were every present rider on its list to say that it worked, both screens say so, and that the workshop can withdraw it and offer again. It stays on trial.
 - A problem that's on trial or solved shows its list's size as its number of backers.
 - A solved problem isn't reopened. If the fault comes back, a rider posts it again.
+- In a search, the letters ه and ة match each other. In Follow up and People, that's at the end of a word.

@@ -22,6 +22,7 @@ pub data Awaited {
   phone: Text = "",
   town: Text = "",
   offered_at: Moment,
+  spellings: Text = "",  // The page fills this in, for its search.
 }
 
 pub Awaited is fields.Fields

@@ -41,6 +41,7 @@ pub data Person {
   is_invited: Bool,
   is_disabled: Bool,
   may_change: Bool,
+  spellings: Text = "",  // The page fills this in, for its search.
 }
 
 pub Person is fields.Fields

@@ -6,6 +6,7 @@ import widgets/relative_time { RelativeTime }
 import ../../src/follow_up
 import ../../src/follow_up { Awaited, Holdup }
 import ./layout { Shell }
+import ./spelling
 import ./words
 
 table Say | text: Literal? {
@@ -30,7 +31,7 @@ view FollowUpScreen() at "/follow-up" in Shell {
   live awaited = await Server.follow_up.list()
   live holdups = Holdup.all.map(it => FilterOption { value: it.name, label: holdup_name(it) })
   live columns = [
-    data_table.column("rider", say(:rider)),
+    data_table.column("rider", say(:rider), also_shows: ["spellings"]),
     data_table.column("holdup", say(:holdup), options: @holdups, cell_class: "wrap", also_shows: [
       "note",
     ]),
@@ -39,8 +40,13 @@ view FollowUpScreen() at "/follow-up" in Shell {
     data_table.column("town", say(:town), filter: true),
     data_table.column("offered_at", say(:offered)),
   ]
+  live rows = @awaited.map(row => Awaited {
+    ..row,
+    spellings: spelling.both_ways("{row.rider} {row.problem} {row.note} {row.town}"),
+  })
+
   live table = data_table.table(
-    @awaited,
+    @rows,
     row => "{row.problem_id} {row.rider_id}",
     @columns,
     default_sort: "offered_at,rider",

@@ -11,6 +11,7 @@ import ../../src/people { Person }
 import ../../src/roles { Role }
 import ./layout { Shell }
 import ./newcomers { InviteButton, Newcomers, standing_of }
+import ./spelling
 import ./words
 
 table Say                   | text: Literal? {
@@ -34,12 +35,14 @@ view PeopleScreen() at "/people" in Shell {
   live everyone = await Server.people.list()
   live roles = Role.all.map(role => FilterOption { value: role.name, label: words.role_name(role) })
   live columns = [
-    data_table.column("name", say(:name)),
+    data_table.column("name", say(:name), also_shows: ["spellings"]),
     data_table.column("email", say(:email)),
     data_table.column("role", say(:role), options: @roles),
     data_table.actions_column(say(:change), width: 72),
   ]
-  live table = data_table.table(@everyone, person => person.id, @columns, default_sort: "name")
+  live rows =
+    @everyone.map(person => Person { ..person, spellings: spelling.both_ways(person.name) })
+  live table = data_table.table(@rows, person => person.id, @columns, default_sort: "name")
 
   <title>{say(:heading)}</title>
   <main class="flow">

@@ -1,11 +1,11 @@
 // The problems that riders have voted solved, with the remedies that worked.
 import icons { Icon }
 import messages
-import text_search
 import ../../src/board
 import ../../src/board { Fix }
 import ./layout { Shell }
 import ./problem_row { Headline }
+import ./spelling
 import ./words
 
 table Say                                     | text: Literal? {
@@ -55,5 +55,5 @@ view SolvedScreen(edit search: Text = "") at "/solved" in Shell {
 fn matches(fix: Fix, search: Str) -> Bool {
   details = fix.summary.subject.details
   text = "{details.title} {details.story} {words.part_name(details.part)} {fix.instructions}"
-  search.split(' ').list().all(word => text_search.contains(text, word))
+  search.split(' ').list().all(word => spelling.contains(text, word))
 }

@@ -1,0 +1,24 @@
+// People type both ه and ة at the end of a word, so every search takes each for the other.
+import text_search
+
+pub fn contains(text: Str, typed: Str) -> Bool {
+  text_search.contains(with_heh(text), with_heh(typed))
+}
+
+// A data table does its own searching, so it's given the text with its words ending both ways.
+pub fn both_ways(text: Str) -> Text {
+  plain = text_search.fold(with_heh(text))
+  var respelled = ""
+  for letter in "{plain} ".chars {
+    if letter is not 'ء'..='ي' and respelled.ends_with("ه") {
+      respelled.truncate(respelled.size - "ه".size)
+      respelled.add("ة")
+    }
+
+    respelled.push_char(letter)
+  }
+
+  "{plain} {respelled}"
+}
+
+fn with_heh(text: Str) -> Text { text.replace("ة", "ه") }
