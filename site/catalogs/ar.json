@@ -265,6 +265,7 @@
   "text: Something wasn't saved, because you were being signed in or out. Please try again.": "لم يُحفظ شيء ما لأنك كنت تسجّل الدخول أو الخروج. حاول مرة أخرى.",
   "text: Something went wrong.": "حدث خطأ ما.",
   "text: That account has been disabled.": "هذا الحساب معطّل.",
+  "text: That account may be in use, so it can't be withdrawn.": "قد يكون هذا الحساب قيد الاستخدام، فلا يمكن سحب دعوته.",
   "text: That account needs a code to sign in, and this page can't take one.": "يحتاج هذا الحساب إلى رمز لتسجيل الدخول، ولا يمكن إدخاله في هذه الصفحة.",
   "text: That changed just as you pressed it, so nothing was done. Please check it and press again.": "تغيّر ذلك لحظة ضغطك عليه، فلم يُنفَّذ شيء. راجعه واضغط مرة أخرى.",
   "text: That code is wrong or has expired.": "الرمز خاطئ أو انتهت صلاحيته.",
@@ -304,6 +305,7 @@
   "text: There have been too many tries. Please wait a while, and try again.": "المحاولات كثيرة. انتظر قليلاً ثم حاول مرة أخرى.",
   "text: There's no such problem. Its author may have deleted it.": "هذه المشكلة غير موجودة. ربما حذفها من نشرها.",
   "text: There's nothing at this address.": "لا يوجد شيء في هذا العنوان.",
+  "text: There's nothing here.": "لا يوجد شيء هنا.",
   "text: This browser is too old for this page, so parts of it may not work.": "هذا المتصفح قديم، فقد لا تعمل أجزاء من الصفحة.",
   "text: This changed to “{text}” while you were editing.": "تغيّر هذا إلى «{text}» أثناء تعديلك.",
   "text: This changed while you were editing.": "تغيّر هذا أثناء تعديلك.",
@@ -330,6 +332,7 @@
   "text: You already have a problem on your bench. Offer its remedy or put it back first.": "لديك مشكلة قيد العمل. قدّم حلّها أو أعدها إلى قائمة الانتظار أولاً.",
   "text: You can't judge your own remedy.": "لا يمكنك الحكم على حلّك.",
   "text: You don't have enough storage left for that.": "لم تبقَ لديك مساحة كافية لذلك.",
+  "text: You don't have permission to do that.": "ليست لديك صلاحية للقيام بذلك.",
   "text: You have too many unsolved problems to post another. Delete one, or wait until one is solved.": "نشرت مشكلات كثيرة لم تُحلّ بعد، فلا يمكنك نشر أخرى. احذف إحداها، أو انتظر حتى تُحلّ واحدة منها.",
   "text: You need an invitation to join.": "تحتاج إلى دعوة للانضمام.",
   "text: You sign in with your organization's account, so you can't add another way to sign in.": "تسجّل الدخول بحساب مؤسستك، فلا يمكنك إضافة طريقة أخرى.",
@@ -341,5 +344,6 @@
   "text: Your earlier try was saved, so this one wasn't sent. Please check.": "حُفظت محاولتك السابقة، فلم تُرسل هذه. تحقّق من ذلك.",
   "text: Your last change may not have been saved before you left. Please check.": "ربما لم يُحفظ آخر تغيير قبل مغادرتك. تحقّق من ذلك.",
   "text: Your last change wasn't saved before you left.": "لم يُحفظ آخر تغيير قبل مغادرتك.",
+  "text: the request is too large": "ما أرسلته أكبر من المسموح.",
   "text: {reason} An earlier try may have been saved, so please check.": "{reason} ربما حُفظت محاولة سابقة، فتحقّق من ذلك."
 }
