@@ -29,6 +29,7 @@ pub view TakeUpButton(summary: Summary) {
     <button
       class="primary"
       on.click={
+        // allow(unchecked-edit): Nobody reads the count, which is only for the server to compare.
         await Server.repairs.take_up(@decision.seen, Seen.of(summary.take_ups))
         router.push("/problems/{summary.subject.id}")
       }

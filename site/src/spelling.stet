@@ -8,14 +8,11 @@ pub fn contains(text: Str, typed: Str) -> Bool {
 // A data table does its own searching, so it's given the text with its words ending both ways.
 pub fn both_ways(text: Str) -> Text {
   plain = text_search.fold(with_heh(text))
+  letters = plain.chars.list()
   var respelled = ""
-  for letter in "{plain} ".chars {
-    if letter is not 'ء'..='ي' and respelled.ends_with("ه") {
-      respelled.truncate(respelled.size - "ه".size)
-      respelled.add("ة")
-    }
-
-    respelled.push_char(letter)
+  for i, letter in letters {
+    ends_a_word = letters.get(i + 1) is not some('ء'..='ي')
+    respelled.push_char(if letter == 'ه' and ends_a_word { 'ة' } else { letter })
   }
 
   "{plain} {respelled}"
