@@ -35,6 +35,7 @@ A *former rider* is someone whose account is disabled, or now has another role.
 9. Each rider backs a problem once, and only for themselves. Nobody ever takes away someone else's backing.
 10. Only its author can reword or delete a problem, and not while someone else backs it, even a former rider, or once it has had a remedy.
 11. Someone's phone number and town are seen only by them, and by the workshop while a remedy is waiting for them. That's while they're a rider on the list of a remedy on trial, and haven't said that it worked or failed.
+12. Nobody changes their own role, so a coordinator is always left and can't give themselves a vote.
 
 ## Other rules that people will notice
 - Posting a problem backs it.

@@ -10,6 +10,7 @@ import server/compression
 import server/config
 import server/earlier_pages
 import server/http
+import server/members
 import server/private_rows
 import server/saved_state
 import ./access
@@ -20,6 +21,11 @@ import ./state { database }
 
 // Only these can look inside someone's contact details, and each claims whose it reads.
 claim never uses private_rows.read_as except [access.own_contact, access.awaited_contact]
+
+// So an account's standing changes only by a coordinator's own permission, which never covers
+// themselves. The list of riders relies on that too.
+claim never uses members.allowed_by_app
+claim never uses members.as_self
 
 fn main() {
   system.private_file_modes()  // so that this machine's other users can't read what it saves

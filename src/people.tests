@@ -1,4 +1,5 @@
 import calls { ExportCall }
+import tasks
 import test_tabs { css, open_tab, role }
 import server/scenarios { TestClient, anonymous, becomes_true, checkpoint, wait }
 import ./account { join_by_form, joined, mailed_code, signed_in }
@@ -142,6 +143,30 @@ test "a coordinator can disable another, even the first, but not themselves" wit
     decide(ann, id_of(ann, "admin"), :disable)
     expect first.send(Server.people.list()) fails e and e.kind is :signed_out
     expect decide(ann, ann_id, :disable) fails e and e.kind is :forbidden
+  })
+}
+
+test "a coordinator can't change their own role, whether or not there's another" with scenarios {
+  play(() => {
+    admin = signed_in("admin")
+    if each(false, true) { _ = invited("ann", :coordinator) }
+    for given in [Role.rider, :mechanic, :newcomer] {
+      expect decide(admin, id_of(admin, "admin"), :make(given)) fails e and e.kind is :forbidden
+      expect admin.send(Server.people.invite("Me", "admin@example.com", given)) fails e
+        and e.code == "taken"
+      expect admin.send(Server.account.me()).role is :coordinator
+    }
+  })
+}
+
+test "when two coordinators demote each other at once, one is left" with scenarios {
+  play(() => {
+    both = [signed_in("admin"), invited("ann", :coordinator).0]
+    demotions = ["ann", "admin"].map(name => decision(both[0], id_of(both[0], name), :make(:rider)))
+    simulate(only: [], () => {
+      _ = tasks.map_index(2, i => both[i].post_call(demotions[i]))
+      expect both.count(it => it.send(Server.account.me()).role is :coordinator) == 1
+    })
   })
 }
 

@@ -25,6 +25,7 @@ pub view BackingButton(summary: Summary) {
     skip if running
 
     if steady.rest.running { return }
+
     // allow(unchecked-edit): Nobody reads the count, which is only for the server to compare.
     changes = Seen.of(summary.my_backing_changes)
     if summary.is_backed_by_me {
