@@ -6,11 +6,12 @@ import server/two_worlds
 import server/two_worlds { Worlds }
 import ./account { joined, signed_in }
 import ./main { play }
-import ./people { decide, decide_on, decision, id_of, invited, mechanic, rider }
+import ./people { Standing, decide_on, decision, invited, mechanic, rider }
 import ./posting
 import ./profile { Profile }
 import ./remedy { Verdict }
 import ./repairs
+import ./roles { Role }
 import ./summary { Subject }
 import ./story { back, offer, put_back, shared_problem, take_up, verdict_on }
 
@@ -139,31 +140,66 @@ const not_for_mechanics = "{not_for_newcomers} {for_all_members} {for_the_worksh
 const for_all_members = "/_calls/board/* /_calls/detail/* /_calls/backing/stop"
 const for_the_workshop = "/_calls/repairs/* /_calls/follow_up/*"
 
+const not_for_coordinators = "{not_for_newcomers} {for_all_members} {for_overseeing}"
+
+const for_overseeing =
+  "/_calls/people/* /_calls/follow_up/* /_calls/repairs/put_back /_calls/repairs/withdraw"
+
 // This is called for each of two users, on one server. If the test can't make an export work, it
 // prints a line to add here, and a release waits for that.
 fn set_up_users(name: Str) -> Customer {
   (user, signed_out, admin) = (rider(name), joined("old-{name}"), signed_in("admin"))
   expect signed_out.post("/_calls/sign_out", "").status() == 204
   (fixer, (leaver, leaver_id)) = (mechanic("fixer-{name}"), invited("left-{name}", :coordinator))
-  newcomer = joined("new-{name}")
-  friend = joined("friend-{name}")
-  decide(admin, id_of(admin, "friend-{name}"), :make(:rider))
-  sand = shared_problem([copy user, friend], "Sand in {name}'s wheels")
+  (newcomer, friend) = (joined("new-{name}"), rider("friend-{name}"))
+  (deputy, _) = invited("deputy-{name}", :coordinator)
+  (_, spare_id) = invited("spare-{name}", :newcomer)
+  leaving = admin.new_call(decision(admin, leaver_id, :disable))
+  sand = first_in_the_queue(name, friend)
+  _ = shared_problem([copy user], "{name}'s brakes slip")
+  user.send(Server.posting.delete(Seen.of(shared_problem([copy user], "{name}'s mistake"))))
+
+  // Each of these works only once, so the other roles try it just before it's sent. They can't if a
+  // later step involves them. So the deputy gives the roles, and only the friend is on the remedy's
+  // list. The test notes that the friend can't try the first two, which `user` does as a rider.
   take_up(fixer, sand)
   put_back(fixer, sand)
   offer(fixer, sand)
-  user.send(verdict_on(sand, :not_reached))
-  _ = shared_problem([copy user], "{name}'s brakes slip")
-  user.send(Server.posting.delete(Seen.of(shared_problem([copy user], "{name}'s mistake"))))
+  friend.send(verdict_on(sand, :not_reached))
+  give_every_standing(deputy, spare_id)
   Customer {
-    people: [user],
+    people: [user, friend],
     staff: [copy admin, copy fixer],  // They may see every rider's data.
     staff_only: ["/_calls/people/*", "/_calls/repairs/*", "/_calls/follow_up/*"],
     refused: [
       (signed_out, "/_calls/account/me"),
       (newcomer, not_for_newcomers),
       (fixer, not_for_mechanics),
+      (admin, not_for_coordinators),
     ],
-    leavers: [(leaver, admin.new_call(decision(admin, leaver_id, :disable)))],
+    leavers: [(leaver, leaving)],
+  }
+}
+
+// The test may leave the first user's problem in the queue, so the second's needs more backers.
+// Both have to send the same requests, so for the first, that last backing goes to a twin.
+fn first_in_the_queue(name: Str, author: TestClient) -> Subject {
+  title: Text = "Sand in {name}'s wheels"
+  sand = shared_problem([copy author, rider("pal-{name}")], title)
+  twin = shared_problem([copy author], title)
+  back(rider("fan-{name}"), if name == access_test.names[0] { twin } else { sand })
+  sand
+}
+
+fn give_every_standing(admin: TestClient, id: Str) {
+  var standing = Standing { id, role: :newcomer, is_disabled: false }
+  for role in [Role.rider, :mechanic, :coordinator, :newcomer] {
+    admin.send(Server.people.set_role(Seen.of(standing), role))
+    standing.role = role
+  }
+
+  for is_disabled in [true, false] {
+    admin.send(Server.people.set_disabled(Seen.of(standing), is_disabled))
+    standing.is_disabled = is_disabled
   }
 }
