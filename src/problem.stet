@@ -77,6 +77,15 @@ pub fn Problem.counted_backers(self, riders: Riders) -> Set<Text> {
   }
 }
 
+// The lists ask this of every problem, so it doesn't build the set.
+pub fn Problem.backer_count(self, riders: Riders) -> Int {
+  match @stage {
+    :queued | :on_bench(_) => @backers.count(id => riders.has(id))
+    :on_trial(remedy) => remedy.offer.backers.size
+    :solved(solution) => solution.remedy.offer.backers.size
+  }
+}
+
 pub fn Problem.backing_changes_by(self, rider_id: Str) -> Int {
   @backing_changes.get(rider_id) else 0
 }
@@ -109,9 +118,7 @@ pub fn Problem.take_up(edit self, mechanic_id: Str, riders: Riders, now: Moment)
     fail calls.invalid("This problem has already been taken up.")
   }
 
-  if @counted_backers(riders).is_empty() {
-    fail calls.invalid("Nobody backs this problem any more.")
-  }
+  if @backer_count(riders) == 0 { fail calls.invalid("Nobody backs this problem any more.") }
 
   @stage = :on_bench(Bench { mechanic_id, since: now })
   @take_ups = one_more(@take_ups)

@@ -20,18 +20,17 @@ pub fn in_order(entries: [Entry], riders: Riders) -> List<Queued> {
     if result[i - 1].backers == result[i].backers { result[i - 1].id <= result[i].id }
   }
 
-  var queued =
-    entries.filter(entry => entry.problem.stage is :queued).map(entry => Queued(entry, riders))
+  var queued = List<Queued>()
+  for entry in entries {
+    if entry.problem.stage is :queued { queued.push(Queued(entry, riders)) }
+  }
+
   queued.sort_by(entry => (-entry.backers, entry.id[..]))
   queued
 }
 
 fn Queued.new(entry: Entry, riders: Riders) -> Queued {
-  Queued {
-    id: entry.id,
-    problem: entry.problem,
-    backers: entry.problem.counted_backers(riders).size,
-  }
+  Queued { id: entry.id, problem: entry.problem, backers: entry.problem.backer_count(riders) }
 }
 
 // The first problem's place is 1.

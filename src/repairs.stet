@@ -53,7 +53,7 @@ export mutation take_up(edit db: State, edit tx: Tx, seen: Seen<Subject>, take_u
   // If it has left the queue, the next line's refusal says more.
   if problem.stage is :queued { take_ups.check_unchanged(problem.take_ups) }
   problem.take_up(mechanic.id, db.riders, tx.now)
-  backers = problem.counted_backers(db.riders).size
+  backers = problem.backer_count(db.riders)
   queue.check_may_take(access.problems(db, mechanic), db.riders, id, backers, mechanic.id)
   db.problems.put(id, problem)
 }

@@ -27,7 +27,7 @@ pub fn Summary.new(viewer: Member, riders: Riders, id: Str, problem: Problem) ->
   Summary {
     subject: Subject(id, problem),
     posted_at: problem.posted_at,
-    backers: problem.counted_backers(riders).size,
+    backers: problem.backer_count(riders),
     setbacks: problem.setbacks.size,
     is_backed_by_me,
     may_change_backing: problem.is_open_to_backing() and (is_backed_by_me or viewer.may(:vote)),
