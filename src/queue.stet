@@ -15,6 +15,22 @@ pub fn in_order(entries: [Entry], riders: Riders) -> List<Queued> {
     result,
     entries.filter(entry => entry.problem.stage is :queued).map(entry => Queued(entry, riders)),
   )
+  claim every queued in result {
+    any entry in entries {
+      entry.id == queued.id
+        and entry.problem.stage is :queued
+        and support_for(entry.problem, riders) == queued.backers
+    }
+  }
+
+  claim every entry in entries {
+    if entry.problem.stage is :queued {
+      any queued in result {
+        queued.id == entry.id and queued.backers == support_for(entry.problem, riders)
+      }
+    }
+  }
+
   claim every i in 1..result.size { result[i - 1].backers >= result[i].backers }
   claim every i in 1..result.size {
     if result[i - 1].backers == result[i].backers { result[i - 1].id <= result[i].id }

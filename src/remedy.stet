@@ -1,6 +1,7 @@
 // A remedy that a mechanic has offered, and what the riders have said of it. The verdicts are kept
 // inside the remedy that they're about, so they can't be counted for another.
 import ../share/tally { Tally }
+import ./promises { is_within_reach }
 import ./roles { Riders }
 
 pub type Instructions = Text
@@ -44,9 +45,11 @@ pub fn Remedy.tally(self) -> Tally {
   tally
 }
 
-// Whether there are riders enough on its list to give the “it worked”s that it still needs.
+// Whether its present riders could still solve the problem, with any former ones who said that it
+// worked.
 pub fn Remedy.can_pass(self, riders: Riders) -> Bool {
-  tally = @tally()
-  could_agree = @offer.backers.count(id => riders.has(id) and @verdict_of(id) != :worked)
-  could_agree >= tally.needed() - tally.worked
+  claim result == is_within_reach(self, riders)
+
+  at_best = @offer.backers.count(id => riders.has(id) or @verdict_of(id) == :worked)
+  at_best >= @tally().needed()
 }

@@ -46,7 +46,7 @@ pub type Riders = store.Table<Text, ()>
 
 pub fn copy_riders(edit riders: Riders, members: Members) {
   claim every id: Text {
-    if riders.has(id) { is_rider(members, id) }
+    if riders.has(id) or (old riders).has(id) { riders.has(id) == is_rider(members, id) }
   }
 
   claim every member in members.list().items {
