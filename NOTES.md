@@ -1,16 +1,7 @@
 # Notes
 
 ## Open questions for the owner
-The brief is silent on these. Each has the answer that the app gives today.
-
-1. **When has a remedy failed?** As soon as more than a third of its backers say so, since two-thirds can then no longer agree.
-2. **What if backers never answer?** Silence counts for neither side, and there's no deadline. The remedy waits, with the silent backers named, until they answer or the workshop withdraws it.
-3. **Who counts as a rider?** Someone whom the coordinator has confirmed or invited. If anyone could make rider accounts, a mechanic could vote their own remedy solved. The coordinator is trusted in this, so shouldn't also work as a mechanic.
-4. **What about a mechanic who uses a wheelchair?** An account has one role, so they don't vote.
-5. **Are verdicts secret?** No. A running count beside a list of who is missing would give them away, and mechanics need to know whom a remedy failed.
-6. **May a mechanic withdraw a remedy freely?** Yes, at any time and any number of times. So they can offer a token remedy, take up a less backed problem, and withdraw the token. Each offer also mails the backers and is kept for good. The alternative is that only the coordinator withdraws.
-7. **How much may one rider post?** Up to 50 unsolved problems at a time, since every list reads them all. Nobody else can remove a problem, even an abusive one.
-8. **May two people have the same name?** Yes, and anyone can change theirs, so a list of missing verdicts can be ambiguous. The alternative is that the coordinator approves names.
+1. **May a coordinator shape a remedy's list?** Today they can, by disabling a rider just before an offer and enabling them after it. No backing is lost, but that rider has no say in that remedy, and nothing shows why. The alternative is to name, beside each remedy, the former riders who were left off.
 
 ## Who may see and do what
 | Person | Sees | Does |
@@ -21,7 +12,7 @@ The brief is silent on these. Each has the answer that the app gives today.
 | Mechanic | The same, and the phone and town of each backer whom a remedy is waiting for | Takes up a problem, offers a remedy, and can put back the one or withdraw the other |
 | Coordinator | The same as a mechanic, and email addresses | Confirms, invites and disables people, and gives roles. Can send stalled work back to the queue |
 
-A *former rider* is someone whose account is disabled, or now has another role.
+A *rider* is someone whom the coordinator has confirmed or invited as one, since if anyone could make rider accounts, a mechanic could vote their own remedy solved. The coordinator is trusted in this, so shouldn't also work as a mechanic. An account has one role, so a mechanic who uses a wheelchair doesn't vote. A *former rider* is someone whose account is disabled, or now has another role.
 
 ## Rules that always hold
 1. A problem is solved only when at least two-thirds of its backers say that the remedy worked. It takes at least one.
@@ -39,6 +30,8 @@ A *former rider* is someone whose account is disabled, or now has another role.
 
 ## Other rules that people will notice
 - Posting a problem backs it.
+- A rider may have up to 50 unsolved problems at a time. Nobody else can remove one, even if it's abusive.
+- Two people may have the same name, and anyone can change theirs.
 - For a second after a rider backs a problem or undoes that, another such press is ignored, in case their hand shook. The same goes for a coordinator's Confirm and Turn away.
 - An offer, a verdict or a change to an account is refused if it has been overtaken from another device. So is a press to back or stop backing once that person's backing has changed since, and a press to take up once that problem has been taken up since. Other riders' backing never makes a rider's press outdated.
 - Of equally backed problems, the one that was posted first goes first.
@@ -46,6 +39,10 @@ A *former rider* is someone whose account is disabled, or now has another role.
 - A mechanic has one problem on the bench at a time. Offering a remedy frees the bench.
 - Riders can still back a problem, or stop backing it, while it's on the bench.
 - Everyone on a remedy's list is mailed, in Arabic and English, when it's offered. Mail that's held up isn't sent to someone who has by then given any verdict on that remedy.
+- A remedy has failed as soon as more than a third of its list say so, since two-thirds can then no longer agree.
+- Silence counts for neither side, and there's no deadline. The remedy waits, with the silent backers named, until they answer or the workshop withdraws it.
+- A mechanic may withdraw their remedy at any time, and any number of times.
+- Verdicts aren't secret.
 - A backer can change their verdict until the remedy is decided, which replaces its note too. "It hasn't reached me" counts for neither side.
 - In the queue or on a bench, a former rider's backing is kept but doesn't count: not in the backers shown, the queue's order, taking up, or a new remedy's list. It counts again if they become a rider again. One who is now a mechanic or a coordinator can still undo their own.
 - A former rider stays on any list that's already fixed, with any verdict that they gave, but can't give another. They're marked "(no longer a rider)" where they're named on it, and Follow up leaves them out.

@@ -2,7 +2,7 @@
 
 A web app for a wheelchair workshop in Jordan, in Arabic and English. Riders post the faults that keep coming back, and back the ones that they share. A mechanic takes up the most backed and offers a remedy. Its backers then say whether that worked, failed or hasn't reached them, and only they can close the problem. A failed remedy sends it back to the queue with all its support.
 
-NOTES.md has the rules, who may do what, and the questions that the brief left open.
+NOTES.md has the rules, who may do what, and any open question.
 
 ## Trying it
 
@@ -18,64 +18,69 @@ Open http://127.0.0.1:8081 and sign in with those, as the workshop's coordinator
 These are proved of every change that the server can make, and checked again before each is saved:
 
 - A problem is solved only when at least two-thirds of the backers on its remedy's list say that it worked, and only in a change that one of those riders makes.
-- That list is the problem's backers at the moment of the offer. Neither it nor the remedy's words change afterward.
+- That list is just those backers who were riders at the moment of the offer. Neither it nor the remedy's words change afterward.
 - Only a rider on the list gives or changes a verdict, and only their own.
 - A new remedy starts with no verdicts. Earlier remedies and solved problems never change.
 - A remedy fails only when more than a third of its backers say so, and is withdrawn only by its mechanic or a coordinator. Either way the problem returns to the queue with the same backers.
-- Only a mechanic takes up a problem, and never while another in the queue has more backers, or has as many and was posted first. Only that mechanic offers its remedy.
+- Only a mechanic takes up a problem, and never while more riders back another in the queue, or as many back one that was posted first. Former riders don't count. Only that mechanic offers its remedy.
 - A mechanic has one problem on the bench at a time.
-- A problem with no backers is never taken up or given a remedy.
-- Riders add only their own backing. Nobody else removes it, except a coordinator once they've been disabled or given another role.
-- Only its author rewords or deletes a problem, and only while it's in the queue with no other backer and no earlier remedy.
+- A problem that no rider backs is never taken up or given a remedy.
+- Riders add only their own backing. Nobody else ever removes it.
+- Only its author rewords or deletes a problem, and only while it's in the queue with no other backer, even a former rider, and no earlier remedy.
 - A new problem never leaves its author with more than 50 that aren't solved.
 - Only its owner sets a phone number or a town, and only its owner or a coordinator sets a name.
+- Each change to someone's backing, and each take-up, raises a count that nothing else changes.
+
+Who is a rider goes by a list that's copied from the accounts. It's proved that the list only ever changes to agree with them, and that copying leaves it right for every account. That it's copied whenever an account changes, and at each start, is only tested.
 
 "Posted first" goes by the problem's id. It's proved that posting takes that from the store, which is trusted to give ids out in order.
 
 ### What's always accepted
-Those rules would all hold of a server that refused everything. So each of these calls, as the page makes it, is proved to be accepted just when it's valid, to leave what's shown here to be saved, and to change no other problem. A call isn't valid if the words, the turn on the bench, the remedy or the earlier verdict that it names has since changed. Backing, stopping and taking up name no turn, so one that arrives late is still accepted, and can undo a newer press from another device.
+Those rules would all hold of a server that refused everything. So each of these calls, as the page makes it, is proved to be accepted just when it's valid, to leave what's shown here to be saved, and to change no other problem. A call isn't valid if the words, the turn on the bench, the remedy or the earlier verdict that it names has since changed. Nor is backing or stopping once the caller's own backing has changed since, or taking up once that problem has been taken up since.
 
 | The call | Is accepted from | And saves |
 |-|-|-|
 | Post | Any rider who has posted fewer than 50 problems that aren't solved | Their words, with their backing |
 | Back, or stop backing | Any rider, while the problem is in the queue or on a bench. Staff can stop too | Just that person's backing |
-| Take up | A mechanic with a free bench, for the first in the queue, if anyone backs it | The problem on their bench |
-| Offer a remedy | The mechanic who has the problem, if it has backers and they aren't one | Their words, the list of backers, and no verdicts |
+| Take up | A mechanic with a free bench, for the first in the queue, if any rider backs it | The problem on their bench |
+| Offer a remedy | The mechanic who has the problem, if any rider backs it | Their words, the list of the riders who back it, and no verdicts |
 | Put back, or withdraw | That work's mechanic, or a coordinator | The problem in the queue, with any withdrawn remedy and its verdicts |
 | Give a verdict | A rider on the list of the remedy that's on trial | The verdict and its note. The problem is solved as soon as two-thirds say that it worked, and goes back as soon as over a third say that it failed |
 
-Backing, stopping, putting back, withdrawing and giving a verdict are also proved never to panic, and taking up to panic only inside the store. The proofs of posting and offering say nothing of a call that panics.
+Putting back, withdrawing and giving a verdict are also proved never to panic. Backing and stopping panic only if their count passes the largest Int, and taking up only then or inside the store. The proofs of posting and offering say nothing of a call that panics.
 
 ### Whose verdict is missing
 However many remedies a problem has had:
 
-- The first screen is sent every remedy that's on trial, each with the names of just those on its list who have said nothing of it.
-- Follow up is sent everyone on such a list who hasn't said that the remedy worked or failed, and nobody else, with which of them it hasn't reached.
-- The roll call for a problem's own screen is the list of the remedy that's on trial, with each backer's verdict on that remedy. That the screen's query sends it is only tested.
+- The first screen is sent every remedy that's on trial, each with the names of just those on its list who have said nothing of it, and which of those are no longer riders.
+- It's also told whether each could reach two-thirds, were every present rider on its list to say that it worked.
+- Follow up is sent every present rider on such a list who hasn't said that the remedy worked or failed, and nobody else, with which of them it hasn't reached.
+- The roll call for a problem's own screen is the list of the remedy that's on trial, with each backer's verdict on that remedy, and whether it could reach two-thirds. That the screen's query sends those is only tested.
 
 ### Phone numbers and towns
-Only two functions can read a saved phone number or town. One reads only the caller's own. The other reads only for a mechanic or a coordinator, and only those of a backer whom a remedy is waiting for.
+Only two functions can read a saved phone number or town. One reads only the caller's own. The other reads only for a mechanic or a coordinator, and only those of a present rider whom a remedy is waiting for.
 
-For anyone else, changing them makes no difference to the reply or the refusal of the six queries that src/privacy.stet lists, which include the first screen and Follow up. For a problem's own screen, the People screen and the mutations, that's only tested, with a rider, a newcomer, a visitor, a mechanic and a coordinator as outsiders. Nothing checks how long a reply takes, or compares the mail.
+For anyone else, changing them makes no difference to the reply or the refusal of the seven queries that src/privacy.stet lists, which include the first screen, a problem's own screen and Follow up. For the People screen and the mutations, that's only tested, with a rider, a newcomer, a visitor, a mechanic and a coordinator as outsiders. Nothing checks how long a reply takes, or compares the mail.
 
 ### Where the proofs stop
 They take Stet's own store and accounts on trust, including who is calling and in what role. They go by accounts, so they can't tell if a coordinator has confirmed one person twice. They cover this release's changes, and not rows that another release saved. Of those, a start tests only that solved problems had their two-thirds, and that no bench has two problems.
 
 ## What's checked at run time
 
-Nobody judges their own remedy. Offering one is proved to refuse a mechanic who backs the problem. For any code that's added later, the rule is checked whenever a remedy is made.
+Nobody judges their own remedy. Offering one is proved to list only riders, and to refuse a mechanic who would be among them. For any code that's added later, the rule is checked whenever a remedy is made.
 
 ## What's only tested
 
 Everything else:
 
 - All that the page draws, and the other parts of each reply, such as the counts, the ballots and the earlier remedies.
-- That a valid rewording, deletion, change of details or removal of a former rider's backing is accepted.
-- Joining, signing in, inviting, withdrawing an invitation, giving roles, and disabling and enabling accounts.
+- That a valid rewording, deletion or change of details is accepted.
+- Joining, signing in, inviting, withdrawing an invitation, giving roles, and disabling and enabling accounts. That includes that nobody changes their own role, though the compiler also refuses the library's permissions that would allow it.
 - Who may read what, apart from the above, and that only a coordinator sees email addresses.
+- The searches, and that the library's refusals have Arabic.
 - The mail, stale screens, races, lost replies and restarts.
 
-src/model.tests also plays generated stories on the running server, with restarts, and compares each step with a plain model. It resends each earlier offer, put back, withdrawal and verdict, which has to be refused. No native speaker has reviewed the Arabic.
+src/model.tests also plays generated stories on the running server, with restarts, held-up presses and riders who leave and come back, and compares each step with a plain model. It resends each earlier press that changed anything, which has to be refused. No native speaker has reviewed the Arabic.
 
 ## Finding your way
 
@@ -83,7 +88,7 @@ src/model.tests also plays generated stories on the running server, with restart
 - src/rules.stet has the rules that src/state.stet holds every change to. src/access.stet says who may do what.
 - src/promises.stet has the words that the exports' claims are written in, and src/privacy.stet the proof about phone numbers.
 - The other files in src/ export what the page calls, and the .tests files beside them play it as several people.
-- site/src/ is the page, which starts in app.stet. After changing its words, run `stet build`, which lists what site/catalogs/ar.json lacks.
+- site/src/ is the page, which starts in app.stet. After changing its words, run `stet build`, which lists what site/catalogs/ar.json lacks. It misses some of the library's refusals, which src/arabic.tests looks for.
 
 The page uses Stet's look, data table, dialogs, menus, toasts, avatars and icons. It leaves out tabs and tooltips, since nothing should be hidden behind a press or a hover from people with little use of their hands. It leaves out the combobox, since seven pictures are easier than typing, and uploads, since this toolchain can't strip a photo of where it was taken.
 
