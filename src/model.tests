@@ -40,7 +40,7 @@ data Card {
   place: Place = :queue,
   offers: Int = 0,
   take_ups: Int = 0,
-  changes_of_mind: List<Int> = [0, 0, 0],         // About backing it, by rider.
+  changes_of_mind: List<Int>,                     // About backing it, by rider. Posting isn't one.
   list: List<Rider> = [],                         // The latest remedy's.
   verdicts: List<Verdict?> = [none, none, none],  // On that remedy, by rider.
 }
@@ -201,7 +201,7 @@ fn Cast.press(self, step: Step, model: Model) -> Press {
   card = model.cards[Int(step.fault())]
   (subject, member) = (@subjects[Int(step.fault())], @taker_of(step))
   shown = some(member.send(Server.detail.of(subject.id))) catch _ { none }
-  changes = Seen.of(shown?.summary.my_backing_changes else 0)
+  changes = Seen.of(shown?.summary.my_backing_changes else model.turn_of(step) else 0)
   call = match step {
     :back(_, _) => Server.backing.back(Seen.of(subject), changes)
     :stop(_, _) => Server.backing.stop(subject.id, changes)
@@ -333,9 +333,9 @@ fn play_story(turns: [Turn]) {
 
   var model = Model {
     cards: [
-      Card { fault: :sand, backers: [:amal, :bilal] },
-      Card { fault: :brakes, backers: [:amal, :bilal, :dana] },
-      Card { fault: :seat, backers: [:bilal, :dana] },
+      Card { fault: :sand, backers: [:amal, :bilal], changes_of_mind: [0, 1, 0] },
+      Card { fault: :brakes, backers: [:amal, :bilal, :dana], changes_of_mind: [0, 1, 1] },
+      Card { fault: :seat, backers: [:bilal, :dana], changes_of_mind: [0, 0, 1] },
     ],
   }
 
@@ -454,4 +454,14 @@ test "it agrees on which held-up presses have been overtaken, whatever happened 
   opening: List<Turn> = [:hold(held_up)]
   ending: List<Turn> = [:restart, :deliver]
   play(() => play_story(opening + meanwhile.map(step => Turn.any_step(step)) + ending))
+}
+
+test "it agrees on a press that's made up while its rider is disabled, and sent once they're back"
+    with scenarios {
+  turns: List<Turn> = [
+    :any_step(:stop(:bilal, :seat)), :become(:bilal, :disabled), :hold(:back(:bilal, :seat)),
+    :become(:bilal, :riding), :deliver,
+  ]
+
+  play(() => play_story(turns))
 }
