@@ -6,8 +6,9 @@ import server/two_worlds
 import server/two_worlds { Worlds }
 import ./account { joined, signed_in }
 import ./main { play }
-import ./people { Standing, decide_on, decision, invited, mechanic, rider }
+import ./people { Standing, decide, decision, id_of, invited, mechanic, rider }
 import ./posting
+import ./problem { Details }
 import ./profile { Profile }
 import ./remedy { Verdict }
 import ./repairs
@@ -94,8 +95,10 @@ test "nor can it once they've stopped being a rider" with scenarios {
     (amal, bilal, musa) = (rider("amal"), rider("bilal"), mechanic("musa"))
     sand = shared_problem([copy amal, copy bilal], "Sand")
     offer(musa, sand)
-    decide_on("amal", :make(:newcomer))
-    give_secret_contact(edit worlds, amal, [copy musa, signed_in("admin"), copy bilal])
+    admin = signed_in("admin")
+    decide(admin, id_of(admin, "amal"), :make(:newcomer))
+    give_secret_contact(edit worlds, amal, [copy musa, copy admin, copy bilal])
+    decide(admin, id_of(admin, "amal"), :enable)
     use_the_other_routes(bilal, musa, sand)
   })
 }
@@ -126,7 +129,7 @@ fn use_the_other_routes(backer: TestClient, fixer: TestClient, on_trial: Subject
 // any of them breaks a rule or panics, where it should have been refused in words.
 test "no request breaks a rule" (seed: request_search.Seed) with scenarios {
   set_time_limit(5m)
-  request_search.run(play, seed, set_up_users)
+  request_search.run(play, seed, set_up_for_the_search)
 }
 
 // Each of these lists what a role may use after `except`, so a route that's added later is refused
@@ -145,40 +148,66 @@ const not_for_coordinators = "{not_for_newcomers} {for_all_members} {for_oversee
 const for_overseeing =
   "/_calls/people/* /_calls/follow_up/* /_calls/repairs/put_back /_calls/repairs/withdraw"
 
-// This is called for each of two users, on one server. If the test can't make an export work, it
-// prints a line to add here, and a release waits for that.
-fn set_up_users(name: Str) -> Customer {
+// Returns a rider with someone in each other role, and the mechanic among those.
+fn everyone_around(name: Str) -> (Customer, TestClient) {
   (user, signed_out, admin) = (rider(name), joined("old-{name}"), signed_in("admin"))
   expect signed_out.post("/_calls/sign_out", "").status() == 204
   (fixer, (leaver, leaver_id)) = (mechanic("fixer-{name}"), invited("left-{name}", :coordinator))
-  (newcomer, friend) = (joined("new-{name}"), rider("friend-{name}"))
+  newcomer = joined("new-{name}")
+  customer = Customer {
+    people: [user],
+    staff: [copy admin, copy fixer],  // They may see every rider's data.
+    staff_only: ["/_calls/people/*", "/_calls/repairs/*", "/_calls/follow_up/*"],
+    refused: [
+      (signed_out, "/_calls/account/me"),
+      (newcomer, not_for_newcomers),
+      (copy fixer, not_for_mechanics),
+      (copy admin, not_for_coordinators),
+    ],
+    leavers: [(leaver, admin.new_call(decision(admin, leaver_id, :disable)))],
+  }
+
+  (customer, fixer)
+}
+
+// The search replays parts of this with new ids but the same counts. So no problem is taken up
+// twice, and none is left in the queue to go ahead of a replayed one.
+fn set_up_for_the_search(name: Str) -> Customer {
+  (customer, fixer) = everyone_around(name)
+  (user, friend, admin) = (customer.people[0], joined("friend-{name}"), customer.staff[0])
+  decide(admin, id_of(admin, "friend-{name}"), :make(:rider))
+  var mistake = shared_problem([copy user], "{name}'s mistkae")
+  correction = Edit.of(mistake.details, Details { ..mistake.details, title: "{name}'s mistake" })
+  mistake.details = user.send(Server.posting.reword(mistake.id, correction))
+  take_up(fixer, mistake)
+  put_back(fixer, mistake)
+  user.send(Server.posting.delete(Seen.of(mistake)))
+  sand = shared_problem([copy user, copy friend], "Sand in {name}'s wheels")
+  offer(fixer, sand)
+  user.send(verdict_on(sand, :not_reached))
+  Customer { ..customer, people: [user, friend] }
+}
+
+// This is called for each of two users, on one server. If the test can't make an export work, it
+// prints a line to add here, and a release waits for that.
+fn set_up_users(name: Str) -> Customer {
+  (customer, fixer) = everyone_around(name)
+  (user, friend) = (customer.people[0], rider("friend-{name}"))
   (deputy, _) = invited("deputy-{name}", :coordinator)
   (_, spare_id) = invited("spare-{name}", :newcomer)
-  leaving = admin.new_call(decision(admin, leaver_id, :disable))
   sand = first_in_the_queue(name, friend)
   _ = shared_problem([copy user], "{name}'s brakes slip")
   user.send(Server.posting.delete(Seen.of(shared_problem([copy user], "{name}'s mistake"))))
 
   // Each of these works only once, so the other roles try it just before it's sent. They can't if a
   // later step involves them. So the deputy gives the roles, and only the friend is on the remedy's
-  // list. The test notes that the friend can't try the first two, which `user` does as a rider.
+  // list. The test notes that the friend can't try the first two, which the other rider does.
   take_up(fixer, sand)
   put_back(fixer, sand)
   offer(fixer, sand)
   friend.send(verdict_on(sand, :not_reached))
   give_every_standing(deputy, spare_id)
-  Customer {
-    people: [user, friend],
-    staff: [copy admin, copy fixer],  // They may see every rider's data.
-    staff_only: ["/_calls/people/*", "/_calls/repairs/*", "/_calls/follow_up/*"],
-    refused: [
-      (signed_out, "/_calls/account/me"),
-      (newcomer, not_for_newcomers),
-      (fixer, not_for_mechanics),
-      (admin, not_for_coordinators),
-    ],
-    leavers: [(leaver, leaving)],
-  }
+  Customer { ..customer, people: [user, friend] }
 }
 
 // The test may leave the first user's problem in the queue, so the second's needs more backers.
