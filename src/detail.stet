@@ -43,6 +43,7 @@ pub data Detail {
   progress: Progress,
   past: List<PastTrial>,  // Newest first.
   ballot: Ballot?,
+  was_left_off: Bool,
   may_edit: Bool,
   may_post_again: Bool,
   may_take_up: Bool,
@@ -60,6 +61,7 @@ export query of(user: User, db: State, id: Text) -> Detail {
     progress: progress_of(db, viewer, id, problem),
     past: past_trials(db, viewer, problem),
     ballot: verdicts.ballot_for(viewer, id, problem),
+    was_left_off: problem.has_left_off(viewer.id),
     may_edit: access.may_edit(viewer, problem),
     may_post_again: viewer.may(:vote),
     may_take_up: access.next_to_take(db, viewer) == id,

@@ -8,6 +8,7 @@ import ./busy { give_contact }
 import ./main { play }
 import ./people { Decision, decide_on, mechanic, rider }
 import ./posting { expect_no_changes }
+import ./remedy { Verdict }
 import ./remedy_mail { mails_to }
 import ./story { offer, put_back, queue_seen_by, remedy_for, shared_problem, take_up, verdict_on }
 import ./summary { Subject }
@@ -75,6 +76,29 @@ test "a remedy's list leaves out former riders, who don't join it by coming back
       tab.visit("/problems/{sand.id}")
       expect tab.texts(css("#backers bdi")) == ["amal", "bilal (you)"]
     }
+  })
+}
+
+test "a backer who was left off a list is told why, and nobody else is" {
+  play(() => {
+    (riders, eid, musa) = (three_riders(), rider("eid"), mechanic("musa"))
+    sand = shared_problem(riders, "Sand")
+    decide_on("dana", :disable)
+    offer(musa, sand)
+    decide_on("dana", :enable)
+    ending = each(none, some(Verdict.worked), some(:failed))
+    if ending is some(verdict) {
+      riders[0].send(verdict_on(sand, verdict))
+      if verdict is :worked { riders[1].send(verdict_on(sand, verdict)) }
+    }
+
+    are_told = [signed_in("dana"), riders[0], eid, musa].map(viewer => {
+      viewer.open_tab("/problems/{sand.id}")
+        .screen()
+        .contains("you weren't a rider when the remedy was offered")
+    })
+
+    expect are_told == [ending != :failed, false, false, false]
   })
 }
 

@@ -58,6 +58,15 @@ pub fn Problem.new(author_id: Str, details: Details, now: Moment) -> Problem {
 // The number of the present remedy, or else of the next. Each remedy's is higher than the last's.
 pub fn Problem.remedy_number(self) -> Int { @setbacks.size + 1 }
 
+// The remedy that's on trial, or that solved it.
+pub fn Problem.present_remedy(self) -> read Remedy? {
+  match @stage {
+    :on_trial(remedy) => remedy
+    :solved(solution) => solution.remedy
+    :queued | :on_bench(_) => none
+  }
+}
+
 // Whether nobody but its author has a stake in it yet.
 pub fn Problem.is_untouched(self) -> Bool {
   @stage is :queued and @setbacks.is_empty() and @backers.all(id => id == @author_id)
@@ -84,6 +93,11 @@ pub fn Problem.backer_count(self, riders: Riders) -> Int {
     :on_trial(remedy) => remedy.offer.backers.size
     :solved(solution) => solution.remedy.offer.backers.size
   }
+}
+
+// Whether they back it but aren't on its remedy's list, since they weren't a rider at the offer.
+pub fn Problem.has_left_off(self, backer_id: Str) -> Bool {
+  @backers.has(backer_id) and @present_remedy()?.offer.backers.has(backer_id) == false
 }
 
 pub fn Problem.backing_changes_by(self, rider_id: Str) -> Int {

@@ -154,6 +154,7 @@
   "site/src/solved_screen.Say.score: {worked} of {backers} said that it worked · {day}": "قال {worked} من {backers} إنه نجح · {day}",
   "site/src/solved_screen.Say.search: Search the solved problems": "ابحث في المشكلات المحلولة",
   "site/src/stages.Say.come_back: Has this fault come back?": "هل عاد هذا العطل؟",
+  "site/src/stages.Say.left_off: You back this problem, but you weren't a rider when the remedy was offered, so you aren't on its list.": "أنت تدعم هذه المشكلة، لكنك لم تكن من المستخدمين عند تقديم الحل، فلست في قائمته.",
   "site/src/stages.Say.list_is_fixed: Only the riders who backed this problem when the remedy was offered can say whether it worked. If it fails, the problem returns to the queue and any rider can back it.": "لا يحكم على الحل إلا من كان يدعم المشكلة عند تقديمه. فإن فشل عادت المشكلة إلى قائمة الانتظار وصار بإمكان أي مستخدم دعمها.",
   "site/src/stages.Say.place: {place, plural, =1 {It's first in the queue.} other {It's number # in the queue.}}": "{place, plural, =1 {هي الأولى في قائمة الانتظار.} other {ترتيبها # في قائمة الانتظار.}}",
   "site/src/stages.Say.post_again: Post it again": "انشره من جديد",
