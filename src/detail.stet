@@ -4,10 +4,13 @@ import ../share/tally { Tally }
 import ./access
 import ./access { Member }
 import ./account { name_of }
+import ./need { Request }
 import ./problem { Ending, Problem }
 import ./promises { is_within_reach }
 import ./queue
 import ./remedy { Remedy, Verdict }
+import ./requests
+import ./requests { Asking }
 import ./state { State }
 import ./summary { Summary }
 import ./verdicts
@@ -28,6 +31,8 @@ pub data Trial {
   voices: List<Voice>,
 }
 
+pub data Requester { rider: Backer, request: Request }
+
 pub data PastTrial { trial: Trial, ending: Ending, ended_at: Moment }
 
 pub type Progress =
@@ -44,6 +49,8 @@ pub data Detail {
   past: List<PastTrial>,  // Newest first.
   ballot: Ballot?,
   was_left_off: Bool,
+  requests: List<Requester>,
+  asking: Asking?,
   may_edit: Bool,
   may_post_again: Bool,
   may_take_up: Bool,
@@ -62,6 +69,11 @@ export query of(user: User, db: State, id: Text) -> Detail {
     past: past_trials(db, viewer, problem),
     ballot: verdicts.ballot_for(viewer, id, problem),
     was_left_off: problem.has_left_off(viewer.id),
+    requests: problem.concerned().filter_map(rider_id => Requester {
+      request: try problem.request_of(rider_id),
+      rider: Backer(db, viewer, rider_id),
+    }),
+    asking: requests.asking_for(viewer, id, problem),
     may_edit: access.may_edit(viewer, problem),
     may_post_again: viewer.may(:vote),
     may_take_up: access.next_to_take(db, viewer) == id,

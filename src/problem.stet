@@ -5,7 +5,8 @@
 //
 // A step refuses whatever doesn't suit the problem as it stands. access.stet says who may take it.
 import calls
-import ./remedy { Instructions, Offer, Remedy, Report }
+import ./need { Answer, Need, Request }
+import ./remedy { Instructions, Note, Offer, Remedy, Report }
 import ./roles { Riders }
 
 // A form shows the message that follows each `where`.
@@ -228,6 +229,63 @@ pub spec fn Problem.latest_remedy(self) -> Remedy? {
 }
 
 fn Problem.return_to_queue(edit self, take setback: Setback) {
+  setback.remedy.needs.clear()
   @setbacks.push(setback)
   @stage = :queued
+}
+
+// ## Requests
+
+// Whether they're on the list of a remedy that's on trial, and so give a verdict and don't ask.
+pub fn Problem.is_judged_by(self, rider_id: Str) -> Bool {
+  @stage is :on_trial(remedy) and remedy.offer.backers.has(rider_id)
+}
+
+// Their request for the present remedy, open or closed. Those that solving opens are read from the
+// verdicts, which can no longer change, so a problem that an earlier release solved has them too.
+pub fn Problem.request_of(self, rider_id: Str) -> Request? {
+  remedy = try @present_remedy()
+  if remedy.needs.get(rider_id)?.request is some(saved) { return saved }
+  if not (@stage is :solved(_) and remedy.offer.backers.has(rider_id)) { return none }
+  report = remedy.reports.get(rider_id) else return Request {}
+  if report.verdict is not :not_reached { return none }
+  Request { answer: :not_reached, note: report.note }
+}
+
+pub fn Problem.has_open_request(self, rider_id: Str) -> Bool {
+  @request_of(rider_id)?.is_open() == true
+}
+
+// Everyone who is on the present remedy's list or has asked for it, including former riders.
+pub fn Problem.concerned(self) -> List<Text> {
+  remedy = @present_remedy() else return []
+  list = remedy.offer.backers
+  list.keys() + remedy.needs.keys().filter(id => not list.has(id))
+}
+
+pub fn Problem.open_request(edit self, rider_id: Str) {
+  if @is_judged_by(rider_id) {
+    fail calls.invalid("You're on this remedy's list, so give your verdict instead.")
+  }
+
+  if @has_open_request(rider_id) { fail calls.invalid("You've already asked for this remedy.") }
+  @change_need(rider_id, Request {})
+}
+
+pub fn Problem.answer_request(edit self, rider_id: Str, answer: Answer, note: Note) {
+  if not @has_open_request(rider_id) {
+    fail calls.invalid("You have no open request for this remedy.")
+  }
+
+  @change_need(rider_id, Request { answer, note })
+}
+
+fn Problem.change_need(edit self, rider_id: Str, request: Request?) {
+  edit remedy = match edit @stage {
+    :on_trial(tried) => tried
+    :solved(solution) => solution.remedy
+    :queued | :on_bench(_) => fail calls.invalid("No remedy is being tried for this problem.")
+  }
+
+  remedy.needs[rider_id] = Need { request, changes: one_more(remedy.need_of(rider_id).changes) }
 }

@@ -2,8 +2,10 @@
 // refused everything, so each step in a problem's life also claims just when it's accepted, and
 // what it saves. Like rules.stet, this calls none of the code that it describes.
 import server/backend { Tx, User }
+import ./need { Request }
 import ./problem { Bench, Problem, Setback, Solution, Stage }
 import ./remedy { Remedy, Report }
+import ./requests { Stamp }
 import ./roles { Riders, Role }
 import ./state { State }
 
@@ -116,6 +118,9 @@ pub spec fn sets_back(db: State, was: State, id: Text, setback: Setback) -> Bool
     and setbacks == before.setbacks + [setback]
 }
 
+// A remedy as it's kept once it has failed or been withdrawn.
+pub spec fn without_needs(remedy: Remedy) -> Remedy { Remedy { ..remedy, needs: Map() } }
+
 // This is none unless that remedy of that problem is on trial.
 pub spec fn on_trial(db: State, id: Text, number: Int) -> Remedy? {
   problem = try db.problems.row(id)
@@ -146,10 +151,65 @@ pub spec fn counts_report(
   if 3 * worked >= 2 * backers.size {
     moves_to(db, was, id, :solved(Solution { remedy, at: report.at }))
   } else if 3 * failed > backers.size {
-    sets_back(db, was, id, Setback { remedy, ending: :failed, at: report.at })
+    sets_back(db, was, id, Setback {
+      remedy: without_needs(remedy),
+      ending: :failed,
+      at: report.at,
+    })
   } else {
     moves_to(db, was, id, :on_trial(remedy))
   }
+}
+
+// ## Requests
+
+// The remedy that's on trial, or that solved the problem.
+pub spec fn remedy_of(problem: Problem) -> Remedy? {
+  match problem.stage {
+    :on_trial(remedy) => remedy
+    :solved(solution) => solution.remedy
+    :queued | :on_bench(_) => none
+  }
+}
+
+// Whether they're on its list, and haven't said that it worked or failed.
+spec fn is_undecided(remedy: Remedy, rider_id: Str) -> Bool {
+  remedy.offer.backers.has(rider_id)
+    and remedy.reports.get(rider_id)?.verdict is none | some(:not_reached)
+}
+
+// Whether they opened a request, or solving did, and they haven't closed it.
+pub spec fn has_open_request(problem: Problem, rider_id: Str) -> Bool {
+  remedy = remedy_of(problem) else return false
+  match remedy.needs.get(rider_id)?.request {
+    some(request) => request.answer is none | some(:not_reached)
+    none => problem.stage is :solved(_) and is_undecided(remedy, rider_id)
+  }
+}
+
+// Whether the remedy is still on trial or solved, and nothing has been done for this rider since.
+pub spec fn is_up_to_date(stamp: Stamp, problem: Problem, rider_id: Text) -> Bool {
+  remedy = remedy_of(problem) else return false
+  stamp.remedy_number == problem.setbacks.size + 1
+    and stamp.changes == (remedy.needs.get(rider_id)?.changes else 0)
+    and stamp.verdict_at == remedy.reports.get(rider_id)?.at
+}
+
+// Whether all that has changed is this rider's request, and the count of that.
+pub spec fn sets_need(db: State, was: State, id: Text, rider_id: Text, request: Request?) -> Bool {
+  (some(before), some(after)) = (was.problems.row(id), db.problems.row(id)) else return false
+  (some(tried), some(kept)) = (remedy_of(before), remedy_of(after)) else return false
+  need = kept.needs.get(rider_id) else return false
+  remedy = Remedy { ..tried, needs: kept.needs }
+  moves_to(db, was, id, match before.stage {
+    :solved(solution) => :solved(Solution { ..solution, remedy })
+    else => :on_trial(remedy)
+  })
+    and need.request == request
+    and need.changes == (tried.needs.get(rider_id)?.changes else 0) + 1
+    and every other: Text {
+      other == rider_id or kept.needs.get(other) == tried.needs.get(other)
+    }
 }
 
 // ## Whose verdict is missing

@@ -1,6 +1,7 @@
-// A remedy that a mechanic has offered, and what the riders have said of it. The verdicts are kept
-// inside the remedy that they're about, so they can't be counted for another.
+// A remedy that a mechanic has offered, and what the riders have said of it. Verdicts and requests
+// are kept inside the remedy that they're about, so they can't be counted for another.
 import ../share/tally { Tally }
+import ./need { Need }
 import ./promises { is_within_reach }
 import ./roles { Riders }
 
@@ -21,9 +22,12 @@ pub data Offer { mechanic_id: Text, instructions: Instructions, at: Moment, back
 pub data Remedy {
   offer: Offer,
   reports: Map<Text, Report> = Map(),  // The latest from each rider, by their id.
+  needs: Map<Text, Need> = Map(),      // Likewise, by rider.
 }
 
 pub fn Remedy.verdict_of(self, rider_id: Str) -> Verdict? { @reports.get(rider_id)?.verdict }
+
+pub fn Remedy.need_of(self, rider_id: Str) -> Need { @needs.get(rider_id) else Need {} }
 
 // This goes down the fixed list, so a report from anyone else wouldn't be counted.
 pub fn Remedy.tally(self) -> Tally {

@@ -6,7 +6,7 @@ import ./access
 import ./problem { Bench, Setback, count_is_full }
 import ./promises {
   answers_for, has_a_free_bench, is_first_in_the_queue, is_from, lists_its_riders, moves_to,
-  on_trial, sets_back, support_for, takes_to,
+  on_trial, sets_back, support_for, takes_to, without_needs,
 }
 import ./queue
 import ./remedy { Instructions, Remedy }
@@ -114,7 +114,11 @@ export mutation withdraw(edit db: State, edit tx: Tx, id: Text, remedy_number: I
   spec tried = on_trial(old db, id, remedy_number)
   claim succeeds == (tried is some(remedy) and answers_for(old tx, remedy.offer.mechanic_id))
   claim if succeeds and tried is some(remedy) {
-    sets_back(db, old db, id, Setback { remedy, ending: :withdrawn, at: tx.now })
+    sets_back(db, old db, id, Setback {
+      remedy: without_needs(remedy),
+      ending: :withdrawn,
+      at: tx.now,
+    })
   }
 
   claim never panics

@@ -12,6 +12,7 @@ import ./posting
 import ./profile
 import ./remedy_mail
 import ./repairs
+import ./requests
 import ./reset
 import ./state { database }
 import ./verdicts
@@ -34,6 +35,7 @@ pub fn add(edit router: backend.Router) {
   posting.add_routes(edit router)
   profile.add_routes(edit router)
   repairs.add_routes(edit router)
+  requests.add_routes(edit router)
   reset.add_routes(edit router)
   verdicts.add_routes(edit router)
   backend.add_sign_out(edit router, database)

@@ -2,6 +2,7 @@
 // `State.rules` applies them to every change. They do their own counting, and call nothing in
 // problem.stet, remedy.stet or tally.stet, so that a slip there can't loosen them too.
 import server/store
+import ./need { Need }
 import ./problem { Problem, Setback, Stage }
 import ./remedy { Remedy, Verdict }
 import ./roles { Riders, Role }
@@ -116,7 +117,7 @@ pub fn setback_keeps_its_support(was: Problem, now: Problem, caller: Caller) -> 
 }
 
 pub fn history_stands(was: Problem, now: Problem) -> Bool {
-  if was.stage is :solved(_) { return now == was }
+  if was.stage is :solved(_) { return is_same_but_for_needs(was, now) }
   now.author_id == was.author_id
     and now.posted_at == was.posted_at
     and now.setbacks.size >= was.setbacks.size
@@ -217,4 +218,43 @@ fn backing_is_counted(was: Problem, now: Problem, id: Str) -> Bool {
 
 fn is_counted(was: Int, now: Int, has_happened: Bool) -> Bool {
   if has_happened { now > was } else { now == was }
+}
+
+// ## Requests
+
+fn is_same_but_for_needs(was: Problem, now: Problem) -> Bool {
+  now == Problem { ..was, stage: now.stage } and match (was.stage, now.stage) {
+    (:on_trial(tried), :on_trial(kept)) => is_same_vote(tried, kept)
+    (:solved(solution), :solved(kept)) =>
+      kept.at == solution.at and is_same_vote(solution.remedy, kept.remedy)
+    else => false
+  }
+}
+
+fn is_same_vote(was: Remedy, now: Remedy) -> Bool {
+  now.offer == was.offer and now.reports == was.reports
+}
+
+// Tests each rider's Need, before and after, if the remedy is still on trial or solved.
+fn all_needs(was: Problem, now: Problem, rule: fn(Str, Need, Need) -> Bool) -> Bool {
+  (some(tried), some(kept)) = (present_remedy(was), present_remedy(now)) else return true
+  tried.needs.all((id, need) => kept.needs.has(id) or rule(id, need, Need {}))
+    and kept.needs.all((id, need) => rule(id, tried.needs.get(id) else Need {}, need))
+}
+
+pub fn requests_are_their_own(was: Problem, now: Problem, caller: Caller) -> Bool {
+  all_needs(was, now, (id, before, after) => {
+    after.request == before.request or (caller.role is :rider and caller.id == id)
+  })
+}
+
+pub fn needs_stay_out_of_the_vote(was: Problem, now: Problem) -> Bool {
+  all_needs(was, now, (_, before, after) => after.request == before.request)
+    or is_same_but_for_needs(was, now)
+}
+
+pub fn needs_go_with_their_remedy(was: Problem, now: Problem) -> Bool {
+  if now.setbacks.get(was.setbacks.size) is some(setback) { return setback.remedy.needs.is_empty() }
+  offered = present_remedy(now) else return true
+  present_remedy(was) is not none or offered.needs.is_empty()
 }

@@ -190,6 +190,24 @@ pub State is saved_state.Stored {
       all_edits(before, after, (was, now) => rules.presses_are_counted(was, now)),
     )
     proved require kept_counts
+
+    kept_requests = tx.keeps_rule(
+      "only its rider opens, answers or closes a request",
+      all_edits(before, after, (was, now) => rules.requests_are_their_own(was, now, caller)),
+    )
+    proved require kept_requests
+
+    kept_apart = tx.keeps_rule(
+      "requests, answers and marks change nothing in the vote",
+      all_edits(before, after, (was, now) => rules.needs_stay_out_of_the_vote(was, now)),
+    )
+    proved require kept_apart
+
+    kept_needs = tx.keeps_rule(
+      "a remedy's requests and marks go with it, and a new one has none",
+      all_edits(before, after, (was, now) => rules.needs_go_with_their_remedy(was, now)),
+    )
+    proved require kept_needs
   }
 
   // A new release also tests this on the rows that it starts with.

@@ -1,6 +1,7 @@
 // These tests break each rule on purpose. The mutations never do, so nothing else would notice if a
 // rule were weakened or removed.
 import calls { CallError }
+import ./need { Need, Request }
 import ./problem { Bench, Ending, Setback, Solution, backed_by, on_trial_by, report, usual_riders }
 import ./remedy { Offer, Remedy, Verdict }
 
@@ -323,4 +324,65 @@ test "each change of backing and each take-up is counted" {
   expect edit_breaks("amal", was, it => it.backing_changes["hadi"] = 1).contains(rule)
   expect edit_breaks("musa", was, it => it.stage = on_musas_bench().stage).contains(rule)
   expect edit_breaks("musa", on_musas_bench(), it => it.take_ups = 0).contains(rule)
+}
+
+// Hadi has asked for the remedy, which is on trial or solved.
+fn with_a_request(is_solved: Bool) -> Problem {
+  var problem = judged([("amal", :worked)])
+  problem.open_request("hadi")
+  if is_solved { problem.record(1, "bilal", report(:worked)) }
+  problem
+}
+
+fn edit_present_remedy(edit problem: Problem, make_edit: fn(edit Remedy)) {
+  if edit problem.stage is :solved(solution) { return make_edit(edit solution.remedy) }
+  edit_remedy(edit problem, make_edit)
+}
+
+test "only its rider opens, answers or closes a request" {
+  (was, rule) = (with_a_request(each(false, true)), "only its rider")
+  expect edit_breaks("hadi", was, it => it.answer_request("hadi", :worked, "")) == ""
+  expect edit_breaks("lina", was, it => it.open_request("lina")) == ""
+  other = each("amal", "musa", "admin")
+  expect edit_breaks(other, was, it => it.answer_request("hadi", :not_needed, "")).contains(rule)
+  expect edit_breaks(other, was, it => it.open_request("lina")).contains(rule)
+  expect edit_breaks(other, was, it => edit_present_remedy(edit it, remedy => remedy.needs.clear()))
+    .contains(rule)
+  expect edit_breaks("omar", was, it => it.open_request("omar")).contains(rule)
+}
+
+test "nor does anyone else close a request that solving opened" {
+  was = with_a_request(is_solved: true)
+  expect edit_breaks("dana", was, it => it.answer_request("dana", :failed, "")) == ""
+  expect edit_breaks("musa", was, it => it.answer_request("dana", :worked, ""))
+    .contains("only its rider")
+}
+
+test "requests and answers change nothing in the vote" {
+  expect edit_breaks("dana", judged([]), it => {
+    edit_remedy(edit it, remedy => remedy.needs["dana"] = Need { request: Request {} })
+    it.record(1, "dana", report(:worked))
+  }).contains("nothing in the vote")
+
+  // Once it's solved, its requests are all that can change.
+  solved = with_a_request(is_solved: true)
+  expect edit_breaks("dana", solved, it => {
+    edit_present_remedy(edit it, remedy => remedy.reports["dana"] = report(:worked))
+  }).contains("stays as it was")
+
+  expect edit_breaks("dana", solved, it => {
+    if edit it.stage is :solved(solution) { solution.at = now + 1h }
+  }).contains("stays as it was")
+
+  expect edit_breaks("dana", solved, it => it.posted_at = now - 1h).contains("stays as it was")
+}
+
+test "a remedy's requests go with it, and a new one has none" {
+  (was, rule) = (with_a_request(is_solved: false), "go with it")
+  expect edit_breaks("musa", was, it => it.withdraw_remedy(1, now)) == ""
+  expect edit_breaks("musa", was, it => force_setback(edit it, :withdrawn)).contains(rule)
+  expect edit_breaks("musa", after_a_setback(), it => {
+    it.offer_remedy("Oil it", usual_riders(), now)
+    it.open_request("hadi")
+  }).contains(rule)
 }

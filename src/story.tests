@@ -4,10 +4,12 @@ import server/scenarios { TestClient }
 import ./backing
 import ./board
 import ./detail
+import ./need { Answer }
 import ./posting
 import ./problem { Details, Part, Title }
 import ./remedy { Verdict }
 import ./repairs
+import ./requests { Stamp }
 import ./summary { Subject, Summary }
 import ./verdicts { Ballot }
 
@@ -74,6 +76,20 @@ pub fn verdict_on(
 pub fn next_verdict(rider: TestClient, subject: Subject, verdict: Verdict) -> ExportCall<()> {
   ballot = rider.send(Server.detail.of(subject.id)).ballot else panic("they have no ballot")
   Server.verdicts.give(Seen.of(ballot), verdict, "")
+}
+
+// What this rider's request buttons would send now.
+pub fn stamp_seen_by(rider: TestClient, subject: Subject) -> Seen<Stamp> {
+  asking = rider.send(Server.detail.of(subject.id)).asking else panic("they can't ask")
+  Seen.of(asking.stamp)
+}
+
+pub fn ask(rider: TestClient, subject: Subject) {
+  rider.send(Server.requests.ask(stamp_seen_by(rider, subject)))
+}
+
+pub fn reply(rider: TestClient, subject: Subject, answer: Answer, note: Str = "") {
+  rider.send(Server.requests.reply(stamp_seen_by(rider, subject), answer, note))
 }
 
 // Each problem in the queue, as "title: backers".

@@ -249,6 +249,7 @@
   "text: Notifications": "الإشعارات",
   "text: OK": "حسناً",
   "text: Only a mechanic can do that.": "هذا للفنّيين وحدهم.",
+  "text: Only a rider can open or answer a request.": "مستخدمو الكراسي وحدهم يفتحون الطلبات ويجيبون عنها.",
   "text: Only its author can change a problem.": "لا يغيّر المشكلة إلا من نشرها.",
   "text: Only riders can post problems, back them and give verdicts.": "مستخدمو الكراسي وحدهم ينشرون المشكلات ويدعمونها ويحكمون على حلولها.",
   "text: Only the coordinator can do that.": "هذا للمنسّق وحده.",
@@ -334,11 +335,14 @@
   "text: You can't judge your own remedy.": "لا يمكنك الحكم على حلّك.",
   "text: You don't have enough storage left for that.": "لم تبقَ لديك مساحة كافية لذلك.",
   "text: You don't have permission to do that.": "ليست لديك صلاحية للقيام بذلك.",
+  "text: You have no open request for this remedy.": "ليس لديك طلب مفتوح لهذا الحل.",
   "text: You have too many unsolved problems to post another. Delete one, or wait until one is solved.": "نشرت مشكلات كثيرة لم تُحلّ بعد، فلا يمكنك نشر أخرى. احذف إحداها، أو انتظر حتى تُحلّ واحدة منها.",
   "text: You need an invitation to join.": "تحتاج إلى دعوة للانضمام.",
   "text: You sign in with your organization's account, so you can't add another way to sign in.": "تسجّل الدخول بحساب مؤسستك، فلا يمكنك إضافة طريقة أخرى.",
+  "text: You're on this remedy's list, so give your verdict instead.": "أنت في قائمة هذا الحل، فأعطِ رأيك فيه بدلاً من طلبه.",
   "text: You're signed in now. Please try again.": "سُجّل دخولك الآن. حاول مرة أخرى.",
   "text: You're signed out on this device. Waiting for the server.": "سُجّل خروجك على هذا الجهاز. بانتظار الخادم.",
+  "text: You've already asked for this remedy.": "سبق أن طلبت هذا الحل.",
   "text: You've already been invited. To choose a password, open the link in your invitation. If that's lost or has expired, ask to be invited again.": "سبق أن دُعيت. لاختيار كلمة مرور افتح الرابط في دعوتك، وإن ضاع أو انتهت صلاحيته فاطلب دعوة جديدة.",
   "text: Your account has been created. Please sign in.": "أُنشئ حسابك. يرجى تسجيل الدخول.",
   "text: Your earlier try may have been saved, so this one wasn't sent. Please check, and try again if you still need to.": "ربما حُفظت محاولتك السابقة، فلم تُرسل هذه. تحقّق، وحاول مرة أخرى إن لزم.",

@@ -14,7 +14,7 @@ table Say                                         | text: Literal? {
   working(name: Text, day: Text)                  | `{name} has been working on it since {day}.`
   still_open                                      | `Riders can back it until a remedy is offered. Then the list is fixed, and only those on it say whether the remedy worked.`
   list_is_fixed                                   | `Only the riders who backed this problem when the remedy was offered can say whether it worked. If it fails, the problem returns to the queue and any rider can back it.`
-  left_off | `You back this problem, but you weren't a rider when the remedy was offered, so you aren't on its list.`
+  left_off                                        | `You back this problem, but you weren't a rider when the remedy was offered, so you aren't on its list.`
   solved_on(day: Text, worked: Int, backers: Int) | `Its backers voted it solved on {day}, when {worked} of {backers} said that the remedy worked.`
   come_back                                       | `Has this fault come back?`
   post_again                                      | `Post it again`
@@ -59,7 +59,9 @@ pub view OnTrial(problem: Detail, trial: Trial) {
     if problem.ballot is some(ballot) {
       <YourVerdict ballot={ballot} key={ballot.remedy_number}/>
     } else {
-      <p class="alert">{say(if problem.was_left_off { :left_off } else { :list_is_fixed })}</p>
+      <p class="alert">
+        {say(if problem.was_left_off { :left_off } else { :list_is_fixed })}
+      </p>
     }
   </div>
   <Verdicts trial={trial}/>

@@ -1,0 +1,50 @@
+// Where the scenes about requests and marks begin. Amal, Bilal and Dana back Sand, and Musa has
+// offered its remedy.
+import server/scenarios { TestClient }
+import ./busy { give_contact }
+import ./detail
+import ./people { mechanic, rider }
+import ./story { offer, shared_problem, verdict_on }
+import ./summary { Subject }
+
+pub data Sand {
+  amal: TestClient,
+  bilal: TestClient,
+  dana: TestClient,
+  eid: TestClient,  // He isn't a backer.
+  musa: TestClient,
+  sand: Subject,
+}
+
+// Their phone number is "079 " and their name.
+pub fn rider_with_phone(name: Str) -> TestClient {
+  client = rider(name)
+  give_contact(client, "079 {name}", "Salt")
+  client
+}
+
+pub fn sand_in_the_queue() -> Sand {
+  riders = ["amal", "bilal", "dana", "eid"].map(name => rider_with_phone(name))
+  (musa, sand) = (mechanic("musa"), shared_problem(riders[..3], "Sand"))
+  Sand { amal: riders[0], bilal: riders[1], dana: riders[2], eid: riders[3], musa, sand }
+}
+
+pub fn sand_on_trial() -> Sand {
+  it = sand_in_the_queue()
+  offer(it.musa, it.sand)
+  it
+}
+
+// Amal and Bilal both give this verdict.
+pub fn Sand.decide(self, has_worked: Bool) {
+  for backer in [@amal, @bilal] {
+    backer.send(verdict_on(@sand, if has_worked { :worked } else { :failed }))
+  }
+}
+
+// Each request on the problem's screen, as "name: answer note".
+pub fn Sand.requests(self) -> List<Text> {
+  @musa.send(Server.detail.of(@sand.id)).requests.map(it => {
+    Text("{it.rider.name}: {it.request.answer?.name else "asked"} {it.request.note}".trim())
+  })
+}
