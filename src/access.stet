@@ -16,7 +16,7 @@ pub type Action =
   | vote       // Post a problem, back one, or give a verdict.
   | request    // Ask for a remedy, or answer one's own request.
   | repair     // Take up a problem, or offer a remedy.
-  | follow_up  // Find the riders whose verdict is missing.
+  | follow_up  // Find the riders whom a remedy is waiting for.
   | oversee    // Manage accounts, and send anyone's stalled work back to the queue.
 
 pub table may(role: Role, action: Action) -> Bool {
@@ -160,7 +160,7 @@ pub fn own_contact(db: State, user: User) -> Contact? {
   stored.read(private_rows.read_as(user.id))
 }
 
-// The workshop may see a backer's while this problem's remedy is waiting for them. This looks the
+// The workshop may see a rider's while this problem's remedy is waiting for them. This looks the
 // problem up itself, and doesn't take a caller's word for that.
 pub fn awaited_contact(db: State, user: User, problem_id: Str, rider_id: Str) -> Contact? {
   claim before private_rows.read_as(owner_id) {

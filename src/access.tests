@@ -14,7 +14,7 @@ import ./remedy { Verdict }
 import ./repairs
 import ./roles { Role }
 import ./summary { Subject }
-import ./story { back, offer, put_back, shared_problem, take_up, verdict_on }
+import ./story { back, offer, put_back, reply, shared_problem, take_up, verdict_on }
 
 // This fails if a rider can see or change what's another's, or if anyone can use what isn't for
 // their role. It finds each export by itself. What's meant to be shared is listed here.
@@ -76,10 +76,12 @@ test "nor can the workshop, while no remedy is waiting for that rider" with scen
     not_hers = shared_problem(riders[1..], "Not hers")
     offer(musa, not_hers)
 
-    // She never answered about these, but one is solved, and the other is back on a bench.
+    // She never gave a verdict on these. But one is solved and she has closed her request, and the
+    // other is back on a bench.
     (solved, withdrawn) = (shared_problem(riders, "Solved"), shared_problem(riders, "Withdrawn"))
     offer(musa, solved)
     for backer in riders[1..] { backer.send(verdict_on(solved, :worked)) }
+    reply(amal, solved, :not_needed)
     offer(musa, withdrawn)
     musa.send(Server.repairs.withdraw(withdrawn.id, 1))
     take_up(mechanic("omar"), withdrawn)

@@ -74,7 +74,13 @@ export query current(user: User, db: State) -> Board {
   board
 }
 
-pub data Fix { summary: Summary, instructions: Text, solved_at: Moment, tally: Tally }
+pub data Fix {
+  summary: Summary,
+  instructions: Text,
+  solved_at: Moment,
+  tally: Tally,
+  still_needed_by: Int,
+}
 
 // The most recently solved come first.
 export query solved(user: User, db: State) -> List<Fix> {
@@ -87,6 +93,7 @@ export query solved(user: User, db: State) -> List<Fix> {
       instructions: remedy.offer.instructions,
       solved_at: at,
       tally: remedy.tally(),
+      still_needed_by: problem.concerned().count(it => problem.awaits(db.riders, it)),
     })
   }
 

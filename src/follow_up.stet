@@ -1,22 +1,27 @@
-// The backers whom the workshop is still waiting for.
+// The riders whom the workshop is still waiting for.
 import fields
 import server/backend { User }
 import ./access
 import ./account { name_of }
 import ./problem { Problem }
-import ./promises { is_in_the_workshop, is_waiting_for }
+import ./promises { has_open_request, is_in_the_workshop, is_waiting_for, remedy_of }
 import ./queue { Entry }
+import ./remedy { Remedy }
 import ./roles { Riders }
 import ./state { Contact, State }
 
-pub type Holdup = missing | not_reached
+pub type Kind = verdict | request
 
-// One backer of one remedy that's on trial.
+// A verdict is missing, and a request is unanswered, until its rider says something.
+pub type Holdup = missing | unanswered | not_reached
+
+// One rider whom one remedy is waiting for.
 pub data Awaited {
   rider_id: Text,
   rider: Text = "",
   problem_id: Text,
   problem: Text,
+  kind: Kind,
   holdup: Holdup,
   note: Text,
   phone: Text = "",
@@ -87,17 +92,18 @@ fn awaited_on(id: Str, problem: Problem, riders: Riders) -> List<Awaited> {
 
   claim every row in result { row.problem_id == id and row.is_true_of(problem, riders) }
 
-  :on_trial(remedy) = problem.stage else return []
+  remedy = problem.present_remedy() else return []
   var awaited = List<Awaited>()
-  for rider_id in remedy.offer.backers {
+  for rider_id in problem.concerned() {
     if not problem.awaits(riders, rider_id) { continue }
-    report = remedy.reports.get(rider_id)
+    (kind, holdup, note) = reason_to_wait(problem, remedy, rider_id)
     awaited.push(Awaited {
       rider_id,
       problem_id: id,
       problem: problem.details.title,
-      holdup: if report is none { :missing } else { :not_reached },
-      note: report?.note else "",
+      kind,
+      holdup,
+      note,
       offered_at: remedy.offer.at,
     })
   }
@@ -105,9 +111,29 @@ fn awaited_on(id: Str, problem: Problem, riders: Riders) -> List<Awaited> {
   awaited
 }
 
+// The text is the rider's note.
+fn reason_to_wait(problem: Problem, remedy: Remedy, rider_id: Str) -> (Kind, Holdup, Text) {
+  if problem.request_of(rider_id) is some(request) and request.is_open() {
+    return (:request, if request.answer is none { :unanswered } else { :not_reached }, request.note)
+  }
+
+  report = remedy.reports.get(rider_id)
+  (:verdict, if report is none { :missing } else { :not_reached }, report?.note else "")
+}
+
 // Whether the problem's remedy is waiting for this row's rider, for the reason that it gives.
 spec fn Awaited.is_true_of(self, problem: Problem, riders: Riders) -> Bool {
-  :on_trial(remedy) = problem.stage else return false
+  remedy = remedy_of(problem) else return false
+  has_spoken = match remedy.needs.get(@rider_id)?.request {
+    some(request) if @kind is :request => request.answer is not none
+    else => remedy.reports.has(@rider_id)
+  }
+
   is_waiting_for(problem, riders, @rider_id)
-    and (@holdup is :missing) == not remedy.reports.has(@rider_id)
+    and (@kind is :request) == has_open_request(problem, @rider_id)
+    and @holdup == match (has_spoken, @kind) {
+      (true, _) => Holdup.not_reached
+      (false, :verdict) => :missing
+      (false, :request) => :unanswered
+    }
 }

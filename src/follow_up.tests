@@ -2,23 +2,27 @@ import test_tabs { css }
 import server/scenarios
 import ./account { signed_in }
 import ./busy { busy_workshop }
+import ./detail
 import ./main { play }
-import ./people { mechanic, rider }
-import ./story { verdict_on }
+import ./people { Decision, decide_on, mechanic, rider }
+import ./sand { Sand, sand_on_trial }
+import ./story { ask, reply, verdict_on }
 
 with scenarios
 
-// Hadi never answered about the brakes, or Dana about the tires, but those remedies are decided.
+// Hadi never answered about the brakes, but that remedy has failed. Dana never answered about the
+// tires, which are solved, so she has a request.
 test "the workshop sees whom each open remedy is waiting for, and how to reach them"
     with test_tabs {
   play(() => {
     tab = busy_workshop().rania.open_tab("/")
     tab.click("Follow up")
-    expect tab.texts(css("tbody strong")) == ["Amal", "Omar", "Samira"]
+    expect tab.texts(css("tbody strong")) == ["Dana", "Amal", "Omar", "Samira"]
+    expect tab.texts(css("tbody .kind")) == ["Request", "Verdict", "Verdict", "Verdict"]
     expect tab.texts(css("tbody .badge"))
-      == ["Verdict missing", "It hasn't reached them", "Verdict missing"]
+      == ["No answer yet", "Verdict missing", "It hasn't reached them", "Verdict missing"]
     expect tab.texts(css("tbody q")) == ["I can't get a ride to the workshop."]
-    expect tab.texts(css("tbody time")) == ["2 days ago", "2 days ago", "2 days ago"]
+    expect tab.texts(css("tbody time")) == List.filled(4, "2 days ago")
     expect tab.attribute("+962 79 555 0101", "href") == "tel:00962795550101"
     expect tab.attribute("٠٧٧ ٥٥٥ ٠٢٠٢", "href") == "tel:0775550202"
     tab.type("Search", "mafraq")
@@ -55,14 +59,57 @@ test "a mechanic and the coordinator are each sent the awaited backers' own phon
     workshop = busy_workshop()
     for staff in [workshop.musa, workshop.admin] {
       expect staff.send(Server.follow_up.list()).map(it => "{it.rider}, {it.phone}, {it.town}")
-        == ["Amal, +962 79 555 0101, Salt", "Omar, ٠٧٧ ٥٥٥ ٠٢٠٢, Mafraq", "Samira, , "]
+        == ["Dana, , ", "Amal, +962 79 555 0101, Salt", "Omar, ٠٧٧ ٥٥٥ ٠٢٠٢, Mafraq", "Samira, , "]
     }
+  })
+}
+
+test "the workshop can filter for requests" with test_tabs {
+  play(() => {
+    Sand { eid, musa, sand, .. } = sand_on_trial()
+    ask(eid, sand)
+    reply(eid, sand, :not_reached, note: "No ride")
+    tab = musa.open_tab("/follow-up")
+    expect tab.texts(css("tbody strong")) == ["amal", "bilal", "dana", "eid"]
+    tab.click("Filter by Kind")
+    tab.click(css("label:has([type=checkbox])", text: "Request 1"))
+    expect tab.texts(css("tbody strong, tbody .badge, tbody q, tbody bdo"))
+      == ["eid", "It hasn't reached them", "No ride", "079 eid"]
+  })
+}
+
+// Nothing is saved for the request that solving opens, so Sand is just as the last release left it.
+test "Follow up and Solved have the open requests of those who are riders today" with test_tabs {
+  play(() => {
+    scene = sand_on_trial()
+    Sand { amal, musa, sand, .. } = scene
+    scene.decide(has_worked: true)
+    tab = musa.open_tab("/solved")
+    expect scene.follow_up() == ["dana: 079 dana"] and tab.is_visible("1 rider still needs it")
+
+    decide_on("dana", each(Decision.disable, :make(:mechanic)))
+    tab.reload()
+    expect scene.follow_up() == [] and tab.is_visible("No rider still needs it")
+
+    decide_on("dana", :enable)
+    decide_on("dana", :make(:rider))
+    ask(amal, sand)
+    tab.reload()
+    expect scene.follow_up() == ["amal: 079 amal", "dana: 079 dana"]
+    expect tab.is_visible("2 riders still need it")
+
+    reply(amal, sand, :failed)
+    tab.reload()
+    expect scene.follow_up() == ["dana: 079 dana"] and tab.is_visible("1 rider still needs it")
+    expect tab.has_text(css(".score"), "2 of 3 said that it worked")
+    :solved(trial, _) = musa.send(Server.detail.of(sand.id)).progress else panic("not solved")
+    expect trial.voices.map(it => it.verdict) == [:worked, :worked, none]
   })
 }
 
 test "the list says when it's empty, and isn't for riders" with test_tabs {
   play(() => {
-    expect mechanic("musa").open_tab("/follow-up").is_visible("No remedy is waiting for a verdict.")
+    expect mechanic("musa").open_tab("/follow-up").is_visible("No remedy is waiting for anyone.")
     tab = rider("amal").open_tab("/")
     expect not tab.is_visible("Follow up")
     tab.visit("/follow-up")

@@ -302,6 +302,16 @@ fn Cast.expect_to_see(self, model: Model) {
     }
   }
 
+  for card in cards.filter(it => it.place is :solved) {
+    for backer in card.list.filter(it => model.rides(it)) {
+      match card.verdict_of(backer) {
+        none => awaited.push("{card.fault.name} {backer.name} unanswered")
+        some(:not_reached) => awaited.push("{card.fault.name} {backer.name} not_reached")
+        some(:worked | :failed) => {}
+      }
+    }
+  }
+
   rows = musa.send(Server.follow_up.list())
   expect rows.map(it => "{it.problem} {it.rider} {it.holdup.name}").sorted() == awaited.sorted()
 

@@ -181,15 +181,6 @@ pub fn Problem.withdraw_remedy(edit self, number: Int, now: Moment) {
 
 // ## Verdicts
 
-// Whether a remedy is on trial, and this backer is still a rider and hasn't yet said that it worked
-// or failed.
-pub fn Problem.awaits(self, riders: Riders, rider_id: Str) -> Bool {
-  @stage is :on_trial(remedy)
-    and remedy.offer.backers.has(rider_id)
-    and riders.has(rider_id)
-    and remedy.verdict_of(rider_id) is not some(:worked | :failed)
-}
-
 pub fn Problem.record(edit self, number: Int, rider_id: Str, report: Report) {
   // The rules would all hold if every verdict were refused, so this says just when one is taken.
   claim succeeds
@@ -261,6 +252,14 @@ pub fn Problem.concerned(self) -> List<Text> {
   remedy = @present_remedy() else return []
   list = remedy.offer.backers
   list.keys() + remedy.needs.keys().filter(id => not list.has(id))
+}
+
+// Whether they're in Follow up: they're still a rider, and either have an open request or are yet
+// to say that the remedy on trial worked or failed.
+pub fn Problem.awaits(self, riders: Riders, rider_id: Str) -> Bool {
+  owes_verdict = @is_judged_by(rider_id)
+    and @present_remedy()?.verdict_of(rider_id) is not some(:worked | :failed)
+  (owes_verdict or @has_open_request(rider_id)) and riders.has(rider_id)
 }
 
 pub fn Problem.open_request(edit self, rider_id: Str) {

@@ -229,11 +229,10 @@ pub spec fn is_within_reach(remedy: Remedy, riders: Riders) -> Bool {
     >= 2 * list.size
 }
 
-// Whether this problem has a remedy on trial that's waiting for this person. It is while they're a
-// rider, until they say that it worked or failed.
+// Whether this problem's remedy is waiting for this person. It is while they're a rider who has an
+// open request, or is on its list while it's on trial and hasn't said that it worked or failed.
 pub spec fn is_waiting_for(problem: Problem, riders: Riders, rider_id: Str) -> Bool {
-  :on_trial(remedy) = problem.stage else return false
-  remedy.offer.backers.has(rider_id)
-    and riders.has(rider_id)
-    and remedy.reports.get(rider_id)?.verdict is none | some(:not_reached)
+  riders.has(rider_id)
+    and (has_open_request(problem, rider_id)
+      or (problem.stage is :on_trial(remedy) and is_undecided(remedy, rider_id)))
 }

@@ -3,6 +3,7 @@
 import server/scenarios { TestClient }
 import ./busy { give_contact }
 import ./detail
+import ./follow_up
 import ./people { mechanic, rider }
 import ./story { offer, shared_problem, verdict_on }
 import ./summary { Subject }
@@ -47,4 +48,9 @@ pub fn Sand.requests(self) -> List<Text> {
   @musa.send(Server.detail.of(@sand.id)).requests.map(it => {
     Text("{it.rider.name}: {it.request.answer?.name else "asked"} {it.request.note}".trim())
   })
+}
+
+// Each row of Follow up, as "name: phone".
+pub fn Sand.follow_up(self) -> List<Text> {
+  @musa.send(Server.follow_up.list()).map(it => "{it.rider}: {it.phone}")
 }

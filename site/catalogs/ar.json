@@ -67,13 +67,16 @@
   "site/src/board_screen.Say.workshop_lead: The most backed problem goes first, and only its backers can say that it's solved.": "المشكلة الأكثر دعماً تأتي أولاً، وداعموها وحدهم يقررون أنها حُلّت.",
   "site/src/follow_up_screen.Say.heading: Who are we waiting for?": "من ننتظر؟",
   "site/src/follow_up_screen.Say.holdup: Status": "الحالة",
-  "site/src/follow_up_screen.Say.lead: These backers haven't said whether their remedy worked. You can call them or bring it to them, but the verdict has to be their own.": "لم يقل هؤلاء الداعمون بعد إن كان الحل قد نجح. يمكنك الاتصال بهم أو إيصال الحل إليهم، لكن الرأي رأيهم وحدهم.",
-  "site/src/follow_up_screen.Say.nobody: No remedy is waiting for a verdict.": "لا يوجد حل ينتظر رأي أحد.",
+  "site/src/follow_up_screen.Say.kind: Kind": "النوع",
+  "site/src/follow_up_screen.Say.lead: These riders still need a remedy, or haven't said whether it worked. You can call them or bring it to them, but the verdict or the answer has to be their own.": "ما زال هؤلاء يحتاجون إلى حل، أو لم يقولوا بعد إن كان قد نجح. يمكنك الاتصال بهم أو إيصال الحل إليهم، لكن الرأي والجواب لهم وحدهم.",
+  "site/src/follow_up_screen.Say.nobody: No remedy is waiting for anyone.": "لا يوجد حل ينتظر أحداً.",
   "site/src/follow_up_screen.Say.offered: Offered": "قُدّم الحل",
   "site/src/follow_up_screen.Say.phone: Phone": "الهاتف",
   "site/src/follow_up_screen.Say.problem: Problem": "المشكلة",
+  "site/src/follow_up_screen.Say.request: Request": "طلب",
   "site/src/follow_up_screen.Say.rider: Rider": "مستخدم كرسي",
   "site/src/follow_up_screen.Say.town: Town": "البلدة",
+  "site/src/follow_up_screen.Say.verdict: Verdict": "رأي",
   "site/src/layout.Say.app_name: Riders Say When It's Fixed": "أنتم من يقول: تمّ الإصلاح",
   "site/src/layout.Say.brand: Riders Say": "الكلمة لكم",
   "site/src/layout.Say.follow_up: Follow up": "المتابعة",
@@ -153,6 +156,7 @@
   "site/src/solved_screen.Say.nothing_yet: Nothing has been solved yet. A problem comes here when two-thirds of its backers say that its remedy worked.": "لم تُحلّ أي مشكلة بعد. تظهر المشكلة هنا عندما يقول ثلثا داعميها إن حلّها نجح.",
   "site/src/solved_screen.Say.score: {worked} of {backers} said that it worked · {day}": "قال {worked} من {backers} إنه نجح · {day}",
   "site/src/solved_screen.Say.search: Search the solved problems": "ابحث في المشكلات المحلولة",
+  "site/src/solved_screen.Say.still_needed: {riders, plural, =0 {No rider still needs it} one {# rider still needs it} other {# riders still need it}}": "{riders, plural, =0 {لم يعد أحد يحتاج إليه} one {ما زال مستخدم واحد يحتاج إليه} two {ما زال مستخدمان يحتاجان إليه} few {ما زال # مستخدمين يحتاجون إليه} many {ما زال # مستخدماً يحتاجون إليه} other {ما زال # مستخدم يحتاجون إليه}}",
   "site/src/stages.Say.come_back: Has this fault come back?": "هل عاد هذا العطل؟",
   "site/src/stages.Say.left_off: You back this problem, but you weren't a rider when the remedy was offered, so you aren't on its list.": "أنت تدعم هذه المشكلة، لكنك لم تكن من المستخدمين عند تقديم الحل، فلست في قائمته.",
   "site/src/stages.Say.list_is_fixed: Only the riders who backed this problem when the remedy was offered can say whether it worked. If it fails, the problem returns to the queue and any rider can back it.": "لا يحكم على الحل إلا من كان يدعم المشكلة عند تقديمه. فإن فشل عادت المشكلة إلى قائمة الانتظار وصار بإمكان أي مستخدم دعمها.",
@@ -218,6 +222,7 @@
   "site/src/words.Say.other: Something else": "شيء آخر",
   "site/src/words.Say.rear_wheels: Rear wheels": "العجلات الخلفية",
   "site/src/words.Say.seat: Seat and back": "المقعد والظهر",
+  "site/src/words.Say.unanswered: No answer yet": "لا جواب بعد",
   "site/src/words.Say.you: {name} (you)": "{name} (أنت)",
   "site/src/your_turn.Say.describe: Describe a remedy": "اشرح الحل",
   "site/src/your_turn.Say.give_verdict: Give my verdict": "أعطي رأيي",

@@ -1,20 +1,23 @@
-// The workshop's list of backers to call or to visit.
+// The workshop's list of riders to call or to visit.
 import messages
 import extra/data_table
 import extra/data_table { DataTable, FilterOption }
 import widgets/relative_time { RelativeTime }
 import ../../src/follow_up
-import ../../src/follow_up { Awaited, Holdup }
+import ../../src/follow_up { Awaited, Holdup, Kind }
 import ./layout { Shell }
 import ./spelling
 import ./words
 
 table Say | text: Literal? {
   heading | `Who are we waiting for?`
-  lead    | `These backers haven't said whether their remedy worked. You can call them or bring it to them, but the verdict has to be their own.`
-  nobody  | `No remedy is waiting for a verdict.`
+  lead    | `These riders still need a remedy, or haven't said whether it worked. You can call them or bring it to them, but the verdict or the answer has to be their own.`
+  nobody  | `No remedy is waiting for anyone.`
   rider   | `Rider`
   problem | `Problem`
+  kind    | `Kind`
+  verdict | `Verdict`
+  request | `Request`
   holdup  | `Status`
   phone   | `Phone`
   town    | `Town`
@@ -24,14 +27,24 @@ table Say | text: Literal? {
 Say is translated
 
 fn holdup_name(holdup: Holdup) -> Text {
-  words.verdict_name(if holdup is :not_reached { :not_reached } else { none })
+  match holdup {
+    :missing => words.verdict_name(none)
+    :unanswered => words.unanswered()
+    :not_reached => words.verdict_name(:not_reached)
+  }
+}
+
+fn kind_name(kind: Kind) -> Text {
+  say(if kind is :request { :request } else { :verdict })
 }
 
 view FollowUpScreen() at "/follow-up" in Shell {
   live awaited = await Server.follow_up.list()
   live holdups = Holdup.all.map(it => FilterOption { value: it.name, label: holdup_name(it) })
+  live kinds = Kind.all.map(it => FilterOption { value: it.name, label: kind_name(it) })
   live columns = [
     data_table.column("rider", say(:rider), also_shows: ["spellings"]),
+    data_table.column("kind", say(:kind), options: @kinds),
     data_table.column("holdup", say(:holdup), options: @holdups, cell_class: "wrap", also_shows: [
       "note",
     ]),
@@ -64,6 +77,7 @@ view FollowUpScreen() at "/follow-up" in Shell {
 view Cell(row: Awaited, field: Text) {
   match field {
     "rider" => <strong><bdi>{row.rider}</bdi></strong>
+    "kind" => <span class="kind">{kind_name(row.kind)}</span>
     "holdup" => <div>
       <span class="badge" class.warning={row.holdup is :not_reached}>
         {holdup_name(row.holdup)}

@@ -14,6 +14,7 @@ table Say                                     | text: Literal? {
   search                                      | `Search the solved problems`
   nothing_yet                                 | `Nothing has been solved yet. A problem comes here when two-thirds of its backers say that its remedy worked.`
   no_match                                    | `No solved problem has those words.`
+  still_needed(riders: Int)                   | `{riders, plural, =0 {No rider still needs it} one {# rider still needs it} other {# riders still need it}}`
   score(worked: Int, backers: Int, day: Text) | `{worked} of {backers} said that it worked · {day}`
 }
 
@@ -45,6 +46,9 @@ view SolvedScreen(edit search: Text = "") at "/solved" in Shell {
           <p class="score success">
             <Icon name={icons.circle_check}/>
             {say(:score(fix.tally.worked, fix.tally.backers(), words.day(fix.solved_at)))}
+          </p>
+          <p class="still-needed" class.muted={fix.still_needed_by == 0}>
+            {say(:still_needed(fix.still_needed_by))}
           </p>
         </li>
       }

@@ -23,6 +23,7 @@ table Say                  | text: Literal? {
   failed                   | `It failed`
   not_reached              | `It hasn't reached them`
   missing                  | `Verdict missing`
+  unanswered               | `No answer yet`
   newcomer                 | `Waiting to be confirmed`
   rider                    | `Rider`
   mechanic                 | `Mechanic`
@@ -62,6 +63,8 @@ pub fn verdict_name(verdict: Verdict?) -> Text {
     none => :missing
   })
 }
+
+pub fn unanswered() -> Text { say(:unanswered) }
 
 pub fn verdict_icon(verdict: Verdict?) -> icons.Drawing {
   match verdict {
