@@ -65,7 +65,7 @@ form.card { max-width: none }
 .said-worked { --tone: var(--success); --tint: var(--success-soft) }
 .said-failed { --tone: var(--destructive); --tint: var(--destructive-soft) }
 .said-not_reached { --tone: var(--warning); --tint: var(--warning-soft) }
-.said-nothing { --tone: var(--foreground); --tint: var(--secondary) }
+.said-nothing, .said-not_needed { --tone: var(--foreground); --tint: var(--secondary) }
 
 /* Radio buttons that are drawn as large tiles */
 .tiles { display: grid; grid-template-columns: repeat(auto-fit, minmax(8.75rem, 1fr)); gap: 0.625rem }
@@ -87,6 +87,31 @@ form.card { max-width: none }
 
 .tiles input { position: absolute; inset-block-start: 0.5rem; inset-inline-start: 0.5rem }
 .tiles label:has(:checked) { border-color: var(--primary); background: var(--selected) }
+
+/* Giving a verdict, or answering a request */
+.asking { border: 2px solid var(--primary) }
+
+.tiles.answers label { font-weight: 600 }
+.tiles.answers label svg { width: 2.25rem; height: 2.25rem; color: var(--tone) }
+.tiles.answers label:has(:checked) { border-color: var(--tone); background: var(--tint) }
+
+@media (max-width: 36rem) {
+  .tiles.answers { grid-template-columns: 1fr }
+  .tiles.answers label { flex-direction: row; gap: 0.75rem; padding-inline: 0.875rem; text-align: start }
+  .tiles.answers input { position: static }
+}
+
+.given {
+  display: flex;
+  align-items: center;
+  gap: 0.625rem;
+  padding: 0.875rem 1rem;
+  border-radius: var(--radius);
+  background: var(--tint);
+  color: var(--tone);
+  font-size: 1.125rem;
+  font-weight: 700;
+}
 
 /* Signing in */
 .sign-in { width: 100%; max-width: 24rem; margin-inline: auto }

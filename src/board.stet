@@ -9,8 +9,10 @@ import ./promises { is_a_member, is_within_reach, missing_names }
 import ./queue
 import ./queue { Entry }
 import ./remedy { Remedy }
+import ./requests
+import ./requests { Asking }
 import ./state { State }
-import ./summary { Summary }
+import ./summary { Subject, Summary }
 import ./verdicts
 import ./verdicts { Ballot }
 
@@ -27,10 +29,13 @@ pub data OnTrial {
   ballot: Ballot?,
 }
 
-// Every problem that isn't solved.
+pub data OpenRequest { subject: Subject }
+
+// Every problem that isn't solved, and the viewer's open requests.
 pub data Board {
   queue: List<Summary>,
   next_to_take: Text?,
+  my_requests: List<OpenRequest>,
   on_bench: List<OnBench> = [],
   on_trial: List<OnTrial> = [],
 }
@@ -61,6 +66,9 @@ export query current(user: User, db: State) -> Board {
     queue: queue.in_order(entries, db.riders)
       .map(entry => Summary(viewer, db.riders, entry.id, entry.problem)),
     next_to_take: access.next_to_take(db, viewer),
+    my_requests: entries
+      .filter(entry => viewer.may(:request) and entry.problem.has_open_request(viewer.id))
+      .map(entry => OpenRequest { subject: Subject(entry.id, entry.problem) }),
   }
 
   for entry in entries {
@@ -100,7 +108,7 @@ export query solved(user: User, db: State) -> List<Fix> {
   fixes.sorted_by(fix => fix.solved_at).reversed()
 }
 
-pub data Related { summary: Summary, is_solved: Bool }
+pub data Related { summary: Summary, is_solved: Bool, asking: Asking? }
 
 // Every problem with one part, so that riders back what's there and don't split their votes.
 export query about(user: User, db: State, part: Part) -> List<Related> {
@@ -110,6 +118,7 @@ export query about(user: User, db: State, part: Part) -> List<Related> {
     .map(entry => Related {
       summary: Summary(viewer, db.riders, entry.id, entry.problem),
       is_solved: entry.problem.stage is :solved(_),
+      asking: requests.asking_for(viewer, entry.id, entry.problem),
     })
     .sorted_by(related => (related.is_solved, -related.summary.backers))
 }

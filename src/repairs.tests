@@ -147,7 +147,7 @@ test "each person is offered just the steps that are theirs" with test_tabs {
     expect buttons_on(seat, admin) == ["Put it back in the queue"]
     expect buttons_on(seat, rania) == [] and buttons_on(seat, zaid) == ["I have this too"]
     expect buttons_on(sand, admin) == ["Withdraw this remedy"]
-    expect buttons_on(sand, rania) == [] and buttons_on(sand, zaid) == []
+    expect buttons_on(sand, rania) == [] and buttons_on(sand, zaid) == ["I need this too"]
     expect buttons_on(tires, rania) == [] and buttons_on(tires, admin) == []
   })
 }

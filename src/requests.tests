@@ -1,8 +1,11 @@
 import tasks
-import server/scenarios { TestClient, kill, start }
+import test_tabs { BrowserTab, css, role }
+import server/scenarios { kill, start, wait }
 import ./account { joined, signed_in }
+import ./board
 import ./detail
 import ./main { play }
+import ./people { decide_on }
 import ./repairs
 import ./sand { Sand, sand_in_the_queue, sand_on_trial }
 import ./story { ask, offer, queue_seen_by, reply, stamp_seen_by, verdict_on }
@@ -116,5 +119,94 @@ test "of two answers that race each other and the deciding verdict, just one is 
       expect scene.requests()
         == ["dana: asked", if saved[0] { "eid: not_reached" } else { "eid: failed" }]
     })
+  })
+}
+
+// ## On the page
+
+pub fn answer_in(tab: BrowserTab, answer: Str, note: Str = "") {
+  wait(2s)
+  tab.click(role(:radio, answer))
+  tab.type("Anything to add? (optional)", note)
+  tab.click("Send my answer")
+}
+
+test "a backer whom the remedy never reached still has it asked for once it's solved"
+    with test_tabs {
+  play(() => {
+    scene = sand_on_trial()
+    Sand { dana, musa, sand, .. } = scene
+    dana.send(verdict_on(sand, :not_reached, note: "No ride"))
+    scene.decide(has_worked: true)
+    workshop = musa.open_tab("/follow-up")
+    expect workshop.texts(css("tbody strong, tbody q, tbody bdo"))
+      == ["dana", "No ride", "079 dana"]
+    workshop.visit("/solved")
+    expect workshop.is_visible("1 rider still needs it")
+
+    tab = dana.open_tab("/")
+    expect tab.texts(css(".prompt p > *")) == ["Your request is open", "Sand"]
+    tab.click("Answer: Sand")
+    expect tab.texts(css(".given")) == ["It hasn't reached me yet"]
+    answer_in(tab, "It worked", note: "They came to me")
+    expect tab.is_visible("Thank you. Your request is closed.") and scene.follow_up() == []
+    expect tab.has_text(css(".alert"), "when 2 of 3 said that the remedy worked.")
+    expect tab.texts(css("#verdicts .said-not_reached li > *")) == ["dana (you)", "No ride"]
+    expect tab.texts(css("#requests h3, #requests li > *"))
+      == ["It worked (1)", "dana (you)", "They came to me"]
+    tab.visit("/")
+    expect tab.count(css(".prompt")) == 0
+  })
+}
+
+test "a rider asks from the posting form, and their answer isn't a vote" with test_tabs {
+  play(() => {
+    scene = sand_on_trial()
+    Sand { amal, bilal, eid, musa, sand, .. } = scene
+    tab = eid.open_tab("/post")
+    tab.click("Front wheels")
+    expect tab.is_visible("The workshop will see your phone and your town.")
+    tab.click("I need this too: Sand")
+    expect tab.is_visible("You've asked for this") and tab.is_visible("3 backers")
+    expect tab.address() == "/post" and scene.follow_up().size == 4
+
+    tab.visit("/problems/{sand.id}")
+    answer_in(tab, "It worked")
+    amal.send(verdict_on(sand, :worked))
+    expect musa.send(Server.board.current()).on_trial
+        .map(it => (it.tally.worked, it.tally.backers()))
+      == [(1, 3)]
+    expect scene.follow_up() == ["bilal: 079 bilal", "dana: 079 dana"]
+    for other in [bilal, musa] {
+      expect not other.open_tab("/problems/{sand.id}").screen().contains("I need this too")
+      expect other.send(Server.board.about(:front_wheels))[0].asking is none
+    }
+  })
+}
+
+test "the problem's screen takes each answer, and marks a former rider's request" with test_tabs {
+  play(() => {
+    Sand { eid, musa, sand, .. } = sand_on_trial()
+    tab = eid.open_tab("/problems/{sand.id}")
+    expect tab.is_visible("The workshop will see your phone and your town.")
+    for (pressed, listed) in [
+      ("It failed", "It failed (1)"),
+      ("I no longer need it", "They no longer need it (1)"),
+    ] {
+      tab.click("I need this too: Sand")
+      expect tab.texts(css("#requests h3")) == ["No answer yet (1)"]
+      answer_in(tab, "It hasn't reached me yet", note: "No ride")
+      expect tab.texts(css("#requests h3, #requests q"))
+        == ["It hasn't reached them (1)", "No ride"]
+      answer_in(tab, pressed)
+      expect tab.texts(css("#requests h3, #requests q")) == [listed]
+      wait(2s)
+    }
+
+    ask(eid, sand)
+    decide_on("eid", :make(:mechanic))
+    expect musa.open_tab("/problems/{sand.id}").texts(css("#requests bdi"))
+      == ["eid (no longer a rider)"]
+    expect signed_in("eid").send(Server.board.current()).my_requests == []
   })
 }

@@ -1,10 +1,12 @@
 // A second press lands on whichever row has taken the first one's place.
-import test_tabs { css }
+import test_tabs { css, role }
 import server/scenarios { wait }
 import ./account { joined, signed_in }
 import ./main { play }
 import ./people { rider }
-import ./story { shared_problem }
+import ./requests { answer_in }
+import ./sand { Sand, sand_on_trial }
+import ./story { ask, shared_problem, verdict_on }
 
 with scenarios, test_tabs
 
@@ -40,5 +42,30 @@ test "in every list, a second press does nothing at once, and works after a paus
     expect tab.screen() == after_one_press
     tab.click(button)
     expect tab.screen() != after_one_press
+  })
+}
+
+test "a second press doesn't open a request where a form has just been sent" {
+  play(() => {
+    scene = sand_on_trial()
+    Sand { amal, bilal, eid, sand, .. } = scene
+    is_a_verdict = each(false, true)
+    ask(eid, sand)
+    amal.send(verdict_on(sand, :worked))
+    tab = (if is_a_verdict { bilal } else { eid }).open_tab("/problems/{sand.id}")
+    if is_a_verdict {
+      tab.click(role(:radio, "It worked"))
+      tab.click("Send my verdict")
+    } else {
+      answer_in(tab, "I no longer need it")
+    }
+
+    after_one_press = scene.requests()
+    wait(each(100ms, 800ms))
+    tab.click("I need this too: Sand")
+    wait(2s)
+    expect scene.requests() == after_one_press
+    tab.click("I need this too: Sand")
+    expect scene.requests() != after_one_press
   })
 }

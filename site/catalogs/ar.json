@@ -131,6 +131,19 @@
   "site/src/repair_controls.Say.take_up: Take it up": "ابدأ العمل عليها",
   "site/src/repair_controls.Say.withdraw: Withdraw this remedy": "سحب هذا الحل",
   "site/src/repair_controls.Say.withdraw_detail: The problem goes back to the queue with all its backers. The verdicts so far won't count for the next remedy.": "تعود المشكلة إلى قائمة الانتظار بكل داعميها، ولا تُحتسب الآراء الحالية للحل التالي.",
+  "site/src/request_controls.Say.ask: I need this too": "أحتاج إلى هذا أيضاً",
+  "site/src/request_controls.Say.ask_named: I need this too: {title}": "أحتاج إلى هذا أيضاً: {title}",
+  "site/src/request_controls.Say.asked: You've asked for this": "طلبت هذا الحل",
+  "site/src/request_controls.Say.closed: Thank you. Your request is closed.": "شكراً. أُغلق طلبك.",
+  "site/src/request_controls.Say.not_needed: I no longer need it": "لم أعد أحتاج إليه",
+  "site/src/request_controls.Say.note: Anything to add? (optional)": "هل تريد إضافة شيء؟ (اختياري)",
+  "site/src/request_controls.Say.note_hint: The workshop and the other riders will see your answer and your note. It isn't a vote.": "سترى الورشة والمستخدمون الآخرون جوابك وملاحظتك. ولا يُحتسب الجواب صوتاً.",
+  "site/src/request_controls.Say.question: Did it work for you?": "هل نجح الحل معك؟",
+  "site/src/request_controls.Say.send: Send my answer": "أرسل جوابي",
+  "site/src/request_controls.Say.still_open: Thank you. Your request is still open.": "شكراً. ما زال طلبك مفتوحاً.",
+  "site/src/request_controls.Say.while_open: The workshop sees your phone and your town until you close it.": "ترى الورشة هاتفك وبلدتك إلى أن تغلقه.",
+  "site/src/request_controls.Say.who_sees: The workshop will see your phone and your town.": "سترى الورشة هاتفك وبلدتك.",
+  "site/src/request_controls.Say.yours: Your request": "طلبك",
   "site/src/reset_screens.Say.back: Back": "رجوع",
   "site/src/reset_screens.Say.choose: Choose a password": "اختر كلمة مرور",
   "site/src/reset_screens.Say.forgot: Forgot your password?": "نسيت كلمة المرور؟",
@@ -172,6 +185,8 @@
   "site/src/trial.Say.offered: Offered by {name} on {day}": "قدّمه {name} في {day}",
   "site/src/trial.Say.out_of_reach: It can't reach two-thirds, as too few on its list are still riders. The workshop can withdraw it and offer again.": "لا يمكن أن يبلغ هذا الحل الثلثين، لأن من بقي من المستخدمين في قائمته لا يكفي. يمكن للورشة سحبه وتقديمه من جديد.",
   "site/src/trial.Say.remedy: Remedy {number}": "الحل رقم {number}",
+  "site/src/trial.Say.requests: Requests": "الطلبات",
+  "site/src/trial.Say.requests_note: These riders have asked for the remedy. Their answers aren't votes.": "طلب هؤلاء هذا الحل، ولا تُحتسب أجوبتهم أصواتاً.",
   "site/src/trial.Say.threshold: Two-thirds is {needed} of {backers}.": "الثلثان: {needed} من {backers}.",
   "site/src/trial.Say.to_fail: {count, plural, one {# more “it failed” sends it back to the queue.} other {# more “it failed” send it back to the queue.}}": "{count, plural, one {صوت «فشل» آخر يعيدها إلى الانتظار.} two {صوتا «فشل» آخران يعيدانها إلى الانتظار.} few {# أصوات «فشل» أخرى تعيدها إلى الانتظار.} many {# صوتاً آخر بـ«فشل» يعيدها إلى الانتظار.} other {# صوت «فشل» آخر يعيدها إلى الانتظار.}}",
   "site/src/trial.Say.to_go: {count, plural, one {# more “it worked” will solve it} other {# more “it worked” will solve it}}": "{count, plural, one {بقي صوت «نجح» واحد لتُحلّ} two {بقي صوتا «نجح» لتُحلّ} few {بقيت # أصوات «نجح» لتُحلّ} many {بقي # صوتاً بـ«نجح» لتُحلّ} other {بقي # صوت «نجح» لتُحلّ}}",
@@ -218,17 +233,20 @@
   "site/src/words.Say.mechanic: Mechanic": "فنّي",
   "site/src/words.Say.missing: Verdict missing": "لم يصلنا رأيهم",
   "site/src/words.Say.newcomer: Waiting to be confirmed": "بانتظار الاعتماد",
+  "site/src/words.Say.not_needed: They no longer need it": "لم يعودوا يحتاجون إليه",
   "site/src/words.Say.not_reached: It hasn't reached them": "لم يصلهم الحل",
   "site/src/words.Say.other: Something else": "شيء آخر",
   "site/src/words.Say.rear_wheels: Rear wheels": "العجلات الخلفية",
   "site/src/words.Say.seat: Seat and back": "المقعد والظهر",
   "site/src/words.Say.unanswered: No answer yet": "لا جواب بعد",
   "site/src/words.Say.you: {name} (you)": "{name} (أنت)",
+  "site/src/your_turn.Say.answer: Answer": "أجيب",
   "site/src/your_turn.Say.describe: Describe a remedy": "اشرح الحل",
   "site/src/your_turn.Say.give_verdict: Give my verdict": "أعطي رأيي",
   "site/src/your_turn.Say.on_your_bench: On your bench": "قيد العمل لديك",
   "site/src/your_turn.Say.reached_yet: Has the remedy reached you yet?": "هل وصلك الحل؟",
   "site/src/your_turn.Say.verdict_missing: Your verdict is missing": "ننتظر رأيك",
+  "site/src/your_turn.Say.you_asked: Your request is open": "طلبك مفتوح",
   "text: (what you haven't saved will be lost)": "(سيضيع ما لم تحفظه)",
   "text: A change made by the previous account may or may not have been saved.": "لا نعرف إن كان تغيير أجراه الحساب السابق قد حُفظ.",
   "text: A change wasn't kept, because its item has been closed, replaced or removed.": "لم يُحتفظ بأحد التغييرات لأن عنصره أُغلق أو استُبدل أو أُزيل.",

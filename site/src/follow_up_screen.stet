@@ -29,7 +29,7 @@ Say is translated
 fn holdup_name(holdup: Holdup) -> Text {
   match holdup {
     :missing => words.verdict_name(none)
-    :unanswered => words.unanswered()
+    :unanswered => words.answer_name(none)
     :not_reached => words.verdict_name(:not_reached)
   }
 }

@@ -10,6 +10,7 @@ import ./backing_button { BackingButton }
 import ./chair { Chair }
 import ./layout { Field, Shell }
 import ./problem_row { Headline }
+import ./request_controls { AskButton }
 import ./words
 
 table Say       | text: Literal? {
@@ -67,11 +68,14 @@ view AlreadyPosted(part: Part) {
   <div id="related" class="stack">
     <h2>{say(:related)}</h2>
     <ul class="problems">
-      for Related { summary, is_solved } in problems key summary.subject.id {
+      for Related { summary, is_solved, asking } in problems key summary.subject.id {
         <li>
           <Headline summary={summary}/>
           <BackingButton summary={summary}/>
           if is_solved { <span class="badge success">{say(:solved)}</span> }
+          if asking is some(own) {
+            <AskButton title={summary.subject.details.title} asking={own}/>
+          }
         </li>
       }
     </ul>

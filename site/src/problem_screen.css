@@ -5,7 +5,7 @@ h1 { font-size: clamp(1.375rem, 4vw, 2rem); overflow-wrap: anywhere }
 /* Earlier remedies follow the first column, however long the list of names beside it is. */
 @media (min-width: 62rem) {
   .two-columns { grid-template-rows: auto 1fr; row-gap: 0 }
-  .two-columns > :global(#verdicts), .two-columns > :global(#backers) { grid-area: 1 / 2 / span 2 }
+  .two-columns > :global(#voices), .two-columns > :global(#backers) { grid-area: 1 / 2 / span 2 }
   .two-columns > :global(#earlier) { margin-top: 2.5rem }
 }
 

@@ -4,7 +4,8 @@ import messages
 import ../../src/detail { Detail, Trial }
 import ./backing_button { BackingButton }
 import ./repair_controls { PutBackButton, RemedyForm, TakeUpButton, WithdrawButton }
-import ./trial { RemedyCard, Verdicts }
+import ./request_controls { YourRequest }
+import ./trial { RemedyCard, Requests, Verdicts }
 import ./verdict_form { YourVerdict }
 import ./words
 
@@ -63,8 +64,11 @@ pub view OnTrial(problem: Detail, trial: Trial) {
         {say(if problem.was_left_off { :left_off } else { :list_is_fixed })}
       </p>
     }
+    if problem.asking is some(asking) {
+      <YourRequest title={problem.summary.subject.details.title} asking={asking}/>
+    }
   </div>
-  <Verdicts trial={trial}/>
+  <Voices problem={problem} trial={trial}/>
 }
 
 pub view Solved(problem: Detail, trial: Trial, solved_at: Moment) {
@@ -76,6 +80,7 @@ pub view Solved(problem: Detail, trial: Trial, solved_at: Moment) {
     </p>
     <RemedyCard trial={trial}/>
     if problem.was_left_off { <p class="alert">{say(:left_off)}</p> }
+    if problem.asking is some(asking) { <YourRequest title={@details.title} asking={asking}/> }
     if problem.may_post_again {
       <div class="row">
         {say(:come_back)}
@@ -85,7 +90,14 @@ pub view Solved(problem: Detail, trial: Trial, solved_at: Moment) {
       </div>
     }
   </div>
-  <Verdicts trial={trial}/>
+  <Voices problem={problem} trial={trial}/>
+}
+
+view Voices(problem: Detail, trial: Trial) {
+  <div id="voices" class="stack">
+    <Verdicts trial={trial}/>
+    <Requests requests={problem.requests}/>
+  </div>
 }
 
 view Backers(problem: Detail) {

@@ -1,9 +1,10 @@
-// A remedy, and what each of its backers has said of it.
+// A remedy, what each of its backers has said of it, and who has asked for it.
 import icons { Icon }
 import locale
 import messages
 import ../../share/tally { Tally }
-import ../../src/detail { PastTrial, Trial, Voice }
+import ../../src/detail { Backer, PastTrial, Requester, Trial, Voice }
+import ../../src/need { Answer }
 import ../../src/remedy { Verdict }
 import ./wheel { Wheel }
 import ./words
@@ -16,6 +17,8 @@ table Say                              | text: Literal? {
   out_of_reach                         | `It can't reach two-thirds, as too few on its list are still riders. The workshop can withdraw it and offer again.`
   threshold(needed: Int, backers: Int) | `Two-thirds is {needed} of {backers}.`
   to_fail(count: Int)                  | `{count, plural, one {# more “it failed” sends it back to the queue.} other {# more “it failed” send it back to the queue.}}`
+  requests                             | `Requests`
+  requests_note                        | `These riders have asked for the remedy. Their answers aren't votes.`
   earlier                              | `Earlier remedies`
   earlier_note                         | `These verdicts don't count for any later remedy.`
   failed(day: Text)                    | `Failed on {day}`
@@ -76,15 +79,40 @@ view RollCall(voices: List<Voice>) {
         "{words.verdict_name(verdict)} ({locale.number(group.size)})"
       </h3>
       <ul>
-        for voice in group key voice.backer.id {
-          <li>
-            <bdi>{words.backer_name(voice.backer)}</bdi>
-            if not voice.note.is_blank() { <q dir="auto">{voice.note}</q> }
-          </li>
-        }
+        for voice in group key voice.backer.id { <Speaker rider={voice.backer} note={voice.note}/> }
       </ul>
     </div>
   }
+}
+
+view Speaker(rider: Backer, note: Text) {
+  <li>
+    <bdi>{words.backer_name(rider)}</bdi>
+    if not note.is_blank() { <q dir="auto">{note}</q> }
+  </li>
+}
+
+// The open ones come first.
+const request_groups: [Answer?] = [none, :not_reached, :failed, :worked, :not_needed]
+
+pub view Requests(requests: List<Requester>) {
+  if requests.is_empty() { return }
+  <section id="requests" class="card stack">
+    <hgroup><h2>{say(:requests)}</h2><p>{say(:requests_note)}</p></hgroup>
+    for i, answer in request_groups key i {
+      group = requests.filter(it => it.request.answer == answer)
+      if group.is_empty() { continue }
+      <div class="group said-{answer?.name else "nothing"}">
+        <h3>
+          <Icon name={words.answer_icon(answer)}/>
+          "{words.answer_name(answer)} ({locale.number(group.size)})"
+        </h3>
+        <ul>
+          for it in group key it.rider.id { <Speaker rider={it.rider} note={it.request.note}/> }
+        </ul>
+      </div>
+    }
+  </section>
 }
 
 pub view EarlierRemedies(past: List<PastTrial>) {

@@ -7,6 +7,7 @@ import widgets/toasts
 import ../../src/remedy { Verdict }
 import ../../src/verdicts
 import ../../src/verdicts { Ballot }
+import ./steady
 import ./words
 
 table Say     | text: Literal? {
@@ -26,7 +27,7 @@ table Say     | text: Literal? {
 
 Say is translated
 
-fn answer(verdict: Verdict) -> Text {
+pub fn answer(verdict: Verdict) -> Text {
   say(match verdict {
     :worked => :worked
     :failed => :failed
@@ -60,13 +61,14 @@ view VerdictForm(ballot: Ballot, on.close) {
     key={ballot.remedy_number}
     on.submit={
       await Server.verdicts.give(@decision.seen, form)
+      steady.rest()  // If that solved the problem, “I need this too” has taken this form's place.
       toasts.show(say(:thanks), kind: :success)
       await on.close()
     }
   >
     <fieldset name="verdict">
       <legend><h2>{say(:question)}</h2></legend>
-      <div class="tiles">
+      <div class="tiles answers">
         for verdict in Verdict.all key verdict {
           <label class="said-{verdict.name}">
             <input type="radio" name="verdict" value={verdict.name} required/>

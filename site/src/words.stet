@@ -4,6 +4,7 @@ import icons
 import locale
 import messages
 import ../../src/detail { Backer }
+import ../../src/need { Answer }
 import ../../src/problem { Part }
 import ../../src/remedy { Verdict }
 import ../../src/roles { Role }
@@ -24,6 +25,7 @@ table Say                  | text: Literal? {
   not_reached              | `It hasn't reached them`
   missing                  | `Verdict missing`
   unanswered               | `No answer yet`
+  not_needed               | `They no longer need it`
   newcomer                 | `Waiting to be confirmed`
   rider                    | `Rider`
   mechanic                 | `Mechanic`
@@ -64,8 +66,6 @@ pub fn verdict_name(verdict: Verdict?) -> Text {
   })
 }
 
-pub fn unanswered() -> Text { say(:unanswered) }
-
 pub fn verdict_icon(verdict: Verdict?) -> icons.Drawing {
   match verdict {
     some(:worked) => icons.circle_check
@@ -73,6 +73,24 @@ pub fn verdict_icon(verdict: Verdict?) -> icons.Drawing {
     some(:not_reached) => icons.truck
     none => icons.circle_dashed
   }
+}
+
+// The verdict that's worded and drawn like this answer, if there is one.
+pub table as_verdict(answer: Answer) -> Verdict? {
+  :worked      => :worked
+  :failed      => :failed
+  :not_reached => :not_reached
+  :not_needed  => none
+}
+
+pub fn answer_name(answer: Answer?) -> Text {
+  verdict = as_verdict(answer else return say(:unanswered)) else return say(:not_needed)
+  verdict_name(verdict)
+}
+
+pub fn answer_icon(answer: Answer?) -> icons.Drawing {
+  given = answer else return verdict_icon(none)
+  if given is :not_needed { icons.circle_minus } else { verdict_icon(as_verdict(given)) }
 }
 
 pub fn role_name(role: Role) -> Text {

@@ -7,6 +7,8 @@ import ./chair { Chair }
 table Say         | text: Literal? {
   verdict_missing | `Your verdict is missing`
   reached_yet     | `Has the remedy reached you yet?`
+  you_asked       | `Your request is open`
+  answer          | `Answer`
   on_your_bench   | `On your bench`
   give_verdict    | `Give my verdict`
   describe        | `Describe a remedy`
@@ -23,6 +25,9 @@ pub view YourTurn(board: Board) {
       reason={say(if ballot.given is none { :verdict_missing } else { :reached_yet })}
       button={say(:give_verdict)}
     />
+  }
+  for request in board.my_requests key request.subject.id {
+    <Prompt subject={request.subject} reason={say(:you_asked)} button={say(:answer)}/>
   }
   for work in board.on_bench key work.summary.subject.id {
     if not work.is_mine { continue }
