@@ -16,7 +16,7 @@ pub type Action =
   | vote       // Post a problem, back one, or give a verdict.
   | request    // Ask for a remedy, or answer one's own request.
   | repair     // Take up a problem, or offer a remedy.
-  | follow_up  // Find the riders whom a remedy is waiting for.
+  | follow_up  // Find the riders whom a remedy is waiting for, and mark them as fitted.
   | oversee    // Manage accounts, and send anyone's stalled work back to the queue.
 
 pub table may(role: Role, action: Action) -> Bool {

@@ -143,12 +143,11 @@ const not_for_newcomers = "/_calls/* except {own_account}"
 
 const not_for_mechanics = "{not_for_newcomers} {for_all_members} {for_the_workshop}"
 const for_all_members = "/_calls/board/* /_calls/detail/* /_calls/backing/stop"
-const for_the_workshop = "/_calls/repairs/* /_calls/follow_up/*"
+const for_the_workshop = "/_calls/repairs/* /_calls/follow_up/* /_calls/marks/*"
 
 const not_for_coordinators = "{not_for_newcomers} {for_all_members} {for_overseeing}"
 
-const for_overseeing =
-  "/_calls/people/* /_calls/follow_up/* /_calls/repairs/put_back /_calls/repairs/withdraw"
+const for_overseeing = "/_calls/people/* /_calls/follow_up/* /_calls/marks/* /_calls/repairs/put_back /_calls/repairs/withdraw"
 
 // Returns a rider with someone in each other role, and the mechanic among those.
 fn everyone_around(name: Str) -> (Customer, TestClient) {
@@ -159,7 +158,7 @@ fn everyone_around(name: Str) -> (Customer, TestClient) {
   customer = Customer {
     people: [user],
     staff: [copy admin, copy fixer],  // They may see every rider's data.
-    staff_only: ["/_calls/people/*", "/_calls/repairs/*", "/_calls/follow_up/*"],
+    staff_only: ["/_calls/people/*", "/_calls/repairs/*", "/_calls/follow_up/*", "/_calls/marks/*"],
     refused: [
       (signed_out, "/_calls/account/me"),
       (newcomer, not_for_newcomers),

@@ -3,10 +3,13 @@ import fields
 import server/backend { User }
 import ./access
 import ./account { name_of }
+import ./marks
+import ./marks { Fitted }
 import ./problem { Problem }
 import ./promises { has_open_request, is_in_the_workshop, is_waiting_for, remedy_of }
 import ./queue { Entry }
 import ./remedy { Remedy }
+import ./requests { Stamp }
 import ./roles { Riders }
 import ./state { Contact, State }
 
@@ -27,6 +30,8 @@ pub data Awaited {
   phone: Text = "",
   town: Text = "",
   offered_at: Moment,
+  fitted: Fitted? = none,
+  stamp: Stamp,
   spellings: Text = "",  // The page fills this in, for its search.
 }
 
@@ -58,7 +63,14 @@ export query list(user: User, db: State) -> List<Awaited> {
   awaited = everyone_awaited(access.problems(db, access.viewer(user, :follow_up)), db.riders)
   awaited.map(row => {
     contact = access.awaited_contact(db, user, row.problem_id, row.rider_id) else Contact {}
-    Awaited { ..row, rider: name_of(db, row.rider_id), phone: contact.phone, town: contact.town }
+    mark = db.problems.read(row.problem_id, saved => saved.mark_of(row.rider_id)) else none
+    Awaited {
+      ..row,
+      rider: name_of(db, row.rider_id),
+      phone: contact.phone,
+      town: contact.town,
+      fitted: marks.shown(db, mark),
+    }
   })
 }
 
@@ -82,7 +94,7 @@ fn everyone_awaited(entries: [Entry], riders: Riders) -> List<Awaited> {
   awaited
 }
 
-// This leaves each rider's name, phone and town blank.
+// This leaves each rider's name, phone, town and mark blank.
 fn awaited_on(id: Str, problem: Problem, riders: Riders) -> List<Awaited> {
   claim every backer: Text {
     if is_waiting_for(problem, riders, backer) {
@@ -105,6 +117,7 @@ fn awaited_on(id: Str, problem: Problem, riders: Riders) -> List<Awaited> {
       holdup,
       note,
       offered_at: remedy.offer.at,
+      stamp: Stamp(id, problem.remedy_number(), remedy, rider_id),
     })
   }
 

@@ -8,7 +8,13 @@ pub data Request { answer: Answer? = none, note: Note = "" }
 
 pub fn Request.is_open(self) -> Bool { @answer is none | some(:not_reached) }
 
+// The workshop's word that it has fitted the remedy.
+pub data Mark { by_id: Text, at: Moment }
+
 pub data Need {
   request: Request? = none,  // One that solving opened isn't here until it's answered.
-  changes: Int = 0,          // How many presses have changed this, by which a late one is known.
+  mark: Mark? = none,
+
+  // How often they've asked or answered, or been marked or unmarked. A late press is known by it.
+  changes: Int = 0,
 }

@@ -5,7 +5,7 @@
 //
 // A step refuses whatever doesn't suit the problem as it stands. access.stet says who may take it.
 import calls
-import ./need { Answer, Need, Request }
+import ./need { Answer, Mark, Need, Request }
 import ./remedy { Instructions, Note, Offer, Remedy, Report }
 import ./roles { Riders }
 
@@ -204,6 +204,7 @@ pub fn Problem.record(edit self, number: Int, rider_id: Str, report: Report) {
   }
 
   remedy.reports[rider_id] = report
+  if edit remedy.needs.get(rider_id) is some(need) { need.mark = none }
   match remedy.tally().outcome() {
     :undecided => @stage = :on_trial(remedy)
     :solved => @stage = :solved(Solution { remedy, at: report.at })
@@ -225,7 +226,7 @@ fn Problem.return_to_queue(edit self, take setback: Setback) {
   @stage = :queued
 }
 
-// ## Requests
+// ## Requests and marks
 
 // Whether they're on the list of a remedy that's on trial, and so give a verdict and don't ask.
 pub fn Problem.is_judged_by(self, rider_id: Str) -> Bool {
@@ -268,7 +269,7 @@ pub fn Problem.open_request(edit self, rider_id: Str) {
   }
 
   if @has_open_request(rider_id) { fail calls.invalid("You've already asked for this remedy.") }
-  @change_need(rider_id, Request {})
+  @change_need(rider_id, Request {}, none)
 }
 
 pub fn Problem.answer_request(edit self, rider_id: Str, answer: Answer, note: Note) {
@@ -276,15 +277,36 @@ pub fn Problem.answer_request(edit self, rider_id: Str, answer: Answer, note: No
     fail calls.invalid("You have no open request for this remedy.")
   }
 
-  @change_need(rider_id, Request { answer, note })
+  @change_need(rider_id, Request { answer, note }, none)
 }
 
-fn Problem.change_need(edit self, rider_id: Str, request: Request?) {
+pub fn Problem.mark_of(self, rider_id: Str) -> Mark? {
+  @present_remedy()?.needs.get(rider_id)?.mark
+}
+
+// Makes a mark, or undoes one if `mark` is none.
+pub fn Problem.set_mark(edit self, riders: Riders, rider_id: Str, mark: Mark?) {
+  if not @awaits(riders, rider_id) {
+    fail calls.invalid("That rider isn't in Follow up any more.")
+  }
+
+  match (@mark_of(rider_id), mark) {
+    (some(_), some(_)) => fail calls.invalid("That rider is already marked as fitted.")
+    (none, none) => fail calls.invalid("That rider has no mark to undo.")
+    else => @change_need(rider_id, copy @present_remedy()?.needs.get(rider_id)?.request, mark)
+  }
+}
+
+fn Problem.change_need(edit self, rider_id: Str, request: Request?, mark: Mark?) {
   edit remedy = match edit @stage {
     :on_trial(tried) => tried
     :solved(solution) => solution.remedy
     :queued | :on_bench(_) => fail calls.invalid("No remedy is being tried for this problem.")
   }
 
-  remedy.needs[rider_id] = Need { request, changes: one_more(remedy.need_of(rider_id).changes) }
+  remedy.needs[rider_id] = Need {
+    request,
+    mark,
+    changes: one_more(remedy.need_of(rider_id).changes),
+  }
 }

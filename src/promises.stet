@@ -2,7 +2,7 @@
 // refused everything, so each step in a problem's life also claims just when it's accepted, and
 // what it saves. Like rules.stet, this calls none of the code that it describes.
 import server/backend { Tx, User }
-import ./need { Request }
+import ./need { Mark, Need, Request }
 import ./problem { Bench, Problem, Setback, Solution, Stage }
 import ./remedy { Remedy, Report }
 import ./requests { Stamp }
@@ -13,6 +13,10 @@ pub spec fn is_from(tx: Tx, role: Role) -> Bool { tx.role == role.rank() }
 
 pub spec fn is_from_a_member(tx: Tx) -> Bool {
   is_from(tx, :rider) or is_from(tx, :mechanic) or is_from(tx, :coordinator)
+}
+
+pub spec fn is_from_the_workshop(tx: Tx) -> Bool {
+  is_from(tx, :mechanic) or is_from(tx, :coordinator)
 }
 
 pub spec fn is_in_the_workshop(user: User) -> Bool {
@@ -128,8 +132,8 @@ pub spec fn on_trial(db: State, id: Text, number: Int) -> Remedy? {
   if number == problem.setbacks.size + 1 { remedy } else { none }
 }
 
-// Whether all that has changed is that the remedy has this report, and that the problem has gone
-// wherever the verdicts now send it.
+// Whether all that has changed is that the remedy has this report, that its rider has no mark, and
+// that the problem has gone wherever the verdicts now send it.
 pub spec fn counts_report(
   db: State,
   was: State,
@@ -148,8 +152,13 @@ pub spec fn counts_report(
   backers = remedy.offer.backers
   worked = backers.count(backer => remedy.reports.get(backer)?.verdict == :worked)
   failed = backers.count(backer => remedy.reports.get(backer)?.verdict == :failed)
+  keeps_needs = every other: Text {
+    remedy.needs.get(other) == tried.needs.get(other)
+      .map(need => Need { ..need, mark: if other == rider_id { none } else { need.mark } })
+  }
+
   if 3 * worked >= 2 * backers.size {
-    moves_to(db, was, id, :solved(Solution { remedy, at: report.at }))
+    keeps_needs and moves_to(db, was, id, :solved(Solution { remedy, at: report.at }))
   } else if 3 * failed > backers.size {
     sets_back(db, was, id, Setback {
       remedy: without_needs(remedy),
@@ -157,11 +166,11 @@ pub spec fn counts_report(
       at: report.at,
     })
   } else {
-    moves_to(db, was, id, :on_trial(remedy))
+    keeps_needs and moves_to(db, was, id, :on_trial(remedy))
   }
 }
 
-// ## Requests
+// ## Requests and marks
 
 // The remedy that's on trial, or that solved the problem.
 pub spec fn remedy_of(problem: Problem) -> Remedy? {
@@ -176,6 +185,14 @@ pub spec fn remedy_of(problem: Problem) -> Remedy? {
 spec fn is_undecided(remedy: Remedy, rider_id: Str) -> Bool {
   remedy.offer.backers.has(rider_id)
     and remedy.reports.get(rider_id)?.verdict is none | some(:not_reached)
+}
+
+pub spec fn saved_request(problem: Problem, rider_id: Str) -> Request? {
+  remedy_of(problem)?.needs.get(rider_id)?.request
+}
+
+pub spec fn mark_on(problem: Problem, rider_id: Str) -> Mark? {
+  remedy_of(problem)?.needs.get(rider_id)?.mark
 }
 
 // Whether they opened a request, or solving did, and they haven't closed it.
@@ -195,8 +212,15 @@ pub spec fn is_up_to_date(stamp: Stamp, problem: Problem, rider_id: Text) -> Boo
     and stamp.verdict_at == remedy.reports.get(rider_id)?.at
 }
 
-// Whether all that has changed is this rider's request, and the count of that.
-pub spec fn sets_need(db: State, was: State, id: Text, rider_id: Text, request: Request?) -> Bool {
+// Whether all that has changed is this rider's request and mark, and the count of that.
+pub spec fn sets_need(
+  db: State,
+  was: State,
+  id: Text,
+  rider_id: Text,
+  request: Request?,
+  mark: Mark?,
+) -> Bool {
   (some(before), some(after)) = (was.problems.row(id), db.problems.row(id)) else return false
   (some(tried), some(kept)) = (remedy_of(before), remedy_of(after)) else return false
   need = kept.needs.get(rider_id) else return false
@@ -206,10 +230,19 @@ pub spec fn sets_need(db: State, was: State, id: Text, rider_id: Text, request: 
     else => :on_trial(remedy)
   })
     and need.request == request
+    and need.mark == mark
     and need.changes == (tried.needs.get(rider_id)?.changes else 0) + 1
     and every other: Text {
       other == rider_id or kept.needs.get(other) == tried.needs.get(other)
     }
+}
+
+// Whether this problem's remedy is waiting for just those whom it was.
+pub spec fn keeps_follow_up(db: State, was: State, id: Text) -> Bool {
+  (some(before), some(after)) = (was.problems.row(id), db.problems.row(id)) else return false
+  every rider_id: Text {
+    is_waiting_for(after, db.riders, rider_id) == is_waiting_for(before, was.riders, rider_id)
+  }
 }
 
 // ## Whose verdict is missing

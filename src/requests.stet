@@ -55,7 +55,7 @@ export mutation ask(edit db: State, edit tx: Tx, seen: Seen<Stamp>) {
       and not (was.stage is :on_trial(tried) and tried.offer.backers.has((old tx).user_id))
       and not has_open_request(was, (old tx).user_id))
   claim if succeeds {
-    sets_need(db, old db, seen.value.problem_id, tx.user_id, Request {})
+    sets_need(db, old db, seen.value.problem_id, tx.user_id, Request {}, none)
   }
 
   claim never panics except [count_is_full]
@@ -81,7 +81,7 @@ export mutation reply(
       and is_up_to_date(seen.value, was, (old tx).user_id)
       and has_open_request(was, (old tx).user_id))
   claim if succeeds {
-    sets_need(db, old db, seen.value.problem_id, tx.user_id, Request { answer, note })
+    sets_need(db, old db, seen.value.problem_id, tx.user_id, Request { answer, note }, none)
   }
 
   claim never panics except [count_is_full]

@@ -7,6 +7,7 @@ import ./backing
 import ./board
 import ./detail
 import ./follow_up
+import ./marks
 import ./people
 import ./posting
 import ./profile
@@ -31,6 +32,7 @@ pub fn add(edit router: backend.Router) {
   board.add_routes(edit router)
   detail.add_routes(edit router)
   follow_up.add_routes(edit router)
+  marks.add_routes(edit router)
   people.add_routes(edit router)
   posting.add_routes(edit router)
   profile.add_routes(edit router)

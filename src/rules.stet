@@ -220,7 +220,7 @@ fn is_counted(was: Int, now: Int, has_happened: Bool) -> Bool {
   if has_happened { now > was } else { now == was }
 }
 
-// ## Requests
+// ## Requests and marks
 
 fn is_same_but_for_needs(was: Problem, now: Problem) -> Bool {
   now == Problem { ..was, stage: now.stage } and match (was.stage, now.stage) {
@@ -248,9 +248,22 @@ pub fn requests_are_their_own(was: Problem, now: Problem, caller: Caller) -> Boo
   })
 }
 
-pub fn needs_stay_out_of_the_vote(was: Problem, now: Problem) -> Bool {
-  all_needs(was, now, (_, before, after) => after.request == before.request)
-    or is_same_but_for_needs(was, now)
+// A rider's own word can clear their mark.
+pub fn marks_are_the_workshops(was: Problem, now: Problem, caller: Caller) -> Bool {
+  all_needs(was, now, (id, before, after) => {
+    if after.mark == before.mark { return true }
+    if caller.role is :rider { return caller.id == id and after.mark is none }
+    caller.role is :mechanic | :coordinator
+      and (after.mark is none or after.mark?.by_id == caller.id)
+  })
+}
+
+// All that a change to the vote may do to them is to clear the mark of whoever gave the verdict.
+pub fn needs_stay_out_of_the_vote(was: Problem, now: Problem, caller: Caller) -> Bool {
+  is_same_but_for_needs(was, now) or all_needs(was, now, (id, before, after) => {
+    after.request == before.request
+      and (after.mark == before.mark or (caller.id == id and after.mark is none))
+  })
 }
 
 pub fn needs_go_with_their_remedy(was: Problem, now: Problem) -> Bool {

@@ -54,3 +54,8 @@ pub fn Sand.requests(self) -> List<Text> {
 pub fn Sand.follow_up(self) -> List<Text> {
   @musa.send(Server.follow_up.list()).map(it => "{it.rider}: {it.phone}")
 }
+
+// Each mark in Follow up, as "rider by marker".
+pub fn Sand.marks(self) -> List<Text> {
+  @musa.send(Server.follow_up.list()).filter_map(it => "{it.rider} by {try it.fitted?.by}")
+}

@@ -197,9 +197,15 @@ pub State is saved_state.Stored {
     )
     proved require kept_requests
 
+    kept_marks = tx.keeps_rule(
+      "only the workshop marks a rider as fitted, in its own name",
+      all_edits(before, after, (was, now) => rules.marks_are_the_workshops(was, now, caller)),
+    )
+    proved require kept_marks
+
     kept_apart = tx.keeps_rule(
       "requests, answers and marks change nothing in the vote",
-      all_edits(before, after, (was, now) => rules.needs_stay_out_of_the_vote(was, now)),
+      all_edits(before, after, (was, now) => rules.needs_stay_out_of_the_vote(was, now, caller)),
     )
     proved require kept_apart
 

@@ -1,7 +1,7 @@
 // These tests break each rule on purpose. The mutations never do, so nothing else would notice if a
 // rule were weakened or removed.
 import calls { CallError }
-import ./need { Need, Request }
+import ./need { Mark, Need, Request }
 import ./problem { Bench, Ending, Setback, Solution, backed_by, on_trial_by, report, usual_riders }
 import ./remedy { Offer, Remedy, Verdict }
 
@@ -358,7 +358,35 @@ test "nor does anyone else close a request that solving opened" {
     .contains("only its rider")
 }
 
-test "requests and answers change nothing in the vote" {
+fn mark_as(edit problem: Problem, by_id: Str, rider_id: Str) {
+  problem.set_mark(usual_riders(), rider_id, Mark { by_id, at: now })
+}
+
+test "only the workshop marks a rider as fitted, in its own name" {
+  var was = with_a_request(each(false, true))
+  (staff, rule) = (each("omar", "admin"), "only the workshop marks")
+  expect edit_breaks(staff, was, it => mark_as(edit it, staff, "dana")) == ""
+  expect edit_breaks(staff, was, it => mark_as(edit it, "musa", "dana")).contains(rule)
+  for rider in ["dana", "amal"] {
+    expect edit_breaks(rider, was, it => mark_as(edit it, rider, "dana")).contains(rule)
+  }
+
+  mark_as(edit was, "musa", "hadi")
+  expect edit_breaks(staff, was, it => it.set_mark(usual_riders(), "hadi", none)) == ""
+  expect edit_breaks("hadi", was, it => it.answer_request("hadi", :not_reached, "")) == ""
+  expect edit_breaks("amal", was, it => it.set_mark(usual_riders(), "hadi", none)).contains(rule)
+}
+
+test "requests, answers and marks change nothing in the vote" {
+  // Earlier rules would stop this too, so this asks the rule itself.
+  var marked = judged([])
+  mark_as(edit marked, "musa", "dana")
+  edit_remedy(edit marked, remedy => remedy.reports["dana"] = report(:worked))
+  expect not rules.needs_stay_out_of_the_vote(judged([]), marked, Caller {
+    id: "musa",
+    role: :mechanic,
+  })
+
   expect edit_breaks("dana", judged([]), it => {
     edit_remedy(edit it, remedy => remedy.needs["dana"] = Need { request: Request {} })
     it.record(1, "dana", report(:worked))

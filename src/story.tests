@@ -4,6 +4,7 @@ import server/scenarios { TestClient }
 import ./backing
 import ./board
 import ./detail
+import ./follow_up
 import ./need { Answer }
 import ./posting
 import ./problem { Details, Part, Title }
@@ -12,6 +13,7 @@ import ./repairs
 import ./requests { Stamp }
 import ./summary { Subject, Summary }
 import ./verdicts { Ballot }
+import ./marks
 
 // Has the first rider post a problem, and the others back it.
 pub fn shared_problem(riders: [TestClient], title: Title, part: Part = :front_wheels) -> Subject {
@@ -90,6 +92,31 @@ pub fn ask(rider: TestClient, subject: Subject) {
 
 pub fn reply(rider: TestClient, subject: Subject, answer: Answer, note: Str = "") {
   rider.send(Server.requests.reply(stamp_seen_by(rider, subject), answer, note))
+}
+
+// The call that “Fitted”, or its Undo, would make from this rider's row of Follow up.
+pub fn marking(
+  staff: TestClient,
+  subject: Subject,
+  name: Str,
+  is_fitted: Bool = true,
+) -> ExportCall<()> {
+  rows = staff.send(Server.follow_up.list())
+  row = rows.first_where(it => it.problem_id == subject.id and it.rider == name)
+    else panic("no such row")
+  if is_fitted {
+    Server.marks.make(row.rider_id, Seen.of(row.stamp))
+  } else {
+    Server.marks.undo(row.rider_id, Seen.of(row.stamp))
+  }
+}
+
+pub fn mark(staff: TestClient, subject: Subject, name: Str) {
+  staff.send(marking(staff, subject, name))
+}
+
+pub fn unmark(staff: TestClient, subject: Subject, name: Str) {
+  staff.send(marking(staff, subject, name, is_fitted: false))
 }
 
 // Each problem in the queue, as "title: backers".

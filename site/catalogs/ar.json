@@ -305,6 +305,9 @@
   "text: That name or email address already has an account. If it's yours, sign in.": "لهذا الاسم أو البريد حساب بالفعل. إن كان لك فسجّل الدخول.",
   "text: That password is too common.": "كلمة المرور هذه شائعة جداً.",
   "text: That remedy is no longer being tried, so nothing was changed.": "لم يعد ذلك الحل قيد التجربة، فلم يتغيّر شيء.",
+  "text: That rider has no mark to undo.": "لم يُسجَّل تركيب لهذا المستخدم حتى تتراجع عنه.",
+  "text: That rider is already marked as fitted.": "سبق أن سُجّل تركيب الحل لهذا المستخدم.",
+  "text: That rider isn't in Follow up any more.": "لم يعد هذا المستخدم في قائمة المتابعة.",
   "text: That was saved, but the server's reply was lost. Please reload the page.": "تم الحفظ، لكن ردّ الخادم ضاع. أعد تحميل الصفحة.",
   "text: That was saved, but this page couldn't be brought up to date. {reason}": "تم الحفظ، لكن تعذّر تحديث هذه الصفحة. {reason}",
   "text: That was saved, but this page is out of date. Please reload it.": "تم الحفظ، لكن هذه الصفحة قديمة. أعد تحميلها.",
