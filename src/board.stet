@@ -4,6 +4,8 @@ import ../share/tally { Tally }
 import ./access
 import ./access { Member }
 import ./account { name_of }
+import ./marks
+import ./marks { Fitted }
 import ./problem { Bench, Part, Solution }
 import ./promises { is_a_member, is_within_reach, missing_names }
 import ./queue
@@ -27,9 +29,10 @@ pub data OnTrial {
   can_pass: Bool,
   missing: List<Silent>,
   ballot: Ballot?,
+  fitted: Fitted?,  // The viewer's own mark.
 }
 
-pub data OpenRequest { subject: Subject }
+pub data OpenRequest { subject: Subject, fitted: Fitted? }
 
 // Every problem that isn't solved, and the viewer's open requests.
 pub data Board {
@@ -68,7 +71,10 @@ export query current(user: User, db: State) -> Board {
     next_to_take: access.next_to_take(db, viewer),
     my_requests: entries
       .filter(entry => viewer.may(:request) and entry.problem.has_open_request(viewer.id))
-      .map(entry => OpenRequest { subject: Subject(entry.id, entry.problem) }),
+      .map(entry => OpenRequest {
+        subject: Subject(entry.id, entry.problem),
+        fitted: marks.shown(db, entry.problem.mark_of(viewer.id)),
+      }),
   }
 
   for entry in entries {
@@ -142,6 +148,7 @@ fn OnTrial.new(db: State, viewer: Member, entry: Entry, remedy: Remedy) -> OnTri
     can_pass: remedy.can_pass(db.riders),
     missing: silent.map(id => Silent { name: name_of(db, id), is_rider: db.riders.has(id) }),
     ballot: verdicts.ballot_for(viewer, entry.id, entry.problem),
+    fitted: marks.shown(db, entry.problem.mark_of(viewer.id)),
   }
 }
 

@@ -18,6 +18,8 @@ pub type Kind = verdict | request
 // A verdict is missing, and a request is unanswered, until its rider says something.
 pub type Holdup = missing | unanswered | not_reached
 
+pub type Fitting = not_fitted | fitted
+
 // One rider whom one remedy is waiting for.
 pub data Awaited {
   rider_id: Text,
@@ -32,7 +34,10 @@ pub data Awaited {
   offered_at: Moment,
   fitted: Fitted? = none,
   stamp: Stamp,
-  spellings: Text = "",  // The page fills this in, for its search.
+
+  // The page fills these in, for its search and its filter.
+  spellings: Text = "",
+  fitting: Fitting = :not_fitted,
 }
 
 pub Awaited is fields.Fields

@@ -6,7 +6,10 @@ import ./account { joined, signed_in }
 import ./board
 import ./main { play }
 import ./people { mechanic, rider }
-import ./story { back, offer, put_back, queue_seen_by, shared_problem, stop, take_up, verdict_on }
+import ./sand { Sand, sand_on_trial }
+import ./story {
+  ask, back, mark, offer, reply, put_back, queue_seen_by, shared_problem, stop, take_up, verdict_on,
+}
 
 with scenarios, test_tabs
 
@@ -126,5 +129,40 @@ test "a late answer to a newcomer doesn't give a mechanic a vote, or lock them o
     other.click(role(:menuitemradio, "Mechanic"))
     wait(1m)
     expect nour.send(Server.account.me()).role is :mechanic
+  })
+}
+
+test "solving doesn't outdate a request, and its rider's newer word outdates a press on it" {
+  play(() => {
+    scene = sand_on_trial()
+    Sand { eid, musa, sand, .. } = scene
+    (slow, workshop) = (eid.open_tab("/problems/{sand.id}"), musa.open_tab("/follow-up"))
+    slow.set_network(:late_request(20s))
+    slow.click("I need this too: Sand")
+    scene.decide(has_worked: true)
+    expect scene.requests() == ["dana: asked"]
+    wait(1m)
+    expect scene.requests() == ["dana: asked", "eid: asked"]
+      and not slow.screen().contains(outdated)
+
+    workshop.set_network(:late_request(20s))
+    workshop.click("Fitted: eid, Sand")
+    reply(eid, sand, :not_reached)
+    wait(1m)
+    expect scene.marks() == [] and workshop.screen().contains(outdated)
+
+    slow.set_network(:late_request(20s))
+    slow.click(role(:radio, "I no longer need it"))
+    slow.click("Send my answer")
+    if each(true, false) {
+      reply(eid, sand, :worked)
+      ask(eid, sand)
+    } else {
+      mark(musa, sand, "eid")
+    }
+
+    wait(1m)
+    expect scene.follow_up() == ["dana: 079 dana", "eid: 079 eid"]
+    expect slow.screen().contains(outdated)
   })
 }

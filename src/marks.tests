@@ -1,10 +1,12 @@
 import tasks
-import server/scenarios
+import test_tabs { BrowserTab, css }
+import server/scenarios { wait }
 import ./account { joined, signed_in }
 import ./detail
 import ./main { play }
 import ./people { decide_on }
 import ./repairs
+import ./requests { answer_in }
 import ./sand { Sand, sand_on_trial }
 import ./story { ask, mark, marking, next_verdict, offer, reply, stamp_seen_by, unmark, verdict_on }
 
@@ -114,5 +116,40 @@ test "when two marks race the rider's answer, just one of the three is saved" {
       expect saved.count(it => it) == 1
       expect scene.marks().size == (if saved[2] { 0 } else { 1 }) and scene.follow_up().size == 4
     })
+  })
+}
+
+// ## On the page
+
+pub fn filter_for_the_unfitted(tab: BrowserTab) {
+  tab.click("Filter by Fitting")
+  tab.click(css("label:has([type=checkbox])", showing: "Not yet fitted"))
+  tab.press("escape")
+}
+
+test "a mark shows on its row and on its rider's first screen, until they answer" with test_tabs {
+  play(() => {
+    scene = sand_on_trial()
+    Sand { amal, dana, musa, sand, .. } = scene
+    dana.send(verdict_on(sand, :not_reached))
+    workshop = musa.open_tab("/follow-up")
+    workshop.click("Fitted: dana, Sand")
+    expect workshop.texts(css("tr:has(.fitted) :is(strong, .fitted)"))
+      == ["dana", "Fitted by musa today"]
+    tab = dana.open_tab("/")
+    expect tab.texts(css(".prompt .fitted")) == ["Fitted by musa today"]
+    expect tab.is_visible("It hasn't reached 1 backer.")
+    expect amal.open_tab("/").count(css(".fitted")) == 0
+    filter_for_the_unfitted(workshop)
+    expect workshop.texts(css("tbody strong")) == ["amal", "bilal"]
+
+    scene.decide(has_worked: true)
+    wait(24h)
+    expect scene.marks() == ["dana by musa"]
+    expect tab.texts(css(".prompt p > *"))
+      == ["Your request is open", "Sand", "Fitted by musa on March 1, 2027"]
+    tab.click("Answer: Sand")
+    answer_in(tab, "It hasn't reached me yet")
+    expect scene.marks() == [] and scene.follow_up() == ["dana: 079 dana"]
   })
 }

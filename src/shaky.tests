@@ -3,6 +3,7 @@ import test_tabs { css, role }
 import server/scenarios { wait }
 import ./account { joined, signed_in }
 import ./main { play }
+import ./marks { filter_for_the_unfitted }
 import ./people { rider }
 import ./requests { answer_in }
 import ./sand { Sand, sand_on_trial }
@@ -67,5 +68,23 @@ test "a second press doesn't open a request where a form has just been sent" {
     expect scene.requests() == after_one_press
     tab.click("I need this too: Sand")
     expect scene.requests() != after_one_press
+  })
+}
+
+test "a second press on Fitted neither undoes the mark nor marks the next rider" {
+  play(() => {
+    scene = sand_on_trial()
+    tab = scene.musa.open_tab("/follow-up")
+    is_filtered = each(false, true)
+    if is_filtered { filter_for_the_unfitted(tab) }
+    for _ in 0..2 {
+      tab.click(css("tbody tr:first-child button"))
+      wait(each(100ms, 800ms))
+    }
+
+    wait(2s)
+    expect scene.marks() == ["amal by musa"]
+    tab.click(css("tbody tr:first-child button"))
+    expect scene.marks() == if is_filtered { ["amal by musa", "bilal by musa"] } else { [] }
   })
 }

@@ -65,17 +65,25 @@
   "site/src/board_screen.Say.post: Post a problem": "انشر مشكلة",
   "site/src/board_screen.Say.queue: The queue": "قائمة الانتظار",
   "site/src/board_screen.Say.workshop_lead: The most backed problem goes first, and only its backers can say that it's solved.": "المشكلة الأكثر دعماً تأتي أولاً، وداعموها وحدهم يقررون أنها حُلّت.",
+  "site/src/fitted.Say.earlier: Fitted by {name} on {day}": "تم التركيب في {day} على يد {name}",
+  "site/src/fitted.Say.today: Fitted by {name} today": "تم التركيب اليوم على يد {name}",
+  "site/src/follow_up_screen.Say.fitted: Fitted": "تم التركيب",
+  "site/src/follow_up_screen.Say.fitting: Fitting": "التركيب",
   "site/src/follow_up_screen.Say.heading: Who are we waiting for?": "من ننتظر؟",
   "site/src/follow_up_screen.Say.holdup: Status": "الحالة",
   "site/src/follow_up_screen.Say.kind: Kind": "النوع",
   "site/src/follow_up_screen.Say.lead: These riders still need a remedy, or haven't said whether it worked. You can call them or bring it to them, but the verdict or the answer has to be their own.": "ما زال هؤلاء يحتاجون إلى حل، أو لم يقولوا بعد إن كان قد نجح. يمكنك الاتصال بهم أو إيصال الحل إليهم، لكن الرأي والجواب لهم وحدهم.",
+  "site/src/follow_up_screen.Say.mark_named: Fitted: {rider}, {problem}": "تم التركيب: {rider}، {problem}",
   "site/src/follow_up_screen.Say.nobody: No remedy is waiting for anyone.": "لا يوجد حل ينتظر أحداً.",
+  "site/src/follow_up_screen.Say.not_fitted: Not yet fitted": "لم يُركَّب بعد",
   "site/src/follow_up_screen.Say.offered: Offered": "قُدّم الحل",
   "site/src/follow_up_screen.Say.phone: Phone": "الهاتف",
   "site/src/follow_up_screen.Say.problem: Problem": "المشكلة",
   "site/src/follow_up_screen.Say.request: Request": "طلب",
   "site/src/follow_up_screen.Say.rider: Rider": "مستخدم كرسي",
   "site/src/follow_up_screen.Say.town: Town": "البلدة",
+  "site/src/follow_up_screen.Say.undo: Undo": "تراجع",
+  "site/src/follow_up_screen.Say.undo_named: Undo the mark: {rider}, {problem}": "تراجع عن تسجيل التركيب: {rider}، {problem}",
   "site/src/follow_up_screen.Say.verdict: Verdict": "رأي",
   "site/src/layout.Say.app_name: Riders Say When It's Fixed": "أنتم من يقول: تمّ الإصلاح",
   "site/src/layout.Say.brand: Riders Say": "الكلمة لكم",

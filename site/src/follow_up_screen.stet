@@ -1,27 +1,37 @@
 // The workshop's list of riders to call or to visit.
+import calls { Seen }
 import messages
 import extra/data_table
 import extra/data_table { DataTable, FilterOption }
 import widgets/relative_time { RelativeTime }
 import ../../src/follow_up
-import ../../src/follow_up { Awaited, Holdup, Kind }
+import ../../src/follow_up { Awaited, Fitting, Holdup, Kind }
+import ../../src/marks
+import ./fitted { FittedBy }
 import ./layout { Shell }
 import ./spelling
+import ./steady { SteadyButton }
 import ./words
 
-table Say | text: Literal? {
-  heading | `Who are we waiting for?`
-  lead    | `These riders still need a remedy, or haven't said whether it worked. You can call them or bring it to them, but the verdict or the answer has to be their own.`
-  nobody  | `No remedy is waiting for anyone.`
-  rider   | `Rider`
-  problem | `Problem`
-  kind    | `Kind`
-  verdict | `Verdict`
-  request | `Request`
-  holdup  | `Status`
-  phone   | `Phone`
-  town    | `Town`
-  offered | `Offered`
+table Say                                | text: Literal? {
+  heading                                | `Who are we waiting for?`
+  lead                                   | `These riders still need a remedy, or haven't said whether it worked. You can call them or bring it to them, but the verdict or the answer has to be their own.`
+  nobody                                 | `No remedy is waiting for anyone.`
+  rider                                  | `Rider`
+  problem                                | `Problem`
+  kind                                   | `Kind`
+  verdict                                | `Verdict`
+  request                                | `Request`
+  holdup                                 | `Status`
+  phone                                  | `Phone`
+  town                                   | `Town`
+  offered                                | `Offered`
+  fitting                                | `Fitting`
+  not_fitted                             | `Not yet fitted`
+  fitted                                 | `Fitted`
+  mark_named(rider: Text, problem: Text) | `Fitted: {rider}, {problem}`
+  undo                                   | `Undo`
+  undo_named(rider: Text, problem: Text) | `Undo the mark: {rider}, {problem}`
 }
 
 Say is translated
@@ -42,6 +52,11 @@ view FollowUpScreen() at "/follow-up" in Shell {
   live awaited = await Server.follow_up.list()
   live holdups = Holdup.all.map(it => FilterOption { value: it.name, label: holdup_name(it) })
   live kinds = Kind.all.map(it => FilterOption { value: it.name, label: kind_name(it) })
+  live fittings = Fitting.all.map(it => FilterOption {
+    value: it.name,
+    label: say(if it is :fitted { :fitted } else { :not_fitted }),
+  })
+
   live columns = [
     data_table.column("rider", say(:rider), also_shows: ["spellings"]),
     data_table.column("kind", say(:kind), options: @kinds),
@@ -52,10 +67,18 @@ view FollowUpScreen() at "/follow-up" in Shell {
     data_table.column("phone", say(:phone), sortable: false),
     data_table.column("town", say(:town), filter: true),
     data_table.column("offered_at", say(:offered)),
+    data_table.column(
+      "fitting",
+      say(:fitting),
+      options: @fittings,
+      cell_class: "wrap",
+      searchable: false,
+    ),
   ]
   live rows = @awaited.map(row => Awaited {
     ..row,
     spellings: spelling.both_ways("{row.rider} {row.problem} {row.note} {row.town}"),
+    fitting: if row.fitted is none { :not_fitted } else { :fitted },
   })
 
   live table = data_table.table(
@@ -89,8 +112,37 @@ view Cell(row: Awaited, field: Text) {
       <a href="tel:{dialable(row.phone)}"><bdo dir="ltr">{row.phone}</bdo></a>
     }
     "town" => <bdi>{row.town}</bdi>
+    "fitting" => <Marking row={row}/>
     else => <RelativeTime at={row.offered_at} is_past={true}/>
   }
+}
+
+// It's one button in both states, so that it keeps the focus when it's pressed.
+view Marking(row: Awaited) {
+  live is_fitted = row.fitted is not none
+
+  <div class="marking">
+    if row.fitted is some(fitted) { <FittedBy fitted={fitted}/> }
+    <SteadyButton
+      class={if @is_fitted { "link" }}
+      aria-label={say(
+        if @is_fitted {
+          :undo_named(row.rider, row.problem)
+        } else {
+          :mark_named(row.rider, row.problem)
+        }
+      )}
+      on.press={
+        if @is_fitted {
+          await Server.marks.undo(row.rider_id, Seen.of(row.stamp))
+        } else {
+          await Server.marks.make(row.rider_id, Seen.of(row.stamp))
+        }
+      }
+    >
+      {say(if @is_fitted { :undo } else { :fitted })}
+    </SteadyButton>
+  </div>
 }
 
 // A number is kept as it was typed, which may be with spaces or in Arabic digits. A link would

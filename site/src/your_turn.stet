@@ -1,8 +1,10 @@
 // What the others are waiting for this person to do, at the top of the first screen.
 import messages
 import ../../src/board { Board }
+import ../../src/marks { Fitted }
 import ../../src/summary { Subject }
 import ./chair { Chair }
+import ./fitted { FittedBy }
 
 table Say         | text: Literal? {
   verdict_missing | `Your verdict is missing`
@@ -24,10 +26,16 @@ pub view YourTurn(board: Board) {
       subject={trial.summary.subject}
       reason={say(if ballot.given is none { :verdict_missing } else { :reached_yet })}
       button={say(:give_verdict)}
+      fitted={trial.fitted}
     />
   }
   for request in board.my_requests key request.subject.id {
-    <Prompt subject={request.subject} reason={say(:you_asked)} button={say(:answer)}/>
+    <Prompt
+      subject={request.subject}
+      reason={say(:you_asked)}
+      button={say(:answer)}
+      fitted={request.fitted}
+    />
   }
   for work in board.on_bench key work.summary.subject.id {
     if not work.is_mine { continue }
@@ -35,10 +43,13 @@ pub view YourTurn(board: Board) {
   }
 }
 
-view Prompt(subject: Subject, reason: Text, button: Text) {
+view Prompt(subject: Subject, reason: Text, button: Text, fitted: Fitted? = none) {
   <div class="prompt">
     <Chair part={subject.details.part}/>
-    <p><strong>{reason}</strong><span><bdi>{subject.details.title}</bdi></span></p>
+    <p>
+      <strong>{reason}</strong><span><bdi>{subject.details.title}</bdi></span>
+      if fitted is some(mark) { <FittedBy fitted={mark}/> }
+    </p>
     <a class="button" href="/problems/{subject.id}" aria-label="{button}: {subject.details.title}">
       {button}
     </a>

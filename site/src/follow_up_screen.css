@@ -1,0 +1,1 @@
+.marking { display: grid; justify-items: start; gap: 0.25rem }
