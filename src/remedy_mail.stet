@@ -1,13 +1,10 @@
 // The mail that tells a problem's backers that a remedy is waiting for their verdict.
-import error
 import json { Json }
-import smtp
 import server/backend { Tx }
 import server/jobs
-import server/mail
 import ./mail_settings
 import ./mail_settings { Mailer }
-import ./roles
+import ./rider_mail
 import ./state { database }
 
 data Notice { problem_id: Text, remedy_number: Int, rider_id: Text }
@@ -40,19 +37,9 @@ fn send(mailer: Mailer, site_url: Href, job: jobs.Job<Notice>) {
   problem = database.state().problems.get(problem_id) else return
   :on_trial(remedy) = problem.stage else return
   if problem.remedy_number() != remedy_number or remedy.reports.has(rider_id) { return }
-  if not roles.is_rider(database.members(), rider_id) { return }
 
-  email = database.members().get(rider_id)?.name else return
-  address =
-    smtp.Address.parse_international(email) else fail jobs.give_up(error.other("bad address"))
-  message = smtp.Mail {
-    sender: smtp.Mailbox { name: "", address: mailer.sender },
-    to: [smtp.Mailbox { name: "", address }],
-    subject: "هل نجح الحل؟ Did the remedy work?",
-    text: letter(problem.details.title, "{site_url}/problems/{problem_id}"),
-  }
-
-  jobs.require_sent(mail.try_send_smtp(mailer.relay, job.idempotency_key, message))
+  text = letter(problem.details.title, "{site_url}/problems/{problem_id}")
+  rider_mail.send(mailer, rider_id, job.idempotency_key, "هل نجح الحل؟ Did the remedy work?", text)
 }
 
 // The server doesn't know which language someone reads, so this has both.

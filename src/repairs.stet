@@ -11,6 +11,7 @@ import ./promises {
 import ./queue
 import ./remedy { Instructions, Remedy }
 import ./remedy_mail
+import ./setback_mail
 import ./state { State }
 import ./summary { Subject }
 
@@ -125,7 +126,9 @@ export mutation withdraw(edit db: State, edit tx: Tx, id: Text, remedy_number: I
 
   staff = access.actor(tx, :follow_up)
   var problem = access.problem(db, staff, id)
-  staff.check_answers_for(problem.remedy_on_trial(remedy_number).offer.mechanic_id)
+  withdrawn = problem.remedy_on_trial(remedy_number)
+  staff.check_answers_for(withdrawn.offer.mechanic_id)
   problem.withdraw_remedy(remedy_number, tx.now)
+  setback_mail.tell_requesters(edit tx, id, problem, withdrawn, db.riders)
   db.problems.put(id, problem)
 }

@@ -15,6 +15,7 @@ import ./remedy_mail
 import ./repairs
 import ./requests
 import ./reset
+import ./setback_mail
 import ./state { database }
 import ./verdicts
 
@@ -44,6 +45,7 @@ pub fn add(edit router: backend.Router) {
   router.background(() => account_mail.send_codes(database))
   router.background(() => account_mail.send_links(database))
   router.background(() => remedy_mail.send_all())
+  router.background(() => setback_mail.send_all())
 }
 
 // Says who sent each request.

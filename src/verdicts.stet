@@ -6,6 +6,7 @@ import ./access { Member }
 import ./problem { Problem }
 import ./promises { counts_report, is_from, on_trial }
 import ./remedy { Note, Remedy, Report, Verdict }
+import ./setback_mail
 import ./state { State }
 
 // The remedy that a rider was shown, and what they had said of it so far. With that, a verdict that
@@ -59,5 +60,9 @@ export mutation give(
   judged = problem.remedy_on_trial(remedy_number)
   seen.check_unchanged(Ballot(problem_id, remedy_number, judged, rider.id))
   problem.record(remedy_number, rider.id, Report { verdict, note, at: tx.now })
+  if problem.stage is :queued {
+    setback_mail.tell_requesters(edit tx, problem_id, problem, judged, db.riders)
+  }
+
   db.problems.put(problem_id, problem)
 }
