@@ -35,6 +35,10 @@ export mutation make(edit db: State, edit tx: Tx, rider_id: Text, seen: Seen<Sta
     })
   }
 
+  claim if succeeds {
+    db.reminders.row((seen.value.problem_id, rider_id)) == tx.now
+  }
+
   claim if succeeds { keeps_follow_up(db, old db, seen.value.problem_id) }
   claim never panics except [count_is_full]
 
@@ -44,6 +48,7 @@ export mutation make(edit db: State, edit tx: Tx, rider_id: Text, seen: Seen<Sta
   requests.check_up_to_date(seen, problem, rider_id)
   problem.set_mark(db.riders, rider_id, Mark { by_id: staff.id, at: tx.now })
   db.problems.put(id, problem)
+  db.reminders.put((id, rider_id), tx.now)
 }
 
 export mutation undo(edit db: State, edit tx: Tx, rider_id: Text, seen: Seen<Stamp>) {

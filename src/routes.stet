@@ -12,6 +12,7 @@ import ./people
 import ./posting
 import ./profile
 import ./remedy_mail
+import ./reminders
 import ./repairs
 import ./requests
 import ./reset
@@ -46,6 +47,8 @@ pub fn add(edit router: backend.Router) {
   router.background(() => account_mail.send_links(database))
   router.background(() => remedy_mail.send_all())
   router.background(() => setback_mail.send_all())
+  router.background(() => reminders.queue_all())
+  router.background(() => reminders.send_all())
 }
 
 // Says who sent each request.

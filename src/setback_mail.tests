@@ -76,7 +76,7 @@ test "held-up mail is sent once, if it's still true" (answer: Answer?, meanwhile
     ask(eid, sand)
     if answer is some(given) { reply(eid, sand, given) }
     if meanwhile is :was_away { decide_on("eid", :disable) }
-    set_peer("smtp", :down)
+    set_peer("smtp", :down, optional: true)  // There may be no mail to hold up.
     musa.send(Server.repairs.withdraw(sand.id, 1))
     match meanwhile {
       :nothing => {}

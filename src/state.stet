@@ -25,6 +25,15 @@ pub type State {
   pub problems: store.Table<Text, Problem> = store.Table(),           // by id
   pub contacts: store.Table<Text, Private<Contact>> = store.Table(),  // by user id
   pub riders: Riders = store.Table(),
+
+  // When each row of Follow up was last marked, by problem and rider, until its reminder is due.
+  pub reminders: store.Table<(Text, Text), Moment, store.InMemory, ReminderIndexes> = store.Table(),
+}
+
+pub data ReminderIndexes { due: store.Due }
+
+pub ReminderIndexes is store.Indexes<(Text, Text), Moment> {
+  fn add_keys(edit self, _key: (Text, Text), marked_at: Moment) { @due.add(marked_at + 7 * 24h) }
 }
 
 pub State is store.Tables
@@ -55,7 +64,7 @@ pub State is saved_state.Stored {
   // nothing is saved. `stet prove` shows that no change breaks one that has a `proved require`.
   fn rules(before: State, after: State, edit tx: saved_state.Tx) {
     // A new table won't compile until it's listed here. Give it a rule, or write `name: _`.
-    State { names, problems, contacts, riders } = after
+    State { names, problems, contacts, riders, reminders: _ } = after
 
     only_own_name = names.all_changes(before.names, (member_id, _, _) => member_id == tx.user_id)
     kept_names = tx.keeps_rule(
