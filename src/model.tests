@@ -9,9 +9,12 @@ import ./board
 import ./detail
 import ./follow_up
 import ./main { play }
+import ./marks
+import ./need { Answer }
 import ./people { Decision, decide, id_of, mechanic, rider }
 import ./remedy { Verdict }
 import ./repairs
+import ./requests { Stamp }
 import ./story { bench_seen_by, queue_seen_by, remedy_for, shared_problem }
 import ./summary { Subject }
 import ./verdicts { Ballot }
@@ -29,10 +32,21 @@ type Step =
   | offer(Mechanic, Fault)
   | withdraw(Mechanic, Fault)
   | judge(Rider, Fault, Verdict)
+  | ask(Rider, Fault)
+  | answer(Rider, Fault, Answer)
+  | mark(Mechanic, Rider, Fault)
+  | unmark(Mechanic, Rider, Fault)
 
 // ## The model
 
 type Place = queue | bench(Mechanic) | trial(Mechanic) | solved
+
+type Wish = never_asked | asked | answered(Answer)
+
+// One rider's part in the present remedy, outside the vote.
+data Slip { wish: Wish = :never_asked, fitter: Mechanic? = none, events: Int = 0 }
+
+const blank_slips: List<Slip> = [Slip {}, Slip {}, Slip {}]
 
 data Card {
   fault: Fault,
@@ -43,14 +57,54 @@ data Card {
   changes_of_mind: List<Int>,                     // About backing it, by rider. Posting isn't one.
   list: List<Rider> = [],                         // The latest remedy's.
   verdicts: List<Verdict?> = [none, none, none],  // On that remedy, by rider.
+  slips: List<Slip> = blank_slips,
 }
 
 fn Card.verdict_of(self, backer: Rider) -> Verdict? { @verdicts[Int(backer)] }
+
+fn Card.slip_of(self, backer: Rider) -> Slip { @slips[Int(backer)] }
+fn Card.has_remedy(self) -> Bool { @place is :trial(_) | :solved }
+
+fn Card.is_asked_by(self, backer: Rider) -> Bool {
+  @slip_of(backer).wish is :asked | :answered(:not_reached)
+}
+
+fn Card.is_undecided_by(self, backer: Rider) -> Bool {
+  @list.has(backer) and @verdict_of(backer) is not some(:worked | :failed)
+}
+
+fn Card.note_event(edit self, backer: Rider, wish: Wish? = none, fitter: Mechanic? = none) {
+  was = copy @slip_of(backer)
+  @slips[Int(backer)] = Slip { wish: wish else was.wish, fitter, events: was.events + 1 }
+}
+
+fn Card.solve(edit self) {
+  @place = :solved
+  for backer in Rider.all {
+    if not @is_undecided_by(backer) { continue }
+    @slips[Int(backer)].wish = if @verdict_of(backer) is none {
+      :asked
+    } else {
+      :answered(:not_reached)
+    }
+  }
+}
 
 data Model { cards: List<Card>, statuses: List<Status> = [:riding, :riding, :riding] }
 
 fn Model.status_of(self, backer: Rider) -> Status { @statuses[Int(backer)] }
 fn Model.rides(self, backer: Rider) -> Bool { @status_of(backer) is :riding }
+
+fn Model.follows_up(self, card: Card, backer: Rider) -> Bool {
+  @rides(backer)
+    and (card.is_asked_by(backer) or (card.place is :trial(_) and card.is_undecided_by(backer)))
+}
+
+fn Model.may_ask(self, card: Card, backer: Rider) -> Bool {
+  @rides(backer)
+    and not card.is_asked_by(backer)
+    and (card.place is :solved or (card.place is :trial(_) and not card.list.has(backer)))
+}
 
 // Those who are shown as its backers.
 fn Model.counted(self, card: Card) -> List<Rider> {
@@ -98,12 +152,22 @@ fn Model.after(self, step: Step) -> Card? {
     :judge(backer, _, verdict)
         if card.place is :trial(_) and card.list.has(backer) and @rides(backer) => {
       card.verdicts[Int(backer)] = verdict
-      if 3 * card.verdicts.count(it => it == :worked) >= 2 * card.list.size { card.place = :solved }
+      card.note_event(backer)
+      if 3 * card.verdicts.count(it => it == :worked) >= 2 * card.list.size { card.solve() }
       if 3 * card.verdicts.count(it => it == :failed) > card.list.size { card.place = :queue }
     }
+    :ask(backer, _) if @may_ask(card, backer) => card.note_event(backer, wish: :asked)
+    :answer(backer, _, answer) if @rides(backer) and card.is_asked_by(backer) =>
+      card.note_event(backer, wish: :answered(answer))
+    :mark(fixer, backer, _) if @follows_up(card, backer) and card.slip_of(backer).fitter is none =>
+      card.note_event(backer, fitter: fixer)
+    :unmark(_, backer, _)
+      if @follows_up(card, backer) and card.slip_of(backer).fitter is not none =>
+        card.note_event(backer)
     else => return none
   }
 
+  if not card.has_remedy() { card.slips = blank_slips }
   for backer in Rider.all {
     if card.backers.has(backer) != @cards[Int(card.fault)].backers.has(backer) {
       card.changes_of_mind[Int(backer)] += 1
@@ -113,13 +177,24 @@ fn Model.after(self, step: Step) -> Card? {
   card
 }
 
-// A press to back, stop or take up is outdated just when this has changed since it was made.
-fn Model.turn_of(self, step: Step) -> Int? {
+// A press to back, stop or take up, or one on a request or a mark, is outdated just when this has
+// changed since it was made. The first number is the remedy's, where that matters.
+fn Model.turn_of(self, step: Step) -> (Int, Int)? {
   card = @cards[Int(step.fault())]
   match step {
-    :back(backer, _) | :stop(backer, _) => card.changes_of_mind[Int(backer)]
-    :take_up(_, _) => card.take_ups
+    :back(backer, _) | :stop(backer, _) => (0, card.changes_of_mind[Int(backer)])
+    :take_up(_, _) => (0, card.take_ups)
+    :ask(backer, _) | :answer(backer, _, _) | :mark(_, backer, _) | :unmark(_, backer, _) =>
+      (if card.has_remedy() { card.offers } else { 0 }, card.slip_of(backer).events)
     else => none
+  }
+}
+
+// A press on a request or a mark carries a stamp, so only one that some screen offers is held up.
+fn Model.can_hold(self, step: Step) -> Bool {
+  match step {
+    :back(_, _) | :stop(_, _) | :take_up(_, _) => true
+    else => @turn_of(step) is not none and @after(step) is not none
   }
 }
 
@@ -127,12 +202,16 @@ fn Step.fault(self) -> Fault {
   match self {
     :back(_, fault) | :stop(_, fault) | :judge(_, fault, _) => fault
     :take_up(_, fault) | :put_back(_, fault) | :offer(_, fault) | :withdraw(_, fault) => fault
+    :ask(_, fault) | :answer(_, fault, _) | :mark(_, _, fault) | :unmark(_, _, fault) => fault
   }
 }
 
 fn Step.backer(self) -> Rider? {
-  :back(backer, _) | :stop(backer, _) | :judge(backer, _, _) = self else return none
-  backer
+  match self {
+    :back(backer, _) | :stop(backer, _) | :judge(backer, _, _) => backer
+    :ask(backer, _) | :answer(backer, _, _) => backer
+    else => none
+  }
 }
 
 // Most steps are refused at any moment, so a story that only drew from them all would get nowhere.
@@ -163,6 +242,12 @@ fn Model.fair_steps(self) -> List<Step> {
     for backer in Rider.all {
       steps.extend([:back(backer, fault), :stop(backer, fault)])
       for verdict in Verdict.all { steps.push(:judge(backer, fault, verdict)) }
+      steps.extend([
+        :ask(backer, fault),
+        :mark(:musa, backer, fault),
+        :unmark(:omar, backer, fault),
+      ])
+      for answer in Answer.all { steps.push(:answer(backer, fault, answer)) }
     }
   }
 
@@ -174,6 +259,7 @@ fn Model.fair_steps(self) -> List<Step> {
 data Cast {
   admin: TestClient,
   riders: List<TestClient>,
+  rider_ids: List<Text>,
   mechanics: List<TestClient>,
   subjects: List<Subject>,
 }
@@ -193,7 +279,16 @@ fn Cast.change_status(edit self, backer: Rider, was: Status, status: Status) {
   })
 }
 
-data Press { step: Step, turn: Int?, call: ExportCall<()> }
+// This rider's stamp, from whichever screen has it. If none does, it's one that fits no remedy.
+fn Cast.stamp_of(self, backer: Rider, card: Card) -> Seen<Stamp> {
+  problem_id = @subjects[Int(card.fault)].id
+  own = @riders[Int(backer)].send(Server.detail.of(problem_id)).asking?.stamp catch _ { none }
+  rows = @admin.send(Server.follow_up.list())
+  listed = rows.first_where(it => it.problem_id == problem_id and it.rider == backer.name)?.stamp
+  Seen.of(own else listed else Stamp { problem_id, remedy_number: 0, changes: 0, verdict_at: none })
+}
+
+data Press { step: Step, turn: (Int, Int)?, call: ExportCall<()> }
 
 // The call that this step's button would make, from a screen that's up to date. Someone who has no
 // such screen makes one up.
@@ -201,7 +296,7 @@ fn Cast.press(self, step: Step, model: Model) -> Press {
   card = model.cards[Int(step.fault())]
   (subject, member) = (@subjects[Int(step.fault())], @taker_of(step))
   shown = some(member.send(Server.detail.of(subject.id))) catch _ { none }
-  changes = Seen.of(shown?.summary.my_backing_changes else model.turn_of(step) else 0)
+  changes = Seen.of(shown?.summary.my_backing_changes else model.turn_of(step)?.1 else 0)
   call = match step {
     :back(_, _) => Server.backing.back(Seen.of(subject), changes)
     :stop(_, _) => Server.backing.stop(subject.id, changes)
@@ -220,6 +315,10 @@ fn Cast.press(self, step: Step, model: Model) -> Press {
 
       Server.verdicts.give(Seen.of(shown?.ballot else forged), verdict, "")
     }
+    :ask(backer, _) => Server.requests.ask(@stamp_of(backer, card))
+    :answer(backer, _, answer) => Server.requests.reply(@stamp_of(backer, card), answer, "")
+    :mark(_, backer, _) => Server.marks.make(@rider_ids[Int(backer)], @stamp_of(backer, card))
+    :unmark(_, backer, _) => Server.marks.undo(@rider_ids[Int(backer)], @stamp_of(backer, card))
   }
 
   Press { step, turn: model.turn_of(step), call }
@@ -228,6 +327,8 @@ fn Cast.press(self, step: Step, model: Model) -> Press {
 fn Cast.taker_of(self, step: Step) -> TestClient {
   match step {
     :back(backer, _) | :stop(backer, _) | :judge(backer, _, _) => @riders[Int(backer)]
+    :ask(backer, _) | :answer(backer, _, _) => @riders[Int(backer)]
+    :mark(fixer, _, _) | :unmark(fixer, _, _) => @mechanics[Int(fixer)]
     :take_up(fixer, _) | :put_back(fixer, _) | :offer(fixer, _) | :withdraw(fixer, _) =>
       @mechanics[Int(fixer)]
   }
@@ -291,30 +392,6 @@ fn Cast.expect_to_see(self, model: Model) {
     if shown.progress is :on_trial(trial) { expect trial.can_pass == model.can_pass(card) }
   }
 
-  var awaited = List<Text>()
-  for card in trials {
-    for backer in card.list.filter(it => model.rides(it)) {
-      match card.verdict_of(backer) {
-        none => awaited.push("{card.fault.name} {backer.name} missing")
-        some(:not_reached) => awaited.push("{card.fault.name} {backer.name} not_reached")
-        some(:worked | :failed) => {}
-      }
-    }
-  }
-
-  for card in cards.filter(it => it.place is :solved) {
-    for backer in card.list.filter(it => model.rides(it)) {
-      match card.verdict_of(backer) {
-        none => awaited.push("{card.fault.name} {backer.name} unanswered")
-        some(:not_reached) => awaited.push("{card.fault.name} {backer.name} not_reached")
-        some(:worked | :failed) => {}
-      }
-    }
-  }
-
-  rows = musa.send(Server.follow_up.list())
-  expect rows.map(it => "{it.problem} {it.rider} {it.holdup.name}").sorted() == awaited.sorted()
-
   // Each of them is sent a ballot for just the remedies that they may judge.
   for backer in Rider.all {
     if model.status_of(backer) is :disabled | :unconfirmed { continue }
@@ -328,12 +405,68 @@ fn Cast.expect_to_see(self, model: Model) {
   }
 }
 
+fn Card.row_of(self, backer: Rider) -> Text {
+  slip = @slip_of(backer)
+  status = match (slip.wish, @verdict_of(backer)) {
+    (:asked, _) => "request unanswered"
+    (:answered(_), _) => "request not_reached"
+    (:never_asked, none) => "verdict missing"
+    (:never_asked, some(_)) => "verdict not_reached"
+  }
+
+  "{@fault.name} {backer.name} {status} {slip.fitter?.name else ""}"
+}
+
+fn Cast.expect_to_see_needs(self, model: Model) {
+  (musa, cards) = (@mechanics[0], model.cards)
+  rows = musa.send(Server.follow_up.list())
+    .map(it => "{it.problem} {it.rider} {it.kind.name} {it.holdup.name} {it.fitted?.by else ""}")
+  awaited = cards.flat_map(
+    card => Rider.all.filter(it => model.follows_up(card, it)).map(it => card.row_of(it))
+  )
+  expect rows.sorted() == awaited.sorted()
+
+  expect musa.send(Server.board.solved())
+      .map(it => (Text(it.summary.subject.details.title), it.still_needed_by))
+      .sorted()
+    == cards
+      .filter(it => it.place is :solved)
+      .map(
+        card => (
+          Text(card.fault.name),
+          Rider.all.count(it => model.rides(it) and card.is_asked_by(it)),
+        )
+      )
+      .sorted()
+
+  for card in cards {
+    shown = musa.send(Server.detail.of(@subjects[Int(card.fault)].id)).requests
+    expect shown.size == card.slips.count(it => it.wish is not :never_asked)
+    for requester in shown {
+      backer = Rider.from_name(requester.rider.name) else panic("not a rider")
+      wish = requester.request.answer.map(it => Wish.answered(it)) else :asked
+      expect wish == card.slip_of(backer).wish and requester.rider.is_rider == model.rides(backer)
+    }
+  }
+
+  for backer in Rider.all {
+    if model.status_of(backer) is :disabled | :unconfirmed { continue }
+    own = @riders[Int(backer)].send(Server.board.current()).my_requests
+    expect own.map(it => "{it.subject.details.title} {it.fitted?.by else ""}")
+      == cards
+        .filter(it => model.rides(backer) and it.is_asked_by(backer))
+        .map(it => "{it.fault.name} {it.slip_of(backer).fitter?.name else ""}")
+  }
+}
+
 fn play_story(turns: [Turn]) {
   riders = Rider.all.map(it => rider(it.name))
+  admin = signed_in("admin")
   var cast = Cast {
     riders,
+    rider_ids: Rider.all.map(it => id_of(admin, it.name)),
     mechanics: Mechanic.all.map(it => mechanic(it.name)),
-    admin: signed_in("admin"),
+    admin,
     subjects: [
       shared_problem(riders[..2], "sand"),
       shared_problem(riders, "brakes"),
@@ -363,7 +496,7 @@ fn play_story(turns: [Turn]) {
       (:deliver, _) => if not held.is_empty() {
         cast.deliver(held.remove(0), edit model, edit used)
       }
-      (:hold(_) | :hold_fair(_), some(step)) => if model.turn_of(step) is not none {
+      (:hold(_) | :hold_fair(_), some(step)) => if model.can_hold(step) {
         held.push(cast.press(step, model))
       }
       (_, some(step)) => cast.deliver(cast.press(step, model), edit model, edit used)
@@ -371,6 +504,7 @@ fn play_story(turns: [Turn]) {
     }
 
     cast.expect_to_see(model)
+    cast.expect_to_see_needs(model)
   }
 }
 
@@ -383,7 +517,7 @@ fn Turn.step(self, model: Model) -> Step? {
       model.fair_steps().filter(it => it is :take_up(_, _) | :offer(_, _) | :judge(_, _, _)),
       choice,
     )
-    :hold_fair(choice) => (model.fair_steps().filter(it => model.turn_of(it) is not none), choice)
+    :hold_fair(choice) => (model.fair_steps().filter(it => model.can_hold(it)), choice)
   }
 
   steps.get(Int(choice) % max(steps.size, 1))
@@ -407,6 +541,51 @@ test "it agrees through a tie, an abandoned bench, a failure and a second remedy
   ]
 
   play(() => play_story(steps.flat_map(step => [Turn.any_step(step), :restart])))
+}
+
+// This starts with two remedies on trial, so that a short story gets to requests and marks.
+test "it agrees on requests and marks" (turns: Turns) with scenarios {
+  set_time_limit(5m)
+  opening: List<Step> = [
+    :take_up(:musa, :brakes), :offer(:musa, :brakes), :take_up(:musa, :sand), :offer(:musa, :sand),
+    :judge(:amal, :brakes, :worked), :ask(:dana, :sand),
+  ]
+
+  play(() => play_story(opening.map(step => Turn.any_step(step)) + turns))
+}
+
+test "it agrees on which held-up presses on a request or a mark have been overtaken"
+    with scenarios {
+  set_time_limit(5m)
+  opening: List<Step> = [
+    :take_up(:musa, :brakes), :offer(:musa, :brakes), :take_up(:musa, :sand), :offer(:musa, :sand),
+    :ask(:dana, :sand), :mark(:omar, :dana, :sand),
+  ]
+  held_up = each(
+    Step.answer(:dana, :sand, :not_needed),
+    :unmark(:musa, :dana, :sand),
+    :mark(:musa, :dana, :brakes),
+  )
+  meanwhile: List<Step> = match each(0..4) {
+    0 => [
+      :judge(:amal, :sand, :worked), :judge(:bilal, :sand, :worked), :mark(:omar, :amal, :brakes),
+    ]
+    1 => [:answer(:dana, :sand, :failed), :ask(:dana, :sand), :judge(:dana, :brakes, :not_reached)]
+    2 => [
+      :unmark(:omar, :dana, :sand), :mark(:omar, :dana, :sand), :judge(:amal, :brakes, :worked),
+      :judge(:bilal, :brakes, :worked),
+    ]
+    else => [
+      :withdraw(:musa, :sand), :take_up(:musa, :sand), :offer(:musa, :sand), :ask(:dana, :sand),
+      :mark(:omar, :dana, :sand),
+    ]
+  }
+
+  var turns = opening.map(step => Turn.any_step(step))
+  turns.push(:hold(held_up))
+  turns.extend(meanwhile.map(step => Turn.any_step(step)))
+  turns.extend([:restart, :deliver, :become(:dana, :in_the_workshop), :become(:dana, :riding)])
+  play(() => play_story(turns))
 }
 
 test "it agrees when a problem comes back to the same bench, or a rider to the same verdict"
