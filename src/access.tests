@@ -12,9 +12,13 @@ import ./problem { Details }
 import ./profile { Profile }
 import ./remedy { Verdict }
 import ./repairs
+import ./requests { Stamp }
 import ./roles { Role }
 import ./summary { Subject }
-import ./story { back, offer, put_back, reply, shared_problem, take_up, verdict_on }
+import ./story {
+  ask, back, mark, unmark, offer, put_back, reply, shared_problem, take_up, verdict_on,
+}
+import ./marks
 
 // This fails if a rider can see or change what's another's, or if anyone can use what isn't for
 // their role. It finds each export by itself. What's meant to be shared is listed here.
@@ -27,10 +31,20 @@ test "each route keeps users apart" with scenarios {
     :shared("/_calls/backing/back"),
     :shared("/_calls/backing/stop"),
     :shared("/_calls/detail/*"),
+    :shared_input("POST /_calls/requests/ask", "problem_id"),
   ])
 }
 
-// The test above lets a `:shared` route send anything. This one plays a scene twice, changing only
+// The test above doesn't try a leaver on what's shared, and a coordinator's other calls work only
+// once. Here the outsiders are newcomers, with whom nothing is shared.
+test "a coordinator who has been disabled can't use the ids that worked for them" with scenarios {
+  set_time_limit(5m)
+  access_test.run(play, set_up_a_leaver, [
+    :untested("/_calls/* except /_calls/account/me {repeatable}"),
+  ])
+}
+
+// The first test lets a `:shared` route send anything. This one plays a scene twice, changing only
 // a secret, and fails if any route then sends an outsider something different.
 test "only a coordinator can tell what someone's email address is" with scenarios {
   set_time_limit(5m)
@@ -54,9 +68,10 @@ test "other riders can't tell what a rider's phone number or town is" with scena
   two_worlds.run(play, worlds => {
     (amal, bilal) = (rider("amal"), rider("bilal"))
     sand = shared_problem([copy amal, copy bilal], "Sand")
-    offer(mechanic("musa"), sand)
+    musa = mechanic("musa")
+    offer(musa, sand)
     give_secret_contact(edit worlds, amal, [copy bilal, joined("nour"), anonymous()])
-    bilal.send(verdict_on(sand, :not_reached))
+    use_the_other_routes(bilal, musa, sand)
   })
 }
 
@@ -125,6 +140,12 @@ fn use_the_other_routes(backer: TestClient, fixer: TestClient, on_trial: Subject
   back(backer, seat)
   take_up(fixer, seat)
   put_back(fixer, seat)
+  offer(fixer, seat)
+  mark(fixer, seat, "bilal")
+  unmark(fixer, seat, "bilal")
+  backer.send(verdict_on(seat, :worked))
+  ask(backer, seat)
+  reply(backer, seat, :not_reached)
 }
 
 // This sends generated requests as each role, moves the clock and restarts the server. It fails if
@@ -186,7 +207,12 @@ fn set_up_for_the_search(name: Str) -> Customer {
   sand = shared_problem([copy user, copy friend], "Sand in {name}'s wheels")
   offer(fixer, sand)
   user.send(verdict_on(sand, :not_reached))
-  Customer { ..customer, people: [user, friend] }
+  asker = rider("asker-{name}")
+  ask(asker, sand)
+  mark(fixer, sand, "asker-{name}")
+  unmark(admin, sand, "asker-{name}")
+  reply(asker, sand, :not_reached)
+  Customer { ..customer, people: [user, friend, asker] }
 }
 
 // This is called for each of two users, on one server. If the test can't make an export work, it
@@ -194,6 +220,7 @@ fn set_up_for_the_search(name: Str) -> Customer {
 fn set_up_users(name: Str) -> Customer {
   (customer, fixer) = everyone_around(name)
   (user, friend) = (customer.people[0], rider("friend-{name}"))
+  (asker, asker_id) = invited("asker-{name}")
   (deputy, _) = invited("deputy-{name}", :coordinator)
   (_, spare_id) = invited("spare-{name}", :newcomer)
   sand = first_in_the_queue(name, friend)
@@ -207,6 +234,10 @@ fn set_up_users(name: Str) -> Customer {
   put_back(fixer, sand)
   offer(fixer, sand)
   friend.send(verdict_on(sand, :not_reached))
+  ask(asker, sand)
+  reply(asker, sand, :not_reached)
+  answered = Stamp { problem_id: sand.id, remedy_number: 1, changes: 2, verdict_at: none }
+  deputy.send(Server.marks.make(asker_id, Seen.of(answered)))
   give_every_standing(deputy, spare_id)
   Customer { ..customer, people: [user, friend] }
 }
@@ -231,5 +262,20 @@ fn give_every_standing(admin: TestClient, id: Str) {
   for is_disabled in [true, false] {
     admin.send(Server.people.set_disabled(Seen.of(standing), is_disabled))
     standing.is_disabled = is_disabled
+  }
+}
+
+const repeatable = "/_calls/board/* /_calls/detail/* /_calls/follow_up/* /_calls/backing/stop"
+
+fn set_up_a_leaver(name: Str) -> Customer {
+  (admin, (leaver, leaver_id)) = (signed_in("admin"), invited("left-{name}", :coordinator))
+  (author, fixer) = (rider("author-{name}"), mechanic("fixer-{name}"))
+  offer(fixer, shared_problem([copy author, rider("pal-{name}")], "Sand in {name}'s wheels"))
+  _ = shared_problem([copy author], "{name}'s brakes slip")
+  Customer {
+    people: [joined(name)],
+    staff: [copy admin, fixer, author],
+    staff_only: [repeatable],
+    leavers: [(leaver, admin.new_call(decision(admin, leaver_id, :disable)))],
   }
 }
