@@ -6,6 +6,7 @@ import server/two_worlds
 import server/two_worlds { Worlds }
 import ./account { joined, signed_in }
 import ./main { play }
+import ./marks
 import ./people { Standing, decide, decision, id_of, invited, mechanic, rider }
 import ./posting
 import ./problem { Details }
@@ -16,9 +17,9 @@ import ./requests { Stamp }
 import ./roles { Role }
 import ./summary { Subject }
 import ./story {
-  ask, back, mark, unmark, offer, put_back, reply, shared_problem, take_up, verdict_on,
+  ask, back, bench_seen_by, mark, marking, offer, put_back, reply, shared_problem, stop, take_up,
+  unmark, verdict_on,
 }
-import ./marks
 
 // This fails if a rider can see or change what's another's, or if anyone can use what isn't for
 // their role. It finds each export by itself. What's meant to be shared is listed here.
@@ -42,6 +43,38 @@ test "a coordinator who has been disabled can't use the ids that worked for them
   access_test.run(play, set_up_a_leaver, [
     :untested("/_calls/* except /_calls/account/me {repeatable}"),
   ])
+}
+
+test "nor do the calls that work only once, which they made ready while they could" with scenarios {
+  is_disabled = each(true, false)
+  play(() => {
+    ((leaver, leaver_id), admin) = (invited("left", :coordinator), signed_in("admin"))
+    (riders, musa) = (["amal", "bilal", "dana"].map(name => rider(name)), mechanic("musa"))
+    (sand, seat) = (shared_problem(riders, "Sand"), shared_problem(riders, "Seat"))
+    offer(musa, sand)
+    take_up(musa, seat)
+    mark(leaver, sand, "amal")
+    leaver.send(Server.people.invite("nour", "nour@example.com", :rider))
+    old_calls = [
+      marking(leaver, sand, "amal", is_fitted: false),
+      marking(leaver, sand, "bilal"),
+      Server.repairs.withdraw(sand.id, 1),
+      Server.repairs.put_back(seat.id, bench_seen_by(leaver, seat)),
+      Server.people.withdraw(id_of(leaver, "nour")),
+      Server.people.invite("mal", "mal@example.com", :coordinator),
+      decision(leaver, id_of(leaver, "dana"), :make(:mechanic)),
+      decision(leaver, id_of(leaver, "bilal"), :disable),
+    ]
+
+    if is_disabled { decide(admin, leaver_id, :disable) }
+    for call in old_calls {
+      if is_disabled {
+        expect leaver.send(call) fails e and e.kind is :signed_out
+      } else {
+        leaver.send(call)
+      }
+    }
+  })
 }
 
 // The first test lets a `:shared` route send anything. This one plays a scene twice, changing only
@@ -205,6 +238,8 @@ fn set_up_for_the_search(name: Str) -> Customer {
   put_back(fixer, mistake)
   user.send(Server.posting.delete(Seen.of(mistake)))
   sand = shared_problem([copy user, copy friend], "Sand in {name}'s wheels")
+  stop(friend, sand)
+  back(friend, sand)
   offer(fixer, sand)
   user.send(verdict_on(sand, :not_reached))
   asker = rider("asker-{name}")
@@ -228,8 +263,9 @@ fn set_up_users(name: Str) -> Customer {
   user.send(Server.posting.delete(Seen.of(shared_problem([copy user], "{name}'s mistake"))))
 
   // Each of these works only once, so the other roles try it just before it's sent. They can't if a
-  // later step involves them. So the deputy gives the roles, and only the friend is on the remedy's
-  // list. The test notes that the friend can't try the first two, which the other rider does.
+  // later step involves them. So the deputy marks and gives the roles, the asker has the request,
+  // and only the friend is on the remedy's list. The test notes that the friend can't try the first
+  // three, which the other rider does.
   take_up(fixer, sand)
   put_back(fixer, sand)
   offer(fixer, sand)
@@ -238,6 +274,7 @@ fn set_up_users(name: Str) -> Customer {
   reply(asker, sand, :not_reached)
   answered = Stamp { problem_id: sand.id, remedy_number: 1, changes: 2, verdict_at: none }
   deputy.send(Server.marks.make(asker_id, Seen.of(answered)))
+  deputy.send(Server.marks.undo(asker_id, Seen.of(Stamp { ..answered, changes: 3 })))
   give_every_standing(deputy, spare_id)
   Customer { ..customer, people: [user, friend] }
 }
