@@ -133,10 +133,12 @@ view Marking(row: Awaited) {
         }
       )}
       on.press={
+        // allow(unchecked-edit): Nobody reads the stamp, which is only for the server to compare.
+        stamp = Seen.of(row.stamp)
         if @is_fitted {
-          await Server.marks.undo(row.rider_id, Seen.of(row.stamp))
+          await Server.marks.undo(row.rider_id, stamp)
         } else {
-          await Server.marks.make(row.rider_id, Seen.of(row.stamp))
+          await Server.marks.make(row.rider_id, stamp)
         }
       }
     >

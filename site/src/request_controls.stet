@@ -42,7 +42,10 @@ pub view AskButton(title: Text, asking: Asking) {
       <SteadyButton
         type="button"
         aria-label={say(:ask_named(title))}
-        on.press={await Server.requests.ask(Seen.of(asking.stamp))}
+        on.press={
+          // allow(unchecked-edit): Nobody reads the stamp, which is only for the server to compare.
+          await Server.requests.ask(Seen.of(asking.stamp))
+        }
       >
         <Icon name={icons.hand}/>{say(:ask)}
       </SteadyButton>
@@ -77,6 +80,8 @@ pub view YourRequest(title: Text, asking: Asking) {
 view AnswerForm(stamp: Stamp) {
   fn send(answer: Answer, note: Note) {
     steady.rest()  // The form may go before the reply comes.
+
+    // allow(unchecked-edit): Nobody reads the stamp, which is only for the server to compare.
     await Server.requests.reply(Seen.of(stamp), answer, note)
     steady.rest()
     toasts.show(say(if answer is :not_reached { :still_open } else { :closed }), kind: :success)
