@@ -1,6 +1,7 @@
 // The workshop's record of whom it has fitted. A mark never speaks for the rider.
 import calls { Seen }
 import server/backend { Tx }
+import server/store
 import ./access
 import ./account { name_of }
 import ./need { Mark }
@@ -40,7 +41,7 @@ export mutation make(edit db: State, edit tx: Tx, rider_id: Text, seen: Seen<Sta
   }
 
   claim if succeeds { keeps_follow_up(db, old db, seen.value.problem_id) }
-  claim never panics except [count_is_full]
+  claim never panics except [count_is_full, store.panic_key_has_wrong_type]
 
   staff = access.actor(tx, :follow_up)
   id = seen.value.problem_id

@@ -250,6 +250,11 @@ pub fn Problem.has_open_request(self, rider_id: Str) -> Bool {
 
 // Everyone who is on the present remedy's list or has asked for it, including former riders.
 pub fn Problem.concerned(self) -> List<Text> {
+  claim every id: Text {
+    result.has(id)
+      == (@present_remedy() is some(it) and (it.offer.backers.has(id) or it.needs.has(id)))
+  }
+
   remedy = @present_remedy() else return []
   list = remedy.offer.backers
   list.keys() + remedy.needs.keys().filter(id => not list.has(id))

@@ -122,7 +122,17 @@ export mutation withdraw(edit db: State, edit tx: Tx, id: Text, remedy_number: I
     })
   }
 
-  claim never panics
+  // These are all inside the store, and are reached only by queuing mail for those who had asked.
+  claim never panics except [
+    store.panic_missing_row,
+    store.panic_key_has_wrong_type,
+    store.panic_too_many_rows,
+    store.stop_on_bad_row,
+    store.panic_no_open_store,
+    snap.check_all_applied,
+    snap.Leaf.check_counts,
+    bytes.slipped,
+  ]
 
   staff = access.actor(tx, :follow_up)
   var problem = access.problem(db, staff, id)

@@ -3,7 +3,7 @@
 // problem.stet, remedy.stet or tally.stet, so that a slip there can't loosen them too.
 import server/store
 import ./need { Need }
-import ./problem { Problem, Setback, Stage }
+import ./problem { Problem, Setback, Solution, Stage }
 import ./remedy { Remedy, Verdict }
 import ./roles { Riders, Role }
 
@@ -35,6 +35,12 @@ fn present_remedy(problem: Problem) -> Remedy? {
 // What has become of the remedy that was on trial.
 fn same_remedy(was: Problem, now: Problem) -> Remedy? {
   now.setbacks.get(was.setbacks.size)?.remedy else present_remedy(now)
+}
+
+// A solved problem's requests and marks go on changing, and have no part in how it was solved.
+pub fn without_needs(stage: Stage) -> Stage {
+  :solved(solution) = stage else return stage
+  :solved(Solution { ..solution, remedy: Remedy { ..solution.remedy, needs: Map() } })
 }
 
 pub fn solved_by_two_thirds(stage: Stage) -> Bool {

@@ -231,7 +231,7 @@ pub State is saved_state.Stored {
       "a problem is solved only when two-thirds of its backers say that the remedy worked",
       after.problems.all_new_values(
         before.problems,
-        problem => problem.stage,
+        problem => rules.without_needs(problem.stage),
         stage => rules.solved_by_two_thirds(stage),
       ),
     )

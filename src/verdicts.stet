@@ -1,6 +1,7 @@
 // A backer's verdict, which is the only thing that can solve a problem.
 import calls { Seen }
 import server/backend { Tx }
+import server/store
 import ./access
 import ./access { Member }
 import ./problem { Problem }
@@ -52,7 +53,17 @@ export mutation give(
     })
   }
 
-  claim never panics
+  // These are all inside the store, and are reached only by queuing mail for those who had asked.
+  claim never panics except [
+    store.panic_missing_row,
+    store.panic_key_has_wrong_type,
+    store.panic_too_many_rows,
+    store.stop_on_bad_row,
+    store.panic_no_open_store,
+    snap.check_all_applied,
+    snap.Leaf.check_counts,
+    bytes.slipped,
+  ]
 
   rider = access.actor(tx, :vote)
   Ballot { problem_id, remedy_number, .. } = seen.value
