@@ -167,7 +167,7 @@ test "a rider asks from the posting form, and their answer isn't a vote" with te
     tab.click("Front wheels")
     expect tab.is_visible("The workshop will see your phone and your town.")
     tab.click("I need this too: Sand")
-    expect tab.is_visible("You've asked for this") and tab.is_visible("3 backers")
+    expect tab.is_visible("Your request is open") and tab.is_visible("3 backers")
     expect tab.address() == "/post" and scene.follow_up().size == 4
 
     tab.visit("/problems/{sand.id}")

@@ -141,7 +141,7 @@
   "site/src/repair_controls.Say.withdraw_detail: The problem goes back to the queue with all its backers. The verdicts so far won't count for the next remedy.": "تعود المشكلة إلى قائمة الانتظار بكل داعميها، ولا تُحتسب الآراء الحالية للحل التالي.",
   "site/src/request_controls.Say.ask: I need this too": "أحتاج إلى هذا أيضاً",
   "site/src/request_controls.Say.ask_named: I need this too: {title}": "أحتاج إلى هذا أيضاً: {title}",
-  "site/src/request_controls.Say.asked: You've asked for this": "طلبت هذا الحل",
+  "site/src/request_controls.Say.asked: Your request is open": "طلبك مفتوح",
   "site/src/request_controls.Say.closed: Thank you. Your request is closed.": "شكراً. أُغلق طلبك.",
   "site/src/request_controls.Say.not_needed: I no longer need it": "لم أعد أحتاج إليه",
   "site/src/request_controls.Say.note: Anything to add? (optional)": "هل تريد إضافة شيء؟ (اختياري)",
@@ -194,7 +194,7 @@
   "site/src/trial.Say.out_of_reach: It can't reach two-thirds, as too few on its list are still riders. The workshop can withdraw it and offer again.": "لا يمكن أن يبلغ هذا الحل الثلثين، لأن من بقي من المستخدمين في قائمته لا يكفي. يمكن للورشة سحبه وتقديمه من جديد.",
   "site/src/trial.Say.remedy: Remedy {number}": "الحل رقم {number}",
   "site/src/trial.Say.requests: Requests": "الطلبات",
-  "site/src/trial.Say.requests_note: These riders have asked for the remedy. Their answers aren't votes.": "طلب هؤلاء هذا الحل، ولا تُحتسب أجوبتهم أصواتاً.",
+  "site/src/trial.Say.requests_note: Requests are outside the vote, so these answers don't count in it.": "الطلبات خارج التصويت، فلا تُحتسب فيه هذه الأجوبة.",
   "site/src/trial.Say.threshold: Two-thirds is {needed} of {backers}.": "الثلثان: {needed} من {backers}.",
   "site/src/trial.Say.to_fail: {count, plural, one {# more “it failed” sends it back to the queue.} other {# more “it failed” send it back to the queue.}}": "{count, plural, one {صوت «فشل» آخر يعيدها إلى الانتظار.} two {صوتا «فشل» آخران يعيدانها إلى الانتظار.} few {# أصوات «فشل» أخرى تعيدها إلى الانتظار.} many {# صوتاً آخر بـ«فشل» يعيدها إلى الانتظار.} other {# صوت «فشل» آخر يعيدها إلى الانتظار.}}",
   "site/src/trial.Say.to_go: {count, plural, one {# more “it worked” will solve it} other {# more “it worked” will solve it}}": "{count, plural, one {بقي صوت «نجح» واحد لتُحلّ} two {بقي صوتا «نجح» لتُحلّ} few {بقيت # أصوات «نجح» لتُحلّ} many {بقي # صوتاً بـ«نجح» لتُحلّ} other {بقي # صوت «نجح» لتُحلّ}}",

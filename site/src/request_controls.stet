@@ -17,7 +17,7 @@ table Say                | text: Literal? {
   ask                    | `I need this too`
   ask_named(title: Text) | `I need this too: {title}`
   who_sees               | `The workshop will see your phone and your town.`
-  asked                  | `You've asked for this`
+  asked                  | `Your request is open`
   yours                  | `Your request`
   while_open             | `The workshop sees your phone and your town until you close it.`
   question               | `Did it work for you?`

@@ -18,7 +18,7 @@ table Say                              | text: Literal? {
   threshold(needed: Int, backers: Int) | `Two-thirds is {needed} of {backers}.`
   to_fail(count: Int)                  | `{count, plural, one {# more “it failed” sends it back to the queue.} other {# more “it failed” send it back to the queue.}}`
   requests                             | `Requests`
-  requests_note                        | `These riders have asked for the remedy. Their answers aren't votes.`
+  requests_note                        | `Requests are outside the vote, so these answers don't count in it.`
   earlier                              | `Earlier remedies`
   earlier_note                         | `These verdicts don't count for any later remedy.`
   failed(day: Text)                    | `Failed on {day}`
