@@ -1,10 +1,11 @@
 import test_tabs { css }
-import server/scenarios
+import server/scenarios { checkpoint, kill, start, wait }
 import ./account { signed_in }
 import ./busy { busy_workshop }
 import ./detail
 import ./main { play }
 import ./people { Decision, decide_on, mechanic, rider }
+import ./remedy_mail { mails_to }
 import ./sand { Sand, sand_on_trial }
 import ./story { ask, reply, verdict_on }
 
@@ -83,7 +84,13 @@ test "Follow up and Solved have the open requests of those who are riders today"
   play(() => {
     scene = sand_on_trial()
     Sand { amal, musa, sand, .. } = scene
+    wait(1m)
+    since = checkpoint()
     scene.decide(has_worked: true)
+    kill()
+    start([])
+    wait(8 * 24h)
+    expect ["amal", "bilal", "dana"].all(name => mails_to(name, since).is_empty())
     tab = musa.open_tab("/solved")
     expect scene.follow_up() == ["dana: 079 dana"] and tab.is_visible("1 rider still needs it")
 
