@@ -2,6 +2,8 @@
 
 A web app for a wheelchair workshop in Jordan, in Arabic and English. Riders post the faults that keep coming back, and back the ones that they share. A mechanic takes up the most backed and offers a remedy. Its backers then say whether that worked, failed or hasn't reached them, and only they can close the problem. A failed remedy sends it back to the queue with all its support.
 
+Outside that vote, a rider can ask for a remedy, and those whom it hasn't reached stay in the workshop's Follow up after the problem is solved. The workshop marks whom it has fitted, and only the rider closes their request.
+
 NOTES.md has the rules, who may do what, and any open question.
 
 ## Trying it
@@ -20,7 +22,7 @@ These are proved of every change that the server can make, and checked again bef
 - A problem is solved only when at least two-thirds of the backers on its remedy's list say that it worked, and only in a change that one of those riders makes.
 - That list is just those backers who were riders at the moment of the offer. Neither it nor the remedy's words change afterward.
 - Only a rider on the list gives or changes a verdict, and only their own.
-- A new remedy starts with no verdicts. Earlier remedies and solved problems never change.
+- A new remedy starts with no verdicts. Earlier remedies never change, and nor does a solved problem, apart from its requests and marks.
 - A remedy fails only when more than a third of its backers say so, and is withdrawn only by its mechanic or a coordinator. Either way the problem returns to the queue with the same backers.
 - Only a mechanic takes up a problem, and never while more riders back another in the queue, or as many back one that was posted first. Former riders don't count. Only that mechanic offers its remedy.
 - A mechanic has one problem on the bench at a time.
@@ -29,6 +31,10 @@ These are proved of every change that the server can make, and checked again bef
 - Only its author rewords or deletes a problem, and only while it's in the queue with no other backer, even a former rider, and no earlier remedy.
 - A new problem never leaves its author with more than 50 that aren't solved.
 - Only its owner sets a phone number or a town, and only its owner or a coordinator sets a name.
+- While its remedy is on trial or solved, only its own rider answers or closes a request. Nobody else opens one for them, except by solving the problem.
+- Only a mechanic or a coordinator makes a mark, in their own name. Only they or its rider clear one.
+- A change to a request or a mark changes nothing else in the problem, such as its list, verdicts, backing or stage. The exceptions go the other way: a verdict clears its rider's mark, solving opens requests, and a remedy that ends takes both with it.
+- A new remedy starts with no requests or marks.
 - Each change to someone's backing, and each take-up, raises a count that nothing else changes.
 
 Who is a rider goes by a list that's copied from the accounts. It's proved that the list only ever changes to agree with them, and that copying leaves it right for every account. That it's copied whenever an account changes, and at each start, is only tested.
@@ -36,7 +42,7 @@ Who is a rider goes by a list that's copied from the accounts. It's proved that 
 "Posted first" goes by the problem's id. It's proved that posting takes that from the store, which is trusted to give ids out in order.
 
 ### What's always accepted
-Those rules would all hold of a server that refused everything. So each of these calls, as the page makes it, is proved to be accepted just when it's valid, to leave what's shown here to be saved, and to change no other problem. A call isn't valid if the words, the turn on the bench, the remedy or the earlier verdict that it names has since changed. Nor is backing or stopping once the caller's own backing has changed since, or taking up once that problem has been taken up since.
+Those rules would all hold of a server that refused everything. So each of these calls, as the page makes it, is proved to be accepted just when it's valid, to leave what's shown here to be saved, and to change no other problem. A call isn't valid if the words, the turn on the bench, the remedy or the earlier verdict that it names has since changed. Nor is backing or stopping once the caller's own backing has changed since, or taking up once that problem has been taken up since. Nor is asking, answering, marking or undoing a mark once that rider's request, mark or time of verdict has changed since, or the remedy has failed or been withdrawn.
 
 | The call | Is accepted from | And saves |
 |-|-|-|
@@ -45,20 +51,23 @@ Those rules would all hold of a server that refused everything. So each of these
 | Take up | A mechanic with a free bench, for the first in the queue, if any rider backs it | The problem on their bench |
 | Offer a remedy | The mechanic who has the problem, if any rider backs it | Their words, the list of the riders who back it, and no verdicts |
 | Put back, or withdraw | That work's mechanic, or a coordinator | The problem in the queue, with any withdrawn remedy and its verdicts |
-| Give a verdict | A rider on the list of the remedy that's on trial | The verdict and its note. The problem is solved as soon as two-thirds say that it worked, and goes back as soon as over a third say that it failed |
+| Give a verdict | A rider on the list of the remedy that's on trial | The verdict and its note, and their mark is cleared. The problem is solved as soon as two-thirds say that it worked, and goes back as soon as over a third say that it failed |
+| Ask for a remedy | A rider with no open request for it, if it's solved, or is on trial and they aren't on its list | Their open request, with no answer |
+| Answer a request | The rider whose request is open | The answer and its note, and their mark is cleared |
+| Mark as fitted, or undo that | A mechanic or a coordinator, for a row of Follow up that has no mark, or has one | Just that mark, and the time from which a new one's reminder is counted. The remedy is waiting for the same riders as before |
 
-Putting back, withdrawing and giving a verdict are also proved never to panic. Backing and stopping panic only if their count passes the largest Int, and taking up only then or inside the store. The proofs of posting and offering say nothing of a call that panics.
+Putting back is also proved never to panic, and withdrawing and giving a verdict to panic only inside the store. Backing, stopping, asking, answering and undoing a mark panic only if their count passes the largest Int, and taking up and marking only then or inside the store. The proofs of posting and offering say nothing of a call that panics.
 
-### Whose verdict is missing
+### Whom a remedy is waiting for
 However many remedies a problem has had:
 
 - The first screen is sent every remedy that's on trial, each with the names of just those on its list who have said nothing of it, and which of those are no longer riders.
 - It's also told whether each could reach two-thirds, were every present rider on its list to say that it worked.
-- Follow up is sent every present rider on such a list who hasn't said that the remedy worked or failed, and nobody else, with which of them it hasn't reached.
+- Follow up is sent every present rider on such a list who hasn't said that the remedy worked or failed, every present rider with an open request, and nobody else. That includes the requests that solving opened. Each row says whether it's a request, and whether the remedy hasn't reached them.
 - The roll call for a problem's own screen is the list of the remedy that's on trial, with each backer's verdict on that remedy, and whether it could reach two-thirds. That the screen's query sends those is only tested.
 
 ### Phone numbers and towns
-Only two functions can read a saved phone number or town. One reads only the caller's own. The other reads only for a mechanic or a coordinator, and only those of a present rider whom a remedy is waiting for.
+Only two functions can read a saved phone number or town. One reads only the caller's own. The other reads only for a mechanic or a coordinator, and only those of a rider who is in Follow up.
 
 For anyone else, changing them makes no difference to the reply or the refusal of the seven queries that src/privacy.stet lists, which include the first screen, a problem's own screen and Follow up. For the People screen and the mutations, that's only tested, with a rider, a newcomer, a visitor, a mechanic and a coordinator as outsiders. Nothing checks how long a reply takes, or compares the mail.
 
@@ -73,18 +82,20 @@ Nobody judges their own remedy. Offering one is proved to list only riders, and 
 
 Everything else:
 
-- All that the page draws, and the other parts of each reply, such as the counts, the ballots and the earlier remedies.
+- All that the page draws, and the other parts of each reply, such as the counts, the ballots, the earlier remedies, the marks that are shown, and the requests on the first screen and a problem's own.
 - That a valid rewording, deletion or change of details is accepted.
 - Joining, signing in, inviting, withdrawing an invitation, giving roles, and disabling and enabling accounts. That includes that nobody changes their own role, though the compiler also refuses the library's permissions that would allow it.
 - Who may read what, apart from the above, and that only a coordinator sees email addresses.
 - The searches, and that the library's refusals have Arabic.
-- The mail, stale screens, races, lost replies and restarts.
+- Who is mailed and when, including the reminder after seven days.
+- Stale screens, races, lost replies and restarts.
 
-src/model.tests also plays generated stories on the running server, with restarts, held-up presses and riders who leave and come back, and compares each step with a plain model. It resends each earlier press that changed anything, which has to be refused. No native speaker has reviewed the Arabic.
+src/model.tests also plays generated stories on the running server, with restarts, held-up presses and riders who leave and come back, and compares each step with a plain model. That includes requests and marks. It resends each earlier press that changed anything, which has to be refused. No native speaker has reviewed the Arabic.
 
 ## Finding your way
 
 - src/problem.stet has a problem's life, and share/tally.stet the count that decides it.
+- src/need.stet has a rider's request and mark, which src/requests.stet and src/marks.stet change. src/remedy_mail.stet, src/setback_mail.stet and src/reminders.stet mail riders.
 - src/rules.stet has the rules that src/state.stet holds every change to. src/access.stet says who may do what.
 - src/promises.stet has the words that the exports' claims are written in, and src/privacy.stet the proof about phone numbers.
 - The other files in src/ export what the page calls, and the .tests files beside them play it as several people.
