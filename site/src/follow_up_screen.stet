@@ -122,7 +122,11 @@ view Marking(row: Awaited) {
   live is_fitted = row.fitted is not none
 
   <div class="marking">
-    if row.fitted is some(fitted) { <FittedBy fitted={fitted}/> } else { <small class="muted">{say(:not_fitted)}</small> }
+    if row.fitted is some(fitted) {
+      <FittedBy fitted={fitted}/>
+    } else {
+      <small class="muted">{say(:not_fitted)}</small>
+    }
     <SteadyButton
       class={if @is_fitted { "link" }}
       aria-label={say(
