@@ -1,14 +1,14 @@
 # Notes
 
 ## Open questions for the owner
-None.
+- **Should a rider with a different chair be able to leave a remedy that's on trial?** The ticket has the button take their backing off "every problem that isn't solved". But a remedy's list is fixed, and a failed one returns with its original support (SPEC.md, and rules 3 and 6). So the button leaves a problem that's on trial alone, and the confirmation says so. The rider stays on its list, and in Follow up until they say that it worked or failed. If it returns to the queue, the button then lists it. If it's solved without their verdict, the button lists the request that solving opens.
 
 ## Who may see and do what
 | Person | Sees | Does |
 |-|-|-|
 | Visitor | The welcome page | Joins, or signs in |
 | Newcomer | Their own account | Waits for the coordinator. Like everyone below, can change their own name, phone, town and password |
-| Rider | Every problem, backer, remedy, verdict and request, and their own marks | Posts problems, backs them, gives verdicts, and opens and answers requests |
+| Rider | Every problem, backer, remedy, verdict and request, and their own marks | Posts problems, backs them, gives verdicts, opens and answers requests, and says that they have a different chair |
 | Mechanic | The same, and the phone, town and mark of each rider in Follow up | Takes up a problem, offers a remedy, and can put back the one or withdraw the other. Marks rows as fitted, and undoes any mark |
 | Coordinator | The same as a mechanic, and email addresses | Confirms, invites and disables people, and gives roles. Can send stalled work back to the queue. Marks and undoes as a mechanic does |
 
@@ -33,6 +33,8 @@ A *request* asks for a problem's present remedy, outside the vote. *Follow up* h
 14. Only a mechanic or a coordinator makes or undoes a mark. No mark ever takes anyone off Follow up, or changes what they've said.
 15. Requests, answers and marks never change a list, a verdict, a tally, anyone's backing or whether a problem is solved.
 16. A remedy that fails or is withdrawn takes its requests and marks with it, so a new one starts with none.
+17. "I have a different chair now" changes only the backing and requests of the rider who pressed it. Closing a request clears its mark, as any answer does.
+18. It does all that they confirmed, or nothing.
 
 ## Other rules that people will notice
 - Posting a problem backs it.
@@ -71,3 +73,10 @@ A *request* asks for a problem's present remedy, outside the vote. *Follow up* h
 - A former rider's request and mark are kept, and nobody can answer or undo them meanwhile. They're "(no longer a rider)" among the requests, and are left out of Follow up, the count and the mail. Mail that they missed isn't sent when they come back.
 - A late press on a request or a mark is refused if that rider has since asked, answered or given a verdict, their mark has changed, or the remedy has failed or been withdrawn. Solving doesn't outdate it. A late verdict is still refused once the problem is solved, and no mark outdates one.
 - The second's pause after backing also follows asking, answering, marking and undoing a mark, and each of those waits for it. It follows a verdict too, since solving puts "I need this too" where that form was.
+
+### A different chair
+- "I have a different chair now" is on a rider's account screen, while they back a problem that's in the queue or on a bench, or have an open request. It lists those by title, and asks them to confirm.
+- Confirming undoes each of those backings, and answers each of those requests with "I no longer need it" and no note, with the effects that the separate presses have. Their posts stay, even with no backers.
+- The list is as it was when they pressed the button. Whatever they've backed or asked for since is left alone.
+- It's refused if the separate press for anything listed would be, as when that problem has since been given a remedy or deleted, or the workshop has marked that request. They're told that nothing was changed.
+- The second's pause follows the button, Cancel and confirming, and each of those waits for it.
