@@ -12,15 +12,16 @@ import ./roles { Role }
 import ./state { Contact, State }
 
 pub type Action =
-  | see        // Read the problems, with their backers, remedies and verdicts.
-  | vote       // Post a problem, back one, or give a verdict.
-  | request    // Ask for a remedy, or answer one's own request.
-  | repair     // Take up a problem, or offer a remedy.
-  | follow_up  // Find the riders whom a remedy is waiting for, and mark them as fitted.
-  | oversee    // Manage accounts, and send anyone's stalled work back to the queue.
+  | see           // Read the problems, with their backers, remedies and verdicts.
+  | vote          // Post a problem, back one, or give a verdict.
+  | request       // Ask for a remedy, or answer one's own request.
+  | change_chair  // Undo all of one's own backing and close one's requests at once.
+  | repair        // Take up a problem, or offer a remedy.
+  | follow_up     // Find the riders whom a remedy is waiting for, and mark them as fitted.
+  | oversee       // Manage accounts, and send anyone's stalled work back to the queue.
 
 pub table may(role: Role, action: Action) -> Bool {
-  :rider       | :see or :vote or :request      => true
+  :rider       | :see or :vote or :request or :change_chair => true
   :mechanic    | :see or :repair or :follow_up  => true
   :coordinator | :see or :follow_up or :oversee => true
   _            | _                              => false
@@ -55,6 +56,7 @@ fn refusal(action: Action) -> calls.CallError {
   match action {
     :vote => calls.forbidden("Only riders can post problems, back them and give verdicts.")
     :request => calls.forbidden("Only a rider can open or answer a request.")
+    :change_chair => calls.forbidden("Only a rider can do that, so nothing was changed.")
     :repair => calls.forbidden("Only a mechanic can do that.")
     :oversee => calls.forbidden("Only the coordinator can do that.")
     :see | :follow_up => calls.forbidden("That's only for the workshop's staff.")

@@ -17,8 +17,8 @@ import ./requests { Stamp }
 import ./roles { Role }
 import ./summary { Subject }
 import ./story {
-  ask, back, bench_seen_by, mark, marking, offer, put_back, reply, shared_problem, stop, take_up,
-  unmark, verdict_on,
+  ask, back, bench_seen_by, chair_change, mark, marking, offer, put_back, reply, shared_problem,
+  stop, take_up, unmark, verdict_on,
 }
 
 // This fails if a rider can see or change what's another's, or if anyone can use what isn't for
@@ -33,6 +33,7 @@ test "each route keeps users apart" with scenarios {
     :shared("/_calls/backing/stop"),
     :shared("/_calls/detail/*"),
     :shared_input("POST /_calls/requests/ask", "problem_id"),
+    :shared_reply("POST /_calls/new_chair/ties"),  // It has titles, which every member may read.
   ])
 }
 
@@ -179,6 +180,7 @@ fn use_the_other_routes(backer: TestClient, fixer: TestClient, on_trial: Subject
   backer.send(verdict_on(seat, :worked))
   ask(backer, seat)
   reply(backer, seat, :not_reached)
+  backer.send(chair_change(backer))
 }
 
 // This sends generated requests as each role, moves the clock and restarts the server. It fails if
@@ -254,7 +256,8 @@ fn set_up_for_the_search(name: Str) -> Customer {
 // prints a line to add here, and a release waits for that.
 fn set_up_users(name: Str) -> Customer {
   (customer, fixer) = everyone_around(name)
-  (user, friend) = (customer.people[0], rider("friend-{name}"))
+  customer.people[0].send(Server.account.change_password("a-password", "a-password"))
+  (user, friend) = (signed_in(name), rider("friend-{name}"))
   (asker, asker_id) = invited("asker-{name}")
   (deputy, _) = invited("deputy-{name}", :coordinator)
   (_, spare_id) = invited("spare-{name}", :newcomer)

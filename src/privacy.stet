@@ -6,6 +6,7 @@ import ./account
 import ./board
 import ./detail
 import ./follow_up
+import ./new_chair
 import ./problem { Part }
 import ./profile
 import ./promises { is_in_the_workshop, is_waiting_for }
@@ -43,7 +44,7 @@ fn ignores_contact<T: Owned, E>(
 }
 
 // Every query that takes the State, with its arguments. Add a case for each new one.
-pub type Query = me | profile | board | solved | about(Part) | detail(Text) | follow_up
+pub type Query = me | profile | board | solved | about(Part) | detail(Text) | follow_up | ties
 
 pub fn hidden_contact_changes_no_reply(
   edit db: State,
@@ -63,5 +64,6 @@ pub fn hidden_contact_changes_no_reply(
     :about(part) => ignores_contact(edit db, owner_id, other, it => board.about(user, it, part))
     :detail(id) => ignores_contact(edit db, owner_id, other, it => detail.of(user, it, id))
     :follow_up => ignores_contact(edit db, owner_id, other, it => follow_up.list(user, it))
+    :ties => ignores_contact(edit db, owner_id, other, it => new_chair.ties(user, it))
   }
 }

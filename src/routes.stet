@@ -8,6 +8,7 @@ import ./board
 import ./detail
 import ./follow_up
 import ./marks
+import ./new_chair
 import ./people
 import ./posting
 import ./profile
@@ -35,6 +36,7 @@ pub fn add(edit router: backend.Router) {
   detail.add_routes(edit router)
   follow_up.add_routes(edit router)
   marks.add_routes(edit router)
+  new_chair.add_routes(edit router)
   people.add_routes(edit router)
   posting.add_routes(edit router)
   profile.add_routes(edit router)

@@ -6,6 +6,7 @@ import ./board
 import ./detail
 import ./follow_up
 import ./need { Answer }
+import ./new_chair
 import ./posting
 import ./problem { Details, Part, Title }
 import ./remedy { Verdict }
@@ -117,6 +118,11 @@ pub fn mark(staff: TestClient, subject: Subject, name: Str) {
 
 pub fn unmark(staff: TestClient, subject: Subject, name: Str) {
   staff.send(marking(staff, subject, name, is_fitted: false))
+}
+
+// The call that would confirm “I have a different chair now”, were this rider to press it now.
+pub fn chair_change(rider: TestClient) -> ExportCall<()> {
+  Server.new_chair.confirm(Seen.of(rider.send(Server.new_chair.ties()).map(it => it.tie)))
 }
 
 // Each problem in the queue, as "title: backers".

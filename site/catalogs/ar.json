@@ -280,6 +280,7 @@
   "text: Notifications": "الإشعارات",
   "text: OK": "حسناً",
   "text: Only a mechanic can do that.": "هذا للفنّيين وحدهم.",
+  "text: Only a rider can do that, so nothing was changed.": "هذا لمستخدمي الكراسي وحدهم، فلم يتغيّر شيء.",
   "text: Only a rider can open or answer a request.": "مستخدمو الكراسي وحدهم يفتحون الطلبات ويجيبون عنها.",
   "text: Only its author can change a problem.": "لا يغيّر المشكلة إلا من نشرها.",
   "text: Only riders can post problems, back them and give verdicts.": "مستخدمو الكراسي وحدهم ينشرون المشكلات ويدعمونها ويحكمون على حلولها.",
@@ -295,6 +296,7 @@
   "text: Some changes haven't been saved. Sign out anyway?": "بعض التغييرات لم تُحفظ. هل تريد تسجيل الخروج؟",
   "text: Some of what you typed was missed while the form was busy. Please check the form before you send it.": "ضاع بعض ما كتبته أثناء انشغال النموذج. راجعه قبل إرساله.",
   "text: Someone else has backed this problem or worked on it, so it can't be changed.": "دعم شخص آخر هذه المشكلة أو عمل عليها، فلا يمكن تغييرها.",
+  "text: Something on that list has changed since you saw it, so nothing was changed. Please check it and try again.": "لم تعد تلك القائمة كما رأيتها، فلم يُنفَّذ شيء منها ولم يتغيّر شيء. راجعها وحاول مرة أخرى.",
   "text: Something wasn't saved, because you were being signed in or out. Please try again.": "لم يُحفظ شيء ما لأنك كنت تسجّل الدخول أو الخروج. حاول مرة أخرى.",
   "text: Something went wrong.": "حدث خطأ ما.",
   "text: That account has been disabled.": "هذا الحساب معطّل.",
