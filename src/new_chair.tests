@@ -1,5 +1,6 @@
 import tasks
-import server/scenarios { TestClient, checkpoint, kill, start, wait }
+import test_tabs { BrowserTab, css }
+import server/scenarios { TestClient, becomes_true, checkpoint, kill, start, wait }
 import ./account { joined, signed_in }
 import ./board
 import ./busy { give_contact }
@@ -21,7 +22,7 @@ with scenarios
 
 // Eid backs Amal's Sand, which is in the queue. Amal and Bilal solved Tires by 2 of 3, with Eid
 // silent, so he has an open request for it.
-pub data OldChair {
+data OldChair {
   amal: TestClient,
   bilal: TestClient,
   dana: TestClient,
@@ -31,7 +32,7 @@ pub data OldChair {
   sand: Subject,
 }
 
-pub fn old_chair() -> OldChair {
+fn old_chair() -> OldChair {
   (amal, bilal, dana, eid) = (rider("amal"), rider("bilal"), rider("dana"), rider("eid"))
   (musa, tires) = (mechanic("musa"), shared_problem([copy amal, copy bilal, copy eid], "Tires"))
   offer(musa, tires)
@@ -44,12 +45,12 @@ fn titles_listed_for(member: TestClient) -> List<Text> {
   member.send(Server.new_chair.ties()).map(it => it.title)
 }
 
-pub fn backers_of(member: TestClient, subject: Subject) -> List<Text> {
+fn backers_of(member: TestClient, subject: Subject) -> List<Text> {
   member.send(Server.detail.of(subject.id)).backers.map(it => it.name).sorted()
 }
 
 // Each as "name: answer note".
-pub fn requests_for(member: TestClient, subject: Subject) -> List<Text> {
+fn requests_for(member: TestClient, subject: Subject) -> List<Text> {
   member.send(Server.detail.of(subject.id)).requests.map(it => {
     Text("{it.rider.name}: {it.request.answer?.name else "asked"} {it.request.note}".trim())
   })
@@ -233,5 +234,163 @@ test "when it races an offer, it's done in full before the list is fixed, or not
           and requests_for(amal, tires) == ["eid: asked"]
       }
     })
+  })
+}
+
+// ## On the page
+
+pub const opener = "I have a different chair now"
+pub const accept = "Yes, do all of this"
+
+// Opens the confirmation, and takes a moment to read it.
+fn press_button(member: TestClient) -> BrowserTab {
+  tab = member.open_tab("/account")
+  tab.click(opener)
+  wait(2s)
+  tab
+}
+
+fn titles_in(tab: BrowserTab) -> List<Text> { tab.texts(css("dialog li")) }
+
+test "the button lists what a rider backs, and is gone until they back something again"
+    with test_tabs {
+  play(() => {
+    (amal, eid) = (rider("amal"), rider("eid"))
+    sand = shared_problem([copy amal, copy eid], "Sand")
+    _ = shared_problem([rider("bilal"), rider("dana")], "Seat")
+    _ = shared_problem([copy eid], "Frame")
+    tab = press_button(eid)
+    expect tab.texts(css("dialog h3, dialog li")) == ["You'll stop backing:", "Sand", "Frame"]
+    tab.set_network(each(:ok, :lost_reply(1)))
+    tab.click(accept)
+    expect becomes_true(1m, () => tab.screen().contains("That's all done."))
+    expect queue_seen_by(amal) == ["Seat: 2", "Sand: 1", "Frame: 0"]
+    expect not tab.is_visible(opener) and titles_in(tab) == []
+
+    back(eid, sand)
+    wait(2s)
+    expect queue_seen_by(amal) == ["Sand: 2", "Seat: 2", "Frame: 0"] and tab.is_visible(opener)
+  })
+}
+
+test "canceling changes nothing, and only a rider with something to list has the button"
+    with test_tabs {
+  play(() => {
+    (amal, eid, musa) = (rider("amal"), rider("eid"), rider("musa"))
+    sand = shared_problem([copy amal, copy eid, copy musa], "Sand")
+    decide_on("musa", :make(:mechanic))
+    tab = press_button(eid)
+    if each(true, false) { tab.click("Cancel") } else { tab.press("escape") }
+    wait(1m)
+    expect titles_in(tab) == [] and tab.is_visible(opener) and queue_seen_by(amal) == ["Sand: 2"]
+
+    // Eid's only backing is now on trial.
+    offer(musa, sand)
+    for other in [copy musa, signed_in("admin"), joined("nour"), rider("dana"), copy eid] {
+      screen = other.open_tab("/account").screen()
+      expect screen.contains("About you") and not screen.contains(opener)
+    }
+  })
+}
+
+test "closing requests takes their rider out of Follow up, and stops their mail" with test_tabs {
+  play(() => {
+    OldChair { amal, dana, eid, musa, tires, sand, .. } = old_chair()
+    for backer in [copy amal, copy eid] { stop(backer, sand) }
+    brakes = shared_problem([copy dana], "Brakes")
+    offer(musa, brakes)
+    ask(eid, brakes)
+    for fitted in [copy tires, copy brakes] { mark(musa, fitted, "eid") }
+    wait(1h)
+    since = checkpoint()
+
+    tab = press_button(eid)
+    expect tab.texts(css("dialog h3, dialog li"))
+      == ["These requests will be closed as “I no longer need it”:", "Tires", "Brakes"]
+    tab.click(accept)
+    for closed in [copy tires, copy brakes] {
+      tab.visit("/problems/{closed.id}")
+      expect tab.texts(css("#requests h3, #requests q")) == ["They no longer need it (1)"]
+    }
+
+    expect musa.send(Server.follow_up.list()).map(it => it.rider) == ["dana"]
+    expect musa.send(Server.board.solved())
+        .map(it => (it.still_needed_by, it.tally.worked, it.tally.backers()))
+      == [(0, 2, 3)]
+
+    // Left open through a jump of days, any screen can trip the scene's test for loops.
+    tab.close()
+    musa.send(Server.repairs.withdraw(brakes.id, 1))
+    wait(8 * 24h)
+    expect mails_to("eid", since) == []
+  })
+}
+
+const refusal = "Something on that list has changed since you saw it, so nothing was changed."
+
+// It may be held up on its way, or by a rider who leaves the confirmation open.
+fn confirm_slowly(meanwhile: fn() fails calls.CallError) -> BrowserTab {
+  (tab, is_on_its_way) = (press_button(signed_in("eid")), each(true, false))
+  if is_on_its_way {
+    tab.set_network(:late_request(20s))
+    tab.click(accept)
+  }
+
+  meanwhile()
+  wait(1m)
+  if not is_on_its_way {
+    expect titles_in(tab) == ["Sand", "Tires"]
+    tab.click(accept)
+  }
+
+  tab
+}
+
+test "a late confirmation doesn't take away a newer backing, or close a request" with test_tabs {
+  play(() => {
+    OldChair { amal, eid, tires, sand, .. } = old_chair()
+    tab = confirm_slowly(() => {
+      stop(eid, sand)
+      back(eid, sand)
+    })
+
+    expect tab.screen().contains(refusal)
+    expect backers_of(amal, sand) == ["amal", "eid"] and requests_for(amal, tires) == ["eid: asked"]
+
+    tab.set_network(:ok)
+    wait(2s)
+    tab.click(opener)
+    wait(2s)
+    tab.click(accept)
+    expect backers_of(amal, sand) == ["amal"] and requests_for(amal, tires) == ["eid: not_needed"]
+  })
+}
+
+test "a late confirmation leaves alone whatever wasn't listed" with test_tabs {
+  play(() => {
+    OldChair { amal, bilal, dana, eid, tires, sand, .. } = old_chair()
+    seat = shared_problem([copy bilal], "Seat")
+    tab = confirm_slowly(() => {
+      back(dana, sand)
+      back(eid, seat)
+    })
+
+    expect not tab.screen().contains(refusal) and tab.is_visible(opener)
+    expect backers_of(amal, sand) == ["amal", "dana"] and backers_of(amal, seat) == ["bilal", "eid"]
+    expect requests_for(amal, tires) == ["eid: not_needed"]
+  })
+}
+
+test "the button, its list and its refusal can be read in Arabic" with test_tabs {
+  play(() => {
+    OldChair { eid, sand, .. } = old_chair()
+    tab = eid.open_tab("/account?lang=ar")
+    tab.click("عندي كرسي آخر الآن")
+    expect tab.texts(css("dialog h3, dialog li"))
+      == ["ستتوقف عن دعم:", "Sand", "ستُغلق هذه الطلبات بجواب «لم أعد أحتاج إليه»:", "Tires"]
+    stop(eid, sand)
+    wait(2s)
+    tab.click("نعم، نفّذ هذا كله")
+    expect tab.screen().contains("ولم يتغيّر شيء")
   })
 }

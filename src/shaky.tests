@@ -4,10 +4,11 @@ import server/scenarios { wait }
 import ./account { joined, signed_in }
 import ./main { play }
 import ./marks { filter_for_the_unfitted }
+import ./new_chair { accept, opener }
 import ./people { rider }
 import ./requests { answer_in }
 import ./sand { Sand, sand_on_trial }
-import ./story { ask, shared_problem, verdict_on }
+import ./story { ask, queue_seen_by, shared_problem, verdict_on }
 
 with scenarios, test_tabs
 
@@ -86,5 +87,30 @@ test "a second press on Fitted neither undoes the mark nor marks the next rider"
     expect scene.marks() == ["amal by musa"]
     tab.click(css("tbody tr:first-child button"))
     expect scene.marks() == if is_filtered { ["amal by musa", "bilal by musa"] } else { [] }
+  })
+}
+
+test "a second press on “I have a different chair now” neither confirms nor cancels" {
+  play(() => {
+    eid = rider("eid")
+    _ = shared_problem([copy eid], "Sand")
+    (tab, pause) = (eid.open_tab("/account"), each(100ms, 800ms))
+    tab.click(opener)
+    wait(pause)
+    tab.click(each(accept, "Cancel"))
+    wait(2s)
+    expect tab.is_visible(accept) and queue_seen_by(eid) == ["Sand: 1"]
+
+    // Nor does one on Cancel ask them again.
+    tab.click("Cancel")
+    wait(pause)
+    tab.click(opener)
+    wait(2s)
+    expect not tab.is_visible(accept)
+
+    tab.click(opener)
+    wait(2s)
+    tab.click(accept)
+    expect queue_seen_by(eid) == ["Sand: 0"]
   })
 }

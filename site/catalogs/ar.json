@@ -93,6 +93,16 @@
   "site/src/layout.Say.sign_in_again: Sign in again": "سجّل الدخول من جديد",
   "site/src/layout.Say.solved: Solved": "تم حلّها",
   "site/src/layout.Say.your_account: Your account": "حسابك",
+  "site/src/new_chair.Say.accept: Yes, do all of this": "نعم، نفّذ هذا كله",
+  "site/src/new_chair.Say.backing: You'll stop backing:": "ستتوقف عن دعم:",
+  "site/src/new_chair.Say.button: I have a different chair now": "عندي كرسي آخر الآن",
+  "site/src/new_chair.Say.cancel: Cancel": "إلغاء",
+  "site/src/new_chair.Say.done: That's all done. You can still post, back and ask as before.": "تمّ ذلك كله. ما زال بإمكانك النشر والدعم والطلب كما في السابق.",
+  "site/src/new_chair.Say.heading: Your chair": "كرسيّك",
+  "site/src/new_chair.Say.lead: If your old chair's faults have gone with it, you can undo your backing and close your requests in one go.": "إن ذهبت أعطال كرسيّك القديم معه، فيمكنك التراجع عن دعمك وإغلاق طلباتك دفعة واحدة.",
+  "site/src/new_chair.Say.question: Do you have a different chair?": "هل صار عندك كرسي آخر؟",
+  "site/src/new_chair.Say.requests: These requests will be closed as “I no longer need it”:": "ستُغلق هذه الطلبات بجواب «لم أعد أحتاج إليه»:",
+  "site/src/new_chair.Say.what_stays: Your posts stay. So does your backing of any problem whose remedy is being tried, since its list of backers is fixed.": "تبقى المشكلات التي نشرتها. ويبقى دعمك لأي مشكلة حلّها قيد التجربة، لأن قائمة داعميها مثبّتة.",
   "site/src/newcomers.Say.confirm: Confirm as a rider": "اعتماد كمستخدم كرسي",
   "site/src/newcomers.Say.equals: A coordinator can demote or disable any other coordinator, including you.": "يستطيع أي منسّق تغيير دور منسّق آخر أو تعطيل حسابه، بما في ذلك حسابك.",
   "site/src/newcomers.Say.invite: Invite": "أرسل الدعوة",

@@ -7,6 +7,7 @@ import ../../src/account
 import ../../src/profile
 import ../../src/profile { Profile }
 import ./layout { Field, Shell }
+import ./new_chair { NewChair }
 import ./words
 
 table Say          | text: Literal? {
@@ -39,6 +40,7 @@ view AccountScreen() at "/account" in Shell {
       <button on.click={Server.sign_out("/")}><Icon name={icons.log_out}/>{say(:sign_out)}</button>
     </header>
     <ProfileForm profile={@profile}/>
+    if @me.may.has(:change_chair) { <NewChair/> }
     <PasswordForm/>
   </main>
 }
