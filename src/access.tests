@@ -17,8 +17,8 @@ import ./requests { Stamp }
 import ./roles { Role }
 import ./summary { Subject }
 import ./story {
-  ask, back, bench_seen_by, chair_change, mark, marking, offer, put_back, reply, shared_problem,
-  stop, take_up, unmark, verdict_on,
+  ask, back, bench_seen_by, chair_change, mark, marking, offer, put_back, remedy_for, reply,
+  shared_problem, stop, take_up, unmark, verdict_on,
 }
 
 // This fails if a rider can see or change what's another's, or if anyone can use what isn't for
@@ -266,18 +266,19 @@ fn set_up_users(name: Str) -> Customer {
   user.send(Server.posting.delete(Seen.of(shared_problem([copy user], "{name}'s mistake"))))
 
   // Each of these works only once, so the other roles try it just before it's sent. They can't if a
-  // later step involves them. So the deputy marks and gives the roles, the asker has the request,
-  // and only the friend is on the remedy's list. The test notes that the friend can't try the first
-  // three, which the other rider does.
-  take_up(fixer, sand)
+  // later step involves them, even by a reply that names them. So the deputy marks and gives the
+  // roles, the asker has the request, and only the friend is on the remedy's list. Nothing reads
+  // the problem's screen, as most steps in story.tests do, since that names the friend.
+  fixer.send(Server.repairs.take_up(Seen.of(sand), Seen.of(0)))
   put_back(fixer, sand)
-  offer(fixer, sand)
+  fixer.send(Server.repairs.take_up(Seen.of(sand), Seen.of(1)))
+  fixer.send(remedy_for(fixer, sand, "Fit sealed bearings"))
   friend.send(verdict_on(sand, :not_reached))
-  ask(asker, sand)
-  reply(asker, sand, :not_reached)
-  answered = Stamp { problem_id: sand.id, remedy_number: 1, changes: 2, verdict_at: none }
-  deputy.send(Server.marks.make(asker_id, Seen.of(answered)))
-  deputy.send(Server.marks.undo(asker_id, Seen.of(Stamp { ..answered, changes: 3 })))
+  blank = Stamp { problem_id: sand.id, remedy_number: 1, changes: 0, verdict_at: none }
+  asker.send(Server.requests.ask(Seen.of(blank)))
+  asker.send(Server.requests.reply(Seen.of(Stamp { ..blank, changes: 1 }), :not_reached, ""))
+  deputy.send(Server.marks.make(asker_id, Seen.of(Stamp { ..blank, changes: 2 })))
+  deputy.send(Server.marks.undo(asker_id, Seen.of(Stamp { ..blank, changes: 3 })))
   give_every_standing(deputy, spare_id)
   Customer { ..customer, people: [user, friend] }
 }
