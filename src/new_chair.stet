@@ -5,9 +5,14 @@ import server/backend { Tx, User }
 import ./access
 import ./access { Member }
 import ./backing
+import ./problem { count_is_full }
+import ./promises {
+  harms_nobody_else, has_open_request, is_from, is_undone, problem_in, still_holds,
+}
 import ./queue { Entry }
 import ./requests
 import ./requests { Stamp }
+import ./roles { Role }
 import ./state { State }
 
 // Something that a rider has left from their old chair, with what its separate press would carry.
@@ -18,9 +23,38 @@ pub data Listed { title: Text, tie: Tie }
 // Oldest first. This leaves out their backing of a problem that's on trial, since its list is fixed
 // and a failed remedy returns with all its support.
 export query ties(user: User, db: State) -> List<Listed> {
+  claim succeeds == (user.role == Role.rider.rank())
+  claim if succeeds {
+    every shown in result {
+      still_holds(shown.tie, db, user.id)
+        and db.problems.row(problem_in(shown.tie))?.details.title == shown.title
+    }
+  }
+
+  claim if succeeds {
+    every (id, problem) in db.problems.entries() {
+      if has_open_request(problem, user.id)
+          or (problem.backers.has(user.id) and problem.stage is :queued | :on_bench(_)) {
+        any shown in result { problem_in(shown.tie) == id }
+      }
+    }
+  }
+
+  // No problem comes twice, so `confirm` accepts a list that's up to date.
+  claim if succeeds {
+    every i in 0..result.size {
+      every j in 0..i { problem_in(result[j].tie) != problem_in(result[i].tie) }
+    }
+  }
+
   rider = access.viewer(user, :change_chair)
   var listed = List<Listed>()
-  for Entry { id, problem } in access.problems(db, rider) {
+  entries = access.problems(db, rider)
+  for done, Entry { id, problem } in entries {
+    invariant every shown in listed {
+      every i in done..entries.size { problem_in(shown.tie) != entries[i].id }
+    }
+
     title = problem.details.title
     if problem.is_open_to_backing() and problem.backers.has(rider.id) {
       listed.push(Listed { title, tie: :backing(id, problem.backing_changes_by(rider.id)) })
@@ -36,13 +70,59 @@ export query ties(user: User, db: State) -> List<Listed> {
 // This makes the separate presses, so it has their effects and their refusals. If one is refused,
 // the store discards those before it.
 export mutation confirm(edit db: State, edit tx: Tx, seen: Seen<List<Tie>>) {
+  spec listed = seen.value
+  claim succeeds
+    == (is_from(old tx, :rider) and every i in 0..listed.size {
+      still_holds(listed[i], old db, (old tx).user_id)
+        and every j in 0..i { problem_in(listed[j]) != problem_in(listed[i]) }
+    })
+
+  claim if succeeds {
+    every tie in listed { is_undone(tie, db, old db, tx.user_id) }
+  }
+
+  claim if succeeds {
+    every id: Text {
+      db.problems.row(id) == (old db).problems.row(id)
+        or any tie in listed { problem_in(tie) == id }
+    }
+  }
+
+  claim if succeeds {
+    every id: Text { harms_nobody_else(db, old db, id, tx.user_id) }
+  }
+
+  claim if succeeds { identical(db, State { ..old db, problems: db.problems }) }
+  claim never panics except [count_is_full]
+
   rider = access.actor(tx, :change_chair)
-  for tie in seen.value {
+  for done, tie in seen.value {
+    invariant every i in 0..done {
+      still_holds(listed[i], old db, rider.id)
+        and is_undone(listed[i], db, old db, rider.id)
+        and every j in 0..i { problem_in(listed[j]) != problem_in(listed[i]) }
+    }
+
+    invariant every id: Text {
+      identical(db.problems.row(id), (old db).problems.row(id))
+        or any i in 0..done { problem_in(listed[i]) == id }
+    }
+
     undo(edit db, edit tx, rider, tie) catch _ { fail outdated() }
   }
 }
 
 fn undo(edit db: State, edit tx: Tx, rider: Member, tie: Tie) {
+  proved require is_from(tx, :rider) and rider.id == tx.user_id
+  claim succeeds == still_holds(tie, old db, rider.id)
+  claim if succeeds {
+    is_undone(tie, db, old db, rider.id) and not still_holds(tie, db, rider.id)
+  }
+
+  claim if succeeds {
+    db.problems.differs_only_at((old db).problems, problem_in(tie))
+  }
+
   match tie {
     :backing(id, changes) => {
       // `stop` accepts a problem that they don't back, which can't have been on their list.

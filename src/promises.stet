@@ -3,6 +3,7 @@
 // what it saves. Like rules.stet, this calls none of the code that it describes.
 import server/backend { Tx, User }
 import ./need { Mark, Need, Request }
+import ./new_chair { Tie }
 import ./problem { Bench, Problem, Setback, Solution, Stage }
 import ./remedy { Remedy, Report }
 import ./requests { Stamp }
@@ -51,7 +52,17 @@ pub spec fn sets_backing(
 ) -> Bool {
   before = was.problems.row(id) else return false
   after = db.problems.row(id) else return false
-  saves_only(db, was, id, Problem {
+  db.problems.differs_only_at(was.problems, id)
+    and has_new_backing(after, before, backer_id, is_backing)
+}
+
+spec fn has_new_backing(
+  after: Problem,
+  before: Problem,
+  backer_id: Text,
+  is_backing: Bool,
+) -> Bool {
+  identical(after, Problem {
     ..before,
     backers: after.backers,
     backing_changes: after.backing_changes,
@@ -222,13 +233,26 @@ pub spec fn sets_need(
   mark: Mark?,
 ) -> Bool {
   (some(before), some(after)) = (was.problems.row(id), db.problems.row(id)) else return false
+  db.problems.differs_only_at(was.problems, id)
+    and has_new_need(after, before, rider_id, request, mark)
+}
+
+spec fn has_new_need(
+  after: Problem,
+  before: Problem,
+  rider_id: Text,
+  request: Request?,
+  mark: Mark?,
+) -> Bool {
   (some(tried), some(kept)) = (remedy_of(before), remedy_of(after)) else return false
   need = kept.needs.get(rider_id) else return false
   remedy = Remedy { ..tried, needs: kept.needs }
-  moves_to(db, was, id, match before.stage {
+  stage: Stage = match before.stage {
     :solved(solution) => :solved(Solution { ..solution, remedy })
     else => :on_trial(remedy)
-  })
+  }
+
+  identical(after, Problem { ..before, stage })
     and need.request == request
     and need.mark == mark
     and need.changes == (tried.needs.get(rider_id)?.changes else 0) + 1
@@ -243,6 +267,54 @@ pub spec fn keeps_follow_up(db: State, was: State, id: Text) -> Bool {
   every rider_id: Text {
     is_waiting_for(after, db.riders, rider_id) == is_waiting_for(before, was.riders, rider_id)
   }
+}
+
+// ## A different chair
+
+pub spec fn problem_in(tie: Tie) -> Text {
+  match tie {
+    :backing(id, _) => id
+    :request(stamp) => stamp.problem_id
+  }
+}
+
+// Whether this rider has that backing or that open request, and its separate press would be taken.
+pub spec fn still_holds(tie: Tie, db: State, rider_id: Text) -> Bool {
+  problem = db.problems.row(problem_in(tie)) else return false
+  match tie {
+    :backing(_, changes) => problem.stage is :queued | :on_bench(_)
+      and problem.backers.has(rider_id)
+      and backing_changes(problem, rider_id) == changes
+    :request(stamp) =>
+      has_open_request(problem, rider_id) and is_up_to_date(stamp, problem, rider_id)
+  }
+}
+
+// Whether all that has changed in its problem is that this rider no longer backs it, or has closed
+// their request as not needed, with no note.
+pub spec fn is_undone(tie: Tie, db: State, was: State, rider_id: Text) -> Bool {
+  id = problem_in(tie)
+  (some(before), some(after)) = (was.problems.row(id), db.problems.row(id)) else return false
+  match tie {
+    :backing(_, _) => has_new_backing(after, before, rider_id, false)
+    :request(_) => has_new_need(after, before, rider_id, Request { answer: :not_needed }, none)
+  }
+}
+
+// Whether this problem is still there, with everyone else's backing, request and mark, and with any
+// remedy's list, verdicts and support.
+pub spec fn harms_nobody_else(db: State, was: State, id: Text, rider_id: Text) -> Bool {
+  before = was.problems.row(id) else return true
+  after = db.problems.row(id) else return false
+  remedy_of(after)?.offer == remedy_of(before)?.offer
+    and remedy_of(after)?.reports == remedy_of(before)?.reports
+    and (remedy_of(before) is none or after.backers == before.backers)
+    and every other: Text {
+      other == rider_id
+        or (after.backers.has(other) == before.backers.has(other)
+          and saved_request(after, other) == saved_request(before, other)
+          and mark_on(after, other) == mark_on(before, other))
+    }
 }
 
 // ## Whose verdict is missing
