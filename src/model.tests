@@ -11,11 +11,12 @@ import ./follow_up
 import ./main { play }
 import ./marks
 import ./need { Answer }
+import ./new_chair
 import ./people { Decision, decide, id_of, mechanic, rider }
 import ./remedy { Verdict }
 import ./repairs
 import ./requests { Stamp }
-import ./story { bench_seen_by, queue_seen_by, remedy_for, shared_problem }
+import ./story { bench_seen_by, chair_change, queue_seen_by, remedy_for, shared_problem }
 import ./summary { Subject }
 import ./verdicts { Ballot }
 
@@ -198,6 +199,20 @@ fn Model.can_hold(self, step: Step) -> Bool {
   }
 }
 
+// The separate presses that “I have a different chair now” stands for.
+fn Model.chair_steps(self, backer: Rider) -> List<Step> {
+  var steps = List<Step>()
+  for card in @cards {
+    if card.place is :queue | :bench(_) and card.backers.has(backer) {
+      steps.push(:stop(backer, card.fault))
+    }
+
+    if card.is_asked_by(backer) { steps.push(:answer(backer, card.fault, :not_needed)) }
+  }
+
+  steps
+}
+
 fn Step.fault(self) -> Fault {
   match self {
     :back(_, fault) | :stop(_, fault) | :judge(_, fault, _) => fault
@@ -224,6 +239,9 @@ type Turn =
   | hold(Step)  // Makes a press that doesn't arrive yet.
   | hold_fair(u16)
   | deliver  // The oldest of those arrives.
+  | change_chair(Rider)
+  | hold_chair(Rider)
+  | deliver_chair
 
 type Turns = List<Turn> where it.size <= 40
 
@@ -360,6 +378,35 @@ fn Cast.deliver(self, press: Press, edit model: Model, edit used: List<Press>) {
   }
 }
 
+// `model` is the workshop as it was when they pressed.
+data ChairPress { backer: Rider, model: Model, call: ExportCall<()> }
+
+fn Cast.press_chair(self, backer: Rider, model: Model) -> ChairPress {
+  ChairPress { backer, model, call: chair_change(@riders[Int(backer)]) }
+}
+
+fn Cast.deliver_chair(self, press: ChairPress, edit model: Model) {
+  (sender, steps) = (@riders[Int(press.backer)], press.model.chair_steps(press.backer))
+  if not model.rides(press.backer) {
+    expect sender.send(press.call) fails e
+      and e.kind
+        == if model.status_of(press.backer) is :disabled { :signed_out } else { :forbidden }
+  } else if steps.any(
+    it => model.turn_of(it) != press.model.turn_of(it) or model.after(it) is none
+  ) {
+    expect sender.send(press.call) fails e and e.message.contains("nothing was changed")
+  } else {
+    sender.send(press.call)
+    for step in steps {
+      model.cards[Int(step.fault())] = model.after(step) else panic("it's fair")
+    }
+
+    if not steps.is_empty() {
+      expect sender.send(press.call) fails e and e.kind is :invalid
+    }
+  }
+}
+
 fn Cast.expect_to_see(self, model: Model) {
   cards = model.cards
   (musa, trials) = (@mechanics[0], cards.filter(it => it.place is :trial(_)))
@@ -456,6 +503,9 @@ fn Cast.expect_to_see_needs(self, model: Model) {
       == cards
         .filter(it => model.rides(backer) and it.is_asked_by(backer))
         .map(it => "{it.fault.name} {it.slip_of(backer).fitter?.name else ""}")
+    if not model.rides(backer) { continue }
+    expect @riders[Int(backer)].send(Server.new_chair.ties()).map(it => it.title)
+      == model.chair_steps(backer).map(it => Text(it.fault().name))
   }
 }
 
@@ -482,7 +532,7 @@ fn play_story(turns: [Turn]) {
     ],
   }
 
-  var used = List<Press>(), held = List<Press>()
+  var used = List<Press>(), held = List<Press>(), held_chairs = List<ChairPress>()
   for turn in turns {
     match (turn, turn.step(model)) {
       (:restart, _) => {
@@ -495,6 +545,15 @@ fn play_story(turns: [Turn]) {
       }
       (:deliver, _) => if not held.is_empty() {
         cast.deliver(held.remove(0), edit model, edit used)
+      }
+      (:change_chair(backer), _) => if model.rides(backer) {
+        cast.deliver_chair(cast.press_chair(backer, model), edit model)
+      }
+      (:hold_chair(backer), _) => if model.rides(backer) {
+        held_chairs.push(cast.press_chair(backer, model))
+      }
+      (:deliver_chair, _) => if not held_chairs.is_empty() {
+        cast.deliver_chair(held_chairs.remove(0), edit model)
       }
       (:hold(_) | :hold_fair(_), some(step)) => if model.can_hold(step) {
         held.push(cast.press(step, model))
@@ -512,6 +571,7 @@ fn Turn.step(self, model: Model) -> Step? {
   (steps, choice) = match self {
     :any_step(step) | :hold(step) => return step
     :become(_, _) | :restart | :deliver => return none
+    :change_chair(_) | :hold_chair(_) | :deliver_chair => return none
     :fair_step(choice) => (model.fair_steps(), choice)
     :fair_work(choice) => (
       model.fair_steps().filter(it => it is :take_up(_, _) | :offer(_, _) | :judge(_, _, _)),
@@ -552,6 +612,24 @@ test "it agrees on requests and marks" (turns: Turns) with scenarios {
   ]
 
   play(() => play_story(opening.map(step => Turn.any_step(step)) + turns))
+}
+
+type FewChoices = List<u16> where it.size <= 4
+
+// Dana backs the seat, has asked for the sand's remedy, and is on the list of the brakes'.
+test "it agrees on a different chair, whatever happens while that's held up" (meanwhile: FewChoices)
+    with scenarios {
+  set_time_limit(5m)
+  opening: List<Step> = [
+    :take_up(:musa, :brakes), :offer(:musa, :brakes), :take_up(:musa, :sand), :offer(:musa, :sand),
+    :ask(:dana, :sand),
+  ]
+
+  var turns = opening.map(step => Turn.any_step(step))
+  turns.push(:hold_chair(:dana))
+  turns.extend(meanwhile.map(choice => Turn.fair_step(choice)))
+  turns.extend([:deliver_chair, :change_chair(:dana), :change_chair(:bilal)])
+  play(() => play_story(turns))
 }
 
 test "it agrees on which held-up presses on a request or a mark have been overtaken"
