@@ -394,3 +394,27 @@ test "the button, its list and its refusal can be read in Arabic" with test_tabs
     expect tab.screen().contains("ولم يتغيّر شيء")
   })
 }
+
+test "they're told that nothing changed even if the button has gone by then" with test_tabs {
+  play(() => {
+    OldChair { amal, eid, tires, sand, .. } = old_chair()
+    tab = press_button(eid)
+    tab.set_network(:late_request(20s))
+    tab.click(accept)
+    match each(0..3) {
+      0 => {
+        tab.click("Problems")
+        stop(eid, sand)
+      }
+      1 => {
+        stop(eid, sand)
+        reply(eid, tires, :worked)
+      }
+      else => decide_on("eid", :make(:mechanic))
+    }
+
+    wait(1m)
+    expect tab.screen().contains("nothing was changed") and not tab.is_visible(opener)
+    expect requests_for(amal, tires) != ["eid: not_needed"]
+  })
+}
