@@ -4,6 +4,8 @@ A web app for a wheelchair workshop in Jordan, in Arabic and English. Riders pos
 
 Outside that vote, a rider can ask for a remedy, and those whom it hasn't reached stay in the workshop's Follow up after the problem is solved. The workshop marks whom it has fitted, and only the rider closes their request.
 
+A rider who gets a different chair can undo their backing and close their requests with one button on their account screen. It leaves their backing of a problem whose remedy is on trial.
+
 NOTES.md has the rules, who may do what, and any open question.
 
 ## Trying it
@@ -58,6 +60,14 @@ Those rules would all hold of a server that refused everything. So each of these
 
 Putting back is also proved never to panic, and withdrawing and giving a verdict to panic only inside the store. Backing, stopping, asking, answering and undoing a mark panic only if their count passes the largest Int, and taking up and marking only then or inside the store. The proofs of posting and offering say nothing of a call that panics.
 
+### A different chair
+- Only a rider is sent a list to confirm. It has each problem in the queue or on a bench that they back, and each of their open requests, once, with its title, and nothing else.
+- Confirming is accepted just when it's from a rider, no problem comes twice, and everything listed is still their backing or their open request, whose separate press would be accepted.
+- It then takes their backing off every listed problem, and closes every listed request as "I no longer need it", with no note or mark. Nothing else in those problems changes but the counts of those presses, and no other problem changes at all.
+- So it never deletes a problem, or changes anyone else's backing, request or mark, a remedy's list, verdicts or support, or a name, phone or town. It panics only if a count passes the largest Int.
+
+That a refusal saves nothing rests on the store, which discards a change that fails. That's only tested, and so is that the page sends the list that it showed.
+
 ### Whom a remedy is waiting for
 However many remedies a problem has had:
 
@@ -69,7 +79,7 @@ However many remedies a problem has had:
 ### Phone numbers and towns
 Only two functions can read a saved phone number or town. One reads only the caller's own. The other reads only for a mechanic or a coordinator, and only those of a rider who is in Follow up.
 
-For anyone else, changing them makes no difference to the reply or the refusal of the seven queries that src/privacy.stet lists, which include the first screen, a problem's own screen and Follow up. For the People screen and the mutations, that's only tested, with a rider, a newcomer, a visitor, a mechanic and a coordinator as outsiders. Nothing checks how long a reply takes, or compares the mail.
+For anyone else, changing them makes no difference to the reply or the refusal of the eight queries that src/privacy.stet lists, which include the first screen, a problem's own screen and Follow up. For the People screen and the mutations, that's only tested, with a rider, a newcomer, a visitor, a mechanic and a coordinator as outsiders. Nothing checks how long a reply takes, or compares the mail.
 
 ### Where the proofs stop
 They take Stet's own store and accounts on trust, including who is calling and in what role. They go by accounts, so they can't tell if a coordinator has confirmed one person twice. They cover this release's changes, and not rows that another release saved. Of those, a start tests only that solved problems had their two-thirds, and that no bench has two problems.
@@ -90,12 +100,13 @@ Everything else:
 - Who is mailed and when, including the reminder after seven days.
 - Stale screens, races, lost replies and restarts.
 
-src/model.tests also plays generated stories on the running server, with restarts, held-up presses and riders who leave and come back, and compares each step with a plain model. That includes requests and marks. It resends each earlier press that changed anything, which has to be refused. No native speaker has reviewed the Arabic.
+src/model.tests also plays generated stories on the running server, with restarts, held-up presses and riders who leave and come back, and compares each step with a plain model. That includes requests, marks and a different chair. It resends each earlier press that changed anything, which has to be refused. No native speaker has reviewed the Arabic.
 
 ## Finding your way
 
 - src/problem.stet has a problem's life, and share/tally.stet the count that decides it.
 - src/need.stet has a rider's request and mark, which src/requests.stet and src/marks.stet change. src/remedy_mail.stet, src/setback_mail.stet and src/reminders.stet mail riders.
+- src/new_chair.stet makes a rider's separate presses for them, in one change.
 - src/rules.stet has the rules that src/state.stet holds every change to. src/access.stet says who may do what.
 - src/promises.stet has the words that the exports' claims are written in, and src/privacy.stet the proof about phone numbers.
 - The other files in src/ export what the page calls, and the .tests files beside them play it as several people.
