@@ -13,6 +13,7 @@ import ./queue { Entry }
 import ./requests
 import ./requests { Stamp }
 import ./roles { Role }
+import ./rules
 import ./state { State }
 
 // Something that a rider has left from their old chair, with what its separate press would carry.
@@ -90,6 +91,16 @@ export mutation confirm(edit db: State, edit tx: Tx, seen: Seen<List<Tie>>) {
 
   claim if succeeds {
     every id: Text { harms_nobody_else(db, old db, id, tx.user_id) }
+  }
+
+  // The rule on two-thirds is proved from this.
+  claim if succeeds {
+    every id: Text {
+      if db.problems.row(id) is some(now) and now.stage is :solved(_) {
+        (old db).problems.row(id) is some(was)
+          and identical(rules.without_needs(now.stage), rules.without_needs(was.stage))
+      }
+    }
   }
 
   claim if succeeds { identical(db, State { ..old db, problems: db.problems }) }
