@@ -179,8 +179,9 @@ fn use_the_other_routes(backer: TestClient, fixer: TestClient, on_trial: Subject
   unmark(fixer, seat, "bilal")
   backer.send(verdict_on(seat, :worked))
   ask(backer, seat)
-  reply(backer, seat, :not_reached)
   backer.send(chair_change(backer))
+  ask(backer, seat)
+  reply(backer, seat, :not_reached)
 }
 
 // This sends generated requests as each role, moves the clock and restarts the server. It fails if
