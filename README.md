@@ -6,7 +6,7 @@ Outside that vote, a rider can ask for a remedy, and those whom it hasn't reache
 
 A rider who gets a different chair can undo their backing and close their requests with one button on their account screen. It leaves their backing of a problem whose remedy is on trial.
 
-NOTES.md has the rules, who may do what, and any open question.
+NOTES.md has the rules, who may do what, and any open question. REVIEWS.md has the bugs that reviews have found.
 
 ## Trying it
 
@@ -17,6 +17,9 @@ Open http://127.0.0.1:8081 and sign in with those, as the workshop's coordinator
 `stet test` runs the tests, and `stet prove` the proofs. The tests and `stet run --watch` need Node 22.15 or later.
 
 ## What's proved
+The proofs are about the server. The page is only tested, including that it sends what the person saw and draws what it's sent.
+
+A remedy's *list* is the riders who judge it. A *request* asks for a remedy outside the vote, and a *mark* is the workshop's record that it has fitted someone. A *former rider* has been disabled or given another role.
 
 ### What can never happen
 These are proved of every change that the server can make, and checked again before each is saved:
@@ -25,7 +28,7 @@ These are proved of every change that the server can make, and checked again bef
 - That list is just those backers who were riders at the moment of the offer. Neither it nor the remedy's words change afterward.
 - Only a rider on the list gives or changes a verdict, and only their own.
 - A new remedy starts with no verdicts. Earlier remedies never change, and nor does a solved problem, apart from its requests and marks.
-- A remedy fails only when more than a third of its backers say so, and is withdrawn only by its mechanic or a coordinator. Either way the problem returns to the queue with the same backers.
+- A remedy fails only when more than a third of its list say so, and is withdrawn only by its mechanic or a coordinator. Either way the problem returns to the queue with the same backers.
 - Only a mechanic takes up a problem, and never while more riders back another in the queue, or as many back one that was posted first. Former riders don't count. Only that mechanic offers its remedy.
 - A mechanic has one problem on the bench at a time.
 - A problem that no rider backs is never taken up or given a remedy.
@@ -35,16 +38,16 @@ These are proved of every change that the server can make, and checked again bef
 - Only its owner sets a phone number or a town, and only its owner or a coordinator sets a name.
 - While its remedy is on trial or solved, only its own rider answers or closes a request. Nobody else opens one for them, except by solving the problem.
 - Only a mechanic or a coordinator makes a mark, in their own name. Only they or its rider clear one.
-- A change to a request or a mark changes nothing else in the problem, such as its list, verdicts, backing or stage. The exceptions go the other way: a verdict clears its rider's mark, solving opens requests, and a remedy that ends takes both with it.
-- A new remedy starts with no requests or marks.
-- Each change to someone's backing, and each take-up, raises a count that nothing else changes.
+- Requests, answers and marks never change a list, a verdict, anyone's backing or whether a problem is solved.
+- A remedy that fails or is withdrawn takes its requests and marks with it, and a new one starts with none.
+- Every take-up and every change to someone's backing is counted, which is how a late press is recognized.
 
-Who is a rider goes by a list that's copied from the accounts. It's proved that the list only ever changes to agree with them, and that copying leaves it right for every account. That it's copied whenever an account changes, and at each start, is only tested.
+The server keeps its own copy of who is a rider. It's proved that this only ever changes to agree with the accounts, and that refreshing it leaves it right for everyone. That it's refreshed whenever an account changes, and at each start, is only tested.
 
 "Posted first" goes by the problem's id. It's proved that posting takes that from the store, which is trusted to give ids out in order.
 
 ### What's always accepted
-Those rules would all hold of a server that refused everything. So each of these calls, as the page makes it, is proved to be accepted just when it's valid, to leave what's shown here to be saved, and to change no other problem. A call isn't valid if the words, the turn on the bench, the remedy or the earlier verdict that it names has since changed. Nor is backing or stopping once the caller's own backing has changed since, or taking up once that problem has been taken up since. Nor is asking, answering, marking or undoing a mark once that rider's request, mark or time of verdict has changed since, or the remedy has failed or been withdrawn.
+Those rules would all hold of a server that refused everything. So it's also proved that each call below is accepted from just the people shown, unless it's out of date. It then saves what's shown, and changes no other problem.
 
 | The call | Is accepted from | And saves |
 |-|-|-|
@@ -58,15 +61,23 @@ Those rules would all hold of a server that refused everything. So each of these
 | Answer a request | The rider whose request is open | The answer and its note, and their mark is cleared |
 | Mark as fitted, or undo that | A mechanic or a coordinator, for a row of Follow up that has no mark, or has one | Just that mark, and the time from which a new one's reminder is counted. The remedy is waiting for the same riders as before |
 
-Putting back is also proved never to panic, and withdrawing and giving a verdict to panic only inside the store. Backing, stopping, asking, answering and undoing a mark panic only if their count passes the largest Int, and taking up and marking only then or inside the store. The proofs of posting and offering say nothing of a call that panics.
+A call is out of date, and is proved to be refused, if this has happened since its screen was drawn:
+
+- **Backing or stopping:** that person's own backing has changed. Backing is also refused if the problem's words are now different.
+- **Taking up:** the problem has been taken up, or its words are now different.
+- **Offering or putting back:** the problem has left that bench, even if it's back there now.
+- **Withdrawing or giving a verdict:** that remedy is no longer on trial. A verdict is also refused if that rider has given another.
+- **Asking, answering, marking or undoing a mark:** that rider's request, mark or verdict has changed, or the remedy has failed or been withdrawn.
+
+Two turns on the bench, or two of a rider's verdicts, are told apart by their times, so that trusts the server's clock.
 
 ### A different chair
-- Only a rider is sent a list to confirm. It has each problem in the queue or on a bench that they back, and each of their open requests, once, with its title, and nothing else.
-- Confirming is accepted just when it's from a rider, no problem comes twice, and everything listed is still their backing or their open request, whose separate press would be accepted.
-- It then takes their backing off every listed problem, and closes every listed request as "I no longer need it", with no note or mark. Nothing else in those problems changes but the counts of those presses, and no other problem changes at all.
-- So it never deletes a problem, or changes anyone else's backing, request or mark, a remedy's list, verdicts or support, or a name, phone or town. It panics only if a count passes the largest Int.
+- Only a rider is sent something to confirm. It lists, by title, each of their open requests, and each problem that they back in the queue or on a bench. It lists nothing else, so their backing of a problem that's on trial stays.
+- A rider's confirmation is accepted just when they still have each backing and open request that it lists, none is out of date, and no problem comes twice.
+- It then takes their backing off every listed problem, and closes every listed request as "I no longer need it", with no note or mark.
+- It counts those as presses, and changes nothing else. So it never deletes a problem, or touches anyone else's backing, request or mark, a remedy's list or verdicts, or a name, phone or town.
 
-That a refusal saves nothing rests on the store, which discards a change that fails. That's only tested, and so is that the page sends the list that it showed.
+That a refused confirmation changes nothing is only tested. It relies on the store to discard a change that fails partway.
 
 ### Whom a remedy is waiting for
 However many remedies a problem has had:
@@ -74,15 +85,20 @@ However many remedies a problem has had:
 - The first screen is sent every remedy that's on trial, each with the names of just those on its list who have said nothing of it, and which of those are no longer riders.
 - It's also told whether each could reach two-thirds, were every present rider on its list to say that it worked.
 - Follow up is sent every present rider on such a list who hasn't said that the remedy worked or failed, every present rider with an open request, and nobody else. That includes the requests that solving opened. Each row says whether it's a request, and whether the remedy hasn't reached them.
-- The roll call for a problem's own screen is the list of the remedy that's on trial, with each backer's verdict on that remedy, and whether it could reach two-thirds. That the screen's query sends those is only tested.
+- For a problem's own screen, the server works out the right roll call: everyone on the list of the remedy on trial, each one's verdict on it, and whether it could reach two-thirds. That the screen is sent that roll call is only tested.
 
 ### Phone numbers and towns
 Only two functions can read a saved phone number or town. One reads only the caller's own. The other reads only for a mechanic or a coordinator, and only those of a rider who is in Follow up.
 
-For anyone else, changing them makes no difference to the reply or the refusal of the eight queries that src/privacy.stet lists, which include the first screen, a problem's own screen and Follow up. For the People screen and the mutations, that's only tested, with a rider, a newcomer, a visitor, a mechanic and a coordinator as outsiders. Nothing checks how long a reply takes, or compares the mail.
+Anyone else is sent the same thing, whatever phone number and town are saved. That's proved of the eight queries that src/privacy.stet lists, which include the first screen, a problem's own screen and Follow up.
+
+It's only tested that the People screen and the replies to changes give nothing away, and that saving a phone number or town doesn't copy it somewhere that others can read. Those tests try a visitor and every role as the outsider. Nothing checks whether the mail, or how long a reply takes, gives something away.
 
 ### Where the proofs stop
-They take Stet's own store and accounts on trust, including who is calling and in what role. They go by accounts, so they can't tell if a coordinator has confirmed one person twice. They cover this release's changes, and not rows that another release saved. Of those, a start tests only that solved problems had their two-thirds, and that no bench has two problems.
+- They trust Stet's own store and accounts, including who is calling, in what role, and that a disabled account is kept out.
+- They go by accounts, so they can't tell if a coordinator has confirmed one person twice.
+- They cover this release's changes, and not what another release saved. Of that, a start checks only that solved problems had their two-thirds, and that no bench has two problems.
+- A bug could still stop a post, an offer or a query with an internal error. That's ruled out for the table's other calls and for confirming a different chair, unless the store itself goes wrong or a count passes the largest integer.
 
 ## What's checked at run time
 
@@ -92,15 +108,15 @@ Nobody judges their own remedy. Offering one is proved to list only riders, and 
 
 Everything else:
 
-- All that the page draws, and the other parts of each reply, such as the counts, the ballots, the earlier remedies, the marks that are shown, and the requests on the first screen and a problem's own.
+- All that the page draws, and the other parts of each reply. Those include the queue's order as it's shown, the counts, the ballots, the earlier remedies, the marks, the requests outside Follow up, and that each row of Follow up has its own rider's phone and town.
 - That a valid rewording, deletion or change of details is accepted.
 - Joining, signing in, inviting, withdrawing an invitation, giving roles, and disabling and enabling accounts. That includes that nobody changes their own role, though the compiler also refuses the library's permissions that would allow it.
 - Who may read what, apart from the above, and that only a coordinator sees email addresses.
 - The searches, and that the library's refusals have Arabic.
 - Who is mailed and when, including the reminder after seven days.
-- Stale screens, races, lost replies and restarts.
+- The pause that guards against a shaking hand, late changes to accounts, races, lost replies and restarts.
 
-src/model.tests also plays generated stories on the running server, with restarts, held-up presses and riders who leave and come back, and compares each step with a plain model. That includes requests, marks and a different chair. It resends each earlier press that changed anything, which has to be refused. No native speaker has reviewed the Arabic.
+src/model.tests also plays generated stories on the running server, with restarts, held-up presses and riders who leave and come back, and compares each step with a plain model. That includes requests, marks and a different chair. It resends each earlier press that changed a problem, which has to be refused. It doesn't resend changes to accounts. No native speaker has reviewed the Arabic.
 
 ## Finding your way
 
