@@ -1,5 +1,38 @@
 # Reviews
 
+## 2027-01-09, a second review, of 0484d61
+
+I looked where the review below didn't, and found three more bugs, the last two of them small. None is in the vote. The code hasn't changed since that review, so its bugs and gaps still stand.
+
+### What I tried
+- **Running it:** an upgrade from the first saved types with a problem at each stage, going back to that release, two servers on one folder, a damaged log, a missing disk, and odd values of ADMIN_EMAIL and SITE_URL. None lost data. I couldn't try `out/backup` or `stet deploy docker`, whose tools weren't installed.
+- **Mail:** a relay with a sending limit, a full mailbox, and outages of two days and of over three.
+- **Accounts:** joining in Chromium with odd codes, a short or an Arabic password, and an address that's taken or invited. I also tried invitations that cross a change of role, a disabling or "Forgot your password?", and stored typing after signing out.
+- **The page:** where a second tap lands once the screen has changed, Enter held down, an unsent verdict that crosses a new remedy by Back or a reload, a post whose replies are all lost, a tab left open for eight simulated days, and Follow up's filters.
+- **Size, in Chromium at a quarter of its speed:** 200 riders, 1,060 problems and 1,600 rows of Follow up. No screen took over 4 s to open, and no search over 0.6 s.
+
+### Bugs, worst first
+
+**1. A rider's mail is dropped for good when the relay's trouble is only temporary.** Hadi backs Sand, and Musa offers its remedy. The relay answers Hadi's address with `550 You have reached your daily sending limit`, and takes mail again three seconds later.
+- Right: he's mailed once the relay takes mail again. NOTES.md says that "everyone on a remedy's list is mailed", and gives no time after which held-up mail is dropped.
+- Seen, on the built server: it gives up after one try, and a restart doesn't send it. Only the log says so. Follow up shows "Verdict missing", as it does for a rider who was told. The same happens with `552 5.2.2 Mailbox full`. A limit that's worded with the code 5.4.5 or 5.7.1 is kept for another try.
+- A long outage does it to the whole list. In a scene with `set_peer("smtp", :down)` for 80 hours from the offer, none of three backers was mailed in the next two days, though the remedy was still on trial. A reminder that fell due in such an outage was lost too. After an outage of 48 hours, all were sent.
+
+**2. Follow up's Town filter splits one town into several.** Amal saves `Irbid` as her town, and Bilal saves `Irbid ` with a space after it, as a phone's keyboard often adds. A remedy is offered to them, and Musa opens the Town filter to plan a visit.
+- Right: there's one Irbid, which shows both riders, as a search for it does.
+- Seen: there are two choices that both read "Irbid", each with one rider. Either one leaves the other rider out. `irbid` is a third choice, and `إربد` and `اربد` are apart too, though the search takes those as the same.
+
+**3. One long town pushes every "Fitted" button out of sight.** Zaid saves `Amman, Jabal Al Hussein, behind the health center, next to the big mosque`, which is 73 of the 100 characters allowed. He's in Follow up with seven others, and Musa opens it in a window that's 1,280 or 1,920 pixels wide.
+- Right: the town wraps, as a title does, and each row's button and mark stay in view.
+- Seen: the table seems to end at Town. Offered and Fitting are hidden for every row until it's scrolled sideways, and the first screenful has no sign of that.
+
+### For the owner to decide
+- **A disabled coordinator's invitations still work.** Rana invites a second address of her own as a coordinator, and the first coordinator then disables her. She opens the link, is a coordinator again, and disables him. The invitation is listed in People, but nothing says who sent it, and disabling her doesn't mention it.
+- **No pause follows deleting a problem.** On a screen of 390 by 800, with Bilal's Sand first in the queue, Amal taps "Delete it" on a problem of her own. A second tap in the same place 600 ms later backs Sand, in either language. One after 300 ms does nothing.
+- **A rider may never hear of a remedy that others solve.** Amal, Bilal and Dana back Sand, and the relay is down when its remedy is offered. Amal and Bilal solve it before the relay is back. Dana's mail is then never sent, though she has an open request and the workshop sees her phone. NOTES.md names only a verdict of her own as stopping that mail.
+- **A rider with a different chair can still be mailed about the old one.** Eid asks for Sand's remedy, and closes his request with "It failed". He later confirms a different chair, which doesn't list a closed request. When the remedy fails, he's mailed that he can back Sand.
+- **Follow up finds a phone number only with its own spaces.** A search for a caller's `0795550101` doesn't find `079 555 0101`.
+
 ## 2027-01-09, of 9ef59ba
 
 I found three bugs. None is in the vote, or in "I have a different chair now".
