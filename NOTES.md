@@ -1,7 +1,7 @@
 # Notes
 
 ## Open questions for the owner
-- **Should a rider with a different chair be able to leave a remedy that's on trial?** The ticket has the button take their backing off "every problem that isn't solved". But a remedy's list is fixed, and a failed one returns with its original support (SPEC.md, and rules 3 and 6). So the button leaves a problem that's on trial alone, and the confirmation says so. The rider stays on its list, and in Follow up until they say that it worked or failed. If it returns to the queue, the button then lists it. If it's solved without their verdict, the button lists the request that solving opens.
+None.
 
 ## Who may see and do what
 | Person | Sees | Does |
@@ -77,6 +77,7 @@ A *request* asks for a problem's present remedy, outside the vote. *Follow up* h
 ### A different chair
 - "I have a different chair now" is on a rider's account screen, while they back a problem that's in the queue or on a bench, or have an open request. It lists those by title, and asks them to confirm.
 - Confirming undoes each of those backings, and answers each of those requests with "I no longer need it" and no note, with the effects that the separate presses have. Their posts stay, even with no backers.
+- They stay on the list of a remedy that's on trial, and the confirmation says so. So they're in Follow up until they say that it worked or failed. If it returns to the queue, the button then lists it. If it's solved without their verdict, the button lists the request that solving opens.
 - The list is as it was when they pressed the button. Whatever they've backed or asked for since is left alone.
 - It's refused if the separate press for anything listed would be, as when that problem has since been given a remedy or deleted, or the workshop has marked that request. They're told that nothing was changed.
 - The second's pause follows the button, Cancel and confirming, and each of those waits for it.
