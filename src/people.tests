@@ -11,10 +11,14 @@ import ./reset
 import ./roles { Role }
 import ./story { offer, shared_problem, verdict_on }
 
+pub fn invite_as(staff: TestClient, name: Str, given: Role) {
+  staff.send(Server.people.invite(name, "{name.lower_ascii()}@example.com", given))
+}
+
 // Returns someone whom the coordinator has invited, and their account's id.
 pub fn invited(name: Str, given: Role = :rider) -> (TestClient, Text) {
   (admin, since) = (signed_in("admin"), checkpoint())
-  admin.send(Server.people.invite(name, "{name.lower_ascii()}@example.com", given))
+  invite_as(admin, name, given)
   anonymous().send(Server.reset.set_password(mailed_code(name, since), "a-password"))
   (signed_in(name), id_of(admin, name))
 }
