@@ -35,6 +35,7 @@ A *request* asks for a problem's present remedy, outside the vote. *Follow up* h
 16. A remedy that fails or is withdrawn takes its requests and marks with it, so a new one starts with none.
 17. "I have a different chair now" changes only the backing and requests of the rider who pressed it. Closing a request clears its mark, as any answer does.
 18. It does all that they confirmed, or nothing.
+19. Nobody gets in by an invitation that was withdrawn when its sender stopped being a coordinator.
 
 ## Other rules that people will notice
 - Posting a problem backs it.
@@ -59,6 +60,10 @@ A *request* asks for a problem's present remedy, outside the vote. *Follow up* h
 - A problem that's on trial or solved shows its list's size as its number of backers.
 - A solved problem isn't reopened. If the fault comes back, a rider asks for its remedy, or posts it again.
 - In a search, the letters ه and ة match each other. In Follow up and People, that's at the end of a word.
+
+### Accounts
+- When a coordinator is disabled or given another role, every unaccepted invitation that they were the last to send is withdrawn, whatever its role. Giving the invitee another role doesn't count as sending it. Restoring the coordinator brings none back.
+- Whoever did that is told each one's name, address and role, in a notice that stays until they dismiss it.
 
 ### Requests and marks
 - "I need this too" opens a request. It's on the problem's screen and in the posting form's list, beside a warning that the workshop will see the rider's phone and town. While a remedy is on trial it's for riders who aren't on its list, and once the problem is solved it's for any rider.

@@ -6,6 +6,8 @@ Outside that vote, a rider can ask for a remedy, and those whom it hasn't reache
 
 A rider who gets a different chair can undo their backing and close their requests with one button on their account screen. It leaves their backing of a problem whose remedy is on trial.
 
+Disabling a coordinator, or giving them another role, withdraws the unaccepted invitations that they were the last to send. That has two limits, so look through People afterward. An account whose invitation has been accepted stays. So does an invitation from a release that didn't yet record who sent each one.
+
 NOTES.md has the rules, who may do what, and any open question. REVIEWS.md has the bugs that reviews have found.
 
 ## Trying it
@@ -103,6 +105,8 @@ It's only tested that the People screen and the replies to changes give nothing 
 ## What's checked at run time
 
 Nobody judges their own remedy. Offering one is proved to list only riders, and to refuse a mechanic who would be among them. For any code that's added later, the rule is checked whenever a remedy is made.
+
+No invitation outlasts its recorded sender's time as a coordinator. That's checked before each change that a coordinator makes is saved. Recording the sender is only tested.
 
 ## What's only tested
 

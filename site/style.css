@@ -113,6 +113,9 @@ form.card { max-width: none }
   font-weight: 700;
 }
 
+/* The list of withdrawn invitations may be long, and has to leave room to invite them again. */
+.toast[data-kind=warning] { max-height: 25vh; align-items: start; overflow-y: auto; white-space: pre-line }
+
 /* Signing in */
 .sign-in { width: 100%; max-width: 24rem; margin-inline: auto }
 .signed-out { visibility: hidden }

@@ -1,4 +1,4 @@
-import calls { Edit, Seen }
+import calls { Edit, ExportCall, Seen }
 import server/access_test { Customer }
 import server/request_search
 import server/scenarios { TestClient, anonymous }
@@ -63,19 +63,24 @@ test "nor do the calls that work only once, which they made ready while they cou
       Server.repairs.put_back(seat.id, bench_seen_by(leaver, seat)),
       Server.people.withdraw(id_of(leaver, "nour")),
       Server.people.invite("mal", "mal@example.com", :coordinator),
+    ]
+    old_decisions = [
       decision(leaver, id_of(leaver, "dana"), :make(:mechanic)),
       decision(leaver, id_of(leaver, "bilal"), :disable),
     ]
 
     if is_disabled { decide(admin, leaver_id, :disable) }
-    for call in old_calls {
-      if is_disabled {
-        expect leaver.send(call) fails e and e.kind is :signed_out
-      } else {
-        leaver.send(call)
-      }
-    }
+    for call in old_calls { send_unless_disabled(leaver, call, is_disabled) }
+    for call in old_decisions { send_unless_disabled(leaver, call, is_disabled) }
   })
+}
+
+fn send_unless_disabled<T: Owned>(leaver: TestClient, call: ExportCall<T>, is_disabled: Bool) {
+  if is_disabled {
+    expect leaver.send(call) fails e and e.kind is :signed_out
+  } else {
+    _ = leaver.send(call)
+  }
 }
 
 // The first test lets a `:shared` route send anything. This one plays a scene twice, changing only
@@ -297,12 +302,12 @@ fn first_in_the_queue(name: Str, author: TestClient) -> Subject {
 fn give_every_standing(admin: TestClient, id: Str) {
   var standing = Standing { id, role: :newcomer, is_disabled: false }
   for role in [Role.rider, :mechanic, :coordinator, :newcomer] {
-    admin.send(Server.people.set_role(Seen.of(standing), role))
+    _ = admin.send(Server.people.set_role(Seen.of(standing), role))
     standing.role = role
   }
 
   for is_disabled in [true, false] {
-    admin.send(Server.people.set_disabled(Seen.of(standing), is_disabled))
+    _ = admin.send(Server.people.set_disabled(Seen.of(standing), is_disabled))
     standing.is_disabled = is_disabled
   }
 }

@@ -20,8 +20,8 @@ fn expect_arabic(refusal: CallError) {
   expect untranslated == ""
 }
 
-fn send_and_read(sender: TestClient, call: ExportCall<()>) {
-  sender.send(call) catch refusal { expect_arabic(refusal) }
+fn send_and_read<T: Owned>(sender: TestClient, call: ExportCall<T>) {
+  _ = sender.send(call) catch refusal { expect_arabic(refusal) }
 }
 
 // The screen showed them as invited, and this is what they are when a press arrives.
@@ -35,12 +35,8 @@ test "whatever has become of an account or its coordinator, each refusal has Ara
     (code, happened) = (mailed_code("amal", since), each(Since.all))
     name = if happened is :their_own { "ann" } else { "amal" }
     (id, email) = (id_of(admin, name), "{name}@example.com")
-    presses = [
-      decision(ann, id, :make(:mechanic)),
-      decision(ann, id, :disable),
-      Server.people.invite(name, email, :rider),
-      Server.people.withdraw(id),
-    ]
+    decisions = [decision(ann, id, :make(:mechanic)), decision(ann, id, :disable)]
+    presses = [Server.people.invite(name, email, :rider), Server.people.withdraw(id)]
 
     match happened {
       :still_invited | :their_own => {}
@@ -51,6 +47,7 @@ test "whatever has become of an account or its coordinator, each refusal has Ara
     }
 
     decide(admin, ann_id, each(Decision.enable, :make(:rider), :disable))
+    for press in decisions { send_and_read(ann, press) }
     for press in presses { send_and_read(ann, press) }
     send_and_read(anonymous(), Server.account.sign_in(email, "a-password"))
     send_and_read(anonymous(), Server.reset.set_password(code, "a-password"))

@@ -1,12 +1,14 @@
 // What becomes of a coordinator's invitations once they're no longer one.
+import tasks
 import test_tabs { css, role }
 import server/scenarios { TestClient, anonymous, checkpoint, kill, start, wait }
 import ./account { mailed_code, signed_in }
-import ./main { play }
-import ./people { decide_on, invite_as, invited }
+import ./main { play, play_on }
+import ./people
+import ./people { decide_on, decision, invite_as, invited }
 import ./remedy_mail { mails_to }
 import ./reset
-import ./roles { Role }
+import ./roles { Role, either_build }
 
 with scenarios, test_tabs
 
@@ -22,6 +24,7 @@ fn accept(code: Str) {
 }
 
 test "a coordinator's unaccepted invitations go when they're disabled or given another role" {
+  set_time_limit(2m)
   (is_disabled, restarts) = (each(true, false), each(false, true))
   play(() => {
     ((rana, _), admin) = (invited("Rana", :coordinator), signed_in("admin"))
@@ -60,8 +63,7 @@ test "a coordinator's unaccepted invitations go when they're disabled or given a
     }
 
     // The notice has stayed for all that time.
-    told = office.screen().lines().filter(line => line.contains("were withdrawn"))
-    expect told.size == 1
+    expect office.has_text(css(".toast"), "These invitations were withdrawn")
     expect office.screen().contains("Hala · hala@example.com · Coordinator")
     expect office.screen().contains("Omar · omar@example.com · Rider")
     expect not office.screen().contains("Lina ·") and not office.screen().contains("Sami ·")
@@ -70,5 +72,52 @@ test "a coordinator's unaccepted invitations go when they're disabled or given a
     accept(send_invitation(admin, "Omar", :rider))
     expect ["lina", "omar", "sami"].map(name => signed_in(name).send(Server.account.me()).role)
       == [:rider, :rider, :mechanic]
+  })
+}
+
+test "nobody gets in by an invitation that's reported as withdrawn, whatever crosses the press" {
+  play(() => {
+    ((rana, rana_id), admin) = (invited("Rana", :coordinator), signed_in("admin"))
+    code = send_invitation(rana, "Hala", :coordinator)
+    calls = [
+      (anonymous(), Server.reset.set_password(code, "a-password")),
+      (rana, Server.people.invite("Omar", "omar@example.com", :coordinator)),
+    ]
+    disabling = decision(admin, rana_id, :disable)
+    simulate(only: [], () => {
+      replies = tasks.map_index(3, i => {
+        if i < 2 { calls[i].0.post_call(calls[i].1) } else { admin.post_call(disabling) }
+      })
+
+      (has_accepted, was_invited) = (replies[0].status() == 200, replies[1].status() == 200)
+      expect replies[2].contains("hala@example.com") == (not has_accepted)
+      expect replies[2].contains("omar@example.com") == was_invited
+      expect admin.send(Server.people.list()).map(it => it.name)
+        == if has_accepted { ["Coordinator", "Rana", "Hala"] } else { ["Coordinator", "Rana"] }
+    })
+  })
+}
+
+test "they're told even if the reply is lost or late, and they've left People by then" {
+  play(() => {
+    invite_as(invited("Rana", :coordinator).0, "Hala", :coordinator)
+    office = signed_in("admin").open_tab("/people")
+    office.click("Change rana@example.com")
+    office.set_network(each(:lost_reply(1), :late_reply(1s)))
+    office.click("Disable this account")
+    office.click("Solved")
+    wait(1m)
+    expect office.has_text(css(".toast"), "hala@example.com")
+  })
+}
+
+test "an invitation from before senders were recorded stays" {
+  play_on(either_build, () => {
+    _ = invited("Rana", :coordinator)
+    start(["BUILD=old"])
+    since = checkpoint()
+    start(["BUILD=new"])
+    decide_on("rana", :disable)
+    accept(mailed_code("zaid", since))
   })
 }

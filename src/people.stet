@@ -72,20 +72,43 @@ export mutation invite(_: Staff, name: UserName, email: Text, role: Role) -> Aft
   After(Invitation { name, email, role })
 }
 
-data Invitation { name: UserName, email: Text, role: Role }
+pub data Invitation { name: UserName, email: Text, role: Role }
 
 Invitation is backend.Change {
   fn save(self, staff: Staff, edit db: State, edit tx: Tx) {
     member = password_reset.invite(edit tx, @email, members.as_staff(staff), database)
     members.set_role(edit tx, member.id, @role.rank(), members.as_staff(staff), database)
     db.names.put(member.id, @name)
+    db.senders.put(member.id, tx.user_id)
   }
 }
 
-// Removes someone who hasn't accepted, which ends their link and frees their address.
 export mutation withdraw(staff: Staff, edit db: State, edit tx: Tx, id: Text) {
+  remove_invitee(staff, edit db, edit tx, id)
+}
+
+// Removes someone who hasn't accepted, which ends their link and frees their address.
+fn remove_invitee(staff: Staff, edit db: State, edit tx: Tx, id: Str) {
   members.withdraw_invitation(edit tx, id, members.as_staff(staff), database)
   db.names.remove(id)
+  db.senders.remove(id)
+}
+
+// Withdraws and returns each unaccepted invitation whose sender is no longer a coordinator. They
+// could otherwise get back in by one that they had sent to themselves.
+fn withdraw_lapsed(staff: Staff, edit db: State, edit tx: Tx) -> List<Invitation> {
+  var withdrawn = List<Invitation>()
+  for (id, sender_id) in db.senders.all().to_list() {
+    if roles.is_coordinator(tx.members, sender_id) { continue }
+    db.senders.remove(id)
+    if tx.members.get(id) is some(member) and member.invited {
+      name = account.name_of(db, id)
+      withdrawn.push(Invitation { name, email: member.name, role: roles.with_rank(member.role) })
+      remove_invitee(staff, edit db, edit tx, id)
+    }
+  }
+
+  withdrawn
 }
 
 // An account as a coordinator saw it, so that a late press can't undo what was decided since.
@@ -103,29 +126,33 @@ fn unchanged_account(tx: Tx, seen: Seen<Standing>) -> Text {
   member.id
 }
 
+// This and `set_disabled` return the invitations that were withdrawn as a result.
 export mutation set_role(
   staff: Staff,
-  edit _db: State,
+  edit db: State,
   edit tx: Tx,
   seen: Seen<Standing>,
   role: Role,
-) {
+) -> List<Invitation> {
   id = unchanged_account(tx, seen)
   members.set_role(edit tx, id, role.rank(), members.as_staff(staff), database)
+  withdraw_lapsed(staff, edit db, edit tx)
 }
 
 // For someone who has left. They're signed out and can't sign in, and their rows stay.
 export mutation set_disabled(
   staff: Staff,
-  edit _db: State,
+  edit db: State,
   edit tx: Tx,
   seen: Seen<Standing>,
   is_disabled: Bool,
-) {
+) -> List<Invitation> {
   id = unchanged_account(tx, seen)
   if is_disabled {
     members.disable(edit tx, id, members.as_staff(staff), database)
   } else {
     members.enable(edit tx, id, members.as_staff(staff), database)
   }
+
+  withdraw_lapsed(staff, edit db, edit tx)
 }

@@ -35,7 +35,7 @@ pub fn id_of(staff: TestClient, name: Str) -> Text {
 pub type Decision = make(Role) | disable | enable
 
 // The call that this coordinator's People screen would make now.
-pub fn decision(staff: TestClient, id: Str, choice: Decision) -> ExportCall<()> {
+pub fn decision(staff: TestClient, id: Str, choice: Decision) -> ExportCall<List<Invitation>> {
   everyone = staff.send(Server.people.list())
   person = everyone.first_where(it => it.id == id) else panic("not listed")
   seen = Seen.of(Standing { id, role: person.role, is_disabled: person.is_disabled })
@@ -46,7 +46,7 @@ pub fn decision(staff: TestClient, id: Str, choice: Decision) -> ExportCall<()> 
 }
 
 pub fn decide(staff: TestClient, id: Str, choice: Decision) {
-  staff.send(decision(staff, id, choice))
+  _ = staff.send(decision(staff, id, choice))
 }
 
 // Has the first coordinator change this person's account.
@@ -67,7 +67,7 @@ test "a decision on an account is taken just when that's still as its screen sho
     decide(admin, id, meanwhile)
     newer = admin.send(Server.people.list())
     if newer == shown {
-      admin.send(held_up)
+      _ = admin.send(held_up)
     } else {
       expect admin.send(held_up) fails e and e.code == "changed_elsewhere"
       expect admin.send(Server.people.list()) == newer

@@ -40,6 +40,10 @@ pub fn is_rider(members: Members, id: Str) -> Bool {
   members.get(id) is some(member) and member.role == Role.rider.rank() and not member.disabled
 }
 
+pub fn is_coordinator(members: Members, id: Str) -> Bool {
+  members.get(id) is some(member) and member.role == Role.coordinator.rank() and not member.disabled
+}
+
 // The ids of those who are riders today. The State keeps this copy of what the accounts say, since
 // a query can't read those if it's to run as soon as something is saved.
 pub type Riders = store.Table<Text, ()>

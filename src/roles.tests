@@ -1,3 +1,4 @@
+import server/password_reset
 import server/rules
 import server/saved_state
 import server/scenarios { TestClient, kill, start, stored_rows, wait }
@@ -40,13 +41,13 @@ test "the list of riders follows whatever a coordinator does to the accounts" (
   })
 }
 
-fn either_build() -> u8 {
+pub fn either_build() -> u8 {
   if Env.get("BUILD") != "old" { return main.main() }
   old_build() catch _ { return 1 }
   0
 }
 
-// This stands for a release that changes the accounts and keeps no list.
+// This stands for a release that changes the accounts, and keeps no list of riders or senders.
 fn old_build() {
   with saved_state.Store = database.open(state.store_options) {
     database.change(rules.no_caller(), (_, tx) => {
@@ -61,6 +62,8 @@ fn old_build() {
             members.allowed_by_app(),
             database,
           )
+        } else if member.name == "rana@example.com" {
+          _ = password_reset.invite(edit tx, "zaid@example.com", members.allowed_by_app(), database)
         }
       }
     })

@@ -28,6 +28,10 @@ pub type State {
 
   // When each row of Follow up was last marked, by problem and rider, until its reminder is due.
   pub reminders: store.Table<(Text, Text), Moment, store.InMemory, ReminderIndexes> = store.Table(),
+
+  // Who last invited each account, by user id. A row stays once they've accepted, and means
+  // nothing.
+  pub senders: store.Table<Text, Text> = store.Table(),
 }
 
 pub data ReminderIndexes { due: store.Due }
@@ -64,7 +68,7 @@ pub State is saved_state.Stored {
   // nothing is saved. `stet prove` shows that no change breaks one that has a `proved require`.
   fn rules(before: State, after: State, edit tx: saved_state.Tx) {
     // A new table won't compile until it's listed here. Give it a rule, or write `name: _`.
-    State { names, problems, contacts, riders, reminders: _ } = after
+    State { names, problems, contacts, riders, reminders: _, senders } = after
 
     only_own_name = names.all_changes(before.names, (member_id, _, _) => member_id == tx.user_id)
     kept_names = tx.keeps_rule(
@@ -90,6 +94,13 @@ pub State is saved_state.Stored {
       ),
     )
     proved require kept_riders
+
+    // Only a coordinator's change can unmake another, so nobody else's has to walk this table.
+    tx.guard_rule(
+      "an invitation lasts only while its sender is a coordinator",
+      tx.role < Role.coordinator.rank()
+        or senders.all().values().all(id => roles.is_coordinator(tx.members, id)),
+    )
 
     caller = Caller { id: tx.user_id, role: roles.with_rank(tx.role) }
 

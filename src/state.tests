@@ -86,6 +86,13 @@ test "the list of riders changes only to agree with the accounts" {
     .contains("agree with the accounts")
 }
 
+test "an invitation lasts only while its sender is a coordinator" {
+  var before = State {}
+  before.senders.put("hala", "nobody")
+  expect broken_by("admin", before, _ => {}).contains("its sender")
+  expect broken_by("admin", before, state => state.senders.remove("hala")) == ""
+}
+
 test "a problem starts in the queue, backed only by the rider who posted it" {
   expect broken_by("amal", State {}, state => state.problems.put("1", backed_by(["amal"]))) == ""
   (user_id, posted) = each(

@@ -124,6 +124,7 @@
   "site/src/people_screen.Say.lead: Every rider's account is a vote, so confirm only riders whom the workshop knows, and each of them once.": "كل حساب مستخدم صوت، فلا تعتمد إلا من تعرفهم الورشة، وبحساب واحد لكل منهم.",
   "site/src/people_screen.Say.role: Role": "الدور",
   "site/src/people_screen.Say.withdraw: Withdraw the invitation": "سحب الدعوة",
+  "site/src/people_screen.Say.withdrawn: These invitations were withdrawn, since their sender is no longer a coordinator:": "سُحبت هذه الدعوات لأن مرسلها لم يعد منسّقاً:",
   "site/src/post_screen.Say.heading: Post a problem": "انشر مشكلة",
   "site/src/post_screen.Say.lead: Tell us about a fault that keeps coming back. If it's been posted already, back that instead, so that your votes add up.": "أخبرنا عن عطل يتكرر. وإن كان منشوراً من قبل فادعمه بدلاً من نشره، كي تجتمع أصواتكم.",
   "site/src/post_screen.Say.part: Which part of the chair?": "في أي جزء من الكرسي؟",

@@ -50,14 +50,14 @@ view Newcomer(person: Person) {
     <div class="who"><bdi>{person.name}</bdi><bdi class="muted">{person.email}</bdi></div>
     <SteadyButton
       aria-label="{say(:confirm)}: {person.email}"
-      on.press={await Server.people.set_role(@decision.seen, :rider)}
+      on.press={_ = await Server.people.set_role(@decision.seen, :rider)}
     >
       <Icon name={icons.check}/>{say(:confirm)}
     </SteadyButton>
     <SteadyButton
       class="ghost"
       aria-label="{say(:turn_away)}: {person.email}"
-      on.press={await Server.people.set_disabled(@decision.seen, true)}
+      on.press={_ = await Server.people.set_disabled(@decision.seen, true)}
     >
       {say(:turn_away)}
     </SteadyButton>

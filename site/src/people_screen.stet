@@ -6,8 +6,9 @@ import messages
 import extra/data_table
 import extra/data_table { DataTable, FilterOption }
 import widgets/menus
+import widgets/toasts
 import ../../src/people
-import ../../src/people { Person }
+import ../../src/people { Invitation, Person }
 import ../../src/roles { Role }
 import ./layout { Shell }
 import ./newcomers { InviteButton, Newcomers, standing_of }
@@ -27,6 +28,7 @@ table Say                   | text: Literal? {
   disable                   | `Disable this account`
   enable                    | `Enable this account`
   withdraw                  | `Withdraw the invitation`
+  withdrawn | `These invitations were withdrawn, since their sender is no longer a coordinator:`
 }
 
 Say is translated
@@ -74,6 +76,13 @@ view RoleCell(person: Person) {
   </span>
 }
 
+// The notice stays until it's dismissed, since nothing else has these names any more.
+fn tell_of(withdrawn: [Invitation]) {
+  if withdrawn.is_empty() { return }
+  lines = withdrawn.map(it => "• {it.name} · {it.email} · {words.role_name(it.role)}")
+  toasts.show("{say(:withdrawn)}\n{lines.join("\n")}", kind: :warning, duration: 0s)
+}
+
 view PersonMenu(person: Person) {
   live decision = calls.deciding_on(standing_of(person))
 
@@ -82,14 +91,14 @@ view PersonMenu(person: Person) {
     for role in Role.all.filter(it => it is not :newcomer) key role {
       <menus.RadioItem
         checked={role == person.role}
-        on.click={await Server.people.set_role(@decision.seen, role)}
+        on.click={tell_of(await Server.people.set_role(@decision.seen, role))}
       >
         {words.role_name(role)}
       </menus.RadioItem>
     }
     <hr/>
     <menus.MenuItem
-      on.click={await Server.people.set_disabled(@decision.seen, not person.is_disabled)}
+      on.click={tell_of(await Server.people.set_disabled(@decision.seen, not person.is_disabled))}
     >
       {say(if person.is_disabled { :enable } else { :disable })}
     </menus.MenuItem>
