@@ -13,7 +13,7 @@ import ./story {
 
 with scenarios, test_tabs
 
-const outdated = "That didn't go through, because this has changed since you saw it. Please check it and try again."
+pub const outdated = "That didn't go through, because this has changed since you saw it. Please check it and try again."
 
 // Presses a button on this person's first screen, and holds that up until the page sends it again.
 fn press_slowly(name: Str, button: Str) -> BrowserTab {

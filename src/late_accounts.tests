@@ -1,0 +1,121 @@
+// A press in People that's held up mustn't undo what a coordinator has decided since.
+import test_tabs { BrowserTab, css, role }
+import server/scenarios { anonymous, checkpoint, wait }
+import ./account { joined, mailed_code, signed_in }
+import ./late { outdated }
+import ./main { play }
+import ./people { decide_on, id_of, invite_as, rider }
+import ./reset
+import ./roles { Role }
+
+with scenarios, test_tabs
+
+// The press reaches the server only after `meanwhile`.
+fn hold_up(tab: BrowserTab, button: Str, meanwhile: fn()) {
+  tab.set_network(:offline)
+  tab.click(button)
+  meanwhile()
+  tab.set_network(:ok)
+  wait(20s)
+}
+
+fn nours_menu() -> BrowserTab {
+  tab = signed_in("admin").open_tab("/people")
+  tab.click("Change nour@example.com")
+  tab
+}
+
+fn start_inviting_nour(tab: BrowserTab) {
+  tab.click("Invite someone")
+  tab.type("Their name", "nour")
+  tab.type("Their email", "nour@example.com")
+  tab.type("Their role", "rider")
+}
+
+fn nours_role() -> Role? {
+  signed_in("admin").send(Server.people.list()).first_where(it => it.name == "nour")?.role
+}
+
+test "a late Coordinator is refused, though the role has been changed back" {
+  play(() => {
+    _ = rider("nour")
+    slow = nours_menu()
+    hold_up(slow, role(:menuitemradio, "Coordinator"), () => {
+      for given in [Role.coordinator, :rider] { decide_on("nour", :make(given)) }
+    })
+
+    expect nours_role() == :rider and slow.screen().contains(outdated)
+  })
+}
+
+test "a late Disable is refused, though the account has been enabled again" {
+  play(() => {
+    _ = rider("nour")
+    slow = nours_menu()
+    hold_up(slow, "Disable this account", () => {
+      decide_on("nour", :disable)
+      decide_on("nour", :enable)
+    })
+
+    expect slow.screen().contains(outdated)
+    expect signed_in("nour").send(Server.account.me()).role is :rider
+  })
+}
+
+test "a late answer to a newcomer is refused, though they're waiting again" {
+  play(() => {
+    _ = joined("nour")
+    slow = signed_in("admin").open_tab("/people")
+    hold_up(slow, "{each("Confirm as a rider", "Turn away")}: nour@example.com", () => {
+      decide_on("nour", :disable)
+      decide_on("nour", :enable)
+    })
+
+    expect slow.screen().contains(outdated) and slow.count(css("#newcomers li")) == 1
+  })
+}
+
+test "a change to someone else doesn't make a press late" {
+  play(() => {
+    _ = (rider("nour"), rider("omar"))
+    slow = nours_menu()
+    hold_up(slow, role(:menuitemradio, "Mechanic"), () => decide_on("omar", :disable))
+    expect nours_role() == :mechanic and not slow.screen().contains(outdated)
+  })
+}
+
+test "a late Invite is refused once that address has been invited, and works when it's pressed again" {
+  is_withdrawn = each(false, true)
+  play(() => {
+    admin = signed_in("admin")
+    slow = admin.open_tab("/people")
+    start_inviting_nour(slow)
+    hold_up(slow, "Invite", () => {
+      invite_as(admin, "nour", :mechanic)
+      if is_withdrawn { admin.send(Server.people.withdraw(id_of(admin, "nour"))) }
+    })
+
+    expect nours_role() == if is_withdrawn { none } else { some(Role.mechanic) }
+    expect slow.screen().contains(outdated)
+    slow.click("Invite")
+    expect nours_role() == :rider
+  })
+}
+
+test "a late “Withdraw the invitation” leaves a newer one, and works when it's pressed again" {
+  play(() => {
+    admin = signed_in("admin")
+    invite_as(admin, "nour", :rider)
+    (slow, since) = (nours_menu(), checkpoint())
+    hold_up(slow, "Withdraw the invitation", () => invite_as(admin, "nour", :mechanic))
+    expect nours_role() == :mechanic and slow.screen().contains(outdated)
+    if each(true, false) {
+      anonymous().send(Server.reset.set_password(mailed_code("nour", since), "a-password"))
+      expect signed_in("nour").send(Server.account.me()).role is :mechanic
+    } else {
+      slow.click("Change nour@example.com")
+      slow.click("Withdraw the invitation")
+      expect nours_role() is none
+    }
+  })
+}
