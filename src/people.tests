@@ -11,8 +11,15 @@ import ./reset
 import ./roles { Role }
 import ./story { offer, shared_problem, verdict_on }
 
+// This and `withdrawal` are the calls that this coordinator's People screen would make now.
+pub fn invitation(_staff: TestClient, name: Str, email: Str, given: Role) -> ExportCall<()> {
+  Server.people.invite(name, email, given)
+}
+
+pub fn withdrawal(_staff: TestClient, id: Str) -> ExportCall<()> { Server.people.withdraw(id) }
+
 pub fn invite_as(staff: TestClient, name: Str, given: Role) {
-  staff.send(Server.people.invite(name, "{name.lower_ascii()}@example.com", given))
+  staff.send(invitation(staff, name, "{name.lower_ascii()}@example.com", given))
 }
 
 // Returns someone whom the coordinator has invited, and their account's id.

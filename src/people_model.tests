@@ -1,11 +1,12 @@
 // Plays generated stories about accounts on the running server, and compares each step with a plain
 // model that's written from NOTES.md.
-import calls
-import server/scenarios { Checkpoint, anonymous, checkpoint, kill, start, wait }
+import calls { ExportCall }
+import server/scenarios { Checkpoint, TestClient, anonymous, checkpoint, kill, start, wait }
 import ./account { mailed_code, signed_in }
+import ./late { outdated }
 import ./main { play }
 import ./people
-import ./people { Decision, decide, id_of, invite_as, invited }
+import ./people { Decision, Invitation, decision, id_of, invitation, invited, withdrawal }
 import ./remedy_mail { mails_to }
 import ./reset
 import ./roles { Role }
@@ -15,8 +16,9 @@ with scenarios
 type Who = admin | rana | hala | omar
 type Press = invite(Role) | withdraw | decide(Decision)
 
-// The number picks who presses, from those who are coordinators by then.
-type Step = press(u8, Who, Press) | accept(Who) | restart
+// A press's number picks who makes it, from those who are coordinators by then. `deliver` picks any
+// press so far, which may be one that was held up or one that has already been used.
+type Step = press(u8, Who, Press) | hold(u8, Who, Press) | deliver(u8) | accept(Who) | restart
 type Steps = List<Step> where it.size <= 14
 
 data Account {
@@ -26,7 +28,10 @@ data Account {
   has_link: Bool = false,
 }
 
-type Model { accounts: Map<Who, Account> }
+type Model {
+  accounts: Map<Who, Account>,
+  decided: List<Who> = [],  // Whom each decision so far was about.
+}
 
 fn Model.coordinators(self) -> List<Who> {
   Who.all.filter(who => {
@@ -49,9 +54,9 @@ fn Model.press(edit self, by: Who, on: Who, press: Press) -> Bool {
       if @accounts.get(on)?.sender is none { return false }
       _ = @accounts.swap_remove(on)
     }
-    :decide(decision) => {
+    :decide(choice) => {
       var changed = @accounts.get(on) else return false
-      match decision {
+      match choice {
         :make(role) => changed.role = role
         :enable => changed.is_disabled = false
         :disable => changed = Account { ..changed, is_disabled: true, has_link: false }
@@ -61,9 +66,16 @@ fn Model.press(edit self, by: Who, on: Who, press: Press) -> Bool {
     }
   }
 
+  @decided.push(on)
+
   // An invitation lasts only while its sender is a coordinator.
-  coordinators = @coordinators()
-  @accounts.retain((_, it) => it.sender is not some(sender) or coordinators.has(sender))
+  for who in Who.all {
+    if @accounts.get(who)?.sender is some(sender) and not @coordinators().has(sender) {
+      _ = @accounts.swap_remove(who)
+      @decided.push(who)
+    }
+  }
+
   true
 }
 
@@ -75,37 +87,64 @@ fn Model.accept(edit self, who: Who) -> Bool {
   true
 }
 
-type Story { model: Model, since: Checkpoint }
+// A press as its screen made it.
+type Call = plain(ExportCall<()>) | deciding(ExportCall<List<Invitation>>)
+data Made { by: Who, on: Who, press: Press, call: Call, decisions_seen: Int }
 
-fn Story.press(edit self, pick: u8, on: Who, press: Press) {
+type Story { model: Model, since: Checkpoint, made: List<Made> = [] }
+
+// Returns false if there's no row to press in.
+fn Story.make(edit self, pick: u8, on: Who, press: Press) -> ignorable Bool {
+  if press is not :invite(_) and not @model.accounts.has(on) { return false }
   coordinators = @model.coordinators()
   by = coordinators[Int(pick) % coordinators.size]
-  if press is not :invite(_) and not @model.accounts.has(on) { return }  // They have no row.
-
   staff = signed_in(by.name)
-  expect is_taken(() => match press {
-    :invite(role) => invite_as(staff, on.name, role)
-    :withdraw => staff.send(Server.people.withdraw(id_of(staff, on.name)))
-    :decide(decision) => decide(staff, id_of(staff, on.name), decision)
-  }) == @model.press(by, on, press)
+  call: Call = match press {
+    :invite(role) => :plain(invitation(staff, on.name, "{on.name}@example.com", role))
+    :withdraw => :plain(withdrawal(staff, id_of(staff, on.name)))
+    :decide(choice) => :deciding(decision(staff, id_of(staff, on.name), choice))
+  }
 
-  wait(1s)  // for any mail
+  @made.push(Made { by, on, press, call, decisions_seen: @model.decided.size })
+  true
+}
+
+fn Story.deliver(edit self, index: Int) {
+  Made { by, on, press, call, decisions_seen } = copy @made[index]
+  if not @model.coordinators().has(by) { return }  // access.tests has what they can do then.
+
+  (staff, earlier) = (signed_in(by.name), @model.decided.size)
+  if @model.decided[decisions_seen..].has(on) {
+    expect send(staff, call) fails e and e.code == "changed_elsewhere" and e.message == outdated
+  } else if @model.press(by, on, press) {
+    withdrawn = @model.decided[earlier + 1..].map(who => Text(who.name))
+    expect send(staff, call).sorted() == withdrawn.sorted()
+    wait(1s)  // for any mail
+  } else {
+    expect send(staff, call) fails e and e.kind is :invalid | :forbidden and e.message != outdated
+  }
+}
+
+// Returns the names of those whose invitations the coordinator is told were withdrawn.
+fn send(staff: TestClient, call: Call) -> List<Text> {
+  match call {
+    :plain(it) => {
+      staff.send(it)
+      []
+    }
+    :deciding(it) => staff.send(it).map(withdrawn => Text(withdrawn.name))
+  }
 }
 
 fn Story.accept(edit self, who: Who) {
   if mails_to(who.name, @since).is_empty() { return }
   code = mailed_code(who.name, @since)
-  expect is_taken(() => anonymous().send(Server.reset.set_password(code, "a-password")))
-    == @model.accept(who)
-}
-
-fn is_taken(call: fn() fails calls.CallError) -> Bool {
-  call() catch refusal {
-    expect refusal.kind is :invalid | :forbidden
-    return false
+  accepting = Server.reset.set_password(code, "a-password")
+  if @model.accept(who) {
+    anonymous().send(accepting)
+  } else {
+    expect anonymous().send(accepting) fails e and e.kind is :invalid
   }
-
-  true
 }
 
 fn Story.expect_agreement(self) {
@@ -118,7 +157,8 @@ fn Story.expect_agreement(self) {
   }
 }
 
-// It begins with two coordinators, and ends with everyone trying their newest link.
+// It begins with two coordinators, and ends with everyone trying their newest link. Then every
+// press arrives once more.
 fn play_story(steps: [Step]) {
   play(() => {
     _ = invited("rana", :coordinator)
@@ -126,7 +166,13 @@ fn play_story(steps: [Step]) {
     var story = Story { model: Model { accounts }, since: checkpoint() }
     for step in steps + Who.all.map(who => Step.accept(who)) {
       match step {
-        :press(pick, on, press) => story.press(pick, on, press)
+        :press(pick, on, press) => if story.make(pick, on, press) {
+          story.deliver(story.made.size - 1)
+        }
+        :hold(pick, on, press) => story.make(pick, on, press)
+        :deliver(pick) => if not story.made.is_empty() {
+          story.deliver(Int(pick) % story.made.size)
+        }
         :accept(who) => story.accept(who)
         :restart => {
           kill()
@@ -134,6 +180,11 @@ fn play_story(steps: [Step]) {
         }
       }
 
+      story.expect_agreement()
+    }
+
+    for index in 0..story.made.size {
+      story.deliver(index)
       story.expect_agreement()
     }
   })
@@ -149,13 +200,31 @@ type FewSteps = List<Step> where it.size <= 4
 test "an invitation lasts just while its last sender is a coordinator" (
   given: Role,
   meanwhile: FewSteps,
-  decision: Decision,
+  choice: Decision,
   afterward: FewSteps,
 ) {
   set_time_limit(5m)
   var steps: List<Step> = [:press(1, :hala, :invite(given)), :press(1, :omar, :invite(:rider))]
   steps.extend(meanwhile)
-  steps.push(:press(0, :rana, :decide(decision)))
+  steps.push(:press(0, :rana, :decide(choice)))
   steps.extend(afterward)
+  play_story(steps)
+}
+
+type FewPresses = List<(Bool, Press)> where it.size <= 3
+
+// Hala is a stranger, an invitee or a member. Each press meanwhile is about her or about Omar.
+test "a held-up press is refused just when there's been a decision about that person" (
+  late: Press,
+  meanwhile: FewPresses,
+) {
+  set_time_limit(5m)
+  var steps: List<Step> = [:press(1, :hala, :invite(:rider)), :accept(:hala)]
+  steps.truncate(each(0..3))
+  steps.push(:hold(0, :hala, late))
+  for (is_about_her, press) in meanwhile {
+    steps.push(:press(1, if is_about_her { :hala } else { :omar }, press))
+  }
+
   play_story(steps)
 }
