@@ -36,13 +36,14 @@ A *request* asks for a problem's present remedy, outside the vote. *Follow up* h
 17. "I have a different chair now" changes only the backing and requests of the rider who pressed it. Closing a request clears its mark, as any answer does.
 18. It does all that they confirmed, or nothing.
 19. Nobody gets in by an invitation that was withdrawn when its sender stopped being a coordinator.
+20. A late press never undoes a newer decision about an account.
 
 ## Other rules that people will notice
 - Posting a problem backs it.
 - A rider may have up to 50 unsolved problems at a time. Nobody else can remove one, even if it's abusive.
 - Two people may have the same name, and anyone can change theirs.
 - For a second after a rider backs a problem or undoes that, another such press is ignored, in case their hand shook. The same goes for a coordinator's Confirm and Turn away.
-- An offer, a verdict or a change to an account is refused if it has been overtaken from another device. So is a press to back or stop backing once that person's backing has changed since, and a press to take up once that problem has been taken up since. Other riders' backing never makes a rider's press outdated.
+- An offer or a verdict is refused if it has been overtaken from another device. So is a press to back or stop backing once that person's backing has changed since, and a press to take up once that problem has been taken up since. Other riders' backing never makes a rider's press outdated.
 - Of equally backed problems, the one that was posted first goes first.
 - A problem with no backers stays at the end of the queue, and can't be taken up or given a remedy.
 - A mechanic has one problem on the bench at a time. Offering a remedy frees the bench.
@@ -64,6 +65,8 @@ A *request* asks for a problem's present remedy, outside the vote. *Follow up* h
 ### Accounts
 - When a coordinator is disabled or given another role, every unaccepted invitation that they were the last to send is withdrawn, whatever its role. Giving the invitee another role doesn't count as sending it. Restoring the coordinator brings none back.
 - Whoever did that is told each one's name, address and role, in a notice that stays until they dismiss it.
+- Any press in People is refused, with the usual message, if a coordinator has changed that account, or invited or withdrawn that address, since the screen showed it. That holds even if it has been changed back. Choosing the role that someone already has counts too, and so does an invitation's being withdrawn along with its sender. Changes to other people never outdate a press, and nor does accepting an invitation.
+- Invite goes by the list as it was when its dialog opened. Once it has been refused as outdated, it can be pressed again.
 
 ### Requests and marks
 - "I need this too" opens a request. It's on the problem's screen and in the posting form's list, beside a warning that the workshop will see the rider's phone and town. While a remedy is on trial it's for riders who aren't on its list, and once the problem is solved it's for any rider.

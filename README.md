@@ -120,12 +120,13 @@ Everything else:
 - Who is mailed and when, including the reminder after seven days.
 - The pause that guards against a shaking hand, late changes to accounts, races, lost replies and restarts.
 
-src/model.tests also plays generated stories on the running server, with restarts, held-up presses and riders who leave and come back, and compares each step with a plain model. That includes requests, marks and a different chair. It resends each earlier press that changed a problem, which has to be refused. It doesn't resend changes to accounts. No native speaker has reviewed the Arabic.
+src/model.tests also plays generated stories on the running server, with restarts, held-up presses and riders who leave and come back, and compares each step with a plain model. That includes requests, marks and a different chair. It resends each earlier press that changed a problem, which has to be refused. src/people_model.tests does the same for invitations, roles and disabling. No native speaker has reviewed the Arabic.
 
 ## Finding your way
 
 - src/problem.stet has a problem's life, and share/tally.stet the count that decides it.
 - src/need.stet has a rider's request and mark, which src/requests.stet and src/marks.stet change. src/remedy_mail.stet, src/setback_mail.stet and src/reminders.stet mail riders.
+- src/people.stet has what a coordinator does to accounts, and src/decisions.stet how a late press there is known.
 - src/new_chair.stet makes a rider's separate presses for them, in one change.
 - src/rules.stet has the rules that src/state.stet holds every change to. src/access.stet says who may do what.
 - src/promises.stet has the words that the exports' claims are written in, and src/privacy.stet the proof about phone numbers.

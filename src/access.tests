@@ -7,7 +7,10 @@ import server/two_worlds { Worlds }
 import ./account { joined, signed_in }
 import ./main { play }
 import ./marks
-import ./people { Standing, decide, decision, id_of, invited, mechanic, rider }
+import ./people {
+  Standing, decide, decision, id_of, invitation, invite_as, invited, mechanic, rider,
+  standing_seen_by, withdrawal,
+}
 import ./posting
 import ./problem { Details }
 import ./profile { Profile }
@@ -55,14 +58,14 @@ test "nor do the calls that work only once, which they made ready while they cou
     offer(musa, sand)
     take_up(musa, seat)
     mark(leaver, sand, "amal")
-    leaver.send(Server.people.invite("nour", "nour@example.com", :rider))
+    leaver.send(invitation(leaver, "nour", "nour@example.com", :rider))
     old_calls = [
       marking(leaver, sand, "amal", is_fitted: false),
       marking(leaver, sand, "bilal"),
       Server.repairs.withdraw(sand.id, 1),
       Server.repairs.put_back(seat.id, bench_seen_by(leaver, seat)),
-      Server.people.withdraw(id_of(leaver, "nour")),
-      Server.people.invite("mal", "mal@example.com", :coordinator),
+      withdrawal(leaver, id_of(leaver, "nour")),
+      invitation(leaver, "mal", "mal@example.com", :coordinator),
     ]
     old_decisions = [
       decision(leaver, id_of(leaver, "dana"), :make(:mechanic)),
@@ -94,8 +97,8 @@ test "only a coordinator can tell what someone's email address is" with scenario
     _ = worlds.secretly_either(
       owner: admin,
       outsiders: [copy bilal, copy musa, anonymous()],
-      () => admin.post_call(Server.people.invite("Amal", "amal@example.com", :rider)),
-      () => admin.post_call(Server.people.invite("Amal", "alma@example.com", :rider)),
+      () => admin.post_call(invitation(admin, "Amal", "amal@example.com", :rider)),
+      () => admin.post_call(invitation(admin, "Amal", "alma@example.com", :rider)),
     )
 
     use_the_other_routes(bilal, musa, sand)
@@ -155,6 +158,8 @@ test "nor can it once they've stopped being a rider" with scenarios {
     decide(admin, id_of(admin, "amal"), :make(:newcomer))
     give_secret_contact(edit worlds, amal, [copy musa, copy admin, copy bilal])
     decide(admin, id_of(admin, "amal"), :enable)
+    invite_as(admin, "guest", :rider)
+    admin.send(withdrawal(admin, id_of(admin, "guest")))
     use_the_other_routes(bilal, musa, sand)
   })
 }
@@ -176,6 +181,7 @@ fn give_secret_contact(edit worlds: Worlds, owner: TestClient, outsiders: [TestC
 fn use_the_other_routes(backer: TestClient, fixer: TestClient, on_trial: Subject) {
   backer.send(verdict_on(on_trial, :not_reached))
   seat = shared_problem([copy backer], "Seat")
+  backer.send(Server.posting.delete(Seen.of(shared_problem([copy backer], "Mistake"))))
   back(backer, seat)
   take_up(fixer, seat)
   put_back(fixer, seat)
@@ -233,12 +239,21 @@ fn everyone_around(name: Str) -> (Customer, TestClient) {
   (customer, fixer)
 }
 
+// No decision overtakes this, so a press that has it can be replayed at any point.
+fn never_outdated(admin: TestClient, name: Str) -> Seen<Standing> {
+  Seen.of(Standing {
+    id: id_of(admin, name),
+    email: "{name}@example.com",
+    last_decision: 1_000_000,
+  })
+}
+
 // The search replays parts of this with new ids but the same counts. So no problem is taken up
 // twice, and none is left in the queue to go ahead of a replayed one.
 fn set_up_for_the_search(name: Str) -> Customer {
   (customer, fixer) = everyone_around(name)
   (user, friend, admin) = (customer.people[0], joined("friend-{name}"), customer.staff[0])
-  decide(admin, id_of(admin, "friend-{name}"), :make(:rider))
+  _ = admin.send(Server.people.set_role(never_outdated(admin, "friend-{name}"), :rider))
   var mistake = shared_problem([copy user], "{name}'s mistkae")
   correction = Edit.of(mistake.details, Details { ..mistake.details, title: "{name}'s mistake" })
   mistake.details = user.send(Server.posting.reword(mistake.id, correction))
@@ -266,8 +281,8 @@ fn set_up_users(name: Str) -> Customer {
   (user, friend) = (signed_in(name), rider("friend-{name}"))
   (asker, asker_id) = invited("asker-{name}")
   (deputy, _) = invited("deputy-{name}", :coordinator)
-  (_, spare_id) = invited("spare-{name}", :newcomer)
   sand = first_in_the_queue(name, friend)
+  spare = standing_seen_by(customer.staff[0], invited("spare-{name}", :newcomer).1)
   _ = shared_problem([copy user], "{name}'s brakes slip")
   user.send(Server.posting.delete(Seen.of(shared_problem([copy user], "{name}'s mistake"))))
 
@@ -285,7 +300,7 @@ fn set_up_users(name: Str) -> Customer {
   asker.send(Server.requests.reply(Seen.of(Stamp { ..blank, changes: 1 }), :not_reached, ""))
   deputy.send(Server.marks.make(asker_id, Seen.of(Stamp { ..blank, changes: 2 })))
   deputy.send(Server.marks.undo(asker_id, Seen.of(Stamp { ..blank, changes: 3 })))
-  give_every_standing(deputy, spare_id)
+  give_every_standing(deputy, spare)
   Customer { ..customer, people: [user, friend] }
 }
 
@@ -299,16 +314,17 @@ fn first_in_the_queue(name: Str, author: TestClient) -> Subject {
   sand
 }
 
-fn give_every_standing(admin: TestClient, id: Str) {
-  var standing = Standing { id, role: :newcomer, is_disabled: false }
+// The account's invitation has to be the last decision so far.
+fn give_every_standing(admin: TestClient, seen: Seen<Standing>) {
+  var standing = copy seen.value
   for role in [Role.rider, :mechanic, :coordinator, :newcomer] {
     _ = admin.send(Server.people.set_role(Seen.of(standing), role))
-    standing.role = role
+    standing.last_decision += 1
   }
 
   for is_disabled in [true, false] {
     _ = admin.send(Server.people.set_disabled(Seen.of(standing), is_disabled))
-    standing.is_disabled = is_disabled
+    standing.last_decision += 1
   }
 }
 

@@ -5,7 +5,9 @@ import test_tabs
 import server/scenarios { TestClient, anonymous, checkpoint, wait }
 import ./account { mailed_code, signed_in }
 import ./main { play }
-import ./people { Decision, decide, decide_on, decision, id_of, invited, rider }
+import ./people {
+  Decision, decide, decide_on, decision, id_of, invitation, invited, rider, withdrawal,
+}
 import ./reset
 
 with scenarios
@@ -31,19 +33,19 @@ test "whatever has become of an account or its coordinator, each refusal has Ara
   set_time_limit(2m)
   play(() => {
     ((ann, ann_id), admin, since) = (invited("ann", :coordinator), signed_in("admin"), checkpoint())
-    admin.send(Server.people.invite("Amal", "amal@example.com", :rider))
+    admin.send(invitation(admin, "Amal", "amal@example.com", :rider))
     (code, happened) = (mailed_code("amal", since), each(Since.all))
     name = if happened is :their_own { "ann" } else { "amal" }
     (id, email) = (id_of(admin, name), "{name}@example.com")
     decisions = [decision(ann, id, :make(:mechanic)), decision(ann, id, :disable)]
-    presses = [Server.people.invite(name, email, :rider), Server.people.withdraw(id)]
+    presses = [invitation(ann, name, email, :rider), withdrawal(ann, id)]
 
     match happened {
       :still_invited | :their_own => {}
       :accepted => anonymous().send(Server.reset.set_password(code, "a-password"))
       :promoted => decide(admin, id, :make(:coordinator))
       :disabled => decide(admin, id, :disable)
-      :withdrawn => admin.send(Server.people.withdraw(id))
+      :withdrawn => admin.send(withdrawal(admin, id))
     }
 
     decide(admin, ann_id, each(Decision.enable, :make(:rider), :disable))
@@ -68,7 +70,7 @@ test "whatever is typed as an address, a password or a code, each refusal has Ar
 
   play(() => {
     (amal, admin, visitor) = (rider("amal"), signed_in("admin"), anonymous())
-    send_and_read(admin, Server.people.invite("Nour", typed, :rider))
+    send_and_read(admin, invitation(admin, "Nour", typed, :rider))
     send_and_read(visitor, Server.reset.send_link(typed))
     send_and_read(visitor, Server.reset.set_password(typed, typed))
     send_and_read(visitor, Server.account.join("Nour", typed, typed, none))
@@ -82,7 +84,7 @@ test "whatever is typed as an address, a password or a code, each refusal has Ar
 test "a refusal to withdraw an invitation can be read in Arabic" with test_tabs {
   play(() => {
     ((ann, _), admin, since) = (invited("ann", :coordinator), signed_in("admin"), checkpoint())
-    admin.send(Server.people.invite("Amal", "amal@example.com", :rider))
+    admin.send(invitation(admin, "Amal", "amal@example.com", :rider))
     code = mailed_code("amal", since)
     tab = ann.open_tab("/people?lang=ar")
     tab.click("تغيير amal@example.com")
@@ -94,8 +96,8 @@ test "a refusal to withdraw an invitation can be read in Arabic" with test_tabs 
         "قد يكون هذا الحساب قيد الاستخدام، فلا يمكن سحب دعوته."
       }
       1 => {
-        admin.send(Server.people.withdraw(id_of(admin, "amal")))
-        "لا يوجد شيء هنا."
+        admin.send(withdrawal(admin, id_of(admin, "amal")))
+        "لم يتم ذلك لأن هذا تغيّر منذ رأيته. راجعه وحاول مرة أخرى."
       }
       else => {
         decide_on("ann", :make(:mechanic))

@@ -5,7 +5,7 @@ import server/scenarios { TestClient, anonymous, checkpoint, kill, start, wait }
 import ./account { mailed_code, signed_in }
 import ./main { play, play_on }
 import ./people
-import ./people { decide_on, decision, invite_as, invited }
+import ./people { decide_on, decision, invitation, invite_as, invited }
 import ./remedy_mail { mails_to }
 import ./reset
 import ./roles { Role, either_build }
@@ -81,7 +81,7 @@ test "nobody gets in by an invitation that's reported as withdrawn, whatever cro
     code = send_invitation(rana, "Hala", :coordinator)
     calls = [
       (anonymous(), Server.reset.set_password(code, "a-password")),
-      (rana, Server.people.invite("Omar", "omar@example.com", :coordinator)),
+      (rana, invitation(rana, "Omar", "omar@example.com", :coordinator)),
     ]
     disabling = decision(admin, rana_id, :disable)
     simulate(only: [], () => {
@@ -92,7 +92,7 @@ test "nobody gets in by an invitation that's reported as withdrawn, whatever cro
       (has_accepted, was_invited) = (replies[0].status() == 200, replies[1].status() == 200)
       expect replies[2].contains("hala@example.com") == (not has_accepted)
       expect replies[2].contains("omar@example.com") == was_invited
-      expect admin.send(Server.people.list()).map(it => it.name)
+      expect admin.send(Server.people.list()).people.map(it => it.name)
         == if has_accepted { ["Coordinator", "Rana", "Hala"] } else { ["Coordinator", "Rana"] }
     })
   })

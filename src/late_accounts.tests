@@ -4,7 +4,7 @@ import server/scenarios { anonymous, checkpoint, wait }
 import ./account { joined, mailed_code, signed_in }
 import ./late { outdated }
 import ./main { play }
-import ./people { decide_on, id_of, invite_as, rider }
+import ./people { decide_on, id_of, invitation, invite_as, rider, withdrawal }
 import ./reset
 import ./roles { Role }
 
@@ -33,7 +33,7 @@ fn start_inviting_nour(tab: BrowserTab) {
 }
 
 fn nours_role() -> Role? {
-  signed_in("admin").send(Server.people.list()).first_where(it => it.name == "nour")?.role
+  signed_in("admin").send(Server.people.list()).people.first_where(it => it.name == "nour")?.role
 }
 
 test "a late Coordinator is refused, though the role has been changed back" {
@@ -92,7 +92,7 @@ test "a late Invite is refused once that address has been invited, and works whe
     start_inviting_nour(slow)
     hold_up(slow, "Invite", () => {
       invite_as(admin, "nour", :mechanic)
-      if is_withdrawn { admin.send(Server.people.withdraw(id_of(admin, "nour"))) }
+      if is_withdrawn { admin.send(withdrawal(admin, id_of(admin, "nour"))) }
     })
 
     expect nours_role() == if is_withdrawn { none } else { some(Role.mechanic) }
@@ -117,5 +117,64 @@ test "a late “Withdraw the invitation” leaves a newer one, and works when it
       slow.click("Withdraw the invitation")
       expect nours_role() is none
     }
+  })
+}
+
+test "an invitation that was sent while the dialog hid the list makes Invite late too" {
+  play(() => {
+    admin = signed_in("admin")
+    tab = admin.open_tab("/people")
+    start_inviting_nour(tab)
+    invite_as(admin, "nour", :mechanic)
+    wait(1m)
+    tab.click("Invite")
+    expect nours_role() == :mechanic and tab.screen().contains(outdated)
+    tab.click("Invite")
+    expect nours_role() == :rider
+  })
+}
+
+test "a coordinator's own presses don't make their next one late" {
+  play(() => {
+    tab = signed_in("admin").open_tab("/people")
+    for button in [
+      role(:menuitemradio, "Rider"),
+      role(:menuitemradio, "Mechanic"),
+      "Withdraw the invitation",
+    ] {
+      start_inviting_nour(tab)
+      tab.click("Invite")
+      tab.click("Change nour@example.com")
+      tab.click(button)
+      expect not tab.screen().contains(outdated)
+    }
+
+    expect nours_role() is none
+  })
+}
+
+test "a late Invite goes by the address, in just those spellings that the accounts take for it" {
+  (first, second) = each(
+    ("nour", "NOUR"),
+    ("nour", "ｎour"),
+    ("zoé", "ZOE\u{301}"),
+    ("ǰo", "J\u{30c}o"),
+    ("أمل", "ا\u{654}مل"),
+    ("أمل", "امل"),
+    ("weiß", "weiss"),
+    ("σας", "ΣΑΣ"),
+    ("ali", "ALİ"),
+    ("ali\u{307}", "ALİ"),
+    ("ali\u{307}", "ALI\u{307}"),
+  )
+
+  play(() => {
+    admin = signed_in("admin")
+    held_up = invitation(admin, "second", "{second}@example.com", :rider)
+    admin.send(invitation(admin, "first", "{first}@example.com", :mechanic))
+    was_late = admin.post_call(held_up).contains("changed_elsewhere")
+    admin.send(invitation(admin, "second", "{second}@example.com", :rider))
+    is_one_account = admin.send(Server.people.list()).people.size == 2
+    expect was_late == is_one_account
   })
 }

@@ -12,6 +12,7 @@ import server/rules
 import ./account
 import ./account { UserName }
 import ./account_mail
+import ./decisions
 import ./roles
 import ./roles { Role }
 import ./state { database, State }
@@ -40,22 +41,31 @@ pub data Person {
   role: Role,
   is_invited: Bool,
   is_disabled: Bool,
+  last_decision: Int,
   may_change: Bool,
   spellings: Text = "",  // The page fills this in, for its search.
 }
 
 pub Person is fields.Fields
 
-export query list(staff: Staff) -> List<Person> {
-  database.members().list().items.map(member => Person {
+// `decision_count` is for inviting an address that has no row, and so no `last_decision`.
+pub data Roster { people: List<Person>, decision_count: Int }
+
+export query list(staff: Staff) -> Roster {
+  // This is read before the accounts, so that it never counts a decision that they don't show.
+  db = database.state()
+  people = database.members().list().items.map(member => Person {
     id: member.id,
-    name: account.name_of(database.state(), member.id),
+    name: account.name_of(db, member.id),
     email: member.name,
     role: roles.with_rank(member.role),
     is_invited: member.invited,
     is_disabled: member.disabled,
+    last_decision: decisions.last_on(db, member.name),
     may_change: member.id != staff.id,
   })
+
+  Roster { people, decision_count: db.decision_count }
 }
 
 export query newcomer_count(_: Staff) -> Int {
@@ -66,24 +76,35 @@ export query newcomer_count(_: Staff) -> Int {
 
 // Adds a member, and mails them a link. Until they've used it, inviting them again sends a new one.
 // Checking the mail settings needs a port, which a transaction can't use. So this returns `After`,
-// and Invitation's `save` is the transaction.
-export mutation invite(_: Staff, name: UserName, email: Text, role: Role) -> After<Invitation, ()> {
+// and Inviting's `save` is the transaction.
+export mutation invite(
+  _: Staff,
+  decision_count: Seen<Int>,
+  name: UserName,
+  email: Text,
+  role: Role,
+) -> After<Inviting, ()> {
   account_mail.check_can_send()
-  After(Invitation { name, email, role })
+  After(Inviting { decision_count, invitation: Invitation { name, email, role } })
 }
 
 pub data Invitation { name: UserName, email: Text, role: Role }
+data Inviting { decision_count: Seen<Int>, invitation: Invitation }
 
-Invitation is backend.Change {
+Inviting is backend.Change {
   fn save(self, staff: Staff, edit db: State, edit tx: Tx) {
-    member = password_reset.invite(edit tx, @email, members.as_staff(staff), database)
-    members.set_role(edit tx, member.id, @role.rank(), members.as_staff(staff), database)
-    db.names.put(member.id, @name)
+    Invitation { name, email, role } = @invitation
+    @decision_count.check_unchanged(decisions.caught_up(db, email, @decision_count.value))
+    decisions.record(edit db, email)
+    member = password_reset.invite(edit tx, email, members.as_staff(staff), database)
+    members.set_role(edit tx, member.id, role.rank(), members.as_staff(staff), database)
+    db.names.put(member.id, name)
     db.senders.put(member.id, tx.user_id)
   }
 }
 
-export mutation withdraw(staff: Staff, edit db: State, edit tx: Tx, id: Text) {
+export mutation withdraw(staff: Staff, edit db: State, edit tx: Tx, seen: Seen<Standing>) {
+  id = decide_on_account(edit db, tx, seen)
   remove_invitee(staff, edit db, edit tx, id)
 }
 
@@ -104,6 +125,7 @@ fn withdraw_lapsed(staff: Staff, edit db: State, edit tx: Tx) -> List<Invitation
     if tx.members.get(id) is some(member) and member.invited {
       name = account.name_of(db, id)
       withdrawn.push(Invitation { name, email: member.name, role: roles.with_rank(member.role) })
+      decisions.record(edit db, member.name)
       remove_invitee(staff, edit db, edit tx, id)
     }
   }
@@ -112,18 +134,16 @@ fn withdraw_lapsed(staff: Staff, edit db: State, edit tx: Tx) -> List<Invitation
 }
 
 // An account as a coordinator saw it, so that a late press can't undo what was decided since.
-pub data Standing { id: Text, role: Role, is_disabled: Bool }
+pub data Standing { id: Text, email: Text, last_decision: Int }
 
-// Returns the account's id, unless its standing has changed.
-fn unchanged_account(tx: Tx, seen: Seen<Standing>) -> Text {
-  member = tx.members.get(seen.value.id) else fail calls.not_found()
-  seen.check_unchanged(Standing {
-    id: member.id,
-    role: roles.with_rank(member.role),
-    is_disabled: member.disabled,
-  })
-
-  member.id
+// Records a new decision about the account and returns its id, unless the press is out of date.
+fn decide_on_account(edit db: State, tx: Tx, seen: Seen<Standing>) -> Text {
+  member = tx.members.get(seen.value.id)
+  email = member?.name else seen.value.email  // The invitation may have been withdrawn.
+  last_decision = decisions.caught_up(db, email, seen.value.last_decision)
+  seen.check_unchanged(Standing { ..seen.value, last_decision })
+  decisions.record(edit db, email)
+  member?.id else fail calls.not_found()
 }
 
 // This and `set_disabled` return the invitations that were withdrawn as a result.
@@ -134,7 +154,7 @@ export mutation set_role(
   seen: Seen<Standing>,
   role: Role,
 ) -> List<Invitation> {
-  id = unchanged_account(tx, seen)
+  id = decide_on_account(edit db, tx, seen)
   members.set_role(edit tx, id, role.rank(), members.as_staff(staff), database)
   withdraw_lapsed(staff, edit db, edit tx)
 }
@@ -147,7 +167,7 @@ export mutation set_disabled(
   seen: Seen<Standing>,
   is_disabled: Bool,
 ) -> List<Invitation> {
-  id = unchanged_account(tx, seen)
+  id = decide_on_account(edit db, tx, seen)
   if is_disabled {
     members.disable(edit tx, id, members.as_staff(staff), database)
   } else {

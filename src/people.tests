@@ -12,11 +12,20 @@ import ./roles { Role }
 import ./story { offer, shared_problem, verdict_on }
 
 // This and `withdrawal` are the calls that this coordinator's People screen would make now.
-pub fn invitation(_staff: TestClient, name: Str, email: Str, given: Role) -> ExportCall<()> {
-  Server.people.invite(name, email, given)
+pub fn invitation(staff: TestClient, name: Str, email: Str, given: Role) -> ExportCall<()> {
+  decision_count = staff.send(Server.people.list()).decision_count
+  Server.people.invite(Seen.of(decision_count), name, email, given)
 }
 
-pub fn withdrawal(_staff: TestClient, id: Str) -> ExportCall<()> { Server.people.withdraw(id) }
+pub fn withdrawal(staff: TestClient, id: Str) -> ExportCall<()> {
+  Server.people.withdraw(standing_seen_by(staff, id))
+}
+
+pub fn standing_seen_by(staff: TestClient, id: Str) -> Seen<Standing> {
+  everyone = staff.send(Server.people.list()).people
+  person = everyone.first_where(it => it.id == id) else panic("not listed")
+  Seen.of(Standing { id, email: person.email, last_decision: person.last_decision })
+}
 
 pub fn invite_as(staff: TestClient, name: Str, given: Role) {
   staff.send(invitation(staff, name, "{name.lower_ascii()}@example.com", given))
@@ -34,7 +43,7 @@ pub fn rider(name: Str) -> TestClient { invited(name, :rider).0 }
 pub fn mechanic(name: Str) -> TestClient { invited(name, :mechanic).0 }
 
 pub fn id_of(staff: TestClient, name: Str) -> Text {
-  everyone = staff.send(Server.people.list())
+  everyone = staff.send(Server.people.list()).people
   copy (everyone.first_where(it => it.email == "{name.lower_ascii()}@example.com")
     else panic("not listed")).id
 }
@@ -43,9 +52,7 @@ pub type Decision = make(Role) | disable | enable
 
 // The call that this coordinator's People screen would make now.
 pub fn decision(staff: TestClient, id: Str, choice: Decision) -> ExportCall<List<Invitation>> {
-  everyone = staff.send(Server.people.list())
-  person = everyone.first_where(it => it.id == id) else panic("not listed")
-  seen = Seen.of(Standing { id, role: person.role, is_disabled: person.is_disabled })
+  seen = standing_seen_by(staff, id)
   match choice {
     :make(given) => Server.people.set_role(seen, given)
     :disable | :enable => Server.people.set_disabled(seen, choice is :disable)
@@ -62,7 +69,7 @@ pub fn decide_on(name: Str, choice: Decision) {
   decide(admin, id_of(admin, name), choice)
 }
 
-test "a decision on an account is taken just when that's still as its screen showed it" (
+test "a decision on an account is taken just when there's been none on it since its screen was drawn" (
   first: Decision,
   late: Decision,
   meanwhile: Decision,
@@ -70,14 +77,14 @@ test "a decision on an account is taken just when that's still as its screen sho
   play(() => {
     ((_, id), admin) = (invited("nour"), signed_in("admin"))
     decide(admin, id, first)
-    (shown, held_up) = (admin.send(Server.people.list()), decision(admin, id, late))
-    decide(admin, id, meanwhile)
-    newer = admin.send(Server.people.list())
-    if newer == shown {
+    (held_up, is_about_another) = (decision(admin, id, late), each(false, true))
+    decide(admin, if is_about_another { invited("omar").1 } else { copy id }, meanwhile)
+    newer = admin.send(Server.people.list()).people
+    if is_about_another {
       _ = admin.send(held_up)
     } else {
       expect admin.send(held_up) fails e and e.code == "changed_elsewhere"
-      expect admin.send(Server.people.list()) == newer
+      expect admin.send(Server.people.list()).people == newer
     }
   })
 }
@@ -94,7 +101,7 @@ test "a coordinator invites another, demotes them, and disables them" with scena
     anonymous().send(Server.reset.set_password(mailed_code("ann", since), "a-password"))
 
     ann = signed_in("ann")
-    expect ann.send(Server.people.list()).size == 2
+    expect ann.send(Server.people.list()).people.size == 2
     office.click("Change ann@example.com")
     office.click(role(:menuitemradio, "Rider"))
     expect ann.send(Server.people.list()) fails e and e.kind is :forbidden
@@ -141,7 +148,7 @@ test "a mechanic can't invite, confirm or disable anyone" with scenarios {
     (musa, (_, amal_id), _) = (mechanic("musa"), invited("amal"), joined("nour"))
     admin = signed_in("admin")
     nour_id = id_of(admin, "nour")
-    expect musa.send(Server.people.invite("cy", "cy@example.com", :rider)) fails e
+    expect musa.send(invitation(admin, "cy", "cy@example.com", :rider)) fails e
       and e.kind is :forbidden
     expect musa.send(decision(admin, nour_id, :make(:rider))) fails e and e.kind is :forbidden
     expect musa.send(decision(admin, amal_id, :disable)) fails e and e.kind is :forbidden
@@ -163,7 +170,7 @@ test "a coordinator can't change their own role, whether or not there's another"
     if each(false, true) { _ = invited("ann", :coordinator) }
     for given in [Role.rider, :mechanic, :newcomer] {
       expect decide(admin, id_of(admin, "admin"), :make(given)) fails e and e.kind is :forbidden
-      expect admin.send(Server.people.invite("Me", "admin@example.com", given)) fails e
+      expect admin.send(invitation(admin, "Me", "admin@example.com", given)) fails e
         and e.code == "taken"
       expect admin.send(Server.account.me()).role is :coordinator
     }
@@ -184,8 +191,8 @@ test "when two coordinators demote each other at once, one is left" with scenari
 test "withdrawing an invitation ends its link, and frees its address" with scenarios, test_tabs {
   play(() => {
     (admin, since) = (signed_in("admin"), checkpoint())
-    admin.send(Server.people.invite("Amal", "amal@example.com", :mechanic))
-    admin.send(Server.people.invite("Bilal", "bilal@example.com", :rider))
+    admin.send(invitation(admin, "Amal", "amal@example.com", :mechanic))
+    admin.send(invitation(admin, "Bilal", "bilal@example.com", :rider))
     (amals_code, bilals_code) = (mailed_code("amal", since), mailed_code("bilal", since))
 
     office = admin.open_tab("/people")
@@ -204,8 +211,8 @@ test "withdrawing an invitation ends its link, and frees its address" with scena
 
 test "an invitation that has been accepted can't be withdrawn" with scenarios {
   play(() => {
-    (amal, amal_id) = invited("Amal")
-    expect signed_in("admin").post_call(Server.people.withdraw(amal_id)).status() == 409
+    ((amal, amal_id), admin) = (invited("Amal"), signed_in("admin"))
+    expect admin.post_call(withdrawal(admin, amal_id)).status() == 409
     expect amal.send(Server.account.me()).name == "Amal"
   })
 }

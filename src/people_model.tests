@@ -148,7 +148,7 @@ fn Story.accept(edit self, who: Who) {
 }
 
 fn Story.expect_agreement(self) {
-  listed = signed_in(@model.coordinators()[0].name).send(Server.people.list())
+  listed = signed_in(@model.coordinators()[0].name).send(Server.people.list()).people
   expect listed.size == @model.accounts.size
   for who, account in @model.accounts {
     person = listed.first_where(it => it.email == "{who.name}@example.com")

@@ -2,7 +2,7 @@ import test_tabs { open_tab }
 import server/scenarios { anonymous, checkpoint }
 import ./account { mailed_code, sign_in_by_form, signed_in }
 import ./main { play }
-import ./people { rider }
+import ./people { invite_as, rider }
 
 test "a mailed link replaces a forgotten password, and works once" with scenarios, test_tabs {
   play(() => {
@@ -27,7 +27,7 @@ test "an invitation's link still works after its reader changes the language"
     with scenarios, test_tabs {
   play(() => {
     since = checkpoint()
-    signed_in("admin").send(Server.people.invite("Amal", "amal@example.com", :rider))
+    invite_as(signed_in("admin"), "Amal", :rider)
     tab = open_tab("/reset#{mailed_code("amal", since)}")
     tab.click("العربية")
     tab.type("كلمة المرور", "a-password")

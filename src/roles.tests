@@ -4,13 +4,14 @@ import server/saved_state
 import server/scenarios { TestClient, kill, start, stored_rows, wait }
 import ./account { joined, signed_in }
 import ./main { play, play_on }
-import ./people { Decision, decide, decide_on, id_of, rider }
+import ./people { Decision, decide, decide_on, id_of, invitation, rider, withdrawal }
 import ./state { database }
 
 with scenarios
 
 fn expect_the_riders_listed(admin: TestClient) {
-  riders = admin.send(Server.people.list()).filter(it => it.role is :rider and not it.is_disabled)
+  riders =
+    admin.send(Server.people.list()).people.filter(it => it.role is :rider and not it.is_disabled)
   listed = stored_rows("riders")
   expect listed.size == riders.size
   expect riders.all(person => listed.any(row => row.key.contains(person.id)))
@@ -27,7 +28,7 @@ test "the list of riders follows whatever a coordinator does to the accounts" (
     _ = (rider("amal"), joined("nour"))
     admin = signed_in("admin")
     for role in [Role.rider, invited_as] {
-      admin.send(Server.people.invite("hadi", "hadi@example.com", role))
+      admin.send(invitation(admin, "hadi", "hadi@example.com", role))
       expect_the_riders_listed(admin)
     }
 
@@ -36,7 +37,7 @@ test "the list of riders follows whatever a coordinator does to the accounts" (
       expect_the_riders_listed(admin)
     }
 
-    admin.send(Server.people.withdraw(id_of(admin, "hadi")))
+    admin.send(withdrawal(admin, id_of(admin, "hadi")))
     expect_the_riders_listed(admin)
   })
 }
@@ -75,7 +76,7 @@ test "a start lists the riders as an earlier release left them" {
     (_, _, admin) = (rider("amal"), joined("nour"), signed_in("admin"))
     start(["BUILD=old"])
     start(["BUILD=new"])
-    expect admin.send(Server.people.list()).map(it => (it.role, it.is_disabled))
+    expect admin.send(Server.people.list()).people.map(it => (it.role, it.is_disabled))
       == [(:coordinator, false), (:rider, true), (:rider, false)]
     expect_the_riders_listed(admin)
   })

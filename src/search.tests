@@ -4,7 +4,7 @@ import server/scenarios
 import ./account { signed_in }
 import ./busy { give_contact }
 import ./main { play }
-import ./people { mechanic, rider }
+import ./people { invitation, mechanic, rider }
 import ./story { offer, shared_problem, verdict_on }
 
 with scenarios, test_tabs
@@ -30,7 +30,7 @@ test "every search finds either letter by the other, and no third letter by them
   saved = each("ه", "ة")
   play(() => {
     (amal, musa, admin) = (rider("amal"), mechanic("musa"), signed_in("admin"))
-    admin.send(Server.people.invite("فاطم{saved}", "fatima@example.com", :rider))
+    admin.send(invitation(admin, "فاطم{saved}", "fatima@example.com", :rider))
     give_contact(amal, "", "العقب{saved}")
     for is_solved in [true, false] {
       problem = shared_problem([copy amal], "مهم{saved}\u{064c}، والعجل{saved} تهتز")

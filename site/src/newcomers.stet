@@ -1,12 +1,14 @@
 // The two ways in: the coordinator confirms someone who has joined, or invites them.
 import avatar { Avatar }
 import calls
+import calls { Seen }
 import icons { Icon }
 import messages
 import widgets/dialog
 import widgets/toasts
 import ../../src/people
 import ../../src/people { Person, Standing }
+import ../../src/account { UserName }
 import ../../src/roles { Role }
 import ./layout { Field }
 import ./steady { SteadyButton }
@@ -39,7 +41,7 @@ pub view Newcomers(waiting: List<Person>) {
 }
 
 pub fn standing_of(person: Person) -> Standing {
-  Standing { id: person.id, role: person.role, is_disabled: person.is_disabled }
+  Standing { id: person.id, email: person.email, last_decision: person.last_decision }
 }
 
 view Newcomer(person: Person) {
@@ -64,20 +66,31 @@ view Newcomer(person: Person) {
   </li>
 }
 
-pub view InviteButton() {
+pub view InviteButton(decision_count: Int) {
   var is_open = false
 
   <button class="primary" on.click={@is_open = true}>
     <Icon name={icons.user_plus}/>{say(:invite_someone)}
   </button>
-  if @is_open { <Invitation on.close={@is_open = false}/> }
+  if @is_open { <Invitation decision_count={decision_count} on.close={@is_open = false}/> }
 }
 
-view Invitation(on.close) {
+view Invitation(decision_count: Int, on.close) {
+  // The dialog hides the list, so this doesn't follow it until they've been told of a change.
+  var count_at_opening: Int? = decision_count
+
+  fn send(name: UserName, email: Text, role: Role) {
+    // allow(unchecked-edit): Nobody reads the count, which is only for the server to compare.
+    await Server.people.invite(Seen.of(@count_at_opening else decision_count), name, email, role) catch refusal {
+      if refusal.code == "changed_elsewhere" { @count_at_opening = none }
+      fail refusal
+    }
+  }
+
   <dialog.Dialog aria-label={say(:invite_someone)} on.close={on.close()}>
     <form
       on.submit={
-        await Server.people.invite(form)
+        await send(form)
         toasts.show(say(:sent), kind: :success)
         await on.close()
       }

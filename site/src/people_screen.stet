@@ -34,7 +34,7 @@ table Say                   | text: Literal? {
 Say is translated
 
 view PeopleScreen() at "/people" in Shell {
-  live everyone = await Server.people.list()
+  live roster = await Server.people.list()
   live roles = Role.all.map(role => FilterOption { value: role.name, label: words.role_name(role) })
   live columns = [
     data_table.column("name", say(:name), also_shows: ["spellings"]),
@@ -43,17 +43,17 @@ view PeopleScreen() at "/people" in Shell {
     data_table.actions_column(say(:change), width: 72),
   ]
   live rows =
-    @everyone.map(person => Person { ..person, spellings: spelling.both_ways(person.name) })
+    @roster.people.map(person => Person { ..person, spellings: spelling.both_ways(person.name) })
   live table = data_table.table(@rows, person => person.id, @columns, default_sort: "name")
 
   <title>{say(:heading)}</title>
   <main class="flow">
     <header>
       <hgroup><h1>{say(:heading)}</h1><p>{say(:lead)}</p></hgroup>
-      <InviteButton/>
+      <InviteButton decision_count={@roster.decision_count}/>
     </header>
     <Newcomers
-      waiting={@everyone.filter(person => person.role is :newcomer and not person.is_disabled)}
+      waiting={@roster.people.filter(person => person.role is :newcomer and not person.is_disabled)}
     />
     <DataTable table={@table} label={say(:heading)}>
       view cell(person, field) {
@@ -103,7 +103,7 @@ view PersonMenu(person: Person) {
       {say(if person.is_disabled { :enable } else { :disable })}
     </menus.MenuItem>
     if person.is_invited {
-      <menus.MenuItem on.click={await Server.people.withdraw(person.id)}>
+      <menus.MenuItem on.click={await Server.people.withdraw(@decision.seen)}>
         {say(:withdraw)}
       </menus.MenuItem>
     }
