@@ -26,6 +26,23 @@ test "a double press on Confirm doesn't give the next stranger a vote" {
   })
 }
 
+test "a second press doesn't back the next problem, however slow the reply" {
+  reply_takes = each(50ms, 500ms, 3s)
+  play(() => {
+    amal = rider("amal")
+    for title in ["Sand", "Seat"] { _ = shared_problem([copy amal], title) }
+    tab = rider("eid").open_tab("/")
+    tab.set_network(:late_reply(reply_takes))
+    tab.click("I have this too: Sand")
+    wait(300ms)
+    tab.click("I have this too: Seat")
+    wait(reply_takes + 1700ms)
+    expect queue_seen_by(amal) == ["Sand: 2", "Seat: 1"]
+    tab.click("I have this too: Seat")
+    expect queue_seen_by(amal) == ["Sand: 2", "Seat: 2"]
+  })
+}
+
 test "in every list, a second press does nothing at once, and works after a pause" {
   play(() => {
     admin = signed_in("admin")
