@@ -43,6 +43,7 @@ A *request* asks for a problem's present remedy, outside the vote. *Follow up* h
 - A rider may have up to 50 unsolved problems at a time. Nobody else can remove one, even if it's abusive.
 - Two people may have the same name, and anyone can change theirs.
 - For a second after a rider backs a problem or undoes that, another such press is ignored, in case their hand shook. The same goes for a coordinator's Confirm and Turn away.
+- Every pause covers the second after the press, however slow the reply, and the second after the reply, even if that's a refusal.
 - An offer or a verdict is refused if it has been overtaken from another device. So is a press to back or stop backing once that person's backing has changed since, and a press to take up once that problem has been taken up since. Other riders' backing never makes a rider's press outdated.
 - Of equally backed problems, the one that was posted first goes first.
 - A problem with no backers stays at the end of the queue, and can't be taken up or given a remedy.

@@ -4,7 +4,7 @@ import icons { Icon }
 import messages
 import ../../src/backing
 import ../../src/summary { Summary }
-import ./steady
+import ./steady { SteadyButton }
 
 table Say                 | text: Literal? {
   back                    | `I have this too`
@@ -21,11 +21,7 @@ pub view BackingButton(summary: Summary) {
   live decision = calls.deciding_on(summary.subject)
   live title = summary.subject.details.title
 
-  action toggle() {
-    skip if running
-
-    if steady.rest.running { return }
-
+  fn toggle() {
     // allow(unchecked-edit): Nobody reads the count, which is only for the server to compare.
     changes = Seen.of(summary.my_backing_changes)
     if summary.is_backed_by_me {
@@ -33,8 +29,6 @@ pub view BackingButton(summary: Summary) {
     } else {
       await Server.backing.back(@decision.seen, changes)
     }
-
-    steady.rest()
   }
 
   if not summary.may_change_backing { return }
@@ -42,15 +36,15 @@ pub view BackingButton(summary: Summary) {
     if summary.is_backed_by_me {
       <span class="backed"><Icon name={icons.check}/>{say(:backed)}</span>
     }
-    <button
+    <SteadyButton
       type="button"
       class.link={summary.is_backed_by_me}
       aria-label={say(
         if summary.is_backed_by_me { :stop_named(@title) } else { :back_named(@title) }
       )}
-      on.click={toggle()}
+      on.press={await toggle()}
     >
       if summary.is_backed_by_me { {say(:stop)} } else { <Icon name={icons.hand}/>{say(:back)} }
-    </button>
+    </SteadyButton>
   </div>
 }

@@ -36,8 +36,8 @@ pub view NewChair() {
     @confirming = none
 
     // allow(unchecked-edit): It's the list that they were shown, which doesn't follow the query.
-    await Server.new_chair.confirm(Seen.of(listed.map(it => it.tie)))
-    steady.rest()
+    seen = Seen.of(listed.map(it => it.tie))
+    await steady.rest_around(() => await Server.new_chair.confirm(seen))
     toasts.show(say(:done), kind: :success)
   }
 

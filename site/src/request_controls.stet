@@ -79,18 +79,15 @@ pub view YourRequest(title: Text, asking: Asking) {
 
 view AnswerForm(stamp: Stamp) {
   fn send(answer: Answer, note: Note) {
-    steady.rest()  // The form may go before the reply comes.
-
     // allow(unchecked-edit): Nobody reads the stamp, which is only for the server to compare.
-    await Server.requests.reply(Seen.of(stamp), answer, note)
-    steady.rest()
+    await steady.rest_around(() => await Server.requests.reply(Seen.of(stamp), answer, note))
     toasts.show(say(if answer is :not_reached { :still_open } else { :closed }), kind: :success)
   }
 
   <form
     key={stamp.remedy_number}
     on.submit={
-      if steady.rest.running { return }
+      if steady.is_resting() { return }
       await send(form)
       form.reset()
     }

@@ -4,7 +4,7 @@ import calls
 import icons { Icon }
 import messages
 import widgets/toasts
-import ../../src/remedy { Verdict }
+import ../../src/remedy { Note, Verdict }
 import ../../src/verdicts
 import ../../src/verdicts { Ballot }
 import ./steady
@@ -57,11 +57,15 @@ pub view YourVerdict(ballot: Ballot) {
 view VerdictForm(ballot: Ballot, on.close) {
   live decision = calls.deciding_on(ballot)
 
+  fn send(verdict: Verdict, note: Note) {
+    // If this solves the problem, “I need this too” takes the form's place.
+    await steady.rest_around(() => await Server.verdicts.give(@decision.seen, verdict, note))
+  }
+
   <form
     key={ballot.remedy_number}
     on.submit={
-      await Server.verdicts.give(@decision.seen, form)
-      steady.rest()  // If that solved the problem, “I need this too” has taken this form's place.
+      await send(form)
       toasts.show(say(:thanks), kind: :success)
       await on.close()
     }
