@@ -7,7 +7,7 @@ import ./people { mechanic, rider }
 import ./remedy_mail { mails_to }
 import ./repairs
 import ./sand { Sand, sand_in_the_queue }
-import ./story { mark, offer, shared_problem, verdict_on }
+import ./story { ask, mark, offer, shared_problem, verdict_on }
 
 with scenarios
 
@@ -16,6 +16,8 @@ table Letter | says: Str {
   reminder   | "says that it has fitted"
   invitation | "You can back this problem now"
 }
+
+const every_letter: List<Letter> = [:offer, :reminder, :invitation]
 
 fn letters_to(name: Str, since: Checkpoint) -> List<Letter> {
   mails = mails_to(name, since)
@@ -69,4 +71,69 @@ test "after ten days' outage, each rider gets just the mail that's still wanted"
     expect letters_to("bilal", since) == if is_withdrawn { [] } else { [:offer] }
     expect letters_to("dana", since) == if is_withdrawn { [] } else { [:offer, :reminder] }
   })
+}
+
+type Status = Int where 400 <= it <= 599
+type Trouble = down | refuses_everyone(Status) | refuses_dana(Status)
+type Hours = Int where 1 <= it <= 30 * 24
+
+// Has one mail of each kind fall due to both Amal and Dana, just after `trouble`.
+fn owe_every_letter(trouble: fn()) {
+  (riders, musa) = (["amal", "dana"].map(name => rider(name)), mechanic("musa"))
+  (sand, brakes) = (shared_problem(riders, "Sand"), shared_problem([rider("bilal")], "Brakes"))
+  for problem in [sand, brakes] { offer(musa, problem) }
+  for name in ["amal", "dana"] { mark(musa, sand, name) }
+  for asker in riders { ask(asker, brakes) }
+  wait(7 * 24h - 1m)
+  trouble()
+  musa.send(Server.repairs.withdraw(brakes.id, 1))
+  offer(musa, shared_problem(riders, "Seat"))
+  wait(1m + 2s)
+}
+
+fn outlasts(trouble: Trouble, hours: Hours, restarts: Bool) {
+  play(() => {
+    var since = checkpoint()
+    owe_every_letter(() => {
+      since = checkpoint()
+      match trouble {
+        :down => set_peer("smtp", :down)
+        :refuses_everyone(status) => set_peer("smtp", :status(status))
+        :refuses_dana(status) => refuse("dana", status)
+      }
+    })
+
+    expect letters_to("amal", since) == if trouble is :refuses_dana(_) { every_letter } else { [] }
+    wait(hours * 30m)
+    if restarts { restart() }
+    wait(hours * 30m)
+    expect letters_to("dana", since) == []
+    set_peer("smtp", :ok)
+    for _ in 0..2 {
+      wait(6h)
+      expect letters_to("amal", since) == every_letter and letters_to("dana", since) == every_letter
+      restart()
+    }
+  })
+}
+
+test "whatever the relay answers for up to 30 days, each mail then goes once" (
+  trouble: Trouble,
+  hours: Hours,
+  restarts: Bool,
+) {
+  set_time_limit(5m)
+  outlasts(trouble, hours, restarts)
+}
+
+test "so it does after all 30 days of the usual answers" {
+  set_time_limit(5m)
+  trouble = each(
+    Trouble.down,
+    :refuses_everyone(550),
+    :refuses_dana(452),
+    :refuses_dana(530),
+    :refuses_dana(552),
+  )
+  outlasts(trouble, 30 * 24, restarts: true)
 }
