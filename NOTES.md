@@ -37,6 +37,7 @@ A *request* asks for a problem's present remedy, outside the vote. *Follow up* h
 18. It does all that they confirmed, or nothing.
 19. Nobody gets in by an invitation that was withdrawn when its sender stopped being a coordinator.
 20. A late press never undoes a newer decision about an account.
+21. Trouble with the mail that ends within 30 days never costs a rider a remedy's mail that's still wanted.
 
 ## Other rules that people will notice
 - Posting a problem backs it.
@@ -49,7 +50,7 @@ A *request* asks for a problem's present remedy, outside the vote. *Follow up* h
 - A problem with no backers stays at the end of the queue, and can't be taken up or given a remedy.
 - A mechanic has one problem on the bench at a time. Offering a remedy frees the bench.
 - Riders can still back a problem, or stop backing it, while it's on the bench.
-- Everyone on a remedy's list is mailed, in Arabic and English, when it's offered. Mail that's held up isn't sent to someone who has by then given any verdict on that remedy.
+- Everyone on a remedy's list is mailed, in Arabic and English, when it's offered. Mail that's held up isn't sent to someone who has by then given any verdict on that remedy, or once that remedy is no longer on trial.
 - A remedy has failed as soon as more than a third of its list say so, since two-thirds can then no longer agree.
 - Silence counts for neither side, and there's no deadline. The remedy waits, with the silent backers named, until they answer or the workshop withdraws it.
 - A mechanic may withdraw their remedy at any time, and any number of times.

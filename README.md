@@ -8,6 +8,8 @@ A rider who gets a different chair can undo their backing and close their reques
 
 Disabling a coordinator, or giving them another role, withdraws the unaccepted invitations that they were the last to send. That has two limits, so look through People afterward. An account whose invitation has been accepted stays. So does an invitation from a release that didn't yet record who sent each one.
 
+Riders are mailed about an offer, reminded after they've been fitted, and told when they can back a problem. Whatever the relay answers, each of those is tried again after waits of up to an hour, through restarts, and holds up nobody else's. There's no time limit, so it outlasts 30 days of trouble and more. It stops only when the relay takes it or it's no longer wanted. So if the log keeps showing an address that's gone for good, disable that account. A mail can go twice only if the relay takes it and the server never hears so. Both copies then have one Message-ID, by which many mailboxes hide the second. Codes and links for accounts aren't covered by this, and have to be asked for again if they don't come.
+
 NOTES.md has the rules, who may do what, and any open question. REVIEWS.md has the bugs that reviews have found.
 
 ## Trying it
@@ -117,7 +119,7 @@ Everything else:
 - Joining, signing in, inviting, withdrawing an invitation, giving roles, and disabling and enabling accounts. That includes that nobody changes their own role, though the compiler also refuses the library's permissions that would allow it.
 - Who may read what, apart from the above, and that only a coordinator sees email addresses.
 - The searches, and that the library's refusals have Arabic.
-- Who is mailed and when, including the reminder after seven days.
+- Who is mailed and when, including the reminder after seven days, and trying again through 30 days of refusals or outage.
 - The pause that guards against a shaking hand, late changes to accounts, races, lost replies and restarts.
 
 src/model.tests also plays generated stories on the running server, with restarts, held-up presses and riders who leave and come back, and compares each step with a plain model. That includes requests, marks and a different chair. It resends each earlier press that changed a problem, which has to be refused. src/people_model.tests does the same for invitations, roles and disabling. No native speaker has reviewed the Arabic.
@@ -125,7 +127,7 @@ src/model.tests also plays generated stories on the running server, with restart
 ## Finding your way
 
 - src/problem.stet has a problem's life, and share/tally.stet the count that decides it.
-- src/need.stet has a rider's request and mark, which src/requests.stet and src/marks.stet change. src/remedy_mail.stet, src/setback_mail.stet and src/reminders.stet mail riders.
+- src/need.stet has a rider's request and mark, which src/requests.stet and src/marks.stet change. src/remedy_mail.stet, src/setback_mail.stet and src/reminders.stet mail riders, by way of src/rider_mail.stet.
 - src/people.stet has what a coordinator does to accounts, and src/decisions.stet how a late press there is known.
 - src/new_chair.stet makes a rider's separate presses for them, in one change.
 - src/rules.stet has the rules that src/state.stet holds every change to. src/access.stet says who may do what.

@@ -2,7 +2,6 @@
 import json { Json }
 import server/backend { Tx }
 import server/jobs
-import ./mail_settings
 import ./mail_settings { Mailer }
 import ./rider_mail
 import ./state { database }
@@ -25,11 +24,7 @@ pub fn tell_backers(edit tx: Tx, problem_id: Str, remedy_number: Int, list: Set<
   }
 }
 
-// Sends the mail until the server stops. `account_mail` logs what's wrong with the settings.
-pub fn send_all() {
-  (mailer, site_url) = (mail_settings.mailer(), mail_settings.site_url()) catch _ { return }
-  Notices {}.run_calls(database, :one_peer, job => send(mailer, site_url, job))
-}
+pub fn send_all() { rider_mail.run(Notices {}, send) }
 
 // If this fails, it's called again later, by when the verdict may no longer be needed.
 fn send(mailer: Mailer, site_url: Href, job: jobs.Job<Notice>) {

@@ -1,6 +1,9 @@
+import error
+import tasks
+import server/saved_state
 import server/scenarios { Checkpoint, checkpoint, kill, set_peer, start, wait }
 import ./account { signed_in }
-import ./main { play }
+import ./main { play, play_on }
 import ./people { decide, decide_on, invited, mechanic, rider }
 import ./repairs
 import ./remedy { Verdict }
@@ -108,5 +111,42 @@ test "held-up mail goes to just the riders who have said nothing of the remedy o
     wait(1h)
     expect names.map(name => mails_to(name, since).size)
       == doings.map(it => if it is :judges(_) | :leaves { 0 } else { 1 }) + [1, 1, 1, 1]
+  })
+}
+
+fn either_build() -> u8 {
+  if Env.get("BUILD") != "old" { return main.main() }
+  old_build() catch _ { return 1 }
+  0
+}
+
+// This stands for a release that gives up each mail at its next try.
+fn old_build() {
+  with saved_state.Store = database.open(state.store_options) {
+    tasks.cancel_when(
+      () => _ = tasks.sleep(1s),
+      () => {
+        Notices {}.run_calls(database, :exact, _ => fail jobs.give_up(error.other("refused")))
+      },
+    )
+  }
+}
+
+test "mail that an earlier release gave up is sent, if it's still wanted" {
+  play_on(either_build, () => {
+    (riders, musa) = (["amal", "bilal", "dana"].map(name => rider(name)), mechanic("musa"))
+    (sand, since) = (shared_problem(riders, "Sand"), checkpoint())
+    set_peer("smtp", :down)
+    offer(musa, sand)
+    riders[0].send(verdict_on(sand, :worked))
+    wait(1s)
+    kill()
+    wait(1h)
+    start(["BUILD=old"])
+    expect since.was_logged("gave up on")
+    set_peer("smtp", :ok)
+    start(["BUILD=new"])
+    wait(1m)
+    expect ["amal", "bilal", "dana"].map(name => mails_to(name, since).size) == [0, 1, 1]
   })
 }

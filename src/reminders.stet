@@ -2,7 +2,6 @@
 import json { Json }
 import server/jobs
 import server/saved_state { Tx }
-import ./mail_settings
 import ./mail_settings { Mailer }
 import ./rider_mail
 import ./state { State, database }
@@ -37,11 +36,7 @@ fn queue(edit db: State, edit tx: Tx, key: (Text, Text)) {
   if reminder.is_wanted(db) { Reminders {}.add(edit tx, reminder.problem_id, reminder) }
 }
 
-// Sends the mail until the server stops. `account_mail` logs what's wrong with the settings.
-pub fn send_all() {
-  (mailer, site_url) = (mail_settings.mailer(), mail_settings.site_url()) catch _ { return }
-  Reminders {}.run_calls(database, :one_peer, job => send(mailer, site_url, job))
-}
+pub fn send_all() { rider_mail.run(Reminders {}, send) }
 
 // If this fails, it's called again later, by when they may have answered.
 fn send(mailer: Mailer, site_url: Href, job: jobs.Job<Reminder>) {

@@ -137,3 +137,19 @@ test "so it does after all 30 days of the usual answers" {
   )
   outlasts(trouble, 30 * 24, restarts: true)
 }
+
+test "however much mail one refused address has waiting, everyone else's goes at once" {
+  set_time_limit(5m)
+  status = each(421, 452, 530, 550)
+  play(() => {
+    (amal, dana, musa) = (rider("amal"), rider("dana"), mechanic("musa"))
+    refuse("dana", status)
+    for i in 0..20 {
+      since = checkpoint()
+      offer(musa, shared_problem([copy dana, copy amal], "Problem {i}"))
+      wait(2s)
+      expect letters_to("amal", since) == [:offer]
+      if i >= 12 { wait(37m) }
+    }
+  })
+}

@@ -3,7 +3,6 @@
 import json { Json }
 import server/backend { Tx }
 import server/jobs
-import ./mail_settings
 import ./mail_settings { Mailer }
 import ./problem { Problem }
 import ./remedy { Remedy }
@@ -42,11 +41,7 @@ pub fn tell_requesters(
   }
 }
 
-// Sends the mail until the server stops. `account_mail` logs what's wrong with the settings.
-pub fn send_all() {
-  (mailer, site_url) = (mail_settings.mailer(), mail_settings.site_url()) catch _ { return }
-  Invitations {}.run_calls(database, :one_peer, job => send(mailer, site_url, job))
-}
+pub fn send_all() { rider_mail.run(Invitations {}, send) }
 
 // If this fails, it's called again later, by when they may back it, or it may have another remedy.
 fn send(mailer: Mailer, site_url: Href, job: jobs.Job<Invitation>) {
