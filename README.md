@@ -10,6 +10,8 @@ Disabling a coordinator, or giving them another role, withdraws the unaccepted i
 
 Riders are mailed about an offer, reminded after they've been fitted, and told when they can back a problem. Whatever the relay answers, each of those is tried again after waits of up to an hour, through restarts, and holds up nobody else's. There's no time limit, so it outlasts 30 days of trouble and more. It stops only when the relay takes it or it's no longer wanted. So if the log keeps showing an address that's gone for good, disable that account. A mail can go twice only if the relay takes it and the server never hears so. Both copies then have one Message-ID, by which many mailboxes hide the second. Codes and links for accounts aren't covered by this, and have to be asked for again if they don't come.
 
+A rider can save any 30 characters as their phone. Follow up makes that a link only if it's 7 to 15 Western or Arabic digits, perhaps after a plus sign, ignoring spaces, hyphens and invisible marks. It shows any other entry as plain text, with its words in their own direction and each number from left to right.
+
 NOTES.md has the rules, who may do what, and any open question. REVIEWS.md has the bugs that reviews have found.
 
 ## Trying it

@@ -40,7 +40,8 @@ test "a later remedy waits for all of its backers, whatever they said of an earl
     tab.type("Search", "brakes")
     expect tab.texts(css("tbody strong")) == ["Amal", "Bilal", "Dana", "Hadi", "Zaid"]
     expect tab.texts(css("tbody .badge")) == List.filled(5, "Verdict missing")
-    expect tab.texts(css("tbody q")) == [] and tab.texts(css("tbody bdo")) == ["+962 79 555 0101"]
+    expect tab.texts(css("tbody q")) == []
+      and tab.texts(css("tbody .phone")) == ["+962 79 555 0101"]
 
     workshop.amal.send(verdict_on(workshop.brakes, :failed, remedy: remedy))
     workshop.zaid.send(verdict_on(workshop.brakes, :worked, remedy: remedy))
@@ -51,7 +52,7 @@ test "a later remedy waits for all of its backers, whatever they said of an earl
     expect tab.texts(css("tbody strong")) == ["Bilal", "Dana", "Hadi"]
     expect tab.texts(css("tbody .badge"))
       == ["Verdict missing", "It hasn't reached them", "Verdict missing"]
-    expect tab.texts(css("tbody q")) == ["No lift yet."] and tab.count(css("tbody bdo")) == 0
+    expect tab.texts(css("tbody q")) == ["No lift yet."] and tab.count(css("tbody .phone")) == 0
   })
 }
 
@@ -74,7 +75,7 @@ test "the workshop can filter for requests" with test_tabs {
     expect tab.texts(css("tbody strong")) == ["amal", "bilal", "dana", "eid"]
     tab.click("Filter by Kind")
     tab.click(css("label:has([type=checkbox])", text: "Request 1"))
-    expect tab.texts(css("tbody strong, tbody .badge, tbody q, tbody bdo"))
+    expect tab.texts(css("tbody strong, tbody .badge, tbody q, tbody .phone"))
       == ["eid", "It hasn't reached them", "No ride", "079 eid"]
   })
 }

@@ -139,7 +139,7 @@ test "a backer whom the remedy never reached still has it asked for once it's so
     dana.send(verdict_on(sand, :not_reached, note: "No ride"))
     scene.decide(has_worked: true)
     workshop = musa.open_tab("/follow-up")
-    expect workshop.texts(css("tbody strong, tbody q, tbody bdo"))
+    expect workshop.texts(css("tbody strong, tbody q, tbody .phone"))
       == ["dana", "No ride", "079 dana"]
     workshop.visit("/solved")
     expect workshop.is_visible("1 rider still needs it")

@@ -9,6 +9,7 @@ import ../../src/follow_up { Awaited, Fitting, Holdup, Kind }
 import ../../src/marks
 import ./fitted { FittedBy }
 import ./layout { Shell }
+import ./phone { Phone }
 import ./spelling
 import ./steady { SteadyButton }
 import ./words
@@ -108,9 +109,7 @@ view Cell(row: Awaited, field: Text) {
       if not row.note.is_blank() { <div class="muted"><q dir="auto">{row.note}</q></div> }
     </div>
     "problem" => <a href="/problems/{row.problem_id}"><bdi>{row.problem}</bdi></a>
-    "phone" => if not row.phone.is_blank() {
-      <a href="tel:{dialable(row.phone)}"><bdo dir="ltr">{row.phone}</bdo></a>
-    }
+    "phone" => <Phone entry={row.phone}/>
     "town" => <bdi>{row.town}</bdi>
     "fitting" => <Marking row={row}/>
     else => <RelativeTime at={row.offered_at} is_past={true}/>
@@ -149,20 +148,4 @@ view Marking(row: Awaited) {
       {say(if @is_fitted { :undo } else { :fitted })}
     </SteadyButton>
   </div>
-}
-
-// A number is kept as it was typed, which may be with spaces or in Arabic digits. A link would
-// escape a plus sign, so that becomes Jordan's prefix for calling abroad.
-fn dialable(phone: Str) -> Text {
-  var number = ""
-  for character in phone.chars {
-    match character {
-      '+' => number.add("00")
-      '0'..='9' => number.push_char(character)
-      '٠'..='٩' => number.add("{Int(character) - Int('٠')}")
-      else => {}
-    }
-  }
-
-  number
 }
