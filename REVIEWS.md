@@ -1,5 +1,7 @@
 # Reviews
 
+Each review is as it was written. Since then, the first review's three bugs have been fixed, and so have the second's dropped mail and a disabled coordinator's invitations. The question about a different chair is settled in NOTES.md. The second review's two bugs about towns are still open.
+
 ## 2027-01-09, a second review, of 0484d61
 
 I looked where the review below didn't, and found three more bugs, the last two of them small. None is in the vote. The code hasn't changed since that review, so its bugs and gaps still stand.
