@@ -113,8 +113,14 @@ form.card { max-width: none }
   font-weight: 700;
 }
 
-/* The list of withdrawn invitations may be long, and has to leave room to invite them again. */
+/* The list of withdrawn invitations may be long, and mustn't cover the form that invites them again. */
 .toast[data-kind=warning] { max-height: 25vh; align-items: start; overflow-y: auto; white-space: pre-line }
+
+dialog .toasts:has([data-kind=warning]) {
+  --toasts-inset: 0.5rem 1rem auto auto;
+
+  .toast { max-height: 6.5rem }
+}
 
 /* Signing in */
 .sign-in { width: 100%; max-width: 24rem; margin-inline: auto }
