@@ -33,7 +33,7 @@ pub type State {
   // nothing.
   pub senders: store.Table<Text, Text> = store.Table(),
 
-  // See decisions.stet.
+  // The number of the last decision about each address, and how many there have been in all.
   pub decisions: store.Table<Text, Int> = store.Table(),
   pub decision_count: Int = 0,
 }
@@ -72,7 +72,16 @@ pub State is saved_state.Stored {
   // nothing is saved. `stet prove` shows that no change breaks one that has a `proved require`.
   fn rules(before: State, after: State, edit tx: saved_state.Tx) {
     // A new table won't compile until it's listed here. Give it a rule, or write `name: _`.
-    State { names, problems, contacts, riders, reminders: _, senders, decisions: _, decision_count: _ } = after
+    State {
+      names,
+      problems,
+      contacts,
+      riders,
+      reminders: _,
+      senders,
+      decisions: _,
+      decision_count: _,
+    } = after
 
     only_own_name = names.all_changes(before.names, (member_id, _, _) => member_id == tx.user_id)
     kept_names = tx.keeps_rule(

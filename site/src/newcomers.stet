@@ -72,7 +72,9 @@ pub view InviteButton(decision_count: Int) {
   <button class="primary" on.click={@is_open = true}>
     <Icon name={icons.user_plus}/>{say(:invite_someone)}
   </button>
-  if @is_open { <Invitation decision_count={decision_count} on.close={@is_open = false}/> }
+  if @is_open {
+    <Invitation decision_count={decision_count} on.close={@is_open = false}/>
+  }
 }
 
 view Invitation(decision_count: Int, on.close) {
@@ -81,7 +83,8 @@ view Invitation(decision_count: Int, on.close) {
 
   fn send(name: UserName, email: Text, role: Role) {
     // allow(unchecked-edit): Nobody reads the count, which is only for the server to compare.
-    await Server.people.invite(Seen.of(@count_at_opening else decision_count), name, email, role) catch refusal {
+    seen = Seen.of(@count_at_opening else decision_count)
+    await Server.people.invite(seen, name, email, role) catch refusal {
       if refusal.code == "changed_elsewhere" { @count_at_opening = none }
       fail refusal
     }

@@ -28,7 +28,7 @@ table Say                   | text: Literal? {
   disable                   | `Disable this account`
   enable                    | `Enable this account`
   withdraw                  | `Withdraw the invitation`
-  withdrawn | `These invitations were withdrawn, since their sender is no longer a coordinator:`
+  withdrawn                 | `These invitations were withdrawn, since their sender is no longer a coordinator:`
 }
 
 Say is translated
