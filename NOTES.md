@@ -40,54 +40,42 @@ A *request* asks for a problem's present remedy, outside the vote. *Follow up* h
 21. Trouble with the mail that ends within 30 days never costs a rider a remedy's mail that's still wanted.
 
 ## Other rules that people will notice
-- Posting a problem backs it.
-- A rider may have up to 50 unsolved problems at a time. Nobody else can remove one, even if it's abusive.
-- Two people may have the same name, and anyone can change theirs.
-- For a second after a rider backs a problem or undoes that, another such press is ignored, in case their hand shook. The same goes for a coordinator's Confirm and Turn away.
-- Every pause covers the second after the press, however slow the reply, and the second after the reply, even if that's a refusal.
-- An offer or a verdict is refused if it has been overtaken from another device. So is a press to back or stop backing once that person's backing has changed since, and a press to take up once that problem has been taken up since. Other riders' backing never makes a rider's press outdated.
-- Of equally backed problems, the one that was posted first goes first.
-- A problem with no backers stays at the end of the queue, and can't be taken up or given a remedy.
-- A mechanic has one problem on the bench at a time. Offering a remedy frees the bench.
-- Riders can still back a problem, or stop backing it, while it's on the bench.
-- Everyone on a remedy's list is mailed, in Arabic and English, when it's offered. Mail that's held up isn't sent to someone who has by then given any verdict on that remedy, or once that remedy is no longer on trial.
-- A remedy has failed as soon as more than a third of its list say so, since two-thirds can then no longer agree.
-- Silence counts for neither side, and there's no deadline. The remedy waits, with the silent backers named, until they answer or the workshop withdraws it.
-- A mechanic may withdraw their remedy at any time, and any number of times.
-- Verdicts aren't secret.
-- A backer can change their verdict until the remedy is decided, which replaces its note too. "It hasn't reached me" counts for neither side.
-- In the queue or on a bench, a former rider's backing is kept but doesn't count: not in the backers shown, the queue's order, taking up, or a new remedy's list. It counts again if they become a rider again. One who is now a mechanic or a coordinator can still undo their own.
-- A former rider stays on any list that's already fixed, with any verdict that they gave, but can't give another. They're marked "(no longer a rider)" where they're named on it, and Follow up leaves them out.
-- The coordinator is trusted not to shape a list by disabling a rider just before an offer. A backer who was left off is told why on the problem's screen, while that remedy is on trial or solved.
-- If a remedy couldn't reach two-thirds even were every present rider on its list to say that it worked, both screens say so, and that the workshop can withdraw it and offer again. It stays on trial.
-- A problem that's on trial or solved shows its list's size as its number of backers.
-- A solved problem isn't reopened. If the fault comes back, a rider asks for its remedy, or posts it again.
+- **The pause.** In case a hand shook, these presses are ignored for a second after any one of them: backing and undoing it, "I need this too", sending an answer, marking and undoing it, Confirm and Turn away, and "I have a different chair now" with both buttons of its confirmation. The pause covers the second after the press, however slow the reply, and the second after the reply, even if that's a refusal. Sending a verdict starts it too, but never waits for it. An ignored answer stays in its form.
+- **Late presses.** A press is refused, and changes nothing, if what it's about has changed since its screen was drawn, even if that has been changed back. README.md lists what outdates each press on a problem. A press in People is outdated just by a coordinator's decision about that account or address. Inviting, withdrawing an invitation, even along with its sender, and choosing the role that someone already has all count, and accepting an invitation doesn't. Invite goes by the list as it was when its dialog opened, and once refused it can be pressed again.
+- A name or a town can have 100 characters, a phone entry 30, a problem's title 100 and its story 2,000, a remedy 4,000 and a note 500. Two people may have the same name.
 - In a search, the letters ه and ة match each other. In Follow up and People, that's at the end of a word.
 
-### Accounts
-- When a coordinator is disabled or given another role, every unaccepted invitation that they were the last to send is withdrawn, whatever its role. Giving the invitee another role doesn't count as sending it. Restoring the coordinator brings none back.
-- Whoever did that is told each one's name, address and role, in a notice that stays until they dismiss it.
-- Any press in People is refused, with the usual message, if a coordinator has changed that account, or invited or withdrawn that address, since the screen showed it. That holds even if it has been changed back. Choosing the role that someone already has counts too, and so does an invitation's being withdrawn along with its sender. Changes to other people never outdate a press, and nor does accepting an invitation.
-- Invite goes by the list as it was when its dialog opened. Once it has been refused as outdated, it can be pressed again.
+### The queue and the vote
+- A problem with no backers stays at the end of the queue.
+- Silence and "It hasn't reached me yet" count for neither side, and there's no deadline.
+- Changing a verdict replaces its note too.
+- A problem that's on trial or solved shows its list's size as its number of backers.
+- If a remedy couldn't reach two-thirds even were every present rider on its list to say that it worked, both screens say so, and that the workshop can withdraw it and offer again. It stays on trial.
+- If a solved problem's fault comes back, a rider asks for its remedy, or posts it again.
+
+### Former riders
+- In the queue or on a bench, a former rider's backing is kept but isn't shown or counted. It counts again if they become a rider again.
+- A former rider stays on any list that's already fixed, with any verdict that they gave. Their request and mark are kept too, and nobody can answer or undo those meanwhile. They're named there as "(no longer a rider)", and Solved doesn't count their request.
+- A backer who was left off a list is told why on the problem's screen, while that remedy is on trial or solved.
 
 ### Requests and marks
-- "I need this too" opens a request. It's on the problem's screen and in the posting form's list, beside a warning that the workshop will see the rider's phone and town. While a remedy is on trial it's for riders who aren't on its list, and once the problem is solved it's for any rider.
-- Solving a problem opens a request for everyone on its list who hasn't said that it worked or failed, with any "It hasn't reached me yet", note and mark. So did solving it before there were requests. Nobody is mailed about that.
-- A rider's first screen shows their open requests, and leads to the problem's screen, where they answer. "It worked", "It failed" and "I no longer need it" close a request, and "It hasn't reached me yet" leaves it open. Each answer replaces the last, and its note.
-- A closed request can't be answered again. Its rider can open another, which replaces it.
+- "I need this too" opens a request. It's on the problem's screen and in the posting form's list, beside a warning that the workshop will see the rider's phone and town.
+- Solving a problem opens a request for everyone on its list who hasn't said that it worked or failed, with any "It hasn't reached me yet", note and mark.
+- A rider's first screen shows their open requests, and leads to the problem's screen, where they answer. "It worked", "It failed" and "I no longer need it" close a request, and "It hasn't reached me yet" leaves it open. Each answer replaces the last, and its note, and a new request replaces a closed one.
 - The problem's screen lists its requests apart from the verdicts. Solved counts the open ones.
-- When a remedy fails or is withdrawn, whoever had a request open, or closed it with "It failed", is mailed once that they can back the problem. That isn't sent to someone who backs it, then or by the time of sending, or once another remedy has been offered.
-- Any row of Follow up can be marked "Fitted". The row and that rider's first screen say by whom and on what day. Any later verdict or answer of theirs on that remedy clears the mark.
-- Seven days after a mark is made, its rider is mailed one reminder, if that mark still stands and the row is in Follow up, then and at the time of sending. Marking again starts another seven days.
-- Both mails are in Arabic and English.
-- A former rider's request and mark are kept, and nobody can answer or undo them meanwhile. They're "(no longer a rider)" among the requests, and are left out of Follow up, the count and the mail. Mail that they missed isn't sent when they come back.
-- A late press on a request or a mark is refused if that rider has since asked, answered or given a verdict, their mark has changed, or the remedy has failed or been withdrawn. Solving doesn't outdate it. A late verdict is still refused once the problem is solved, and no mark outdates one.
-- The second's pause after backing also follows asking, answering, marking and undoing a mark, and each of those waits for it. It follows a verdict too, since solving puts "I need this too" where that form was.
+- A marked row of Follow up, and that rider's first screen, say by whom they were fitted and on what day.
 
 ### A different chair
-- "I have a different chair now" is on a rider's account screen, while they back a problem that's in the queue or on a bench, or have an open request. It lists those by title, and asks them to confirm.
-- Confirming undoes each of those backings, and answers each of those requests with "I no longer need it" and no note, with the effects that the separate presses have. Their posts stay, even with no backers.
-- They stay on the list of a remedy that's on trial, and the confirmation says so. So they're in Follow up until they say that it worked or failed. If it returns to the queue, the button then lists it. If it's solved without their verdict, the button lists the request that solving opens.
-- The list is as it was when they pressed the button. Whatever they've backed or asked for since is left alone.
-- It's refused if the separate press for anything listed would be, as when that problem has since been given a remedy or deleted, or the workshop has marked that request. They're told that nothing was changed.
-- The second's pause follows the button, Cancel and confirming, and each of those waits for it.
+- "I have a different chair now" is on a rider's account screen while it has something to list. The list is as it was when they pressed the button, so whatever they've backed or asked for since is left alone.
+- The confirmation says that they stay on the list of a remedy that's on trial. If it's refused, they're told that nothing was changed.
+
+### Mail about a remedy
+There are three such mails, each in Arabic and English. One is sent only if it's still wanted at the time of sending, and never to a former rider, who doesn't get it when they come back either.
+
+- Everyone on a remedy's list is mailed when it's offered. That's wanted while the remedy is on trial and they've given no verdict on it.
+- Seven days after a mark is made, its rider is mailed one reminder. That's wanted if the mark still stands and the row is in Follow up, both then and at the time of sending. Marking again starts another seven days.
+- When a remedy fails or is withdrawn, whoever had a request open, or closed it with "It failed", is mailed once that they can back the problem, unless they back it then. That's wanted while they don't back it and no other remedy has been offered.
+
+### Invitations
+- When a coordinator is disabled or given another role, every unaccepted invitation that they were the last to send is withdrawn, whatever its role. Giving the invitee another role doesn't count as sending it. Restoring the coordinator brings none back.
+- Whoever did that is told each one's name, address and role, in a notice that stays until they dismiss it.
