@@ -4,13 +4,10 @@ import server/request_search
 import server/scenarios { TestClient, anonymous }
 import server/two_worlds
 import server/two_worlds { Worlds }
-import ./account { joined, signed_in }
+import ./account
 import ./main { play }
 import ./marks
-import ./people {
-  Standing, decide, decision, id_of, invitation, invite_as, invited, mechanic, rider,
-  standing_seen_by, withdrawal,
-}
+import ./people { Standing }
 import ./posting
 import ./problem { Details }
 import ./profile { Profile }
@@ -19,7 +16,11 @@ import ./repairs
 import ./requests { Stamp }
 import ./roles { Role }
 import ./summary { Subject }
-import ./story {
+import ./helpers/accounts {
+  decide, decision, id_of, invitation, invite_as, invited, joined, mechanic, rider, signed_in,
+  standing_seen_by, withdrawal,
+}
+import ./helpers/story {
   ask, back, bench_seen_by, chair_change, mark, marking, offer, put_back, remedy_for, reply,
   shared_problem, stop, take_up, unmark, verdict_on,
 }
@@ -289,7 +290,7 @@ fn set_up_users(name: Str) -> Customer {
   // Each of these works only once, so the other roles try it just before it's sent. They can't if a
   // later step involves them, even by a reply that names them. So the deputy marks and gives the
   // roles, the asker has the request, and only the friend is on the remedy's list. Nothing reads
-  // the problem's screen, as most steps in story.tests do, since that names the friend.
+  // the problem's screen, as most steps in helpers/ do, since that names the friend.
   fixer.send(Server.repairs.take_up(Seen.of(sand), Seen.of(0)))
   put_back(fixer, sand)
   fixer.send(Server.repairs.take_up(Seen.of(sand), Seen.of(1)))

@@ -3,12 +3,13 @@ import calls { CallError, ExportCall }
 import json
 import test_tabs
 import server/scenarios { TestClient, anonymous, checkpoint, wait }
-import ./account { mailed_code, signed_in }
+import ./account
 import ./main { play }
-import ./people {
-  Decision, decide, decide_on, decision, id_of, invitation, invited, rider, withdrawal,
-}
 import ./reset
+import ./helpers/accounts {
+  Decision, decide, decide_on, decision, id_of, invitation, invited, rider, signed_in, withdrawal,
+}
+import ./helpers/inbox { mailed_code }
 
 with scenarios
 

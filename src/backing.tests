@@ -1,11 +1,10 @@
 import tasks
 import test_tabs { css }
 import server/scenarios { anonymous, wait }
-import ./account { joined, signed_in }
 import ./board
 import ./main { play }
-import ./people { Decision, decide, invited, mechanic, rider }
-import ./story { offer, queue_seen_by, shared_problem, stop, verdict_on }
+import ./helpers/accounts { Decision, decide, invited, joined, mechanic, rider, signed_in }
+import ./helpers/story { offer, queue_seen_by, shared_problem, stop, verdict_on }
 
 with scenarios
 

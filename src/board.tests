@@ -1,10 +1,9 @@
 import test_tabs { css }
 import server/scenarios { wait }
-import ./account { signed_in }
-import ./busy { busy_workshop }
 import ./main { play }
-import ./people { mechanic, rider }
-import ./story { next_verdict, offer, shared_problem, verdict_on }
+import ./helpers/accounts { mechanic, rider, signed_in }
+import ./helpers/busy { busy_workshop }
+import ./helpers/story { next_verdict, offer, shared_problem, verdict_on }
 
 with scenarios
 

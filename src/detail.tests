@@ -1,10 +1,10 @@
 import test_tabs { css }
 import server/scenarios
-import ./busy { Workshop, busy_workshop }
 import ./main { play }
-import ./people { rider }
 import ./repairs
-import ./story { offer }
+import ./helpers/accounts { rider }
+import ./helpers/busy { Workshop, busy_workshop }
+import ./helpers/story { offer }
 
 with scenarios
 

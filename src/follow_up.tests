@@ -1,13 +1,12 @@
 import test_tabs { css }
 import server/scenarios { checkpoint, kill, start, wait }
-import ./account { signed_in }
-import ./busy { busy_workshop }
 import ./detail
 import ./main { play }
-import ./people { Decision, decide_on, mechanic, rider }
-import ./remedy_mail { mails_to }
-import ./sand { Sand, sand_on_trial }
-import ./story { ask, reply, verdict_on }
+import ./helpers/accounts { Decision, decide_on, mechanic, rider, signed_in }
+import ./helpers/busy { busy_workshop }
+import ./helpers/inbox { mails_to }
+import ./helpers/sand { Sand, sand_on_trial }
+import ./helpers/story { ask, reply, verdict_on }
 
 with scenarios
 

@@ -1,17 +1,17 @@
 // A former rider is someone whose account is disabled, or now has another role.
 import test_tabs { css }
 import server/scenarios { TestClient, checkpoint, wait }
-import ./account { signed_in }
 import ./board
 import ./follow_up
-import ./busy { give_contact }
 import ./main { play }
-import ./people { Decision, decide_on, mechanic, rider }
-import ./posting { expect_no_changes }
 import ./remedy { Verdict }
-import ./remedy_mail { mails_to }
-import ./story { offer, put_back, queue_seen_by, remedy_for, shared_problem, take_up, verdict_on }
 import ./summary { Subject }
+import ./helpers/accounts { Decision, decide_on, give_contact, mechanic, rider, signed_in }
+import ./helpers/inbox { mails_to }
+import ./helpers/story {
+  expect_no_changes, offer, put_back, queue_seen_by, remedy_for, shared_problem, take_up,
+  verdict_on,
+}
 
 with scenarios, test_tabs
 

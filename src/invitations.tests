@@ -2,13 +2,13 @@
 import tasks
 import test_tabs { css, role }
 import server/scenarios { TestClient, anonymous, checkpoint, kill, start, wait }
-import ./account { mailed_code, signed_in }
+import ./account
 import ./main { play, play_on }
 import ./people
-import ./people { decide_on, decision, invitation, invite_as, invited }
-import ./remedy_mail { mails_to }
 import ./reset
 import ./roles { Role, either_build }
+import ./helpers/accounts { decide_on, decision, invitation, invite_as, invited, signed_in }
+import ./helpers/inbox { mailed_code, mails_to }
 
 with scenarios, test_tabs
 

@@ -2,18 +2,17 @@
 // otherwise on another device, and it mustn't undo that.
 import test_tabs { BrowserTab, role }
 import server/scenarios { wait }
-import ./account { joined, signed_in }
+import ./account
 import ./board
 import ./main { play }
-import ./people { mechanic, rider }
-import ./sand { Sand, sand_on_trial }
-import ./story {
-  ask, back, mark, offer, reply, put_back, queue_seen_by, shared_problem, stop, take_up, verdict_on,
+import ./helpers/accounts { joined, mechanic, rider, signed_in }
+import ./helpers/page { outdated }
+import ./helpers/sand { Sand, sand_on_trial }
+import ./helpers/story {
+  ask, back, mark, offer, put_back, queue_seen_by, reply, shared_problem, stop, take_up, verdict_on,
 }
 
 with scenarios, test_tabs
-
-pub const outdated = "That didn't go through, because this has changed since you saw it. Please check it and try again."
 
 // Presses a button on this person's first screen, and holds that up until the page sends it again.
 fn press_slowly(name: Str, button: Str) -> BrowserTab {

@@ -1,12 +1,16 @@
 // A press in People that's held up mustn't undo what a coordinator has decided since.
 import test_tabs { BrowserTab, css, role }
 import server/scenarios { anonymous, checkpoint, wait }
-import ./account { joined, mailed_code, signed_in }
-import ./late { outdated }
+import ./account
 import ./main { play }
-import ./people { decide_on, id_of, invitation, invite_as, rider, withdrawal }
+import ./people
 import ./reset
 import ./roles { Role }
+import ./helpers/accounts {
+  decide_on, id_of, invitation, invite_as, joined, rider, signed_in, withdrawal,
+}
+import ./helpers/inbox { mailed_code }
+import ./helpers/page { outdated }
 
 with scenarios, test_tabs
 

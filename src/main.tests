@@ -1,7 +1,8 @@
-// Scenes run the real main on a simulated network, disk and clock.
+// Scenes run the real main on a simulated network, disk and clock. The other shared helpers are in
+// helpers/, but `stet eval` finds `play` only here.
 import server/scenarios
-import ./account { joined }      // so that stet eval has it
-import ./busy { busy_workshop }  // likewise
+import ./helpers/accounts { joined }     // so that stet eval has it
+import ./helpers/busy { busy_workshop }  // likewise
 
 // Starts the server and runs a scene.
 pub fn play(scene: fn()) { play_on(main, scene) }

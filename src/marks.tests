@@ -1,14 +1,16 @@
 import tasks
-import test_tabs { BrowserTab, css }
+import test_tabs { css }
 import server/scenarios { wait }
-import ./account { joined, signed_in }
 import ./detail
 import ./main { play }
-import ./people { decide_on }
 import ./repairs
-import ./requests { answer_in }
-import ./sand { Sand, sand_on_trial }
-import ./story { ask, mark, marking, next_verdict, offer, reply, stamp_seen_by, unmark, verdict_on }
+import ./requests
+import ./helpers/accounts { decide_on, joined, signed_in }
+import ./helpers/page { answer_in, filter_for_the_unfitted }
+import ./helpers/sand { Sand, sand_on_trial }
+import ./helpers/story {
+  ask, mark, marking, next_verdict, offer, reply, stamp_seen_by, unmark, verdict_on,
+}
 
 with scenarios
 
@@ -120,12 +122,6 @@ test "when two marks race the rider's answer, just one of the three is saved" {
 }
 
 // ## On the page
-
-pub fn filter_for_the_unfitted(tab: BrowserTab) {
-  tab.click("Filter by Fitting")
-  tab.click(css("label:has([type=checkbox])", showing: "Not yet fitted"))
-  tab.press("escape")
-}
 
 test "a mark shows on its row and on its rider's first screen, until they answer" with test_tabs {
   play(() => {

@@ -3,7 +3,6 @@
 // way there and back: the session, the routes, the disk, and one call after another.
 import calls { ExportCall, Seen }
 import server/scenarios { TestClient, kill, start }
-import ./account { signed_in }
 import ./backing
 import ./board
 import ./detail
@@ -12,13 +11,13 @@ import ./main { play }
 import ./marks
 import ./need { Answer }
 import ./new_chair
-import ./people { Decision, decide, id_of, mechanic, rider }
 import ./remedy { Verdict }
 import ./repairs
 import ./requests { Stamp }
-import ./story { bench_seen_by, chair_change, queue_seen_by, remedy_for, shared_problem }
 import ./summary { Subject }
 import ./verdicts { Ballot }
+import ./helpers/accounts { Decision, decide, id_of, mechanic, rider, signed_in }
+import ./helpers/story { bench_seen_by, chair_change, queue_seen_by, remedy_for, shared_problem }
 
 type Rider = amal | bilal | dana
 type Mechanic = musa | omar

@@ -1,22 +1,21 @@
 import tasks
 import test_tabs { BrowserTab, css }
 import server/scenarios { TestClient, becomes_true, checkpoint, kill, start, wait }
-import ./account { joined, signed_in }
 import ./board
-import ./busy { give_contact }
 import ./detail
 import ./follow_up
 import ./main { play }
-import ./people { decide_on, mechanic, rider }
 import ./posting
 import ./profile
-import ./remedy_mail { mails_to }
 import ./repairs
-import ./story {
+import ./summary { Subject }
+import ./helpers/accounts { decide_on, give_contact, joined, mechanic, rider, signed_in }
+import ./helpers/inbox { mails_to }
+import ./helpers/page { chair_button, chair_confirmation }
+import ./helpers/story {
   ask, back, chair_change, mark, offer, put_back, queue_seen_by, remedy_for, reply, shared_problem,
   stop, take_up, verdict_on,
 }
-import ./summary { Subject }
 
 with scenarios
 
@@ -239,13 +238,10 @@ test "when it races an offer, it's done in full before the list is fixed, or not
 
 // ## On the page
 
-pub const opener = "I have a different chair now"
-pub const accept = "Yes, do all of this"
-
 // Opens the confirmation, and takes a moment to read it.
 fn press_button(member: TestClient) -> BrowserTab {
   tab = member.open_tab("/account")
-  tab.click(opener)
+  tab.click(chair_button)
   wait(2s)
   tab
 }
@@ -262,14 +258,15 @@ test "the button lists what a rider backs, and is gone until they back something
     tab = press_button(eid)
     expect tab.texts(css("dialog h3, dialog li")) == ["You'll stop backing:", "Sand", "Frame"]
     tab.set_network(each(:ok, :lost_reply(1)))
-    tab.click(accept)
+    tab.click(chair_confirmation)
     expect becomes_true(1m, () => tab.screen().contains("That's all done."))
     expect queue_seen_by(amal) == ["Seat: 2", "Sand: 1", "Frame: 0"]
-    expect not tab.is_visible(opener) and titles_in(tab) == []
+    expect not tab.is_visible(chair_button) and titles_in(tab) == []
 
     back(eid, sand)
     wait(2s)
-    expect queue_seen_by(amal) == ["Sand: 2", "Seat: 2", "Frame: 0"] and tab.is_visible(opener)
+    expect queue_seen_by(amal) == ["Sand: 2", "Seat: 2", "Frame: 0"]
+      and tab.is_visible(chair_button)
   })
 }
 
@@ -282,13 +279,15 @@ test "canceling changes nothing, and only a rider with something to list has the
     tab = press_button(eid)
     if each(true, false) { tab.click("Cancel") } else { tab.press("escape") }
     wait(1m)
-    expect titles_in(tab) == [] and tab.is_visible(opener) and queue_seen_by(amal) == ["Sand: 2"]
+    expect titles_in(tab) == []
+      and tab.is_visible(chair_button)
+      and queue_seen_by(amal) == ["Sand: 2"]
 
     // Eid's only backing is now on trial.
     offer(musa, sand)
     for other in [copy musa, signed_in("admin"), joined("nour"), rider("dana"), copy eid] {
       screen = other.open_tab("/account").screen()
-      expect screen.contains("About you") and not screen.contains(opener)
+      expect screen.contains("About you") and not screen.contains(chair_button)
     }
   })
 }
@@ -307,7 +306,7 @@ test "closing requests takes their rider out of Follow up, and stops their mail"
     tab = press_button(eid)
     expect tab.texts(css("dialog h3, dialog li"))
       == ["These requests will be closed as “I no longer need it”:", "Tires", "Brakes"]
-    tab.click(accept)
+    tab.click(chair_confirmation)
     for closed in [copy tires, copy brakes] {
       tab.visit("/problems/{closed.id}")
       expect tab.texts(css("#requests h3, #requests q")) == ["They no longer need it (1)"]
@@ -333,14 +332,14 @@ fn confirm_slowly(meanwhile: fn() fails calls.CallError) -> BrowserTab {
   (tab, is_on_its_way) = (press_button(signed_in("eid")), each(true, false))
   if is_on_its_way {
     tab.set_network(:late_request(20s))
-    tab.click(accept)
+    tab.click(chair_confirmation)
   }
 
   meanwhile()
   wait(1m)
   if not is_on_its_way {
     expect titles_in(tab) == ["Sand", "Tires"]
-    tab.click(accept)
+    tab.click(chair_confirmation)
   }
 
   tab
@@ -359,9 +358,9 @@ test "a late confirmation doesn't take away a newer backing, or close a request"
 
     tab.set_network(:ok)
     wait(2s)
-    tab.click(opener)
+    tab.click(chair_button)
     wait(2s)
-    tab.click(accept)
+    tab.click(chair_confirmation)
     expect backers_of(amal, sand) == ["amal"] and requests_for(amal, tires) == ["eid: not_needed"]
   })
 }
@@ -375,7 +374,7 @@ test "a late confirmation leaves alone whatever wasn't listed" with test_tabs {
       back(eid, seat)
     })
 
-    expect not tab.screen().contains(refusal) and tab.is_visible(opener)
+    expect not tab.screen().contains(refusal) and tab.is_visible(chair_button)
     expect backers_of(amal, sand) == ["amal", "dana"] and backers_of(amal, seat) == ["bilal", "eid"]
     expect requests_for(amal, tires) == ["eid: not_needed"]
   })
@@ -400,7 +399,7 @@ test "they're told that nothing changed even if the button has gone by then" wit
     OldChair { amal, eid, tires, sand, .. } = old_chair()
     tab = press_button(eid)
     tab.set_network(:late_request(20s))
-    tab.click(accept)
+    tab.click(chair_confirmation)
     match each(0..3) {
       0 => {
         tab.click("Problems")
@@ -414,7 +413,7 @@ test "they're told that nothing changed even if the button has gone by then" wit
     }
 
     wait(1m)
-    expect tab.screen().contains("nothing was changed") and not tab.is_visible(opener)
+    expect tab.screen().contains("nothing was changed") and not tab.is_visible(chair_button)
     expect requests_for(amal, tires) != ["eid: not_needed"]
   })
 }

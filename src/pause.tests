@@ -1,12 +1,11 @@
 // Every press that brings a pause, whether it's taken or refused and however slow its reply.
 import test_tabs { BrowserTab, role }
 import server/scenarios { now, wait }
-import ./account { joined, signed_in }
 import ./main { play }
-import ./new_chair { accept, opener }
-import ./people { rider }
-import ./sand { Sand, sand_on_trial }
-import ./story { ask, back, mark, shared_problem }
+import ./helpers/accounts { joined, rider, signed_in }
+import ./helpers/page { chair_button, chair_confirmation }
+import ./helpers/sand { Sand, sand_on_trial }
+import ./helpers/story { ask, back, mark, shared_problem }
 
 with scenarios, test_tabs
 
@@ -16,7 +15,7 @@ table Press    | by: Str | button: Str {
   ask          | "eid"   | "I need this too: Sand"
   answer       | "hadi"  | "Send my answer"
   verdict      | "bilal" | "Send my verdict"
-  change_chair | "dana"  | accept
+  change_chair | "dana"  | chair_confirmation
   mark         | "musa"  | "Fitted: bilal, Sand"
   unmark       | "musa"  | "Undo the mark: dana, Sand"
   confirm      | "admin" | "Confirm as a rider: nour@example.com"
@@ -44,7 +43,7 @@ fn ready_for(press: Press, scene: Sand) -> BrowserTab {
 
   if press is :answer | :verdict { tab.click(role(:radio, "It worked")) }
   if press is :change_chair {
-    tab.click(opener)
+    tab.click(chair_button)
     wait(2s)
   }
 

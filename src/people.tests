@@ -1,73 +1,19 @@
-import calls { ExportCall }
 import tasks
 import test_tabs { css, open_tab, role }
-import server/scenarios { TestClient, anonymous, becomes_true, checkpoint, wait }
-import ./account { join_by_form, joined, mailed_code, signed_in }
+import server/scenarios { anonymous, becomes_true, checkpoint, wait }
+import ./account
 import ./board
 import ./detail
 import ./main { play }
-import ./people
 import ./reset
 import ./roles { Role }
-import ./story { offer, shared_problem, verdict_on }
-
-// This and `withdrawal` are the calls that this coordinator's People screen would make now.
-pub fn invitation(staff: TestClient, name: Str, email: Str, given: Role) -> ExportCall<()> {
-  decision_count = staff.send(Server.people.list()).decision_count
-  Server.people.invite(Seen.of(decision_count), name, email, given)
+import ./helpers/accounts {
+  Decision, decide, decision, id_of, invitation, invited, joined, mechanic, rider, signed_in,
+  withdrawal,
 }
-
-pub fn withdrawal(staff: TestClient, id: Str) -> ExportCall<()> {
-  Server.people.withdraw(standing_seen_by(staff, id))
-}
-
-pub fn standing_seen_by(staff: TestClient, id: Str) -> Seen<Standing> {
-  everyone = staff.send(Server.people.list()).people
-  person = everyone.first_where(it => it.id == id) else panic("not listed")
-  Seen.of(Standing { id, email: person.email, last_decision: person.last_decision })
-}
-
-pub fn invite_as(staff: TestClient, name: Str, given: Role) {
-  staff.send(invitation(staff, name, "{name.lower_ascii()}@example.com", given))
-}
-
-// Returns someone whom the coordinator has invited, and their account's id.
-pub fn invited(name: Str, given: Role = :rider) -> (TestClient, Text) {
-  (admin, since) = (signed_in("admin"), checkpoint())
-  invite_as(admin, name, given)
-  anonymous().send(Server.reset.set_password(mailed_code(name, since), "a-password"))
-  (signed_in(name), id_of(admin, name))
-}
-
-pub fn rider(name: Str) -> TestClient { invited(name, :rider).0 }
-pub fn mechanic(name: Str) -> TestClient { invited(name, :mechanic).0 }
-
-pub fn id_of(staff: TestClient, name: Str) -> Text {
-  everyone = staff.send(Server.people.list()).people
-  copy (everyone.first_where(it => it.email == "{name.lower_ascii()}@example.com")
-    else panic("not listed")).id
-}
-
-pub type Decision = make(Role) | disable | enable
-
-// The call that this coordinator's People screen would make now.
-pub fn decision(staff: TestClient, id: Str, choice: Decision) -> ExportCall<List<Invitation>> {
-  seen = standing_seen_by(staff, id)
-  match choice {
-    :make(given) => Server.people.set_role(seen, given)
-    :disable | :enable => Server.people.set_disabled(seen, choice is :disable)
-  }
-}
-
-pub fn decide(staff: TestClient, id: Str, choice: Decision) {
-  _ = staff.send(decision(staff, id, choice))
-}
-
-// Has the first coordinator change this person's account.
-pub fn decide_on(name: Str, choice: Decision) {
-  admin = signed_in("admin")
-  decide(admin, id_of(admin, name), choice)
-}
+import ./helpers/inbox { mailed_code }
+import ./helpers/page { join_by_form }
+import ./helpers/story { offer, shared_problem, verdict_on }
 
 test "a decision on an account is taken just when there's been none on it since its screen was drawn" (
   first: Decision,

@@ -2,14 +2,14 @@
 // model that's written from NOTES.md.
 import calls { ExportCall }
 import server/scenarios { Checkpoint, TestClient, anonymous, checkpoint, kill, start, wait }
-import ./account { mailed_code, signed_in }
-import ./late { outdated }
 import ./main { play }
 import ./people
-import ./people { Decision, Invitation, decision, id_of, invitation, invited, withdrawal }
-import ./remedy_mail { mails_to }
+import ./people { Invitation }
 import ./reset
 import ./roles { Role }
+import ./helpers/accounts { Decision, decision, id_of, invitation, invited, signed_in, withdrawal }
+import ./helpers/inbox { mailed_code, mails_to }
+import ./helpers/page { outdated }
 
 with scenarios
 

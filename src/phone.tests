@@ -1,10 +1,9 @@
 // How Follow up shows what a rider has saved as their phone.
 import test_tabs { BrowserTab, css }
 import server/scenarios
-import ./busy { give_contact }
 import ./main { play }
-import ./people { mechanic, rider }
-import ./story { offer, shared_problem }
+import ./helpers/accounts { give_contact, mechanic, rider }
+import ./helpers/story { offer, shared_problem }
 
 with scenarios, test_tabs
 

@@ -1,14 +1,14 @@
 import tasks
 import test_tabs { css }
-import server/scenarios { TestClient }
-import ./account { joined, signed_in }
+import server/scenarios
 import ./board
-import ./busy { Workshop, busy_workshop }
-import ./detail
 import ./main { play }
-import ./people { decide, id_of, mechanic, rider }
 import ./repairs
-import ./story { back, offer, queue_seen_by, shared_problem, stop, verdict_on }
+import ./helpers/accounts { decide, id_of, joined, mechanic, rider, signed_in }
+import ./helpers/busy { Workshop, busy_workshop }
+import ./helpers/story {
+  back, expect_no_changes, offer, queue_seen_by, shared_problem, stop, verdict_on,
+}
 
 with scenarios
 
@@ -83,13 +83,6 @@ test "an author rewords their problem and deletes it" with test_tabs {
     tab.click("Delete it")
     expect tab.address() == "/" and tab.is_visible("No problems are waiting.")
   })
-}
-
-pub fn expect_no_changes(member: TestClient, subject: Subject, reason: Str) {
-  rewording = Server.posting.reword(subject.id, Edit.of(subject.details, sand))
-  expect member.send(rewording) fails e and e.message.contains(reason)
-  expect member.send(Server.posting.delete(Seen.of(subject))) fails e and e.message.contains(reason)
-  expect not member.send(Server.detail.of(subject.id)).may_edit
 }
 
 test "nobody else can change a problem, and nor can its author once others have a stake" {

@@ -1,33 +1,7 @@
 import ./remedy { Verdict }
-
-pub const sand = Details { part: :front_wheels, title: "Sand jams the front wheels" }
+import ./helpers/problems { backed_by, on_trial_by, report, riders_of, usual_riders }
 
 const now = Moment.epoch()
-
-pub fn riders_of(ids: [Str]) -> Riders {
-  var riders = Riders()
-  for id in ids { riders.put(id, ()) }
-  riders
-}
-
-pub fn usual_riders() -> Riders { riders_of(["amal", "bilal", "dana", "hadi", "lina"]) }
-
-// A problem that the first of these riders posted, and the rest back.
-pub fn backed_by(riders: [Str]) -> Problem {
-  var problem = Problem(riders[0], sand, now)
-  for id in riders { problem.add_backer(id) }
-  problem
-}
-
-// The same, with a remedy from Musa.
-pub fn on_trial_by(riders: [Str]) -> Problem {
-  var problem = backed_by(riders)
-  problem.take_up("musa", riders_of(riders), now)
-  problem.offer_remedy("Fit sealed bearings", riders_of(riders), now)
-  problem
-}
-
-pub fn report(verdict: Verdict) -> Report { Report { verdict, note: "", at: now } }
 
 test "a verdict on an old remedy isn't carried over, and can't be sent late" {
   var problem = on_trial_by(["amal", "bilal", "dana"])

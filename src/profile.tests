@@ -1,8 +1,7 @@
 import test_tabs
 import server/scenarios
-import ./account { joined, signed_in }
 import ./main { play }
-import ./people { mechanic, rider }
+import ./helpers/accounts { joined, mechanic, rider, signed_in }
 
 test "a rider corrects their name and adds a phone number" with scenarios, test_tabs {
   play(() => {

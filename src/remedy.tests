@@ -1,4 +1,4 @@
-import ./problem { on_trial_by, report, riders_of }
+import ./helpers/problems { on_trial_by, report, riders_of }
 
 test "each backer is counted once, and nobody else is" {
   backers = Set.of<Text>(["a", "b", "c", "d", "e", "f", "g"])

@@ -1,19 +1,15 @@
 import error
 import tasks
 import server/saved_state
-import server/scenarios { Checkpoint, checkpoint, kill, set_peer, start, wait }
-import ./account { signed_in }
+import server/scenarios { checkpoint, kill, set_peer, start, wait }
 import ./main { play, play_on }
-import ./people { decide, decide_on, invited, mechanic, rider }
-import ./repairs
 import ./remedy { Verdict }
-import ./story { offer, shared_problem, verdict_on }
+import ./repairs
+import ./helpers/accounts { decide, decide_on, invited, mechanic, rider, signed_in }
+import ./helpers/inbox { mails_to }
+import ./helpers/story { offer, shared_problem, verdict_on }
 
 with scenarios
-
-pub fn mails_to(name: Str, since: Checkpoint) -> List<Text> {
-  since.outgoing_calls("MAIL {name}@example.com").map(call => call.body)
-}
 
 test "each backer who is still a rider gets one mail, with a link to the problem" {
   play(() => {

@@ -1,11 +1,10 @@
 import server/scenarios { Checkpoint, checkpoint, kill, set_peer, start, wait }
-import ./account { signed_in }
 import ./main { play }
-import ./people { decide_on }
-import ./remedy_mail { mails_to }
 import ./repairs
-import ./sand { Sand, sand_on_trial }
-import ./story { mark, offer, reply, unmark, verdict_on }
+import ./helpers/accounts { decide_on, signed_in }
+import ./helpers/inbox { mails_to }
+import ./helpers/sand { Sand, sand_on_trial }
+import ./helpers/story { mark, offer, reply, unmark, verdict_on }
 
 with scenarios
 

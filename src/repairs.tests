@@ -1,13 +1,12 @@
 import tasks
 import test_tabs { css }
 import server/scenarios { TestClient, wait }
-import ./account { signed_in }
 import ./board
-import ./busy { Workshop, busy_workshop }
 import ./detail
 import ./main { play }
-import ./people { mechanic, rider }
-import ./story { back, offer, queue_seen_by, remedy_for, shared_problem, stop, take_up }
+import ./helpers/accounts { mechanic, rider, signed_in }
+import ./helpers/busy { Workshop, busy_workshop }
+import ./helpers/story { back, offer, queue_seen_by, remedy_for, shared_problem, stop, take_up }
 
 with scenarios
 

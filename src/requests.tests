@@ -1,15 +1,15 @@
 import tasks
-import test_tabs { BrowserTab, css, role }
+import test_tabs { css }
 import server/scenarios { kill, start, wait }
-import ./account { joined, signed_in }
 import ./board
 import ./detail
 import ./main { play }
-import ./people { decide_on }
 import ./repairs
-import ./sand { Sand, sand_in_the_queue, sand_on_trial }
-import ./story { ask, offer, queue_seen_by, reply, stamp_seen_by, verdict_on }
 import ./summary { Subject }
+import ./helpers/accounts { decide_on, joined, signed_in }
+import ./helpers/page { answer_in }
+import ./helpers/sand { Sand, sand_in_the_queue, sand_on_trial }
+import ./helpers/story { ask, offer, queue_seen_by, reply, stamp_seen_by, verdict_on }
 
 with scenarios
 
@@ -123,13 +123,6 @@ test "of two answers that race each other and the deciding verdict, just one is 
 }
 
 // ## On the page
-
-pub fn answer_in(tab: BrowserTab, answer: Str, note: Str = "") {
-  wait(2s)
-  tab.click(role(:radio, answer))
-  tab.type("Anything to add? (optional)", note)
-  tab.click("Send my answer")
-}
 
 test "a backer whom the remedy never reached still has it asked for once it's solved"
     with test_tabs {

@@ -1,8 +1,10 @@
 import test_tabs { open_tab }
 import server/scenarios { anonymous, checkpoint }
-import ./account { mailed_code, sign_in_by_form, signed_in }
+import ./account
 import ./main { play }
-import ./people { invite_as, rider }
+import ./helpers/accounts { invite_as, rider, signed_in }
+import ./helpers/inbox { mailed_code }
+import ./helpers/page { sign_in_by_form }
 
 test "a mailed link replaces a forgotten password, and works once" with scenarios, test_tabs {
   play(() => {

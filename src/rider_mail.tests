@@ -3,11 +3,11 @@ import server/scenarios {
   Behavior, Checkpoint, checkpoint, kill, set_peer, set_peer_behavior, start, wait,
 }
 import ./main { play }
-import ./people { mechanic, rider }
-import ./remedy_mail { mails_to }
 import ./repairs
-import ./sand { Sand, sand_in_the_queue }
-import ./story { ask, mark, offer, shared_problem, verdict_on }
+import ./helpers/accounts { mechanic, rider }
+import ./helpers/inbox { mails_to }
+import ./helpers/sand { Sand, sand_in_the_queue }
+import ./helpers/story { ask, mark, offer, shared_problem, verdict_on }
 
 with scenarios
 

@@ -1,11 +1,13 @@
 import server/password_reset
 import server/rules
 import server/saved_state
-import server/scenarios { TestClient, kill, start, stored_rows, wait }
-import ./account { joined, signed_in }
+import server/scenarios { TestClient, start, stored_rows }
 import ./main { play, play_on }
-import ./people { Decision, decide, decide_on, id_of, invitation, rider, withdrawal }
+import ./people
 import ./state { database }
+import ./helpers/accounts {
+  Decision, decide, id_of, invitation, joined, rider, signed_in, withdrawal,
+}
 
 with scenarios
 

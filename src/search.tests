@@ -1,11 +1,9 @@
 // People type both ه and ة at the end of a word, so every search takes each for the other.
 import test_tabs { css }
 import server/scenarios
-import ./account { signed_in }
-import ./busy { give_contact }
 import ./main { play }
-import ./people { invitation, mechanic, rider }
-import ./story { offer, shared_problem, verdict_on }
+import ./helpers/accounts { give_contact, invitation, mechanic, rider, signed_in }
+import ./helpers/story { offer, shared_problem, verdict_on }
 
 with scenarios, test_tabs
 

@@ -1,13 +1,12 @@
 import server/scenarios { Checkpoint, checkpoint, kill, set_peer, start, wait }
-import ./account { signed_in }
 import ./board
 import ./main { play }
 import ./need { Answer }
-import ./people { decide_on }
-import ./remedy_mail { mails_to }
 import ./repairs
-import ./sand { Sand, rider_with_phone, sand_in_the_queue, sand_on_trial }
-import ./story { ask, back, mark, offer, queue_seen_by, reply, take_up, verdict_on }
+import ./helpers/accounts { decide_on, rider_with_phone, signed_in }
+import ./helpers/inbox { mails_to }
+import ./helpers/sand { Sand, sand_in_the_queue, sand_on_trial }
+import ./helpers/story { ask, back, mark, offer, queue_seen_by, reply, take_up, verdict_on }
 
 with scenarios
 

@@ -1,14 +1,12 @@
 // A second press lands on whichever row has taken the first one's place.
 import test_tabs { css, role }
 import server/scenarios { wait }
-import ./account { joined, signed_in }
+import ./account
 import ./main { play }
-import ./marks { filter_for_the_unfitted }
-import ./new_chair { accept, opener }
-import ./people { rider }
-import ./requests { answer_in }
-import ./sand { Sand, sand_on_trial }
-import ./story { ask, queue_seen_by, shared_problem, verdict_on }
+import ./helpers/accounts { joined, rider, signed_in }
+import ./helpers/page { answer_in, chair_button, chair_confirmation, filter_for_the_unfitted }
+import ./helpers/sand { Sand, sand_on_trial }
+import ./helpers/story { ask, queue_seen_by, shared_problem, verdict_on }
 
 with scenarios, test_tabs
 
@@ -112,22 +110,22 @@ test "a second press on “I have a different chair now” neither confirms nor 
     eid = rider("eid")
     _ = shared_problem([copy eid], "Sand")
     (tab, pause) = (eid.open_tab("/account"), each(100ms, 800ms))
-    tab.click(opener)
+    tab.click(chair_button)
     wait(pause)
-    tab.click(each(accept, "Cancel"))
+    tab.click(each(chair_confirmation, "Cancel"))
     wait(2s)
-    expect tab.is_visible(accept) and queue_seen_by(eid) == ["Sand: 1"]
+    expect tab.is_visible(chair_confirmation) and queue_seen_by(eid) == ["Sand: 1"]
 
     // Nor does one on Cancel ask them again.
     tab.click("Cancel")
     wait(pause)
-    tab.click(opener)
+    tab.click(chair_button)
     wait(2s)
-    expect not tab.is_visible(accept)
+    expect not tab.is_visible(chair_confirmation)
 
-    tab.click(opener)
+    tab.click(chair_button)
     wait(2s)
-    tab.click(accept)
+    tab.click(chair_confirmation)
     expect queue_seen_by(eid) == ["Sand: 0"]
   })
 }

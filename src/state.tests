@@ -2,8 +2,9 @@
 // rule were weakened or removed.
 import calls { CallError }
 import ./need { Mark, Need, Request }
-import ./problem { Bench, Ending, Setback, Solution, backed_by, on_trial_by, report, usual_riders }
+import ./problem { Bench, Ending, Setback, Solution }
 import ./remedy { Offer, Remedy, Verdict }
+import ./helpers/problems { backed_by, on_trial_by, report, usual_riders }
 
 const now = Moment.epoch()
 const three: [Str] = ["amal", "bilal", "dana"]

@@ -2,14 +2,13 @@ import tasks
 import test_tabs { BrowserTab, css }
 import server/scenarios { TestClient, anonymous, kill, start, wait }
 import ../share/tally { Tally }
-import ./account { joined, signed_in }
 import ./board
 import ./detail
 import ./main { play }
-import ./people { Decision, decide, id_of, mechanic, rider }
 import ./repairs
-import ./story { next_verdict, offer, queue_seen_by, shared_problem, verdict_on }
 import ./summary { Subject }
+import ./helpers/accounts { Decision, decide, id_of, joined, mechanic, rider, signed_in }
+import ./helpers/story { next_verdict, offer, queue_seen_by, shared_problem, verdict_on }
 
 with scenarios
 

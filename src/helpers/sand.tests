@@ -1,12 +1,11 @@
 // Where the scenes about requests and marks begin. Amal, Bilal and Dana back Sand, and Musa has
 // offered its remedy.
 import server/scenarios { TestClient }
-import ./busy { give_contact }
-import ./detail
-import ./follow_up
-import ./people { mechanic, rider }
+import ../detail
+import ../follow_up
+import ../summary { Subject }
+import ./accounts { mechanic, rider_with_phone }
 import ./story { offer, shared_problem, verdict_on }
-import ./summary { Subject }
 
 pub data Sand {
   amal: TestClient,
@@ -15,13 +14,6 @@ pub data Sand {
   eid: TestClient,  // He isn't a backer.
   musa: TestClient,
   sand: Subject,
-}
-
-// Their phone number is "079 " and their name.
-pub fn rider_with_phone(name: Str) -> TestClient {
-  client = rider(name)
-  give_contact(client, "079 {name}", "Salt")
-  client
 }
 
 pub fn sand_in_the_queue() -> Sand {

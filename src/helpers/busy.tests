@@ -1,16 +1,13 @@
 // A workshop with a problem at every stage. Page tests read their figures back from it, and it
 // suits screenshots too, as in
 // `stet eval src/main.stet 'busy_workshop().amal.open_tab("/").screenshot("board")'`.
-import calls { Edit }
 import server/scenarios { TestClient, wait }
-import ./account { signed_in }
-import ./people { mechanic, rider }
-import ./posting
-import ./problem { Details }
-import ./profile { Profile }
-import ./repairs
+import ../posting
+import ../problem { Details }
+import ../repairs
+import ../summary { Subject }
+import ./accounts { give_contact, mechanic, rider, signed_in }
 import ./story { back, offer, shared_problem, take_up, verdict_on }
-import ./summary { Subject }
 
 pub data Workshop {
   amal: TestClient,   // She backs `sand`, and hasn't given her verdict.
@@ -92,9 +89,4 @@ fn sand_on_trial(riders: [TestClient], musa: TestClient) -> Subject {
   riders[4].send(verdict_on(sand, :failed, note: "The left one jammed again."))
   riders[5].send(verdict_on(sand, :not_reached, note: "I can't get a ride to the workshop."))
   sand
-}
-
-pub fn give_contact(member: TestClient, phone: Str, town: Str) {
-  saved = member.send(Server.profile.mine())
-  _ = member.send(Server.profile.update(Edit.of(saved, Profile { ..saved, phone, town })))
 }

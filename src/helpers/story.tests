@@ -1,20 +1,20 @@
 // The steps that scenes are built from. Each is a call that the page would make.
-import calls { ExportCall, Seen }
+import calls { Edit, ExportCall, Seen }
 import server/scenarios { TestClient }
-import ./backing
-import ./board
-import ./detail
-import ./follow_up
-import ./need { Answer }
-import ./new_chair
-import ./posting
-import ./problem { Details, Part, Title }
-import ./remedy { Verdict }
-import ./repairs
-import ./requests { Stamp }
-import ./summary { Subject, Summary }
-import ./verdicts { Ballot }
-import ./marks
+import ../backing
+import ../board
+import ../detail
+import ../follow_up
+import ../marks
+import ../need { Answer }
+import ../new_chair
+import ../posting
+import ../problem { Details, Part, Title }
+import ../remedy { Verdict }
+import ../repairs
+import ../requests { Stamp }
+import ../summary { Subject, Summary }
+import ../verdicts { Ballot }
 
 // Has the first rider post a problem, and the others back it.
 pub fn shared_problem(riders: [TestClient], title: Title, part: Part = :front_wheels) -> Subject {
@@ -128,4 +128,12 @@ pub fn chair_change(rider: TestClient) -> ExportCall<()> {
 // Each problem in the queue, as "title: backers".
 pub fn queue_seen_by(member: TestClient) -> List<Text> {
   member.send(Server.board.current()).queue.map(it => "{it.subject.details.title}: {it.backers}")
+}
+
+pub fn expect_no_changes(member: TestClient, subject: Subject, reason: Str) {
+  reworded = Details { part: :front_wheels, title: "Sand jams them" }
+  rewording = Server.posting.reword(subject.id, Edit.of(subject.details, reworded))
+  expect member.send(rewording) fails e and e.message.contains(reason)
+  expect member.send(Server.posting.delete(Seen.of(subject))) fails e and e.message.contains(reason)
+  expect not member.send(Server.detail.of(subject.id)).may_edit
 }
