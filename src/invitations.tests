@@ -3,12 +3,13 @@ import tasks
 import test_tabs { css, role }
 import server/scenarios { TestClient, anonymous, checkpoint, kill, start, wait }
 import ./account
-import ./main { play, play_on }
+import ./main { play }
 import ./people
 import ./reset
-import ./roles { Role, either_build }
+import ./roles { Role }
 import ./helpers/accounts { decide_on, decision, invitation, invite_as, invited, signed_in }
 import ./helpers/inbox { mailed_code, mails_to }
+import ./helpers/old_release { change_accounts_unrecorded, play_with_old_release }
 
 with scenarios, test_tabs
 
@@ -112,7 +113,7 @@ test "they're told even if the reply is lost or late, and they've left People by
 }
 
 test "an invitation from before senders were recorded stays" {
-  play_on(either_build, () => {
+  play_with_old_release(change_accounts_unrecorded, () => {
     _ = invited("Rana", :coordinator)
     start(["BUILD=old"])
     since = checkpoint()

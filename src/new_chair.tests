@@ -13,8 +13,8 @@ import ./helpers/accounts { decide_on, give_contact, joined, mechanic, rider, si
 import ./helpers/inbox { mails_to }
 import ./helpers/page { chair_button, chair_confirmation }
 import ./helpers/story {
-  ask, back, chair_change, mark, offer, put_back, queue_seen_by, remedy_for, reply, shared_problem,
-  stop, take_up, verdict_on,
+  ask, back, chair_change, mark, offer, put_back, queue_seen_by, remedy_for, reply, requests_for,
+  shared_problem, stop, take_up, verdict_on,
 }
 
 with scenarios
@@ -46,13 +46,6 @@ fn titles_listed_for(member: TestClient) -> List<Text> {
 
 fn backers_of(member: TestClient, subject: Subject) -> List<Text> {
   member.send(Server.detail.of(subject.id)).backers.map(it => it.name).sorted()
-}
-
-// Each as "name: answer note".
-fn requests_for(member: TestClient, subject: Subject) -> List<Text> {
-  member.send(Server.detail.of(subject.id)).requests.map(it => {
-    Text("{it.rider.name}: {it.request.answer?.name else "asked"} {it.request.note}".trim())
-  })
 }
 
 test "it undoes one rider's backing and closes their requests, and they can then start again" {

@@ -2,11 +2,12 @@ import error
 import tasks
 import server/saved_state
 import server/scenarios { checkpoint, kill, set_peer, start, wait }
-import ./main { play, play_on }
+import ./main { play }
 import ./remedy { Verdict }
 import ./repairs
 import ./helpers/accounts { decide, decide_on, invited, mechanic, rider, signed_in }
 import ./helpers/inbox { mails_to }
+import ./helpers/old_release { play_with_old_release }
 import ./helpers/story { offer, shared_problem, verdict_on }
 
 with scenarios
@@ -110,14 +111,8 @@ test "held-up mail goes to just the riders who have said nothing of the remedy o
   })
 }
 
-fn either_build() -> u8 {
-  if Env.get("BUILD") != "old" { return main.main() }
-  old_build() catch _ { return 1 }
-  0
-}
-
 // This stands for a release that gives up each mail at its next try.
-fn old_build() {
+fn give_up_each_mail() {
   with saved_state.Store = database.open(state.store_options) {
     tasks.cancel_when(
       () => _ = tasks.sleep(1s),
@@ -129,7 +124,7 @@ fn old_build() {
 }
 
 test "mail that an earlier release gave up is sent, if it's still wanted" {
-  play_on(either_build, () => {
+  play_with_old_release(give_up_each_mail, () => {
     (riders, musa) = (["amal", "bilal", "dana"].map(name => rider(name)), mechanic("musa"))
     (sand, since) = (shared_problem(riders, "Sand"), checkpoint())
     set_peer("smtp", :down)

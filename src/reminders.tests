@@ -2,18 +2,14 @@ import server/scenarios { Checkpoint, checkpoint, kill, set_peer, start, wait }
 import ./main { play }
 import ./repairs
 import ./helpers/accounts { decide_on, signed_in }
-import ./helpers/inbox { mails_to }
+import ./helpers/inbox { letters_to }
 import ./helpers/sand { Sand, sand_on_trial }
 import ./helpers/story { mark, offer, reply, unmark, verdict_on }
 
 with scenarios
 
-fn reminders_to(name: Str, since: Checkpoint) -> List<Text> {
-  mails_to(name, since).filter(body => body.contains("says that it has fitted"))
-}
-
 fn counts(since: Checkpoint) -> List<Int> {
-  ["amal", "bilal", "dana"].map(name => reminders_to(name, since).size)
+  ["amal", "bilal", "dana"].map(name => letters_to(name, since, :reminder).size)
 }
 
 test "each mark that still stands has one reminder, seven days on, through a restart" {
@@ -42,7 +38,7 @@ test "each mark that still stands has one reminder, seven days on, through a res
     wait(31 * 24h)
     expect counts(since) == [0, 1, 1]
 
-    letter = reminders_to("dana", since)[0]
+    letter = letters_to("dana", since, :reminder)[0]
     expect letter.contains("تقول الورشة")
       and letter.contains("https://app.example/problems/{sand.id}")
   })

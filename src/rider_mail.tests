@@ -1,28 +1,15 @@
 // Trouble with the relay mustn't cost a rider any mail that's still wanted.
-import server/scenarios {
-  Behavior, Checkpoint, checkpoint, kill, set_peer, set_peer_behavior, start, wait,
-}
+import server/scenarios { Behavior, checkpoint, kill, set_peer, set_peer_behavior, start, wait }
 import ./main { play }
 import ./repairs
 import ./helpers/accounts { mechanic, rider }
-import ./helpers/inbox { mails_to }
+import ./helpers/inbox { Letter, kinds_sent_to, mails_to }
 import ./helpers/sand { Sand, sand_in_the_queue }
 import ./helpers/story { ask, mark, offer, shared_problem, verdict_on }
 
 with scenarios
 
-table Letter | says: Str {
-  offer      | "The workshop has offered a remedy"
-  reminder   | "says that it has fitted"
-  invitation | "You can back this problem now"
-}
-
-const every_letter: List<Letter> = [:offer, :reminder, :invitation]
-
-fn letters_to(name: Str, since: Checkpoint) -> List<Letter> {
-  mails = mails_to(name, since)
-  Letter.all.flat_map(letter => List.filled(mails.count(it => it.contains(letter.says)), letter))
-}
+const every_letter: List<Letter> = [:offer, :reminder, :setback]
 
 fn refuse(name: Str, status: Int) {
   set_peer_behavior("smtp", Behavior { response: :status(status), path: "{name}@example.com" })
@@ -67,9 +54,9 @@ test "after ten days' outage, each rider gets just the mail that's still wanted"
     wait(36h)
     set_peer("smtp", :ok)
     wait(6h)
-    expect letters_to("amal", since) == []
-    expect letters_to("bilal", since) == if is_withdrawn { [] } else { [:offer] }
-    expect letters_to("dana", since) == if is_withdrawn { [] } else { [:offer, :reminder] }
+    expect kinds_sent_to("amal", since) == []
+    expect kinds_sent_to("bilal", since) == if is_withdrawn { [] } else { [:offer] }
+    expect kinds_sent_to("dana", since) == if is_withdrawn { [] } else { [:offer, :reminder] }
   })
 }
 
@@ -103,15 +90,17 @@ fn outlasts(trouble: Trouble, hours: Hours, restarts: Bool) {
       }
     })
 
-    expect letters_to("amal", since) == if trouble is :refuses_dana(_) { every_letter } else { [] }
+    expect kinds_sent_to("amal", since)
+      == if trouble is :refuses_dana(_) { every_letter } else { [] }
     wait(hours * 30m)
     if restarts { restart() }
     wait(hours * 30m)
-    expect letters_to("dana", since) == []
+    expect kinds_sent_to("dana", since) == []
     set_peer("smtp", :ok)
     for _ in 0..2 {
       wait(6h)
-      expect letters_to("amal", since) == every_letter and letters_to("dana", since) == every_letter
+      expect kinds_sent_to("amal", since) == every_letter
+        and kinds_sent_to("dana", since) == every_letter
       restart()
     }
   })
@@ -148,7 +137,7 @@ test "however much mail one refused address has waiting, everyone else's goes at
       since = checkpoint()
       offer(musa, shared_problem([copy dana, copy amal], "Problem {i}"))
       wait(2s)
-      expect letters_to("amal", since) == [:offer]
+      expect kinds_sent_to("amal", since) == [:offer]
       if i >= 12 { wait(37m) }
     }
   })

@@ -1,13 +1,10 @@
-import server/password_reset
-import server/rules
-import server/saved_state
 import server/scenarios { TestClient, start, stored_rows }
-import ./main { play, play_on }
+import ./main { play }
 import ./people
-import ./state { database }
 import ./helpers/accounts {
   Decision, decide, id_of, invitation, joined, rider, signed_in, withdrawal,
 }
+import ./helpers/old_release { change_accounts_unrecorded, play_with_old_release }
 
 with scenarios
 
@@ -44,37 +41,8 @@ test "the list of riders follows whatever a coordinator does to the accounts" (
   })
 }
 
-pub fn either_build() -> u8 {
-  if Env.get("BUILD") != "old" { return main.main() }
-  old_build() catch _ { return 1 }
-  0
-}
-
-// This stands for a release that changes the accounts, and keeps no list of riders or senders.
-fn old_build() {
-  with saved_state.Store = database.open(state.store_options) {
-    database.change(rules.no_caller(), (_, tx) => {
-      for member in tx.members.list().items {
-        if member.name == "amal@example.com" {
-          members.disable(edit tx, member.id, members.allowed_by_app(), database)
-        } else if member.name == "nour@example.com" {
-          members.set_role(
-            edit tx,
-            member.id,
-            Role.rider.rank(),
-            members.allowed_by_app(),
-            database,
-          )
-        } else if member.name == "rana@example.com" {
-          _ = password_reset.invite(edit tx, "zaid@example.com", members.allowed_by_app(), database)
-        }
-      }
-    })
-  }
-}
-
 test "a start lists the riders as an earlier release left them" {
-  play_on(either_build, () => {
+  play_with_old_release(change_accounts_unrecorded, () => {
     (_, _, admin) = (rider("amal"), joined("nour"), signed_in("admin"))
     start(["BUILD=old"])
     start(["BUILD=new"])

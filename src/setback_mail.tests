@@ -1,18 +1,14 @@
-import server/scenarios { Checkpoint, checkpoint, kill, set_peer, start, wait }
+import server/scenarios { checkpoint, kill, set_peer, start, wait }
 import ./board
 import ./main { play }
 import ./need { Answer }
 import ./repairs
 import ./helpers/accounts { decide_on, rider_with_phone, signed_in }
-import ./helpers/inbox { mails_to }
+import ./helpers/inbox { letters_to, mails_to }
 import ./helpers/sand { Sand, sand_in_the_queue, sand_on_trial }
 import ./helpers/story { ask, back, mark, offer, queue_seen_by, reply, take_up, verdict_on }
 
 with scenarios
-
-fn invitations_to(name: Str, since: Checkpoint) -> List<Text> {
-  mails_to(name, since).filter(body => body.contains("You can back this problem now"))
-}
 
 test "a failed remedy's requests and marks go, and those who still have the fault are mailed" {
   play(() => {
@@ -32,7 +28,7 @@ test "a failed remedy's requests and marks go, and those who still have the faul
     wait(1h)
     expect ["amal", "dana", "eid", "fadi", "hadi"].map(name => mails_to(name, since).size)
       == [0, 0, 1, 1, 0]
-    letter = invitations_to("eid", since)[0]
+    letter = letters_to("eid", since, :setback)[0]
     expect letter.contains("يمكنك الآن دعم المشكلة")
     expect letter.contains("https://app.example/problems/{sand.id}")
 
@@ -104,6 +100,6 @@ test "held-up mail is sent once, if it's still true" (answer: Answer?, meanwhile
       :offered_again | :leaves | :was_away => false
     }
 
-    expect invitations_to("eid", since).size == if is_mailed { 1 } else { 0 }
+    expect letters_to("eid", since, :setback).size == if is_mailed { 1 } else { 0 }
   })
 }

@@ -1,24 +1,17 @@
 import tasks
-import test_tabs { BrowserTab, css }
+import test_tabs { css }
 import server/scenarios { TestClient, anonymous, kill, start, wait }
 import ../share/tally { Tally }
 import ./board
 import ./detail
 import ./main { play }
 import ./repairs
-import ./summary { Subject }
 import ./helpers/accounts { Decision, decide, id_of, joined, mechanic, rider, signed_in }
+import ./helpers/page { send_verdict }
+import ./helpers/sand { Sand, sand_on_trial }
 import ./helpers/story { next_verdict, offer, queue_seen_by, shared_problem, verdict_on }
 
 with scenarios
-
-// Three riders back a problem, and Musa has offered a remedy.
-fn trial() -> (List<TestClient>, TestClient, Subject) {
-  (riders, musa) = (["amal", "bilal", "dana"].map(name => rider(name)), mechanic("musa"))
-  sand = shared_problem(riders, "Sand")
-  offer(musa, sand)
-  (riders, musa, sand)
-}
 
 // This is none unless a remedy is on trial.
 fn tally_seen_by(member: TestClient) -> Tally? {
@@ -32,14 +25,14 @@ fn is_solved(member: TestClient) -> Bool {
 
 test "the second of three backers solves a problem, and then nothing changes it" {
   play(() => {
-    (riders, musa, sand) = trial()
-    riders[0].send(verdict_on(sand, :worked))
-    riders[1].send(verdict_on(sand, :not_reached))
+    Sand { amal, bilal, dana, musa, sand, .. } = sand_on_trial()
+    amal.send(verdict_on(sand, :worked))
+    bilal.send(verdict_on(sand, :not_reached))
     expect tally_seen_by(musa) == Tally { worked: 1, failed: 0, not_reached: 1, missing: 1 }
 
-    riders[1].send(next_verdict(riders[1], sand, :worked))
+    bilal.send(next_verdict(bilal, sand, :worked))
     expect is_solved(musa)
-    expect riders[2].send(verdict_on(sand, :failed)) fails e and e.message.contains("been solved")
+    expect dana.send(verdict_on(sand, :failed)) fails e and e.message.contains("been solved")
     expect musa.send(Server.repairs.withdraw(sand.id, 1)) fails e
       and e.message.contains("been solved")
   })
@@ -47,24 +40,24 @@ test "the second of three backers solves a problem, and then nothing changes it"
 
 test "a failed remedy goes back with its backers, and its verdicts don't count for the next" {
   play(() => {
-    (riders, musa, sand) = trial()
-    _ = shared_problem(riders[..2], "Brakes")
-    riders[0].send(verdict_on(sand, :worked))
-    riders[1].send(verdict_on(sand, :failed))
-    second_thought = next_verdict(riders[1], sand, :worked)
-    riders[2].send(verdict_on(sand, :failed))
+    Sand { amal, bilal, dana, musa, sand, .. } = sand_on_trial()
+    _ = shared_problem([copy amal, copy bilal], "Brakes")
+    amal.send(verdict_on(sand, :worked))
+    bilal.send(verdict_on(sand, :failed))
+    second_thought = next_verdict(bilal, sand, :worked)
+    dana.send(verdict_on(sand, :failed))
     expect queue_seen_by(musa) == ["Sand: 3", "Brakes: 2"]
 
     offer(musa, sand)
-    expect riders[1].send(second_thought) fails e and e.message.contains("no longer being tried")
-    riders[2].send(verdict_on(sand, :worked, remedy: 2))
+    expect bilal.send(second_thought) fails e and e.message.contains("no longer being tried")
+    dana.send(verdict_on(sand, :worked, remedy: 2))
     expect tally_seen_by(musa) == Tally { worked: 1, failed: 0, not_reached: 0, missing: 2 }
   })
 }
 
 test "nobody but a backer has a verdict" {
   play(() => {
-    (_, musa, sand) = trial()
+    Sand { musa, sand, .. } = sand_on_trial()
     for other in [rider("hadi"), copy musa, signed_in("admin"), joined("nour")] {
       expect other.send(verdict_on(sand, :worked)) fails e and e.kind is :forbidden
     }
@@ -76,46 +69,48 @@ test "nobody but a backer has a verdict" {
 
 test "a backer who becomes a mechanic stays on the list, and loses their vote" {
   play(() => {
-    ((riders, musa, sand), admin) = (trial(), signed_in("admin"))
+    Sand { amal, musa, sand, .. } = sand_on_trial()
+    admin = signed_in("admin")
     decide(admin, id_of(admin, "dana"), :make(:mechanic))
     expect signed_in("dana").send(Server.detail.of(sand.id)).ballot is none
     expect signed_in("dana").send(verdict_on(sand, :worked)) fails e and e.kind is :forbidden
-    riders[0].send(verdict_on(sand, :worked))
+    amal.send(verdict_on(sand, :worked))
     expect tally_seen_by(musa) == Tally { worked: 1, failed: 0, not_reached: 0, missing: 2 }
   })
 }
 
 test "a verdict still counts once its backer has stopped being a rider" {
   play(() => {
-    ((riders, musa, sand), admin) = (trial(), signed_in("admin"))
-    riders[2].send(verdict_on(sand, :worked))
+    Sand { amal, dana, musa, sand, .. } = sand_on_trial()
+    admin = signed_in("admin")
+    dana.send(verdict_on(sand, :worked))
     dana_id = id_of(admin, "dana")
     decide(admin, dana_id, each(Decision.disable, :make(:mechanic)))
     expect tally_seen_by(musa) == Tally { worked: 1, failed: 0, not_reached: 0, missing: 2 }
-    riders[0].send(verdict_on(sand, :worked))
+    amal.send(verdict_on(sand, :worked))
     expect is_solved(musa)
   })
 }
 
 test "a rider counts once, and a late verdict doesn't replace their newer one" {
   play(() => {
-    (riders, musa, sand) = trial()
-    riders[0].send(verdict_on(sand, :worked))
-    riders[0].send(next_verdict(riders[0], sand, :worked))
-    riders[0].send(next_verdict(riders[0], sand, :failed))
-    expect riders[0].send(verdict_on(sand, :worked)) fails e and e.code == "changed_elsewhere"
+    Sand { amal, musa, sand, .. } = sand_on_trial()
+    amal.send(verdict_on(sand, :worked))
+    amal.send(next_verdict(amal, sand, :worked))
+    amal.send(next_verdict(amal, sand, :failed))
+    expect amal.send(verdict_on(sand, :worked)) fails e and e.code == "changed_elsewhere"
     expect tally_seen_by(musa) == Tally { worked: 0, failed: 1, not_reached: 0, missing: 2 }
   })
 }
 
 test "when the deciding verdict races a withdrawal, just one of them happens" {
   play(() => {
-    (riders, musa, sand) = trial()
-    riders[0].send(verdict_on(sand, :worked))
+    Sand { amal, bilal, dana, musa, sand, .. } = sand_on_trial()
+    amal.send(verdict_on(sand, :worked))
     simulate(only: [], () => {
       racing = [
-        riders[1].new_call(verdict_on(sand, :worked)),
-        riders[2].new_call(verdict_on(sand, :worked)),
+        bilal.new_call(verdict_on(sand, :worked)),
+        dana.new_call(verdict_on(sand, :worked)),
         musa.new_call(Server.repairs.withdraw(sand.id, 1)),
       ]
 
@@ -128,8 +123,8 @@ test "when the deciding verdict races a withdrawal, just one of them happens" {
 
 test "a verdict is saved once through a crash, and silence never decides anything" {
   play(() => {
-    (riders, _, sand) = trial()
-    same_call = riders[0].with_header("idempotency-key", "first-verdict")
+    Sand { amal, sand, .. } = sand_on_trial()
+    same_call = amal.with_header("idempotency-key", "first-verdict")
     same_call.send(verdict_on(sand, :worked))
     kill()
     start([])
@@ -142,16 +137,10 @@ test "a verdict is saved once through a crash, and silence never decides anythin
 
 // ## Through the page
 
-fn send_verdict(tab: BrowserTab, answer: Str) {
-  tab.click(answer)
-  tab.click("Send my verdict")
-}
-
 test "a backer says that it hasn't reached them, and later that it worked" with test_tabs {
   play(() => {
-    (riders, musa, sand) = trial()
-    (tab, workshop) =
-      (riders[0].open_tab("/problems/{sand.id}"), musa.open_tab("/problems/{sand.id}"))
+    Sand { amal, bilal, musa, sand, .. } = sand_on_trial()
+    (tab, workshop) = (amal.open_tab("/problems/{sand.id}"), musa.open_tab("/problems/{sand.id}"))
     expect not workshop.is_visible("Send my verdict")
     tab.click("Send my verdict")
     expect tally_seen_by(musa)?.missing == 3
@@ -162,7 +151,7 @@ test "a backer says that it hasn't reached them, and later that it worked" with 
     expect tab.texts(css("#verdicts .said-not_reached li > *"))
       == ["amal (you)", "I live in Mafraq."]
 
-    riders[1].send(verdict_on(sand, :worked))
+    bilal.send(verdict_on(sand, :worked))
     tab.click("Change my verdict")
     send_verdict(tab, "It worked")
     wait(15s)
@@ -174,8 +163,8 @@ test "a backer says that it hasn't reached them, and later that it worked" with 
 
 test "a verdict from a screen that still shows the old remedy is refused" with test_tabs {
   play(() => {
-    (riders, musa, sand) = trial()
-    tab = riders[0].open_tab("/problems/{sand.id}")
+    Sand { amal, musa, sand, .. } = sand_on_trial()
+    tab = amal.open_tab("/problems/{sand.id}")
     tab.set_network(:late_request(5s))
     send_verdict(tab, "It worked")
     musa.send(Server.repairs.withdraw(sand.id, 1))
@@ -190,8 +179,8 @@ test "a verdict from a screen that still shows the old remedy is refused" with t
 
 test "a choice that wasn't sent doesn't carry over to the next remedy" with test_tabs {
   play(() => {
-    (riders, musa, sand) = trial()
-    tab = riders[0].open_tab("/problems/{sand.id}")
+    Sand { amal, musa, sand, .. } = sand_on_trial()
+    tab = amal.open_tab("/problems/{sand.id}")
     tab.click("It worked")
     tab.hide()
     musa.send(Server.repairs.withdraw(sand.id, 1))
@@ -204,9 +193,9 @@ test "a choice that wasn't sent doesn't carry over to the next remedy" with test
 
 test "a deciding verdict whose reply is lost isn't reported as refused" with test_tabs {
   play(() => {
-    (riders, _, sand) = trial()
-    riders[1].send(verdict_on(sand, :failed))
-    tab = riders[0].open_tab("/problems/{sand.id}")
+    Sand { amal, bilal, sand, .. } = sand_on_trial()
+    bilal.send(verdict_on(sand, :failed))
+    tab = amal.open_tab("/problems/{sand.id}")
     tab.set_network(each(:lost_request(1), :lost_reply(1)))
     send_verdict(tab, "It failed")
     wait(45s)

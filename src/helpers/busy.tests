@@ -30,7 +30,7 @@ pub fn busy_workshop() -> Workshop {
   offer(rania, tires, "We line each tire with a strip cut from an old one.")
   for backer in riders[..2] { backer.send(verdict_on(tires, :worked)) }
 
-  sand = sand_on_trial(riders[..7], musa)
+  sand = half_judged_sand(riders[..7], musa)
   seat = shared_problem(riders[1..6], "The seat sags and gives me sores", :seat)
   take_up(musa, seat)
 
@@ -70,7 +70,7 @@ pub fn Workshop.retry_brakes(self, after_a_withdrawal: Bool) -> Int {
   3
 }
 
-fn sand_on_trial(riders: [TestClient], musa: TestClient) -> Subject {
+fn half_judged_sand(riders: [TestClient], musa: TestClient) -> Subject {
   details = Details {
     part: :front_wheels,
     title: "Front wheels jam with sand",

@@ -13,3 +13,19 @@ pub fn mailed_code(name: Str, since: Checkpoint) -> Text {
   line = copy last_as_reply(since.outgoing_calls(to_them)).body.lines()[0]
   Text(line.cut('#').1 else line)
 }
+
+// The three mails about a remedy, each with words that only it has.
+pub table Letter | says: Str {
+  offer          | "The workshop has offered a remedy"
+  reminder       | "says that it has fitted"
+  setback        | "You can back this problem now"
+}
+
+pub fn letters_to(name: Str, since: Checkpoint, letter: Letter) -> List<Text> {
+  mails_to(name, since).filter(body => body.contains(letter.says))
+}
+
+// The kind of each letter that they've had, in the table's order.
+pub fn kinds_sent_to(name: Str, since: Checkpoint) -> List<Letter> {
+  Letter.all.flat_map(letter => List.filled(letters_to(name, since, letter).size, letter))
+}

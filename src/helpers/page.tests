@@ -44,3 +44,8 @@ pub fn filter_for_the_unfitted(tab: BrowserTab) {
   tab.click(css("label:has([type=checkbox])", showing: "Not yet fitted"))
   tab.press("escape")
 }
+
+pub fn send_verdict(tab: BrowserTab, answer: Str) {
+  tab.click(answer)
+  tab.click("Send my verdict")
+}

@@ -1,11 +1,10 @@
-// Where the scenes about requests and marks begin. Amal, Bilal and Dana back Sand, and Musa has
-// offered its remedy.
+// Where most scenes about one remedy begin. Amal, Bilal and Dana back Sand, and Musa is the
+// mechanic.
 import server/scenarios { TestClient }
-import ../detail
 import ../follow_up
 import ../summary { Subject }
 import ./accounts { mechanic, rider_with_phone }
-import ./story { offer, shared_problem, verdict_on }
+import ./story { offer, requests_for, shared_problem, verdict_on }
 
 pub data Sand {
   amal: TestClient,
@@ -35,12 +34,7 @@ pub fn Sand.decide(self, has_worked: Bool) {
   }
 }
 
-// Each request on the problem's screen, as "name: answer note".
-pub fn Sand.requests(self) -> List<Text> {
-  @musa.send(Server.detail.of(@sand.id)).requests.map(it => {
-    Text("{it.rider.name}: {it.request.answer?.name else "asked"} {it.request.note}".trim())
-  })
-}
+pub fn Sand.requests(self) -> List<Text> { requests_for(@musa, @sand) }
 
 // Each row of Follow up, as "name: phone".
 pub fn Sand.follow_up(self) -> List<Text> {

@@ -137,3 +137,10 @@ pub fn expect_no_changes(member: TestClient, subject: Subject, reason: Str) {
   expect member.send(Server.posting.delete(Seen.of(subject))) fails e and e.message.contains(reason)
   expect not member.send(Server.detail.of(subject.id)).may_edit
 }
+
+// Each request on the problem's screen, as "name: answer note".
+pub fn requests_for(member: TestClient, subject: Subject) -> List<Text> {
+  member.send(Server.detail.of(subject.id)).requests.map(it => {
+    Text("{it.rider.name}: {it.request.answer?.name else "asked"} {it.request.note}".trim())
+  })
+}
