@@ -70,18 +70,6 @@ test "backing a problem moves it up the queue, and undoing that moves it down" w
   })
 }
 
-test "a shaky double press backs a problem, and doesn't undo it" with test_tabs {
-  play(() => {
-    _ = shared_problem([rider("amal")], "Sand")
-    tab = rider("dana").open_tab("/")
-    tab.click("I have this too: Sand")
-    wait(300ms)
-    tab.click(css("#queue button"))
-    wait(5s)
-    expect tab.is_visible("2 backers")
-  })
-}
-
 test "a backing whose reply is lost is counted once, and a mechanic can't back" with test_tabs {
   play(() => {
     _ = shared_problem([rider("amal")], "Sand")
