@@ -16,8 +16,14 @@ import ./repairs
 import ./requests { Stamp }
 import ./roles { Role }
 import ./summary { Subject }
-import ./helpers/accounts { decide, decision, id_of, invitation, invite_as, invited, joined, mechanic, rider, signed_in, standing_seen_by, withdrawal }
-import ./helpers/story { ask, back, bench_seen_by, chair_change, mark, marking, offer, put_back, remedy_for, reply, shared_problem, stop, take_up, unmark, verdict_on }
+import ./helpers/accounts {
+  decide, decision, id_of, invitation, invite_as, invited, joined, mechanic, rider, signed_in,
+  standing_seen_by, withdrawal,
+}
+import ./helpers/story {
+  ask, back, bench_seen_by, chair_change, mark, marking, offer, put_back, remedy_for, reply,
+  shared_problem, stop, take_up, unmark, verdict_on,
+}
 
 // This fails if a rider can see or change what's another's, or if anyone can use what isn't for
 // their role. It finds each export by itself. What's meant to be shared is listed here.

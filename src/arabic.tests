@@ -6,7 +6,9 @@ import server/scenarios { TestClient, anonymous, checkpoint, wait }
 import ./account
 import ./main { play }
 import ./reset
-import ./helpers/accounts { Decision, decide, decide_on, decision, id_of, invitation, invited, rider, signed_in, withdrawal }
+import ./helpers/accounts {
+  Decision, decide, decide_on, decision, id_of, invitation, invited, rider, signed_in, withdrawal,
+}
 import ./helpers/inbox { mailed_code }
 
 with scenarios

@@ -8,7 +8,10 @@ import ./remedy { Verdict }
 import ./summary { Subject }
 import ./helpers/accounts { Decision, decide_on, give_contact, mechanic, rider, signed_in }
 import ./helpers/inbox { mails_to }
-import ./helpers/story { expect_no_changes, offer, put_back, queue_seen_by, remedy_for, shared_problem, take_up, verdict_on }
+import ./helpers/story {
+  expect_no_changes, offer, put_back, queue_seen_by, remedy_for, shared_problem, take_up,
+  verdict_on,
+}
 
 with scenarios, test_tabs
 

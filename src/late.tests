@@ -8,7 +8,9 @@ import ./main { play }
 import ./helpers/accounts { joined, mechanic, rider, signed_in }
 import ./helpers/page { outdated }
 import ./helpers/sand { Sand, sand_on_trial }
-import ./helpers/story { ask, back, mark, offer, put_back, queue_seen_by, reply, shared_problem, stop, take_up, verdict_on }
+import ./helpers/story {
+  ask, back, mark, offer, put_back, queue_seen_by, reply, shared_problem, stop, take_up, verdict_on,
+}
 
 with scenarios, test_tabs
 

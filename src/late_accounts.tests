@@ -6,7 +6,9 @@ import ./main { play }
 import ./people
 import ./reset
 import ./roles { Role }
-import ./helpers/accounts { decide_on, id_of, invitation, invite_as, joined, rider, signed_in, withdrawal }
+import ./helpers/accounts {
+  decide_on, id_of, invitation, invite_as, joined, rider, signed_in, withdrawal,
+}
 import ./helpers/inbox { mailed_code }
 import ./helpers/page { outdated }
 

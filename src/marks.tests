@@ -8,7 +8,9 @@ import ./requests
 import ./helpers/accounts { decide_on, joined, signed_in }
 import ./helpers/page { answer_in, filter_for_the_unfitted }
 import ./helpers/sand { Sand, sand_on_trial }
-import ./helpers/story { ask, mark, marking, next_verdict, offer, reply, stamp_seen_by, unmark, verdict_on }
+import ./helpers/story {
+  ask, mark, marking, next_verdict, offer, reply, stamp_seen_by, unmark, verdict_on,
+}
 
 with scenarios
 

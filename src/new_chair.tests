@@ -12,7 +12,10 @@ import ./summary { Subject }
 import ./helpers/accounts { decide_on, give_contact, joined, mechanic, rider, signed_in }
 import ./helpers/inbox { mails_to }
 import ./helpers/page { chair_button, chair_confirmation }
-import ./helpers/story { ask, back, chair_change, mark, offer, put_back, queue_seen_by, remedy_for, reply, requests_for, shared_problem, stop, take_up, verdict_on }
+import ./helpers/story {
+  ask, back, chair_change, mark, offer, put_back, queue_seen_by, remedy_for, reply, requests_for,
+  shared_problem, stop, take_up, verdict_on,
+}
 
 with scenarios
 

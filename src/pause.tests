@@ -5,7 +5,9 @@ import server/scenarios { now, wait }
 import ./account
 import ./main { play }
 import ./helpers/accounts { joined, rider, signed_in }
-import ./helpers/page { answer_in, chair_button, chair_confirmation, filter_for_the_unfitted }
+import ./helpers/page {
+  answer_in, chair_button, chair_confirmation, filter_for_the_unfitted, send_verdict,
+}
 import ./helpers/sand { Sand, sand_on_trial }
 import ./helpers/story { ask, back, mark, queue_seen_by, shared_problem, verdict_on }
 
@@ -142,6 +144,42 @@ test "a second press on “I have a different chair now” neither confirms nor 
     wait(2s)
     tab.click(chair_confirmation)
     expect queue_seen_by(eid) == ["Sand: 0"]
+  })
+}
+
+// ## The two forms
+
+test "an answer that's sent during the pause is ignored, and stays in its form" {
+  play(() => {
+    scene = sand_on_trial()
+    tab = scene.eid.open_tab("/problems/{scene.sand.id}")
+    (choice, note) = (role(:radio, "It hasn't reached me yet"), "Anything to add? (optional)")
+    tab.click("I need this too: Sand")
+    pressed_at = now()
+    tab.click(choice)
+    tab.type(note, "No lift")
+    tab.click("Send my answer")
+    expect now() - pressed_at < 1_000
+    wait(2s)
+    expect scene.requests() == ["eid: asked"]
+
+    tab.click("Send my answer")
+    expect scene.requests() == ["eid: not_reached No lift"]
+    expect tab.is_visible("Thank you. Your request is still open.")
+    expect not tab.is_checked(choice) and tab.value(note) == ""
+  })
+}
+
+test "a verdict doesn't wait for the pause" {
+  play(() => {
+    Sand { amal, sand, .. } = sand_on_trial()
+    tab = amal.open_tab("/problems/{sand.id}")
+    pressed_at = now()
+    send_verdict(tab, "It failed")
+    tab.click("Change my verdict")
+    send_verdict(tab, "It worked")
+    expect now() - pressed_at < 1_000
+    expect tab.texts(css("#verdicts .said-worked bdi")) == ["amal (you)"]
   })
 }
 

@@ -7,7 +7,10 @@ import ./detail
 import ./main { play }
 import ./reset
 import ./roles { Role }
-import ./helpers/accounts { Decision, decide, decision, id_of, invitation, invited, joined, mechanic, rider, signed_in, withdrawal }
+import ./helpers/accounts {
+  Decision, decide, decision, id_of, invitation, invited, joined, mechanic, rider, signed_in,
+  withdrawal,
+}
 import ./helpers/inbox { mailed_code }
 import ./helpers/page { join_by_form }
 import ./helpers/story { offer, shared_problem, verdict_on }

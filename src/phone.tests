@@ -38,6 +38,9 @@ test "any other entry is shown whole, with only its numbers forced from left to 
     ("0791234567 هاتف أخي", ["0791234567"]),
     ("ask my son", []),
     ("123456", ["123456"]),
+    ("(06) 555 0101", ["(06) 555 0101"]),
+    ("079–555–0101", ["079–555–0101"]),
+    ("۰۷۹۱۲۳۴۵۶۷", ["۰۷۹۱۲۳۴۵۶۷"]),
   )
 
   play(() => {

@@ -6,7 +6,9 @@ import ./main { play }
 import ./repairs
 import ./helpers/accounts { decide, id_of, joined, mechanic, rider, signed_in }
 import ./helpers/busy { Workshop, busy_workshop }
-import ./helpers/story { back, expect_no_changes, offer, queue_seen_by, shared_problem, stop, verdict_on }
+import ./helpers/story {
+  back, expect_no_changes, offer, queue_seen_by, shared_problem, stop, verdict_on,
+}
 
 with scenarios
 

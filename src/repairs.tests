@@ -4,7 +4,7 @@ import server/scenarios { TestClient, wait }
 import ./board
 import ./detail
 import ./main { play }
-import ./helpers/accounts { mechanic, rider, signed_in }
+import ./helpers/accounts { joined, mechanic, rider, signed_in }
 import ./helpers/busy { Workshop, busy_workshop }
 import ./helpers/story { back, offer, queue_seen_by, remedy_for, shared_problem, stop, take_up }
 
@@ -23,6 +23,19 @@ test "a mechanic can take up only the first in the queue, and one at a time" {
     musa.send(remedy_for(musa, sand, "Fit sealed bearings"))
     take_up(musa, brakes)
     expect queue_seen_by(musa) == ["Seat: 1"]
+  })
+}
+
+test "whatever a rider or a newcomer tries to send back, they're told who may" {
+  play(() => {
+    (amal, nour) = (rider("amal"), joined("nour"))
+    for call in [
+      Server.repairs.put_back("unknown", Seen.of(Moment.epoch())),
+      Server.repairs.withdraw("unknown", 1),
+    ] {
+      expect amal.send(call) fails e and e.message == "That's only for the workshop's staff."
+      expect nour.send(call) fails e and e.code == "not_confirmed"
+    }
   })
 }
 

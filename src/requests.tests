@@ -6,7 +6,7 @@ import ./detail
 import ./main { play }
 import ./repairs
 import ./summary { Subject }
-import ./helpers/accounts { decide_on, joined, signed_in }
+import ./helpers/accounts { decide_on, joined, rider, signed_in }
 import ./helpers/page { answer_in }
 import ./helpers/sand { Sand, sand_in_the_queue, sand_on_trial }
 import ./helpers/story { ask, offer, queue_seen_by, reply, stamp_seen_by, verdict_on }
@@ -201,5 +201,23 @@ test "the problem's screen takes each answer, and marks a former rider's request
     expect musa.open_tab("/problems/{sand.id}").texts(css("#requests bdi"))
       == ["eid (no longer a rider)"]
     expect signed_in("eid").send(Server.board.current()).my_requests == []
+  })
+}
+
+test "the requests are grouped by their answers, with the open ones first" with test_tabs {
+  play(() => {
+    Sand { eid, musa, sand, .. } = sand_on_trial()
+    askers = ["fadi", "hadi", "lina", "omar", "zaid"].map(name => rider(name))
+    for asker in askers + [eid] { ask(asker, sand) }
+    reply(askers[0], sand, :not_needed, note: "New chair")
+    reply(askers[1], sand, :worked)
+    reply(askers[2], sand, :failed, note: "Jammed again")
+    reply(askers[3], sand, :not_reached)
+    tab = musa.open_tab("/problems/{sand.id}")
+    expect tab.texts(css("#requests h3, #requests li > *")) == [
+      "No answer yet (2)", "zaid", "eid", "It hasn't reached them (1)", "omar", "It failed (1)",
+      "lina", "Jammed again", "It worked (1)", "hadi", "They no longer need it (1)", "fadi",
+      "New chair",
+    ]
   })
 }

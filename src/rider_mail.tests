@@ -1,4 +1,5 @@
-// Trouble with the relay mustn't cost a rider any mail that's still wanted.
+// What the three mails to riders have in common: their layout, and that trouble with the relay
+// mustn't cost a rider any that's still wanted.
 import server/scenarios { Behavior, checkpoint, kill, set_peer, set_peer_behavior, start, wait }
 import ./main { play }
 import ./repairs
@@ -8,6 +9,43 @@ import ./helpers/sand { Sand, sand_in_the_queue }
 import ./helpers/story { ask, mark, offer, shared_problem, verdict_on }
 
 with scenarios
+
+test "each mail has its subject, and then the title, both languages and the link" {
+  play(() => {
+    Sand { eid, musa, sand, .. } = sand_in_the_queue()
+    since = checkpoint()
+    offer(musa, sand)
+    ask(eid, sand)
+    mark(musa, sand, "dana")
+    wait(8 * 24h)
+    musa.send(Server.repairs.withdraw(sand.id, 1))
+    wait(1m)
+
+    sent = ["dana", "eid"].flat_map(name => since.outgoing_calls("MAIL {name}@example.com"))
+    expect sent.map(it => it.header("subject")) == [
+      "هل نجح الحل؟ Did the remedy work?",
+      "تذكير: هل نجح الحل؟ A reminder: did the remedy work?",
+      "يمكنك الآن دعم هذه المشكلة. You can back this problem now",
+    ]
+
+    link: Text = "https://app.example/problems/{sand.id}"
+    expect sent.map(it => it.body.lines().join("\n"))
+      == [
+        (
+          "قدّمت الورشة حلاً لهذه المشكلة التي تدعمها. أخبرنا هل نجح، أم فشل، أم لم يصلك بعد.",
+          "The workshop has offered a remedy for this problem, which you back. Tell us whether it worked, failed or hasn't reached you yet.",
+        ),
+        (
+          "تقول الورشة إنها ركّبت لك حل هذه المشكلة. أخبرنا هل نجح، أم فشل، أم لم يصلك بعد.",
+          "The workshop says that it has fitted this problem's remedy for you. Tell us whether it worked, failed or hasn't reached you yet.",
+        ),
+        (
+          "الحل الذي طلبته لهذه المشكلة فشل أو سُحب. يمكنك الآن دعم المشكلة، ليكون لك رأي في حلّها التالي.",
+          "The remedy that you asked for has failed or been withdrawn. You can back this problem now, and have a say in its next remedy.",
+        ),
+      ].map(((arabic, english)) => Text("Sand\n\n{arabic}\n\n{english}\n\n{link}"))
+  })
+}
 
 const every_letter: List<Letter> = [:offer, :reminder, :setback]
 

@@ -1,7 +1,9 @@
 import server/scenarios { TestClient, start, stored_rows }
 import ./main { play }
 import ./people
-import ./helpers/accounts { Decision, decide, id_of, invitation, joined, rider, signed_in, withdrawal }
+import ./helpers/accounts {
+  Decision, decide, id_of, invitation, joined, rider, signed_in, withdrawal,
+}
 import ./helpers/old_release { change_accounts_unrecorded, play_with_old_release }
 
 with scenarios

@@ -203,3 +203,18 @@ test "a deciding verdict whose reply is lost isn't reported as refused" with tes
     expect not tab.screen().contains("no longer being tried")
   })
 }
+
+test "only a change of verdict can be canceled, which keeps the one before" with test_tabs {
+  play(() => {
+    Sand { amal, musa, sand, .. } = sand_on_trial()
+    tab = amal.open_tab("/problems/{sand.id}")
+    expect tab.is_visible("Send my verdict") and not tab.is_visible("Cancel")
+    send_verdict(tab, "It worked")
+    wait(1m)
+    tab.click("Change my verdict")
+    tab.click("It failed")
+    tab.click("Cancel")
+    expect not tab.is_visible("Send my verdict") and tab.texts(css(".given")) == ["It worked"]
+    expect tally_seen_by(musa) == Tally { worked: 1, failed: 0, not_reached: 0, missing: 2 }
+  })
+}

@@ -28,7 +28,13 @@ pub fn change_accounts_unrecorded() {
         if member.name == "amal@example.com" {
           members.disable(edit tx, member.id, members.allowed_by_app(), database)
         } else if member.name == "nour@example.com" {
-          members.set_role(edit tx, member.id, Role.rider.rank(), members.allowed_by_app(), database)
+          members.set_role(
+            edit tx,
+            member.id,
+            Role.rider.rank(),
+            members.allowed_by_app(),
+            database,
+          )
         } else if member.name == "rana@example.com" {
           _ = password_reset.invite(edit tx, "zaid@example.com", members.allowed_by_app(), database)
         }
