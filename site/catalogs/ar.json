@@ -154,10 +154,7 @@
   "site/src/request_controls.Say.ask_named: I need this too: {title}": "أحتاج إلى هذا أيضاً: {title}",
   "site/src/request_controls.Say.asked: Your request is open": "طلبك مفتوح",
   "site/src/request_controls.Say.closed: Thank you. Your request is closed.": "شكراً. أُغلق طلبك.",
-  "site/src/request_controls.Say.not_needed: I no longer need it": "لم أعد أحتاج إليه",
-  "site/src/request_controls.Say.note: Anything to add? (optional)": "هل تريد إضافة شيء؟ (اختياري)",
   "site/src/request_controls.Say.note_hint: The workshop and the other riders will see your answer and your note. It isn't a vote.": "سترى الورشة والمستخدمون الآخرون جوابك وملاحظتك. ولا يُحتسب الجواب صوتاً.",
-  "site/src/request_controls.Say.question: Did it work for you?": "هل نجح الحل معك؟",
   "site/src/request_controls.Say.send: Send my answer": "أرسل جوابي",
   "site/src/request_controls.Say.still_open: Thank you. Your request is still open.": "شكراً. ما زال طلبك مفتوحاً.",
   "site/src/request_controls.Say.while_open: The workshop sees your phone and your town until you close it.": "ترى الورشة هاتفك وبلدتك إلى أن تغلقه.",
@@ -172,6 +169,16 @@
   "site/src/reset_screens.Say.send_link: Send a link": "أرسل رابطاً",
   "site/src/reset_screens.Say.set_password: Set password": "تعيين كلمة المرور",
   "site/src/reset_screens.Say.sign_in: Sign in with it": "سجّل الدخول بها",
+  "site/src/said.Say.failed: It failed": "فشل",
+  "site/src/said.Say.missing: Verdict missing": "لم يصلنا رأيهم",
+  "site/src/said.Say.not_needed_by_me: I no longer need it": "لم أعد أحتاج إليه",
+  "site/src/said.Say.not_needed_by_them: They no longer need it": "لم يعودوا يحتاجون إليه",
+  "site/src/said.Say.not_reached_me: It hasn't reached me yet": "لم يصلني بعد",
+  "site/src/said.Say.not_reached_them: It hasn't reached them": "لم يصلهم الحل",
+  "site/src/said.Say.note: Anything to add? (optional)": "هل تريد إضافة شيء؟ (اختياري)",
+  "site/src/said.Say.question: Did it work for you?": "هل نجح الحل معك؟",
+  "site/src/said.Say.unanswered: No answer yet": "لا جواب بعد",
+  "site/src/said.Say.worked: It worked": "نجح",
   "site/src/sign_in.Say.as_visitor: Continue as a visitor": "المتابعة كزائر",
   "site/src/sign_in.Say.back: Back": "رجوع",
   "site/src/sign_in.Say.code: Code": "الرمز",
@@ -219,15 +226,10 @@
   "site/src/under_way.Say.taken_by: Taken up by {name}": "لدى {name}",
   "site/src/under_way.Say.unreached: {count, plural, one {It hasn't reached # backer.} other {It hasn't reached # backers.}}": "{count, plural, one {لم يصل الحل إلى داعم واحد.} two {لم يصل الحل إلى داعمَين.} few {لم يصل الحل إلى # داعمين.} many {لم يصل الحل إلى # داعماً.} other {لم يصل الحل إلى # داعم.}}",
   "site/src/verdict_form.Say.change: Change my verdict": "أغيّر رأيي",
-  "site/src/verdict_form.Say.failed: It failed": "فشل",
   "site/src/verdict_form.Say.may_change: You can change it until the remedy is decided.": "يمكنك تغييره إلى أن تُحسم نتيجة الحل.",
-  "site/src/verdict_form.Say.not_reached: It hasn't reached me yet": "لم يصلني بعد",
-  "site/src/verdict_form.Say.note: Anything to add? (optional)": "هل تريد إضافة شيء؟ (اختياري)",
   "site/src/verdict_form.Say.note_hint: The workshop and the other riders will see your verdict and your note.": "سترى الورشة والمستخدمون الآخرون رأيك وملاحظتك.",
-  "site/src/verdict_form.Say.question: Did it work for you?": "هل نجح الحل معك؟",
   "site/src/verdict_form.Say.send: Send my verdict": "أرسل رأيي",
   "site/src/verdict_form.Say.thanks: Thank you. Your verdict has been counted.": "شكراً. تم احتساب رأيك.",
-  "site/src/verdict_form.Say.worked: It worked": "نجح",
   "site/src/verdict_form.Say.yours: Your verdict": "رأيك",
   "site/src/welcome.Say.back: Back the problems that you share": "ادعم المشكلات التي تواجهك",
   "site/src/welcome.Say.back_detail: Front wheels that jam with sand, brakes that slip, a seat that sags.": "عجلات أمامية يعطّلها الرمل، فرامل تنزلق، مقعد يترهّل.",
@@ -244,20 +246,15 @@
   "site/src/words.Say.backers: {count, plural, =0 {No backers} one {# backer} other {# backers}}": "{count, plural, =0 {بلا داعمين} one {داعم واحد} two {داعمان} few {# داعمين} many {# داعماً} other {# داعم}}",
   "site/src/words.Say.brakes: Brakes": "الفرامل",
   "site/src/words.Say.coordinator: Coordinator": "منسّق",
-  "site/src/words.Say.failed: It failed": "فشل",
   "site/src/words.Say.footrests: Footrests": "مسند القدمين",
   "site/src/words.Say.former_rider: {name} (no longer a rider)": "{name} (لم يعد من المستخدمين)",
   "site/src/words.Say.frame: Frame": "الهيكل",
   "site/src/words.Say.front_wheels: Front wheels": "العجلات الأمامية",
   "site/src/words.Say.mechanic: Mechanic": "فنّي",
-  "site/src/words.Say.missing: Verdict missing": "لم يصلنا رأيهم",
   "site/src/words.Say.newcomer: Waiting to be confirmed": "بانتظار الاعتماد",
-  "site/src/words.Say.not_needed: They no longer need it": "لم يعودوا يحتاجون إليه",
-  "site/src/words.Say.not_reached: It hasn't reached them": "لم يصلهم الحل",
   "site/src/words.Say.other: Something else": "شيء آخر",
   "site/src/words.Say.rear_wheels: Rear wheels": "العجلات الخلفية",
   "site/src/words.Say.seat: Seat and back": "المقعد والظهر",
-  "site/src/words.Say.unanswered: No answer yet": "لا جواب بعد",
   "site/src/words.Say.you: {name} (you)": "{name} (أنت)",
   "site/src/your_turn.Say.answer: Answer": "أجيب",
   "site/src/your_turn.Say.describe: Describe a remedy": "اشرح الحل",

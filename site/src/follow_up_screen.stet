@@ -10,9 +10,9 @@ import ../../src/marks
 import ./fitted { FittedBy }
 import ./layout { Shell }
 import ./phone { Phone }
+import ./said { their_answer, their_verdict }
 import ./spelling
 import ./steady { SteadyButton }
-import ./words
 
 table Say                                | text: Literal? {
   heading                                | `Who are we waiting for?`
@@ -39,9 +39,9 @@ Say is translated
 
 fn holdup_name(holdup: Holdup) -> Text {
   match holdup {
-    :missing => words.verdict_name(none)
-    :unanswered => words.answer_name(none)
-    :not_reached => words.verdict_name(:not_reached)
+    :missing => their_verdict(none).words
+    :unanswered => their_answer(none).words
+    :not_reached => their_verdict(:not_reached).words
   }
 }
 

@@ -8,10 +8,9 @@ import ../../src/need { Answer }
 import ../../src/remedy { Note }
 import ../../src/requests
 import ../../src/requests { Asking, Stamp }
+import ./said { ChoiceAndNote, Given, my_answer }
 import ./steady
 import ./steady { SteadyButton }
-import ./verdict_form
-import ./words
 
 table Say                | text: Literal? {
   ask                    | `I need this too`
@@ -20,9 +19,6 @@ table Say                | text: Literal? {
   asked                  | `Your request is open`
   yours                  | `Your request`
   while_open             | `The workshop sees your phone and your town until you close it.`
-  question               | `Did it work for you?`
-  not_needed             | `I no longer need it`
-  note                   | `Anything to add? (optional)`
   note_hint              | `The workshop and the other riders will see your answer and your note. It isn't a vote.`
   send                   | `Send my answer`
   still_open             | `Thank you. Your request is still open.`
@@ -30,11 +26,6 @@ table Say                | text: Literal? {
 }
 
 Say is translated
-
-fn answer_name(answer: Answer) -> Text {
-  verdict = words.as_verdict(answer) else return say(:not_needed)
-  verdict_form.answer(verdict)
-}
 
 pub view AskButton(title: Text, asking: Asking) {
   <div class="ask">
@@ -65,11 +56,7 @@ pub view YourRequest(title: Text, asking: Asking) {
   >
     if asking.open is some(request) {
       <hgroup><h2>{say(:yours)}</h2><p>{say(:while_open)}</p></hgroup>
-      if request.answer is some(given) {
-        <p class="given said-{given.name}">
-          <Icon name={words.answer_icon(given)}/>{answer_name(given)}
-        </p>
-      }
+      if request.answer is some(given) { <Given said={my_answer(given)}/> }
       <AnswerForm stamp={asking.stamp}/>
     } else {
       <AskButton title={title} asking={asking}/>
@@ -77,6 +64,8 @@ pub view YourRequest(title: Text, asking: Asking) {
   </section>
 }
 
+// Unlike a verdict, an answer is ignored during the pause, and what was typed then stays. Its form
+// is there for as long as the request is open, so it's emptied once it's sent.
 view AnswerForm(stamp: Stamp) {
   fn send(answer: Answer, note: Note) {
     // allow(unchecked-edit): Nobody reads the stamp, which is only for the server to compare.
@@ -92,24 +81,9 @@ view AnswerForm(stamp: Stamp) {
       form.reset()
     }
   >
-    <fieldset name="answer">
-      <legend><h3>{say(:question)}</h3></legend>
-      <div class="tiles answers">
-        for answer in Answer.all key answer {
-          <label class="said-{answer.name}">
-            <input type="radio" name="answer" value={answer.name} required/>
-            <Icon name={words.answer_icon(answer)}/>
-            {answer_name(answer)}
-          </label>
-        }
-      </div>
-    </fieldset>
-    <div>
-      <label>
-        {say(:note)} <textarea name="note" dir="auto" aria-describedby="answer-hint"></textarea>
-      </label>
-      <small id="answer-hint" class="muted">{say(:note_hint)}</small>
-    </div>
+    <ChoiceAndNote field="answer" choices={Answer.all.map(my_answer)} hint={say(:note_hint)}>
+      view heading(question) { <h3>{question}</h3> }
+    </ChoiceAndNote>
     <div class="row"><button class="primary">{say(:send)}</button></div>
   </form>
 }

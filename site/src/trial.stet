@@ -6,6 +6,7 @@ import ../../share/tally { Tally }
 import ../../src/detail { Backer, PastTrial, Requester, Trial, Voice }
 import ../../src/need { Answer }
 import ../../src/remedy { Verdict }
+import ./said { Said, their_answer, their_verdict }
 import ./wheel { Wheel }
 import ./words
 
@@ -67,52 +68,43 @@ pub fn outlook(tally: Tally, can_pass: Bool) -> Text {
 }
 
 // The missing come first, since they're who everyone is waiting for.
-const groups: [Verdict?] = [none, :not_reached, :failed, :worked]
+const verdict_order: [Verdict?] = [none, :not_reached, :failed, :worked]
 
 view RollCall(voices: List<Voice>) {
-  for i, verdict in groups key i {
-    group = voices.filter(voice => voice.verdict == verdict)
-    if group.is_empty() { continue }
-    <div class="group said-{verdict?.name else "nothing"}">
-      <h3>
-        <Icon name={words.verdict_icon(verdict)}/>
-        "{words.verdict_name(verdict)} ({locale.number(group.size)})"
-      </h3>
-      <ul>
-        for voice in group key voice.backer.id { <Speaker rider={voice.backer} note={voice.note}/> }
-      </ul>
-    </div>
+  for i, verdict in verdict_order key i {
+    group = voices.filter(it => it.verdict == verdict)
+    <Group said={their_verdict(verdict)} speakers={group.map(it => (it.backer, it.note))}/>
   }
 }
 
-view Speaker(rider: Backer, note: Text) {
-  <li>
-    <bdi>{words.backer_name(rider)}</bdi>
-    if not note.is_blank() { <q dir="auto">{note}</q> }
-  </li>
-}
-
 // The open ones come first.
-const request_groups: [Answer?] = [none, :not_reached, :failed, :worked, :not_needed]
+const answer_order: [Answer?] = [none, :not_reached, :failed, :worked, :not_needed]
 
 pub view Requests(requests: List<Requester>) {
   if requests.is_empty() { return }
   <section id="requests" class="card stack">
     <hgroup><h2>{say(:requests)}</h2><p>{say(:requests_note)}</p></hgroup>
-    for i, answer in request_groups key i {
+    for i, answer in answer_order key i {
       group = requests.filter(it => it.request.answer == answer)
-      if group.is_empty() { continue }
-      <div class="group said-{answer?.name else "nothing"}">
-        <h3>
-          <Icon name={words.answer_icon(answer)}/>
-          "{words.answer_name(answer)} ({locale.number(group.size)})"
-        </h3>
-        <ul>
-          for it in group key it.rider.id { <Speaker rider={it.rider} note={it.request.note}/> }
-        </ul>
-      </div>
+      <Group said={their_answer(answer)} speakers={group.map(it => (it.rider, it.request.note))}/>
     }
   </section>
+}
+
+// The riders who said one thing, each with their note.
+view Group(said: Said, speakers: List<(Backer, Text)>) {
+  if speakers.is_empty() { return }
+  <div class="group said-{said.name}">
+    <h3><Icon name={said.icon}/>"{said.words} ({locale.number(speakers.size)})"</h3>
+    <ul>
+      for (rider, note) in speakers key rider.id {
+        <li>
+          <bdi>{words.backer_name(rider)}</bdi>
+          if not note.is_blank() { <q dir="auto">{note}</q> }
+        </li>
+      }
+    </ul>
+  </div>
 }
 
 pub view EarlierRemedies(past: List<PastTrial>) {

@@ -1,39 +1,25 @@
 // Where a backer gives their verdict. Choosing and sending are two presses, since a verdict can
 // close a problem for everyone and a hand can slip.
 import calls
-import icons { Icon }
 import messages
 import widgets/toasts
 import ../../src/remedy { Note, Verdict }
 import ../../src/verdicts
 import ../../src/verdicts { Ballot }
+import ./said { ChoiceAndNote, Given, my_verdict }
 import ./steady
-import ./words
 
-table Say     | text: Literal? {
-  question    | `Did it work for you?`
-  worked      | `It worked`
-  failed      | `It failed`
-  not_reached | `It hasn't reached me yet`
-  note        | `Anything to add? (optional)`
-  note_hint   | `The workshop and the other riders will see your verdict and your note.`
-  send        | `Send my verdict`
-  cancel      | `Cancel`
-  thanks      | `Thank you. Your verdict has been counted.`
-  yours       | `Your verdict`
-  may_change  | `You can change it until the remedy is decided.`
-  change      | `Change my verdict`
+table Say    | text: Literal? {
+  note_hint  | `The workshop and the other riders will see your verdict and your note.`
+  send       | `Send my verdict`
+  cancel     | `Cancel`
+  thanks     | `Thank you. Your verdict has been counted.`
+  yours      | `Your verdict`
+  may_change | `You can change it until the remedy is decided.`
+  change     | `Change my verdict`
 }
 
 Say is translated
-
-pub fn answer(verdict: Verdict) -> Text {
-  say(match verdict {
-    :worked => :worked
-    :failed => :failed
-    :not_reached => :not_reached
-  })
-}
 
 // Give this the remedy's number as its key, so that a choice made for one remedy is never still
 // selected for the next.
@@ -43,7 +29,7 @@ pub view YourVerdict(ballot: Ballot) {
   <section id="your-verdict" class="card stack" class.asking={ballot.given is none} tabindex="-1">
     if ballot.given is some(given) and not @is_changing {
       <h2>{say(:yours)}</h2>
-      <p class="given said-{given.name}"><Icon name={words.verdict_icon(given)}/>{answer(given)}</p>
+      <Given said={my_verdict(given)}/>
       <div class="row">
         <button on.click={@is_changing = true}>{say(:change)}</button>
         <span class="muted">{say(:may_change)}</span>
@@ -54,11 +40,13 @@ pub view YourVerdict(ballot: Ballot) {
   </section>
 }
 
+// Unlike an answer, a verdict doesn't wait for the pause. Its form closes once it's sent, and a
+// change of verdict can be canceled.
 view VerdictForm(ballot: Ballot, on.close) {
   live decision = calls.deciding_on(ballot)
 
   fn send(verdict: Verdict, note: Note) {
-    // If this solves the problem, “I need this too” takes the form's place.
+    // It starts the pause, since solving puts “I need this too” in the form's place.
     await steady.rest_around(() => await Server.verdicts.give(@decision.seen, verdict, note))
   }
 
@@ -70,24 +58,9 @@ view VerdictForm(ballot: Ballot, on.close) {
       await on.close()
     }
   >
-    <fieldset name="verdict">
-      <legend><h2>{say(:question)}</h2></legend>
-      <div class="tiles answers">
-        for verdict in Verdict.all key verdict {
-          <label class="said-{verdict.name}">
-            <input type="radio" name="verdict" value={verdict.name} required/>
-            <Icon name={words.verdict_icon(verdict)}/>
-            {answer(verdict)}
-          </label>
-        }
-      </div>
-    </fieldset>
-    <div>
-      <label>
-        {say(:note)} <textarea name="note" dir="auto" aria-describedby="note-hint"></textarea>
-      </label>
-      <small id="note-hint" class="muted">{say(:note_hint)}</small>
-    </div>
+    <ChoiceAndNote field="verdict" choices={Verdict.all.map(my_verdict)} hint={say(:note_hint)}>
+      view heading(question) { <h2>{question}</h2> }
+    </ChoiceAndNote>
     <div class="row">
       <button class="primary">{say(:send)}</button>
       if ballot.given is not none {
