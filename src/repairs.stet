@@ -10,7 +10,7 @@ import ./promises {
 }
 import ./queue
 import ./remedy { Instructions, Remedy }
-import ./remedy_mail
+import ./offer_mail
 import ./setback_mail
 import ./state { State }
 import ./summary { Subject }
@@ -107,7 +107,7 @@ export mutation offer(
   mechanic.check_answers_for(bench.mechanic_id)
   since.check_unchanged(bench.since)
   problem.offer_remedy(instructions, db.riders, tx.now)
-  remedy_mail.tell_backers(edit tx, id, problem.remedy_number(), problem.counted_backers(db.riders))
+  offer_mail.tell_backers(edit tx, id, problem.remedy_number(), problem.counted_backers(db.riders))
   db.problems.put(id, problem)
 }
 

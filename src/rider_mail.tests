@@ -4,7 +4,7 @@ import server/scenarios { Behavior, checkpoint, kill, set_peer, set_peer_behavio
 import ./main { play }
 import ./repairs
 import ./helpers/accounts { mechanic, rider }
-import ./helpers/inbox { Letter, kinds_sent_to, mails_to }
+import ./helpers/inbox { LetterKind, kinds_sent_to, mails_to }
 import ./helpers/sand { Sand, sand_in_the_queue }
 import ./helpers/story { ask, mark, offer, shared_problem, verdict_on }
 
@@ -47,7 +47,7 @@ test "each mail has its subject, and then the title, both languages and the link
   })
 }
 
-const every_letter: List<Letter> = [:offer, :reminder, :setback]
+const every_letter: List<LetterKind> = [:offer, :reminder, :setback]
 
 fn refuse(name: Str, status: Int) {
   set_peer_behavior("smtp", Behavior { response: :status(status), path: "{name}@example.com" })

@@ -12,7 +12,7 @@ import ./new_chair
 import ./people
 import ./posting
 import ./profile
-import ./remedy_mail
+import ./offer_mail
 import ./reminders
 import ./repairs
 import ./requests
@@ -47,7 +47,7 @@ pub fn add(edit router: backend.Router) {
   backend.add_sign_out(edit router, database)
   router.background(() => account_mail.send_codes(database))
   router.background(() => account_mail.send_links(database))
-  router.background(() => remedy_mail.send_all())
+  router.background(() => offer_mail.send_all())
   router.background(() => setback_mail.send_all())
   router.background(() => reminders.queue_all())
   router.background(() => reminders.send_all())

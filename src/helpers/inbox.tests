@@ -15,17 +15,17 @@ pub fn mailed_code(name: Str, since: Checkpoint) -> Text {
 }
 
 // The three mails about a remedy, each with words that only it has.
-pub table Letter | says: Str {
-  offer          | "The workshop has offered a remedy"
-  reminder       | "says that it has fitted"
-  setback        | "You can back this problem now"
+pub table LetterKind | says: Str {
+  offer              | "The workshop has offered a remedy"
+  reminder           | "says that it has fitted"
+  setback            | "You can back this problem now"
 }
 
-pub fn letters_to(name: Str, since: Checkpoint, letter: Letter) -> List<Text> {
-  mails_to(name, since).filter(body => body.contains(letter.says))
+pub fn letters_to(name: Str, since: Checkpoint, kind: LetterKind) -> List<Text> {
+  mails_to(name, since).filter(body => body.contains(kind.says))
 }
 
 // The kind of each letter that they've had, in the table's order.
-pub fn kinds_sent_to(name: Str, since: Checkpoint) -> List<Letter> {
-  Letter.all.flat_map(letter => List.filled(letters_to(name, since, letter).size, letter))
+pub fn kinds_sent_to(name: Str, since: Checkpoint) -> List<LetterKind> {
+  LetterKind.all.flat_map(kind => List.filled(letters_to(name, since, kind).size, kind))
 }

@@ -9,6 +9,7 @@ import ./helpers/accounts { decide, decide_on, invited, mechanic, rider, signed_
 import ./helpers/inbox { mails_to }
 import ./helpers/old_release { play_with_old_release }
 import ./helpers/story { offer, shared_problem, verdict_on }
+import ./state { database }
 
 with scenarios
 
