@@ -130,7 +130,7 @@ src/model.tests also plays generated stories on the running server, with restart
 
 - src/problem.stet has a problem's life, and share/tally.stet the count that decides it.
 - src/need.stet has a rider's request and mark, which src/requests.stet and src/marks.stet change. src/offer_mail.stet, src/setback_mail.stet and src/reminders.stet mail riders, by way of src/rider_mail.stet.
-- src/people.stet has what a coordinator does to accounts, and src/decisions.stet how a late press there is known.
+- src/people.stet has the People screen's calls, which use src/roster.stet, src/invitations.stet and src/decisions.stet.
 - src/new_chair.stet makes a rider's separate presses for them, in one change.
 - src/rules.stet has the rules that src/state.stet holds every change to. src/access.stet says who may do what.
 - src/promises.stet has the words that the exports' claims are written in, and src/privacy.stet the proof about phone numbers.

@@ -5,9 +5,10 @@ import server/scenarios { TestClient, anonymous }
 import server/two_worlds
 import server/two_worlds { Worlds }
 import ./account
+import ./decisions { AccountStamp }
 import ./main { play }
 import ./marks
-import ./people { Standing }
+import ./people
 import ./posting
 import ./problem { Details }
 import ./profile { Profile }
@@ -17,8 +18,8 @@ import ./requests { Stamp }
 import ./roles { Role }
 import ./summary { Subject }
 import ./helpers/accounts {
-  decide, decision, id_of, invitation, invite_as, invited, joined, mechanic, rider, signed_in,
-  standing_seen_by, withdrawal,
+  account_stamp_seen_by, decide, decision, id_of, invitation, invite_as, invited, joined, mechanic,
+  rider, signed_in, withdrawal,
 }
 import ./helpers/story {
   ask, back, bench_seen_by, chair_change, mark, marking, offer, put_back, remedy_for, reply,
@@ -241,8 +242,8 @@ fn everyone_around(name: Str) -> (Customer, TestClient) {
 }
 
 // No decision overtakes this, so a press that has it can be replayed at any point.
-fn never_outdated(admin: TestClient, name: Str) -> Seen<Standing> {
-  Seen.of(Standing {
+fn never_outdated(admin: TestClient, name: Str) -> Seen<AccountStamp> {
+  Seen.of(AccountStamp {
     id: id_of(admin, name),
     email: "{name}@example.com",
     last_decision: 1_000_000,
@@ -283,7 +284,7 @@ fn set_up_users(name: Str) -> Customer {
   (asker, asker_id) = invited("asker-{name}")
   (deputy, _) = invited("deputy-{name}", :coordinator)
   sand = first_in_the_queue(name, friend)
-  spare = standing_seen_by(customer.staff[0], invited("spare-{name}", :newcomer).1)
+  spare = account_stamp_seen_by(customer.staff[0], invited("spare-{name}", :newcomer).1)
   _ = shared_problem([copy user], "{name}'s brakes slip")
   user.send(Server.posting.delete(Seen.of(shared_problem([copy user], "{name}'s mistake"))))
 
@@ -301,7 +302,7 @@ fn set_up_users(name: Str) -> Customer {
   asker.send(Server.requests.reply(Seen.of(Stamp { ..blank, changes: 1 }), :not_reached, ""))
   deputy.send(Server.marks.make(asker_id, Seen.of(Stamp { ..blank, changes: 2 })))
   deputy.send(Server.marks.undo(asker_id, Seen.of(Stamp { ..blank, changes: 3 })))
-  give_every_standing(deputy, spare)
+  make_every_decision(deputy, spare)
   Customer { ..customer, people: [user, friend] }
 }
 
@@ -316,16 +317,16 @@ fn first_in_the_queue(name: Str, author: TestClient) -> Subject {
 }
 
 // The account's invitation has to be the last decision so far.
-fn give_every_standing(admin: TestClient, seen: Seen<Standing>) {
-  var standing = copy seen.value
+fn make_every_decision(admin: TestClient, seen: Seen<AccountStamp>) {
+  var stamp = copy seen.value
   for role in [Role.rider, :mechanic, :coordinator, :newcomer] {
-    _ = admin.send(Server.people.set_role(Seen.of(standing), role))
-    standing.last_decision += 1
+    _ = admin.send(Server.people.set_role(Seen.of(stamp), role))
+    stamp.last_decision += 1
   }
 
   for is_disabled in [true, false] {
-    _ = admin.send(Server.people.set_disabled(Seen.of(standing), is_disabled))
-    standing.last_decision += 1
+    _ = admin.send(Server.people.set_disabled(Seen.of(stamp), is_disabled))
+    stamp.last_decision += 1
   }
 }
 

@@ -14,9 +14,9 @@ import server/members
 import server/private_rows
 import server/saved_state
 import ./access
-import ./people
 import ./privacy
 import ./routes
+import ./startup
 import ./state { database }
 
 // Only these can look inside someone's contact details, and each claims whose it reads.
@@ -36,8 +36,8 @@ fn main() {
   with saved_state.Store = database.open(state.store_options) {
     // After a deploy, a returning visitor then downloads only what has changed in the scripts.
     earlier_pages.remember(edit page, database.upload_folder().path)
-    people.add_first_coordinator()
-    people.list_the_riders()
+    startup.add_first_coordinator()
+    startup.list_the_riders()
 
     // Up to four cores serve requests. They share what's provided above, and each has its own
     // copy of anything that's created inside this call (stet doc SERVICE.cores).

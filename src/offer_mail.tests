@@ -5,11 +5,11 @@ import server/scenarios { checkpoint, kill, set_peer, start, wait }
 import ./main { play }
 import ./remedy { Verdict }
 import ./repairs
+import ./state { database }
 import ./helpers/accounts { decide, decide_on, invited, mechanic, rider, signed_in }
 import ./helpers/inbox { mails_to }
 import ./helpers/old_release { play_with_old_release }
 import ./helpers/story { offer, shared_problem, verdict_on }
-import ./state { database }
 
 with scenarios
 

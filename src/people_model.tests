@@ -2,9 +2,9 @@
 // model that's written from NOTES.md.
 import calls { ExportCall }
 import server/scenarios { Checkpoint, TestClient, anonymous, checkpoint, kill, start, wait }
+import ./invitations { Invitee }
 import ./main { play }
 import ./people
-import ./people { Invitation }
 import ./reset
 import ./roles { Role }
 import ./helpers/accounts { Decision, decision, id_of, invitation, invited, signed_in, withdrawal }
@@ -88,7 +88,7 @@ fn Model.accept(edit self, who: Who) -> Bool {
 }
 
 // A press as its screen made it.
-type Call = plain(ExportCall<()>) | deciding(ExportCall<List<Invitation>>)
+type Call = plain(ExportCall<()>) | deciding(ExportCall<List<Invitee>>)
 data Made { by: Who, on: Who, press: Press, call: Call, decisions_seen: Int }
 
 type Story { model: Model, since: Checkpoint, made: List<Made> = [] }

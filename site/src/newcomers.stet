@@ -7,10 +7,11 @@ import messages
 import widgets/dialog
 import widgets/toasts
 import ../../src/people
-import ../../src/people { Person, Standing }
 import ../../src/account { UserName }
 import ../../src/roles { Role }
+import ../../src/roster { Person }
 import ./layout { Field }
+import ./stamps
 import ./steady { SteadyButton }
 import ./words
 
@@ -40,12 +41,8 @@ pub view Newcomers(waiting: List<Person>) {
   </div>
 }
 
-pub fn standing_of(person: Person) -> Standing {
-  Standing { id: person.id, email: person.email, last_decision: person.last_decision }
-}
-
 view Newcomer(person: Person) {
-  live decision = calls.deciding_on(standing_of(person))
+  live decision = calls.deciding_on(stamps.of_account(person))
 
   <li>
     <Avatar name={person.name}/>
@@ -73,11 +70,11 @@ pub view InviteButton(decision_count: Int) {
     <Icon name={icons.user_plus}/>{say(:invite_someone)}
   </button>
   if @is_open {
-    <Invitation decision_count={decision_count} on.close={@is_open = false}/>
+    <InviteDialog decision_count={decision_count} on.close={@is_open = false}/>
   }
 }
 
-view Invitation(decision_count: Int, on.close) {
+view InviteDialog(decision_count: Int, on.close) {
   // The dialog hides the list, so this doesn't follow it until they've been told of a change.
   var count_at_opening: Int? = decision_count
 

@@ -7,12 +7,14 @@ import extra/data_table
 import extra/data_table { DataTable, FilterOption }
 import widgets/menus
 import widgets/toasts
+import ../../src/invitations { Invitee }
 import ../../src/people
-import ../../src/people { Invitation, Person }
 import ../../src/roles { Role }
+import ../../src/roster { Person }
 import ./layout { Shell }
-import ./newcomers { InviteButton, Newcomers, standing_of }
+import ./newcomers { InviteButton, Newcomers }
 import ./spelling
+import ./stamps
 import ./words
 
 table Say                   | text: Literal? {
@@ -77,14 +79,14 @@ view RoleCell(person: Person) {
 }
 
 // The notice stays until it's dismissed, since nothing else has these names any more.
-fn tell_of(withdrawn: [Invitation]) {
+fn tell_of(withdrawn: [Invitee]) {
   if withdrawn.is_empty() { return }
   lines = withdrawn.map(it => "• {it.name} · {it.email} · {words.role_name(it.role)}")
   toasts.show("{say(:withdrawn)}\n{lines.join("\n")}", kind: :warning, duration: 0s)
 }
 
 view PersonMenu(person: Person) {
-  live decision = calls.deciding_on(standing_of(person))
+  live decision = calls.deciding_on(stamps.of_account(person))
 
   <menus.Menu class="ghost icon" aria-label={say(:change_named(person.email))}>
     view label() { <Icon name={icons.ellipsis}/> }

@@ -3,7 +3,9 @@ import calls { Edit, ExportCall, Seen }
 import server/scenarios { Reply, TestClient, anonymous, as_user, checkpoint }
 import ../../share/joining { anyone_may_join }
 import ../account
-import ../people { Invitation, Standing }
+import ../decisions { AccountStamp }
+import ../invitations { Invitee }
+import ../people
 import ../profile { Profile }
 import ../reset
 import ../roles { Role }
@@ -62,10 +64,10 @@ pub fn id_of(staff: TestClient, name: Str) -> Text {
     else panic("not listed")).id
 }
 
-pub fn standing_seen_by(staff: TestClient, id: Str) -> Seen<Standing> {
+pub fn account_stamp_seen_by(staff: TestClient, id: Str) -> Seen<AccountStamp> {
   everyone = staff.send(Server.people.list()).people
   person = everyone.first_where(it => it.id == id) else panic("not listed")
-  Seen.of(Standing { id, email: person.email, last_decision: person.last_decision })
+  Seen.of(AccountStamp { id, email: person.email, last_decision: person.last_decision })
 }
 
 // This and `withdrawal` are the calls that this coordinator's People screen would make now.
@@ -75,7 +77,7 @@ pub fn invitation(staff: TestClient, name: Str, email: Str, given: Role) -> Expo
 }
 
 pub fn withdrawal(staff: TestClient, id: Str) -> ExportCall<()> {
-  Server.people.withdraw(standing_seen_by(staff, id))
+  Server.people.withdraw(account_stamp_seen_by(staff, id))
 }
 
 pub fn invite_as(staff: TestClient, name: Str, given: Role) {
@@ -85,8 +87,8 @@ pub fn invite_as(staff: TestClient, name: Str, given: Role) {
 pub type Decision = make(Role) | disable | enable
 
 // The call that this coordinator's People screen would make now.
-pub fn decision(staff: TestClient, id: Str, choice: Decision) -> ExportCall<List<Invitation>> {
-  seen = standing_seen_by(staff, id)
+pub fn decision(staff: TestClient, id: Str, choice: Decision) -> ExportCall<List<Invitee>> {
+  seen = account_stamp_seen_by(staff, id)
   match choice {
     :make(given) => Server.people.set_role(seen, given)
     :disable | :enable => Server.people.set_disabled(seen, choice is :disable)
