@@ -14,8 +14,9 @@ import ./problem { Details }
 import ./profile { Profile }
 import ./remedy { Verdict }
 import ./repairs
-import ./requests { Stamp }
+import ./requests
 import ./roles { Role }
+import ./stamps { Stamp }
 import ./summary { Subject }
 import ./helpers/accounts {
   account_stamp_seen_by, decide, decision, id_of, invitation, invite_as, invited, joined, mechanic,

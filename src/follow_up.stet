@@ -9,8 +9,9 @@ import ./problem { Problem }
 import ./promises { has_open_request, is_in_the_workshop, is_waiting_for, remedy_of }
 import ./queue { Entry }
 import ./remedy { Remedy }
-import ./requests { Stamp }
 import ./roles { Riders }
+import ./stamps
+import ./stamps { Stamp }
 import ./state { Contact, State }
 
 pub type Kind = verdict | request
@@ -122,7 +123,7 @@ fn awaited_on(id: Str, problem: Problem, riders: Riders) -> List<Awaited> {
       holdup,
       note,
       offered_at: remedy.offer.at,
-      stamp: Stamp(id, problem.remedy_number(), remedy, rider_id),
+      stamp: stamps.of_rider(id, problem, rider_id) else panic("it has a remedy"),
     })
   }
 

@@ -10,8 +10,8 @@ import ./promises {
   is_from_the_workshop, is_up_to_date, is_waiting_for, keeps_follow_up, mark_on, saved_request,
   sets_need,
 }
-import ./requests
-import ./requests { Stamp }
+import ./stamps
+import ./stamps { Stamp }
 import ./state { State }
 
 // A mark as it's shown.
@@ -43,13 +43,8 @@ export mutation make(edit db: State, edit tx: Tx, rider_id: Text, seen: Seen<Sta
   claim if succeeds { keeps_follow_up(db, old db, seen.value.problem_id) }
   claim never panics except [count_is_full, store.panic_key_has_wrong_type]
 
-  staff = access.actor(tx, :follow_up)
-  id = seen.value.problem_id
-  var problem = access.problem(db, staff, id)
-  requests.check_up_to_date(seen, problem, rider_id)
-  problem.set_mark(db.riders, rider_id, Mark { by_id: staff.id, at: tx.now })
-  db.problems.put(id, problem)
-  db.reminders.put((id, rider_id), tx.now)
+  set_mark(edit db, tx, rider_id, seen, Mark { by_id: tx.user_id, at: tx.now })
+  db.reminders.put((seen.value.problem_id, rider_id), tx.now)
 }
 
 export mutation undo(edit db: State, edit tx: Tx, rider_id: Text, seen: Seen<Stamp>) {
@@ -67,10 +62,11 @@ export mutation undo(edit db: State, edit tx: Tx, rider_id: Text, seen: Seen<Sta
   claim if succeeds { keeps_follow_up(db, old db, seen.value.problem_id) }
   claim never panics except [count_is_full]
 
-  staff = access.actor(tx, :follow_up)
-  id = seen.value.problem_id
-  var problem = access.problem(db, staff, id)
-  requests.check_up_to_date(seen, problem, rider_id)
-  problem.set_mark(db.riders, rider_id, none)
-  db.problems.put(id, problem)
+  set_mark(edit db, tx, rider_id, seen, none)
+}
+
+fn set_mark(edit db: State, tx: Tx, rider_id: Str, seen: Seen<Stamp>, mark: Mark?) {
+  var problem = stamps.problem_as_seen(db, access.actor(tx, :follow_up), seen, rider_id)
+  problem.set_mark(db.riders, rider_id, mark)
+  db.problems.put(seen.value.problem_id, problem)
 }

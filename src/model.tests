@@ -13,7 +13,8 @@ import ./need { Answer }
 import ./new_chair
 import ./remedy { Verdict }
 import ./repairs
-import ./requests { Stamp }
+import ./requests
+import ./stamps { Stamp }
 import ./summary { Subject }
 import ./verdicts { Ballot }
 import ./helpers/accounts { Decision, decide, id_of, mechanic, rider, signed_in }

@@ -11,9 +11,10 @@ import ./promises {
 }
 import ./queue { Entry }
 import ./requests
-import ./requests { Stamp }
 import ./roles { Role }
 import ./rules
+import ./stamps
+import ./stamps { Stamp }
 import ./state { State }
 
 // Something that a rider has left from their old chair, with what its separate press would carry.
@@ -59,8 +60,8 @@ export query ties(user: User, db: State) -> List<Listed> {
     title = problem.details.title
     if problem.is_open_to_backing() and problem.backers.has(rider.id) {
       listed.push(Listed { title, tie: :backing(id, problem.backing_changes_by(rider.id)) })
-    } else if problem.has_open_request(rider.id) and problem.present_remedy() is some(remedy) {
-      stamp = Stamp(id, problem.remedy_number(), remedy, rider.id)
+    } else if problem.has_open_request(rider.id)
+        and stamps.of_rider(id, problem, rider.id) is some(stamp) {
       listed.push(Listed { title, tie: :request(stamp) })
     }
   }

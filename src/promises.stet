@@ -6,8 +6,8 @@ import ./need { Mark, Need, Request }
 import ./new_chair { Tie }
 import ./problem { Bench, Problem, Setback, Solution, Stage }
 import ./remedy { Remedy, Report }
-import ./requests { Stamp }
 import ./roles { Riders, Role }
+import ./stamps { Stamp }
 import ./state { State }
 
 pub spec fn is_from(tx: Tx, role: Role) -> Bool { tx.role == role.rank() }

@@ -6,43 +6,19 @@ import ./access { Member }
 import ./need { Answer, Request }
 import ./problem { Problem, count_is_full }
 import ./promises { has_open_request, is_from, is_up_to_date, sets_need }
-import ./remedy { Note, Remedy }
+import ./remedy { Note }
+import ./stamps
+import ./stamps { Stamp }
 import ./state { State }
-
-// The remedy that a screen showed, and how far one rider's part in it had got. With that, a press
-// that arrives late can't land on a newer remedy, or undo what has been done since. Solving changes
-// none of it.
-pub data Stamp { problem_id: Text, remedy_number: Int, changes: Int, verdict_at: Moment? }
-
-pub fn Stamp.new(problem_id: Str, remedy_number: Int, remedy: Remedy, rider_id: Str) -> Stamp {
-  Stamp {
-    problem_id,
-    remedy_number,
-    changes: remedy.need_of(rider_id).changes,
-    verdict_at: remedy.reports.get(rider_id)?.at,
-  }
-}
-
-pub fn check_up_to_date(seen: Seen<Stamp>, problem: Problem, rider_id: Str) {
-  Stamp { problem_id, remedy_number, .. } = seen.value
-  remedy = problem.present_remedy() else fail no_longer_tried()
-  if remedy_number != problem.remedy_number() { fail no_longer_tried() }
-  seen.check_unchanged(Stamp(problem_id, remedy_number, remedy, rider_id))
-}
-
-fn no_longer_tried() -> calls.CallError {
-  calls.invalid("That remedy is no longer being tried, so nothing was changed.")
-}
 
 // What a rider's request buttons need. If they have no open request, they may open one.
 pub data Asking { stamp: Stamp, open: Request? }
 
 // This is none unless this member has a request to answer, or may open one.
 pub fn asking_for(member: Member, problem_id: Str, problem: Problem) -> Asking? {
-  remedy = try problem.present_remedy()
   if not member.may(:request) or problem.is_judged_by(member.id) { return none }
   Asking {
-    stamp: Stamp(problem_id, problem.remedy_number(), remedy, member.id),
+    stamp: try stamps.of_rider(problem_id, problem, member.id),
     open: if problem.has_open_request(member.id) { problem.request_of(member.id) } else { none },
   }
 }
@@ -61,11 +37,9 @@ export mutation ask(edit db: State, edit tx: Tx, seen: Seen<Stamp>) {
   claim never panics except [count_is_full]
 
   rider = access.actor(tx, :request)
-  id = seen.value.problem_id
-  var problem = access.problem(db, rider, id)
-  check_up_to_date(seen, problem, rider.id)
+  var problem = stamps.problem_as_seen(db, rider, seen, rider.id)
   problem.open_request(rider.id)
-  db.problems.put(id, problem)
+  db.problems.put(seen.value.problem_id, problem)
 }
 
 export mutation reply(
@@ -87,9 +61,7 @@ export mutation reply(
   claim never panics except [count_is_full]
 
   rider = access.actor(tx, :request)
-  id = seen.value.problem_id
-  var problem = access.problem(db, rider, id)
-  check_up_to_date(seen, problem, rider.id)
+  var problem = stamps.problem_as_seen(db, rider, seen, rider.id)
   problem.answer_request(rider.id, answer, note)
-  db.problems.put(id, problem)
+  db.problems.put(seen.value.problem_id, problem)
 }

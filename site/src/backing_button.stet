@@ -1,9 +1,10 @@
 // The button with which a rider backs a problem, or stops.
-import calls { Seen }
+import calls
 import icons { Icon }
 import messages
 import ../../src/backing
 import ../../src/summary { Summary }
+import ./stamping
 import ./steady { SteadyButton }
 
 table Say                 | text: Literal? {
@@ -22,8 +23,7 @@ pub view BackingButton(summary: Summary) {
   live title = summary.subject.details.title
 
   fn toggle() {
-    // allow(unchecked-edit): Nobody reads the count, which is only for the server to compare.
-    changes = Seen.of(summary.my_backing_changes)
+    changes = stamping.unread(summary.my_backing_changes)
     if summary.is_backed_by_me {
       await Server.backing.stop(summary.subject.id, changes)
     } else {

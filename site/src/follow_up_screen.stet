@@ -1,5 +1,4 @@
 // The workshop's list of riders to call or to visit.
-import calls { Seen }
 import messages
 import extra/data_table
 import extra/data_table { DataTable, FilterOption }
@@ -12,6 +11,7 @@ import ./layout { Shell }
 import ./phone { Phone }
 import ./said { their_answer, their_verdict }
 import ./spelling
+import ./stamping
 import ./steady { SteadyButton }
 
 table Say                                | text: Literal? {
@@ -136,8 +136,7 @@ view Marking(row: Awaited) {
         }
       )}
       on.press={
-        // allow(unchecked-edit): Nobody reads the stamp, which is only for the server to compare.
-        stamp = Seen.of(row.stamp)
+        stamp = stamping.unread(row.stamp)
         if @is_fitted {
           await Server.marks.undo(row.rider_id, stamp)
         } else {

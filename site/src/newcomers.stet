@@ -1,7 +1,6 @@
 // The two ways in: the coordinator confirms someone who has joined, or invites them.
 import avatar { Avatar }
 import calls
-import calls { Seen }
 import icons { Icon }
 import messages
 import widgets/dialog
@@ -11,7 +10,7 @@ import ../../src/account { UserName }
 import ../../src/roles { Role }
 import ../../src/roster { Person }
 import ./layout { Field }
-import ./stamps
+import ./stamping
 import ./steady { SteadyButton }
 import ./words
 
@@ -42,7 +41,7 @@ pub view Newcomers(waiting: List<Person>) {
 }
 
 view Newcomer(person: Person) {
-  live decision = calls.deciding_on(stamps.of_account(person))
+  live decision = calls.deciding_on(stamping.of_account(person))
 
   <li>
     <Avatar name={person.name}/>
@@ -79,8 +78,7 @@ view InviteDialog(decision_count: Int, on.close) {
   var count_at_opening: Int? = decision_count
 
   fn send(name: UserName, email: Text, role: Role) {
-    // allow(unchecked-edit): Nobody reads the count, which is only for the server to compare.
-    seen = Seen.of(@count_at_opening else decision_count)
+    seen = stamping.unread(@count_at_opening else decision_count)
     await Server.people.invite(seen, name, email, role) catch refusal {
       if refusal.code == "changed_elsewhere" { @count_at_opening = none }
       fail refusal

@@ -14,7 +14,7 @@ import ../../src/roster { Person }
 import ./layout { Shell }
 import ./newcomers { InviteButton, Newcomers }
 import ./spelling
-import ./stamps
+import ./stamping
 import ./words
 
 table Say                   | text: Literal? {
@@ -86,7 +86,7 @@ fn tell_of(withdrawn: [Invitee]) {
 }
 
 view PersonMenu(person: Person) {
-  live decision = calls.deciding_on(stamps.of_account(person))
+  live decision = calls.deciding_on(stamping.of_account(person))
 
   <menus.Menu class="ghost icon" aria-label={say(:change_named(person.email))}>
     view label() { <Icon name={icons.ellipsis}/> }

@@ -1,11 +1,12 @@
 // The workshop's buttons and its form. There's none to close a problem.
-import calls { Seen }
+import calls
 import icons { Icon }
 import messages
 import router
 import widgets/dialog
 import ../../src/repairs
 import ../../src/summary { Summary }
+import ./stamping
 
 table Say                  | text: Literal? {
   take_up                  | `Take it up`
@@ -29,8 +30,7 @@ pub view TakeUpButton(summary: Summary) {
     <button
       class="primary"
       on.click={
-        // allow(unchecked-edit): Nobody reads the count, which is only for the server to compare.
-        await Server.repairs.take_up(@decision.seen, Seen.of(summary.take_ups))
+        await Server.repairs.take_up(@decision.seen, stamping.unread(summary.take_ups))
         router.push("/problems/{summary.subject.id}")
       }
     >

@@ -1,14 +1,15 @@
 // Where a rider asks for a remedy, and answers their request. As with a verdict, choosing an answer
 // and sending it are two presses.
-import calls { Seen }
 import icons { Icon }
 import messages
 import widgets/toasts
 import ../../src/need { Answer }
 import ../../src/remedy { Note }
 import ../../src/requests
-import ../../src/requests { Asking, Stamp }
+import ../../src/requests { Asking }
+import ../../src/stamps { Stamp }
 import ./said { ChoiceAndNote, Given, my_answer }
+import ./stamping
 import ./steady
 import ./steady { SteadyButton }
 
@@ -33,10 +34,7 @@ pub view AskButton(title: Text, asking: Asking) {
       <SteadyButton
         type="button"
         aria-label={say(:ask_named(title))}
-        on.press={
-          // allow(unchecked-edit): Nobody reads the stamp, which is only for the server to compare.
-          await Server.requests.ask(Seen.of(asking.stamp))
-        }
+        on.press={await Server.requests.ask(stamping.unread(asking.stamp))}
       >
         <Icon name={icons.hand}/>{say(:ask)}
       </SteadyButton>
@@ -68,8 +66,9 @@ pub view YourRequest(title: Text, asking: Asking) {
 // is there for as long as the request is open, so it's emptied once it's sent.
 view AnswerForm(stamp: Stamp) {
   fn send(answer: Answer, note: Note) {
-    // allow(unchecked-edit): Nobody reads the stamp, which is only for the server to compare.
-    await steady.rest_around(() => await Server.requests.reply(Seen.of(stamp), answer, note))
+    await steady.rest_around(
+      () => await Server.requests.reply(stamping.unread(stamp), answer, note)
+    )
     toasts.show(say(if answer is :not_reached { :still_open } else { :closed }), kind: :success)
   }
 

@@ -12,7 +12,8 @@ import ../posting
 import ../problem { Details, Part, Title }
 import ../remedy { Verdict }
 import ../repairs
-import ../requests { Stamp }
+import ../requests
+import ../stamps { Stamp }
 import ../summary { Subject, Summary }
 import ../verdicts { Ballot }
 
