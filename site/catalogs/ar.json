@@ -381,7 +381,6 @@
   "text: You don't have permission to do that.": "ليست لديك صلاحية للقيام بذلك.",
   "text: You have no open request for this remedy.": "ليس لديك طلب مفتوح لهذا الحل.",
   "text: You have too many unsolved problems to post another. Delete one, or wait until one is solved.": "نشرت مشكلات كثيرة لم تُحلّ بعد، فلا يمكنك نشر أخرى. احذف إحداها، أو انتظر حتى تُحلّ واحدة منها.",
-  "text: You need an invitation to join.": "تحتاج إلى دعوة للانضمام.",
   "text: You sign in with your organization's account, so you can't add another way to sign in.": "تسجّل الدخول بحساب مؤسستك، فلا يمكنك إضافة طريقة أخرى.",
   "text: You're on this remedy's list, so give your verdict instead.": "أنت في قائمة هذا الحل، فأعطِ رأيك فيه بدلاً من طلبه.",
   "text: You're signed in now. Please try again.": "سُجّل دخولك الآن. حاول مرة أخرى.",

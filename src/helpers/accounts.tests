@@ -1,7 +1,6 @@
 // The people in a scene, and what a coordinator does to their accounts.
 import calls { Edit, ExportCall, Seen }
 import server/scenarios { Reply, TestClient, anonymous, as_user, checkpoint }
-import ../../share/joining { anyone_may_join }
 import ../account
 import ../decisions { AccountStamp }
 import ../invitations { Invitee }
@@ -16,7 +15,6 @@ import ./inbox { mailed_code }
 // `Server.FILE.NAME(…)` makes the call that the page would. A client's `send` sends it and returns
 // the result, or fails as it would on the page. `post_call` returns the whole reply.
 pub fn joined(name: Str) -> TestClient {
-  if not anyone_may_join { return invited(name).0 }
   since = checkpoint()
   _ = post_join(name, none)
   as_user(name).with_login(post_join(name, mailed_code(name, since)))

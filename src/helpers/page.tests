@@ -1,8 +1,6 @@
 // Steps that are taken in a tab, and words that several tests look for there.
 import test_tabs { BrowserTab, css, role }
 import server/scenarios { checkpoint, wait }
-import ../../share/joining { anyone_may_join }
-import ./accounts { invited }
 import ./inbox { mailed_code }
 
 pub const outdated = "That didn't go through, because this has changed since you saw it. Please check it and try again."
@@ -11,11 +9,6 @@ pub const chair_button = "I have a different chair now"
 pub const chair_confirmation = "Yes, do all of this"
 
 pub fn join_by_form(tab: BrowserTab, name: Str) {
-  if not anyone_may_join {
-    _ = invited(name)
-    return sign_in_by_form(tab, name, "a-password")
-  }
-
   tab.click("Create an account")
   tab.type("Email", "{name}@example.com")
   tab.type("Name", name)
