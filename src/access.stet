@@ -16,7 +16,7 @@ pub type Action =
   | vote          // Post a problem, back one, or give a verdict.
   | request       // Ask for a remedy, or answer one's own request.
   | change_chair  // Undo all of one's own backing and close one's requests at once.
-  | repair        // Take up a problem, or offer a remedy.
+  | repair        // Take up a problem, offer a remedy, or send one's own work back to the queue.
   | follow_up     // Find the riders whom a remedy is waiting for, and mark them as fitted.
   | oversee       // Manage accounts, and send anyone's stalled work back to the queue.
 
@@ -41,6 +41,13 @@ pub fn viewer(user: User, action: Action = :see) -> Member { admit(user.id, user
 // Who is asking, in a mutation. This goes by `tx`, as the rules do.
 pub fn actor(tx: Tx, action: Action = :see) -> Member { admit(tx.user_id, tx.role, action) }
 
+// Who is asking to send work back to the queue. `check_answers_for` then says whose they may.
+pub fn repairer_or_overseer(tx: Tx) -> Member {
+  member = actor(tx)
+  if not (member.may(:repair) or member.may(:oversee)) { fail only_for_staff() }
+  member
+}
+
 fn admit(id: Str, rank: Int, action: Action) -> Member {
   role = roles.with_rank(rank)
   if role is :newcomer {
@@ -59,9 +66,11 @@ fn refusal(action: Action) -> calls.CallError {
     :change_chair => calls.forbidden("Only a rider can do that, so nothing was changed.")
     :repair => calls.forbidden("Only a mechanic can do that.")
     :oversee => calls.forbidden("Only the coordinator can do that.")
-    :see | :follow_up => calls.forbidden("That's only for the workshop's staff.")
+    :see | :follow_up => only_for_staff()
   }
 }
+
+fn only_for_staff() -> calls.CallError { calls.forbidden("That's only for the workshop's staff.") }
 
 pub fn Member.may(self, action: Action) -> Bool { may(@role, action) }
 

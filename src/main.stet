@@ -22,8 +22,8 @@ import ./state { database }
 // Only these can look inside someone's contact details, and each claims whose it reads.
 claim never uses private_rows.read_as except [access.own_contact, access.awaited_contact]
 
-// So an account's standing changes only by a coordinator's own permission, which never covers
-// themselves. The list of riders relies on that too.
+// So an account gets a role or is disabled only by a coordinator's own permission, which never
+// covers themselves. The list of riders relies on that too.
 claim never uses members.allowed_by_app
 claim never uses members.as_self
 

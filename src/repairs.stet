@@ -69,7 +69,7 @@ export mutation put_back(edit db: State, edit tx: Tx, id: Text, since: Seen<Mome
   claim if succeeds { moves_to(db, old db, id, :queued) }
   claim never panics
 
-  staff = access.actor(tx, :follow_up)
+  staff = access.repairer_or_overseer(tx)
   var problem = access.problem(db, staff, id)
   bench = problem.bench()
   staff.check_answers_for(bench.mechanic_id)
@@ -134,7 +134,7 @@ export mutation withdraw(edit db: State, edit tx: Tx, id: Text, remedy_number: I
     bytes.slipped,
   ]
 
-  staff = access.actor(tx, :follow_up)
+  staff = access.repairer_or_overseer(tx)
   var problem = access.problem(db, staff, id)
   withdrawn = problem.remedy_on_trial(remedy_number)
   staff.check_answers_for(withdrawn.offer.mechanic_id)
