@@ -1,7 +1,7 @@
 # Notes
 
 ## Open questions for the owner
-None.
+Four are open, and README.md lists them under [its limits](README.md#questions-that-the-owner-hasnt-decided).
 
 ## Who may see and do what
 | Person | Sees | Does |
@@ -12,9 +12,7 @@ None.
 | Mechanic | The same, and the phone, town and mark of each rider in Follow up | Takes up a problem, offers a remedy, and can put back the one or withdraw the other. Marks rows as fitted, and undoes any mark |
 | Coordinator | The same as a mechanic, and email addresses | Confirms, invites and disables people, and gives roles. Can send stalled work back to the queue. Marks and undoes as a mechanic does |
 
-A *rider* is someone whom the coordinator has confirmed or invited as one, since if anyone could make rider accounts, a mechanic could vote their own remedy solved. The coordinator is trusted in this, so shouldn't also work as a mechanic. An account has one role, so a mechanic who uses a wheelchair doesn't vote. A *former rider* is someone whose account is disabled, or now has another role.
-
-A *request* asks for a problem's present remedy, outside the vote. *Follow up* has each rider who has an open request, or is on the list of a remedy on trial and hasn't said that it worked or failed. A *mark* is the workshop's record that it has fitted one of them.
+A *rider* is someone whom the coordinator has confirmed or invited as one, since if anyone could make rider accounts, a mechanic could vote their own remedy solved. So the coordinator shouldn't also work as a mechanic. An account has one role, so a mechanic who uses a wheelchair doesn't vote. README.md explains the other terms.
 
 ## Rules that always hold
 1. A problem is solved only when at least two-thirds of its backers say that the remedy worked. It takes at least one.
@@ -41,14 +39,13 @@ A *request* asks for a problem's present remedy, outside the vote. *Follow up* h
 
 ## Other rules that people will notice
 - **The pause.** In case a hand shook, these presses are ignored for a second after any one of them: backing and undoing it, "I need this too", sending an answer, marking and undoing it, Confirm and Turn away, and "I have a different chair now" with both buttons of its confirmation. The pause covers the second after the press, however slow the reply, and the second after the reply, even if that's a refusal. Sending a verdict starts it too, but never waits for it. An ignored answer stays in its form.
-- **Late presses.** A press is refused, and changes nothing, if what it's about has changed since its screen was drawn, even if that has been changed back. README.md lists what outdates each press on a problem. A press in People is outdated just by a coordinator's decision about that account or address. Inviting, withdrawing an invitation, even along with its sender, and choosing the role that someone already has all count, and accepting an invitation doesn't. Invite goes by the list as it was when its dialog opened, and once refused it can be pressed again.
-- A name or a town can have 100 characters, a phone entry 30, a problem's title 100 and its story 2,000, a remedy 4,000 and a note 500. Two people may have the same name.
+- **Late presses.** A press is refused, and changes nothing, if what it's about has changed since its screen was drawn. That holds even if it has been changed back, unless it's a problem's words. README.md lists what outdates each press on a problem. A press in People is outdated just by a coordinator's decision about that account or address. Inviting, withdrawing an invitation, even along with its sender, and choosing the role that someone already has all count, and accepting an invitation doesn't. Invite goes by the list as it was when its dialog opened, and once refused it can be pressed again.
 - In a search, the letters ه and ة match each other. In Follow up and People, that's at the end of a word.
 
 ### The queue and the vote
 - A problem with no backers stays at the end of the queue.
 - Silence and "It hasn't reached me yet" count for neither side, and there's no deadline.
-- Changing a verdict replaces its note too.
+- A backer can change their verdict until the remedy is decided, which replaces its note too.
 - A problem that's on trial or solved shows its list's size as its number of backers.
 - If a remedy couldn't reach two-thirds even were every present rider on its list to say that it worked, both screens say so, and that the workshop can withdraw it and offer again. It stays on trial.
 - If a solved problem's fault comes back, a rider asks for its remedy, or posts it again.
@@ -60,7 +57,7 @@ A *request* asks for a problem's present remedy, outside the vote. *Follow up* h
 
 ### Requests and marks
 - "I need this too" opens a request. It's on the problem's screen and in the posting form's list, beside a warning that the workshop will see the rider's phone and town.
-- Solving a problem opens a request for everyone on its list who hasn't said that it worked or failed, with any "It hasn't reached me yet", note and mark.
+- A request that solving opens keeps that rider's "It hasn't reached me yet", note and mark. Nobody is mailed about it.
 - A rider's first screen shows their open requests, and leads to the problem's screen, where they answer. "It worked", "It failed" and "I no longer need it" close a request, and "It hasn't reached me yet" leaves it open. Each answer replaces the last, and its note, and a new request replaces a closed one.
 - The problem's screen lists its requests apart from the verdicts. Solved counts the open ones.
 - A marked row of Follow up, and that rider's first screen, say by whom they were fitted and on what day.
@@ -70,7 +67,7 @@ A *request* asks for a problem's present remedy, outside the vote. *Follow up* h
 - The confirmation says that they stay on the list of a remedy that's on trial. If it's refused, they're told that nothing was changed.
 
 ### Mail about a remedy
-There are three such mails, each in Arabic and English. One is sent only if it's still wanted at the time of sending, and never to a former rider, who doesn't get it when they come back either.
+There are three such mails, each in Arabic and English. One is sent only if it's still wanted at the time of sending, and never to a former rider. Mail that they missed isn't sent when they come back.
 
 - Everyone on a remedy's list is mailed when it's offered. That's wanted while the remedy is on trial and they've given no verdict on it.
 - Seven days after a mark is made, its rider is mailed one reminder. That's wanted if the mark still stands and the row is in Follow up, both then and at the time of sending. Marking again starts another seven days.

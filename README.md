@@ -1,31 +1,82 @@
 # Riders Say When It's Fixed
 
-A web app for a wheelchair workshop in Jordan, in Arabic and English. Riders post the faults that keep coming back, and back the ones that they share. A mechanic takes up the most backed and offers a remedy. Its backers then say whether that worked, failed or hasn't reached them, and only they can close the problem. A failed remedy sends it back to the queue with all its support.
+This is a web app for a wheelchair workshop in Jordan, in Arabic and English. It lets the people who ride the chairs choose which faults the workshop works on, and decide when each one is fixed.
 
-Outside that vote, a rider can ask for a remedy, and those whom it hasn't reached stay in the workshop's Follow up after the problem is solved. The workshop marks whom it has fitted, and only the rider closes their request.
-
-A rider who gets a different chair can undo their backing and close their requests with one button on their account screen. It leaves their backing of a problem whose remedy is on trial.
-
-Disabling a coordinator, or giving them another role, withdraws the unaccepted invitations that they were the last to send. That has two limits, so look through People afterward. An account whose invitation has been accepted stays. So does an invitation from a release that didn't yet record who sent each one.
-
-Riders are mailed about an offer, reminded after they've been fitted, and told when they can back a problem. Whatever the relay answers, each of those is tried again after waits of up to an hour, through restarts, and holds up nobody else's. There's no time limit, so it outlasts 30 days of trouble and more. It stops only when the relay takes it or it's no longer wanted. So if the log keeps showing an address that's gone for good, disable that account. A mail can go twice only if the relay takes it and the server never hears so. Both copies then have one Message-ID, by which many mailboxes hide the second. Codes and links for accounts aren't covered by this, and have to be asked for again if they don't come.
-
-A rider can save any 30 characters as their phone. Follow up makes that a link only if it's 7 to 15 Western or Arabic digits, perhaps after a plus sign, ignoring spaces, hyphens and invisible marks. It shows any other entry as plain text, with its words in their own direction and each number from left to right.
-
-NOTES.md has the rules, who may do what, and any open question. REVIEWS.md has the bugs that reviews have found.
+Riders post the problems that keep coming back, and back the ones that they share. A mechanic takes up the most backed problem and offers a remedy. The riders who back it at that moment become the remedy's *list*, and each gives a *verdict*: it worked, it failed, or it hasn't reached them yet. The problem is solved when two-thirds of the list say that it worked, and nobody else can close it. A remedy that fails sends the problem back to the queue with all its support. A coordinator decides who is a rider and who is a mechanic.
 
 ## Trying it
 
-    ADMIN_EMAIL=you@example.com ADMIN_PASSWORD='a long password' stet run --watch
+This example goes from an empty server to one solved problem. Start the server in this folder:
 
-Open http://127.0.0.1:8081 and sign in with those, as the workshop's coordinator. Under People, invite a mechanic and a few riders, or let riders join and confirm them there. `stet run` prints each mail in place of sending it. The server also starts with no settings, but then there's no coordinator to confirm anyone.
+    ADMIN_EMAIL=you@example.com ADMIN_PASSWORD='a long password' stet run
 
-`stet test` runs the tests, and `stet prove` the proofs. The tests and `stet run --watch` need Node 22.15 or later.
+It saves everything in data/, so move that folder away first if you've run it before. It prints each mail in place of sending it. Open http://127.0.0.1:8080, and press **English** if the page is in Arabic.
 
-## What's proved
+1. Sign in as `you@example.com` with `a long password`. You're the coordinator.
+2. Press **People**, and use **Invite someone** four times. Invite Musa at `musa@example.com` as a Mechanic. Invite Amal, Bilal and Dana as Riders, at `amal@example.com`, `bilal@example.com` and `dana@example.com`.
+3. The terminal now shows four mails, each with a link that begins `http://127.0.0.1:8080/reset#`. Open each link, without the quotation marks around it. Type `a long password`, and press **Set password**. After the last one, press **Sign in with it**.
+4. Sign in as Amal, and press **Post a problem**. Choose **Front wheels**, type `Front wheels jam with sand` as what keeps going wrong, and press **Post it**.
+5. To become someone else, press your name or initial at the top of the page, and then **Sign out**. Sign in as Bilal, and press **I have this too**. Do the same as Dana. The problem now has 3 backers.
+6. Sign in as Musa, and press **Take it up**. Type `We fit sealed bearings. Come any morning.` and press **Offer this remedy**.
+7. Sign in as Amal, and press **Give my verdict**. Choose **It worked**, and press **Send my verdict**. The page says that 1 more “it worked” will solve it.
+8. Do the same as Bilal. The page now says that its backers voted it solved, "when 2 of 3 said that the remedy worked".
+
+The problem is now under **Solved**. That also says "1 rider still needs it", since Dana never gave a verdict.
+
+## What else it does
+
+- **Riders can join by themselves,** and then wait for the coordinator to confirm them under People. The coordinator can also disable an account or give it another role. A rider to whom that happens is a *former rider*.
+- **A rider can ask for a remedy outside the vote.** That's a *request*, which only they can close. Solving a problem opens one for everyone on its list who hasn't said that it worked or failed, as it did for Dana.
+- **Follow up shows the workshop whom to call or visit.** It lists each rider who has an open request, or is on the list of a remedy that's being tried and hasn't said that it worked or failed. The workshop records whom it has fitted with a *mark*.
+- **Riders are mailed** when a remedy is offered to them, a week after they've been fitted, and when a remedy that they asked for has failed or been withdrawn.
+- **A rider who gets a different chair** can undo their backing and close their requests with one button on their account screen.
+
+NOTES.md says who may see and do what, and has the rules that this page doesn't give.
+
+## What's proved, in brief
+
+It's proved that the server keeps the vote's rules. A problem is solved only by two-thirds of its remedy's list, that list never changes, an old remedy's verdicts never count for a new one, and a failed remedy keeps its support. It's also proved that the main steps are accepted from just the right people, and that the queries about problems give a rider's phone number and town only to the workshop, while a remedy is waiting for that rider.
+
+The page, the accounts, the mail and the searches are only tested. [The detail](#whats-proved-in-detail) follows the limits.
+
+## Limits
+
+### Known bugs
+- Follow up's Town filter splits one town by how it was typed. `Irbid`, `irbid` and `Irbid` with a space after it are three choices, and `إربد` and `اربد` are two, though a search finds them together.
+- One long town in Follow up, such as 73 characters, pushes every "Fitted" button out of sight until the table is scrolled sideways.
+- A title or a name that's only the invisible mark U+200F is accepted.
+- An English note's quotation marks are backward on the Arabic page.
+
+### Questions that the owner hasn't decided
+- No pause follows deleting a problem. On a phone, a second tap on "Delete it" can back whichever problem is then under the finger.
+- A rider may never hear of a remedy that others solve. If its mail is held up until the problem is solved, it's never sent, though that rider then has an open request and the workshop sees their phone.
+- A rider with a different chair can still be mailed about the old one. The button doesn't list a request that they closed with "It failed", so if that remedy fails, they're told that they can back the problem.
+- Follow up finds a phone number only with its own spaces, so a search for `0795550101` doesn't find `079 555 0101`.
+
+### Problems and the vote
+- A rider can have up to 50 unsolved problems. Nobody else can remove one, even if it's abusive or its author has been disabled.
+- A name, a town or a problem's title can have 100 characters. A phone entry can have 30, a note 500, a problem's story 2,000 and a remedy 4,000. There are no photos.
+- A mechanic can get past the first problem in the queue, by offering it a token remedy and withdrawing that later.
+- The coordinator is trusted not to give anyone a second vote, and not to shape a list by disabling a rider just before an offer.
+- A rider with a different chair still backs any problem whose remedy is on trial, and stays on its list. So they're in Follow up until they say that it worked or failed. Once it's back in the queue, or is solved without their verdict, the button lists that backing or request.
+
+### Accounts, mail and phones
+- Disabling a coordinator, or giving them another role, withdraws only their unaccepted invitations, so look through People afterward. An account whose invitation has been accepted stays. So does an invitation from a release that didn't yet record who sent each one.
+- Mail about a remedy is never given up. Whatever the relay answers, it's tried again after waits of up to an hour, through restarts and without holding up anyone else's, until the relay takes it or it's no longer wanted. So if the log keeps showing an address that's gone for good, disable that account.
+- Such a mail can go twice, if the relay takes it and the server never hears so. Both copies then have one Message-ID, by which many mailboxes hide the second.
+- Codes and links for accounts don't get that care, and have to be asked for again if they don't come.
+- A rider can save any text as their phone. Follow up makes it a link only if it's 7 to 15 Western or Arabic digits, perhaps after a plus sign, ignoring spaces, hyphens and invisible marks. It shows any other entry as plain text, with its words in their own direction and each number from left to right.
+- No native speaker has reviewed the Arabic.
+
+### Where the proofs stop
+- The proofs trust Stet's own store and accounts, including who is calling, in what role, and that a disabled account is kept out.
+- They go by accounts, so they can't tell if a coordinator has confirmed one person twice.
+- They cover this release's changes, and not what another release saved. Of that, a start checks only that solved problems had their two-thirds, and that no bench has two problems.
+- A bug could still stop a post, an offer or a query with an internal error. That's ruled out for the other calls in [the table below](#whats-always-accepted) and for confirming a different chair, unless the store itself goes wrong or a count passes the largest integer.
+
+## What's proved, in detail
+
 The proofs are about the server. The page is only tested, including that it sends what the person saw and draws what it's sent.
-
-A remedy's *list* is the riders who judge it. A *request* asks for a remedy outside the vote, and a *mark* is the workshop's record that it has fitted someone. A *former rider* has been disabled or given another role.
 
 ### What can never happen
 These are proved of every change that the server can make, and checked again before each is saved:
@@ -100,12 +151,6 @@ Anyone else is sent the same thing, whatever phone number and town are saved. Th
 
 It's only tested that the People screen and the replies to changes give nothing away, and that saving a phone number or town doesn't copy it somewhere that others can read. Those tests try a visitor and every role as the outsider. Nothing checks whether the mail, or how long a reply takes, gives something away.
 
-### Where the proofs stop
-- They trust Stet's own store and accounts, including who is calling, in what role, and that a disabled account is kept out.
-- They go by accounts, so they can't tell if a coordinator has confirmed one person twice.
-- They cover this release's changes, and not what another release saved. Of that, a start checks only that solved problems had their two-thirds, and that no bench has two problems.
-- A bug could still stop a post, an offer or a query with an internal error. That's ruled out for the table's other calls and for confirming a different chair, unless the store itself goes wrong or a count passes the largest integer.
-
 ## What's checked at run time
 
 Nobody judges their own remedy. Offering one is proved to list only riders, and to refuse a mechanic who would be among them. For any code that's added later, the rule is checked whenever a remedy is made.
@@ -114,7 +159,7 @@ No invitation outlasts its recorded sender's time as a coordinator. That's check
 
 ## What's only tested
 
-Everything else:
+Everything else is only tested:
 
 - All that the page draws, and the other parts of each reply. Those include the queue's order as it's shown, the counts, the ballots, the earlier remedies, the marks, the requests outside Follow up, and that each row of Follow up has its own rider's phone and town.
 - That a valid rewording, deletion or change of details is accepted.
@@ -124,17 +169,20 @@ Everything else:
 - Who is mailed and when, including the reminder after seven days, and trying again through 30 days of refusals or outage.
 - The pause that guards against a shaking hand, late changes to accounts, races, lost replies and restarts.
 
-src/model.tests also plays generated stories on the running server, with restarts, held-up presses and riders who leave and come back, and compares each step with a plain model. That includes requests, marks and a different chair. It resends each earlier press that changed a problem, which has to be refused. src/people_model.tests does the same for invitations, roles and disabling. No native speaker has reviewed the Arabic.
+src/model.tests also plays generated stories on the running server, with restarts, held-up presses and riders who leave and come back, and compares each step with a plain model. That includes requests, marks and a different chair. It resends each earlier press that changed a problem, which has to be refused. src/people_model.tests does the same for invitations, roles and disabling. src/walkthrough.tests plays the example above.
 
-## Finding your way
+## Working on it
 
-- src/problem.stet has a problem's life, and share/tally.stet the count that decides it.
-- src/need.stet has a rider's request and mark, which src/requests.stet and src/marks.stet change. src/offer_mail.stet, src/setback_mail.stet and src/reminders.stet mail riders, by way of src/rider_mail.stet.
-- src/people.stet has the People screen's calls, which use src/roster.stet, src/invitations.stet and src/decisions.stet.
-- src/new_chair.stet makes a rider's separate presses for them, in one change.
+`stet test` runs the tests, and `stet prove` the proofs. `stet run --watch` rebuilds the app as you edit it, and serves it on port 8081, so change 8080 to that in a printed mail's link. The tests and `stet run --watch` need Node 22.15 or later. The server also starts with no settings, but then there's no coordinator to confirm anyone.
+
+- src/problem.stet has a problem's life, and share/tally.stet has the count that decides it.
+- src/need.stet has a rider's request and mark, which src/requests.stet and src/marks.stet change. src/new_chair.stet makes a rider's separate presses for them, in one change.
+- src/rider_mail.stet lays out and sends the mails that src/offer_mail.stet, src/reminders.stet and src/setback_mail.stet word.
+- src/people.stet has the People screen's calls, which use src/roster.stet, src/invitations.stet and src/decisions.stet. src/startup.stet adds the first coordinator.
+- src/stamps.stet explains how a late press is known, and site/src/steady.stet has the pause for a shaking hand.
 - src/rules.stet has the rules that src/state.stet holds every change to. src/access.stet says who may do what.
-- src/promises.stet has the words that the exports' claims are written in, and src/privacy.stet the proof about phone numbers.
-- The other files in src/ export what the page calls, and the .tests files beside them play it as several people.
+- src/promises.stet has the words that the exports' claims are written in, and src/privacy.stet has the proof about phone numbers.
+- Most other files in src/ export what the page calls, and the .tests files beside them play it as several people. src/helpers/ has what those tests share, and AGENTS.md says where to put a new one.
 - site/src/ is the page, which starts in app.stet. After changing its words, run `stet build`, which lists what site/catalogs/ar.json lacks. It misses some of the library's refusals, which src/arabic.tests looks for.
 
 The page uses Stet's look, data table, dialogs, menus, toasts, avatars and icons. It leaves out tabs and tooltips, since nothing should be hidden behind a press or a hover from people with little use of their hands. It leaves out the combobox, since seven pictures are easier than typing, and uploads, since this toolchain can't strip a photo of where it was taken.
